@@ -1,0 +1,62 @@
+// The mathematics that a sheet is written in. Nothing here knows about Python or about layout.
+import ./ratio { Ratio }
+
+// Which step of the method gives a value. A variable that the code reuses has several.
+pub type StepId = distinct Int
+
+// Which counter, such as i, runs through a list. Counters start at 1.
+pub type IndexId = distinct Int
+
+// A negative number is written as the negation of one of these, so that its sign gets brackets.
+pub type Unsigned = Ratio where not it.is_negative()
+
+pub type Expr =
+  | number(Unsigned)  // A number from the code or the example, which is displayed in full.
+  | worked(Unsigned)  // A number that was worked out, which may be rounded for display.
+  | words(Text)
+  | truth(Bool)
+  | value(StepId, List<Expr>)  // The list has its subscripts.
+  | index(IndexId)
+  | negate(Expr)
+  | add(Expr, Expr)
+  | subtract(Expr, Expr)
+  | multiply(Expr, Expr)
+  | divide(Expr, Expr)
+  | power(Expr, Expr)
+  | call(Function, List<Expr>)
+  | compare(Relation, Expr, Expr)
+  | all_of(List<Expr>)  // These two stop at the first test that settles the answer, as Python does.
+  | any_of(List<Expr>)
+  | opposite(Expr)
+
+pub table Function | meaning: Str {
+  min              | "min(a; b) is the smallest of its values."
+  max              | "max(a; b) is the largest of its values."
+  abs              | "abs(x) is x without its sign."
+  mod              | "mod(a; b) is what is left when a is divided by b. It has the sign of b."
+  floor            | "floor(x) is the largest whole number that is not above x."
+  ceiling          | "ceiling(x) is the smallest whole number that is not below x."
+  whole_part       | "whole_part(x) is x without its decimals."
+  round_half_even  | "round_half_even(x; p) is x to p decimal places. A tie goes to the even digit."
+  round_half_up    | "round_half_up(x; p) is x to p decimal places. A tie goes away from zero."
+  round_half_down  | "round_half_down(x; p) is x to p decimal places. A tie goes toward zero."
+  round_up         | "round_up(x; p) is x to p decimal places, always going away from zero."
+  round_down       | "round_down(x; p) is x to p decimal places, always going toward zero."
+  round_ceiling    | "round_ceiling(x; p) is x to p decimal places, never going below x."
+  round_floor      | "round_floor(x; p) is x to p decimal places, never going above x."
+}
+
+pub table Relation | sign: Str {
+  equal            | "="
+  unequal          | "≠"
+  less             | "<"
+  at_most          | "≤"
+  greater          | ">"
+  at_least         | "≥"
+}
+
+pub fn exact(number: Ratio) -> Expr {
+  if number.is_negative() { :negate(:number(number.abs())) } else { :number(number) }
+}
+
+pub fn whole(number: Int) -> Expr { exact(ratio.whole(number)) }
