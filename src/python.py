@@ -1,0 +1,225 @@
+"""Reads a Python file into the records of python.stet. The file is parsed, and never run."""
+import ast
+import decimal
+import fractions
+import io
+import math
+import tokenize
+import warnings
+
+from stet import (
+    Action, Code, Comment, Comprehension, Field, Function, Loop, Module, Operator, Parameter, Problem, Statement,
+)
+
+OPERATORS = {
+    ast.Add: Operator.add, ast.Sub: Operator.subtract, ast.Mult: Operator.multiply, ast.Div: Operator.divide,
+    ast.FloorDiv: Operator.floor_divide, ast.Mod: Operator.modulo, ast.Pow: Operator.power,
+    ast.Eq: Operator.equal, ast.NotEq: Operator.unequal, ast.Lt: Operator.less, ast.LtE: Operator.at_most,
+    ast.Gt: Operator.greater, ast.GtE: Operator.at_least, ast.In: Operator.within, ast.NotIn: Operator.within,
+    ast.And: Operator.both, ast.Or: Operator.either,
+}
+
+# `from x import *` could replace any name, so it's only followed for these.
+KNOWN_MODULES = {"decimal": decimal, "fractions": fractions, "math": math}
+
+LOGGERS = {"log", "logger", "logging"}
+HARMLESS_CALLS = {"abs", "float", "format", "int", "len", "max", "min", "repr", "round", "str", "sum"}
+
+
+def parse(source):
+    try:
+        with warnings.catch_warnings():
+            warnings.simplefilter("ignore")
+            tree = ast.parse(source)
+        # ast also ends a line at a lone CR, and the comments' line numbers have to agree with it.
+        return module(tree, comments(source.replace(b"\r\n", b"\n").replace(b"\r", b"\n")))
+    except SyntaxError as error:
+        raise Problem(error.lineno or None, f"this isn't valid Python: {error.msg}") from None
+    except (ValueError, tokenize.TokenError) as error:
+        raise Problem(None, f"this isn't valid Python: {error}") from None
+    except (RecursionError, MemoryError):
+        raise Problem(None, "the code is nested too deeply for Python to read") from None
+
+
+def comments(source):
+    found = {}
+    for token in tokenize.tokenize(io.BytesIO(source).readline):
+        if token.type == tokenize.COMMENT:
+            line, column = token.start
+            found[line] = Comment(token.string.lstrip("#:").strip(), not token.line[:column].strip())
+    return found
+
+
+def module(tree, found_comments):
+    imports, statements, functions, fields = {}, [], [], []
+    for node in tree.body:
+        match node:
+            case ast.Import(names):
+                imports.update((name.asname or name.name, name.name) for name in names)
+            case ast.ImportFrom(source, [ast.alias("*")], 0) if source in KNOWN_MODULES:
+                names = [name for name in dir(KNOWN_MODULES[source]) if not name.startswith("_")]
+                imports.update((name, f"{source}.{name}") for name in names)
+            case ast.ImportFrom(source, names, level) if names[0].name != "*":
+                prefix = "." * level + (source or "")
+                imports.update((name.asname or name.name, f"{prefix}.{name.name}") for name in names)
+            case ast.FunctionDef() | ast.AsyncFunctionDef():
+                functions.append(function(node))
+            case ast.ClassDef():
+                imports[node.name] = f"the class {node.name}"
+                fields += [
+                    Field(field.target.id, field.lineno)
+                    for field in node.body
+                    if isinstance(field, ast.AnnAssign) and isinstance(field.target, ast.Name)
+                ]
+            case ast.If(test, _, []) if ast.unparse(test) == "__name__ == '__main__'":
+                pass
+            case ast.Expr(ast.Call(ast.Name("print"))):
+                pass
+            case _:
+                statements += block([node])
+    return Module(description(tree), imports, statements, functions, fields, found_comments)
+
+
+def description(node):
+    return valid_text(ast.get_docstring(node) or "")
+
+
+def valid_text(text):
+    """An escape can put half of a surrogate pair in a string, which isn't UTF-8."""
+    return text.encode("utf-8", "backslashreplace").decode()
+
+
+def function(node):
+    arguments = node.args
+    positional = arguments.posonlyargs + arguments.args
+    presets = [None] * (len(positional) - len(arguments.defaults)) + arguments.defaults + arguments.kw_defaults
+    parameters = [
+        Parameter(argument.arg, argument.lineno, preset and code(preset))
+        for argument, preset in zip(positional + arguments.kwonlyargs, presets)
+    ]
+    is_plain = isinstance(node, ast.FunctionDef) and not (node.decorator_list or arguments.vararg or arguments.kwarg)
+    return Function(node.name, node.lineno, description(node), parameters, block(node.body), is_plain)
+
+
+def block(nodes):
+    return [statement(node) for node in nodes if not changes_nothing(node)]
+
+
+def changes_nothing(node):
+    match node:
+        case ast.Pass() | ast.Expr(ast.Constant()) | ast.AnnAssign(value=None):
+            return True
+        case ast.Expr(ast.Call(ast.Name("print")) as call):
+            return only_reads(call)
+        case ast.Expr(ast.Call(ast.Attribute(ast.Name(logger))) as call) if logger in LOGGERS:
+            return call.func.attr in {"debug", "info", "warning", "error"} and only_reads(call)
+    return False
+
+
+def only_reads(call):
+    for node in ast.walk(call):
+        if isinstance(node, (ast.NamedExpr, ast.Yield, ast.YieldFrom, ast.Await)):
+            return False
+        if isinstance(node, ast.Call) and node is not call and ast.unparse(node.func) not in HARMLESS_CALLS:
+            return False
+    return True
+
+
+def statement(node):
+    parts = [node]
+    match node:
+        case ast.Assign(targets, value):
+            action = Action.assign([code(target) for target in targets], code(value))
+        case ast.AnnAssign(target, _, value):
+            action, parts = Action.assign([code(target)], code(value)), [target, value]
+        case ast.AugAssign(target, operator, value) if type(operator) in OPERATORS:
+            action = Action.assign([code(target)], code(ast.BinOp(target, operator, value)))
+            parts = [target, node]
+        case ast.If(test, body, otherwise):
+            action, parts = Action.branch(code(test), block(body), block(otherwise)), [test]
+        case ast.For(target, source, body, []):
+            action, parts = Action.for_each(code(target), code(source), block(body)), [target, source]
+        case ast.Return(value) if value:
+            action = Action.give_back(code(value))
+        case ast.Raise(error):
+            action = Action.refuse(reason(error.args[0] if isinstance(error, ast.Call) and error.args else None))
+        case ast.Assert(test, message):
+            refusal = Statement(node.lineno, node.end_lineno, Action.refuse(reason(message)), [])
+            action = Action.branch(Code.opposite(code(test)), [refusal], [])
+        case ast.Continue():
+            action = Action.next_item
+        case ast.Break():
+            action = Action.leave_loop
+        case ast.Expr(value):
+            action = Action.evaluate(code(value))
+        case _:
+            action = Action.other(quoted(node))
+    mentions = [name.id for part in parts for name in ast.walk(part) if isinstance(name, ast.Name)]
+    return Statement(node.lineno, parts[-1].end_lineno, action, mentions)
+
+
+def reason(message):
+    return valid_text(message.value) if isinstance(message, ast.Constant) and isinstance(message.value, str) else ""
+
+
+def quoted(node):
+    return valid_text(ast.unparse(node).partition("\n")[0])
+
+
+def code(node):
+    match node:
+        case ast.Constant(bool(value)):
+            return Code.truth(value)
+        case ast.Constant(int(value) | float(value)) if value != math.inf:
+            return Code.number(repr(value))  # For a float, that's the shortest decimal that gives it.
+        case ast.Constant(str(value)) if value == valid_text(value):
+            return Code.words(value)
+        case ast.Name(name):
+            return Code.variable(name)
+        case ast.UnaryOp(ast.USub(), operand):
+            return Code.negative(code(operand))
+        case ast.UnaryOp(ast.UAdd(), operand):
+            return Code.binary(Operator.multiply, Code.number("1"), code(operand))
+        case ast.UnaryOp(ast.Not(), operand):
+            return Code.opposite(code(operand))
+        case ast.BinOp(left, operator, right) if type(operator) in OPERATORS:
+            return Code.binary(OPERATORS[type(operator)], code(left), code(right))
+        case ast.BoolOp(operator, values):
+            return chain(OPERATORS[type(operator)], [code(value) for value in values])
+        case ast.Compare(left, operators, rights) if all(type(operator) in OPERATORS for operator in operators):
+            return chain(Operator.both, list(map(comparison, [left, *rights], operators, rights)))
+        case ast.IfExp(test, value, otherwise):
+            return Code.choice(code(test), code(value), code(otherwise))
+        case ast.Call(callee, arguments, keywords) if all(keyword.arg for keyword in keywords):
+            named = [(keyword.arg, code(keyword.value)) for keyword in keywords]
+            return Code.call(code(callee), [code(argument) for argument in arguments], named)
+        case ast.Attribute(value, name):
+            return Code.attribute(code(value), name)
+        case ast.Subscript(value, key):
+            return Code.subscript(code(value), code(key))
+        case ast.List(items) | ast.Tuple(items):
+            return Code.sequence([code(item) for item in items])
+        case ast.Dict(keys, values) if all(keys):
+            return Code.dictionary([(code(key), code(value)) for key, value in zip(keys, values)])
+        case ast.ListComp(item, generators) | ast.GeneratorExp(item, generators):
+            is_generator = isinstance(node, ast.GeneratorExp)
+            return Code.comprehension(Comprehension(None, code(item), loops(generators), is_generator))
+        case ast.DictComp(key, item, generators):
+            return Code.comprehension(Comprehension(code(key), code(item), loops(generators), False))
+    return Code.other(quoted(node))
+
+
+def chain(operator, operands):
+    first, *rest = operands
+    return Code.binary(operator, first, chain(operator, rest)) if rest else first
+
+
+def comparison(left, operator, right):
+    if isinstance(operator, (ast.In, ast.NotIn)) and isinstance(right, ast.Set):
+        right = ast.Tuple(right.elts)
+    test = Code.binary(OPERATORS[type(operator)], code(left), code(right))
+    return Code.opposite(test) if isinstance(operator, ast.NotIn) else test
+
+
+def loops(generators):
+    return [Loop(code(each.target), code(each.iter), [code(test) for test in each.ifs]) for each in generators]

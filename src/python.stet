@@ -1,0 +1,91 @@
+// The syntax of a Python file. python.py answers the port with ast and tokenize, and never runs the
+// file. It decides nothing about meaning: what it has no case for arrives as `other`.
+import ./problem { Problem }
+
+pub port Python {
+  parse(source: [u8]) readonly -> Module fails Problem
+}
+
+pub data Module {
+  description: Text,
+  imports: Map<Text, Text>,     // Such as "floor" for "math.floor".
+  statements: List<Statement>,  // Those at the top level, apart from imports and definitions.
+  functions: List<Function>,
+  fields: List<Field>,
+  comments: Map<Int, Comment>,  // By line.
+}
+
+pub data Comment { text: Text, is_alone: Bool }
+
+// A field that a class declares. Only its comment is used.
+pub data Field { name: Text, line: Int }
+
+pub data Function {
+  name: Text,
+  line: Int,
+  description: Text,
+  parameters: List<Parameter>,
+  body: List<Statement>,
+  is_plain: Bool,  // It has no decorator, *args or **kwargs, and isn't async.
+}
+
+pub data Parameter { name: Text, line: Int, preset: Code? }
+
+// For an `if` or a `for`, the last line and the mentions are those of its header.
+pub data Statement {
+  line: Int,
+  last_line: Int,
+  action: Action,
+  mentions: List<Text>,  // A variable is here as many times as it's written.
+}
+
+// `x += y` arrives as `x = x + y`, and `assert x` as `if not x: raise`.
+pub type Action =
+  | assign(List<Code>, Code)
+  | branch(Code, List<Statement>, List<Statement>)
+  | for_each(Code, Code, List<Statement>)
+  | give_back(Code)
+  | refuse(Text)
+  | next_item
+  | leave_loop
+  | evaluate(Code)
+  | other(Text)
+
+// `a < b < c` arrives as `a < b and b < c`.
+pub type Code =
+  | number(Text)
+  | words(Text)
+  | truth(Bool)
+  | variable(Text)
+  | negative(Code)
+  | opposite(Code)
+  | binary(Operator, Code, Code)
+  | choice(Code, Code, Code)  // The test comes first.
+  | call(Code, List<Code>, List<(Text, Code)>)
+  | attribute(Code, Text)
+  | subscript(Code, Code)
+  | sequence(List<Code>)
+  | dictionary(List<(Code, Code)>)
+  | comprehension(Comprehension)
+  | other(Text)
+
+pub type Operator =
+  | add
+  | subtract
+  | multiply
+  | divide
+  | floor_divide
+  | modulo
+  | power
+  | equal
+  | unequal
+  | less
+  | at_most
+  | greater
+  | at_least
+  | within
+  | both
+  | either
+
+pub data Comprehension { key: Code?, item: Code, loops: List<Loop>, is_generator: Bool }
+pub data Loop { target: Code, source: Code, tests: List<Code> }
