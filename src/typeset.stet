@@ -2,10 +2,11 @@
 import printf
 import ./block { Block, beside, text }
 import ./brackets
-import ./expression { Expr, IndexId, StepId }
+import ./expression { Expr, StepId }
 import ./figures
+import ./symbols { Symbols }
 
-pub data Style { symbols: Map<StepId, Text>, letters: Map<IndexId, Text>, places: figures.Places }
+pub data Style { symbols: Symbols, places: figures.Places }
 
 // The expression on one row.
 pub fn Style.row(self, expr: Expr) -> Block { beside(@pieces(expr)) }
@@ -56,7 +57,7 @@ fn Style.operand_pieces(self, expr: Expr) -> List<Block> {
     :worked(number) => [text(figures.displayed(number, @places))]
     :words(words) => [text(quoted(words))]
     :truth(is_true) => [text(if is_true { "yes" } else { "no" })]
-    :index(id) => [text(@letters[id])]
+    :index(id) => [text(@symbols.of(:index(id)))]
     :value(id, subscripts) => [@symbol(id, subscripts)]
     :divide(top, bottom) => [block.fraction(@row(top), @row(bottom))]
     :power(base, exponent) => [block.raised(beside(@base(base)), @row(exponent))]
@@ -74,10 +75,10 @@ fn Style.operand_pieces(self, expr: Expr) -> List<Block> {
 }
 
 pub fn Style.symbol(self, id: StepId, subscripts: [Expr]) -> Block {
-  if subscripts.is_empty() { return text(@symbols[id]) }
+  if subscripts.is_empty() { return text(@symbols.of(:step(id))) }
   inside = beside(joined(subscripts.map(subscript => @pieces(subscript)), "; "))
   beside([
-    text(@symbols[id]),
+    text(@symbols.of(:step(id))),
     block.fence(:open_square, inside),
     inside,
     block.fence(:close_square, inside),

@@ -1,15 +1,11 @@
-import ./expression { whole }
+import ./expression { IndexId, whole }
 
 const a = Expr.value(StepId(0), [])
 const b = Expr.value(StepId(1), [])
 const i = Expr.index(IndexId(0))
 
 fn style() -> Style {
-  Style {
-    symbols: Map.of_pairs([(StepId(0), "a"), (StepId(1), "b")]),
-    letters: Map.of_pairs([(IndexId(0), "i")]),
-    places: 4,
-  }
+  Style { symbols: symbols.assign([(StepId(0), "a"), (StepId(1), "b")], [IndexId(0)]), places: 4 }
 }
 
 fn drawn(expr: Expr) -> Text { style().row(expr).printed().trim_suffix("\n") }
