@@ -1,0 +1,41 @@
+// Lays out the steps of a method, as they appear in the method and again in the worked example.
+import ./block { Block, beside, text }
+import ./expression { StepId }
+import ./figures
+import ./method { Method, Step }
+import ./symbols
+import ./typeset { Style }
+
+pub data Layout {
+  style: Style,
+  width: Int,
+  numbers: Map<StepId, Int>,  // Every step but an input has one.
+}
+
+pub fn Layout.new(method: Method, width: Int, places: figures.Places) -> Layout {
+  var numbers = Map<StepId, Int>()
+  for id, step in method.steps {
+    if step.origin != :input { numbers[id] = numbers.size + 1 }
+  }
+
+  names = method.steps.map((id, step) => (id, step.name))
+  Layout { style: Style { symbols: symbols.assign(names, []), places }, width, numbers }
+}
+
+// The width of the margin that holds the steps' numbers.
+pub fn Layout.margin(self) -> Int { "({@numbers.size})  ".size }
+
+// Continues a row after `lead`, on as many rows as it takes.
+pub fn Layout.hanging(self, lead: Block, pieces: [Block], indent: Int = 0) -> Block {
+  beside([lead, block.wrapped(pieces, @width - @margin() - indent - lead.width)])
+}
+
+pub fn Layout.formula(self, id: StepId, step: Step) -> Block {
+  lead = beside([@style.symbol(id, []), text(" = ")])
+  body = match step.formula {
+    :plain(expr) => @hanging(lead, @style.pieces(expr))
+    :input(_) => panic("an input has no formula to show")
+  }
+
+  beside([text("({@numbers[id]})".pad_end(@margin())), body])
+}

@@ -1,0 +1,16 @@
+import ./example
+import ./formulas { Layout }
+import ./method { Method }
+import ./python { Python }
+import ./translate/translate
+
+// Translates the last function in the code.
+pub fn translated(code: Str, inputs: Str) -> Method {
+  module = Python.parse(code)
+  translate.translate(module, module.functions[module.functions.size - 1], example.parse(inputs))
+}
+
+pub fn drawn(method: Method) -> Text {
+  layout = Layout(method, 80, 4)
+  layout.numbers.map((id, _) => layout.formula(id, method.steps[id]).printed()).join("").trim_end()
+}

@@ -1,0 +1,20 @@
+// A calculation as a list of formulas. Each step defines one value once, so a variable that the
+// code assigns three times is three steps.
+import ./example { Move, Shape }
+import ./expression { Expr, StepId }
+
+pub data Method {
+  name: Text,
+  steps: Map<StepId, Step>,  // In the order that they are read in.
+  outputs: List<Output>,
+}
+
+pub data Step { name: Text, line: Int, origin: Origin, shape: Shape, formula: Formula }
+
+// An unnamed step is a part of an expression that needs a line, and its name is made up.
+pub type Origin = input | constant | assigned | unnamed
+
+pub type Formula = input(List<Move>) | plain(Expr)
+
+// Something that the function returns. Its value is always a symbol.
+pub data Output { name: Text, value: Expr }

@@ -1,0 +1,74 @@
+// Follows a function's statements.
+part of translate
+
+// The function's parameters are already bound.
+fn Translator.run_function(edit self, function: Function) -> Binding {
+  @place.line = function.line
+  if not function.is_plain { fail @unsupported("a decorator, async, *args or **kwargs") }
+
+  // In Python, a variable that is assigned anywhere in a function hides a constant throughout it.
+  for name in assigned_names(function.body) {
+    _ = @place.names.get_or_insert(name, :unavailable("{name} may have no value here"))
+  }
+
+  for statement in function.body {
+    @run(statement)
+    if @returned.take() is some(result) { return result }
+  }
+
+  @place.line = function.line
+  fail @problem("{function.name} can end without returning a value")
+}
+
+fn Translator.run(edit self, statement: Statement) {
+  @place.line = statement.line
+  match statement.action {
+    :assign(targets, code) => {
+      value = @value(code)
+      for target in targets { @assign(target, value) }
+    }
+    :give_back(code) => @returned = @value(code)
+    :other(source) => fail @unsupported("`{source}`")
+    else => fail @unsupported("this statement")
+  }
+}
+
+fn Translator.assign(edit self, target: Code, value: Binding) {
+  match target {
+    :variable(name) => @place.names[name] = @named(name, @place.origin, value)
+    :sequence(targets) => for at, part in @unpacked(value, targets.size) {
+      @assign(targets[at], part)
+    }
+    else => fail @unsupported("changing a part of a list or a record")
+  }
+}
+
+fn Translator.unpacked(edit self, value: Binding, size: Int) -> List<Binding> {
+  if value is :items(items) and items.size == size { return items }
+  fail @problem("this can't be unpacked into {size} values")
+}
+
+fn only_names(target: Code) -> Bool {
+  if target is :sequence(parts) {
+    parts.all(part => only_names(part))
+  } else {
+    target is :variable(_)
+  }
+}
+
+fn target_names(target: Code) -> List<Text> {
+  match target {
+    :variable(name) => [name]
+    :sequence(parts) => parts.flat_map(part => target_names(part))
+    else => []
+  }
+}
+
+fn assigned_names(statements: [Statement]) -> List<Text> {
+  statements.flat_map(statement => match statement.action {
+    :assign(targets, _) => targets.flat_map(target => target_names(target))
+    :branch(_, body, otherwise) => assigned_names(body) + assigned_names(otherwise)
+    :for_each(target, _, body) => target_names(target) + assigned_names(body)
+    else => List<Text>()
+  })
+}

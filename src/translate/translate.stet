@@ -1,0 +1,126 @@
+// Turns a Python function into a Method, by running it on formulas in place of numbers. Whatever
+// can't be put as a formula is refused.
+part bindings, statements, values
+
+import /src/example { Example, Move, Shape }
+import /src/expression { Expr, StepId }
+import /src/method { Formula, Method, Origin, Output, Step }
+import /src/problem { Problem }
+import /src/python { Code, Function, Module, Operator, Statement }
+import /src/ratio
+
+type Translator {
+  module: Module,
+  example: Example,
+  steps: Map<StepId, Step> = Map(),
+  shapes: List<Shape> = [],  // By StepId.
+  known: Map<(Text, Formula), Expr> = Map(),
+  constants: Map<Text, Binding> = Map(),
+  place: Place = Place {},
+  returned: Binding? = none,
+}
+
+// Where the translation has got to.
+type Place { names: Map<Text, Binding> = Map(), line: Int = 0, origin: Origin = :assigned }
+
+pub fn translate(module: Module, function: Function, example: Example) -> Method {
+  var translator = Translator { module, example }
+  translator.check_top_level()
+  translator.bind_inputs(function)
+  result = translator.run_function(function)
+  outputs = translator.outputs(function.name, result)
+  Method { name: function.name, steps: translator.steps, outputs }
+}
+
+fn Translator.problem(self, message: Text) -> Problem { Problem { line: @place.line, message } }
+
+fn Translator.unsupported(self, what: Str) -> Problem {
+  @problem("{what} can't be put as a formula")
+}
+
+// Anything but an assignment could change a constant, or how Decimals round.
+fn Translator.check_top_level(edit self) {
+  for statement in @module.statements {
+    if statement.action is :assign(targets, _) and targets.all(target => only_names(target)) {
+      continue
+    }
+
+    @place.line = statement.line
+    fail @problem("outside a function, only imports, definitions and constants can be followed")
+  }
+}
+
+fn Translator.bind_inputs(edit self, function: Function) {
+  for name in @example.names() {
+    if function.parameters.any(parameter => parameter.name == name) { continue }
+    fail Problem {
+      line: none,
+      message: "the example gives {name}, which {function.name} doesn't take",
+    }
+  }
+
+  var names = Map<Text, Binding>()
+  for parameter in function.parameters {
+    @place.line = parameter.line
+    if parameter.preset is some(preset) and not @example.names().has(parameter.name) {
+      value = @value(preset)
+      names[parameter.name] = @named(parameter.name, :constant, value)
+    } else {
+      names[parameter.name] = @input([:field(parameter.name)])
+    }
+  }
+
+  @place.names = names
+}
+
+fn Translator.input(edit self, path: [Move]) -> Binding {
+  shape = @example.shape(path)
+    else return :unavailable("the example has no value for {example.describe(path, [])}")
+  if shape is :list | :object {
+    return :unavailable("only single values are supported so far")
+  }
+
+  [:field(name)] = path else panic("an input is a parameter")
+  :scalar(@define(name, :input, shape, :input(path)))
+}
+
+// Adds a step, unless there is one just like it, and returns its symbol.
+fn Translator.define(edit self, name: Str, origin: Origin, shape: Shape, formula: Formula) -> Expr {
+  key: (Text, Formula) = (name, formula)
+  if @known.get(key) is some(symbol) { return symbol }
+
+  id = StepId(@shapes.size)
+  @shapes.push(shape)
+  @steps[id] = Step { name, line: @place.line, origin, shape, formula }
+  @known[key] = :value(id, [])
+  :value(id, [])
+}
+
+// A constant is translated when it's first used, so that the others may be anything.
+fn Translator.constant(edit self, name: Str) -> Binding {
+  if @constants.get(name) is some(binding) { return binding }
+  [statement] = @module.statements.filter(statement => assigned_names([statement]).has(name))
+    else fail @problem("{name} must be a variable, or a constant that this file assigns once")
+
+  @constants[name] = :unavailable("{name} is defined in terms of itself")
+  caller = replace(edit @place, Place { origin: :constant })
+  @run(statement)
+  @constants[name] = @place.names[name]
+  @place = caller
+  @constants[name]
+}
+
+fn Translator.outputs(edit self, name: Str, result: Binding) -> List<Output> {
+  match result {
+    :scalar(value) if value is :value(_, []) => [Output { name, value }]
+    :scalar(value) => [
+      Output { name, value: @define(name, :assigned, @shape(value), :plain(value)) },
+    ]
+    :items(items) => {
+      var outputs = List<Output>()
+      for at, item in items { outputs.append(@outputs("{name}_{at + 1}", item)) }
+      outputs
+    }
+    :unavailable(reason) => fail @problem(reason)
+  }
+}
