@@ -110,14 +110,14 @@ pub fn quoted(words: Str) -> Text {
 pub fn bracketed(take pieces: List<Block>) -> List<Block> {
   inside = beside(pieces)
   last = pieces.size - 1
-  pieces[0] = beside([block.fence(:open_round, inside), pieces[0]])
-  pieces[last] = beside([pieces[last], block.fence(:close_round, inside)])
+  pieces[0] = beside([block.fence(:open_round, inside), copy pieces[0]])
+  pieces[last] = beside([copy pieces[last], block.fence(:close_round, inside)])
   pieces
 }
 
 // Puts words before the first piece.
 pub fn after(words: Str, take pieces: List<Block>) -> List<Block> {
-  pieces[0] = beside([text(words), pieces[0]])
+  pieces[0] = beside([text(words), copy pieces[0]])
   pieces
 }
 

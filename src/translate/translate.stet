@@ -86,7 +86,7 @@ fn Translator.input(edit self, path: [Move]) -> Binding {
 
 // Adds a step, unless there is one just like it, and returns its symbol.
 fn Translator.define(edit self, name: Str, origin: Origin, shape: Shape, formula: Formula) -> Expr {
-  key: (Text, Formula) = (name, formula)
+  key: (Text, Formula) = (name, copy formula)
   if @known.get(key) is some(symbol) { return symbol }
 
   id = StepId(@shapes.size)
