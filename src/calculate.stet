@@ -24,7 +24,11 @@ pub fn Line.new(take shown: Expr) -> Line {
 // The figure as later lines use it. It's exact, however it ends up displayed.
 pub fn Line.answer(self) -> Expr {
   if @shown is :number(_) | :negate(:number(_)) { return @shown }
-  match @figure {
+  as_worked(@figure)
+}
+
+pub fn as_worked(figure: Figure) -> Expr {
+  match figure {
     :number(number) if number.is_negative() => :negate(:worked(number.abs()))
     :number(number) => :worked(number)
     :words(words) => :words(words)

@@ -60,3 +60,25 @@ pub fn exact(number: Ratio) -> Expr {
 }
 
 pub fn whole(number: Int) -> Expr { exact(ratio.whole(number)) }
+
+// Replaces each outermost part for which `replacement` has an answer.
+pub fn Expr.rewritten<E>(self, replacement: fn(Expr) -> Expr? fails E) -> Expr {
+  if replacement(self) is some(replaced) { return replaced }
+  match self {
+    :number(_) | :worked(_) | :words(_) | :truth(_) | :index(_) => self
+    :value(id, subscripts) => :value(id, subscripts.map(each => each.rewritten(replacement)))
+    :negate(a) => :negate(a.rewritten(replacement))
+    :add(a, b) => :add(a.rewritten(replacement), b.rewritten(replacement))
+    :subtract(a, b) => :subtract(a.rewritten(replacement), b.rewritten(replacement))
+    :multiply(a, b) => :multiply(a.rewritten(replacement), b.rewritten(replacement))
+    :divide(a, b) => :divide(a.rewritten(replacement), b.rewritten(replacement))
+    :power(a, b) => :power(a.rewritten(replacement), b.rewritten(replacement))
+    :call(function, arguments) =>
+      :call(function, arguments.map(each => each.rewritten(replacement)))
+    :compare(relation, a, b) =>
+      :compare(relation, a.rewritten(replacement), b.rewritten(replacement))
+    :all_of(tests) => :all_of(tests.map(each => each.rewritten(replacement)))
+    :any_of(tests) => :any_of(tests.map(each => each.rewritten(replacement)))
+    :opposite(a) => :opposite(a.rewritten(replacement))
+  }
+}

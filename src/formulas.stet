@@ -1,4 +1,7 @@
 // Lays out the steps of a method, as they appear in the method and again in the worked example.
+import printf
+import unicode
+import unicode/wrapping
 import ./block { Block, beside, text }
 import ./expression { StepId }
 import ./figures
@@ -24,6 +27,13 @@ pub fn Layout.new(method: Method, width: Int, places: figures.Places) -> Layout 
 
 // The width of the margin that holds the steps' numbers.
 pub fn Layout.margin(self) -> Int { "({@numbers.size})  ".size }
+
+// Wraps words, which may have come from the code's comments, to the sheet's width.
+pub fn Layout.prose(self, words: Str, indent: Int = 0) -> Text {
+  safe = printf.replace_control_chars(unicode.words(words).join(" "))
+  lines = wrapping.at_spaces(safe, F64(@width - indent), line => F64(unicode.display_width(line)))
+  lines.map(line => "{" ".repeat(indent)}{line}\n").join("")
+}
 
 // Continues a row after `lead`, on as many rows as it takes.
 pub fn Layout.hanging(self, lead: Block, pieces: [Block], indent: Int = 0) -> Block {

@@ -5,8 +5,10 @@ import ./expression { Expr, StepId }
 
 pub data Method {
   name: Text,
+  line: Int,
   steps: Map<StepId, Step>,  // In the order that they are read in.
   outputs: List<Output>,
+  visits: List<Visit>,
 }
 
 pub data Step { name: Text, line: Int, origin: Origin, shape: Shape, formula: Formula }
@@ -18,3 +20,7 @@ pub type Formula = input(List<Move>) | plain(Expr)
 
 // Something that the function returns. Its value is always a symbol.
 pub data Output { name: Text, value: Expr }
+
+// A place where the code works something out. A formula is only worked out when it's needed, so
+// without these an example that crashes the code, by dividing by zero, could still get a sheet.
+pub data Visit { value: Expr, line: Int }

@@ -4,7 +4,7 @@ part bindings, statements, values
 
 import /src/example { Example, Move, Shape }
 import /src/expression { Expr, StepId }
-import /src/method { Formula, Method, Origin, Output, Step }
+import /src/method { Formula, Method, Origin, Output, Step, Visit }
 import /src/problem { Problem }
 import /src/python { Code, Function, Module, Operator, Statement }
 import /src/ratio
@@ -16,6 +16,7 @@ type Translator {
   shapes: List<Shape> = [],  // By StepId.
   known: Map<(Text, Formula), Expr> = Map(),
   constants: Map<Text, Binding> = Map(),
+  visits: List<Visit> = [],
   place: Place = Place {},
   returned: Binding? = none,
 }
@@ -29,7 +30,13 @@ pub fn translate(module: Module, function: Function, example: Example) -> Method
   translator.bind_inputs(function)
   result = translator.run_function(function)
   outputs = translator.outputs(function.name, result)
-  Method { name: function.name, steps: translator.steps, outputs }
+  Method {
+    name: function.name,
+    line: function.line,
+    steps: translator.steps,
+    outputs,
+    visits: translator.visits,
+  }
 }
 
 fn Translator.problem(self, message: Text) -> Problem { Problem { line: @place.line, message } }
@@ -95,6 +102,8 @@ fn Translator.define(edit self, name: Str, origin: Origin, shape: Shape, formula
   @known[key] = :value(id, [])
   :value(id, [])
 }
+
+fn Translator.visit(edit self, value: Expr) { @visits.push(Visit { value, line: @place.line }) }
 
 // A constant is translated when it's first used, so that the others may be anything.
 fn Translator.constant(edit self, name: Str) -> Binding {

@@ -1,0 +1,40 @@
+import server/scenarios { CommandResult, run_command }
+
+fn with_files(code: Str, inputs: Str, scene: fn()) {
+  scenarios.run(main, autostart: false, files: [("fee.py", code), ("in.json", inputs)], scene)
+}
+
+const fee = """
+  def fee(paid, months):
+      monthly = paid / months
+      return monthly * months - monthly
+  """
+
+test "a sheet has the formulas, and figures that display rounding doesn't change" with scenarios {
+  with_files(fee, `{"paid": 1000, "months": 3}`, () => {
+    sheet = run_command("fee.py in.json --places 2").stdout
+    expect sheet.contains("""
+      (2)  fee = monthly × months − monthly
+
+           fee = ≈333.33 × 3 − ≈333.33 ≈ 666.67
+      """)
+  })
+}
+
+test "a problem is reported in one line, with no sheet" with scenarios {
+  with_files(fee, `{"paid": 1000, "months": 0}`, () => {
+    expect run_command("fee.py in.json") == CommandResult {
+      exit_code: 1,
+      stderr: "review-sheet: fee.py:2: with the example's figures, this divides by zero\n",
+    }
+
+    expect run_command("fee.py in.json --function x") == CommandResult {
+      exit_code: 1,
+      stderr: "review-sheet: fee.py: choose one of fee with --function\n",
+    }
+
+    expect run_command("x.py in.json")
+      == CommandResult { exit_code: 2, stderr: "review-sheet: \"x.py\": no such file or folder\n" }
+    expect run_command("fee.py in.json --width 3").exit_code == 2
+  })
+}

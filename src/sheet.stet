@@ -1,0 +1,28 @@
+// Puts a review sheet together.
+import ./example { Example }
+import ./figures
+import ./formulas { Layout }
+import ./method { Method }
+import ./work
+import ./worked_example
+
+pub data Settings { file_name: Text, width: Int, places: figures.Places }
+
+pub fn sheet(method: Method, example: Example, settings: Settings) -> Text {
+  worked = work.work(method, example)
+  layout = Layout(method, settings.width, settings.places)
+
+  var paragraphs: List<Text> = [heading("Calculation review sheet", "=")]
+  paragraphs.push(layout.prose("For the function {method.name} in {settings.file_name}."))
+
+  paragraphs.push(heading("The method", "-"))
+  for id, _ in layout.numbers {
+    paragraphs.push(layout.formula(id, method.steps[id]).printed())
+  }
+
+  paragraphs.push(heading("Worked example", "-"))
+  paragraphs += worked_example.paragraphs(method, worked, layout)
+  paragraphs.join("\n")
+}
+
+fn heading(title: Str, rule: Str) -> Text { "{title}\n{rule.repeat(title.size)}\n" }
