@@ -82,3 +82,24 @@ pub fn Expr.rewritten<E>(self, replacement: fn(Expr) -> Expr? fails E) -> Expr {
     :opposite(a) => :opposite(a.rewritten(replacement))
   }
 }
+
+// Calls `visit` on the expression, and on everything inside it.
+pub fn Expr.each_part(self, visit: fn(Expr)) {
+  visit(self)
+  match self {
+    :number(_) | :worked(_) | :words(_) | :truth(_) | :index(_) => {}
+    :negate(a) | :opposite(a) => a.each_part(visit)
+    :add(a, b)
+        | :subtract(a, b)
+        | :multiply(a, b)
+        | :divide(a, b)
+        | :power(a, b)
+        | :compare(_, a, b) => {
+      a.each_part(visit)
+      b.each_part(visit)
+    }
+    :value(_, parts) | :call(_, parts) | :all_of(parts) | :any_of(parts) => for part in parts {
+      part.each_part(visit)
+    }
+  }
+}

@@ -6,7 +6,7 @@ fn with_files(code: Str, inputs: Str, scene: fn()) {
 
 const fee = """
   def fee(paid, months):
-      monthly = paid / months
+      monthly = paid / months  # What is due each month
       return monthly * months - monthly
   """
 
@@ -18,6 +18,23 @@ test "a sheet has the formulas, and figures that display rounding doesn't change
 
            fee = ≈333.33 × 3 − ≈333.33 ≈ 666.67
       """)
+  })
+}
+
+test "the glossary has every symbol, and says which have no comment" with scenarios {
+  with_files(fee, `{"paid": 1000, "months": 3}`, () => {
+    expect run_command("fee.py in.json").stdout.contains("""
+      fee      No comment in the code explains this. Formula (2), from line 3.
+      monthly  What is due each month. Formula (1), from line 2.
+      months   No comment in the code explains this. Input: months.
+      paid     No comment in the code explains this. Input: paid.
+      """)
+  })
+}
+
+test "a comment can't put a terminal's escapes on the sheet" with scenarios {
+  with_files("def f(a):\n return a + 1  # \u{1b}[2J \u{202e}x", `{"a": 1}`, () => {
+    expect run_command("fee.py in.json").stdout.contains("\n\u{fffd}[2J \u{fffd}x.\n")
   })
 }
 

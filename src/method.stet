@@ -6,17 +6,32 @@ import ./expression { Expr, StepId }
 pub data Method {
   name: Text,
   line: Int,
+  introduction: List<Text>,  // The paragraphs of the docstrings.
   steps: Map<StepId, Step>,  // In the order that they are read in.
   outputs: List<Output>,
   visits: List<Visit>,
 }
 
-pub data Step { name: Text, line: Int, origin: Origin, shape: Shape, formula: Formula }
+pub data Step {
+  name: Text,
+  meaning: Text,  // What the comments say, which may be nothing.
+  line: Int,
+  origin: Origin,
+  shape: Shape,
+  formula: Formula,
+}
 
 // An unnamed step is a part of an expression that needs a line, and its name is made up.
 pub type Origin = input | constant | assigned | unnamed
 
 pub type Formula = input(List<Move>) | plain(Expr)
+
+pub fn Formula.expressions(self) -> List<Expr> {
+  match self {
+    :input(_) => []
+    :plain(expr) => [expr]
+  }
+}
 
 // Something that the function returns. Its value is always a symbol.
 pub data Output { name: Text, value: Expr }

@@ -2,6 +2,7 @@
 import ./example { Example }
 import ./figures
 import ./formulas { Layout }
+import ./glossary
 import ./method { Method }
 import ./work
 import ./worked_example
@@ -14,14 +15,22 @@ pub fn sheet(method: Method, example: Example, settings: Settings) -> Text {
 
   var paragraphs: List<Text> = [heading("Calculation review sheet", "=")]
   paragraphs.push(layout.prose("For the function {method.name} in {settings.file_name}."))
+  for words in method.introduction { paragraphs.push(layout.prose(words)) }
 
   paragraphs.push(heading("The method", "-"))
   for id, _ in layout.numbers {
-    paragraphs.push(layout.formula(id, method.steps[id]).printed())
+    step = method.steps[id]
+    if not step.meaning.is_empty() { paragraphs.push(layout.prose(step.meaning)) }
+    paragraphs.push(layout.formula(id, step).printed())
   }
+
+  paragraphs += [heading("Glossary", "-"), glossary.symbols(method, layout)]
 
   paragraphs.push(heading("Worked example", "-"))
   paragraphs += worked_example.paragraphs(method, worked, layout)
+
+  paragraphs.push(heading("How to read this sheet", "-"))
+  paragraphs += glossary.notation(method, layout)
   paragraphs.join("\n")
 }
 

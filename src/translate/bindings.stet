@@ -31,14 +31,14 @@ fn Translator.as_number(edit self, binding: Binding) -> Expr {
 }
 
 // Makes a step of each single value in a binding, and returns the binding with their symbols.
-fn Translator.named(edit self, name: Str, origin: Origin, binding: Binding) -> Binding {
+fn Translator.named(edit self, label: Label, binding: Binding) -> Binding {
   match binding {
     :scalar(expr) => {
-      symbol = @define(name, origin, @shape(expr), :plain(expr))
+      symbol = @define(label, @shape(expr), :plain(expr))
       @visit(symbol)
       :scalar(symbol)
     }
-    :items(items) => :items(items.map(item => @named(name, origin, item)))
+    :items(items) => :items(items.map(item => @named(label, item)))
     :unavailable(_) => binding
   }
 }

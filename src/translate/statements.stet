@@ -22,6 +22,7 @@ fn Translator.run_function(edit self, function: Function) -> Binding {
 
 fn Translator.run(edit self, statement: Statement) {
   @place.line = statement.line
+  @place.comment = commentary.around(@module, statement.line, statement.last_line)
   match statement.action {
     :assign(targets, code) => {
       value = @value(code)
@@ -35,12 +36,16 @@ fn Translator.run(edit self, statement: Statement) {
 
 fn Translator.assign(edit self, target: Code, value: Binding) {
   match target {
-    :variable(name) => @place.names[name] = @named(name, @place.origin, value)
+    :variable(name) => @place.names[name] = @named(@label(name), value)
     :sequence(targets) => for at, part in @unpacked(value, targets.size) {
       @assign(targets[at], part)
     }
     else => fail @unsupported("changing a part of a list or a record")
   }
+}
+
+fn Translator.label(self, name: Str) -> Label {
+  Label { name, meaning: @place.comment, origin: @place.origin }
 }
 
 fn Translator.unpacked(edit self, value: Binding, size: Int) -> List<Binding> {

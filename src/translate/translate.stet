@@ -2,6 +2,7 @@
 // can't be put as a formula is refused.
 part bindings, statements, values
 
+import /src/commentary
 import /src/example { Example, Move, Shape }
 import /src/expression { Expr, StepId }
 import /src/method { Formula, Method, Origin, Output, Step, Visit }
@@ -11,10 +12,11 @@ import /src/ratio
 
 type Translator {
   module: Module,
+  function: Function,
   example: Example,
   steps: Map<StepId, Step> = Map(),
   shapes: List<Shape> = [],  // By StepId.
-  known: Map<(Text, Formula), Expr> = Map(),
+  known: Map<(Text, Text, Formula), Expr> = Map(),
   constants: Map<Text, Binding> = Map(),
   visits: List<Visit> = [],
   place: Place = Place {},
@@ -22,10 +24,18 @@ type Translator {
 }
 
 // Where the translation has got to.
-type Place { names: Map<Text, Binding> = Map(), line: Int = 0, origin: Origin = :assigned }
+type Place {
+  names: Map<Text, Binding> = Map(),
+  line: Int = 0,
+  comment: Text = "",  // The one on the current statement.
+  origin: Origin = :assigned,
+}
+
+// What a new step is called, and what the code says about it.
+type Label { name: Text, meaning: Text = "", origin: Origin }
 
 pub fn translate(module: Module, function: Function, example: Example) -> Method {
-  var translator = Translator { module, example }
+  var translator = Translator { module, function, example }
   translator.check_top_level()
   translator.bind_inputs(function)
   result = translator.run_function(function)
@@ -33,6 +43,8 @@ pub fn translate(module: Module, function: Function, example: Example) -> Method
   Method {
     name: function.name,
     line: function.line,
+    introduction: commentary.introduction(module.description)
+      + commentary.introduction(function.description),
     steps: translator.steps,
     outputs,
     visits: translator.visits,
@@ -71,7 +83,9 @@ fn Translator.bind_inputs(edit self, function: Function) {
     @place.line = parameter.line
     if parameter.preset is some(preset) and not @example.names().has(parameter.name) {
       value = @value(preset)
-      names[parameter.name] = @named(parameter.name, :constant, value)
+      meaning = commentary.on_parameter(@module, function, parameter)
+      names[parameter.name] =
+        @named(Label { name: parameter.name, meaning, origin: :constant }, value)
     } else {
       names[parameter.name] = @input([:field(parameter.name)])
     }
@@ -88,17 +102,21 @@ fn Translator.input(edit self, path: [Move]) -> Binding {
   }
 
   [:field(name)] = path else panic("an input is a parameter")
-  :scalar(@define(name, :input, shape, :input(path)))
+  parameter = @function.parameters.first_where(each => each.name == name)
+    else panic("an input is a parameter")
+  meaning = commentary.on_parameter(@module, @function, parameter)
+  :scalar(@define(Label { name, meaning, origin: :input }, shape, :input(path)))
 }
 
 // Adds a step, unless there is one just like it, and returns its symbol.
-fn Translator.define(edit self, name: Str, origin: Origin, shape: Shape, formula: Formula) -> Expr {
-  key: (Text, Formula) = (name, copy formula)
+fn Translator.define(edit self, label: Label, shape: Shape, formula: Formula) -> Expr {
+  Label { name, meaning, origin } = label
+  key: (Text, Text, Formula) = (name, meaning, copy formula)
   if @known.get(key) is some(symbol) { return symbol }
 
   id = StepId(@shapes.size)
   @shapes.push(shape)
-  @steps[id] = Step { name, line: @place.line, origin, shape, formula }
+  @steps[id] = Step { name, meaning, line: @place.line, origin, shape, formula }
   @known[key] = :value(id, [])
   :value(id, [])
 }
@@ -123,7 +141,14 @@ fn Translator.outputs(edit self, name: Str, result: Binding) -> List<Output> {
   match result {
     :scalar(value) if value is :value(_, []) => [Output { name, value }]
     :scalar(value) => [
-      Output { name, value: @define(name, :assigned, @shape(value), :plain(value)) },
+      Output {
+        name,
+        value: @define(
+          Label { name, meaning: @place.comment, origin: :assigned },
+          @shape(value),
+          :plain(value),
+        ),
+      },
     ]
     :items(items) => {
       var outputs = List<Output>()

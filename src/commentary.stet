@@ -1,0 +1,108 @@
+// Finds what the code's comments and docstrings say about a value. Nothing found is an empty text.
+import unicode
+import ./python { Function, Module, Parameter }
+
+// Comments that are meant for a tool.
+const directives: List<Text> = ["!", "-*-", "coding:", "fmt:", "noqa", "pragma", "pylint:", "type:"]
+
+// A docstring's general description ends at one of these.
+const headings: List<Text> = [
+  "Args:", "Arguments:", "Parameters:", "Fields:", "Returns:", "Raises:",
+]
+
+fn is_for_people(comment: Str) -> Bool {
+  comment.chars.any(char => unicode.is_letter(char) or char.is_digit())
+    and not directives.any(directive => comment.starts_with(directive))
+}
+
+// The comments directly above some lines, and then those beside them.
+pub fn around(module: Module, line: Int, last_line: Int) -> Text {
+  var first = line
+  while module.comments.get(first - 1) is some(comment) and comment.is_alone { first -= 1 }
+
+  var above = List<Text>(), beside = List<Text>()
+  for at in first..=last_line {
+    comment = module.comments.get(at) else continue
+    words = comment.text.cut_text("  #").0
+    if not is_for_people(words) { continue }
+    if at < line { above.push(words) } else { beside.push(words) }
+  }
+
+  sentences([above.join(" "), beside.join(" ")])
+}
+
+// Joins remarks, with a full stop after each. Their capitals are left alone, as they may be names.
+pub fn sentences(remarks: [Text]) -> Text {
+  remarks
+    .filter(remark => not remark.is_empty())
+    .map(remark => if ".!?".has(remark[remark.size - 1]) {
+      remark
+    } else {
+      "{remark.trim_suffix(":")}."
+    })
+    .join(" ")
+}
+
+// A comment on a line with several parameters could be about any of them, so it isn't used.
+pub fn on_parameter(module: Module, function: Function, parameter: Parameter) -> Text {
+  has_own_line = parameter.line != function.line
+    and function.parameters.count(other => other.line == parameter.line) == 1
+  comment = if has_own_line { around(module, parameter.line, parameter.line) } else { "" }
+  if comment.is_empty() { defining(module, function, parameter.name) } else { comment }
+}
+
+// The comment on a class's field, unless two classes have a field with that name.
+pub fn on_field(module: Module, function: Function, name: Str) -> Text {
+  fields = module.fields.filter(field => field.name == name)
+  comment = if fields is [field] { around(module, field.line, field.line) } else { "" }
+  if comment.is_empty() { defining(module, function, name) } else { comment }
+}
+
+// Finds "name: what it means" in a docstring or in a comment.
+fn defining(module: Module, function: Function, name: Str) -> Text {
+  texts =
+    [function.description, module.description] + module.comments.map((_, comment) => comment.text)
+  for text in texts {
+    lines = text.lines()
+    for at, line in lines {
+      var words: List<Str> = [definition(line, name) else continue]
+      for next in lines[at + 1..] {
+        if next.is_blank() or indent(next) <= indent(line) or begins_definition(next) { break }
+        words.push(next.trim())
+      }
+
+      return sentences([words.join(" ").trim()])
+    }
+  }
+
+  ""
+}
+
+fn indent(line: Str) -> Int { line.size - line.trim_start().size }
+
+fn begins_definition(line: Str) -> Bool {
+  (before, after) = line.trim().trim_prefix("- ").cut(':')
+  after is not none and not before.has(' ')
+}
+
+// Takes "name: …", "name (type): …", "name -- …" and ":param name: …", with or without a bullet.
+fn definition(line: Str, name: Str) -> Str? {
+  var rest = (try line.trim().trim_prefix(":param ").trim_prefix("- ").strip_prefix(name)).trim()
+  if rest.starts_with("(") { rest = (try rest.cut(')').1).trim() }
+  (try (rest.strip_prefix(":") else rest.strip_prefix("-- "))).trim()
+}
+
+// The paragraphs of a docstring, up to its list of parameters.
+pub fn introduction(description: Str) -> List<Text> {
+  var paragraphs: List<Text> = [""]
+  for line in description.lines() {
+    if headings.has(line.trim()) or line.starts_with(":") { break }
+    if line.is_blank() {
+      paragraphs.push("")
+    } else {
+      paragraphs[paragraphs.size - 1] += " {line.trim()}"
+    }
+  }
+
+  paragraphs.filter(paragraph => not paragraph.is_empty()).map(paragraph => "{paragraph.trim()}")
+}

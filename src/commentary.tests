@@ -1,0 +1,46 @@
+import ./python { Python }
+
+const code = """
+  class Member:
+      paid: float  # what the member paid in
+  def share(
+      pool,  # what there is to share  # noqa
+      fee, tax,  # these two
+      rate,
+      cap,  # type: float
+  ):
+      '''Shares the pool.
+      It is fair.
+
+      Args:
+          rate (float): the part that is
+              kept back
+              claims: what was claimed
+          ratex: something else
+      '''
+      # Not about x.
+
+      # ------
+      # The first half,
+      # and the second
+      x = (pool  # in RM
+           + 1)
+      y = 2
+      # cap: the most that is paid
+  """
+
+test "a statement has the comments directly above it and beside it" {
+  module = Python.parse(code)
+  expect around(module, 23, 24) == "The first half, and the second. in RM."
+  expect around(module, 25, 25) == ""
+}
+
+test "an input is described by its own line, a docstring or a comment that names it" {
+  module = Python.parse(code)
+  function = module.functions[0]
+  expect function.parameters.map(parameter => on_parameter(module, function, parameter))
+    == ["what there is to share.", "", "", "the part that is kept back.", "the most that is paid."]
+  expect on_field(module, function, "paid") == "what the member paid in."
+  expect on_field(module, function, "claims") == "what was claimed."
+  expect introduction(function.description) == ["Shares the pool. It is fair."]
+}

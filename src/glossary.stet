@@ -1,0 +1,70 @@
+// Explains each symbol of a sheet, and the notation that it uses.
+import unicode
+import ./commentary
+import ./example
+import ./expression { Function, StepId }
+import ./formulas { Layout }
+import ./method { Method, Step }
+
+// The symbols in alphabetical order, each with its meaning and where it comes from.
+pub fn symbols(method: Method, layout: Layout) -> Text {
+  var entries = method.steps.map((id, step) => {
+    (layout.style.symbol(id, []).lines[0], explanation(id, step, layout))
+  })
+
+  entries.sort_by(((symbol, _)) => unicode.name_key(symbol))
+  widest = entries.map(((symbol, _)) => unicode.display_width(symbol)).max() else 0
+  indent = min(widest + 2, layout.width / 3)
+  entries
+    .map(((symbol, words)) => {
+      body = layout.prose(words, indent)
+      is_beside = unicode.display_width(symbol) + 2 <= indent
+      if is_beside { unicode.pad_end(symbol, indent) + body[indent..] } else { "{symbol}\n{body}" }
+    })
+    .join("")
+}
+
+fn explanation(id: StepId, step: Step, layout: Layout) -> Text {
+  source = match step.formula {
+    :input(path) => "Input: {example.describe(path, [])}"
+    else => "Formula ({layout.numbers[id]}), from line {step.line}"
+  }
+
+  meaning = if step.meaning.is_empty() {
+    "No comment in the code explains this"
+  } else {
+    step.meaning
+  }
+
+  commentary.sentences([meaning, source])
+}
+
+const on_symbols = """
+  Each symbol stands for one value. Where the code uses one name for several values, they are
+  numbered, as in x₁ and x₂.
+  """
+
+const on_figures = """
+  Every figure is worked out exactly. One that is marked ≈ is rounded for display only, and later
+  lines use its exact value. The program itself keeps a limited number of digits, so its answers
+  can differ in the last digits, or where a value lands exactly on a rounding tie or a threshold.
+  """
+
+pub fn notation(method: Method, layout: Layout) -> List<Text> {
+  var used = Set<Function>()
+  for _, step in method.steps {
+    for expr in step.formula.expressions() {
+      expr.each_part(part => {
+        if part is :call(function, _) { used.add(function) }
+      })
+    }
+  }
+
+  var paragraphs: List<Text> = [layout.prose(on_symbols), layout.prose(on_figures)]
+  functions = Function.all.filter(function => used.has(function))
+  if not functions.is_empty() {
+    paragraphs.push(functions.map(function => layout.prose(function.meaning)).join(""))
+  }
+
+  paragraphs
+}
