@@ -14,6 +14,8 @@ pub fn text(line: Str) -> Block {
 
 pub fn Block.height(self) -> Int { @lines.size }
 
+pub fn Block.centred(self) -> Block { Block { ..self, baseline: (@height() - 1) / 2 } }
+
 // The block's line that is `offset` lines below its baseline, or blanks if it has none there.
 fn Block.line_at(self, offset: Int) -> Text {
   @lines.get(@baseline + offset) else " ".repeat(@width)
@@ -54,6 +56,7 @@ pub table Fence | single: Str | top: Str | middle: Str | bottom: Str {
   close_round   | ")"         | "⎞"      | "⎟"         | "⎠"
   open_square   | "["         | "⎡"      | "⎢"         | "⎣"
   close_square  | "]"         | "⎤"      | "⎥"         | "⎦"
+  brace         | "\{"        | "⎧"      | "⎪"         | "⎩"
 }
 
 // A bracket that is as tall as what it encloses.

@@ -17,18 +17,24 @@ fn is_for_people(comment: Str) -> Bool {
 
 // The comments directly above some lines, and then those beside them.
 pub fn around(module: Module, line: Int, last_line: Int) -> Text {
+  sentences([above(module, line), beside(module, line, last_line)])
+}
+
+pub fn above(module: Module, line: Int) -> Text {
   var first = line
   while module.comments.get(first - 1) is some(comment) and comment.is_alone { first -= 1 }
+  beside(module, first, line - 1)
+}
 
-  var above = List<Text>(), beside = List<Text>()
-  for at in first..=last_line {
+pub fn beside(module: Module, line: Int, last_line: Int) -> Text {
+  var remarks = List<Text>()
+  for at in line..last_line + 1 {
     comment = module.comments.get(at) else continue
     words = comment.text.cut_text("  #").0
-    if not is_for_people(words) { continue }
-    if at < line { above.push(words) } else { beside.push(words) }
+    if is_for_people(words) { remarks.push(words) }
   }
 
-  sentences([above.join(" "), beside.join(" ")])
+  sentences([remarks.join(" ")])
 }
 
 // Joins remarks, with a full stop after each. Their capitals are left alone, as they may be names.

@@ -55,11 +55,55 @@ pub table Relation | sign: Str {
   at_least         | "≥"
 }
 
+table contrary(relation: Relation) -> Relation {
+  :equal    => :unequal
+  :unequal  => :equal
+  :less     => :at_least
+  :at_most  => :greater
+  :greater  => :at_most
+  :at_least => :less
+}
+
 pub fn exact(number: Ratio) -> Expr {
   if number.is_negative() { :negate(:number(number.abs())) } else { :number(number) }
 }
 
 pub fn whole(number: Int) -> Expr { exact(ratio.whole(number)) }
+
+pub fn Expr.is_test(self) -> Bool {
+  self is :compare(_, _, _) | :all_of(_) | :any_of(_) | :opposite(_)
+}
+
+pub fn Expr.negated(self) -> Expr {
+  match self {
+    :truth(is_true) => :truth(not is_true)
+    :compare(relation, left, right) => :compare(contrary(relation), left, right)
+    :opposite(test) => test
+    else => :opposite(self)
+  }
+}
+
+pub fn all(tests: [Expr]) -> Expr {
+  parts = tests
+    .filter(test => test != :truth(true))
+    .flat_map(test => if test is :all_of(inner) { inner } else { [test] })
+  match parts {
+    [] => :truth(true)
+    [only] => only
+    else => :all_of(parts)
+  }
+}
+
+pub fn any(tests: [Expr]) -> Expr {
+  parts = tests
+    .filter(test => test != :truth(false))
+    .flat_map(test => if test is :any_of(inner) { inner } else { [test] })
+  match parts {
+    [] => :truth(false)
+    [only] => only
+    else => :any_of(parts)
+  }
+}
 
 // Replaces each outermost part for which `replacement` has an answer.
 pub fn Expr.rewritten<E>(self, replacement: fn(Expr) -> Expr? fails E) -> Expr {

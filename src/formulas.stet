@@ -5,7 +5,7 @@ import unicode/wrapping
 import ./block { Block, beside, text }
 import ./expression { StepId }
 import ./figures
-import ./method { Method, Step }
+import ./method { Case, Method, Step, Stop }
 import ./symbols
 import ./typeset { Style }
 
@@ -43,9 +43,51 @@ pub fn Layout.hanging(self, lead: Block, pieces: [Block], indent: Int = 0) -> Bl
 pub fn Layout.formula(self, id: StepId, step: Step) -> Block {
   lead = beside([@style.symbol(id, []), text(" = ")])
   body = match step.formula {
-    :plain(expr) => @hanging(lead, @style.pieces(expr))
+    :plain(expr) => @hanging(lead, @style.side(expr))
+    :cases(cases) => beside([lead, @cases(cases, lead.width)])
     :input(_) => panic("an input has no formula to show")
   }
 
   beside([text("({@numbers[id]})".pad_end(@margin())), body])
+}
+
+// Each case has its test beside its value, or below it if they don't all fit that way.
+fn Layout.cases(self, cases: [Case], indent: Int) -> Block {
+  values = cases.map(case => @hanging(text(" "), @style.side(case.value), indent + 1))
+  tests: List<List<Block>> = cases.map(case => {
+    if case.test == :truth(true) {
+      [text("otherwise")]
+    } else {
+      typeset.after("if ", @style.pieces(case.test))
+    }
+  })
+
+  column = (values.map(value => value.width).max() else 0) + 3
+  do_fit = tests.all(test => @margin() + indent + 1 + column + beside(test).width <= @width)
+  rows = List.filled_by(cases.size, at => {
+    if do_fit {
+      return beside([values[at], text(" ".repeat(column - values[at].width)), beside(tests[at])])
+    }
+
+    block.below([values[at], @hanging(text("     "), tests[at], indent + 1)])
+  })
+
+  body = block.below(rows).centred()
+  beside([block.fence(:brace, body), body])
+}
+
+pub fn Layout.stop(self, stop: Stop) -> Text {
+  message = if stop.reason.is_empty() { "" } else { ", saying {typeset.quoted(stop.reason)}," }
+  tests = stop.scope.map(clause => match clause {
+    :when(test) => test
+  })
+
+  test = @hanging(text(""), @style.pieces(expression.all(tests)))
+  @prose("The code gives no result{message} if this holds (line {stop.line}):")
+    + "\n"
+    + @indented(test)
+}
+
+pub fn Layout.indented(self, body: Block) -> Text {
+  beside([text(" ".repeat(@margin())), body]).printed()
 }

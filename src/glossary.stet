@@ -30,18 +30,30 @@ fn explanation(id: StepId, step: Step, layout: Layout) -> Text {
     else => "Formula ({layout.numbers[id]}), from line {step.line}"
   }
 
-  meaning = if step.meaning.is_empty() {
-    "No comment in the code explains this"
-  } else {
-    step.meaning
+  words = meaning(step)
+  commentary.sentences([
+    if words.is_empty() { "No comment in the code explains this" } else { words },
+    source,
+  ])
+}
+
+// What the comments say about a step, and about each of its cases.
+pub fn meaning(step: Step) -> Text {
+  var remarks: List<Text> = [step.meaning]
+  if step.formula is :cases(cases) {
+    for at, case in cases {
+      if case.remark.is_empty() { continue }
+      which = if case.test == :truth(true) { "Otherwise" } else { "Case {at + 1}" }
+      remarks.push("{which}: {case.remark}")
+    }
   }
 
-  commentary.sentences([meaning, source])
+  commentary.sentences(remarks)
 }
 
 const on_symbols = """
   Each symbol stands for one value. Where the code uses one name for several values, they are
-  numbered, as in x₁ and x₂.
+  numbered, as in x₁ and x₂. In a list of cases, the first that applies is the one that counts.
   """
 
 const on_figures = """

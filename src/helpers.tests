@@ -2,6 +2,8 @@ import ./example
 import ./formulas { Layout }
 import ./method { Method }
 import ./python { Python }
+import ./figures
+import ./work
 import ./translate/translate
 
 // Translates the last function in the code.
@@ -13,4 +15,15 @@ pub fn translated(code: Str, inputs: Str) -> Method {
 pub fn drawn(method: Method) -> Text {
   layout = Layout(method, 80, 4)
   layout.numbers.map((id, _) => layout.formula(id, method.steps[id]).printed()).join("").trim_end()
+}
+
+// The figures that the code returns for the inputs.
+pub fn results(code: Str, inputs: Str) -> Text {
+  work.work(translated(code, inputs), example.parse(inputs)).results
+    .map(figure => match figure {
+      :number(number) => figures.displayed(number, 4)
+      :words(words) => words
+      :truth(is_true) => "{is_true}"
+    })
+    .join(" ")
 }

@@ -55,3 +55,21 @@ test "a problem is reported in one line, with no sheet" with scenarios {
     expect run_command("fee.py in.json --width 3").exit_code == 2
   })
 }
+
+test "a case comes with the reason for it, and a raise with its condition" with scenarios {
+  code = """
+    def fee(paid, is_new):
+        if paid < 0: raise ValueError("a refund")
+        if is_new or paid < 100:  # No fee is due.
+            return 0
+        return paid - 100
+    """
+  with_files(code, `{"paid": 150, "is_new": false}`, () => {
+    sheet = run_command("fee.py in.json").stdout
+    expect sheet.contains("fee = 150 − 100 = 50   because is_new = no and 150 ≥ 100\n")
+    expect sheet.contains("Case 1: No fee is due.")
+    expect sheet.contains(
+      "no result, saying \"a refund\", if this holds (line 2):\n\n     paid < 0\n"
+    )
+  })
+}

@@ -9,6 +9,7 @@ pub data Method {
   introduction: List<Text>,  // The paragraphs of the docstrings.
   steps: Map<StepId, Step>,  // In the order that they are read in.
   outputs: List<Output>,
+  stops: List<Stop>,
   visits: List<Visit>,
 }
 
@@ -22,20 +23,30 @@ pub data Step {
 }
 
 // An unnamed step is a part of an expression that needs a line, and its name is made up.
-pub type Origin = input | constant | assigned | unnamed
+pub type Origin = input | constant | assigned | returned | unnamed
 
-pub type Formula = input(List<Move>) | plain(Expr)
+pub type Formula = input(List<Move>) | plain(Expr) | cases(List<Case>)
+
+// The first case whose test holds gives the value. A test that is just `true` reads "otherwise".
+pub data Case { test: Expr, value: Expr, remark: Text }
 
 pub fn Formula.expressions(self) -> List<Expr> {
   match self {
     :input(_) => []
     :plain(expr) => [expr]
+    :cases(cases) => cases.flat_map(case => [case.test, case.value])
   }
 }
 
 // Something that the function returns. Its value is always a symbol.
 pub data Output { name: Text, value: Expr }
 
+// A scope is a list of these, which says when the code gets to some place.
+pub type Clause = when(Expr)
+
+// A place where the code raises an error.
+pub data Stop { scope: List<Clause>, line: Int, reason: Text }
+
 // A place where the code works something out. A formula is only worked out when it's needed, so
 // without these an example that crashes the code, by dividing by zero, could still get a sheet.
-pub data Visit { value: Expr, line: Int }
+pub data Visit { scope: List<Clause>, value: Expr, line: Int }

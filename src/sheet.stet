@@ -20,9 +20,12 @@ pub fn sheet(method: Method, example: Example, settings: Settings) -> Text {
   paragraphs.push(heading("The method", "-"))
   for id, _ in layout.numbers {
     step = method.steps[id]
-    if not step.meaning.is_empty() { paragraphs.push(layout.prose(step.meaning)) }
+    meaning = glossary.meaning(step)
+    if not meaning.is_empty() { paragraphs.push(layout.prose(meaning)) }
     paragraphs.push(layout.formula(id, step).printed())
   }
+
+  for stop in method.stops { paragraphs.push(layout.stop(stop)) }
 
   paragraphs += [heading("Glossary", "-"), glossary.symbols(method, layout)]
 

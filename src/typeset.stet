@@ -69,7 +69,7 @@ fn Style.operand_pieces(self, expr: Expr) -> List<Block> {
     :compare(relation, left, right) => joined([@side(left), @side(right)], " {relation.sign} ")
     :all_of(tests) => joined(tests.map(test => @test(test, test is :any_of(_))), " and ")
     :any_of(tests) => joined(tests.map(test => @test(test, test is :all_of(_))), " or ")
-    :opposite(test) => after("not ", @test(test, is_test(test)))
+    :opposite(test) => after("not ", @test(test, test.is_test()))
     :negate(_) | :add(_, _) | :subtract(_, _) | :multiply(_, _) => panic("these aren't operands")
   }
 }
@@ -91,11 +91,8 @@ fn Style.base(self, expr: Expr) -> List<Block> {
   if is_single { @pieces(expr) } else { bracketed(@pieces(expr)) }
 }
 
-fn is_test(expr: Expr) -> Bool {
-  expr is :compare(_, _, _) | :all_of(_) | :any_of(_) | :opposite(_)
-}
-
-fn Style.side(self, expr: Expr) -> List<Block> { @test(expr, is_test(expr)) }
+// An expression that is on one side of an equals sign.
+pub fn Style.side(self, expr: Expr) -> List<Block> { @test(expr, expr.is_test()) }
 
 // A reader needn't know whether "and" comes before "or", so a mixture always has brackets.
 fn Style.test(self, expr: Expr, needs_brackets: Bool) -> List<Block> {
@@ -121,7 +118,7 @@ pub fn after(words: Str, take pieces: List<Block>) -> List<Block> {
   pieces
 }
 
-fn joined(parts: [List<Block>], separator: Str) -> List<Block> {
+pub fn joined(parts: [List<Block>], separator: Str) -> List<Block> {
   var pieces = List<Block>()
   for at, part in parts {
     pieces.append(after(if at == 0 { "" } else { separator }, part))

@@ -1,12 +1,12 @@
 // Lays out the worked example: the inputs, each formula with its figures below it, and the results.
 import unicode
 import ./block { Block, beside, text }
-import ./calculate { Line }
+import ./calculate
 import ./expression { Expr, StepId }
 import ./formulas { Layout }
 import ./method { Method }
 import ./typeset
-import ./work { Worked }
+import ./work { Worked, Working }
 
 pub fn paragraphs(method: Method, worked: Worked, layout: Layout) -> List<Text> {
   var parts = List<Text>(), inputs = List<List<Text>>()
@@ -20,12 +20,12 @@ pub fn paragraphs(method: Method, worked: Worked, layout: Layout) -> List<Text> 
   for id, _ in layout.numbers {
     parts.push(layout.formula(id, method.steps[id]).printed())
     lines = if worked.workings.get(id) is some(working) {
-      worked_line(layout, id, working.line)
+      worked_line(layout, id, working)
     } else {
       text("This example doesn't need it.")
     }
 
-    parts.push(beside([text(" ".repeat(layout.margin())), lines]).printed())
+    parts.push(layout.indented(lines))
   }
 
   results = List.filled_by(method.outputs.size, at => {
@@ -49,11 +49,19 @@ fn equals(layout: Layout, figure: Expr) -> Text {
   }
 }
 
-fn worked_line(layout: Layout, id: StepId, line: Line) -> Block {
-  symbol = layout.style.symbol(id, [])
-  answer = text(" {equals(layout, line.answer())}")
-  if line.shown == line.answer() { return beside([symbol, answer]) }
-  layout.hanging(beside([symbol, text(" = ")]), layout.style.pieces(line.shown) + [answer])
+fn worked_line(layout: Layout, id: StepId, working: Working) -> Block {
+  line = working.line
+  var pieces = List<Block>()
+  if line.shown != line.answer() {
+    pieces = typeset.after(" = ", layout.style.pieces(line.shown))
+  }
+
+  pieces.push(text(" {equals(layout, line.answer())}"))
+  if not working.reasons.is_empty() {
+    pieces += typeset.after("   because ", layout.style.pieces(expression.all(working.reasons)))
+  }
+
+  layout.hanging(layout.style.symbol(id, []), pieces)
 }
 
 fn indented(layout: Layout, rows: [List<Text>]) -> Text {

@@ -6,6 +6,12 @@ type Binding =
   | items(List<Binding>)  // A list or a tuple that is written out.
   | unavailable(Text)     // Reading it is refused, for this reason.
 
+type Names = Map<Text, Binding>
+
+fn Translator.shape_of(self, binding: Binding) -> Shape? {
+  if binding is :scalar(expr) { @shape(expr) } else { none }
+}
+
 fn Translator.shape(self, expr: Expr) -> Shape {
   match expr {
     :value(id, _) => @shapes[Int(id)]
@@ -24,10 +30,17 @@ fn Translator.as_scalar(self, binding: Binding) -> Expr {
   }
 }
 
+// Python counts true as 1 and false as 0.
 fn Translator.as_number(edit self, binding: Binding) -> Expr {
   expr = @as_scalar(binding)
-  if @shape(expr) != :number { fail @problem("a number is needed here, and this isn't one") }
-  expr
+  match @shape(expr) {
+    :number => expr
+    :truth => {
+      count = @either(expr, :scalar(whole(1)), :scalar(whole(0)))
+      @as_scalar(count)
+    }
+    else => fail @problem("a number is needed here, and this is a text")
+  }
 }
 
 // Makes a step of each single value in a binding, and returns the binding with their symbols.

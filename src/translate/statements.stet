@@ -11,27 +11,40 @@ fn Translator.run_function(edit self, function: Function) -> Binding {
     _ = @place.names.get_or_insert(name, :unavailable("{name} may have no value here"))
   }
 
-  for statement in function.body {
-    @run(statement)
-    if @returned.take() is some(result) { return result }
+  can_fall_off = @run_block(function.body)
+  if can_fall_off or @place.exits.is_empty() {
+    @place.line = function.line
+    fail @problem("{function.name} can end without returning a value")
   }
 
-  @place.line = function.line
-  fail @problem("{function.name} can end without returning a value")
+  choices =
+    @place.exits.map(exit => Choice { test: exit.test, value: exit.value, remark: exit.remark })
+  if choices.size > 1 { @place.comment = "" }
+  @merged(Label { name: function.name, origin: :returned }, choices)
 }
 
-fn Translator.run(edit self, statement: Statement) {
+// This and `run` return false if the code never goes on to the next statement.
+fn Translator.run_block(edit self, statements: [Statement]) -> Bool {
+  statements.all(statement => @run(statement))
+}
+
+fn Translator.run(edit self, statement: Statement) -> Bool {
   @place.line = statement.line
   @place.comment = commentary.around(@module, statement.line, statement.last_line)
   match statement.action {
     :assign(targets, code) => {
       value = @value(code)
       for target in targets { @assign(target, value) }
+      return true
     }
-    :give_back(code) => @returned = @value(code)
+    :branch(test, body, otherwise) => return @branch(statement, test, body, otherwise)
+    :give_back(code) => @give_back(code)
+    :refuse(reason) => @stop(reason)
     :other(source) => fail @unsupported("`{source}`")
     else => fail @unsupported("this statement")
   }
+
+  false
 }
 
 fn Translator.assign(edit self, target: Code, value: Binding) {

@@ -1,11 +1,11 @@
 // Turns a Python function into a Method, by running it on formulas in place of numbers. Whatever
 // can't be put as a formula is refused.
-part bindings, statements, values
+part bindings, branches, conditions, statements, values
 
 import /src/commentary
 import /src/example { Example, Move, Shape }
-import /src/expression { Expr, StepId }
-import /src/method { Formula, Method, Origin, Output, Step, Visit }
+import /src/expression { Expr, Relation, StepId, whole }
+import /src/method { Case, Clause, Formula, Method, Origin, Output, Step, Stop, Visit }
 import /src/problem { Problem }
 import /src/python { Code, Function, Module, Operator, Statement }
 import /src/ratio
@@ -18,16 +18,20 @@ type Translator {
   shapes: List<Shape> = [],  // By StepId.
   known: Map<(Text, Text, Formula), Expr> = Map(),
   constants: Map<Text, Binding> = Map(),
+  stops: List<Stop> = [],
   visits: List<Visit> = [],
   place: Place = Place {},
-  returned: Binding? = none,
 }
 
 // Where the translation has got to.
 type Place {
-  names: Map<Text, Binding> = Map(),
+  names: Names = Map(),
+  outer: List<Clause> = [],   // The scope that the function is called in.
+  branches: List<Expr> = [],  // The tests of the `if`s that this is inside.
+  exits: List<Exit> = [],
   line: Int = 0,
-  comment: Text = "",  // The one on the current statement.
+  comment: Text = "",         // The one on the current statement.
+  branch_comment: Text = "",  // The one on the `if` that this is directly inside.
   origin: Origin = :assigned,
 }
 
@@ -47,6 +51,7 @@ pub fn translate(module: Module, function: Function, example: Example) -> Method
       + commentary.introduction(function.description),
     steps: translator.steps,
     outputs,
+    stops: translator.stops,
     visits: translator.visits,
   }
 }
@@ -78,7 +83,7 @@ fn Translator.bind_inputs(edit self, function: Function) {
     }
   }
 
-  var names = Map<Text, Binding>()
+  var names: Names = Map()
   for parameter in function.parameters {
     @place.line = parameter.line
     if parameter.preset is some(preset) and not @example.names().has(parameter.name) {
@@ -121,7 +126,9 @@ fn Translator.define(edit self, label: Label, shape: Shape, formula: Formula) ->
   :value(id, [])
 }
 
-fn Translator.visit(edit self, value: Expr) { @visits.push(Visit { value, line: @place.line }) }
+fn Translator.visit(edit self, value: Expr) {
+  @visits.push(Visit { scope: @scope(), value, line: @place.line })
+}
 
 // A constant is translated when it's first used, so that the others may be anything.
 fn Translator.constant(edit self, name: Str) -> Binding {
@@ -131,7 +138,7 @@ fn Translator.constant(edit self, name: Str) -> Binding {
 
   @constants[name] = :unavailable("{name} is defined in terms of itself")
   caller = replace(edit @place, Place { origin: :constant })
-  @run(statement)
+  _ = @run(statement)
   @constants[name] = @place.names[name]
   @place = caller
   @constants[name]
@@ -144,7 +151,7 @@ fn Translator.outputs(edit self, name: Str, result: Binding) -> List<Output> {
       Output {
         name,
         value: @define(
-          Label { name, meaning: @place.comment, origin: :assigned },
+          Label { name, meaning: @place.comment, origin: :returned },
           @shape(value),
           :plain(value),
         ),

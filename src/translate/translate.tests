@@ -1,4 +1,4 @@
-import /src/helpers { drawn, translated }
+import /src/helpers { drawn, results, translated }
 
 fn steps(code: Str) -> Text { drawn(translated(code, `{"a": 1, "b": 2}`)) }
 
@@ -54,6 +54,57 @@ test "the example has to match the parameters" {
 
   expect steps("def f(a, b, c):\n return c") fails Problem {
     message: "the example has no value for c",
+    ..,
+  }
+}
+
+test "early returns become cases, without repeating what is already ruled out" {
+  expect steps("""
+    def f(a, b):
+        if a <= 0:
+            return 0
+        elif a < b or not b:
+            if b > 9: return 9
+        else:
+            b = a
+        return b
+    """)
+    == """
+      (1)  b₂ = a
+      (2)  b₃ = ⎧ b₁   if a < b₁ or b₁ = 0
+                ⎩ b₂   otherwise
+                ⎧ 0    if a ≤ 0
+      (3)  b₄ = ⎪ 9    if (a < b₁ or b₁ = 0) and b₁ > 9
+                ⎩ b₃   otherwise
+      """
+}
+
+test "and, or and true are values, as they are in Python" {
+  expect results(
+    "def f(a, b):\n return a or b, a and b, (b > a) + True, a < b < 3, b in (1, 2)",
+    `{"a": 0, "b": 2}`,
+  ) == "2 0 2 true true"
+}
+
+test "a variable that only some paths assign can't be read" {
+  expect steps("def f(a, b):\n if a: x = 1\n return x") fails Problem {
+    line: some(3),
+    message: "x may have no value here",
+  }
+
+  expect steps("def f(a, b):\n if a: return 1") fails Problem { line: some(1), .. }
+}
+
+test "an example is refused just when it would stop the code" {
+  guarded = "def f(a):\n assert a >= 0, 'negative'\n if a and 1 / a > 2: return 1 / a\n return 0"
+  expect results(guarded, `{"a": 0}`) == "0"
+  expect results(guarded, `{"a": -1}`) fails Problem {
+    line: some(2),
+    message: "with the example's figures, the code stops here: negative",
+  }
+
+  expect results("def f(a):\n unused = 1 / a\n return a", `{"a": 0}`) fails Problem {
+    line: some(2),
     ..,
   }
 }

@@ -8,6 +8,8 @@ fn Translator.value(edit self, code: Code) -> Binding {
     :truth(is_true) => :scalar(:truth(is_true))
     :variable(name) => @variable(name)
     :negative(inner) => :scalar(:negate(@number(inner)))
+    :opposite(_) => :scalar(@test(code))
+    :choice(test, chosen, otherwise) => @choice(test, chosen, otherwise)
     :binary(operator, left, right) => @binary(operator, left, right)
     :sequence(items) => :items(items.map(item => @value(item)))
     :other(source) => fail @unsupported("`{source}`")
@@ -31,15 +33,23 @@ fn Translator.variable(edit self, name: Str) -> Binding {
 }
 
 fn Translator.binary(edit self, operator: Operator, left: Code, right: Code) -> Binding {
-  (a, b) = (@number(left), @number(right))
+  if operator is :both | :either { return @logic(operator, left, right) }
+  (a, b) = (@value(left), @value(right))
   :scalar(match operator {
-    :add => :add(a, b)
-    :subtract => :subtract(a, b)
-    :multiply => :multiply(a, b)
-    :divide => :divide(a, b)
-    :power => :power(a, b)
-    :floor_divide => :call(:floor, [:divide(a, b)])
-    :modulo => :call(:mod, [a, b])
-    else => fail @unsupported("this operator")
+    :add => :add(@as_number(a), @as_number(b))
+    :subtract => :subtract(@as_number(a), @as_number(b))
+    :multiply => :multiply(@as_number(a), @as_number(b))
+    :divide => :divide(@as_number(a), @as_number(b))
+    :power => :power(@as_number(a), @as_number(b))
+    :floor_divide => :call(:floor, [:divide(@as_number(a), @as_number(b))])
+    :modulo => :call(:mod, [@as_number(a), @as_number(b)])
+    :equal => @compared(:equal, a, b)
+    :unequal => @compared(:unequal, a, b)
+    :less => @compared(:less, a, b)
+    :at_most => @compared(:at_most, a, b)
+    :greater => @compared(:greater, a, b)
+    :at_least => @compared(:at_least, a, b)
+    :within => @contains(b, a)
+    :both | :either => panic("these were dealt with above")
   })
 }

@@ -1,0 +1,132 @@
+// Turns `if`, `return` and `raise` into lists of cases.
+part of translate
+
+// A way out of a function. It's taken if its test holds and no earlier exit was taken.
+type Exit { test: Expr, value: Binding, remark: Text }
+
+// One of the things that a value may be. The first choice whose test holds is the one.
+type Choice { test: Expr, value: Binding, remark: Text = "" }
+
+// All that has to hold for the code to get to where the translation is.
+fn Translator.scope(self) -> List<Clause> {
+  var tests = @place.exits.map(exit => exit.test.negated())
+  for test in @place.branches { tests.push_unique(test) }
+  @place.outer + tests.map(test => Clause.when(test))
+}
+
+// The test for getting here, given that no exit so far was taken.
+fn Translator.test_for_here(self) -> Expr {
+  expression.all(@place.branches.filter(test => {
+    not @place.exits.any(exit => exit.test == test.negated())
+  }))
+}
+
+// Translates code that Python only runs if the test holds.
+fn Translator.value_if(edit self, test: Expr, code: Code) -> Binding {
+  @place.branches.push(test)
+  value = @value(code)
+  _ = @place.branches.pop()
+  value
+}
+
+// Returns the variables at the end of the block, or none if it never gets there.
+fn Translator.run_if(edit self, test: Expr, comment: Str, body: [Statement]) -> Names? {
+  before = @place.names
+  outer_comment = replace(edit @place.branch_comment, comment)
+  @place.branches.push(test)
+  is_finished = @run_block(body)
+  _ = @place.branches.pop()
+  @place.branch_comment = outer_comment
+  after = replace(edit @place.names, before)
+  if is_finished { after } else { none }
+}
+
+fn Translator.branch(
+  edit self,
+  statement: Statement,
+  code: Code,
+  body: [Statement],
+  otherwise: [Statement],
+) -> Bool {
+  test = @test(code)
+  @visit(test)
+  taken = @run_if(test, @place.comment, body)
+  skipped = @run_if(test.negated(), "", otherwise)
+
+  @place.line = statement.line
+  @place.comment = commentary.above(@module, statement.line)
+  remark = commentary.beside(@module, statement.line, statement.last_line)
+  var ways = List<Way>()
+  if taken is some(names) { ways.push(Way { test, names, remark }) }
+  if skipped is some(names) { ways.push(Way { test: :truth(true), names }) }
+  @join(ways)
+}
+
+// One of the ways to get to a place where the code's paths meet.
+type Way { test: Expr, names: Names, remark: Text = "" }
+
+// Makes each variable a list of cases, if it depends on the way. Returns false if there is no way.
+fn Translator.join(edit self, ways: [Way]) -> Bool {
+  first = ways.first() else return false
+  for name, _ in first.names {
+    choices = ways.map(way => Choice { test: way.test, value: way.names[name], remark: way.remark })
+    @place.names[name] = @merged(@label(name), choices)
+  }
+
+  true
+}
+
+// The last choice's test isn't used, since one of the choices has to be taken.
+fn Translator.merged(edit self, label: Label, choices: [Choice]) -> Binding {
+  last = choices[choices.size - 1].value
+  if choices.all(choice => choice.value == last) { return last }
+  if choices.first_where(choice => choice.value is :unavailable(_)) is some(choice) {
+    return choice.value
+  }
+
+  match last {
+    :scalar(value) if choices.all(choice => @shape_of(choice.value) == @shape(value)) => {
+      var cases = choices.map(choice => Case {
+        test: choice.test,
+        value: @as_scalar(choice.value),
+        remark: choice.remark,
+      })
+
+      cases[cases.size - 1].test = :truth(true)
+      :scalar(@define(@inherited(label, value), @shape(value), :cases(cases)))
+    }
+    :items(items)
+      if choices.all(choice => choice.value is :items(others) and others.size == items.size) =>
+        :items(List.filled_by(items.size, at => {
+          @merged(label, choices.map(choice => Choice {
+            ..choice,
+            value: @unpacked(choice.value, items.size)[at],
+          }))
+        }))
+    else => :unavailable("{label.name} isn't the same kind of value in every case")
+  }
+}
+
+// What a function returns is best called by the name that its last `return` gives it.
+fn Translator.inherited(self, label: Label, value: Expr) -> Label {
+  if label.origin == :returned
+      and value is :value(id, _)
+      and @steps.get(id) is some(step)
+      and step.origin == :assigned {
+    return Label { ..label, name: step.name }
+  }
+
+  label
+}
+
+fn Translator.give_back(edit self, code: Code) {
+  value = @value(code)
+  if value is :scalar(expr) { @visit(expr) }
+  remark = if @place.comment.is_empty() { @place.branch_comment } else { @place.comment }
+  @place.exits.push(Exit { test: @test_for_here(), value, remark })
+}
+
+// The formulas assume that the code doesn't stop, so a `raise` needs no case of its own.
+fn Translator.stop(edit self, reason: Str) {
+  @stops.push(Stop { scope: @scope(), line: @place.line, reason })
+}
