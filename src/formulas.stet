@@ -77,15 +77,18 @@ fn Layout.cases(self, cases: [Case], indent: Int) -> Block {
 }
 
 pub fn Layout.stop(self, stop: Stop) -> Text {
-  message = if stop.reason.is_empty() { "" } else { ", saying {typeset.quoted(stop.reason)}," }
+  outcome = match (stop.is_raised, stop.reason.is_empty()) {
+    (true, true) => "The code gives no result"
+    (true, false) => "The code gives no result, saying {typeset.quoted(stop.reason)},"
+    (false, _) => "This sheet doesn't apply, because {stop.reason},"
+  }
+
   tests = stop.scope.map(clause => match clause {
     :when(test) => test
   })
 
   test = @hanging(text(""), @style.pieces(expression.all(tests)))
-  @prose("The code gives no result{message} if this holds (line {stop.line}):")
-    + "\n"
-    + @indented(test)
+  "{@prose("{outcome} if this holds (line {stop.line}):")}\n{@indented(test)}"
 }
 
 pub fn Layout.indented(self, body: Block) -> Text {

@@ -27,10 +27,21 @@ Options is cli.Cli {
   code as "CODE", example as "EXAMPLE", function as "--function NAME"
 }
 
+// With no name, that's the one function that the others are there for.
 fn chosen_function(module: Module, name: Text?) -> Function {
-  candidates = module.functions.filter(function => name is none or name == function.name)
-  if candidates is [function] { return function }
+  calculations = module.functions.filter(
+    function => function.name != "main" and not function.name.starts_with("test_")
+  )
+  used = calculations.flat_map(
+    function => python.mentions(function.body).filter(other => other != function.name)
+  )
+  candidates = if name is some(wanted) {
+    module.functions.filter(function => function.name == wanted)
+  } else {
+    calculations.filter(function => not used.has(function.name))
+  }
 
+  if candidates is [function] { return function }
   names = module.functions.map(function => function.name).join(", ")
   message = if names.is_empty() {
     "there is no function to review"

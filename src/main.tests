@@ -73,3 +73,11 @@ test "a case comes with the reason for it, and a raise with its condition" with 
     )
   })
 }
+
+test "the function is the one that the others are there for" with scenarios {
+  code = "def half(a): return a / 2\ndef fee(a): return half(a)\ndef main(): fee(1)"
+  with_files(code, `{"a": 1}`, () => {
+    expect run_command("fee.py in.json").stdout.contains("the function fee in")
+    expect run_command("fee.py in.json --function half").stdout.contains("the function half in")
+  })
+}

@@ -44,8 +44,8 @@ pub data Output { name: Text, value: Expr }
 // A scope is a list of these, which says when the code gets to some place.
 pub type Clause = when(Expr)
 
-// A place where the code raises an error.
-pub data Stop { scope: List<Clause>, line: Int, reason: Text }
+// A place where the code raises an error, or else does something that the formulas don't cover.
+pub data Stop { scope: List<Clause>, line: Int, reason: Text, is_raised: Bool }
 
 // A place where the code works something out. A formula is only worked out when it's needed, so
 // without these an example that crashes the code, by dividing by zero, could still get a sheet.

@@ -89,3 +89,14 @@ pub type Operator =
 
 pub data Comprehension { key: Code?, item: Code, loops: List<Loop>, is_generator: Bool }
 pub data Loop { target: Code, source: Code, tests: List<Code> }
+
+// Every mention of a name in some statements, including those that are nested in them.
+pub fn mentions(statements: [Statement]) -> List<Text> {
+  statements.flat_map(
+    statement => statement.mentions + match statement.action {
+      :branch(_, body, otherwise) => mentions(body) + mentions(otherwise)
+      :for_each(_, _, body) => mentions(body)
+      else => List<Text>()
+    }
+  )
+}

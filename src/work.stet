@@ -20,11 +20,9 @@ pub fn work(method: Method, example: Example) -> Worked {
   var worker = Worker { method, example }
   for stop in method.stops {
     if not worker.reaches(stop.scope, stop.line) { continue }
-    message = if stop.reason.is_empty() { "" } else { ": {stop.reason}" }
-    fail Problem {
-      line: stop.line,
-      message: "with the example's figures, the code stops here{message}",
-    }
+    outcome = if stop.is_raised { "the code stops here" } else { "no formula covers this" }
+    reason = if stop.reason.is_empty() { "" } else { ": {stop.reason}" }
+    fail Problem { line: stop.line, message: "with the example's figures, {outcome}{reason}" }
   }
 
   for visit in method.visits {

@@ -3,13 +3,14 @@ part of translate
 
 type Binding =
   | scalar(Expr)
+  | decimal(Expr, Int)    // One that is written out, and so has a known number of places.
   | items(List<Binding>)  // A list or a tuple that is written out.
   | unavailable(Text)     // Reading it is refused, for this reason.
 
 type Names = Map<Text, Binding>
 
 fn Translator.shape_of(self, binding: Binding) -> Shape? {
-  if binding is :scalar(expr) { @shape(expr) } else { none }
+  if binding is :scalar(expr) | :decimal(expr, _) { @shape(expr) } else { none }
 }
 
 fn Translator.shape(self, expr: Expr) -> Shape {
@@ -24,7 +25,7 @@ fn Translator.shape(self, expr: Expr) -> Shape {
 
 fn Translator.as_scalar(self, binding: Binding) -> Expr {
   match binding {
-    :scalar(expr) => expr
+    :scalar(expr) | :decimal(expr, _) => expr
     :unavailable(reason) => fail @problem(reason)
     else => fail @problem("a single value is needed here, and this is a list or a record")
   }
@@ -46,10 +47,10 @@ fn Translator.as_number(edit self, binding: Binding) -> Expr {
 // Makes a step of each single value in a binding, and returns the binding with their symbols.
 fn Translator.named(edit self, label: Label, binding: Binding) -> Binding {
   match binding {
-    :scalar(expr) => {
+    :scalar(expr) | :decimal(expr, _) => {
       symbol = @define(label, @shape(expr), :plain(expr))
       @visit(symbol)
-      :scalar(symbol)
+      if binding is :decimal(_, places) { :decimal(symbol, places) } else { :scalar(symbol) }
     }
     :items(items) => :items(items.map(item => @named(label, item)))
     :unavailable(_) => binding

@@ -85,7 +85,8 @@ fn Translator.merged(edit self, label: Label, choices: [Choice]) -> Binding {
   }
 
   match last {
-    :scalar(value) if choices.all(choice => @shape_of(choice.value) == @shape(value)) => {
+    :scalar(value) | :decimal(value, _)
+        if choices.all(choice => @shape_of(choice.value) == @shape(value)) => {
       var cases = choices.map(choice => Case {
         test: choice.test,
         value: @as_scalar(choice.value),
@@ -128,5 +129,12 @@ fn Translator.give_back(edit self, code: Code) {
 
 // The formulas assume that the code doesn't stop, so a `raise` needs no case of its own.
 fn Translator.stop(edit self, reason: Str) {
-  @stops.push(Stop { scope: @scope(), line: @place.line, reason })
+  @stops.push(Stop { scope: @scope(), line: @place.line, reason, is_raised: true })
+}
+
+// Says on the sheet that the formulas don't cover the case where the test holds here.
+fn Translator.exclude(edit self, test: Expr, reason: Str) {
+  if test == :truth(false) { return }
+  scope = @scope() + [Clause.when(test)]
+  @stops.push_unique(Stop { scope, line: @place.line, reason, is_raised: false })
 }

@@ -11,7 +11,9 @@ fn Translator.run_function(edit self, function: Function) -> Binding {
     _ = @place.names.get_or_insert(name, :unavailable("{name} may have no value here"))
   }
 
+  @calling.push(function.name)
   can_fall_off = @run_block(function.body)
+  _ = @calling.pop()
   if can_fall_off or @place.exits.is_empty() {
     @place.line = function.line
     fail @problem("{function.name} can end without returning a value")
@@ -19,7 +21,7 @@ fn Translator.run_function(edit self, function: Function) -> Binding {
 
   choices =
     @place.exits.map(exit => Choice { test: exit.test, value: exit.value, remark: exit.remark })
-  if choices.size > 1 { @place.comment = "" }
+  @place.comment = if choices is [only] { only.remark } else { "" }
   @merged(Label { name: function.name, origin: :returned }, choices)
 }
 

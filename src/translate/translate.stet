@@ -1,13 +1,13 @@
 // Turns a Python function into a Method, by running it on formulas in place of numbers. Whatever
 // can't be put as a formula is refused.
-part bindings, branches, conditions, statements, values
+part bindings, branches, calls, conditions, statements, values
 
 import /src/commentary
 import /src/example { Example, Move, Shape }
 import /src/expression { Expr, Relation, StepId, whole }
 import /src/method { Case, Clause, Formula, Method, Origin, Output, Step, Stop, Visit }
 import /src/problem { Problem }
-import /src/python { Code, Function, Module, Operator, Statement }
+import /src/python { Code, Function, Module, Operator, Parameter, Statement }
 import /src/ratio
 
 type Translator {
@@ -20,6 +20,7 @@ type Translator {
   constants: Map<Text, Binding> = Map(),
   stops: List<Stop> = [],
   visits: List<Visit> = [],
+  calling: List<Text> = [],  // The functions that the translation is inside.
   place: Place = Place {},
 }
 
@@ -86,17 +87,22 @@ fn Translator.bind_inputs(edit self, function: Function) {
   var names: Names = Map()
   for parameter in function.parameters {
     @place.line = parameter.line
-    if parameter.preset is some(preset) and not @example.names().has(parameter.name) {
-      value = @value(preset)
-      meaning = commentary.on_parameter(@module, function, parameter)
-      names[parameter.name] =
-        @named(Label { name: parameter.name, meaning, origin: :constant }, value)
-    } else {
-      names[parameter.name] = @input([:field(parameter.name)])
-    }
+    preset = if @example.names().has(parameter.name) { none } else { @preset(function, parameter) }
+    names[parameter.name] = preset else @input([:field(parameter.name)])
   }
 
   @place.names = names
+}
+
+// A parameter's default, which can only use the file's constants.
+fn Translator.preset(edit self, function: Function, parameter: Parameter) -> Binding? {
+  code = try parameter.preset
+  caller = replace(edit @place, Place { line: parameter.line })
+  meaning = commentary.on_parameter(@module, function, parameter)
+  value = @value(code)
+  named = @named(Label { name: parameter.name, meaning, origin: :constant }, value)
+  @place = caller
+  named
 }
 
 fn Translator.input(edit self, path: [Move]) -> Binding {
@@ -157,6 +163,7 @@ fn Translator.outputs(edit self, name: Str, result: Binding) -> List<Output> {
         ),
       },
     ]
+    :decimal(value, _) => @outputs(name, :scalar(copy value))
     :items(items) => {
       var outputs = List<Output>()
       for at, item in items { outputs.append(@outputs("{name}_{at + 1}", item)) }

@@ -108,3 +108,58 @@ test "an example is refused just when it would stop the code" {
     ..,
   }
 }
+
+test "Python's own functions keep their meaning" {
+  expect results(
+    """
+      import math
+      from math import ceil as up
+      def f(a, b):
+          return round(a), round(b, ndigits=1), int(-a), math.floor(-a), up(a), -a // 2, -a % 2, min(a, b)
+      """,
+    `{"a": 2.5, "b": 0.35}`,
+  ) == "2 0.4 −2 −3 3 −2 1.5 0.35"
+}
+
+test "a Decimal is rounded to the places that its unit is written with" {
+  expect results(
+    """
+      from decimal import *
+      SEN = Decimal("0.01")
+      def f(a):
+          d = Decimal(str(a))
+          return d.quantize(SEN), d.quantize(Decimal("1.00"), ROUND_HALF_UP), d.quantize(Decimal("1E1"))
+      """,
+    `{"a": 12.345}`,
+  ) == "12.34 12.35 10"
+  expect results(
+    "import decimal\ndef f(a):\n return a.quantize(decimal.Decimal(0.01))",
+    `{"a": 1}`,
+  ) fails Problem { line: some(3), .. }
+}
+
+test "a division that a Decimal would do differently isn't covered" {
+  code = "from decimal import Decimal\ndef f(a):\n return a // 2"
+  expect results(code, `{"a": 7}`) == "3"
+  expect results(code, `{"a": -7}`) fails Problem { line: some(3), .. }
+}
+
+test "a helper is followed at each call, in its caller's case" {
+  code = """
+    def round(x, by=2):
+        if x < 0: raise ValueError()
+        return x / by
+    def f(a, b):
+        return round(a) + (round(by=b, x=b) if b > 0 else 0)
+    """
+  expect results(code, `{"a": 3, "b": -1}`) == "1.5" and results(code, `{"a": 3, "b": 5}`) == "2.5"
+  expect results(code, `{"a": -3, "b": 1}`) fails Problem { line: some(2), .. }
+}
+
+test "a call that can't be followed is refused" {
+  call = each("f(a, b)", "math.sqrt(a)", "abs(a)", "max(a, b, key=b)", "b(a)", "a.scaleb(2)")
+  expect steps("from numpy import abs\ndef f(a, b):\n return {call}") fails Problem {
+    line: some(3),
+    ..,
+  }
+}

@@ -11,6 +11,7 @@ fn Translator.value(edit self, code: Code) -> Binding {
     :opposite(_) => :scalar(@test(code))
     :choice(test, chosen, otherwise) => @choice(test, chosen, otherwise)
     :binary(operator, left, right) => @binary(operator, left, right)
+    :call(callee, arguments, keywords) => @call(callee, arguments, keywords)
     :sequence(items) => :items(items.map(item => @value(item)))
     :other(source) => fail @unsupported("`{source}`")
     else => fail @unsupported("this expression")
@@ -41,8 +42,14 @@ fn Translator.binary(edit self, operator: Operator, left: Code, right: Code) -> 
     :multiply => :multiply(@as_number(a), @as_number(b))
     :divide => :divide(@as_number(a), @as_number(b))
     :power => :power(@as_number(a), @as_number(b))
-    :floor_divide => :call(:floor, [:divide(@as_number(a), @as_number(b))])
-    :modulo => :call(:mod, [@as_number(a), @as_number(b)])
+    :floor_divide | :modulo => {
+      (top, bottom) = @floor_operands(a, b)
+      if operator == :modulo {
+        :call(:mod, [top, bottom])
+      } else {
+        :call(:floor, [:divide(top, bottom)])
+      }
+    }
     :equal => @compared(:equal, a, b)
     :unequal => @compared(:unequal, a, b)
     :less => @compared(:less, a, b)
