@@ -7,6 +7,7 @@ pub table Fault     | message: Str {
   division_by_zero  | "divides by zero"
   fractional_power  | "has a power that isn't whole, so its figure can't be exact"
   fractional_places | "rounds to a number of places that isn't whole"
+  not_a_position    | "has a position or a count that isn't a whole number"
   too_large         | "has a power with too many digits to work out"
 }
 
@@ -24,11 +25,7 @@ pub fn Line.new(take shown: Expr) -> Line {
 // The figure as later lines use it. It's exact, however it ends up displayed.
 pub fn Line.answer(self) -> Expr {
   if @shown is :number(_) | :negate(:number(_)) { return @shown }
-  as_worked(@figure)
-}
-
-pub fn as_worked(figure: Figure) -> Expr {
-  match figure {
+  match @figure {
     :number(number) if number.is_negative() => :negate(:worked(number.abs()))
     :number(number) => :worked(number)
     :words(words) => :words(words)

@@ -70,6 +70,37 @@ pub fn exact(number: Ratio) -> Expr {
 
 pub fn whole(number: Int) -> Expr { exact(ratio.whole(number)) }
 
+// The value of a whole number that is written out.
+pub fn Expr.to_int(self) -> Int? {
+  match self {
+    :number(number) => number.to_int()
+    :negate(:number(number)) => number.negated().to_int()
+    else => none
+  }
+}
+
+// Adds a whole number, and joins it to one that is already added, so that i − 1 + 1 is just i.
+pub fn Expr.plus(self, amount: Int) -> Expr { @shifted(ratio.whole(amount)) }
+
+pub fn Expr.shifted(self, amount: Ratio) -> Expr {
+  match self {
+    :number(number) => exact(number.plus(amount))
+    :negate(:number(number)) => exact(amount.minus(number))
+    :add(base, :number(number)) => base.shifted(amount.plus(number))
+    :subtract(base, :number(number)) => base.shifted(amount.minus(number))
+    _ if amount.is_zero() => self
+    _ if amount.is_negative() => :subtract(self, :number(amount.abs()))
+    else => :add(self, :number(amount))
+  }
+}
+
+pub fn Expr.at(self, index: IndexId, position: Expr) -> Expr { @substituted([index], [position]) }
+
+// Replaces each of the counters by its position, all at once.
+pub fn Expr.substituted(self, indexes: [IndexId], positions: [Expr]) -> Expr {
+  @rewritten(part => if part is :index(id) { positions[try indexes.find(id)] } else { none })
+}
+
 pub fn Expr.is_test(self) -> Bool {
   self is :compare(_, _, _) | :all_of(_) | :any_of(_) | :opposite(_)
 }

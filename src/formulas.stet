@@ -3,15 +3,16 @@ import printf
 import unicode
 import unicode/wrapping
 import ./block { Block, beside, text }
-import ./expression { StepId }
+import ./expression { Expr, IndexId, StepId }
 import ./figures
-import ./method { Case, Method, Step, Stop }
+import ./method { Case, Clause, Method, Output, Step, Stop }
 import ./symbols
 import ./typeset { Style }
 
 pub data Layout {
   style: Style,
   width: Int,
+  counts: Map<IndexId, Expr>,
   numbers: Map<StepId, Int>,  // Every step but an input has one.
 }
 
@@ -22,7 +23,12 @@ pub fn Layout.new(method: Method, width: Int, places: figures.Places) -> Layout 
   }
 
   names = method.steps.map((id, step) => (id, step.name))
-  Layout { style: Style { symbols: symbols.assign(names, []), places }, width, numbers }
+  Layout {
+    style: Style { symbols: symbols.assign(names, method.counts.keys()), places },
+    width,
+    counts: method.counts,
+    numbers,
+  }
 }
 
 // The width of the margin that holds the steps' numbers.
@@ -41,14 +47,69 @@ pub fn Layout.hanging(self, lead: Block, pieces: [Block], indent: Int = 0) -> Bl
 }
 
 pub fn Layout.formula(self, id: StepId, step: Step) -> Block {
-  lead = beside([@style.symbol(id, []), text(" = ")])
+  lead = beside([@symbol(id, step), text(" = ")])
   body = match step.formula {
     :plain(expr) => @hanging(lead, @style.side(expr))
     :cases(cases) => beside([lead, @cases(cases, lead.width)])
     :input(_) => panic("an input has no formula to show")
   }
 
-  beside([text("({@numbers[id]})".pad_end(@margin())), body])
+  var whole = body
+  if not step.indexes.is_empty() {
+    whole = @with_note(body, @scope(step.indexes.map(index => Clause.each(index)), "for each"))
+  }
+
+  beside([text("({@numbers[id]})".pad_end(@margin())), whole])
+}
+
+pub fn Layout.symbol(self, id: StepId, step: Step) -> Block {
+  @style.symbol(id, step.indexes.map(index => Expr.index(index)))
+}
+
+// Puts words after a formula, or below it if there's no room.
+pub fn Layout.with_note(self, body: Block, note: [Block]) -> Block {
+  one_row = beside([body, text("    "), beside(note)])
+  if @margin() + one_row.width <= @width {
+    one_row
+  } else {
+    block.below([body, @hanging(text("    "), note)])
+  }
+}
+
+// Reads "for each i from 1 to n, where x[i] > 0".
+pub fn Layout.scope(self, scope: [Clause], quantifier: Str) -> List<Block> {
+  var phrases = List<List<Block>>()
+  for run in scope.chunks_by(clause => clause is :when(_)) {
+    for clause in run {
+      :each(index) = clause else continue
+      phrases.push(
+        typeset.after("{quantifier} {@letter(index)} from 1 to ", @style.pieces(@counts[index]))
+      )
+    }
+
+    tests = run.filter_map(clause => if clause is :when(test) { test } else { none })
+    if not tests.is_empty() {
+      phrases.push(
+        typeset.after(
+          if phrases.is_empty() { "" } else { "where " },
+          @style.pieces(expression.all(tests)),
+        )
+      )
+    }
+  }
+
+  typeset.joined(phrases, ", ")
+}
+
+pub fn Layout.letter(self, index: IndexId) -> Text { @style.symbols.of(:index(index)) }
+
+pub fn Layout.output(self, output: Output) -> Block {
+  symbol = @style.row(output.value)
+  if output.scope.is_empty() {
+    symbol
+  } else {
+    @with_note(symbol, @scope(output.scope, "for each"))
+  }
 }
 
 // Each case has its test beside its value, or below it if they don't all fit that way.
@@ -83,11 +144,7 @@ pub fn Layout.stop(self, stop: Stop) -> Text {
     (false, _) => "This sheet doesn't apply, because {stop.reason},"
   }
 
-  tests = stop.scope.map(clause => match clause {
-    :when(test) => test
-  })
-
-  test = @hanging(text(""), @style.pieces(expression.all(tests)))
+  test = @hanging(text(""), @scope(stop.scope, "for some"))
   "{@prose("{outcome} if this holds (line {stop.line}):")}\n{@indented(test)}"
 }
 

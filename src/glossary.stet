@@ -9,8 +9,14 @@ import ./method { Method, Step }
 // The symbols in alphabetical order, each with its meaning and where it comes from.
 pub fn symbols(method: Method, layout: Layout) -> Text {
   var entries = method.steps.map((id, step) => {
-    (layout.style.symbol(id, []).lines[0], explanation(id, step, layout))
+    (layout.symbol(id, step).lines[0], explanation(id, step, layout))
   })
+
+  for index, count in method.counts {
+    last = layout.style.row(count)
+    range = if last.height() == 1 { ", from 1 to {last.lines[0]}" } else { "" }
+    entries.push((layout.letter(index), "A position in a list{range}."))
+  }
 
   entries.sort_by(((symbol, _)) => unicode.name_key(symbol))
   widest = entries.map(((symbol, _)) => unicode.display_width(symbol)).max() else 0
@@ -26,7 +32,8 @@ pub fn symbols(method: Method, layout: Layout) -> Text {
 
 fn explanation(id: StepId, step: Step, layout: Layout) -> Text {
   source = match step.formula {
-    :input(path) => "Input: {example.describe(path, [])}"
+    :input(path) =>
+      "Input: {example.describe(path, step.indexes.map(index => layout.letter(index)))}"
     else => "Formula ({layout.numbers[id]}), from line {step.line}"
   }
 
@@ -56,6 +63,10 @@ const on_symbols = """
   numbered, as in x₁ and x₂. In a list of cases, the first that applies is the one that counts.
   """
 
+const on_lists = """
+  x[i] is the value of x at position i of a list. Positions start at 1 here, and at 0 in the code.
+  """
+
 const on_figures = """
   Every figure is worked out exactly. One that is marked ≈ is rounded for display only, and later
   lines use its exact value. The program itself keeps a limited number of digits, so its answers
@@ -73,6 +84,7 @@ pub fn notation(method: Method, layout: Layout) -> List<Text> {
   }
 
   var paragraphs: List<Text> = [layout.prose(on_symbols), layout.prose(on_figures)]
+  if not method.counts.is_empty() { paragraphs.push(layout.prose(on_lists)) }
   functions = Function.all.filter(function => used.has(function))
   if not functions.is_empty() {
     paragraphs.push(functions.map(function => layout.prose(function.meaning)).join(""))

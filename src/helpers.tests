@@ -2,7 +2,6 @@ import ./example
 import ./formulas { Layout }
 import ./method { Method }
 import ./python { Python }
-import ./figures
 import ./work
 import ./translate/translate
 
@@ -19,11 +18,11 @@ pub fn drawn(method: Method) -> Text {
 
 // The figures that the code returns for the inputs.
 pub fn results(code: Str, inputs: Str) -> Text {
-  work.work(translated(code, inputs), example.parse(inputs)).results
-    .map(figure => match figure {
-      :number(number) => figures.displayed(number, 4)
-      :words(words) => words
-      :truth(is_true) => "{is_true}"
-    })
+  method = translated(code, inputs)
+  style = Layout(method, 80, 4).style
+  tables = work.work(method, example.parse(inputs)).results
+  tables
+    .flat_map(table => table.rows.flat_map(((_, cells)) => cells))
+    .map(cell => style.row(cell else panic("a result has a figure")).lines[0])
     .join(" ")
 }

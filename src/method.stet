@@ -1,13 +1,14 @@
 // A calculation as a list of formulas. Each step defines one value once, so a variable that the
 // code assigns three times is three steps.
 import ./example { Move, Shape }
-import ./expression { Expr, StepId }
+import ./expression { Expr, IndexId, StepId }
 
 pub data Method {
   name: Text,
   line: Int,
-  introduction: List<Text>,  // The paragraphs of the docstrings.
-  steps: Map<StepId, Step>,  // In the order that they are read in.
+  introduction: List<Text>,    // The paragraphs of the docstrings.
+  steps: Map<StepId, Step>,    // In the order that they are read in.
+  counts: Map<IndexId, Expr>,  // Each counter runs from 1 to this.
   outputs: List<Output>,
   stops: List<Stop>,
   visits: List<Visit>,
@@ -19,6 +20,7 @@ pub data Step {
   line: Int,
   origin: Origin,
   shape: Shape,
+  indexes: List<IndexId>,  // It has a value for each position of these.
   formula: Formula,
 }
 
@@ -39,10 +41,10 @@ pub fn Formula.expressions(self) -> List<Expr> {
 }
 
 // Something that the function returns. Its value is always a symbol.
-pub data Output { name: Text, value: Expr }
+pub data Output { name: Text, scope: List<Clause>, value: Expr }
 
 // A scope is a list of these, which says when the code gets to some place.
-pub type Clause = when(Expr)
+pub type Clause = each(IndexId) | when(Expr)
 
 // A place where the code raises an error, or else does something that the formulas don't cover.
 pub data Stop { scope: List<Clause>, line: Int, reason: Text, is_raised: Bool }

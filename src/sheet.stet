@@ -1,4 +1,5 @@
 // Puts a review sheet together.
+import ./block
 import ./example { Example }
 import ./figures
 import ./formulas { Layout }
@@ -25,6 +26,8 @@ pub fn sheet(method: Method, example: Example, settings: Settings) -> Text {
     paragraphs.push(layout.formula(id, step).printed())
   }
 
+  paragraphs.push("The result is:\n")
+  paragraphs.push(layout.indented(block.below(method.outputs.map(output => layout.output(output)))))
   for stop in method.stops { paragraphs.push(layout.stop(stop)) }
 
   paragraphs += [heading("Glossary", "-"), glossary.symbols(method, layout)]

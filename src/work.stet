@@ -2,62 +2,152 @@
 // step's formula, and calculating the line that results, which is the line that gets printed.
 import ./calculate { Line }
 import ./example { Example, Figure }
-import ./expression { Expr, StepId }
+import ./expression { Expr, IndexId, StepId, whole }
 import ./method { Clause, Method, Step }
 import ./problem { Problem }
 
 // The reasons are facts that show why a case was chosen, or why a test came out as it did.
 pub data Working { line: Line, reasons: List<Expr> = [] }
 
+// The figures of a table: where each row is, and then its cell in each column.
+pub data Table { columns: List<Expr>, indexes: List<IndexId>, rows: List<(List<Int>, List<Expr?>)> }
+
 pub data Worked {
-  workings: Map<StepId, Working>,  // Only those that were needed.
-  results: List<Figure>,           // One for each output.
+  // By position. It has only those that were needed.
+  workings: Map<StepId, Map<List<Int>, Working>>,
+  inputs: List<Table>,
+  results: List<Table>,
 }
 
-type Worker { method: read Method, example: read Example, workings: Map<StepId, Working> = Map() }
+type Positions = Map<IndexId, Int>
+
+type Worker {
+  method: read Method,
+  example: read Example,
+  workings: Map<StepId, Map<List<Int>, Working>>,
+}
 
 pub fn work(method: Method, example: Example) -> Worked {
-  var worker = Worker { method, example }
+  var worker = Worker { method, example, workings: Map.of(method.steps.keys(), id => (id, Map())) }
   for stop in method.stops {
-    if not worker.reaches(stop.scope, stop.line) { continue }
+    places = worker.places(stop.scope) catch calculate.Fault(fault) {
+      fail fault_at(stop.line, fault)
+    }
+
+    if places.is_empty() { continue }
     outcome = if stop.is_raised { "the code stops here" } else { "no formula covers this" }
     reason = if stop.reason.is_empty() { "" } else { ": {stop.reason}" }
     fail Problem { line: stop.line, message: "with the example's figures, {outcome}{reason}" }
   }
 
   for visit in method.visits {
-    if worker.reaches(visit.scope, visit.line) { _ = worker.figure(visit.value, visit.line) }
+    {
+      for at in worker.places(visit.scope) { _ = Line(worker.filled(visit.value, at)) }
+    } catch calculate.Fault(fault) {
+      fail fault_at(visit.line, fault)
+    }
   }
 
-  results = method.outputs.map(output => worker.figure(output.value, method.line))
-  Worked { workings: worker.workings, results }
+  {
+    (results, inputs) = (worker.results(), worker.inputs())
+    Worked { workings: worker.workings, inputs, results }
+  } catch calculate.Fault(fault) {
+    fail fault_at(method.line, fault)
+  }
 }
 
 fn fault_at(line: Int, fault: calculate.Fault) -> Problem {
   Problem { line, message: "with the example's figures, this {fault.message}" }
 }
 
-fn Worker.figure(edit self, expr: Expr, line: Int) -> Figure {
-  calculate.calculate(@filled(expr)) catch calculate.Fault(fault) { fail fault_at(line, fault) }
+fn Worker.results(edit self) -> List<Table> {
+  method = @method
+  var tables = List<Table>()
+  for outputs in method.outputs.chunks_by(output => output.scope) {
+    columns = outputs.map(output => output.value)
+    indexes =
+      outputs[0].scope.filter_map(clause => if clause is :each(index) { index } else { none })
+    rows = @places(outputs[0].scope).map(at => {
+      (indexes.map(index => at[index]), columns.map(column => some(@filled(column, at))))
+    })
+
+    tables.push(Table { columns, indexes, rows })
+  }
+
+  tables
 }
 
-fn Worker.reaches(edit self, scope: [Clause], line: Int) -> Bool {
-  scope.all(clause => match clause {
-    :when(test) => @figure(test, line) == :truth(true)
+// An input that wasn't needed may be missing from the example, and then its cell is empty.
+fn Worker.inputs(edit self) -> List<Table> {
+  method = @method
+  ids = method.steps.keys().filter(id => method.steps[id].origin == :input)
+  var tables = List<Table>()
+  for indexes, group in ids.group_by(id => method.steps[id].indexes) {
+    places = @places(indexes.map(index => Clause.each(index)), skips_missing: true)
+    rows = places.map(at => {
+      positions = indexes.map(index => at[index])
+      (positions, group.map(id => some(@answer(id, positions)) catch _ { none }))
+    })
+
+    columns = group.map(id => Expr.value(id, indexes.map(index => Expr.index(index))))
+    tables.push(Table { columns, indexes, rows })
+  }
+
+  tables.sorted_by(table => table.indexes.size)
+}
+
+// Every combination of positions with which the code gets to the end of a scope.
+fn Worker.places(edit self, scope: [Clause], skips_missing: Bool = false) -> List<Positions> {
+  var places: List<Positions> = [Map()]
+  for clause in scope {
+    var next = List<Positions>()
+    for at in take places {
+      match clause {
+        :when(test) => if calculate.holds(@filled(test, at)) { next.push(at) }
+        :each(index) => {
+          count = @count(index, at) catch Problem(problem) {
+            if skips_missing { 0 } else { fail problem }
+          }
+
+          for position in 1..=count { next.push(moved(at, index, position)) }
+        }
+      }
+    }
+
+    places = next
+  }
+
+  places
+}
+
+fn moved(take at: Positions, index: IndexId, position: Int) -> Positions {
+  at[index] = position
+  at
+}
+
+fn Worker.count(edit self, index: IndexId, at: Positions) -> Int {
+  method = @method
+  @positions([method.counts[index]], at)[0]
+}
+
+fn Worker.positions(edit self, subscripts: [Expr], at: Positions) -> List<Int> {
+  subscripts.map(subscript => {
+    if subscript is :index(index) { return at[index] }
+    calculate.number(@filled(subscript, at)).to_int() else fail calculate.Fault.not_a_position
   })
 }
 
 // Says whether a test holds, and adds the facts that settle it to `reasons`.
-fn Worker.decide(edit self, test: Expr, edit reasons: List<Expr>) -> Bool {
+fn Worker.decide(edit self, test: Expr, at: Positions, edit reasons: List<Expr>) -> Bool {
   match test {
     :truth(is_true) => is_true
-    :opposite(inner) => not @decide(inner, edit reasons)
+    :opposite(inner) => not @decide(inner, at, edit reasons)
     :all_of(tests) | :any_of(tests) => {
       settling = test is :any_of(_)
       start = reasons.size
       for part in tests {
         end = reasons.size
-        if @decide(part, edit reasons) != settling { continue }
+        if @decide(part, at, edit reasons) != settling { continue }
         reasons.remove_range(start, end)
         return settling
       }
@@ -65,11 +155,15 @@ fn Worker.decide(edit self, test: Expr, edit reasons: List<Expr>) -> Bool {
       not settling
     }
     else => {
-      shown = @filled(test)
+      shown = @filled(test, at)
       holds = calculate.holds(shown)
       reasons.push(
-        if test is :value(_, _) {
-          :compare(:equal, test, shown)
+        if test is :value(id, subscripts) {
+          :compare(
+            :equal,
+            :value(id, @positions(subscripts, at).map(position => whole(position))),
+            shown,
+          )
         } else if holds {
           shown
         } else {
@@ -82,36 +176,41 @@ fn Worker.decide(edit self, test: Expr, edit reasons: List<Expr>) -> Bool {
 }
 
 // The expression with a figure in place of each symbol.
-fn Worker.filled(edit self, expr: Expr) -> Expr fails Problem | calculate.Fault {
+fn Worker.filled(edit self, expr: Expr, at: Positions) -> Expr fails Problem | calculate.Fault {
   expr.rewritten(part => match part {
-    :value(id, _) => some(@answer(id))
+    :value(id, subscripts) => some(@answer(id, @positions(subscripts, at)))
+    :index(index) => some(whole(at[index]))
     :all_of(_) | :any_of(_) => {
       var reasons = List<Expr>()
-      some(Expr.truth(@decide(part, edit reasons)))
+      some(Expr.truth(@decide(part, at, edit reasons)))
     }
     else => none
   })
 }
 
-fn Worker.answer(edit self, id: StepId) -> Expr {
-  if not @workings.has(id) {
-    method = @method
-    step = method.steps[id]
-    working = @working(step) catch calculate.Fault(fault) { fail fault_at(step.line, fault) }
-    @workings[id] = working
+fn Worker.answer(edit self, id: StepId, positions: List<Int>) -> Expr {
+  if @workings[id].get(positions) is some(working) { return working.line.answer() }
+  method = @method
+  step = method.steps[id]
+  working = @working(step, positions) catch calculate.Fault(fault) {
+    fail fault_at(step.line, fault)
   }
 
-  @workings[id].line.answer()
+  answer = working.line.answer()
+  @workings[id][positions] = working
+  answer
 }
 
-fn Worker.working(edit self, step: Step) -> Working {
+fn Worker.working(edit self, step: Step, positions: [Int]) -> Working {
+  at: Positions =
+    Map.of_pairs(List.filled_by(positions.size, place => (step.indexes[place], positions[place])))
   match step.formula {
-    :input(path) => Working { line: Line(as_written(@example.figure(path, [], step.shape))) }
-    :plain(expr) => @worked_out(expr, [])
+    :input(path) => Working { line: Line(as_written(@example.figure(path, positions, step.shape))) }
+    :plain(expr) => @worked_out(expr, at, [])
     :cases(cases) => {
       var reasons = List<Expr>()
       for case in cases {
-        if @decide(case.test, edit reasons) { return @worked_out(case.value, reasons) }
+        if @decide(case.test, at, edit reasons) { return @worked_out(case.value, at, reasons) }
       }
 
       panic("the last case always applies")
@@ -119,8 +218,13 @@ fn Worker.working(edit self, step: Step) -> Working {
   }
 }
 
-fn Worker.worked_out(edit self, expr: Expr, take reasons: List<Expr>) -> Working {
-  shown = if expr.is_test() { Expr.truth(@decide(expr, edit reasons)) } else { @filled(expr) }
+fn Worker.worked_out(edit self, expr: Expr, at: Positions, take reasons: List<Expr>) -> Working {
+  shown = if expr.is_test() {
+    Expr.truth(@decide(expr, at, edit reasons))
+  } else {
+    @filled(expr, at)
+  }
+
   Working { line: Line(shown), reasons }
 }
 

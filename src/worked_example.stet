@@ -1,42 +1,62 @@
 // Lays out the worked example: the inputs, each formula with its figures below it, and the results.
 import unicode
 import ./block { Block, beside, text }
-import ./calculate
 import ./expression { Expr, StepId }
 import ./formulas { Layout }
 import ./method { Method }
 import ./typeset
-import ./work { Worked, Working }
+import ./work { Table, Worked, Working }
 
 pub fn paragraphs(method: Method, worked: Worked, layout: Layout) -> List<Text> {
-  var parts = List<Text>(), inputs = List<List<Text>>()
-  for id, step in method.steps {
-    if step.origin == :input and worked.workings.get(id) is some(working) {
-      inputs.push(equation(layout, :value(id, []), working.line.answer()))
-    }
-  }
+  var parts = List<Text>()
+  if not worked.inputs.is_empty() { parts.push("Suppose that:\n") }
+  for table in worked.inputs { parts.push(drawn(table, layout)) }
 
-  if not inputs.is_empty() { parts += ["Suppose that:\n", indented(layout, inputs)] }
   for id, _ in layout.numbers {
     parts.push(layout.formula(id, method.steps[id]).printed())
-    lines = if worked.workings.get(id) is some(working) {
-      worked_line(layout, id, working)
-    } else {
-      text("This example doesn't need it.")
-    }
-
-    parts.push(layout.indented(lines))
+    workings = worked.workings[id]
+    lines = workings.keys()
+      .sorted()
+      .map(positions => worked_line(layout, id, positions, workings[positions]))
+    parts.push(
+      layout.indented(
+        if lines.is_empty() { text("This example doesn't need it.") } else { block.below(lines) }
+      )
+    )
   }
 
-  results = List.filled_by(method.outputs.size, at => {
-    equation(layout, method.outputs[at].value, calculate.as_worked(worked.results[at]))
-  })
-
-  parts + ["So the result is:\n", indented(layout, results)]
+  parts.push("So the result is:\n")
+  parts + worked.results.map(table => drawn(table, layout))
 }
 
-fn equation(layout: Layout, symbol: Expr, figure: Expr) -> List<Text> {
-  [layout.style.row(symbol).lines[0], equals(layout, figure)]
+// Single values get an equation each, and lists get a row for each position.
+fn drawn(table: Table, layout: Layout) -> Text {
+  headings = table.columns.map(column => layout.style.row(column).lines[0])
+  var rows = List<List<Text>>(), alignments = List<unicode.Align>()
+  if table.indexes.is_empty() {
+    for (_, cells) in table.rows {
+      for at, cell in cells {
+        if cell is some(figure) { rows.push([headings[at], equals(layout, figure)]) }
+      }
+    }
+  } else {
+    rows.push(table.indexes.map(index => layout.letter(index)) + headings)
+    for (positions, cells) in table.rows {
+      figures =
+        cells.map(cell => if cell is some(figure) { layout.style.row(figure).lines[0] } else { "" })
+      rows.push(positions.map(position => "{position}") + figures)
+    }
+
+    if table.rows.is_empty() {
+      return layout.indented(text("{headings.join(", ")}: the list is empty"))
+    }
+
+    alignments = List.filled(rows[0].size, unicode.Align.right)
+  }
+
+  layout.indented(
+    block.below(unicode.format_table(rows, alignments).lines().map(line => text(line)))
+  )
 }
 
 // Gives "= 5", or "≈ 0.3333" for a figure that is displayed rounded.
@@ -49,7 +69,7 @@ fn equals(layout: Layout, figure: Expr) -> Text {
   }
 }
 
-fn worked_line(layout: Layout, id: StepId, working: Working) -> Block {
+fn worked_line(layout: Layout, id: StepId, positions: [Int], working: Working) -> Block {
   line = working.line
   var pieces = List<Block>()
   if line.shown != line.answer() {
@@ -61,12 +81,8 @@ fn worked_line(layout: Layout, id: StepId, working: Working) -> Block {
     pieces += typeset.after("   because ", layout.style.pieces(expression.all(working.reasons)))
   }
 
-  layout.hanging(layout.style.symbol(id, []), pieces)
-}
-
-fn indented(layout: Layout, rows: [List<Text>]) -> Text {
-  unicode.format_table(rows, [])
-    .lines()
-    .map(line => "{" ".repeat(layout.margin())}{line}\n")
-    .join("")
+  layout.hanging(
+    layout.style.symbol(id, positions.map(position => expression.whole(position))),
+    pieces,
+  )
 }

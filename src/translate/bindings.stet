@@ -3,9 +3,11 @@ part of translate
 
 type Binding =
   | scalar(Expr)
-  | decimal(Expr, Int)    // One that is written out, and so has a known number of places.
-  | items(List<Binding>)  // A list or a tuple that is written out.
-  | unavailable(Text)     // Reading it is refused, for this reason.
+  | decimal(Expr, Int)             // One that is written out, and so has a known number of places.
+  | items(List<Binding>)           // A list or a tuple that is written out.
+  | given(List<Move>, List<Expr>)  // A list or a record among the inputs, and its subscripts.
+  | series(Series)
+  | unavailable(Text)  // Reading it is refused, for this reason.
 
 type Names = Map<Text, Binding>
 
@@ -21,6 +23,11 @@ fn Translator.shape(self, expr: Expr) -> Shape {
     :number(_) | :worked(_) | :index(_) | :negate(_) | :call(_, _) => :number
     :add(_, _) | :subtract(_, _) | :multiply(_, _) | :divide(_, _) | :power(_, _) => :number
   }
+}
+
+fn Translator.is_list(self, binding: Binding) -> Bool {
+  binding is :items(_) | :series(_)
+    or (binding is :given(path, _) and @example.shape(path) == :list)
 }
 
 fn Translator.as_scalar(self, binding: Binding) -> Expr {
@@ -53,6 +60,15 @@ fn Translator.named(edit self, label: Label, binding: Binding) -> Binding {
       if binding is :decimal(_, places) { :decimal(symbol, places) } else { :scalar(symbol) }
     }
     :items(items) => :items(items.map(item => @named(label, item)))
-    :unavailable(_) => binding
+    :series(series) => {
+      if series.is_one_shot {
+        fail @problem("a generator can only be used once, so it can't be followed under a name")
+      }
+
+      (visitor, here) = @enter_series(series)
+      item = @named(label, here.item)
+      :series(@leave(visitor, here.filter, item))
+    }
+    :given(_, _) | :unavailable(_) => binding
   }
 }

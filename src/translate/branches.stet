@@ -1,6 +1,13 @@
 // Turns `if`, `return` and `raise` into lists of cases.
 part of translate
 
+// How the code gets to where the translation is.
+type Flow {
+  outer: List<Clause> = [],   // The scope of the function's call, or of the loop's body.
+  branches: List<Expr> = [],  // The tests of the `if`s since then.
+  exits: List<Exit> = [],
+}
+
 // A way out of a function. It's taken if its test holds and no earlier exit was taken.
 type Exit { test: Expr, value: Binding, remark: Text }
 
@@ -9,23 +16,23 @@ type Choice { test: Expr, value: Binding, remark: Text = "" }
 
 // All that has to hold for the code to get to where the translation is.
 fn Translator.scope(self) -> List<Clause> {
-  var tests = @place.exits.map(exit => exit.test.negated())
-  for test in @place.branches { tests.push_unique(test) }
-  @place.outer + tests.map(test => Clause.when(test))
+  var tests = @place.flow.exits.map(exit => exit.test.negated())
+  for test in @place.flow.branches { tests.push_unique(test) }
+  @place.flow.outer + tests.map(test => Clause.when(test))
 }
 
 // The test for getting here, given that no exit so far was taken.
 fn Translator.test_for_here(self) -> Expr {
-  expression.all(@place.branches.filter(test => {
-    not @place.exits.any(exit => exit.test == test.negated())
+  expression.all(@place.flow.branches.filter(test => {
+    not @place.flow.exits.any(exit => exit.test == test.negated())
   }))
 }
 
 // Translates code that Python only runs if the test holds.
 fn Translator.value_if(edit self, test: Expr, code: Code) -> Binding {
-  @place.branches.push(test)
+  @place.flow.branches.push(test)
   value = @value(code)
-  _ = @place.branches.pop()
+  _ = @place.flow.branches.pop()
   value
 }
 
@@ -33,9 +40,9 @@ fn Translator.value_if(edit self, test: Expr, code: Code) -> Binding {
 fn Translator.run_if(edit self, test: Expr, comment: Str, body: [Statement]) -> Names? {
   before = @place.names
   outer_comment = replace(edit @place.branch_comment, comment)
-  @place.branches.push(test)
+  @place.flow.branches.push(test)
   is_finished = @run_block(body)
-  _ = @place.branches.pop()
+  _ = @place.flow.branches.pop()
   @place.branch_comment = outer_comment
   after = replace(edit @place.names, before)
   if is_finished { after } else { none }
@@ -100,12 +107,61 @@ fn Translator.merged(edit self, label: Label, choices: [Choice]) -> Binding {
       if choices.all(choice => choice.value is :items(others) and others.size == items.size) =>
         :items(List.filled_by(items.size, at => {
           @merged(label, choices.map(choice => Choice {
-            ..choice,
+            test: copy choice.test,
+            remark: copy choice.remark,
             value: @unpacked(choice.value, items.size)[at],
           }))
         }))
+    _ if choices.all(choice => @is_list(choice.value)) => :series(@merged_series(label, choices))
     else => :unavailable("{label.name} isn't the same kind of value in every case")
   }
+}
+
+fn Translator.merged_series(edit self, label: Label, choices: [Choice]) -> Series {
+  lists = choices.map(choice => @as_series(choice.value))
+  filled = lists.filter(list => list.count != whole(0))
+
+  // An empty list can share the others' length, if that exists even in the empty list's case.
+  count = if filled is [first, ..]
+      and filled.all(list => list.count == first.count)
+      and (filled.size == lists.size or @is_input_size(first.count)) {
+    first.count
+  } else {
+    counts = List.filled_by(lists.size, at => Choice {
+      test: choices[at].test,
+      value: :scalar(lists[at].count),
+    })
+
+    merged = @merged(Label { name: "n", origin: :unnamed }, counts)
+    @as_scalar(merged)
+  }
+
+  visitor = @enter(count)
+  var items = List<Choice>()
+  var filters = List<Expr>()
+  var ways_in = List<Expr>()
+  var ruled_out = List<Expr>()
+  for at, choice in choices {
+    here = lists[at].at(:index(visitor.index))
+    test = if at == choices.size - 1 { Expr.truth(true) } else { choice.test }
+    if lists[at].count != whole(0) {
+      items.push(Choice { test, value: here.item, remark: choice.remark })
+      filters.push_unique(here.filter)
+      ways_in.push(expression.all(copy ruled_out + [test, here.filter]))
+    }
+
+    ruled_out.push(test.negated())
+  }
+
+  filter = if filters is [only] and items.size == choices.size {
+    only
+  } else {
+    expression.any(ways_in)
+  }
+
+  item = if items.is_empty() { Binding.scalar(whole(0)) } else { @merged(label, items) }
+  series = @leave(visitor, filter, item)
+  Series { ..series, is_one_shot: lists.any(list => list.is_one_shot) }
 }
 
 // What a function returns is best called by the name that its last `return` gives it.
@@ -124,7 +180,7 @@ fn Translator.give_back(edit self, code: Code) {
   value = @value(code)
   if value is :scalar(expr) { @visit(expr) }
   remark = if @place.comment.is_empty() { @place.branch_comment } else { @place.comment }
-  @place.exits.push(Exit { test: @test_for_here(), value, remark })
+  @place.flow.exits.push(Exit { test: @test_for_here(), value, remark })
 }
 
 // The formulas assume that the code doesn't stop, so a `raise` needs no case of its own.

@@ -78,7 +78,7 @@ fn Translator.own_call(edit self, call: Call) -> Binding {
     }
   }
 
-  caller = replace(edit @place, Place { names, outer: @scope() })
+  caller = replace(edit @place, Place { names, flow: Flow { outer: @scope() } })
   result = @run_function(function)
   summary = commentary.introduction(function.description).first_items(1)
   meaning = commentary.sentences(summary + [@place.comment])

@@ -6,9 +6,9 @@ fn Translator.test(edit self, code: Code) -> Expr {
     :opposite(inner) => @test(inner).negated()
     :binary(operator, left, right) if operator is :both | :either => {
       first = @test(left)
-      @place.branches.push(if operator == :both { first } else { first.negated() })
+      @place.flow.branches.push(if operator == :both { first } else { first.negated() })
       second = @test(right)
-      _ = @place.branches.pop()
+      _ = @place.flow.branches.pop()
       if operator == :both {
         expression.all([first, second])
       } else {

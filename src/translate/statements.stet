@@ -14,13 +14,17 @@ fn Translator.run_function(edit self, function: Function) -> Binding {
   @calling.push(function.name)
   can_fall_off = @run_block(function.body)
   _ = @calling.pop()
-  if can_fall_off or @place.exits.is_empty() {
+  if can_fall_off or @place.flow.exits.is_empty() {
     @place.line = function.line
     fail @problem("{function.name} can end without returning a value")
   }
 
-  choices =
-    @place.exits.map(exit => Choice { test: exit.test, value: exit.value, remark: exit.remark })
+  choices = @place.flow.exits.map(exit => Choice {
+    test: exit.test,
+    value: exit.value,
+    remark: exit.remark,
+  })
+
   @place.comment = if choices is [only] { only.remark } else { "" }
   @merged(Label { name: function.name, origin: :returned }, choices)
 }
@@ -63,9 +67,31 @@ fn Translator.label(self, name: Str) -> Label {
   Label { name, meaning: @place.comment, origin: @place.origin }
 }
 
+// Gives a loop's variables an item. They need no steps, as the item is already a formula.
+fn Translator.bind(edit self, target: Code, value: Binding) {
+  match target {
+    :variable(name) => {
+      if value is :series(series) and series.is_one_shot {
+        fail @unsupported("a list of generators")
+      }
+
+      @place.names[name] = value
+    }
+    :sequence(targets) => for at, part in @unpacked(value, targets.size) {
+      @bind(targets[at], part)
+    }
+    else => fail @unsupported("changing a part of a list or a record")
+  }
+}
+
 fn Translator.unpacked(edit self, value: Binding, size: Int) -> List<Binding> {
-  if value is :items(items) and items.size == size { return items }
-  fail @problem("this can't be unpacked into {size} values")
+  match value {
+    :items(items) if items.size == size => items
+    :given(path, subscripts) if @example.shape(path) == :list =>
+      List.filled_by(size, at => @input(copy path + [Move.member(at, size)], subscripts))
+    :unavailable(reason) => fail @problem(reason)
+    else => fail @problem("this can't be unpacked into {size} values")
+  }
 }
 
 fn only_names(target: Code) -> Bool {

@@ -1,13 +1,13 @@
 // Turns a Python function into a Method, by running it on formulas in place of numbers. Whatever
 // can't be put as a formula is refused.
-part bindings, branches, calls, conditions, statements, values
+part bindings, branches, calls, conditions, lists, statements, values
 
 import /src/commentary
 import /src/example { Example, Move, Shape }
-import /src/expression { Expr, Relation, StepId, whole }
+import /src/expression { Expr, IndexId, Relation, StepId, whole }
 import /src/method { Case, Clause, Formula, Method, Origin, Output, Step, Stop, Visit }
 import /src/problem { Problem }
-import /src/python { Code, Function, Module, Operator, Parameter, Statement }
+import /src/python { Code, Comprehension, Function, Module, Operator, Parameter, Statement }
 import /src/ratio
 
 type Translator {
@@ -17,7 +17,10 @@ type Translator {
   steps: Map<StepId, Step> = Map(),
   shapes: List<Shape> = [],  // By StepId.
   known: Map<(Text, Text, Formula), Expr> = Map(),
+  inputs: Map<List<Move>, StepId> = Map(),
   constants: Map<Text, Binding> = Map(),
+  counts: Map<IndexId, Expr> = Map(),
+  holes: Int = 0,
   stops: List<Stop> = [],
   visits: List<Visit> = [],
   calling: List<Text> = [],  // The functions that the translation is inside.
@@ -27,9 +30,7 @@ type Translator {
 // Where the translation has got to.
 type Place {
   names: Names = Map(),
-  outer: List<Clause> = [],   // The scope that the function is called in.
-  branches: List<Expr> = [],  // The tests of the `if`s that this is inside.
-  exits: List<Exit> = [],
+  flow: Flow = Flow {},
   line: Int = 0,
   comment: Text = "",         // The one on the current statement.
   branch_comment: Text = "",  // The one on the `if` that this is directly inside.
@@ -44,13 +45,16 @@ pub fn translate(module: Module, function: Function, example: Example) -> Method
   translator.check_top_level()
   translator.bind_inputs(function)
   result = translator.run_function(function)
+  translator.place.flow = Flow {}
   outputs = translator.outputs(function.name, result)
+  if outputs.is_empty() { fail translator.problem("{function.name} returns no values") }
   Method {
     name: function.name,
     line: function.line,
     introduction: commentary.introduction(module.description)
       + commentary.introduction(function.description),
     steps: translator.steps,
+    counts: translator.counts,
     outputs,
     stops: translator.stops,
     visits: translator.visits,
@@ -88,7 +92,7 @@ fn Translator.bind_inputs(edit self, function: Function) {
   for parameter in function.parameters {
     @place.line = parameter.line
     preset = if @example.names().has(parameter.name) { none } else { @preset(function, parameter) }
-    names[parameter.name] = preset else @input([:field(parameter.name)])
+    names[parameter.name] = preset else @input([:field(parameter.name)], [])
   }
 
   @place.names = names
@@ -105,31 +109,105 @@ fn Translator.preset(edit self, function: Function, parameter: Parameter) -> Bin
   named
 }
 
-fn Translator.input(edit self, path: [Move]) -> Binding {
-  shape = @example.shape(path)
-    else return :unavailable("the example has no value for {example.describe(path, [])}")
-  if shape is :list | :object {
-    return :unavailable("only single values are supported so far")
+// An input becomes a step when the code gets as far as a single value of it.
+fn Translator.input(edit self, path: [Move], subscripts: [Expr]) -> Binding {
+  shape = @example.shape(path) else {
+    place = example.describe(path, subscripts.map(_ => "1"))
+    return :unavailable("the example has no value for {place}")
   }
 
-  [:field(name)] = path else panic("an input is a parameter")
-  parameter = @function.parameters.first_where(each => each.name == name)
-    else panic("an input is a parameter")
-  meaning = commentary.on_parameter(@module, @function, parameter)
-  :scalar(@define(Label { name, meaning, origin: :input }, shape, :input(path)))
+  if shape is :list | :object { return :given(path, subscripts) }
+  if not @inputs.has(path) {
+    var indexes = List<IndexId>()
+    for at, move in path {
+      if move is not :item | :key | :entry { continue }
+      count = @input(path[..at] + [Move.count], indexes.map(id => Expr.index(id)))
+      indexes.push(@counter(@as_scalar(count), []))
+    }
+
+    id = @new_id(shape)
+    @add_step(id, @input_label(path), indexes, :input(path))
+    @inputs[path] = id
+  }
+
+  :scalar(:value(@inputs[path], subscripts))
+}
+
+fn Translator.input_label(self, path: [Move]) -> Label {
+  some(at) =
+    path.find_last_where(move => move is :field(_)) else panic("a path starts at a parameter")
+  :field(field) = path[at] else panic("that's what was looked for")
+  comment = if at == 0 {
+    parameter = @function.parameters.first_where(each => each.name == field)
+      else panic("a path starts at a parameter")
+    commentary.on_parameter(@module, @function, parameter)
+  } else {
+    commentary.on_field(@module, @function, field)
+  }
+
+  (name, meaning): (Text, Text) = match path[path.size - 1] {
+    :field(_) | :item | :entry => (field, comment)
+    :member(place, _) => ("{field}_{place + 1}", comment)
+    :key => ("name", "The name of an entry in {field}.")
+    :count => ("n", commentary.sentences(["How many there are in {field}", comment]))
+    :has(other) => ("has_{other}", "Whether {other} is given.")
+  }
+
+  Label { name, meaning, origin: :input }
+}
+
+fn Translator.is_input_size(self, expr: Expr) -> Bool {
+  expr is :value(id, [])
+    and @steps.get(id) is some(step)
+    and step.formula is :input(path)
+    and path.last() == Move.count
+}
+
+fn Translator.new_id(edit self, shape: Shape) -> StepId {
+  @shapes.push(shape)
+  StepId(@shapes.size - 1)
+}
+
+fn Translator.add_step(edit self, id: StepId, label: Label, indexes: [IndexId], formula: Formula) {
+  Label { name, meaning, origin } = label
+  @steps[id] = Step {
+    name,
+    meaning,
+    line: @place.line,
+    origin,
+    shape: @shapes[Int(id)],
+    indexes,
+    formula,
+  }
 }
 
 // Adds a step, unless there is one just like it, and returns its symbol.
 fn Translator.define(edit self, label: Label, shape: Shape, formula: Formula) -> Expr {
-  Label { name, meaning, origin } = label
-  key: (Text, Text, Formula) = (name, meaning, copy formula)
+  key: (Text, Text, Formula) = (label.name, label.meaning, copy formula)
   if @known.get(key) is some(symbol) { return symbol }
 
-  id = StepId(@shapes.size)
-  @shapes.push(shape)
-  @steps[id] = Step { name, meaning, line: @place.line, origin, shape, formula }
-  @known[key] = :value(id, [])
-  :value(id, [])
+  id = @new_id(shape)
+  indexes = @free_indexes(formula)
+  @add_step(id, label, indexes, formula)
+  symbol = Expr.value(id, indexes.map(index => Expr.index(index)))
+  @known[key] = symbol
+  symbol
+}
+
+// The counters that a formula depends on, outermost first. A value that is worked out inside a loop
+// but is the same each time has none, and so appears once in the worked example.
+fn Translator.free_indexes(self, formula: Formula) -> List<IndexId> {
+  var found = List<IndexId>(), pending = formula.expressions()
+  while pending.pop() is some(expr) {
+    expr.each_part(part => {
+      if part is :index(id) and not found.has(id) {
+        found.push(id)
+        pending.push(@counts[id])
+      }
+    })
+  }
+
+  found.sorted_by(id => Int(id))
 }
 
 fn Translator.visit(edit self, value: Expr) {
@@ -150,25 +228,32 @@ fn Translator.constant(edit self, name: Str) -> Binding {
   @constants[name]
 }
 
+// Lists the single values in what the function returns.
 fn Translator.outputs(edit self, name: Str, result: Binding) -> List<Output> {
+  var outputs = List<Output>()
   match result {
-    :scalar(value) if value is :value(_, []) => [Output { name, value }]
-    :scalar(value) => [
-      Output {
-        name,
-        value: @define(
-          Label { name, meaning: @place.comment, origin: :returned },
-          @shape(value),
-          :plain(value),
-        ),
-      },
-    ]
-    :decimal(value, _) => @outputs(name, :scalar(copy value))
-    :items(items) => {
-      var outputs = List<Output>()
-      for at, item in items { outputs.append(@outputs("{name}_{at + 1}", item)) }
-      outputs
+    :scalar(value) | :decimal(value, _) => {
+      is_symbol =
+        value is :value(_, subscripts) and subscripts.all(subscript => subscript is :index(_))
+      label = Label { name, meaning: @place.comment, origin: :returned }
+      symbol = if is_symbol {
+        copy value
+      } else {
+        @define(label, @shape(value), :plain(copy value))
+      }
+
+      outputs.push(Output { name, scope: @scope(), value: symbol })
+    }
+    :items(items) => for at, item in items { outputs.append(@outputs("{name}_{at + 1}", item)) }
+    :given(path, _) if @example.shape(path) == :object =>
+      fail @unsupported("returning a whole record of the inputs")
+    :series(_) | :given(_, _) => {
+      (visitor, here) = @enter_series(@as_series(result))
+      outputs = @outputs(name, here.item)
+      @place.flow = visitor.outside
     }
     :unavailable(reason) => fail @problem(reason)
   }
+
+  outputs
 }

@@ -83,7 +83,7 @@ test "and, or and true are values, as they are in Python" {
   expect results(
     "def f(a, b):\n return a or b, a and b, (b > a) + True, a < b < 3, b in (1, 2)",
     `{"a": 0, "b": 2}`,
-  ) == "2 0 2 true true"
+  ) == "2 0 2 yes yes"
 }
 
 test "a variable that only some paths assign can't be read" {
@@ -160,6 +160,55 @@ test "a call that can't be followed is refused" {
   call = each("f(a, b)", "math.sqrt(a)", "abs(a)", "max(a, b, key=b)", "b(a)", "a.scaleb(2)")
   expect steps("from numpy import abs\ndef f(a, b):\n return {call}") fails Problem {
     line: some(3),
+    ..,
+  }
+}
+
+const members = `{"members": [{"paid": 100, "claims": [30, 5]}, {"paid": 0, "claims": []}, {"paid": 50, "claims": [80]}]}`
+
+test "a list gets one formula for all of its positions" {
+  code = """
+    def f(members):
+        first = members[0].paid
+        ratios = [first / m["paid"] for m in members if m.paid]
+        return ratios
+    """
+  expect drawn(translated(code, members)) == """
+    (1)  first = paid[1]
+                       first
+    (2)  ratios[i] = ─────────    for each i from 1 to n
+                      paid[i]
+    """
+  expect results(code, members) == "1 2"
+}
+
+test "a list inside a list has a counter of its own" {
+  expect results(
+    "def f(members):\n return [[a.paid - b.paid for b in members] for a in members]",
+    members,
+  ) == "0 100 50 −100 0 −50 −50 50 0"
+  expect results("def f(members):\n return [[c * 2 for c in m.claims] for m in members]", members)
+    == "60 10 160"
+}
+
+test "a position is followed from either end, but never outside its list" {
+  code = "def f(xs, k):\n ys = [x + 1 for x in xs]\n return ys[-1], ys[k], (7, 8)[k]"
+  expect results(code, `{"xs": [1, 2, 3], "k": 1}`) == "4 3 8"
+  expect results(code, "\{\"xs\": [1, 2, 3], \"k\": {each("-1", "2", "0.5")}}") fails Problem { .. }
+  expect results("def f(xs):\n return [x for x in xs if x][0]", `{"xs": [0, 1]}`) fails Problem {
+    line: some(2),
+    ..,
+  }
+}
+
+test "a list may be empty in one case" {
+  code = "def f(xs, k):\n if k == 0: return []\n if k < 0: return [k]\n return [x / k for x in xs]"
+  expect [0, -1, 2].map(k => results(code, "\{\"xs\": [1, 2], \"k\": {k}}")) == ["", "−1", "0.5 1"]
+}
+
+test "a generator can't be kept, as it would be empty the second time" {
+  expect results("def f(xs):\n g = (x for x in xs)\n return g", `{"xs": [1]}`) fails Problem {
+    line: some(2),
     ..,
   }
 }

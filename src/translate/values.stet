@@ -14,7 +14,10 @@ fn Translator.value(edit self, code: Code) -> Binding {
     :call(callee, arguments, keywords) => @call(callee, arguments, keywords)
     :sequence(items) => :items(items.map(item => @value(item)))
     :other(source) => fail @unsupported("`{source}`")
-    else => fail @unsupported("this expression")
+    :comprehension(comprehension) => @comprehension(comprehension)
+    :attribute(record, name) => @field(@value(record), name)
+    :subscript(container, key) => @subscript(@value(container), @value(key))
+    :dictionary(_) => fail @unsupported("a dictionary")
   }
 }
 

@@ -1,0 +1,164 @@
+// Translates lists whose length depends on the inputs, and what is gathered from them.
+part of translate
+
+// The items at positions 1 to `count` that pass the filter. The filter and the item are formulas in
+// `hole`, which no other list has, so one list can be put inside another without mixing them up.
+type Series {
+  hole: IndexId,
+  count: Expr,  // The list is empty if this is negative.
+  filter: Expr = :truth(true),
+  item: Binding,
+  is_one_shot: Bool = false,  // A generator is empty the second time that it's used.
+}
+
+fn Series.at(self, position: Expr) -> Series {
+  Series { ..self, filter: @filter.at(@hole, position), item: @item.at(@hole, position) }
+}
+
+fn Binding.at(self, index: IndexId, position: Expr) -> Binding {
+  match self {
+    :scalar(expr) => :scalar(expr.at(index, position))
+    :decimal(_, _) | :unavailable(_) => self
+    :items(items) => :items(items.map(item => item.at(index, position)))
+    :given(path, subscripts) => :given(path, subscripts.map(expr => expr.at(index, position)))
+    :series(series) => :series(Series {
+      hole: series.hole,
+      count: series.count.at(index, position),
+      filter: series.filter.at(index, position),
+      item: series.item.at(index, position),
+      is_one_shot: series.is_one_shot,
+    })
+  }
+}
+
+// Holes are negative, to keep them apart from the counters that appear on the sheet.
+fn Translator.new_hole(edit self) -> IndexId {
+  @holes += 1
+  IndexId(-@holes)
+}
+
+// Loops of the same length share a counter, unless one is inside the other.
+fn Translator.counter(edit self, count: Expr, scope: [Clause]) -> IndexId {
+  for id, other in @counts {
+    if other == count and not scope.has(:each(id)) { return id }
+  }
+
+  id = IndexId(@counts.size)
+  @counts[id] = count
+  id
+}
+
+// Code that is translated between `enter` and `leave` runs once for each position.
+type Visitor { index: IndexId, count: Expr, outside: Flow }
+
+fn Translator.enter(edit self, count: Expr) -> Visitor {
+  scope = @scope()
+  index = @counter(count, scope)
+  outside = replace(edit @place.flow, Flow { outer: scope + [Clause.each(index)] })
+  Visitor { index, count, outside }
+}
+
+// Also takes up the series' filter, and returns the series at the new counter.
+fn Translator.enter_series(edit self, series: Series) -> (Visitor, Series) {
+  visitor = @enter(series.count)
+  here = series.at(:index(visitor.index))
+  if here.filter != :truth(true) { @place.flow.branches.push(here.filter) }
+  (visitor, here)
+}
+
+// Returns the series that has this item at each position.
+fn Translator.leave(edit self, take visitor: Visitor, filter: Expr, item: Binding) -> Series {
+  @place.flow = visitor.outside
+  hole = @new_hole()
+  series = Series { hole: visitor.index, count: visitor.count, filter, item }
+  Series { ..series.at(:index(hole)), hole }
+}
+
+fn Translator.as_series(edit self, binding: Binding) -> Series {
+  match binding {
+    :series(series) => series
+    :given(path, subscripts) if @example.shape(path) == :list => {
+      hole = @new_hole()
+      count = @input(path + [Move.count], subscripts)
+      item = @input(path + [Move.item], subscripts + [Expr.index(hole)])
+      Series { hole, count: @as_scalar(count), item }
+    }
+    :items([]) => Series { hole: @new_hole(), count: whole(0), item: :scalar(whole(0)) }
+    :items(items) => {
+      visitor = @enter(whole(items.size))
+      choices = List.filled_by(items.size, at => {
+        Choice { test: :compare(:equal, :index(visitor.index), whole(at + 1)), value: items[at] }
+      })
+
+      item = @merged(Label { name: "item", origin: :unnamed }, choices)
+      @leave(visitor, :truth(true), item)
+    }
+    :unavailable(reason) => fail @problem(reason)
+    else => fail @problem("a list is needed here")
+  }
+}
+
+// For code that depends on an item's position, which isn't known after a filter.
+fn Translator.as_whole_series(edit self, binding: Binding) -> Series {
+  series = @as_series(binding)
+  if series.filter != :truth(true) { fail @unsupported("a position in a list that was filtered") }
+  series
+}
+
+fn Translator.comprehension(edit self, comprehension: Comprehension) -> Binding {
+  [only] =
+    comprehension.loops else fail @unsupported("a list that is made with more than one `for`")
+  if comprehension.key is not none { fail @unsupported("a dictionary") }
+  source = @value(only.source)
+  names = @place.names
+  (visitor, here) = @enter_series(@as_series(source))
+  @bind(only.target, here.item)
+  var tests: List<Expr> = [here.filter]
+  for code in only.tests {
+    test = @test(code)
+    @visit(test)
+    tests.push(test)
+    @place.flow.branches.push(test)
+  }
+
+  item = @value(comprehension.item)
+  if item is :scalar(expr) { @visit(expr) }
+  @place.names = names
+  series = @leave(visitor, expression.all(tests), item)
+  :series(Series { ..series, is_one_shot: comprehension.is_generator })
+}
+
+fn Translator.subscript(edit self, container: Binding, key: Binding) -> Binding {
+  if key is :scalar(:words(name)) { return @field(container, name) }
+  offset = @as_number(key)
+  literal = offset.to_int()
+  if container is :items(items) and literal is some(at) {
+    return items.get(if at < 0 { at + items.size } else { at })
+      else fail @problem("the list has no item {at}")
+  }
+
+  series = @as_whole_series(container)
+  position = if literal is some(at) and at < 0 { series.count.plus(at + 1) } else { offset.plus(1) }
+
+  // Python would count from the end, or stop. An input that isn't there is plainly undefined, but a
+  // formula would go on giving figures.
+  if container is not :given(_, _) and not @runs_through(position, series.count) {
+    tests = [
+      Expr.compare(:less, position, whole(1)),
+      Expr.compare(:greater, position, series.count),
+    ]
+    @exclude(expression.any(tests), "a position would be outside its list")
+  }
+
+  series.at(position).item
+}
+
+fn Translator.runs_through(self, position: Expr, count: Expr) -> Bool {
+  position is :index(id) and @counts[id] == count
+}
+
+fn Translator.field(edit self, record: Binding, name: Str) -> Binding {
+  if record is :unavailable(reason) { fail @problem(reason) }
+  :given(path, subscripts) = record else fail @unsupported("the field {name}")
+  @input(path + [Move.field(name)], subscripts)
+}
