@@ -96,6 +96,33 @@ pub fn Expr.shifted(self, amount: Ratio) -> Expr {
 
 pub fn Expr.at(self, index: IndexId, position: Expr) -> Expr { @substituted([index], [position]) }
 
+// These three leave out a 0 or a 1 that a total starts from, and tidy a counter's offset.
+pub fn sum(left: Expr, right: Expr) -> Expr {
+  if left == whole(0) { return right }
+  if is_counter(left) and right is :number(number) {
+    left.shifted(number)
+  } else {
+    :add(left, right)
+  }
+}
+
+pub fn difference(left: Expr, right: Expr) -> Expr {
+  if left == whole(0) { return :negate(right) }
+  if is_counter(left) and right is :number(number) {
+    left.shifted(number.negated())
+  } else {
+    :subtract(left, right)
+  }
+}
+
+pub fn product(left: Expr, right: Expr) -> Expr {
+  if left == whole(1) { right } else { :multiply(left, right) }
+}
+
+fn is_counter(expr: Expr) -> Bool {
+  expr is :index(_) | :add(:index(_), :number(_)) | :subtract(:index(_), :number(_))
+}
+
 // Replaces each of the counters by its position, all at once.
 pub fn Expr.substituted(self, indexes: [IndexId], positions: [Expr]) -> Expr {
   @rewritten(part => if part is :index(id) { positions[try indexes.find(id)] } else { none })

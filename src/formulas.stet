@@ -3,9 +3,10 @@ import printf
 import unicode
 import unicode/wrapping
 import ./block { Block, beside, text }
+import ./brackets
 import ./expression { Expr, IndexId, StepId }
 import ./figures
-import ./method { Case, Clause, Method, Output, Step, Stop }
+import ./method { Aggregate, Case, Clause, Method, Output, Step, Stop }
 import ./symbols
 import ./typeset { Style }
 
@@ -51,6 +52,7 @@ pub fn Layout.formula(self, id: StepId, step: Step) -> Block {
   body = match step.formula {
     :plain(expr) => @hanging(lead, @style.side(expr))
     :cases(cases) => beside([lead, @cases(cases, lead.width)])
+    :over(aggregate) => @aggregate(lead, aggregate)
     :input(_) => panic("an input has no formula to show")
   }
 
@@ -110,6 +112,26 @@ pub fn Layout.output(self, output: Output) -> Block {
   } else {
     @with_note(symbol, @scope(output.scope, "for each"))
   }
+}
+
+fn Layout.aggregate(self, lead: Block, aggregate: Aggregate) -> Block {
+  if aggregate.gather is :any | :all_of {
+    var scope: List<Clause> = [:each(aggregate.index)]
+    if aggregate.filter != :truth(true) { scope.push(:when(aggregate.filter)) }
+    quantifier = if aggregate.gather == :any { "for some" } else { "for every" }
+    return @hanging(
+      lead,
+      typeset.joined([@style.side(aggregate.term), @scope(scope, quantifier)], " "),
+    )
+  }
+
+  first = text("{@letter(aggregate.index)} = 1")
+  sign = block.stacked(@style.row(@counts[aggregate.index]), text(aggregate.gather.sign), first)
+  var term = @style.pieces(aggregate.term)
+  if brackets.is_loose(aggregate.term) { term = typeset.bracketed(term) }
+  body = @hanging(lead, [beside([sign, text(" ")])] + term)
+  if aggregate.filter == :truth(true) { return body }
+  @with_note(body, typeset.after("counting only where ", @style.pieces(aggregate.filter)))
 }
 
 // Each case has its test beside its value, or below it if they don't all fit that way.

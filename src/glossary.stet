@@ -4,7 +4,7 @@ import ./commentary
 import ./example
 import ./expression { Function, StepId }
 import ./formulas { Layout }
-import ./method { Method, Step }
+import ./method { Gather, Method, Step }
 
 // The symbols in alphabetical order, each with its meaning and where it comes from.
 pub fn symbols(method: Method, layout: Layout) -> Text {
@@ -85,10 +85,11 @@ pub fn notation(method: Method, layout: Layout) -> List<Text> {
 
   var paragraphs: List<Text> = [layout.prose(on_symbols), layout.prose(on_figures)]
   if not method.counts.is_empty() { paragraphs.push(layout.prose(on_lists)) }
-  functions = Function.all.filter(function => used.has(function))
-  if not functions.is_empty() {
-    paragraphs.push(functions.map(function => layout.prose(function.meaning)).join(""))
-  }
+  gathers = Gather.all.filter(gather => {
+    method.steps.any((_, step) => step.formula is :over(aggregate) and aggregate.gather == gather)
+  })
 
-  paragraphs
+  meanings = gathers.map(gather => gather.meaning)
+    + Function.all.filter(function => used.has(function)).map(function => function.meaning)
+  paragraphs + meanings.filter(words => not words.is_empty()).map(words => layout.prose(words))
 }

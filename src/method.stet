@@ -27,7 +27,35 @@ pub data Step {
 // An unnamed step is a part of an expression that needs a line, and its name is made up.
 pub type Origin = input | constant | assigned | returned | unnamed
 
-pub type Formula = input(List<Move>) | plain(Expr) | cases(List<Case>)
+pub type Formula = input(List<Move>) | plain(Expr) | cases(List<Case>) | over(Aggregate)
+
+// Gathers a term over the positions of a counter that pass a filter.
+pub data Aggregate { gather: Gather, index: IndexId, filter: Expr, term: Expr }
+
+pub table Gather | sign: Str | meaning: Str {
+  total          | "∑"       | "∑ adds up what is after it, for each position from the one below it to the one above it."
+  product        | "∏"       | "∏ multiplies what is after it, for each position from the one below it to the one above it."
+  smallest       | "min"     | "min with positions below and above it is the smallest value at any of them."
+  largest        | "max"     | "max with positions below and above it is the largest value at any of them."
+  any            | ""        | ""
+  all_of         | ""        | ""
+}
+
+// Gathers terms that are written out, of which there has to be one.
+pub fn Gather.applied(self, terms: [Expr]) -> Expr {
+  if terms is [only] { return only }
+
+  // Halving keeps a long sum's tree shallow, and it's written without brackets all the same.
+  half = terms.size / 2
+  match self {
+    :total => :add(@applied(terms[..half]), @applied(terms[half..]))
+    :product => :multiply(@applied(terms[..half]), @applied(terms[half..]))
+    :smallest => :call(:min, terms)
+    :largest => :call(:max, terms)
+    :any => expression.any(terms)
+    :all_of => expression.all(terms)
+  }
+}
 
 // The first case whose test holds gives the value. A test that is just `true` reads "otherwise".
 pub data Case { test: Expr, value: Expr, remark: Text }
@@ -37,6 +65,7 @@ pub fn Formula.expressions(self) -> List<Expr> {
     :input(_) => []
     :plain(expr) => [expr]
     :cases(cases) => cases.flat_map(case => [case.test, case.value])
+    :over(aggregate) => [aggregate.filter, aggregate.term]
   }
 }
 

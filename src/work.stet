@@ -3,11 +3,15 @@
 import ./calculate { Line }
 import ./example { Example, Figure }
 import ./expression { Expr, IndexId, StepId, whole }
-import ./method { Clause, Method, Step }
+import ./method { Aggregate, Clause, Method, Step }
 import ./problem { Problem }
 
 // The reasons are facts that show why a case was chosen, or why a test came out as it did.
-pub data Working { line: Line, reasons: List<Expr> = [] }
+pub data Working {
+  line: Line,
+  reasons: List<Expr> = [],
+  left_out: List<(Int, List<Expr>)> = [],  // The positions that a sum skips, each with its reasons.
+}
 
 // The figures of a table: where each row is, and then its cell in each column.
 pub data Table { columns: List<Expr>, indexes: List<IndexId>, rows: List<(List<Int>, List<Expr?>)> }
@@ -207,6 +211,8 @@ fn Worker.working(edit self, step: Step, positions: [Int]) -> Working {
   match step.formula {
     :input(path) => Working { line: Line(as_written(@example.figure(path, positions, step.shape))) }
     :plain(expr) => @worked_out(expr, at, [])
+    :over(aggregate) if aggregate.gather is :any | :all_of => @searched(aggregate, at)
+    :over(aggregate) => @gathered(aggregate, at)
     :cases(cases) => {
       var reasons = List<Expr>()
       for case in cases {
@@ -216,6 +222,44 @@ fn Worker.working(edit self, step: Step, positions: [Int]) -> Working {
       panic("the last case always applies")
     }
   }
+}
+
+fn Worker.gathered(edit self, aggregate: Aggregate, take at: Positions) -> Working {
+  var terms = List<Expr>(), left_out = List<(Int, List<Expr>)>()
+  for position in 1..=@count(aggregate.index, at) {
+    at[aggregate.index] = position
+    var reasons = List<Expr>()
+    if @decide(aggregate.filter, at, edit reasons) {
+      terms.push(@filled(aggregate.term, at))
+    } else {
+      left_out.push((position, reasons))
+    }
+  }
+
+  shown = match aggregate.gather {
+    _ if not terms.is_empty() => aggregate.gather.applied(terms)
+    :total => whole(0)
+    :product => whole(1)
+    else => fail calculate.Fault.empty_list
+  }
+
+  Working { line: Line(shown), left_out }
+}
+
+// Stops at the first position that settles the answer, which is the only reason that it gives.
+fn Worker.searched(edit self, aggregate: Aggregate, take at: Positions) -> Working {
+  settling = aggregate.gather == :any
+  for position in 1..=@count(aggregate.index, at) {
+    at[aggregate.index] = position
+    var reasons = List<Expr>()
+    if @decide(aggregate.filter, at, edit reasons)
+        and @decide(aggregate.term, at, edit reasons) == settling {
+      here = Expr.compare(:equal, :index(aggregate.index), whole(position))
+      return Working { line: Line(:truth(settling)), reasons: [here] + reasons }
+    }
+  }
+
+  Working { line: Line(:truth(not settling)) }
 }
 
 fn Worker.worked_out(edit self, expr: Expr, at: Positions, take reasons: List<Expr>) -> Working {

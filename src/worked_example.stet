@@ -77,12 +77,16 @@ fn worked_line(layout: Layout, id: StepId, positions: [Int], working: Working) -
   }
 
   pieces.push(text(" {equals(layout, line.answer())}"))
-  if not working.reasons.is_empty() {
-    pieces += typeset.after("   because ", layout.style.pieces(expression.all(working.reasons)))
-  }
+  if not working.reasons.is_empty() { pieces += because(layout, "   ", working.reasons) }
 
-  layout.hanging(
-    layout.style.symbol(id, positions.map(position => expression.whole(position))),
-    pieces,
-  )
+  symbol = layout.style.symbol(id, positions.map(position => expression.whole(position)))
+  left_out = working.left_out.map(((position, reasons)) => {
+    layout.hanging(text("  "), because(layout, "position {position} is left out ", reasons))
+  })
+
+  block.below([layout.hanging(symbol, pieces)] + left_out)
+}
+
+fn because(layout: Layout, lead: Str, reasons: [Expr]) -> List<Block> {
+  typeset.after("{lead}because ", layout.style.pieces(expression.all(reasons)))
 }

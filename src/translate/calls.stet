@@ -88,6 +88,7 @@ fn Translator.own_call(edit self, call: Call) -> Binding {
 }
 
 fn Translator.library_call(edit self, call: Call) -> Binding {
+  if @list_call(call) is some(result) { return result }
   if call.name == "round" { return @round(call) }
   if not call.keywords.is_empty() { fail @unsupported("a keyword argument to {call.name}") }
   if call.name is "decimal.Decimal" | "fractions.Fraction" | "float" and call.arguments is [code] {

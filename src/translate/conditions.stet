@@ -22,8 +22,16 @@ fn Translator.test(edit self, code: Code) -> Expr {
   }
 }
 
-// Python takes a number or a text as true unless it's zero or empty.
+// Python takes a number, a text or a list as true unless it's zero or empty.
 fn Translator.as_test(edit self, binding: Binding) -> Expr {
+  if @is_list(binding) {
+    if binding is :series(series) and series.is_one_shot {
+      fail @unsupported("testing a generator")
+    }
+
+    return :compare(:greater, @size(binding), whole(0))
+  }
+
   expr = @as_scalar(binding)
   match @shape(expr) {
     :truth => expr
@@ -71,6 +79,12 @@ fn Translator.compared(edit self, relation: Relation, left: Binding, right: Bind
 }
 
 fn Translator.contains(edit self, container: Binding, wanted: Binding) -> Expr {
-  :items(items) = container else fail @unsupported("`in` with anything but a list")
-  expression.any(items.map(item => @compared(:equal, wanted, item)))
+  if container is :items(items) {
+    return expression.any(items.map(item => @compared(:equal, wanted, item)))
+  }
+
+  (visitor, here) = @enter_series(@as_series(container))
+  term = @compared(:equal, here.item, wanted)
+  @place.flow = visitor.outside
+  @aggregate(Aggregate { gather: :any, index: visitor.index, filter: here.filter, term })
 }

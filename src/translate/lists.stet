@@ -109,23 +109,32 @@ fn Translator.comprehension(edit self, comprehension: Comprehension) -> Binding 
   [only] =
     comprehension.loops else fail @unsupported("a list that is made with more than one `for`")
   if comprehension.key is not none { fail @unsupported("a dictionary") }
-  source = @value(only.source)
+  series = @for_each_item(only, (edit translator) => translator.value(comprehension.item))
+  :series(Series { ..series, is_one_shot: comprehension.is_generator })
+}
+
+// The series that one `for` of a comprehension makes. Its variables don't outlive it.
+fn Translator.for_each_item(
+  edit self,
+  header: python.Loop,
+  make_item: fn(edit Translator) -> Binding fails Problem,
+) -> Series {
+  source = @value(header.source)
   names = @place.names
   (visitor, here) = @enter_series(@as_series(source))
-  @bind(only.target, here.item)
+  @bind(header.target, here.item)
   var tests: List<Expr> = [here.filter]
-  for code in only.tests {
+  for code in header.tests {
     test = @test(code)
     @visit(test)
     tests.push(test)
     @place.flow.branches.push(test)
   }
 
-  item = @value(comprehension.item)
+  item = make_item(edit self)
   if item is :scalar(expr) { @visit(expr) }
   @place.names = names
-  series = @leave(visitor, expression.all(tests), item)
-  :series(Series { ..series, is_one_shot: comprehension.is_generator })
+  @leave(visitor, expression.all(tests), item)
 }
 
 fn Translator.subscript(edit self, container: Binding, key: Binding) -> Binding {

@@ -1,11 +1,13 @@
 // Turns a Python function into a Method, by running it on formulas in place of numbers. Whatever
 // can't be put as a formula is refused.
-part bindings, branches, calls, conditions, lists, statements, values
+part bindings, branches, calls, conditions, gathering, lists, statements, values
 
 import /src/commentary
 import /src/example { Example, Move, Shape }
 import /src/expression { Expr, IndexId, Relation, StepId, whole }
-import /src/method { Case, Clause, Formula, Method, Origin, Output, Step, Stop, Visit }
+import /src/method {
+  Aggregate, Case, Clause, Formula, Gather, Method, Origin, Output, Step, Stop, Visit,
+}
 import /src/problem { Problem }
 import /src/python { Code, Comprehension, Function, Module, Operator, Parameter, Statement }
 import /src/ratio
@@ -198,6 +200,8 @@ fn Translator.define(edit self, label: Label, shape: Shape, formula: Formula) ->
 // but is the same each time has none, and so appears once in the worked example.
 fn Translator.free_indexes(self, formula: Formula) -> List<IndexId> {
   var found = List<IndexId>(), pending = formula.expressions()
+  own = if formula is :over(aggregate) { some(aggregate.index) } else { none }
+  if own is some(index) { pending.push(:index(index)) }
   while pending.pop() is some(expr) {
     expr.each_part(part => {
       if part is :index(id) and not found.has(id) {
@@ -207,7 +211,7 @@ fn Translator.free_indexes(self, formula: Formula) -> List<IndexId> {
     })
   }
 
-  found.sorted_by(id => Int(id))
+  found.filter(id => id != own).sorted_by(id => Int(id))
 }
 
 fn Translator.visit(edit self, value: Expr) {

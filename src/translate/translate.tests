@@ -212,3 +212,41 @@ test "a generator can't be kept, as it would be empty the second time" {
     ..,
   }
 }
+
+test "a sum has its limits, its filter, and brackets around a difference" {
+  code = "def f(members):\n return sum(m.paid - 10 for m in members if m.paid > 0)"
+  expect drawn(translated(code, members)) == """
+                   n
+    (1)  total =   ∑   (paid[i] − 10)    counting only where paid[i] > 0
+                 i = 1
+    """
+  expect results(code, members) == "130"
+}
+
+// What a function of these two lists returns.
+fn of_lists(code: Str) -> Text {
+  results("import math\ndef f(xs, ys):\n return {code}", `{"xs": [3, 1, 2], "ys": [10, 20]}`)
+}
+
+test "lists are made and gathered as Python does it" {
+  expect of_lists("sum(xs, 1), math.prod(xs), min(xs), max(ys), len([x for x in xs if x > 1])")
+    == "7 6 1 20 2"
+  expect of_lists("any(x > 2 for x in xs), all(x > 1 for x in xs), 2 in xs, not ys")
+    == "yes no yes no"
+  expect of_lists("[x * y for x, y in zip(xs, ys)]") == "30 20"
+  expect of_lists("[k * x for k, x in enumerate(xs)], list(range(2, 4))") == "0 1 4 2 3"
+  expect of_lists("[xs[k] - xs[k - 1] for k in range(1, len(xs))]") == "−2 1"
+  expect of_lists("len(range(xs[0], 1)), [7] * len(ys)") == "0 7 7"
+  expect of_lists("sum(x * y for x in xs if x > 1 for y in ys), sum(x > 1 for x in xs)") == "150 2"
+}
+
+test "what Python would stop at is refused" {
+  expect of_lists(
+    each("max(x for x in xs if x > 9)", "list(zip(xs, ys, strict=True))", "xs[3]")
+  ) fails Problem { .. }
+}
+
+test "a total that is the same at every position is worked out once" {
+  method = translated("def f(xs):\n return [x / sum(xs) for x in xs]", `{"xs": [1]}`)
+  expect method.steps.any((_, step) => step.name == "total_xs" and step.indexes.is_empty())
+}

@@ -39,10 +39,14 @@ fn Translator.variable(edit self, name: Str) -> Binding {
 fn Translator.binary(edit self, operator: Operator, left: Code, right: Code) -> Binding {
   if operator is :both | :either { return @logic(operator, left, right) }
   (a, b) = (@value(left), @value(right))
+  if operator == :multiply and a is :items([item]) {
+    return :series(Series { hole: @new_hole(), count: @original(@as_number(b)), item })
+  }
+
   :scalar(match operator {
-    :add => :add(@as_number(a), @as_number(b))
-    :subtract => :subtract(@as_number(a), @as_number(b))
-    :multiply => :multiply(@as_number(a), @as_number(b))
+    :add => expression.sum(@as_number(a), @as_number(b))
+    :subtract => expression.difference(@as_number(a), @as_number(b))
+    :multiply => expression.product(@as_number(a), @as_number(b))
     :divide => :divide(@as_number(a), @as_number(b))
     :power => :power(@as_number(a), @as_number(b))
     :floor_divide | :modulo => {

@@ -1,0 +1,194 @@
+// Translates the functions of Python that make a list, or gather one into a single value.
+part of translate
+
+table gather_named(function: Str) -> Gather? {
+  "sum" or "math.fsum" => :total
+  "math.prod"          => :product
+  "min"                => :smallest
+  "max"                => :largest
+  "any"                => :any
+  "all"                => :all_of
+  else                 => none
+}
+
+// Returns none if the call isn't one of these.
+fn Translator.list_call(edit self, call: Call) -> Binding? {
+  if gather_named(call.name) is some(gather)
+      and call.arguments is [list]
+      and call.keywords.is_empty() {
+    return :scalar(@gathered_code(gather, list))
+  }
+
+  match (call.name[..], call.arguments[..], call.keywords[..]) {
+    ("sum", [list, start], []) | ("sum", [list], [("start", start)]) =>
+      :scalar(expression.sum(@number(start), @gathered_code(:total, list)))
+    ("len", [list], []) => :scalar(@size(@value(list)))
+    ("list" | "tuple", [list], []) => match @value(list) {
+      :items(items) => :items(items)
+      other => :series(Series { ..@as_series(other), is_one_shot: false })
+    }
+    ("range", [end], []) => @range(whole(0), @number(end))
+    ("range", [start, end], []) => @range(@number(start), @number(end))
+    ("enumerate", [list], []) => @enumerated(@value(list), whole(0))
+    ("enumerate", [list, start], []) | ("enumerate", [list], [("start", start)]) =>
+      @enumerated(@value(list), @number(start))
+    ("zip", [_, ..], []) => @zipped(call.arguments, false)
+    ("zip", [_, ..], [("strict", :truth(is_strict))]) => @zipped(call.arguments, is_strict)
+    else => none
+  }
+}
+
+// sum(x for a in A for x in a) is a sum of sums.
+fn Translator.gathered_code(edit self, gather: Gather, code: Code) -> Expr {
+  if code is :comprehension(nested)
+      and nested.loops.size > 1
+      and nested.key is none
+      and gather is not :smallest | :largest {
+    return @gathered(gather, @gathered_loops(gather, nested.loops, nested.item))
+  }
+
+  @gathered(gather, @value(code))
+}
+
+fn Translator.gathered_loops(
+  edit self,
+  gather: Gather,
+  loops: [python.Loop],
+  item: Code,
+) -> Binding {
+  :series(@for_each_item(loops[0], (edit translator) => {
+    if loops.size == 1 { return translator.value(item) }
+    :scalar(translator.gathered(gather, translator.gathered_loops(gather, loops[1..], item)))
+  }))
+}
+
+fn Translator.term(edit self, gather: Gather, item: Binding) -> Expr {
+  if gather is :any | :all_of { @as_test(item) } else { @as_number(item) }
+}
+
+fn Translator.gathered(edit self, gather: Gather, list: Binding) -> Expr {
+  if list is :items(items) and not items.is_empty() {
+    return gather.applied(items.map(item => @term(gather, item)))
+  }
+
+  (visitor, here) = @enter_series(@as_series(list))
+  term = @term(gather, here.item)
+  @place.flow = visitor.outside
+  @aggregate(Aggregate { gather, index: visitor.index, filter: here.filter, term })
+}
+
+fn Translator.aggregate(edit self, aggregate: Aggregate) -> Expr {
+  name = match aggregate.term {
+    :value(id, _) if @steps.get(id) is some(step) and step.origin != :unnamed =>
+      "{aggregate.gather.name}_{step.name}"
+    _ if aggregate.gather == :total and aggregate.term == whole(1) => "count"
+    else => "{aggregate.gather.name}"
+  }
+
+  shape = if aggregate.gather is :any | :all_of { Shape.truth } else { Shape.number }
+  @define(Label { name, origin: :unnamed }, shape, :over(aggregate))
+}
+
+// Looks through steps that only give another name to a symbol, as `n = len(members)` does.
+fn Translator.original(self, expr: Expr) -> Expr {
+  if expr is :value(id, subscripts)
+      and @steps.get(id) is some(step)
+      and step.formula is :plain(other)
+      and other is :value(_, _) {
+    return @original(other.substituted(step.indexes, subscripts))
+  }
+
+  expr
+}
+
+// A count as a length, which is never negative.
+fn Translator.length(self, count: Expr) -> Expr {
+  if count.to_int() is some(number) { return whole(max(number, 0)) }
+  if @is_length(count) { count } else { :call(:max, [whole(0), count]) }
+}
+
+fn Translator.is_length(self, count: Expr) -> Bool {
+  :value(id, _) = count else return false
+  match (@steps.get(id) else return false).formula {
+    :input(path) => path.last() == Move.count
+    :plain(:call(:min, counts)) => counts.all(other => @is_length(other))
+    else => false
+  }
+}
+
+fn Translator.size(edit self, list: Binding) -> Expr {
+  if list is :items(items) { return whole(items.size) }
+  series = @as_series(list)
+  if series.filter == :truth(true) { return @length(series.count) }
+  @gathered(:total, :series(Series { ..series, item: :scalar(whole(1)) }))
+}
+
+fn Translator.range(edit self, start: Expr, end: Expr) -> Binding {
+  last = end.rewritten(part => if part is :value(_, _) and @is_length(@original(part)) {
+    @original(part)
+  } else {
+    none
+  })
+
+  count = if start is :number(number) {
+    last.shifted(number.negated())
+  } else {
+    Expr.subtract(last, start)
+  }
+
+  hole = @new_hole()
+  :series(Series { hole, count, item: :scalar(counted_from(start, hole)) })
+}
+
+fn counted_from(start: Expr, index: IndexId) -> Expr {
+  if start.to_int() is some(number) { return Expr.index(index).plus(-1).plus(number) }
+  Expr.add(start, :index(index)).plus(-1)
+}
+
+fn Translator.enumerated(edit self, list: Binding, start: Expr) -> Binding {
+  series = @as_whole_series(list)
+  item = Binding.items([:scalar(counted_from(start, series.hole)), series.item])
+  :series(Series { ..series, item, is_one_shot: true })
+}
+
+// Python stops at the end of the shortest list.
+fn Translator.zipped(edit self, codes: [Code], is_strict: Bool) -> Binding {
+  hole = @new_hole()
+  lists = codes.map(code => @as_series(@value(code)).at(:index(hole)))
+  var counts = List<Expr>()
+  for list in lists { counts.push_unique(list.count) }
+
+  filter = lists[0].filter
+  if lists.any(list => list.filter != filter) or (filter != :truth(true) and counts.size > 1) {
+    fail @unsupported("pairing lists that were filtered differently")
+  }
+
+  count = if counts is [only] {
+    only
+  } else if is_strict {
+    @place.flow.branches.push(
+      expression.any(
+        counts[1..].map(other => Expr.compare(:unequal, @length(counts[0]), @length(other)))
+      )
+    )
+    @stop("the lists have different lengths")
+    _ = @place.flow.branches.pop()
+    counts[0]
+  } else {
+    label = Label {
+      name: "n",
+      meaning: "How many there are in the shortest list.",
+      origin: :unnamed,
+    }
+
+    @define(label, :number, :plain(:call(:min, counts)))
+  }
+
+  :series(Series {
+    hole,
+    count,
+    filter,
+    item: :items(lists.map(list => list.item)),
+    is_one_shot: true,
+  })
+}
