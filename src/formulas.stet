@@ -53,12 +53,19 @@ pub fn Layout.formula(self, id: StepId, step: Step) -> Block {
     :plain(expr) => @hanging(lead, @style.side(expr))
     :cases(cases) => beside([lead, @cases(cases, lead.width)])
     :over(aggregate) => @aggregate(lead, aggregate)
+    :carried(_, next) => @hanging(lead, @style.side(next))
     :input(_) => panic("an input has no formula to show")
   }
 
   var whole = body
   if not step.indexes.is_empty() {
     whole = @with_note(body, @scope(step.indexes.map(index => Clause.each(index)), "for each"))
+  }
+
+  if step.formula is :carried(start, _) {
+    outer = step.indexes[..step.indexes.size - 1].map(index => Expr.index(index))
+    first = beside([@style.symbol(id, outer + [expression.whole(0)]), text(" = ")])
+    whole = block.below([@hanging(first, @style.side(start)), whole])
   }
 
   beside([text("({@numbers[id]})".pad_end(@margin())), whole])

@@ -27,7 +27,12 @@ pub data Step {
 // An unnamed step is a part of an expression that needs a line, and its name is made up.
 pub type Origin = input | constant | assigned | returned | unnamed
 
-pub type Formula = input(List<Move>) | plain(Expr) | cases(List<Case>) | over(Aggregate)
+pub type Formula =
+  | input(List<Move>)
+  | plain(Expr)
+  | cases(List<Case>)
+  | over(Aggregate)
+  | carried(Expr, Expr)  // Its value where the step's last counter is 0, and then at each position.
 
 // Gathers a term over the positions of a counter that pass a filter.
 pub data Aggregate { gather: Gather, index: IndexId, filter: Expr, term: Expr }
@@ -66,6 +71,7 @@ pub fn Formula.expressions(self) -> List<Expr> {
     :plain(expr) => [expr]
     :cases(cases) => cases.flat_map(case => [case.test, case.value])
     :over(aggregate) => [aggregate.filter, aggregate.term]
+    :carried(start, next) => [start, next]
   }
 }
 
@@ -74,6 +80,10 @@ pub data Output { name: Text, scope: List<Clause>, value: Expr }
 
 // A scope is a list of these, which says when the code gets to some place.
 pub type Clause = each(IndexId) | when(Expr)
+
+pub fn indexes_of(scope: [Clause]) -> List<IndexId> {
+  scope.filter_map(clause => if clause is :each(index) { index } else { none })
+}
 
 // A place where the code raises an error, or else does something that the formulas don't cover.
 pub data Stop { scope: List<Clause>, line: Int, reason: Text, is_raised: Bool }

@@ -90,13 +90,21 @@ pub type Operator =
 pub data Comprehension { key: Code?, item: Code, loops: List<Loop>, is_generator: Bool }
 pub data Loop { target: Code, source: Code, tests: List<Code> }
 
-// Every mention of a name in some statements, including those that are nested in them.
-pub fn mentions(statements: [Statement]) -> List<Text> {
-  statements.flat_map(
-    statement => statement.mentions + match statement.action {
-      :branch(_, body, otherwise) => mentions(body) + mentions(otherwise)
-      :for_each(_, _, body) => mentions(body)
-      else => List<Text>()
+// Some statements, and all those that are nested in them.
+pub fn flattened(statements: [Statement]) -> List<read Statement> {
+  var all = List<read Statement>()
+  for statement in statements {
+    all.push(statement)
+    match statement.action {
+      :branch(_, body, otherwise) => all.append(flattened(body) + flattened(otherwise))
+      :for_each(_, _, body) => all.append(flattened(body))
+      else => {}
     }
-  )
+  }
+
+  all
+}
+
+pub fn mentions(statements: [Statement]) -> List<Text> {
+  flattened(statements).flat_map(statement => statement.mentions)
 }

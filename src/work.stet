@@ -3,7 +3,7 @@
 import ./calculate { Line }
 import ./example { Example, Figure }
 import ./expression { Expr, IndexId, StepId, whole }
-import ./method { Aggregate, Clause, Method, Step }
+import ./method { Aggregate, Clause, Method, Step, indexes_of }
 import ./problem { Problem }
 
 // The reasons are facts that show why a case was chosen, or why a test came out as it did.
@@ -69,8 +69,7 @@ fn Worker.results(edit self) -> List<Table> {
   var tables = List<Table>()
   for outputs in method.outputs.chunks_by(output => output.scope) {
     columns = outputs.map(output => output.value)
-    indexes =
-      outputs[0].scope.filter_map(clause => if clause is :each(index) { index } else { none })
+    indexes = indexes_of(outputs[0].scope)
     rows = @places(outputs[0].scope).map(at => {
       (indexes.map(index => at[index]), columns.map(column => some(@filled(column, at))))
     })
@@ -196,6 +195,7 @@ fn Worker.answer(edit self, id: StepId, positions: List<Int>) -> Expr {
   if @workings[id].get(positions) is some(working) { return working.line.answer() }
   method = @method
   step = method.steps[id]
+  if step.formula is :carried(_, _) { @catch_up(id, positions) }
   working = @working(step, positions) catch calculate.Fault(fault) {
     fail fault_at(step.line, fault)
   }
@@ -203,6 +203,18 @@ fn Worker.answer(edit self, id: StepId, positions: List<Int>) -> Expr {
   answer = working.line.answer()
   @workings[id][positions] = working
   answer
+}
+
+// Works out a carried value's earlier positions in order, so that a long list needs no deep
+// recursion.
+fn Worker.catch_up(edit self, id: StepId, take positions: List<Int>) {
+  last = positions.size - 1
+  wanted = positions[last]
+  while positions[last] > 0 and not @workings[id].has(positions) { positions[last] -= 1 }
+  while positions[last] < wanted {
+    _ = @answer(id, positions)
+    positions[last] += 1
+  }
 }
 
 fn Worker.working(edit self, step: Step, positions: [Int]) -> Working {
@@ -213,6 +225,7 @@ fn Worker.working(edit self, step: Step, positions: [Int]) -> Working {
     :plain(expr) => @worked_out(expr, at, [])
     :over(aggregate) if aggregate.gather is :any | :all_of => @searched(aggregate, at)
     :over(aggregate) => @gathered(aggregate, at)
+    :carried(start, next) => @worked_out(if positions.last() == 0 { start } else { next }, at, [])
     :cases(cases) => {
       var reasons = List<Expr>()
       for case in cases {

@@ -7,7 +7,8 @@ type Binding =
   | items(List<Binding>)           // A list or a tuple that is written out.
   | given(List<Move>, List<Expr>)  // A list or a record among the inputs, and its subscripts.
   | series(Series)
-  | unavailable(Text)  // Reading it is refused, for this reason.
+  | growing(Int, Binding)  // A variable's list that can be added to, and its serial number.
+  | unavailable(Text)      // Reading it is refused, for this reason.
 
 type Names = Map<Text, Binding>
 
@@ -69,6 +70,6 @@ fn Translator.named(edit self, label: Label, binding: Binding) -> Binding {
       item = @named(label, here.item)
       :series(@leave(visitor, here.filter, item))
     }
-    :given(_, _) | :unavailable(_) => binding
+    :given(_, _) | :growing(_, _) | :unavailable(_) => binding
   }
 }

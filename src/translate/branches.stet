@@ -8,8 +8,9 @@ type Flow {
   exits: List<Exit> = [],
 }
 
-// A way out of a function. It's taken if its test holds and no earlier exit was taken.
-type Exit { test: Expr, value: Binding, remark: Text }
+// A way out of a function or a loop. It's taken if its test holds and no earlier exit was taken.
+type Exit { kind: ExitKind, test: Expr, names: Names, value: Binding?, remark: Text }
+type ExitKind = give_back | next_item | leave_loop
 
 // One of the things that a value may be. The first choice whose test holds is the one.
 type Choice { test: Expr, value: Binding, remark: Text = "" }
@@ -91,6 +92,10 @@ fn Translator.merged(edit self, label: Label, choices: [Choice]) -> Binding {
     return choice.value
   }
 
+  if choices.any(choice => choice.value is :growing(_, _)) {
+    return @merged_growing(label, choices)
+  }
+
   match last {
     :scalar(value) | :decimal(value, _)
         if choices.all(choice => @shape_of(choice.value) == @shape(value)) => {
@@ -117,6 +122,17 @@ fn Translator.merged(edit self, label: Label, choices: [Choice]) -> Binding {
   }
 }
 
+fn Translator.merged_growing(edit self, label: Label, choices: [Choice]) -> Binding {
+  contents = @merged(label, choices.map(choice => Choice {
+    ..choice,
+    value: if choice.value is :growing(_, list) { list } else { choice.value },
+  }))
+
+  :growing(serial, _) = choices[0].value else return contents
+  is_same_list = choices.all(choice => choice.value is :growing(other, _) and other == serial)
+  if is_same_list { :growing(serial, contents) } else { contents }
+}
+
 fn Translator.merged_series(edit self, label: Label, choices: [Choice]) -> Series {
   lists = choices.map(choice => @as_series(choice.value))
   filled = lists.filter(list => list.count != whole(0))
@@ -124,7 +140,7 @@ fn Translator.merged_series(edit self, label: Label, choices: [Choice]) -> Serie
   // An empty list can share the others' length, if that exists even in the empty list's case.
   count = if filled is [first, ..]
       and filled.all(list => list.count == first.count)
-      and (filled.size == lists.size or @is_input_size(first.count)) {
+      and (filled.size == lists.size or first.count is :number(_) or @is_input_size(first.count)) {
     first.count
   } else {
     counts = List.filled_by(lists.size, at => Choice {
@@ -177,10 +193,41 @@ fn Translator.inherited(self, label: Label, value: Expr) -> Label {
 }
 
 fn Translator.give_back(edit self, code: Code) {
+  // A list that is returned here can still be filled on the paths that go on.
+  seen = @seen
   value = @value(code)
+  @seen = seen
   if value is :scalar(expr) { @visit(expr) }
+  @exit(:give_back, value)
+}
+
+fn Translator.exit(edit self, kind: ExitKind, value: Binding?) {
   remark = if @place.comment.is_empty() { @place.branch_comment } else { @place.comment }
-  @place.flow.exits.push(Exit { test: @test_for_here(), value, remark })
+  @place.flow.exits.push(Exit { kind, test: @test_for_here(), names: @place.names, value, remark })
+}
+
+// Starts a stretch of code that has exits of its own. Returns the flow outside it.
+fn Translator.open_flow(edit self) -> Flow {
+  outer = @scope()
+  replace(edit @place.flow, Flow { outer })
+}
+
+// The exits of one kind meet the path that got to the end, and the others lead further out.
+fn Translator.close_flow(edit self, take outside: Flow, kind: ExitKind, is_finished: Bool) -> Bool {
+  inside = replace(edit @place.flow, outside)
+  var ways = List<Way>(), gets_here = @test_for_here()
+  for exit in take inside.exits {
+    if exit.kind == kind {
+      gets_here = expression.all([gets_here, exit.test.negated()])
+      ways.push(Way { test: exit.test, names: exit.names, remark: exit.remark })
+    } else {
+      @place.flow.exits.push(Exit { ..exit, test: expression.all([copy gets_here, exit.test]) })
+    }
+  }
+
+  if is_finished { ways.push(Way { test: :truth(true), names: @place.names }) }
+  @place.comment = ""
+  @join(ways)
 }
 
 // The formulas assume that the code doesn't stop, so a `raise` needs no case of its own.

@@ -19,6 +19,7 @@ fn Binding.at(self, index: IndexId, position: Expr) -> Binding {
   match self {
     :scalar(expr) => :scalar(expr.at(index, position))
     :decimal(_, _) | :unavailable(_) => self
+    :growing(_, _) => panic("only a variable holds one")
     :items(items) => :items(items.map(item => item.at(index, position)))
     :given(path, subscripts) => :given(path, subscripts.map(expr => expr.at(index, position)))
     :series(series) => :series(Series {
@@ -67,7 +68,7 @@ fn Translator.enter_series(edit self, series: Series) -> (Visitor, Series) {
 }
 
 // Returns the series that has this item at each position.
-fn Translator.leave(edit self, take visitor: Visitor, filter: Expr, item: Binding) -> Series {
+fn Translator.leave(edit self, visitor: Visitor, filter: Expr, item: Binding) -> Series {
   @place.flow = visitor.outside
   hole = @new_hole()
   series = Series { hole: visitor.index, count: visitor.count, filter, item }

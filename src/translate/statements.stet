@@ -21,7 +21,7 @@ fn Translator.run_function(edit self, function: Function) -> Binding {
 
   choices = @place.flow.exits.map(exit => Choice {
     test: exit.test,
-    value: exit.value,
+    value: exit.value else fail @problem("`break` or `continue` isn't in a loop"),
     remark: exit.remark,
   })
 
@@ -41,13 +41,21 @@ fn Translator.run(edit self, statement: Statement) -> Bool {
     :assign(targets, code) => {
       value = @value(code)
       for target in targets { @assign(target, value) }
+      if targets is [target] { @start_growing(target, code) }
       return true
     }
     :branch(test, body, otherwise) => return @branch(statement, test, body, otherwise)
+    :for_each(target, source, body) => return @for_loop(statement, target, source, body)
+    :evaluate(:call(:attribute(:variable(name), "append"), [item], [])) => {
+      @append(name, item)
+      return true
+    }
+    :next_item => @exit(:next_item, none)
+    :leave_loop => @exit(:leave_loop, none)
     :give_back(code) => @give_back(code)
     :refuse(reason) => @stop(reason)
     :other(source) => fail @unsupported("`{source}`")
-    else => fail @unsupported("this statement")
+    :evaluate(_) => fail @unsupported("a call that is made for its effect")
   }
 
   false
@@ -64,6 +72,7 @@ fn Translator.assign(edit self, target: Code, value: Binding) {
 }
 
 fn Translator.label(self, name: Str) -> Label {
+  if @place.gathering.has(name) { return Label { name: "{name}_term", origin: :unnamed } }
   Label { name, meaning: @place.comment, origin: @place.origin }
 }
 
@@ -111,10 +120,9 @@ fn target_names(target: Code) -> List<Text> {
 }
 
 fn assigned_names(statements: [Statement]) -> List<Text> {
-  statements.flat_map(statement => match statement.action {
+  python.flattened(statements).flat_map(statement => match statement.action {
     :assign(targets, _) => targets.flat_map(target => target_names(target))
-    :branch(_, body, otherwise) => assigned_names(body) + assigned_names(otherwise)
-    :for_each(target, _, body) => target_names(target) + assigned_names(body)
+    :for_each(target, _, _) => target_names(target)
     else => List<Text>()
   })
 }

@@ -1,6 +1,6 @@
 // Turns a Python function into a Method, by running it on formulas in place of numbers. Whatever
 // can't be put as a formula is refused.
-part bindings, branches, calls, conditions, gathering, lists, statements, values
+part bindings, branches, calls, conditions, gathering, lists, loops, statements, values
 
 import /src/commentary
 import /src/example { Example, Move, Shape }
@@ -23,6 +23,7 @@ type Translator {
   constants: Map<Text, Binding> = Map(),
   counts: Map<IndexId, Expr> = Map(),
   holes: Int = 0,
+  seen: Set<Int> = Set(),  // The growing lists that have been read.
   stops: List<Stop> = [],
   visits: List<Visit> = [],
   calling: List<Text> = [],  // The functions that the translation is inside.
@@ -34,8 +35,9 @@ type Place {
   names: Names = Map(),
   flow: Flow = Flow {},
   line: Int = 0,
-  comment: Text = "",         // The one on the current statement.
-  branch_comment: Text = "",  // The one on the `if` that this is directly inside.
+  comment: Text = "",          // The one on the current statement.
+  branch_comment: Text = "",   // The one on the `if` that this is directly inside.
+  gathering: List<Text> = [],  // The variables that hold one term of their total.
   origin: Origin = :assigned,
 }
 
@@ -257,6 +259,7 @@ fn Translator.outputs(edit self, name: Str, result: Binding) -> List<Output> {
       @place.flow = visitor.outside
     }
     :unavailable(reason) => fail @problem(reason)
+    :growing(_, _) => panic("reading a variable gives its contents")
   }
 
   outputs

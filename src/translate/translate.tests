@@ -250,3 +250,77 @@ test "a total that is the same at every position is worked out once" {
   method = translated("def f(xs):\n return [x / sum(xs) for x in xs]", `{"xs": [1]}`)
   expect method.steps.any((_, step) => step.name == "total_xs" and step.indexes.is_empty())
 }
+
+// What a function with this body returns, for xs = [3, 1, 2].
+fn of_body(body: Str) -> Text {
+  results("def f(xs):\n{body.lines().map(line => " {line}\n").join("")}", `{"xs": [3, 1, 2]}`)
+}
+
+test "a variable that a loop only adds to becomes a sum" {
+  body = """
+    total, count, product = 10, 0, 1
+    for x in xs:
+        product *= x
+        if x == 1: continue
+        count += 1
+        for y in xs:
+            total = total + x - y
+    return total, count, product
+    """
+  expect of_body(body) == "13 2 6"
+}
+
+test "a variable that a loop also reads is carried from one position to the next" {
+  code = "def f(xs):\n b = 9\n for x in xs:\n  b = b * 2 - x\n return b"
+  expect drawn(translated(code, `{"xs": [1]}`)).contains("""
+    (3)  b₃[0] = b₁
+         b₃[i] = b₂[i]    for each i from 1 to n
+    """)
+  expect of_body("a, b = 0, 1\nfor x in xs:\n a, b = b, a + b * x\nreturn a, b") == "4 11"
+  expect of_body("t = 0\nys = []\nfor x in xs:\n t += x\n ys.append(t)\nreturn ys") == "3 4 6"
+  expect of_body("t = 1\nfor x in [x for x in xs if x > 1]:\n t += t * x\nreturn t") == "12"
+  expect of_body("t = 5\nfor k in range(-xs[0]):\n t += t\nreturn t") == "5"
+}
+
+test "a list that a loop fills keeps only the items that were added" {
+  expect of_body("""
+    ys, zs = [], []
+    if not xs: return ys, zs
+    for x in xs:
+        if x > 2: ys.append(0)
+        elif x > 1: ys.append(x)
+        zs.append(-x)
+    return ys, zs
+    """)
+    == "0 2 −3 −1 −2"
+}
+
+test "a loop over a table that is written out can be left early" {
+  expect of_body("""
+    due = 0
+    for limit, rate in [(0, 1), (1, 2), (2, 3), (9, 4)]:
+        if limit == 0: continue
+        if xs[2] <= limit: break
+        if xs[0] < limit: return -1
+        due += rate
+    return due * rate
+    """)
+    == "6"
+}
+
+test "a loop that can't be put as a formula is refused" {
+  body = each(
+    "for x in xs:\n if x: return x\nreturn 0",
+    "t = 0\nfor x in xs:\n if x: break\n t += 1\nreturn t",
+    "for x in xs:\n y = x\nreturn y",
+    "ys = []\nzs = ys\nfor x in xs:\n ys.append(x)\nreturn zs",
+    "ys = zs = []\nfor x in xs:\n ys.append(x)\nreturn zs",
+    "ys = []\nt = 0\nfor x in xs:\n ys.append(x)\n t += len(ys)\nreturn t",
+    "ys = []\nfor x in xs:\n ys.append(x)\n ys.append(x)\nreturn ys",
+    "ys = []\nys.append(1)\nfor x in xs:\n ys.append(x)\nreturn ys",
+    "ys = []\nfor x in xs:\n for y in xs: ys.append(y)\nreturn ys",
+    "for x in xs:\n xs.append(x)\nreturn 0",
+    "for x in xs:\n xs[0] = x\nreturn 0",
+  )
+  expect of_body(body) fails Problem { .. }
+}

@@ -33,13 +33,15 @@ fn Translator.literal(self, text: Str) -> Expr {
 fn Translator.variable(edit self, name: Str) -> Binding {
   binding = if @place.names.has(name) { @place.names[name] } else { @constant(name) }
   if binding is :unavailable(reason) { fail @problem(reason) }
-  binding
+  :growing(serial, contents) = binding else return binding
+  @seen.add(serial)
+  contents
 }
 
 fn Translator.binary(edit self, operator: Operator, left: Code, right: Code) -> Binding {
   if operator is :both | :either { return @logic(operator, left, right) }
   (a, b) = (@value(left), @value(right))
-  if operator == :multiply and a is :items([item]) {
+  if operator == :multiply and left is :sequence(_) and a is :items([item]) {
     return :series(Series { hole: @new_hole(), count: @original(@as_number(b)), item })
   }
 

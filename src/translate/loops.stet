@@ -1,0 +1,240 @@
+// Turns a `for` into sums, lists, and values that are carried from one position to the next.
+part of translate
+
+fn Translator.for_loop(
+  edit self,
+  statement: Statement,
+  target: Code,
+  source: Code,
+  body: [Statement],
+) -> Bool {
+  list = @value(source)
+  if list is :items(items) { return @unrolled(target, items, body) }
+  @general_loop(statement, target, @as_series(list), body)
+  true
+}
+
+// A loop over a list that is written out, such as a table of rates, is followed once for each item.
+fn Translator.unrolled(edit self, target: Code, items: [Binding], body: [Statement]) -> Bool {
+  outside = @open_flow()
+  goes_on = items.all(item => {
+    @bind(target, item)
+    @run_pass(body)
+  })
+
+  @close_flow(outside, :leave_loop, goes_on)
+}
+
+// One pass through a loop's body, which a `continue` may cut short.
+fn Translator.run_pass(edit self, body: [Statement]) -> Bool {
+  outside = @open_flow()
+  is_finished = @run_block(body)
+  @close_flow(outside, :next_item, is_finished)
+}
+
+// What a loop does with a variable that it assigns.
+type Role =
+  | gathered(Gather)  // It's only added to, or only multiplied, so each pass gives one term.
+  | carried(StepId)   // Each pass may read what the last one left.
+  | local
+
+// The body is followed once, for a position that could be any of them.
+fn Translator.general_loop(
+  edit self,
+  statement: Statement,
+  target: Code,
+  series: Series,
+  body: [Statement],
+) {
+  before = @place.names
+  (was_gathering, comment) = (@place.gathering, @place.comment)
+  (visitor, here) = @enter_series(series)
+  indexes = method.indexes_of(@place.flow.outer)
+
+  var roles = Map<Text, Role>()
+  for name in target_names(target) { roles[name] = :local }
+  for name in assigned_names(body) {
+    if not roles.has(name) { roles[name] = @begin_role(name, body, indexes) }
+  }
+
+  at_start = @place.names
+  @bind(target, here.item)
+  is_finished = @run_pass(body)
+  @place.line = statement.line
+  if not is_finished or not @place.flow.exits.is_empty() {
+    fail @unsupported("leaving a loop over the inputs early")
+  }
+
+  at_end = replace(edit @place.names, before)
+  @place.gathering = was_gathering
+  @place.flow = visitor.outside
+  for name, role in roles {
+    meaning = commentary.sentences([comment] + @comments_on(name, body))
+    @place.names[name] = match role {
+      :gathered(gather) => {
+        term = @as_number(at_end[name])
+        @end_gathered(name, meaning, Aggregate {
+          gather,
+          index: visitor.index,
+          filter: copy here.filter,
+          term,
+        })
+      }
+      :carried(id) => @end_carried(name, meaning, id, indexes, [
+        Choice { test: copy here.filter, value: at_end[name] },
+        Choice { test: :truth(true), value: at_start[name] },
+      ])
+      :local => :unavailable("the value that a loop leaves in {name} can't be put as a formula")
+    }
+  }
+
+  for name, binding in at_end {
+    if binding is :growing(_, _) and not roles.has(name) and binding != before[name] {
+      @place.names[name] = @end_growing(before[name], binding, visitor, here.filter)
+    }
+  }
+}
+
+// Decides a variable's role, and gives it the value that it has at the start of a pass.
+fn Translator.begin_role(edit self, name: Str, body: [Statement], indexes: [IndexId]) -> Role {
+  shape = @shape_of(@place.names[name]) else {
+    @place.names[name] = :unavailable("{name} has no single value here to carry through the loop")
+    return :local
+  }
+
+  mentions = python.mentions(body).count(other => other == name)
+  for (gather, start) in [(Gather.total, 0), (Gather.product, 1)] {
+    // Each update mentions the variable at least twice, so this leaves no other use of it.
+    if shape == :number and mentions == 2 * updates(name, gather, body) {
+      @place.names[name] = :scalar(whole(start))
+      @place.gathering.push(name)
+      return :gathered(gather)
+    }
+  }
+
+  id = @new_id(shape)
+  @place.names[name] =
+    :scalar(carried_at(id, indexes, Expr.index(indexes[indexes.size - 1]).plus(-1)))
+  :carried(id)
+}
+
+// Counts the statements such as `total += x` or `total = total + x - y`.
+fn updates(name: Str, gather: Gather, body: [Statement]) -> Int {
+  python.flattened(body).count(statement => {
+    statement.action is :assign([:variable(target)], code)
+      and target == name
+      and builds_on(name, gather, code)
+  })
+}
+
+fn builds_on(name: Str, gather: Gather, code: Code) -> Bool {
+  match code {
+    :variable(other) => other == name
+    :binary(:add | :subtract, left, _) if gather == :total => builds_on(name, gather, left)
+    :binary(:multiply, left, _) if gather == :product => builds_on(name, gather, left)
+    else => false
+  }
+}
+
+fn Translator.comments_on(self, name: Str, body: [Statement]) -> List<Text> {
+  python.flattened(body)
+    .filter(
+      statement => statement.action is :assign(_, _) and assigned_names([statement]).has(name)
+    )
+    .map(statement => commentary.around(@module, statement.line, statement.last_line))
+}
+
+fn Translator.end_gathered(edit self, name: Str, meaning: Str, aggregate: Aggregate) -> Binding {
+  var start = @as_number(@place.names[name])
+  @place.comment = meaning
+
+  // In `total = 0  # what was paid`, the comment is about what the total ends up as.
+  nothing = whole(if aggregate.gather == :total { 0 } else { 1 })
+  if start is :value(id, [])
+      and @steps.get(id) is some(step)
+      and step.formula == :plain(nothing)
+      and step.origin != :constant {
+    @place.comment = commentary.sentences([step.meaning, meaning])
+    start = nothing
+  }
+
+  gathered = @aggregate(aggregate)
+  value = if aggregate.gather == :total {
+    expression.sum(start, gathered)
+  } else {
+    expression.product(start, gathered)
+  }
+
+  @named(@label(name), :scalar(value))
+}
+
+// The last of the indexes is the loop's own.
+fn carried_at(id: StepId, indexes: [IndexId], position: Expr) -> Expr {
+  :value(id, indexes[..indexes.size - 1].map(index => Expr.index(index)) + [position])
+}
+
+// The choices are the value that a pass leaves, and the old one if the filter skips the pass.
+fn Translator.end_carried(
+  edit self,
+  name: Str,
+  meaning: Str,
+  id: StepId,
+  indexes: [IndexId],
+  choices: [Choice],
+) -> Binding {
+  label = Label { name, origin: :assigned }
+  next = if choices[0].test == :truth(true) { choices[0].value } else { @merged(label, choices) }
+  if @shape_of(next) != @shapes[Int(id)] {
+    fail @problem("{name} doesn't stay the same kind of value through the loop")
+  }
+
+  formula = Formula.carried(@as_scalar(@place.names[name]), @as_scalar(next))
+  @add_step(id, Label { ..label, meaning }, indexes, formula)
+  :scalar(carried_at(id, indexes, @length(@counts[indexes[indexes.size - 1]])))
+}
+
+// A list that starts empty and gets at most one item in each pass is a series.
+fn Translator.end_growing(
+  edit self,
+  before: Binding,
+  after: Binding,
+  visitor: Visitor,
+  filter: Expr,
+) -> Binding {
+  :growing(serial, contents) = after else panic("only a growing list is ended")
+  added = match contents {
+    :items([item]) => Series { hole: @new_hole(), count: whole(1), item }
+    :series(series) if series.count == whole(1) => series.at(whole(1))
+    else => fail @unsupported("adding several items to a list in one pass of a loop")
+  }
+
+  if before != :growing(serial, :items([])) or @seen.has(serial) {
+    fail @unsupported("a loop that fills a list which isn't empty, or which it also reads,")
+  }
+
+  :growing(serial, :series(@leave(visitor, expression.all([filter, added.filter]), added.item)))
+}
+
+// Only `name = []` makes a list that can be added to, and only until something reads it. So no
+// other name can be left holding an out-of-date list.
+fn Translator.start_growing(edit self, target: Code, code: Code) {
+  match (target, code) {
+    (:variable(name), :sequence([])) => @place.names[name] = :growing(Int(@new_hole()), :items([]))
+    (:sequence(targets), :sequence(codes)) => for at, part in targets {
+      @start_growing(part, codes[at])
+    }
+    else => {}
+  }
+}
+
+fn Translator.append(edit self, name: Str, code: Code) {
+  item = @named(@label(name), @value(code))
+  if @place.names.get(name) is some(:growing(serial, :items(items))) and not @seen.has(serial) {
+    @place.names[name] = :growing(serial, :items(copy items + [item]))
+    return
+  }
+
+  fail @problem(
+    "{name} can only be added to if it began as [], and nothing has read it or may have added to it"
+  )
+}
