@@ -9,6 +9,7 @@ pub table Fault     | message: Str {
   fractional_places | "rounds to a number of places that isn't whole"
   not_a_position    | "has a position or a count that isn't a whole number"
   empty_list        | "takes the smallest or the largest of an empty list"
+  missing_key       | "looks up a key that isn't there"
   too_large         | "has a power with too many digits to work out"
 }
 

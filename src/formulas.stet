@@ -122,16 +122,21 @@ pub fn Layout.output(self, output: Output) -> Block {
 }
 
 fn Layout.aggregate(self, lead: Block, aggregate: Aggregate) -> Block {
-  if aggregate.gather is :any | :all_of {
-    var scope: List<Clause> = [:each(aggregate.index)]
-    if aggregate.filter != :truth(true) { scope.push(:when(aggregate.filter)) }
-    quantifier = if aggregate.gather == :any { "for some" } else { "for every" }
-    return @hanging(
-      lead,
-      typeset.joined([@style.side(aggregate.term), @scope(scope, quantifier)], " "),
-    )
+  var scope: List<Clause> = [:each(aggregate.index)]
+  if aggregate.filter != :truth(true) { scope.push(:when(aggregate.filter)) }
+  (before, after): (Str, Str) = match aggregate.gather {
+    :total | :product | :smallest | :largest => return @under_sign(lead, aggregate)
+    :any => ("", "for some")
+    :all_of => ("", "for every")
+    :position => ("the position where ", "among")
+    :repeated => ("whether ", "is the same for two")
   }
 
+  term = typeset.after(before, @style.side(aggregate.term))
+  @hanging(lead, typeset.joined([term, @scope(scope, after)], " "))
+}
+
+fn Layout.under_sign(self, lead: Block, aggregate: Aggregate) -> Block {
   first = text("{@letter(aggregate.index)} = 1")
   sign = block.stacked(@style.row(@counts[aggregate.index]), text(aggregate.gather.sign), first)
   var term = @style.pieces(aggregate.term)

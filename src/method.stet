@@ -44,6 +44,8 @@ pub table Gather | sign: Str | meaning: Str {
   largest        | "max"     | "max with positions below and above it is the largest value at any of them."
   any            | ""        | ""
   all_of         | ""        | ""
+  position       | ""        | ""  // Of the one term that holds.
+  repeated       | ""        | ""  // Whether two terms are the same.
 }
 
 // Gathers terms that are written out, of which there has to be one.
@@ -59,6 +61,7 @@ pub fn Gather.applied(self, terms: [Expr]) -> Expr {
     :largest => :call(:max, terms)
     :any => expression.any(terms)
     :all_of => expression.all(terms)
+    :position | :repeated => panic("these are only made for a dictionary's series")
   }
 }
 

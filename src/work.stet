@@ -223,8 +223,11 @@ fn Worker.working(edit self, step: Step, positions: [Int]) -> Working {
   match step.formula {
     :input(path) => Working { line: Line(as_written(@example.figure(path, positions, step.shape))) }
     :plain(expr) => @worked_out(expr, at, [])
-    :over(aggregate) if aggregate.gather is :any | :all_of => @searched(aggregate, at)
-    :over(aggregate) => @gathered(aggregate, at)
+    :over(aggregate) => match aggregate.gather {
+      :total | :product | :smallest | :largest => @gathered(aggregate, at)
+      :any | :all_of | :position => @searched(aggregate, at)
+      :repeated => @repeated(aggregate, at)
+    }
     :carried(start, next) => @worked_out(if positions.last() == 0 { start } else { next }, at, [])
     :cases(cases) => {
       var reasons = List<Expr>()
@@ -261,18 +264,33 @@ fn Worker.gathered(edit self, aggregate: Aggregate, take at: Positions) -> Worki
 
 // Stops at the first position that settles the answer, which is the only reason that it gives.
 fn Worker.searched(edit self, aggregate: Aggregate, take at: Positions) -> Working {
-  settling = aggregate.gather == :any
+  settling = aggregate.gather != :all_of
   for position in 1..=@count(aggregate.index, at) {
     at[aggregate.index] = position
     var reasons = List<Expr>()
     if @decide(aggregate.filter, at, edit reasons)
         and @decide(aggregate.term, at, edit reasons) == settling {
+      if aggregate.gather == :position { return Working { line: Line(whole(position)), reasons } }
       here = Expr.compare(:equal, :index(aggregate.index), whole(position))
       return Working { line: Line(:truth(settling)), reasons: [here] + reasons }
     }
   }
 
+  if aggregate.gather == :position { fail calculate.Fault.missing_key }
   Working { line: Line(:truth(not settling)) }
+}
+
+fn Worker.repeated(edit self, aggregate: Aggregate, take at: Positions) -> Working {
+  var found = Set<Figure>()
+  for position in 1..=@count(aggregate.index, at) {
+    at[aggregate.index] = position
+    if not calculate.holds(@filled(aggregate.filter, at)) { continue }
+    if not found.add(Line(@filled(aggregate.term, at)).figure) {
+      return Working { line: Line(:truth(true)) }
+    }
+  }
+
+  Working { line: Line(:truth(false)) }
 }
 
 fn Worker.worked_out(edit self, expr: Expr, at: Positions, take reasons: List<Expr>) -> Working {

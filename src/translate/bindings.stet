@@ -7,6 +7,7 @@ type Binding =
   | items(List<Binding>)           // A list or a tuple that is written out.
   | given(List<Move>, List<Expr>)  // A list or a record among the inputs, and its subscripts.
   | series(Series)
+  | dictionary(Binding)    // A list of its pairs.
   | growing(Int, Binding)  // A variable's list that can be added to, and its serial number.
   | unavailable(Text)      // Reading it is refused, for this reason.
 
@@ -69,6 +70,16 @@ fn Translator.named(edit self, label: Label, binding: Binding) -> Binding {
       (visitor, here) = @enter_series(series)
       item = @named(label, here.item)
       :series(@leave(visitor, here.filter, item))
+    }
+    :dictionary(:items(pairs)) => :dictionary(:items(pairs.map(entry => {
+      (key, value) = halves(entry)
+      pair(key, @named(entry_label(label, key), value))
+    })))
+    :dictionary(pairs) => {
+      (visitor, here) = @enter_series(@as_series(pairs))
+      (key, value) = halves(here.item)
+      item = pair(key, @named(label, value))
+      :dictionary(:series(@leave(visitor, here.filter, item)))
     }
     :given(_, _) | :growing(_, _) | :unavailable(_) => binding
   }

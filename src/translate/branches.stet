@@ -117,6 +117,7 @@ fn Translator.merged(edit self, label: Label, choices: [Choice]) -> Binding {
             value: @unpacked(choice.value, items.size)[at],
           }))
         }))
+    _ if choices.all(choice => choice.value is :dictionary(_)) => @merged_dictionary(label, choices)
     _ if choices.all(choice => @is_list(choice.value)) => :series(@merged_series(label, choices))
     else => :unavailable("{label.name} isn't the same kind of value in every case")
   }
@@ -232,7 +233,14 @@ fn Translator.close_flow(edit self, take outside: Flow, kind: ExitKind, is_finis
 
 // The formulas assume that the code doesn't stop, so a `raise` needs no case of its own.
 fn Translator.stop(edit self, reason: Str) {
-  @stops.push(Stop { scope: @scope(), line: @place.line, reason, is_raised: true })
+  @stops.push_unique(Stop { scope: @scope(), line: @place.line, reason, is_raised: true })
+}
+
+fn Translator.stop_if(edit self, test: Expr, reason: Str) {
+  if test == :truth(false) or @place.flow.branches.has(test.negated()) { return }
+  @place.flow.branches.push(test)
+  @stop(reason)
+  _ = @place.flow.branches.pop()
 }
 
 // Says on the sheet that the formulas don't cover the case where the test holds here.

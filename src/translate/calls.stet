@@ -151,6 +151,7 @@ table rounding_function(mode: Str) -> expression.Function? {
 }
 
 fn Translator.method_call(edit self, receiver: Binding, call: Call) -> Binding {
+  if @is_dictionary(receiver) { return @dictionary_call(receiver, call) }
   if call.name != "quantize" { fail @unsupported("the method {call.name}") }
   [some(unit), mode] =
     @arranged(call, ["exp", "rounding"]) else fail @problem("quantize needs a unit")

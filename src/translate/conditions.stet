@@ -24,7 +24,7 @@ fn Translator.test(edit self, code: Code) -> Expr {
 
 // Python takes a number, a text or a list as true unless it's zero or empty.
 fn Translator.as_test(edit self, binding: Binding) -> Expr {
-  if @is_list(binding) {
+  if @is_list(binding) or @is_dictionary(binding) {
     if binding is :series(series) and series.is_one_shot {
       fail @unsupported("testing a generator")
     }

@@ -85,7 +85,7 @@ fn Translator.aggregate(edit self, aggregate: Aggregate) -> Expr {
     else => "{aggregate.gather.name}"
   }
 
-  shape = if aggregate.gather is :any | :all_of { Shape.truth } else { Shape.number }
+  shape = if aggregate.gather is :any | :all_of | :repeated { Shape.truth } else { Shape.number }
   @define(Label { name, origin: :unnamed }, shape, :over(aggregate))
 }
 
@@ -166,13 +166,9 @@ fn Translator.zipped(edit self, codes: [Code], is_strict: Bool) -> Binding {
   count = if counts is [only] {
     only
   } else if is_strict {
-    @place.flow.branches.push(
-      expression.any(
-        counts[1..].map(other => Expr.compare(:unequal, @length(counts[0]), @length(other)))
-      )
-    )
-    @stop("the lists have different lengths")
-    _ = @place.flow.branches.pop()
+    differences =
+      counts[1..].map(other => Expr.compare(:unequal, @length(counts[0]), @length(other)))
+    @stop_if(expression.any(differences), "the lists have different lengths")
     counts[0]
   } else {
     label = Label {

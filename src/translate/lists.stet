@@ -19,6 +19,7 @@ fn Binding.at(self, index: IndexId, position: Expr) -> Binding {
   match self {
     :scalar(expr) => :scalar(expr.at(index, position))
     :decimal(_, _) | :unavailable(_) => self
+    :dictionary(pairs) => :dictionary(pairs.at(index, position))
     :growing(_, _) => panic("only a variable holds one")
     :items(items) => :items(items.map(item => item.at(index, position)))
     :given(path, subscripts) => :given(path, subscripts.map(expr => expr.at(index, position)))
@@ -76,9 +77,10 @@ fn Translator.leave(edit self, visitor: Visitor, filter: Expr, item: Binding) ->
 }
 
 fn Translator.as_series(edit self, binding: Binding) -> Series {
+  if @pairs(binding) is some(pairs) { return @as_series(column(pairs, entry => copy entry.0)) }
   match binding {
     :series(series) => series
-    :given(path, subscripts) if @example.shape(path) == :list => {
+    :given(path, subscripts) => {
       hole = @new_hole()
       count = @input(path + [Move.count], subscripts)
       item = @input(path + [Move.item], subscripts + [Expr.index(hole)])
@@ -109,7 +111,14 @@ fn Translator.as_whole_series(edit self, binding: Binding) -> Series {
 fn Translator.comprehension(edit self, comprehension: Comprehension) -> Binding {
   [only] =
     comprehension.loops else fail @unsupported("a list that is made with more than one `for`")
-  if comprehension.key is not none { fail @unsupported("a dictionary") }
+  if comprehension.key is some(key) {
+    return @from_pairs(@for_each_item(only, (edit translator) => {
+      entry = (translator.value(key), translator.value(comprehension.item))
+      if entry.1 is :scalar(expr) { translator.visit(expr) }
+      pair(entry.0, entry.1)
+    }))
+  }
+
   series = @for_each_item(only, (edit translator) => translator.value(comprehension.item))
   :series(Series { ..series, is_one_shot: comprehension.is_generator })
 }
@@ -139,7 +148,7 @@ fn Translator.for_each_item(
 }
 
 fn Translator.subscript(edit self, container: Binding, key: Binding) -> Binding {
-  if key is :scalar(:words(name)) { return @field(container, name) }
+  if @is_dictionary(container) { return @lookup(container, key) }
   offset = @as_number(key)
   literal = offset.to_int()
   if container is :items(items) and literal is some(at) {

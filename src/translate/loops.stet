@@ -202,24 +202,26 @@ fn Translator.end_growing(
   filter: Expr,
 ) -> Binding {
   :growing(serial, contents) = after else panic("only a growing list is ended")
-  added = match contents {
+  added = match if contents is :dictionary(pairs) { pairs } else { contents } {
     :items([item]) => Series { hole: @new_hole(), count: whole(1), item }
     :series(series) if series.count == whole(1) => series.at(whole(1))
     else => fail @unsupported("adding several items to a list in one pass of a loop")
   }
 
-  if before != :growing(serial, :items([])) or @seen.has(serial) {
+  if before is not :growing(_, :items([]) | :dictionary(:items([]))) or @seen.has(serial) {
     fail @unsupported("a loop that fills a list which isn't empty, or which it also reads,")
   }
 
-  :growing(serial, :series(@leave(visitor, expression.all([filter, added.filter]), added.item)))
+  series = @leave(visitor, expression.all([filter, added.filter]), added.item)
+  :growing(serial, if contents is :dictionary(_) { @from_pairs(series) } else { :series(series) })
 }
 
-// Only `name = []` makes a list that can be added to, and only until something reads it. So no
-// other name can be left holding an out-of-date list.
+// Only `name = []` or `name = {}` makes a list that can be added to, and only until something reads
+// it. So no other name can be left holding an out-of-date list.
 fn Translator.start_growing(edit self, target: Code, code: Code) {
   match (target, code) {
-    (:variable(name), :sequence([])) => @place.names[name] = :growing(Int(@new_hole()), :items([]))
+    (:variable(name), :sequence([]) | :dictionary([])) =>
+      @place.names[name] = :growing(Int(@new_hole()), copy @place.names[name])
     (:sequence(targets), :sequence(codes)) => for at, part in targets {
       @start_growing(part, codes[at])
     }

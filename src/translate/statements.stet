@@ -64,6 +64,7 @@ fn Translator.run(edit self, statement: Statement) -> Bool {
 fn Translator.assign(edit self, target: Code, value: Binding) {
   match target {
     :variable(name) => @place.names[name] = @named(@label(name), value)
+    :subscript(:variable(name), key) => @set_entry(name, key, value)
     :sequence(targets) => for at, part in @unpacked(value, targets.size) {
       @assign(targets[at], part)
     }

@@ -1,6 +1,15 @@
 // Turns a Python function into a Method, by running it on formulas in place of numbers. Whatever
 // can't be put as a formula is refused.
-part bindings, branches, calls, conditions, gathering, lists, loops, statements, values
+part bindings
+part branches
+part calls
+part conditions
+part dictionaries
+part gathering
+part lists
+part loops
+part statements
+part values
 
 import /src/commentary
 import /src/example { Example, Move, Shape }
@@ -253,6 +262,17 @@ fn Translator.outputs(edit self, name: Str, result: Binding) -> List<Output> {
     :items(items) => for at, item in items { outputs.append(@outputs("{name}_{at + 1}", item)) }
     :given(path, _) if @example.shape(path) == :object =>
       fail @unsupported("returning a whole record of the inputs")
+    :dictionary(:items(pairs))
+      if pairs.all(entry => halves(entry).0 is :scalar(:words(_))) => for entry in pairs {
+        (:scalar(:words(key)), value) = halves(entry) else panic("each key is a text")
+        outputs.append(@outputs(key, value))
+      }
+    :dictionary(pairs) => {
+      (visitor, here) = @enter_series(@as_series(pairs))
+      (key, value) = halves(here.item)
+      outputs = @outputs("name", key) + @outputs(name, value)
+      @place.flow = visitor.outside
+    }
     :series(_) | :given(_, _) => {
       (visitor, here) = @enter_series(@as_series(result))
       outputs = @outputs(name, here.item)

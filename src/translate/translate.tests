@@ -324,3 +324,49 @@ test "a loop that can't be put as a formula is refused" {
   )
   expect of_body(body) fails Problem { .. }
 }
+
+fn of_tables(body: Str) -> Text {
+  results(
+    "RATES = \{'gold': 0.5, 'basic': 0.25}\ndef f(paid, members):\n{body.lines().map(line => " {line}\n").join("")}",
+    `{"paid": {"Ali": 10, "Mei": 30}, "members": [{"name": "Mei", "tier": "gold", "bonus": 1}, {"name": "Raj", "tier": "basic"}]}`,
+  )
+}
+
+test "a dictionary among the inputs can be looped over and looked up" {
+  expect of_tables("return \{name: paid[name] / sum(paid.values()) for name in paid}")
+    == `"Ali" 0.25 "Mei" 0.75`
+  expect of_tables("return [paid.get(m.name, 0) + m.get('bonus', 0) for m in members]") == "31 0"
+  expect of_tables(
+    "return len(paid), 'Ali' in paid, [x for name, x in paid.items() if name != 'Ali']"
+  ) == "2 yes 30"
+  expect of_tables("return [paid[m.name] for m in members]") fails Problem { line: some(3), .. }
+}
+
+test "a table that is written out becomes a list of cases" {
+  expect of_tables("return [RATES[m.tier] for m in members], RATES['gold']") == "0.5 0.25 0.5"
+  expect of_tables("return [RATES.get(m.name, 7) for m in members], RATES.get('x', 1)") == "7 7 1"
+  expect of_tables("return [RATES[m.name] for m in members]") fails Problem { line: some(3), .. }
+}
+
+test "a dictionary can be filled by a loop, and returned in a record" {
+  expect of_tables("""
+    shares = \{}
+    if not members: return \{"sum": 0, "shares": shares}
+    for m in members:
+        if m.tier != 'none': shares[m.name] = RATES[m.tier]
+    return \{"sum": sum(shares.values()) + shares['Raj'], "shares": shares}
+    """)
+    == `1 "Mei" 0.5 "Raj" 0.25`
+}
+
+test "an entry that would replace another is never counted twice" {
+  expect of_tables("return sum(\{1: m.name == 'Mei' for m in members}.values())") fails Problem {
+    message: "with the example's figures, no formula covers this: one entry would replace another",
+    ..,
+  }
+
+  expect of_tables("return \{'a': 1, 'a': 2}") == "2"
+  expect of_tables(
+    "d = \{}\nfor m in members:\n d[m.tier] = d.get(m.tier, 0) + 1\nreturn d"
+  ) fails Problem { .. }
+}

@@ -17,7 +17,7 @@ fn Translator.value(edit self, code: Code) -> Binding {
     :comprehension(comprehension) => @comprehension(comprehension)
     :attribute(record, name) => @field(@value(record), name)
     :subscript(container, key) => @subscript(@value(container), @value(key))
-    :dictionary(_) => fail @unsupported("a dictionary")
+    :dictionary(entries) => @dictionary(entries)
   }
 }
 
@@ -65,7 +65,7 @@ fn Translator.binary(edit self, operator: Operator, left: Code, right: Code) -> 
     :at_most => @compared(:at_most, a, b)
     :greater => @compared(:greater, a, b)
     :at_least => @compared(:at_least, a, b)
-    :within => @contains(b, a)
+    :within => if @is_dictionary(b) { @has_key(b, a) } else { @contains(b, a) }
     :both | :either => panic("these were dealt with above")
   })
 }

@@ -1,0 +1,195 @@
+// Translates dictionaries. One is held as a list of pairs, whose keys all differ.
+part of translate
+
+fn pair(key: Binding, value: Binding) -> Binding { :items([key, value]) }
+
+fn halves(entry: Binding) -> (Binding, Binding) {
+  :items([key, value]) = entry else return (entry, entry)  // As in an empty series.
+  (key, value)
+}
+
+fn is_literal(key: Binding) -> Bool { key is :scalar(:words(_) | :number(_)) }
+
+// The pairs of a dictionary, or none if the binding isn't one.
+fn Translator.pairs(edit self, binding: Binding) -> Binding? {
+  if binding is :dictionary(pairs) { return pairs }
+  :given(path, subscripts) = binding else return none
+  if @example.shape(path) != :object { return none }
+
+  hole = @new_hole()
+  position = subscripts + [Expr.index(hole)]
+  count = @as_scalar(@input(path + [Move.count], subscripts))
+  item = pair(@input(path + [Move.key], position), @input(path + [Move.entry], position))
+  :series(Series { hole, count, item })
+}
+
+fn Translator.is_dictionary(self, binding: Binding) -> Bool {
+  binding is :dictionary(_) or (binding is :given(path, _) and @example.shape(path) == :object)
+}
+
+fn column(pairs: Binding, pick: fn((Binding, Binding)) -> Binding) -> Binding {
+  match pairs {
+    :items(entries) => :items(entries.map(entry => pick(halves(entry))))
+    :series(series) => :series(Series { ..series, item: pick(halves(series.item)) })
+    else => pairs
+  }
+}
+
+fn Translator.dictionary(edit self, entries: [(Code, Code)]) -> Binding {
+  var pairs = List<Binding>()
+  for (key, value) in entries { pairs = @with_entry(pairs, @value(key), @value(value)) }
+  :dictionary(:items(pairs))
+}
+
+// A key that is worked out may or may not be a new one, unless it's the first.
+fn Translator.with_entry(
+  self,
+  take pairs: List<Binding>,
+  key: Binding,
+  value: Binding,
+) -> List<Binding> {
+  _ = @as_scalar(key)
+  if not pairs.is_empty()
+      and not (is_literal(key) and pairs.all(entry => is_literal(halves(entry).0))) {
+    fail @unsupported("a dictionary with several keys that are worked out one by one")
+  }
+
+  if pairs.find_where(entry => halves(entry).0 == key) is some(at) {
+    pairs[at] = pair(key, value)
+  } else {
+    pairs.push(pair(key, value))
+  }
+
+  pairs
+}
+
+// A repeated key would replace an entry, and the formulas would count both.
+fn Translator.from_pairs(edit self, series: Series) -> Binding {
+  (visitor, here) = @enter_series(series)
+  key = @as_scalar(halves(here.item).0)
+  @place.flow = visitor.outside
+
+  is_input_key = key is :value(id, subscripts)
+    and subscripts.last() == Expr.index(visitor.index)
+    and @steps.get(id) is some(step)
+    and step.formula is :input(path)
+    and path.last() == Move.key
+  if not is_input_key {
+    repeats = @aggregate(Aggregate {
+      gather: :repeated,
+      index: visitor.index,
+      filter: here.filter,
+      term: key,
+    })
+
+    @exclude(repeats, "one entry would replace another")
+  }
+
+  :dictionary(:series(series))
+}
+
+// The keys that are written out give their values a name.
+fn entry_label(label: Label, key: Binding) -> Label {
+  :scalar(:words(name)) = key else return label
+  Label { ..label, name: if label.origin == :returned { name } else { "{label.name}_{name}" } }
+}
+
+// Dictionaries with the same keys in every case are merged key by key.
+fn Translator.merged_dictionary(edit self, label: Label, choices: [Choice]) -> Binding {
+  tables = choices.map(choice => Choice {
+    ..choice,
+    value: @pairs(choice.value) else panic("each is a dictionary"),
+  })
+
+  keys = column(tables[0].value, entry => entry.0)
+  if keys is :items(names) and tables.all(table => column(table.value, entry => entry.0) == keys) {
+    return :dictionary(:items(List.filled_by(names.size, at => {
+      values = tables.map(table => Choice {
+        ..table,
+        value: @unpacked(column(table.value, entry => entry.1), names.size)[at],
+      })
+
+      pair(names[at], @merged(entry_label(label, names[at]), values))
+    })))
+  }
+
+  :dictionary(@merged(label, tables))
+}
+
+fn Translator.has_key(edit self, dictionary: Binding, key: Binding) -> Expr {
+  if dictionary is :given(path, subscripts) and key is :scalar(:words(name)) {
+    return @as_scalar(@input(path + [Move.has(name)], subscripts))
+  }
+
+  keys = column(@pairs(dictionary) else panic("it's a dictionary"), entry => entry.0)
+  if keys is :items(names) and is_literal(key) and names.all(name => is_literal(name)) {
+    return :truth(names.has(key))
+  }
+
+  @contains(keys, key)
+}
+
+fn Translator.lookup(edit self, dictionary: Binding, key: Binding) -> Binding {
+  if dictionary is :given(_, _) and key is :scalar(:words(name)) { return @field(dictionary, name) }
+  pairs = @pairs(dictionary) else panic("it's a dictionary")
+  if pairs is :items(entries) and not entries.is_empty() {
+    if entries.first_where(entry => halves(entry).0 == key) is some(entry) {
+      return halves(entry).1
+    }
+
+    @stop_if(@has_key(dictionary, key).negated(), "the key isn't in the table")
+    return @merged(Label { name: "entry", origin: :unnamed }, entries.map(entry => {
+      Choice { test: @compared(:equal, key, halves(entry).0), value: halves(entry).1 }
+    }))
+  }
+
+  // In `for name in paid: paid[name]`, the position is the loop's own.
+  series = @as_series(pairs)
+  for index in method.indexes_of(@scope()) {
+    (own_key, value) = halves(series.at(:index(index)).item)
+    if @counts[index] == series.count and series.filter == :truth(true) and own_key == key {
+      return value
+    }
+  }
+
+  (visitor, here) = @enter_series(series)
+  term = @compared(:equal, halves(here.item).0, key)
+  @place.flow = visitor.outside
+  position =
+    @aggregate(Aggregate { gather: :position, index: visitor.index, filter: here.filter, term })
+  @visit(position)
+  halves(series.at(position).item).1
+}
+
+fn Translator.dictionary_call(edit self, dictionary: Binding, call: Call) -> Binding {
+  pairs = @pairs(dictionary) else panic("it's a dictionary")
+  match (call.name[..], call.arguments[..], call.keywords[..]) {
+    ("items", [], []) => pairs
+    ("keys", [], []) => column(pairs, entry => entry.0)
+    ("values", [], []) => column(pairs, entry => entry.1)
+    ("get", [key_code, fallback_code], []) => {
+      (key, fallback) = (@value(key_code), @value(fallback_code))
+      is_there = @has_key(dictionary, key)
+      if is_there == :truth(false) { return fallback }
+      @place.flow.branches.push(is_there)
+      found = @lookup(dictionary, key)
+      _ = @place.flow.branches.pop()
+      if is_there == :truth(true) { found } else { @either(is_there, found, fallback) }
+    }
+    else => fail @unsupported("this call of a dictionary's {call.name}")
+  }
+}
+
+fn Translator.set_entry(edit self, name: Str, key_code: Code, value: Binding) {
+  key = @value(key_code)
+  named = @named(entry_label(@label(name), key), value)
+  if @place.names.get(name) is some(:growing(serial, :dictionary(:items(pairs))))
+      and not @seen.has(serial) {
+    @place.names[name] = :growing(serial, :dictionary(:items(@with_entry(copy pairs, key, named))))
+    return
+  }
+
+  fail @problem(
+    "an entry of {name} can only be set if it began as \{}, and nothing has read it or may have added to it"
+  )
+}
