@@ -37,16 +37,18 @@ pub fn beside(module: Module, line: Int, last_line: Int) -> Text {
   sentences([remarks.join(" ")])
 }
 
-// Joins remarks, with a full stop after each. Their capitals are left alone, as they may be names.
+// Joins remarks, with a full stop after each, and leaves out any that has been said. Their capitals
+// are left alone, as they may begin with a name.
 pub fn sentences(remarks: [Text]) -> Text {
-  remarks
-    .filter(remark => not remark.is_empty())
-    .map(remark => if ".!?".has(remark[remark.size - 1]) {
-      remark
-    } else {
-      "{remark.trim_suffix(":")}."
-    })
-    .join(" ")
+  var joined = ""
+  for remark in remarks {
+    if remark.is_empty() { continue }
+    ending = if ".!?".has(remark[remark.size - 1]) { "" } else { "." }
+    sentence = " {remark.trim_suffix(":")}{ending}"
+    if not joined.contains(sentence) { joined += sentence }
+  }
+
+  joined.trim_start()
 }
 
 // A comment on a line with several parameters could be about any of them, so it isn't used.

@@ -24,8 +24,13 @@ pub data Step {
   formula: Formula,
 }
 
-// An unnamed step is a part of an expression that needs a line, and its name is made up.
-pub type Origin = input | constant | assigned | returned | unnamed
+pub type Origin =
+  | input
+  | constant
+  | listed  // A figure in a table that is written out.
+  | assigned
+  | returned
+  | unnamed  // A part of an expression that needs a step. Its name is made up.
 
 pub type Formula =
   | input(List<Move>)
@@ -78,6 +83,21 @@ pub fn Formula.expressions(self) -> List<Expr> {
   }
 }
 
+pub fn Formula.mapped(self, change: fn(Expr) -> Expr) -> Formula {
+  match self {
+    :input(_) => self
+    :plain(expr) => :plain(change(expr))
+    :cases(cases) =>
+      :cases(cases.map(case => Case { ..case, test: change(case.test), value: change(case.value) }))
+    :over(aggregate) => :over(Aggregate {
+      ..aggregate,
+      filter: change(aggregate.filter),
+      term: change(aggregate.term),
+    })
+    :carried(start, next) => :carried(change(start), change(next))
+  }
+}
+
 // Something that the function returns. Its value is always a symbol.
 pub data Output { name: Text, scope: List<Clause>, value: Expr }
 
@@ -94,3 +114,72 @@ pub data Stop { scope: List<Clause>, line: Int, reason: Text, is_raised: Bool }
 // A place where the code works something out. A formula is only worked out when it's needed, so
 // without these an example that crashes the code, by dividing by zero, could still get a sheet.
 pub data Visit { scope: List<Clause>, value: Expr, line: Int }
+
+fn scope_expressions(scope: [Clause]) -> List<Expr> {
+  scope.map(clause => match clause {
+    :each(index) => Expr.index(index)
+    :when(test) => test
+  })
+}
+
+// The expressions outside the steps, which are the reason for having any steps.
+fn Method.roots(self) -> List<Expr> {
+  @outputs.flat_map(output => scope_expressions(output.scope) + [output.value])
+    + @stops.flat_map(stop => scope_expressions(stop.scope))
+}
+
+// Keeps only the steps and the counters that a result or a stop depends on, and no visits.
+pub fn Method.pruned(self) -> Method {
+  var steps = Set<StepId>(), indexes = Set<IndexId>(), pending = @roots()
+  while pending.pop() is some(expr) {
+    expr.each_part(part => match part {
+      :index(index) => if indexes.add(index) { pending.push(@counts[index]) }
+      :value(id, _) => if steps.add(id) {
+        step = @steps[id]
+        pending.append(step.formula.expressions() + step.indexes.map(index => Expr.index(index)))
+        if step.formula is :over(aggregate) { pending.push(:index(aggregate.index)) }
+      }
+      else => {}
+    })
+  }
+
+  Method {
+    ..self,
+    steps: @steps.filter((id, _) => steps.has(id)),
+    counts: @counts.filter((index, _) => indexes.has(index)),
+    visits: [],
+  }
+}
+
+// How many times each step's symbol is written.
+pub fn Method.uses(self) -> Map<StepId, Int> {
+  var uses = Map<StepId, Int>()
+  for expr in @roots()
+      + @counts.values()
+      + @steps.values().flat_map(step => step.formula.expressions()) {
+    expr.each_part(part => {
+      if part is :value(id, _) { uses.increment(id) }
+    })
+  }
+
+  uses
+}
+
+// Changes every expression of a method that has been pruned.
+pub fn Method.mapped(take self, change: fn(Expr) -> Expr) -> Method {
+  for id in @steps.keys() { @steps[id].formula = @steps[id].formula.mapped(change) }
+  for index in @counts.keys() { @counts[index] = change(@counts[index]) }
+  for edit stop in @stops { change_tests(edit stop.scope, change) }
+  for edit output in @outputs {
+    change_tests(edit output.scope, change)
+    output.value = change(output.value)
+  }
+
+  self
+}
+
+fn change_tests(edit scope: List<Clause>, change: fn(Expr) -> Expr) {
+  for edit clause in scope {
+    if edit clause is :when(test) { test = change(test) }
+  }
+}

@@ -1,17 +1,24 @@
 // Puts a review sheet together.
+import ./absorb
 import ./block
-import ./example { Example }
+import ./calculate
+import ./example { Example, Figure }
 import ./figures
 import ./formulas { Layout }
 import ./glossary
-import ./method { Method }
-import ./work
+import ./method { Method, Step }
+import ./work { Worked }
 import ./worked_example
 
 pub data Settings { file_name: Text, width: Int, places: figures.Places }
 
-pub fn sheet(method: Method, example: Example, settings: Settings) -> Text {
+pub fn sheet(original: Method, example: Example, settings: Settings) -> Text {
+  // The steps as the code has them are worked first, so that a problem is reported at its own line.
+  expected = result_figures(work.work(original, example))
+  absorb.Trimmed { method, absorbed, unused } = absorb.trimmed(original)
   worked = work.work(method, example)
+  if result_figures(worked) != expected { panic("absorbing a value changed a result") }
+
   layout = Layout(method, settings.width, settings.places)
 
   var paragraphs: List<Text> = [heading("Calculation review sheet", "=")]
@@ -31,6 +38,12 @@ pub fn sheet(method: Method, example: Example, settings: Settings) -> Text {
   for stop in method.stops { paragraphs.push(layout.stop(stop)) }
 
   paragraphs += [heading("Glossary", "-"), glossary.symbols(method, layout)]
+  paragraphs += missing(
+    "These values in the code are written into the formulas that use them:",
+    absorbed,
+    layout,
+  )
+  paragraphs += missing("These values in the code don't affect the result:", unused, layout)
 
   paragraphs.push(heading("Worked example", "-"))
   paragraphs += worked_example.paragraphs(method, worked, layout)
@@ -41,3 +54,22 @@ pub fn sheet(method: Method, example: Example, settings: Settings) -> Text {
 }
 
 fn heading(title: Str, rule: Str) -> Text { "{title}\n{rule.repeat(title.size)}\n" }
+
+fn result_figures(worked: Worked) -> List<(List<Int>, List<Figure>)> {
+  worked.results.flat_map(table => table.rows.map(((positions, cells)) => {
+    (
+      positions,
+      cells.map(cell => calculate.calculate(cell else panic("a result has a figure")) catch _ {
+        panic("it's a single figure")
+      }),
+    )
+  }))
+}
+
+fn missing(introduction: Str, steps: [Step], layout: Layout) -> List<Text> {
+  if steps.is_empty() { return [] }
+  entries = steps.map(
+    step => layout.prose("{step.name} (line {step.line}) {step.meaning}", layout.margin())
+  )
+  [layout.prose(introduction), entries.join("")]
+}

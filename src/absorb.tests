@@ -1,0 +1,80 @@
+import ./glossary
+import ./helpers { drawn, translated }
+
+// The formulas for a function of a, b and xs with this body.
+fn lines(body: Str) -> Text { drawn(trim(body).method) }
+
+fn trim(body: Str) -> Trimmed {
+  code = "RATE = 0.1\nBANDS = [(10, 0.5), (20, 0.25)]  # The bands\ndef f(a, b, xs):\n"
+    + body.lines().map(line => " {line}\n").join("")
+  trimmed(translated(code, `{"a": 1, "b": 2, "xs": [3]}`))
+}
+
+test "a value that is used once is absorbed, with the brackets that it needs" {
+  body = "t = a - b\nu = t * RATE\nspare = a + 1\nv = u\nreturn b - v"
+  expect lines(body) == "(1)  RATE = 0.1\n(2)  f = b − (a − b) × RATE"
+  expect trim(body).absorbed.map(step => step.name) == ["t", "u", "v"]
+  expect trim(body).unused.map(step => step.name) == ["spare"]
+}
+
+test "a value keeps its line if a reviewer would want it" {
+  body = each(
+    "t = a - b  # The gap\nreturn t * 2",
+    "t = a - b\nreturn t * t",
+    "t = 12\nreturn a * t",
+    "t = a > b\nreturn a if t else b",
+    "t = a / b\nreturn t / 2",
+    "t = a + b + a + b\nreturn t * a * b * 2",
+    "t = a - b\nreturn [x * t for x in xs]",
+  )
+  expect lines(body).contains("(1)  t = ")
+}
+
+test "the assignments in an if become its cases, and their comments go with them" {
+  body = """
+    if a > 9:
+        rate = 0.2
+        if b > 9: rate = 0.5  # Both are large
+    elif a > 5:
+        rate = a * b
+    else:
+        rate = 0
+    return rate
+    """
+  expect lines(body) == """
+                ⎧ 0.5     if a > 9 and b > 9
+    (1)  rate = ⎪ 0.2     if a > 9
+                ⎪ a × b   if a > 5
+                ⎩ 0       otherwise
+    """
+  expect trim(body).method.steps
+    .any((_, step) => glossary.meaning(step) == "Case 1: Both are large.")
+}
+
+test "a loop's total is one sum, with its name and its condition" {
+  expect lines(
+    "t = 0\nfor x in xs:\n if x < a: continue\n gap = x - a\n if gap < b: t += x\nreturn t"
+  ) == """
+               n
+    (1)  t =   ∑   xs[i]    counting only where xs[i] ≥ a and xs[i] − a < b
+             i = 1
+    """
+}
+
+test "a table's figures appear in its cases, and its comment is kept" {
+  body = "for top, rate in BANDS:\n if a <= top: return rate\nreturn 0"
+  expect lines(body) == """
+             ⎧ 0.5    if a ≤ 10
+    (1)  f = ⎪ 0.25   if a ≤ 20
+             ⎩ 0      otherwise
+    """
+  expect trim(body).absorbed.map(step => step.meaning) == ["The bands."]
+}
+
+test "a carried value is one formula" {
+  expect lines("t = a\nfor x in xs:\n t = t * b + x\nreturn t") == """
+    (1)  t[0] = a
+         t[i] = t[i − 1] × b + xs[i]    for each i from 1 to n
+    (2)  f = t[n]
+    """
+}
