@@ -47,7 +47,20 @@ pub fn Layout.hanging(self, lead: Block, pieces: [Block], indent: Int = 0) -> Bl
   beside([lead, block.wrapped(pieces, @width - @margin() - indent - lead.width)])
 }
 
-pub fn Layout.formula(self, id: StepId, step: Step) -> Block {
+pub fn Layout.formula(self, id: StepId, step: Step) -> Block { @numbered(id, @equation(id, step)) }
+
+// The same, with the number beside some words above the formula.
+pub fn Layout.captioned(self, id: StepId, step: Step, caption: Str) -> Text {
+  if caption.is_empty() { return @formula(id, step).printed() }
+  lines = @prose(caption, @margin()).lines().map(line => text(line[@margin()..]))
+  "{@numbered(id, block.below(lines)).printed()}\n{@indented(@equation(id, step))}"
+}
+
+fn Layout.numbered(self, id: StepId, body: Block) -> Block {
+  beside([text("({@numbers[id]})".pad_end(@margin())), body])
+}
+
+fn Layout.equation(self, id: StepId, step: Step) -> Block {
   lead = beside([@symbol(id, step), text(" = ")])
   body = match step.formula {
     :plain(expr) => @hanging(lead, @style.side(expr))
@@ -68,7 +81,7 @@ pub fn Layout.formula(self, id: StepId, step: Step) -> Block {
     whole = block.below([@hanging(first, @style.side(start)), whole])
   }
 
-  beside([text("({@numbers[id]})".pad_end(@margin())), whole])
+  whole
 }
 
 pub fn Layout.symbol(self, id: StepId, step: Step) -> Block {
@@ -113,7 +126,11 @@ pub fn Layout.scope(self, scope: [Clause], quantifier: Str) -> List<Block> {
 pub fn Layout.letter(self, index: IndexId) -> Text { @style.symbols.of(:index(index)) }
 
 pub fn Layout.output(self, output: Output) -> Block {
-  symbol = @style.row(output.value)
+  var symbol = @style.row(output.value)
+  if output.key is some(key) and key != symbol.lines[0].cut('[').0 {
+    symbol = beside([symbol, text(", under {typeset.quoted(key)}")])
+  }
+
   if output.scope.is_empty() {
     symbol
   } else {
@@ -129,7 +146,7 @@ fn Layout.aggregate(self, lead: Block, aggregate: Aggregate) -> Block {
     :any => ("", "for some")
     :all_of => ("", "for every")
     :position => ("the position where ", "among")
-    :repeated => ("whether ", "is the same for two")
+    :repeated => ("whether ", "is the same for two values of")
   }
 
   term = typeset.after(before, @style.side(aggregate.term))
@@ -146,7 +163,7 @@ fn Layout.under_sign(self, lead: Block, aggregate: Aggregate) -> Block {
   @with_note(body, typeset.after("counting only where ", @style.pieces(aggregate.filter)))
 }
 
-// Each case has its test beside its value, or below it if they don't all fit that way.
+// Each case has its test beside its value, or below it if there's no room.
 fn Layout.cases(self, cases: [Case], indent: Int) -> Block {
   values = cases.map(case => @hanging(text(" "), @style.side(case.value), indent + 1))
   tests: List<List<Block>> = cases.map(case => {
@@ -157,11 +174,21 @@ fn Layout.cases(self, cases: [Case], indent: Int) -> Block {
     }
   })
 
-  column = (values.map(value => value.width).max() else 0) + 3
-  do_fit = tests.all(test => @margin() + indent + 1 + column + beside(test).width <= @width)
+  // The tests line up after the widest value that leaves room for its own.
+  room = @width - @margin() - indent - 1
+  ends = List.filled_by(cases.size, at => values[at].width + 3)
+  column = List
+      .filled_by(cases.size, at => if ends[at] + beside(tests[at]).width <= room {
+        ends[at]
+      } else {
+        0
+      })
+      .max()
+    else 0
   rows = List.filled_by(cases.size, at => {
-    if do_fit {
-      return beside([values[at], text(" ".repeat(column - values[at].width)), beside(tests[at])])
+    test = beside(tests[at])
+    if ends[at] <= column and column + test.width <= room {
+      return beside([values[at], text(" ".repeat(column - values[at].width)), test])
     }
 
     block.below([values[at], @hanging(text("     "), tests[at], indent + 1)])

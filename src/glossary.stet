@@ -2,7 +2,7 @@
 import unicode
 import ./commentary
 import ./example
-import ./expression { Function, StepId }
+import ./expression { Expr, Function, StepId }
 import ./formulas { Layout }
 import ./method { Gather, Method, Step }
 
@@ -13,9 +13,7 @@ pub fn symbols(method: Method, layout: Layout) -> Text {
   })
 
   for index, count in method.counts {
-    last = layout.style.row(count)
-    range = if last.height() == 1 { ", from 1 to {last.lines[0]}" } else { "" }
-    entries.push((layout.letter(index), "A position in a list{range}."))
+    entries.push((layout.letter(index), counter(count, method, layout)))
   }
 
   entries.sort_by(((symbol, _)) => unicode.name_key(symbol))
@@ -38,10 +36,23 @@ fn explanation(id: StepId, step: Step, layout: Layout) -> Text {
   }
 
   words = meaning(step)
-  commentary.sentences([
-    if words.is_empty() { "No comment in the code explains this" } else { words },
-    source,
-  ])
+  silence = if step.origin == :unnamed {
+    "The code works this out without naming it"
+  } else {
+    "No comment in the code explains this"
+  }
+
+  commentary.sentences([if words.is_empty() { silence } else { words }, source])
+}
+
+fn counter(count: Expr, method: Method, layout: Layout) -> Text {
+  last = layout.style.row(count)
+  range = if last.height() == 1 { ", from 1 to {last.lines[0]}" } else { "" }
+  if count is :value(id, []) and method.steps[id].formula is :input(path) {
+    return "A position in {example.describe(path[..path.size - 1], [])}{range}."
+  }
+
+  "A position in a list{range}."
 }
 
 // What the comments say about a step, and about each of its cases.
@@ -65,6 +76,7 @@ const on_symbols = """
 
 const on_lists = """
   x[i] is the value of x at position i of a list. Positions start at 1 here, and at 0 in the code.
+  The worked example only works out the positions that it needs.
   """
 
 const on_figures = """

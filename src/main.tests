@@ -34,7 +34,7 @@ test "the glossary has every symbol, and says which have no comment" with scenar
 
 test "a comment can't put a terminal's escapes on the sheet" with scenarios {
   with_files("def f(a):\n return a + 1  # \u{1b}[2J \u{202e}x", `{"a": 1}`, () => {
-    expect run_command("fee.py in.json").stdout.contains("\n\u{fffd}[2J \u{fffd}x.\n")
+    expect run_command("fee.py in.json").stdout.contains("\n(1)  \u{fffd}[2J \u{fffd}x.\n")
   })
 }
 
@@ -79,5 +79,17 @@ test "the function is the one that the others are there for" with scenarios {
   with_files(code, `{"a": 1}`, () => {
     expect run_command("fee.py in.json").stdout.contains("the function fee in")
     expect run_command("fee.py in.json --function half").stdout.contains("the function half in")
+  })
+}
+
+const surplus: [u8] = embed "../examples/surplus.py"
+const surplus_inputs: [u8] = embed "../examples/surplus.json"
+const surplus_sheet: [u8] = embed "../examples/surplus.txt"
+
+test "the sheet for the cooperative's surplus" with scenarios {
+  files = [("examples/surplus.py", surplus), ("examples/surplus.json", surplus_inputs)]
+  scenarios.run(main, autostart: false, files: files, () => {
+    expect run_command("examples/surplus.py examples/surplus.json")
+      == CommandResult { stdout: surplus_sheet.utf8_lossy() }
   })
 }

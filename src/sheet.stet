@@ -28,9 +28,7 @@ pub fn sheet(original: Method, example: Example, settings: Settings) -> Text {
   paragraphs.push(heading("The method", "-"))
   for id, _ in layout.numbers {
     step = method.steps[id]
-    meaning = glossary.meaning(step)
-    if not meaning.is_empty() { paragraphs.push(layout.prose(meaning)) }
-    paragraphs.push(layout.formula(id, step).printed())
+    paragraphs.push(layout.captioned(id, step, glossary.meaning(step)))
   }
 
   paragraphs.push("The result is:\n")

@@ -86,6 +86,15 @@ fn Translator.bind(edit self, target: Code, value: Binding) {
       }
 
       @place.names[name] = value
+
+      // In `for name, paid in rows`, these are the only names that the inputs have.
+      if value is :scalar(:value(id, _))
+          and edit @steps.get(id) is some(step)
+          and step.formula is :input(path)
+          and path.last() is some(:member(_, _))
+          and name != "_" {
+        step.name = name
+      }
     }
     :sequence(targets) => for at, part in @unpacked(value, targets.size) {
       @bind(targets[at], part)

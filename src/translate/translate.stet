@@ -257,7 +257,7 @@ fn Translator.outputs(edit self, name: Str, result: Binding) -> List<Output> {
         @define(label, @shape(value), :plain(copy value))
       }
 
-      outputs.push(Output { name, scope: @scope(), value: symbol })
+      outputs.push(Output { scope: @scope(), value: symbol })
     }
     :items(items) => for at, item in items { outputs.append(@outputs("{name}_{at + 1}", item)) }
     :given(path, _) if @example.shape(path) == :object =>
@@ -265,7 +265,9 @@ fn Translator.outputs(edit self, name: Str, result: Binding) -> List<Output> {
     :dictionary(:items(pairs))
       if pairs.all(entry => halves(entry).0 is :scalar(:words(_))) => for entry in pairs {
         (:scalar(:words(key)), value) = halves(entry) else panic("each key is a text")
-        outputs.append(@outputs(key, value))
+        for output in @outputs(key, value) {
+          outputs.push(Output { ..output, key: output.key else key })
+        }
       }
     :dictionary(pairs) => {
       (visitor, here) = @enter_series(@as_series(pairs))

@@ -370,3 +370,9 @@ test "an entry that would replace another is never counted twice" {
     "d = \{}\nfor m in members:\n d[m.tier] = d.get(m.tier, 0) + 1\nreturn d"
   ) fails Problem { .. }
 }
+
+test "the parts of a row are called what the loop calls them" {
+  code = "def f(rows):\n return [paid * 2 for _, paid in rows]"
+  expect drawn(translated(code, `{"rows": [["Ali", 5]]}`)).starts_with("(1)  f[i] = paid[i] × 2")
+  expect results(code, `{"rows": [["Ali", 5], ["Mei", 6, 7]]}`) fails Problem { .. }
+}
