@@ -45,7 +45,7 @@ fn Translator.binary(edit self, operator: Operator, left: Code, right: Code) -> 
     return :series(Series { hole: @new_hole(), count: @original(@as_number(b)), item })
   }
 
-  :scalar(match operator {
+  result: Expr = match operator {
     :add => expression.sum(@as_number(a), @as_number(b))
     :subtract => expression.difference(@as_number(a), @as_number(b))
     :multiply => expression.product(@as_number(a), @as_number(b))
@@ -67,5 +67,8 @@ fn Translator.binary(edit self, operator: Operator, left: Code, right: Code) -> 
     :at_least => @compared(:at_least, a, b)
     :within => if @is_dictionary(b) { @has_key(b, a) } else { @contains(b, a) }
     :both | :either => panic("these were dealt with above")
-  })
+  }
+
+  if operator is :divide | :floor_divide | :modulo | :power { @visit(result) }
+  :scalar(result)
 }
