@@ -22,6 +22,9 @@ OPERATORS = {
 # `from x import *` could replace any name, so it's only followed for these.
 KNOWN_MODULES = {"decimal": decimal, "fractions": fractions, "math": math}
 
+# A result that is much deeper than this can't be passed to Stet.
+MAX_DEPTH = 240
+
 LOGGERS = {"log", "logger", "logging"}
 HARMLESS_CALLS = {"abs", "float", "format", "int", "len", "max", "min", "repr", "round", "str", "sum"}
 
@@ -32,13 +35,28 @@ def parse(source):
             warnings.simplefilter("ignore")
             tree = ast.parse(source)
         # ast also ends a line at a lone CR, and the comments' line numbers have to agree with it.
-        return module(tree, comments(source.replace(b"\r\n", b"\n").replace(b"\r", b"\n")))
+        result = module(tree, comments(source.replace(b"\r\n", b"\n").replace(b"\r", b"\n")))
+        for part in result.functions + result.statements:
+            if depth(part) > MAX_DEPTH:
+                raise Problem(part.line, "this is nested too deeply, or has too long a chain of operators or elifs")
+        return result
     except SyntaxError as error:
         raise Problem(error.lineno or None, f"this isn't valid Python: {error.msg}") from None
     except (ValueError, tokenize.TokenError) as error:
         raise Problem(None, f"this isn't valid Python: {error}") from None
     except (RecursionError, MemoryError):
         raise Problem(None, "the code is nested too deeply for Python to read") from None
+
+
+def depth(value):
+    """How many records and cases are inside each other."""
+    if isinstance(value, list):
+        return max(map(depth, value), default=0)
+    if isinstance(value, tuple):
+        return 1 + depth(list(value))
+    if isinstance(value, (Action, Code)):
+        return 1 + depth([getattr(value, name) for name in getattr(value, "__match_args__", ())])
+    return 0
 
 
 def comments(source):

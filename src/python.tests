@@ -37,3 +37,14 @@ test "a file that isn't Python is refused" {
   expect Python.parse(each([u8(0), 0], [u8(0xff), 0xfe])) fails Problem { .. }
   expect Python.parse("x = 1{" + 1".repeat(20_000)}") fails Problem { .. }
 }
+
+test "deep code is either read or refused" {
+  count = each(50, 76, 80, 115, 120, 130, 230, 260, 400)
+  (code, most): (Text, Int) = match each(1, 2, 3) {
+    1 => (" return 1{" + x".repeat(count)}", 230)
+    2 => (" if x: x = 1\n{" elif x: x = 2\n".repeat(count)}", 115)
+    else => (" return {"[x for x in ".repeat(count)}x{"]".repeat(count)}", 76)
+  }
+
+  if count <= most { expect body(code).size == 1 } else { expect body(code) fails Problem { .. } }
+}
