@@ -95,7 +95,8 @@ def module(tree, found_comments):
                 pass
             case _:
                 statements += block([node])
-    return Module(description(tree), imports, statements, functions, fields, found_comments)
+    changed = [name for node in ast.walk(tree) if isinstance(node, ast.Global) for name in node.names]
+    return Module(description(tree), imports, changed, statements, functions, fields, found_comments)
 
 
 def description(node):

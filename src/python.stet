@@ -9,6 +9,7 @@ pub port Python {
 pub data Module {
   description: Text,
   imports: Map<Text, Text>,     // Such as "floor" for "math.floor".
+  globals: List<Text>,          // The names that some function declares `global`.
   statements: List<Statement>,  // Those at the top level, apart from imports and definitions.
   functions: List<Function>,
   fields: List<Field>,

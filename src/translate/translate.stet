@@ -235,6 +235,10 @@ fn Translator.constant(edit self, name: Str) -> Binding {
   [statement] = @module.statements.filter(statement => assigned_names([statement]).has(name))
     else fail @problem("{name} must be a variable, or a constant that this file assigns once")
 
+  if @module.globals.has(name) or @module.imports.has(name) {
+    fail @problem("{name} isn't a constant, since an import or a `global` may change it")
+  }
+
   @constants[name] = :unavailable("{name} is defined in terms of itself")
   caller = replace(edit @place, Place { origin: :constant })
   _ = @run(statement)

@@ -39,6 +39,9 @@ test "code that can't be followed is refused, with its line" {
 
 test "a constant has to have one value" {
   expect steps("K = 1\nK = 2\ndef f(a, b):\n return K") fails Problem { line: some(4), .. }
+  expect steps(
+    "K = 1\n{each("from x import K", "def g(): global K")}\ndef f(a, b):\n return K"
+  ) fails Problem { line: some(4), .. }
   expect steps("K = K\ndef f(a, b):\n return K") fails Problem { line: some(1), .. }
   expect steps("K = 1\ndef f(a, b):\n a = K\n K = 2\n return a") fails Problem {
     line: some(3),
