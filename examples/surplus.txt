@@ -113,7 +113,7 @@ kept             The reserve, with the sen left by rounding (RM). Formula (14),
 loan             The interest-free loan (qard) still owed to the operator (RM).
                  Input: loan.
 loyalty[i]       How much extra weight long membership earns. Formula (7), from
-                 line 23.
+                 line 17.
 n                How many there are in members. Input: the size of members.
 name[i]          The member's name. Input: name of item i of members.
 paid_in          All contributions (RM). Formula (2), from line 36.

@@ -120,7 +120,7 @@ fn Joiner.joined(self, take step: Step) -> Step {
   match copy step.formula {
     :cases(cases) => {
       flat = @flattened(step, cases)
-      step.formula = if flat is [only] and only.remark.is_empty() {
+      step.formula = if flat is [only] and only.test == :truth(true) and only.remark.is_empty() {
         :plain(only.value)
       } else {
         :cases(flat)
@@ -190,7 +190,10 @@ fn Joiner.flattened(self, owner: Step, cases: [Case]) -> List<Case> {
   }
 
   // A case just before "otherwise" with the same value says nothing.
-  while flat is [.., before, last] and before.value == last.value and before.remark.is_empty() {
+  while flat is [.., before, last]
+      and last.test == :truth(true)
+      and before.value == last.value
+      and before.remark.is_empty() {
     _ = flat.remove(flat.size - 2)
   }
 

@@ -23,18 +23,25 @@ pub fn around(module: Module, line: Int, last_line: Int) -> Text {
 pub fn above(module: Module, line: Int) -> Text {
   var first = line
   while module.comments.get(first - 1) is some(comment) and comment.is_alone { first -= 1 }
-  beside(module, first, line - 1)
+  sentences([on_lines(module, first, line - 1).map(((_, words)) => words).join(" ")])
 }
 
+// A comment in the middle of a long statement is about a part of it, so it keeps its line.
 pub fn beside(module: Module, line: Int, last_line: Int) -> Text {
-  var remarks = List<Text>()
+  sentences(on_lines(module, line, last_line).map(((at, words)) => {
+    if line < at < last_line { "Line {at}: {words}" } else { words }
+  }))
+}
+
+fn on_lines(module: Module, line: Int, last_line: Int) -> List<(Int, Text)> {
+  var remarks = List<(Int, Text)>()
   for at in line..last_line + 1 {
     comment = module.comments.get(at) else continue
     words = comment.text.cut_text("  #").0
-    if is_for_people(words) { remarks.push(words) }
+    if is_for_people(words) { remarks.push((at, words)) }
   }
 
-  sentences([remarks.join(" ")])
+  remarks
 }
 
 // Joins remarks, with a full stop after each, and leaves out any that has been said. Their capitals

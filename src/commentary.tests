@@ -44,3 +44,8 @@ test "an input is described by its own line, a docstring or a comment that names
   expect on_field(module, function, "claims") == "what was claimed."
   expect introduction(function.description) == ["Shares the pool. It is fair."]
 }
+
+test "a comment on one row of a table isn't taken to describe it all" {
+  module = Python.parse("BANDS = [  # The bands\n 1,  # small\n 2,\n]")
+  expect around(module, 1, 4) == "The bands. Line 2: small."
+}

@@ -104,16 +104,16 @@ pub fn Layout.scope(self, scope: [Clause], quantifier: Str) -> List<Block> {
   for run in scope.chunks_by(clause => clause is :when(_)) {
     for clause in run {
       :each(index) = clause else continue
-      phrases.push(
-        typeset.after("{quantifier} {@letter(index)} from 1 to ", @style.pieces(@counts[index]))
-      )
+      lead =
+        "{if phrases.is_empty() { "" } else { "and " }}{quantifier} {@letter(index)} from 1 to "
+      phrases.push(typeset.after(lead, @style.pieces(@counts[index])))
     }
 
     tests = run.filter_map(clause => if clause is :when(test) { test } else { none })
     if not tests.is_empty() {
       phrases.push(
         typeset.after(
-          if phrases.is_empty() { "" } else { "where " },
+          if phrases.is_empty() and quantifier != "for each" { "" } else { "where " },
           @style.pieces(expression.all(tests)),
         )
       )

@@ -93,3 +93,15 @@ test "the sheet for the cooperative's surplus" with scenarios {
       == CommandResult { stdout: surplus_sheet.utf8_lossy() }
   })
 }
+
+test "a counter is explained by what it runs through" with scenarios {
+  with_files(
+    "def f(xs, years):\n return sum(xs), sum(range(years))",
+    `{"xs": [1], "years": 2}`,
+    () => {
+      sheet = run_command("fee.py in.json").stdout
+      expect sheet.contains("A position in xs, from 1 to n.")
+        and sheet.contains("A counter, from 1 to years.")
+    },
+  )
+}

@@ -63,7 +63,10 @@ fn Style.operand_pieces(self, expr: Expr) -> List<Block> {
     :power(base, exponent) => [block.raised(beside(@base(base)), @row(exponent))]
     :call(function, arguments) => {
       // Numbers have commas in them, so a comma can't separate them.
-      inside = joined(arguments.map(argument => @pieces(argument)), "; ")
+      var inside = joined(arguments.map(argument => @pieces(argument)), "; ")
+
+      // The number of places in a rounding would look lost on a row of its own.
+      if arguments is [_, :number(_)] { inside.push(beside(inside.split_off(inside.size - 2))) }
       after(function.name, bracketed(inside))
     }
     :compare(relation, left, right) => joined([@side(left), @side(right)], " {relation.sign} ")

@@ -235,7 +235,7 @@ fn Worker.working(edit self, step: Step, positions: [Int]) -> Working {
         if @decide(case.test, at, edit reasons) { return @worked_out(case.value, at, reasons) }
       }
 
-      panic("the last case always applies")
+      panic("some case applies wherever a value is needed")
     }
   }
 }

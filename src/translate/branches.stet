@@ -78,13 +78,18 @@ fn Translator.join(edit self, ways: [Way]) -> Bool {
   first = ways.first() else return false
   for name, _ in first.names {
     choices = ways.map(way => Choice { test: way.test, value: way.names[name], remark: way.remark })
-    @place.names[name] = @merged(@label(name), choices)
+    @place.names[name] = @merged(@label(name), with_otherwise(choices))
   }
 
   true
 }
 
-// The last choice's test isn't used, since one of the choices has to be taken.
+fn with_otherwise(take choices: List<Choice>) -> List<Choice> {
+  choices[choices.size - 1].test = :truth(true)
+  choices
+}
+
+// One of the choices' tests has to hold wherever the value is needed.
 fn Translator.merged(edit self, label: Label, choices: [Choice]) -> Binding {
   last = choices[choices.size - 1].value
   if choices.all(choice => choice.value == last) { return last }
@@ -99,13 +104,12 @@ fn Translator.merged(edit self, label: Label, choices: [Choice]) -> Binding {
   match last {
     :scalar(value) | :decimal(value, _)
         if choices.all(choice => @shape_of(choice.value) == @shape(value)) => {
-      var cases = choices.map(choice => Case {
+      cases = choices.map(choice => Case {
         test: choice.test,
         value: @as_scalar(choice.value),
         remark: choice.remark,
       })
 
-      cases[cases.size - 1].test = :truth(true)
       :scalar(@define(@inherited(label, value), @shape(value), :cases(cases)))
     }
     :items(items)
@@ -176,7 +180,12 @@ fn Translator.merged_series(edit self, label: Label, choices: [Choice]) -> Serie
     expression.any(ways_in)
   }
 
-  item = if items.is_empty() { Binding.scalar(whole(0)) } else { @merged(label, items) }
+  item = if items.is_empty() {
+    Binding.scalar(whole(0))
+  } else {
+    @merged(label, with_otherwise(items))
+  }
+
   series = @leave(visitor, filter, item)
   Series { ..series, is_one_shot: lists.any(list => list.is_one_shot) }
 }

@@ -138,7 +138,14 @@ fn Translator.lookup(edit self, dictionary: Binding, key: Binding) -> Binding {
     }
 
     @stop_if(@has_key(dictionary, key).negated(), "the key isn't in the table")
-    return @merged(Label { name: "entry", origin: :unnamed }, entries.map(entry => {
+    table = if halves(entries[0]).1 is :scalar(:value(id, _)) | :decimal(:value(id, _), _) {
+      @steps.get(id)
+    } else {
+      none
+    }
+
+    name = if table is some(step) and step.origin == :listed { "from_{step.name}" } else { "entry" }
+    return @merged(Label { name, origin: :unnamed }, entries.map(entry => {
       Choice { test: @compared(:equal, key, halves(entry).0), value: halves(entry).1 }
     }))
   }

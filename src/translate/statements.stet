@@ -26,7 +26,8 @@ fn Translator.run_function(edit self, function: Function) -> Binding {
   })
 
   @place.comment = if choices is [only] { only.remark } else { "" }
-  @merged(Label { name: function.name, origin: :returned }, choices)
+  if choices.size > 1 { @place.line = function.line }
+  @merged(Label { name: function.name, origin: :returned }, with_otherwise(choices))
 }
 
 // This and `run` return false if the code never goes on to the next statement.

@@ -162,7 +162,7 @@ fn Translator.input_label(self, path: [Move]) -> Label {
     :field(_) | :item | :entry => (field, comment)
     :member(place, _) => ("{field}_{place + 1}", comment)
     :key => ("name", "The name of an entry in {field}.")
-    :count => ("n", commentary.sentences(["How many there are in {field}", comment]))
+    :count => ("n", commentary.sentences(["How many there are in {field}: {comment}".trim_end()]))
     :has(other) => ("has_{other}", "Whether {other} is given.")
   }
 

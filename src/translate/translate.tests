@@ -346,6 +346,8 @@ test "a dictionary among the inputs can be looped over and looked up" {
 }
 
 test "a table that is written out becomes a list of cases" {
+  expect drawn(translated("R = \{'a': 1, 'b': 2}\ndef f(k):\n return R[k]", `{"k": "a"}`))
+    .ends_with("from_R = ⎧ R₁   if k = \"a\"\n              ⎩ R₂   if k = \"b\"")
   expect of_tables("return [RATES[m.tier] for m in members], RATES['gold']") == "0.5 0.25 0.5"
   expect of_tables("return [RATES.get(m.name, 7) for m in members], RATES.get('x', 1)") == "7 7 1"
   expect of_tables("return [RATES[m.name] for m in members]") fails Problem { line: some(3), .. }
