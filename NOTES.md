@@ -16,3 +16,25 @@
    and is never guessed at or skipped.
 5. Absorbing a temporary value never changes a result.
 6. The code under review is read, and never run.
+
+## Other rules that a user would notice
+- A value keeps its own line if it has a comment, is used twice, is a named figure or test, is a sum
+  or a list of cases, is the same for every member, or would make a formula exceed six symbols and
+  numbers or stack a fraction in a fraction. The sheet lists the names that were absorbed or unused.
+- The branches of an `if` that assign one variable become one list of cases, with their comments.
+- A comment belongs to the statement that it's beside or directly above. An input is described by a
+  comment on its own line of the signature or of a class, or by `name: …` in a docstring or a comment.
+- Symbols are the code's names. Names that differ only in capitals are numbered too.
+- The example decides whether an input is a number, a text, a list or a record, so each list that the
+  result depends on needs at least one item. A name that the function doesn't take is refused.
+- An example on which the code would raise an error, or divide by zero, is refused.
+- The worked example shows every position that the result needs, however long the lists are.
+- A figure is displayed rounded half away from zero, and to at least three digits. Numbers from the
+  code or the example are displayed in full.
+- `print`, logging, and an `if __name__ == "__main__"` block are ignored. Any other statement outside a
+  function, apart from imports, definitions and constants, is refused.
+- The sheet lists the inputs that it doesn't cover: a repeated key in a dictionary that the code
+  builds, a position outside a list that it builds, and `//` or `%` of a negative number in a file
+  that imports decimal.
+- A power or an exponent that gives more than about 100,000 digits is refused. So is code that is
+  nested too deeply to pass from Python, such as a chain of more than about 115 `elif`s.
