@@ -108,7 +108,6 @@ proof fn reads_around(reader: Reader, expr: Expr, is_needed: Bool, operands: Ope
 
   if is_needed {
     reads_in_parts(reader, [Mark.open], written(expr), operands)
-    reads_in_parts(reader, [Mark.open] + written(expr), [Mark.close], operands)
     reads_from(read_all(reader, [Mark.open], operands), expr, operands)
   } else {
     reads_from(reader, expr, operands)
@@ -180,6 +179,4 @@ proof fn reads_joined(
 ) {
   claim read_all(reader, first + [mark] + second, operands)
     == read_all(read_mark(read_all(reader, first, operands), mark, operands), second, operands)
-
-  reads_in_parts(reader, first + [mark], second, operands)
 }
