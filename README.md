@@ -3,9 +3,11 @@
 Turns a calculation written in Python into a plain-text sheet for reviewers who don't read code: the
 formulas, a glossary from the code's comments, and a worked example. The code is read, and never run.
 
-    (11)  The member's share (RM).
-
-          shares[i] = round_down(share[i]; 2)    for each i from 1 to n
+                     ⎧  pool × weight[i]
+                     ⎪ ──────────────────   if total > 0
+    (10)  share[i] = ⎪       total                          for each i from 1 to n
+                     ⎪
+                     ⎩ 0                    otherwise
 
                       2,303.55 × 2,880
           share[1] = ────────────────── ≈ 1,299.6942   because 5,104.45 > 0

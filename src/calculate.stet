@@ -26,16 +26,26 @@ pub fn Line.new(take shown: Expr) -> Line {
 
 // The figure as later lines use it. It's exact, however it ends up displayed.
 pub fn Line.answer(self) -> Expr {
-  if @shown is :number(_) | :negate(:number(_)) { return @shown }
+  claim if @figure is :number(number) {
+    is_arithmetic(result) and number.is_exactly(top(result), bottom(result))
+  }
+
+  is_as_written = @shown is :number(_) | :negate(:number(_))
   match @figure {
-    :number(number) if number.is_negative() => :negate(:worked(number.abs()))
-    :number(number) => :worked(number)
+    :number(number) => {
+      size = if is_as_written { Expr.number(number.abs()) } else { Expr.worked(number.abs()) }
+      if number.is_negative() { :negate(size) } else { size }
+    }
     :words(words) => :words(words)
     :truth(is_true) => :truth(is_true)
   }
 }
 
 pub fn calculate(expr: Expr) -> Figure {
+  claim if succeeds and is_arithmetic(expr) {
+    result is :number(figure) and figure.is_exactly(top(expr), bottom(expr))
+  }
+
   match expr {
     :words(words) => :words(words)
     :truth(_) | :compare(_, _, _) | :all_of(_) | :any_of(_) | :opposite(_) => :truth(holds(expr))
