@@ -116,7 +116,9 @@ fn Translator.preset(edit self, function: Function, parameter: Parameter) -> Bin
   code = try parameter.preset
   caller = replace(edit @place, Place { line: parameter.line })
   meaning = commentary.on_parameter(@module, function, parameter)
+  @calling.push(function.name)
   value = @value(code)
+  _ = @calling.pop()
   named = @named(Label { name: parameter.name, meaning, origin: :constant }, value)
   @place = caller
   named

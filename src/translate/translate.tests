@@ -381,3 +381,10 @@ test "the parts of a row are called what the loop calls them" {
   expect drawn(translated(code, `{"rows": [["Ali", 5]]}`)).starts_with("(1)  f[i] = paid[i] × 2")
   expect results(code, `{"rows": [["Ali", 5], ["Mei", 6, 7]]}`) fails Problem { .. }
 }
+
+test "a default that calls its own function is refused" {
+  expect steps("def g(p=g()): return p\ndef f(a, b):\n return g()") fails Problem {
+    line: some(1),
+    ..,
+  }
+}
