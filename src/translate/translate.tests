@@ -141,6 +141,46 @@ test "a Decimal is rounded to the places that its unit is written with" {
   ) fails Problem { line: some(3), .. }
 }
 
+// These answers are Python's, and no two rows are the same.
+const roundings: List<(Text, Text)> = [
+  ("ROUND_HALF_EVEN", "1.2 1.2 1.4 1.3 −1.2 −1.2 −1.4 −1.3 1.2"),
+  ("ROUND_HALF_UP", "1.2 1.3 1.4 1.3 −1.2 −1.3 −1.4 −1.3 1.2"),
+  ("ROUND_HALF_DOWN", "1.2 1.2 1.3 1.3 −1.2 −1.2 −1.3 −1.3 1.2"),
+  ("ROUND_UP", "1.3 1.3 1.4 1.3 −1.3 −1.3 −1.4 −1.3 1.2"),
+  ("ROUND_DOWN", "1.2 1.2 1.3 1.2 −1.2 −1.2 −1.3 −1.2 1.2"),
+  ("ROUND_CEILING", "1.3 1.3 1.4 1.3 −1.2 −1.2 −1.3 −1.2 1.2"),
+  ("ROUND_FLOOR", "1.2 1.2 1.3 1.2 −1.3 −1.3 −1.4 −1.3 1.2"),
+]
+
+const near_ties = `{"xs": [1.21, 1.25, 1.35, 1.29, -1.21, -1.25, -1.35, -1.29, 1.2]}`
+
+fn quantizing(imports: Str, mode: Str) -> Text {
+  "from decimal import Decimal\n{imports}\ndef f(xs):\n return [x.quantize(Decimal('0.1'){mode}) for x in xs]"
+}
+
+test "each way of rounding keeps its name and gives Python's answers, however it's written" {
+  (mode, answers) = each(roundings)
+  for code in [
+    quantizing("from decimal import *", ", {mode}"),
+    quantizing("import decimal", ", rounding=decimal.{mode}"),
+    quantizing("from decimal import {mode} as ROUND_UP", ", ROUND_UP"),
+  ] {
+    expect results(code, near_ties) == answers
+    expect drawn(translated(code, near_ties)).contains("= {mode.lower_ascii()}(xs[i]; 1)")
+  }
+}
+
+test "a way of rounding is half to even if it's left out, and is refused if it isn't known" {
+  expect results(quantizing("", ""), near_ties) == roundings[0].1
+  (imports, mode) = each(
+    ("from decimal import *", ", ROUND_05UP"),
+    ("from rules import ROUND_UP", ", ROUND_UP"),
+    ("from decimal import *; ROUND_UP = ROUND_DOWN", ", ROUND_UP"),
+    ("from decimal import *", ", context=BasicContext"),
+  )
+  expect results(quantizing(imports, mode), near_ties) fails Problem { line: some(4), .. }
+}
+
 test "a division that a Decimal would do differently isn't covered" {
   code = "from decimal import Decimal\ndef f(a):\n return a // 2"
   expect results(code, `{"a": 7}`) == "3"
