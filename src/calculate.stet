@@ -1,4 +1,6 @@
 // Works out, exactly, an expression whose symbols have all been replaced by figures.
+part functions_proof
+
 import ./example { Figure }
 import ./expression { Expr, Function, Relation }
 import ./ratio { Ratio }
@@ -116,15 +118,14 @@ fn power(base: Ratio, exponent: Ratio) -> Ratio {
 }
 
 fn apply(function: Function, arguments: [Ratio]) -> Ratio {
+  claim if succeeds { is_as_explained(function, arguments, result) }
+
   x = arguments[0]
   match function {
     :min => extreme(arguments, -1)
     :max => extreme(arguments, 1)
     :abs => x.abs()
-    :mod => {
-      quotient = x.over(arguments[1]) else fail Fault.division_by_zero
-      x.minus(quotient.to_whole(:floor).times(arguments[1]))
-    }
+    :mod => remainder(x, arguments[1])
     :floor => x.to_whole(:floor)
     :ceiling => x.to_whole(:ceiling)
     :whole_part => x.to_whole(:down)
@@ -138,9 +139,40 @@ fn apply(function: Function, arguments: [Ratio]) -> Ratio {
   }
 }
 
+fn remainder(x: Ratio, divisor: Ratio) -> Ratio {
+  claim if succeeds { is_remainder(result, x, divisor) }
+
+  quotient = x.over(divisor) else fail Fault.division_by_zero
+  times = quotient.to_whole(:floor)
+  taken = times.times(divisor)
+  rest = x.minus(taken)
+  proof leaves_remainder(
+    x,
+    divisor,
+    quotient,
+    ratio.Units { count: times.top.value() },
+    taken,
+    rest,
+  )
+  rest
+}
+
 fn extreme(numbers: [Ratio], direction: Int) -> Ratio {
+  require not numbers.is_empty()
+  claim numbers.has(result)
+  claim every other in numbers {
+    (if direction == 1 { is_at_most(other, result) })
+      and (if direction == -1 { is_at_most(result, other) })
+  }
+
   var best = 0
   for at, each in numbers {
+    invariant 0 <= best < numbers.size
+    invariant every other in numbers[..at] {
+      (if direction == 1 { is_at_most(other, numbers[best]) })
+        and (if direction == -1 { is_at_most(numbers[best], other) })
+    }
+
     if each.compare(numbers[best]) == direction { best = at }
   }
 

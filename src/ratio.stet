@@ -102,6 +102,16 @@ pub fn Ratio.compare(self, other: Ratio) -> Int {
 pub type PowerError = division_by_zero | too_large
 
 pub fn Ratio.to_the(self, exponent: Int) -> Ratio {
+  spec size = max(exponent, -exponent)
+  claim if succeeds and exponent >= 0 {
+    result.top.value() == big.power(@top.value(), size)
+      and result.bottom.value() == big.power(@bottom.value(), size)
+  }
+
+  claim if succeeds and exponent < 0 {
+    result.is_exactly(big.power(@bottom.value(), size), big.power(@top.value(), size))
+  }
+
   // A digit takes a little over three bits. This is 0 for 0, 1 and -1, whose powers stay small.
   bits = max(@top.magnitude.bit_length(), @bottom.magnitude.bit_length()) - 1
   if not -Size.max_items() <= exponent <= Size.max_items() { fail PowerError.too_large }
@@ -121,10 +131,43 @@ pub fn Ratio.to_whole(self, rounding: Round) -> Ratio {
   Ratio { top, bottom: Integer.from_int(1) }
 }
 
+// How many there are of the last place that is kept, such as sen. It may be of any size.
+pub spec data Units { count: Int }
+
+// The last place that is kept is worth `unit_top(places) / unit_bottom(places)`.
+pub spec fn unit_top(places: Int) -> Int { big.power(10, max(-places, 0)) }
+pub spec fn unit_bottom(places: Int) -> Int { big.power(10, max(places, 0)) }
+
 // Rounds to a number of decimal places. With -2, that's to the nearest hundred.
 pub fn Ratio.rounded(self, places: Int, rounding: Round) -> Ratio {
-  scale = whole(10).to_the(places)
-  @times(scale).to_whole(rounding).over(scale) else panic("a power of ten isn't zero")
+  claim if succeeds {
+    any units: Units {
+      result.is_exactly(units.count * unit_top(places), unit_bottom(places))
+        and big.is_rounded_quotient(
+          units.count,
+          @top.value() * unit_bottom(places),
+          @bottom.value() * unit_top(places),
+          rounding,
+        )
+    }
+  }
+
+  if places < -Size.max_items() { fail PowerError.too_large }
+  (top, bottom) = (ten_to_the(max(-places, 0)), ten_to_the(max(places, 0)))
+  count =
+    @top.mul(bottom).div_rounded(@bottom.mul(top), rounding) else panic("the bottom is positive")
+  spec units = Units { count: count.value() }
+  answer = reduced(count.mul(top), bottom)
+  prove answer.is_exactly(units.count * unit_top(places), unit_bottom(places))
+  answer
+}
+
+fn ten_to_the(exponent: Int) -> Integer {
+  claim if succeeds and exponent >= 0 {
+    result.value() == big.power(10, exponent) and result.value() > 0
+  }
+
+  whole(10).to_the(exponent).top
 }
 
 // Reads a decimal such as -12.50 or 1e-05.
