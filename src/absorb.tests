@@ -51,6 +51,17 @@ test "the assignments in an if become its cases, and their comments go with them
     .any((_, step) => glossary.meaning(step) == "Case 1: Both are large.")
 }
 
+test "only the last case reads \"otherwise\"" {
+  expect lines("t = a\nfor on in [True, False]:\n if on: t += 1\n else: t *= b\nreturn t")
+    == "(1)  t = (a + 1) × b"
+
+  // Here a test only turns out to be plainly true once it's absorbed.
+  expect lines("choice = True\nreturn a if (choice if b else True) else b") == """
+    (1)  choice = ⎧ a   if yes
+                  ⎩ b   otherwise
+    """
+}
+
 test "a loop's total is one sum, with its name and its condition" {
   expect lines(
     "t = 0\nfor x in xs:\n if x < a: continue\n gap = x - a\n if gap < b: t += x\nreturn t"

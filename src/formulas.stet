@@ -166,11 +166,11 @@ fn Layout.under_sign(self, lead: Block, aggregate: Aggregate) -> Block {
 // Each case has its test beside its value, or below it if there's no room.
 fn Layout.cases(self, cases: [Case], indent: Int) -> Block {
   values = cases.map(case => @hanging(text(" "), @style.side(case.value), indent + 1))
-  tests: List<List<Block>> = cases.map(case => {
-    if case.test == :truth(true) {
+  tests: List<List<Block>> = List.filled_by(cases.size, at => {
+    if method.reads_otherwise(cases, at) {
       [text("otherwise")]
     } else {
-      typeset.after("if ", @style.pieces(case.test))
+      typeset.after("if ", @style.pieces(cases[at].test))
     }
   })
 

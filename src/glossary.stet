@@ -63,7 +63,7 @@ pub fn meaning(step: Step) -> Text {
   if step.formula is :cases(cases) {
     for at, case in cases {
       if case.remark.is_empty() { continue }
-      which = if case.test == :truth(true) { "Otherwise" } else { "Case {at + 1}" }
+      which = if method.reads_otherwise(cases, at) { "Otherwise" } else { "Case {at + 1}" }
       remarks.push("{which}: {case.remark}")
     }
   }

@@ -70,8 +70,12 @@ pub fn Gather.applied(self, terms: [Expr]) -> Expr {
   }
 }
 
-// The first case whose test holds gives the value. A test that is just `true` reads "otherwise".
+// The first case whose test holds gives the value.
 pub data Case { test: Expr, value: Expr, remark: Text }
+
+pub fn reads_otherwise(cases: [Case], at: Int) -> Bool {
+  at == cases.size - 1 and cases[at].test == :truth(true)
+}
 
 pub fn Formula.expressions(self) -> List<Expr> {
   match self {

@@ -89,8 +89,15 @@ fn with_otherwise(take choices: List<Choice>) -> List<Choice> {
   choices
 }
 
+// Leaves out the choices that a test which is plainly true or false rules out, as in `if True`.
+fn reachable(choices: [Choice]) -> List<Choice> {
+  last = choices.find_where(choice => choice.test == :truth(true)) else choices.size - 1
+  choices[..last].filter(choice => choice.test != :truth(false)) + [choices[last]]
+}
+
 // One of the choices' tests has to hold wherever the value is needed.
-fn Translator.merged(edit self, label: Label, choices: [Choice]) -> Binding {
+fn Translator.merged(edit self, label: Label, all_choices: [Choice]) -> Binding {
+  choices = reachable(all_choices)
   last = choices[choices.size - 1].value
   if choices.all(choice => choice.value == last) { return last }
   if choices.first_where(choice => choice.value is :unavailable(_)) is some(choice) {
@@ -242,11 +249,15 @@ fn Translator.close_flow(edit self, take outside: Flow, kind: ExitKind, is_finis
 
 // The formulas assume that the code doesn't stop, so a `raise` needs no case of its own.
 fn Translator.stop(edit self, reason: Str) {
-  @stops.push_unique(Stop { scope: @scope(), line: @place.line, reason, is_raised: true })
+  @add_stop(Stop { scope: @scope(), line: @place.line, reason, is_raised: true })
+}
+
+fn Translator.add_stop(edit self, take stop: Stop) {
+  if not stop.scope.has(:when(:truth(false))) { @stops.push_unique(stop) }
 }
 
 fn Translator.stop_if(edit self, test: Expr, reason: Str) {
-  if test == :truth(false) or @place.flow.branches.has(test.negated()) { return }
+  if @place.flow.branches.has(test.negated()) { return }
   @place.flow.branches.push(test)
   @stop(reason)
   _ = @place.flow.branches.pop()
@@ -254,7 +265,6 @@ fn Translator.stop_if(edit self, test: Expr, reason: Str) {
 
 // Says on the sheet that the formulas don't cover the case where the test holds here.
 fn Translator.exclude(edit self, test: Expr, reason: Str) {
-  if test == :truth(false) { return }
   scope = @scope() + [Clause.when(test)]
-  @stops.push_unique(Stop { scope, line: @place.line, reason, is_raised: false })
+  @add_stop(Stop { scope, line: @place.line, reason, is_raised: false })
 }

@@ -89,6 +89,18 @@ test "and, or and true are values, as they are in Python" {
   ) == "2 0 2 yes yes"
 }
 
+test "a test that is plainly true or false leaves no list of cases" {
+  body = each(
+    "return a + True",
+    "return a + (1 if 'x' in \{'x': 0} else b)",
+    "if True: return a + 1\n return b",
+    "if False: return b\n return a + 1",
+    "if not True: raise ValueError()\n return a + 1",
+  )
+  method = translated("def f(a, b):\n {body}", `{"a": 1, "b": 2}`)
+  expect drawn(method) == "(1)  f = a + 1" and method.stops.is_empty()
+}
+
 test "a variable that only some paths assign can't be read" {
   expect steps("def f(a, b):\n if a: x = 1\n return x") fails Problem {
     line: some(3),
