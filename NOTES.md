@@ -34,7 +34,7 @@
 - `print`, logging, and an `if __name__ == "__main__"` block are ignored. Any other statement outside a
   function, apart from imports, definitions and constants, is refused.
 - The sheet lists the inputs that it doesn't cover: a repeated key in a dictionary that the code
-  builds, a position outside a list that it builds, and `//` or `%` of a negative number in a file
-  that imports decimal.
+  builds, a position outside a list that it builds, a negative position in an input list (unless it's
+  written out, as in `xs[-1]`), and `//` or `%` of a negative number in a file that imports decimal.
 - A power or an exponent that gives more than about 100,000 digits is refused. So is code that is
   nested too deeply to pass from Python, such as a chain of more than about 115 `elif`s.

@@ -74,6 +74,17 @@ test "a case comes with the reason for it, and a raise with its condition" with 
   })
 }
 
+test "a sheet says that it leaves out a negative position" with scenarios {
+  with_files("def f(xs, k):\n return xs[k]", `{"xs": [5, 6], "k": 1}`, () => {
+    expect run_command("fee.py in.json").stdout.contains("""
+      This sheet doesn't apply, because the code would count from the end of a list,
+      if this holds (line 2):
+
+           k < 0
+      """)
+  })
+}
+
 test "the function is the one that the others are there for" with scenarios {
   code = "def half(a): return a / 2\ndef fee(a): return half(a)\ndef main(): fee(1)"
   with_files(code, `{"a": 1}`, () => {

@@ -159,9 +159,14 @@ fn Translator.subscript(edit self, container: Binding, key: Binding) -> Binding 
   series = @as_whole_series(container)
   position = if literal is some(at) and at < 0 { series.count.plus(at + 1) } else { offset.plus(1) }
 
-  // Python would count from the end, or stop. An input that isn't there is plainly undefined, but a
-  // formula would go on giving figures.
-  if container is not :given(_, _) and not @runs_through(position, series.count) {
+  if container is :given(_, _) {
+    // Past the end, Python stops and the input is plainly undefined, so that needs no remark.
+    is_from_start = position is :index(_) | :add(:index(_), :number(_)) or position == series.count
+    if literal is none and not is_from_start {
+      @exclude(:compare(:less, offset, whole(0)), "the code would count from the end of a list")
+    }
+  } else if not @runs_through(position, series.count) {
+    // Python would count from the end, or stop, but a formula would go on giving figures.
     tests = [
       Expr.compare(:less, position, whole(1)),
       Expr.compare(:greater, position, series.count),

@@ -256,6 +256,26 @@ test "a position is followed from either end, but never outside its list" {
   }
 }
 
+test "a position in an input list isn't covered where Python would count from the end" {
+  (code, inputs) = each(
+    ("xs[k]", `{"xs": [1, 2], "k": -1}`),
+    ("xs[k].paid", `{"xs": [{"paid": 1}], "k": -1}`),
+    ("[xs[j - 1] for j in range(k)]", `{"xs": [1, 2], "k": 1}`),
+    ("[xs[j] for j in range(-1, k)]", `{"xs": [1, 2], "k": 1}`),
+    ("xs[len(xs) - 2]", `{"xs": [1], "k": 0}`),
+  )
+  expect results("def f(xs, k):\n return {code}", inputs) fails Problem {
+    line: some(2),
+    message: "with the example's figures, no formula covers this: the code would count from the end of a list",
+  }
+}
+
+test "a position that can't be before the start needs no remark" {
+  code =
+    each("xs[0]", "xs[-1]", "xs[len(xs) - 1]", "[xs[k] - xs[k - 1] for k in range(1, len(xs))]")
+  expect translated("def f(xs):\n return {code}", `{"xs": [1]}`).stops.is_empty()
+}
+
 test "a list may be empty in one case" {
   code = "def f(xs, k):\n if k == 0: return []\n if k < 0: return [k]\n return [x / k for x in xs]"
   expect [0, -1, 2].map(k => results(code, "\{\"xs\": [1, 2], \"k\": {k}}")) == ["", "−1", "0.5 1"]
