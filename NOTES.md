@@ -27,6 +27,8 @@
 - Symbols are the code's names. Names that differ only in capitals are numbered too.
 - The example decides whether an input is a number, a text, a list or a record, so each list that the
   result depends on needs at least one item. A name that the function doesn't take is refused.
+- `m.net` is worked out if a class in the file has `net` as a `@property`, whatever the example gives
+  for it. It's refused if the file defines `net` in any other way too.
 - An example on which the code would raise an error, or divide by zero, is refused.
 - The worked example shows every position that the result needs, however long the lists are.
 - A figure is displayed rounded half away from zero, and to at least three digits. Numbers from the

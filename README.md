@@ -37,7 +37,8 @@ for a wrong option or a file that can't be read.
 - Arithmetic, comparisons, `and`, `or`, `not`, `in`, constants, and the file's own helper functions.
 - `if`, early `return`, `raise` and `assert`.
 - `for` and comprehensions that add up, multiply, fill a list or a dictionary, or carry a value along.
-- Lists, records and dictionaries among the inputs, and tables of rates that are written out.
+- Lists, records and dictionaries among the inputs, a record's `@property`, and tables of rates that
+  are written out.
 - `sum`, `min`, `max`, `len`, `any`, `all`, `range`, `zip`, `enumerate`, `abs`, `round`, `int`,
   `math.floor`, `math.ceil`, `math.prod`, `Fraction`, and `Decimal` with `quantize`.
 

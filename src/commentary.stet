@@ -68,7 +68,7 @@ pub fn on_parameter(module: Module, function: Function, parameter: Parameter) ->
 
 // The comment on a class's field, unless two classes have a field with that name.
 pub fn on_field(module: Module, function: Function, name: Str) -> Text {
-  fields = module.fields.filter(field => field.name == name)
+  fields = module.fields.filter(field => field.name == name and field.source is :declared)
   comment = if fields is [field] { around(module, field.line, field.line) } else { "" }
   if comment.is_empty() { defining(module, function, name) } else { comment }
 }

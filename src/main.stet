@@ -32,7 +32,12 @@ fn chosen_function(module: Module, name: Text?) -> Function {
   calculations = module.functions.filter(
     function => function.name != "main" and not function.name.starts_with("test_")
   )
-  used = calculations.flat_map(
+  in_getters = module.fields.flat_map(field => match field.source {
+    :getter(getter) => python.mentions(getter.body)
+    else => List<Text>()
+  })
+
+  used = in_getters + calculations.flat_map(
     function => python.mentions(function.body).filter(other => other != function.name)
   )
   candidates = if name is some(wanted) {

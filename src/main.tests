@@ -93,6 +93,23 @@ test "the function is the one that the others are there for" with scenarios {
   })
 }
 
+test "a property's formula and comment are on the sheet" with scenarios {
+  code = """
+    def at_least_zero(x): return max(x, 0)
+    class Member:
+        @property
+        def net(self):
+            "What the member is ahead by."
+            return at_least_zero(self.paid - self.claims)
+    def total(members): return sum(m.net for m in members)
+    """
+  with_files(code, `{"members": [{"paid": 100, "claims": 30, "net": 5}]}`, () => {
+    sheet = run_command("fee.py in.json").stdout
+    expect sheet.contains("What the member is ahead by. Formula (1)")
+    expect sheet.contains("net[1] = max(100 − 30; 0) = 70\n")
+  })
+}
+
 const surplus: [u8] = embed "../examples/surplus.py"
 const surplus_inputs: [u8] = embed "../examples/surplus.json"
 const surplus_sheet: [u8] = embed "../examples/surplus.txt"

@@ -8,7 +8,8 @@ import tokenize
 import warnings
 
 from stet import (
-    Action, Code, Comment, Comprehension, Field, Function, Loop, Module, Operator, Parameter, Problem, Statement,
+    Action, Code, Comment, Comprehension, Field, Function, Loop, Module, Operator, Parameter, Problem, Source,
+    Statement,
 )
 
 OPERATORS = {
@@ -25,6 +26,8 @@ KNOWN_MODULES = {"decimal": decimal, "fractions": fractions, "math": math}
 # A result that is much deeper than this can't be passed to Stet.
 MAX_DEPTH = 240
 
+PROPERTIES = {"property", "cached_property", "functools.cached_property"}
+
 LOGGERS = {"log", "logger", "logging"}
 HARMLESS_CALLS = {"abs", "float", "format", "int", "len", "max", "min", "repr", "round", "str", "sum"}
 
@@ -36,7 +39,7 @@ def parse(source):
             tree = ast.parse(source)
         # ast also ends a line at a lone CR, and the comments' line numbers have to agree with it.
         result = module(tree, comments(source.replace(b"\r\n", b"\n").replace(b"\r", b"\n")))
-        for part in result.functions + result.statements:
+        for part in result.functions + result.statements + result.fields:
             if depth(part) > MAX_DEPTH:
                 raise Problem(part.line, "this is nested too deeply, or has too long a chain of operators or elifs")
         return result
@@ -54,7 +57,7 @@ def depth(value):
         return max(map(depth, value), default=0)
     if isinstance(value, tuple):
         return 1 + depth(list(value))
-    if isinstance(value, (Action, Code)):
+    if isinstance(value, (Action, Code, Source)):
         return 1 + depth([getattr(value, name) for name in getattr(value, "__match_args__", ())])
     return 0
 
@@ -69,7 +72,7 @@ def comments(source):
 
 
 def module(tree, found_comments):
-    imports, statements, functions, fields = {}, [], [], []
+    imports, statements, functions = {}, [], []
     for node in tree.body:
         match node:
             case ast.Import(names):
@@ -84,11 +87,6 @@ def module(tree, found_comments):
                 functions.append(function(node))
             case ast.ClassDef():
                 imports[node.name] = f"the class {node.name}"
-                fields += [
-                    Field(field.target.id, field.lineno)
-                    for field in node.body
-                    if isinstance(field, ast.AnnAssign) and isinstance(field.target, ast.Name)
-                ]
             case ast.If(test, _, []) if ast.unparse(test) == "__name__ == '__main__'":
                 pass
             case ast.Expr(ast.Call(ast.Name("print"))):
@@ -96,7 +94,19 @@ def module(tree, found_comments):
             case _:
                 statements += block([node])
     changed = [name for node in ast.walk(tree) if isinstance(node, ast.Global) for name in node.names]
-    return Module(description(tree), imports, changed, statements, functions, fields, found_comments)
+    classes = [node for node in ast.walk(tree) if isinstance(node, ast.ClassDef)]
+    found_fields = [field for each in classes for node in each.body for field in fields(node)]
+    return Module(description(tree), imports, changed, statements, functions, found_fields, found_comments)
+
+
+def fields(node):
+    """What one statement of a class defines."""
+    match node:
+        case ast.AnnAssign(ast.Name(name)):
+            yield Field(name, node.lineno, Source.declared)
+        case ast.FunctionDef(name, decorator_list=[decorator]) if ast.unparse(decorator) in PROPERTIES:
+            node.decorator_list = []
+            yield Field(name, node.lineno, Source.getter(function(node)))
 
 
 def description(node):

@@ -18,8 +18,10 @@ pub data Module {
 
 pub data Comment { text: Text, is_alone: Bool }
 
-// A field that a class declares. Only its comment is used.
-pub data Field { name: Text, line: Int }
+// A name that one of the file's classes gives its records.
+pub data Field { name: Text, line: Int, source: Source }
+
+pub type Source = declared | getter(Function)
 
 pub data Function {
   name: Text,

@@ -63,9 +63,8 @@ fn Translator.own_call(edit self, call: Call) -> Binding {
     fail @problem("{call.name} must be a function that this file defines once")
   }
 
-  if @calling.has(call.name) { fail @unsupported("a function that calls itself") }
-
   function = functions[0]
+  @check_not_inside(function)
   var names: Names = Map()
   for at, code in @arranged(call, function.parameters.map(parameter => parameter.name)) {
     parameter = function.parameters[at]
@@ -78,6 +77,15 @@ fn Translator.own_call(edit self, call: Call) -> Binding {
     }
   }
 
+  @followed(function, names)
+}
+
+fn Translator.check_not_inside(self, function: Function) {
+  if @calling.has(function.line) { fail @unsupported("a function that calls itself") }
+}
+
+// What a function returns when its parameters have these values.
+fn Translator.followed(edit self, function: Function, take names: Names) -> Binding {
   caller = replace(edit @place, Place { names, flow: Flow { outer: @scope() } })
   result = @run_function(function)
   summary = commentary.introduction(function.description).first_items(1)

@@ -180,9 +180,3 @@ fn Translator.subscript(edit self, container: Binding, key: Binding) -> Binding 
 fn Translator.runs_through(self, position: Expr, count: Expr) -> Bool {
   position is :index(id) and @counts[id] == count
 }
-
-fn Translator.field(edit self, record: Binding, name: Str) -> Binding {
-  if record is :unavailable(reason) { fail @problem(reason) }
-  :given(path, subscripts) = record else fail @unsupported("the field {name}")
-  @input(path + [Move.field(name)], subscripts)
-}

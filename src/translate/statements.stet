@@ -11,7 +11,7 @@ fn Translator.run_function(edit self, function: Function) -> Binding {
     _ = @place.names.get_or_insert(name, :unavailable("{name} may have no value here"))
   }
 
-  @calling.push(function.name)
+  @calling.push(function.line)
   can_fall_off = @run_block(function.body)
   _ = @calling.pop()
   if can_fall_off or @place.flow.exits.is_empty() {

@@ -8,6 +8,7 @@ part dictionaries
 part gathering
 part lists
 part loops
+part records
 part statements
 part values
 
@@ -35,7 +36,7 @@ type Translator {
   seen: Set<Int> = Set(),  // The growing lists that have been read.
   stops: List<Stop> = [],
   visits: List<Visit> = [],
-  calling: List<Text> = [],  // The functions that the translation is inside.
+  calling: List<Int> = [],  // The first lines of the functions that the translation is inside.
   place: Place = Place {},
 }
 
@@ -116,7 +117,7 @@ fn Translator.preset(edit self, function: Function, parameter: Parameter) -> Bin
   code = try parameter.preset
   caller = replace(edit @place, Place { line: parameter.line })
   meaning = commentary.on_parameter(@module, function, parameter)
-  @calling.push(function.name)
+  @calling.push(function.line)
   value = @value(code)
   _ = @calling.pop()
   named = @named(Label { name: parameter.name, meaning, origin: :constant }, value)

@@ -460,3 +460,35 @@ test "a default that calls its own function is refused" {
     ..,
   }
 }
+
+// A class with these lines after its two fields, and then a function of a list of its records.
+fn with_class(lines: Str, body: Str) -> Text {
+  "class Member:\n paid: int\n claims: int\n{lines}\ndef net(members):\n return {body}"
+}
+
+const net_property = " @property\n def net(self): return max(self.paid - self.claims, 0)"
+const with_stale_net = `{"members": [{"paid": 100, "claims": 30, "net": 5}]}`
+
+test "a property is worked out, whatever the example gives for it" {
+  code = with_class(net_property, "sum(m.net for m in members)")
+  expect results(code, each(with_stale_net, `{"members": [{"paid": 100, "claims": 30}]}`)) == "70"
+  expect drawn(translated(code, with_stale_net))
+    .starts_with("(1)  net[i] = max(paid[i] − claims[i]; 0)")
+}
+
+test "a property may use another, and a dictionary's key isn't one" {
+  half = "{net_property}\n @functools.cached_property\n def half(me): return me.net / 2"
+  expect results(with_class(half, "members[0].half, members[0]['net']"), with_stale_net) == "35 5"
+}
+
+test "a property is refused if it's unclear which one is meant, or if it can't be followed" {
+  (lines, line) = each(
+    ("{net_property}\nclass Policy:\n net: int", 9),
+    ("{net_property}\nclass Senior(Member):\n{net_property}", 10),
+    (" @property\n def net(self): return self.net", 5),
+    (" @property\n def net(self): return sorted(self.paid)", 5),
+  )
+  code = with_class(lines, "members[0].net")
+  expect (results(code, with_stale_net) catch Problem(problem) { "line {problem.line else 0}" })
+    == "line {line}"
+}

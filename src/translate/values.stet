@@ -15,7 +15,7 @@ fn Translator.value(edit self, code: Code) -> Binding {
     :sequence(items) => :items(items.map(item => @value(item)))
     :other(source) => fail @unsupported("`{source}`")
     :comprehension(comprehension) => @comprehension(comprehension)
-    :attribute(record, name) => @field(@value(record), name)
+    :attribute(record, name) => @attribute(@value(record), name)
     :subscript(container, key) => @subscript(@value(container), @value(key))
     :dictionary(entries) => @dictionary(entries)
   }
