@@ -28,7 +28,10 @@
 - The example decides whether an input is a number, a text, a list or a record, so each list that the
   result depends on needs at least one item. A name that the function doesn't take is refused.
 - `m.net` is worked out if a class in the file has `net` as a `@property`, whatever the example gives
-  for it. It's refused if the file defines `net` in any other way too.
+  for it. It's refused if the file defines `net` in any other way too, or if a class works it out in
+  another way, as `__post_init__` may. A class from another file isn't seen, so its fields are inputs.
+- A file is refused if one of its classes has a special method, such as `__getattr__` or `__eq__`,
+  other than those that build, print or hash a record.
 - An example on which the code would raise an error, or divide by zero, is refused.
 - The worked example shows every position that the result needs, however long the lists are.
 - A figure is displayed rounded half away from zero, and to at least three digits. Numbers from the

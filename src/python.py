@@ -4,6 +4,7 @@ import decimal
 import fractions
 import io
 import math
+import re
 import tokenize
 import warnings
 
@@ -27,6 +28,7 @@ KNOWN_MODULES = {"decimal": decimal, "fractions": fractions, "math": math}
 MAX_DEPTH = 240
 
 PROPERTIES = {"property", "cached_property", "functools.cached_property"}
+CONVERSIONS = {"Decimal", "decimal.Decimal", "Fraction", "fractions.Fraction", "float", "list", "str", "tuple"}
 
 LOGGERS = {"log", "logger", "logging"}
 HARMLESS_CALLS = {"abs", "float", "format", "int", "len", "max", "min", "repr", "round", "str", "sum"}
@@ -103,10 +105,54 @@ def fields(node):
     """What one statement of a class defines."""
     match node:
         case ast.AnnAssign(ast.Name(name)):
-            yield Field(name, node.lineno, Source.declared)
+            is_own = re.search(r"\b(ClassVar|init=False|(cached_)?property)\b(?!:)", ast.unparse(node))
+            yield Field(name, node.lineno, Source.worked_out if is_own else Source.declared)
         case ast.FunctionDef(name, decorator_list=[decorator]) if ast.unparse(decorator) in PROPERTIES:
             node.decorator_list = []
             yield Field(name, node.lineno, Source.getter(function(node)))
+        case ast.FunctionDef(name) | ast.AsyncFunctionDef(name):
+            yield Field(name, node.lineno, Source.method)
+            yield from fields_set_by(node)
+        case ast.Name(name, ast.Store()):
+            yield Field(name, node.lineno, Source.worked_out)
+        case ast.ClassDef():
+            pass  # Its fields are its own.
+        case _:
+            for child in ast.iter_child_nodes(node):
+                yield from fields(child)
+
+
+def fields_set_by(method):
+    nodes = list(ast.walk(method))
+    assigned = {node.id for node in nodes if isinstance(node, ast.Name) and isinstance(node.ctx, ast.Store)}
+    given = {node.arg for node in nodes if isinstance(node, ast.arg)} - assigned
+
+    def source(name, value):
+        match value:
+            case ast.Call(callee, [inner], []) if ast.unparse(callee) in CONVERSIONS:
+                return source(name, inner)
+            case ast.Name(other) if other in given:
+                return Source.stored
+            case ast.Attribute(ast.Name("self"), other) if other == name:
+                return Source.stored
+            case ast.List([]) | ast.Dict([]):
+                return Source.stored
+        return Source.worked_out
+
+    values = {}  # An assignment comes before its targets in `nodes`.
+    for node in nodes:
+        match node:
+            case ast.Assign([ast.Tuple(targets)], ast.Tuple(parts)):
+                values.update(zip(targets, parts))
+            case ast.Assign([target], value) | ast.AnnAssign(target, _, value):
+                values[target] = value
+            case ast.Attribute(_, name, ast.Store()):
+                yield Field(name, node.lineno, source(name, values.get(node)))
+            case ast.Call(ast.Name("setattr") | ast.Attribute(_, "__setattr__"), [*_, key, value]):
+                if isinstance(key, ast.Constant):
+                    yield Field(valid_text(str(key.value)), node.lineno, source(key.value, value))
+                else:
+                    yield Field("__setattr__", node.lineno, Source.method)  # It could be any field.
 
 
 def description(node):

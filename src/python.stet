@@ -21,7 +21,14 @@ pub data Comment { text: Text, is_alone: Bool }
 // A name that one of the file's classes gives its records.
 pub data Field { name: Text, line: Int, source: Source }
 
-pub type Source = declared | getter(Function)
+pub fn Field.is_input(self) -> Bool { @source is :declared | :stored }
+
+pub type Source =
+  | declared          // As in `paid: Decimal`.
+  | stored            // A method keeps what it's given, as in `self.paid = paid`.
+  | getter(Function)  // A `@property`.
+  | method
+  | worked_out  // The class gives it a value in any other way.
 
 pub data Function {
   name: Text,

@@ -159,6 +159,10 @@ table rounding_function(mode: Str) -> expression.Function? {
 }
 
 fn Translator.method_call(edit self, receiver: Binding, call: Call) -> Binding {
+  if receiver is not :dictionary(_) and @is_own_method(call.name) {
+    fail @unsupported("a class's own method {call.name}")
+  }
+
   if @is_dictionary(receiver) { return @dictionary_call(receiver, call) }
   if call.name != "quantize" { fail @unsupported("the method {call.name}") }
   [some(unit), mode] =

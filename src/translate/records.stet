@@ -1,11 +1,32 @@
 // Translates the fields of the records among the inputs.
 part of translate
 
+// The other special methods change what Python's own operations do, as `__getattr__` and `__mul__`
+// do.
+const harmless_methods: List<Text> = [
+  "__format__", "__hash__", "__init__", "__post_init__", "__repr__", "__str__",
+]
+
+fn Translator.check_classes(edit self) {
+  for field in @module.fields {
+    is_special =
+      field.source is :method and field.name.starts_with("__") and field.name.ends_with("__")
+    if not is_special or harmless_methods.has(field.name) { continue }
+    @place.line = field.line
+    fail @unsupported("a class with its own {field.name}")
+  }
+}
+
+// A class's `get` or `quantize` needn't do what Python's does.
+fn Translator.is_own_method(self, name: Str) -> Bool {
+  @module.fields.any(field => field.name == name and not field.is_input())
+}
+
 // Python code doesn't say which class a record has. So `m.net` is followed only if all of the
 // file's classes agree about what `net` is.
 fn Translator.attribute(edit self, record: Binding, name: Str) -> Binding {
   fields = @module.fields.filter(field => field.name == name)
-  if record is not :given(_, _) or fields.all(field => field.source is :declared) {
+  if record is not :given(_, _) or fields.all(field => field.is_input()) {
     return @field(record, name)
   }
 

@@ -57,6 +57,7 @@ type Label { name: Text, meaning: Text = "", origin: Origin }
 pub fn translate(module: Module, function: Function, example: Example) -> Method {
   var translator = Translator { module, function, example }
   translator.check_top_level()
+  translator.check_classes()
   translator.bind_inputs(function)
   result = translator.run_function(function)
   translator.place.flow = Flow {}

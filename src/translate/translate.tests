@@ -2,6 +2,11 @@ import /src/helpers { drawn, results, translated }
 
 fn steps(code: Str) -> Text { drawn(translated(code, `{"a": 1, "b": 2}`)) }
 
+// The results, or the line that the code is refused at.
+fn outcome(code: Str, inputs: Str) -> Text {
+  results(code, inputs) catch Problem(problem) { "line {problem.line else 0}" }
+}
+
 test "a variable that is reused gets a new symbol each time" {
   expect steps("""
     RATE = 0.10
@@ -488,7 +493,47 @@ test "a property is refused if it's unclear which one is meant, or if it can't b
     (" @property\n def net(self): return self.net", 5),
     (" @property\n def net(self): return sorted(self.paid)", 5),
   )
-  code = with_class(lines, "members[0].net")
-  expect (results(code, with_stale_net) catch Problem(problem) { "line {problem.line else 0}" })
-    == "line {line}"
+  expect outcome(with_class(lines, "members[0].net"), with_stale_net) == "line {line}"
+}
+
+test "a field that a class works out in any other way is never taken for an input" {
+  lines = each(
+    " def __post_init__(self): self.net = self.paid - self.claims",
+    " def __post_init__(self): object.__setattr__(self, 'net', self.paid - self.claims)",
+    " def __init__(self, net): self.paid, self.net = net, max(net, 0)",
+    " def __init__(self, net): net *= 2; self.net = net",
+    " def __init__(self, paid): self.net: int = Decimal(self.paid)",
+    " def pay(self, amount): self.net += amount",
+    " net = property(lambda self: self.paid)",
+    " net: ClassVar[int] = 70",
+    " net: int = field(init=False, default=70)",
+    " if True: net = 70",
+    " def net(self): return 70",
+  )
+  expect results(with_class(lines, "members[0].net"), with_stale_net) fails Problem {
+    line: some(6),
+    message: "net is neither an input nor a single @property (see line 4)",
+  }
+}
+
+test "a field that a class only keeps is an input" {
+  lines = each(
+    " net: int = 0",
+    " def __init__(self, paid, net): self.paid, self.net = paid, net",
+    " def __init__(self, amount): self.net = Decimal(str(amount))",
+    " def __post_init__(self): object.__setattr__(self, 'net', Decimal(self.net))",
+    " def __repr__(self): return str(self.net)",
+  )
+  expect results(with_class(lines, "members[0].net"), with_stale_net) == "5"
+}
+
+test "a class that changes what Python's own operations do is refused" {
+  (lines, body, line) = each(
+    (" def __getattr__(self, name): return 70", "members[0].net", 4),
+    (" def __getitem__(self, name): return 70", "members[0]['net']", 4),
+    (" def __bool__(self): return False", "[m.net for m in members if m]", 4),
+    (" def __init__(self, name): setattr(self, name, 70)", "members[0].net", 4),
+    (" def get(self, name, other): return 70", "members[0].get('net', 0)", 6),
+  )
+  expect outcome(with_class(lines, body), with_stale_net) == "line {line}"
 }
