@@ -29,6 +29,9 @@ MAX_DEPTH = 240
 
 PROPERTIES = {"property", "cached_property", "functools.cached_property"}
 CONVERSIONS = {"Decimal", "decimal.Decimal", "Fraction", "fractions.Fraction", "float", "list", "str", "tuple"}
+CHANGING_METHODS = {
+    "append", "clear", "extend", "insert", "pop", "popitem", "remove", "reverse", "setdefault", "sort", "update",
+}
 
 LOGGERS = {"log", "logger", "logging"}
 HARMLESS_CALLS = {"abs", "float", "format", "int", "len", "max", "min", "repr", "round", "str", "sum"}
@@ -95,10 +98,58 @@ def module(tree, found_comments):
                 pass
             case _:
                 statements += block([node])
-    changed = [name for node in ast.walk(tree) if isinstance(node, ast.Global) for name in node.names]
+    changed = {name for node in tree.body for name in changed_names(node)}
+    rounding_line = next((node.lineno for node in ast.walk(tree) if sets_rounding(node)), None)
     classes = [node for node in ast.walk(tree) if isinstance(node, ast.ClassDef)]
     found_fields = [field for each in classes for node in each.body for field in fields(node)]
-    return Module(description(tree), imports, changed, statements, functions, found_fields, found_comments)
+    return Module(
+        description(tree), imports, changed, rounding_line, statements, functions, found_fields, found_comments
+    )
+
+
+def variables(nodes):
+    return {node.id for node in nodes if isinstance(node, ast.Name) and not isinstance(node.ctx, ast.Load)}
+
+
+def parameters_in(nodes):
+    return {node.arg for node in nodes if isinstance(node, ast.arg)}
+
+
+def changed_names(statement):
+    """The file's names that a statement outside any function gives a new value, or changes in place."""
+    nodes = list(ast.walk(statement))
+    own = set()
+    if isinstance(statement, ast.If):
+        yield from variables(nodes)
+    elif isinstance(statement, (ast.FunctionDef, ast.AsyncFunctionDef)):
+        own = variables(nodes) | parameters_in(nodes)
+
+    for node in nodes:
+        if isinstance(node, ast.Global):
+            yield from node.names
+        elif changes_in_place(node):
+            while isinstance(node, (ast.Attribute, ast.Subscript)):
+                node = node.value
+            if isinstance(node, ast.Name) and node.id not in own:
+                yield node.id
+
+
+def changes_in_place(node):
+    if isinstance(node, ast.Attribute):
+        return node.attr in CHANGING_METHODS
+    return isinstance(node, ast.Subscript) and not isinstance(node.ctx, ast.Load)
+
+
+def sets_rounding(node):
+    match node:
+        case ast.Attribute(ast.Name("self")):
+            return False
+        case ast.Attribute(_, "rounding", ast.Store()):
+            return True
+        case ast.Call(ast.Name(name) | ast.Attribute(_, name), arguments, keywords):
+            chooses = arguments or any(keyword.arg == "rounding" for keyword in keywords)
+            return name in ("setcontext", "localcontext") and chooses
+    return False
 
 
 def fields(node):
@@ -124,8 +175,7 @@ def fields(node):
 
 def fields_set_by(method):
     nodes = list(ast.walk(method))
-    assigned = {node.id for node in nodes if isinstance(node, ast.Name) and isinstance(node.ctx, ast.Store)}
-    given = {node.arg for node in nodes if isinstance(node, ast.arg)} - assigned
+    given = parameters_in(nodes) - variables(nodes)
 
     def source(name, value):
         match value:

@@ -9,7 +9,8 @@ pub port Python {
 pub data Module {
   description: Text,
   imports: Map<Text, Text>,     // Such as "floor" for "math.floor".
-  globals: List<Text>,          // The names that some function declares `global`.
+  changed: Set<Text>,           // The file's names that code outside the calculation may change.
+  rounding_line: Int?,          // A line that may change how Decimals round by default.
   statements: List<Statement>,  // Those at the top level, apart from imports and definitions.
   functions: List<Function>,
   fields: List<Field>,

@@ -32,6 +32,7 @@ fn Translator.library_name(self, code: Code) -> Text? {
     :variable(name) => {
       is_own = @place.names.has(name)
         or @is_constant(name)
+        or @module.changed.has(name)
         or @module.functions.any(function => function.name == name)
       if is_own { none } else { @module.imports.get(name) else name }
     }
@@ -54,16 +55,23 @@ fn Translator.arranged(self, call: Call, parameters: [Text]) -> List<Code?> {
   places
 }
 
-// A function of the file's own is translated again for each call.
-fn Translator.own_call(edit self, call: Call) -> Binding {
-  functions = @module.functions.filter(function => function.name == call.name)
-  is_hidden =
-    @place.names.has(call.name) or @is_constant(call.name) or @module.imports.has(call.name)
+// The function with this name, if the name can't mean anything else.
+fn Translator.only_function(self, name: Str) -> Function {
+  functions = @module.functions.filter(function => function.name == name)
+  is_hidden = @place.names.has(name)
+    or @is_constant(name)
+    or @module.imports.has(name)
+    or @module.changed.has(name)
   if is_hidden or functions.size != 1 {
-    fail @problem("{call.name} must be a function that this file defines once")
+    fail @problem("{name} must be a function that this file defines once")
   }
 
-  function = functions[0]
+  functions[0]
+}
+
+// A function of the file's own is translated again for each call.
+fn Translator.own_call(edit self, call: Call) -> Binding {
+  function = @only_function(call.name)
   @check_not_inside(function)
   var names: Names = Map()
   for at, code in @arranged(call, function.parameters.map(parameter => parameter.name)) {
@@ -122,7 +130,14 @@ fn Translator.library_call(edit self, call: Call) -> Binding {
 fn Translator.round(edit self, call: Call) -> Binding {
   [some(code), places] =
     @arranged(call, ["number", "ndigits"]) else fail @problem("round needs a number")
+  if places is not none { @check_default_rounding() }
   :scalar(:call(:round_half_even, [@number(code), @number(places else :number("0"))]))
+}
+
+// Where no way of rounding is given, a Decimal uses one that any code can change.
+fn Translator.check_default_rounding(self) {
+  line = @module.rounding_line else return
+  fail @problem("this doesn't say how it rounds, and line {line} may change how Decimals do")
 }
 
 // Every number on a sheet is exact, so converting one changes nothing.
@@ -170,6 +185,7 @@ fn Translator.method_call(edit self, receiver: Binding, call: Call) -> Binding {
   :decimal(_, places) = @value(unit)
     else fail @problem("quantize needs a unit that is written out, such as Decimal(\"0.01\")")
 
+  if mode is none { @check_default_rounding() }
   name = if mode is some(code) { @library_name(code) else "" } else { "decimal.ROUND_HALF_EVEN" }
   function = rounding_function(name) else fail @unsupported("this way of rounding")
   :scalar(:call(function, [@as_number(receiver), whole(places)]))

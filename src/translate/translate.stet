@@ -92,6 +92,9 @@ fn Translator.check_top_level(edit self) {
     @place.line = statement.line
     fail @problem("outside a function, only imports, definitions and constants can be followed")
   }
+
+  @place.line = @function.line
+  _ = @only_function(@function.name)
 }
 
 fn Translator.bind_inputs(edit self, function: Function) {
@@ -239,8 +242,10 @@ fn Translator.constant(edit self, name: Str) -> Binding {
   [statement] = @module.statements.filter(statement => assigned_names([statement]).has(name))
     else fail @problem("{name} must be a variable, or a constant that this file assigns once")
 
-  if @module.globals.has(name) or @module.imports.has(name) {
-    fail @problem("{name} isn't a constant, since an import or a `global` may change it")
+  if @module.changed.has(name) or @module.imports.has(name) {
+    fail @problem(
+      "{name} isn't a constant, since an import or other code in the file may change it"
+    )
   }
 
   @constants[name] = :unavailable("{name} is defined in terms of itself")

@@ -54,6 +54,31 @@ test "a constant has to have one value" {
   }
 }
 
+test "a name that other code in the file may change is refused" {
+  others = each(
+    "_ = T.update(k=[2])",
+    "print(T.pop('k'))",
+    "def load(): T['k'][0] = 2",
+    "def load(): del T['k']",
+    "class Rules: T['k'].append(2)",
+    "if __name__ == '__main__': T = \{'k': [2]}",
+    "if __name__ == '__main__': abs = round",
+    "def load(): global g; g = abs",
+  )
+  code = "T = \{'k': [1]}\ndef g(x): return x\n{others}\ndef f():\n return abs(g(T['k'][-1]))"
+  expect outcome(code, "\{}") == "line 5"
+}
+
+test "another function's variable with a constant's name doesn't change it" {
+  other = each("def g(T): T.append(2)", "def g(): T = [0]; T[0] = 2")
+  expect outcome("T = [1]\n{other}\ndef f():\n return T[0]", "\{}") == "1"
+}
+
+test "the function under review is refused if its name is given to something else" {
+  expect outcome("def f():\n return 1\n{each("f = capped(f)", "from new import f")}", "\{}")
+    == "line 1"
+}
+
 test "the example has to match the parameters" {
   expect steps("def f(a):\n return a") fails Problem {
     message: "the example gives b, which f doesn't take",
@@ -196,6 +221,19 @@ test "a way of rounding is half to even if it's left out, and is refused if it i
     ("from decimal import *", ", context=BasicContext"),
   )
   expect results(quantizing(imports, mode), near_ties) fails Problem { line: some(4), .. }
+}
+
+test "a rounding has to say which way it goes, if the file may change the default" {
+  main = each(
+    "def main(): getcontext().rounding = ROUND_UP",
+    "if __name__ == '__main__': setcontext(BasicContext)",
+    "def main():\n with localcontext(rounding=ROUND_UP): pass",
+  )
+  start = "from decimal import *\ndef g(a):\n return"
+  end = "\n{main}\ndef f(a): return g(a)"
+  expect outcome("{start} a.quantize(Decimal(1)){end}", `{"a": 2.5}`) == "line 3"
+  expect outcome("{start} round(a, 0){end}", `{"a": 2.5}`) == "line 3"
+  expect outcome("{start} a.quantize(Decimal(1), ROUND_UP), round(a){end}", `{"a": 2.5}`) == "3 2"
 }
 
 test "a division that a Decimal would do differently isn't covered" {
