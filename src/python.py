@@ -328,9 +328,9 @@ def code(node):
             return Code.dictionary([(code(key), code(value)) for key, value in zip(keys, values)])
         case ast.ListComp(item, generators) | ast.GeneratorExp(item, generators):
             is_generator = isinstance(node, ast.GeneratorExp)
-            return Code.comprehension(Comprehension(None, code(item), loops(generators), is_generator))
+            return Code.comprehension(Comprehension(None, code(item), loops(generators), is_generator, reads(node)))
         case ast.DictComp(key, item, generators):
-            return Code.comprehension(Comprehension(code(key), code(item), loops(generators), False))
+            return Code.comprehension(Comprehension(code(key), code(item), loops(generators), False, reads(node)))
     return Code.other(quoted(node))
 
 
@@ -348,3 +348,13 @@ def comparison(left, operator, right):
 
 def loops(generators):
     return [Loop(code(each.target), code(each.iter), [code(test) for test in each.ifs]) for each in generators]
+
+
+def reads(comprehension):
+    """Python works out the first loop's list at the start, and everything else for each item."""
+    at_start = set(ast.walk(comprehension.generators[0].iter))
+    own = variables(node for each in comprehension.generators for node in ast.walk(each.target))
+    return [
+        node.id for node in ast.walk(comprehension)
+        if isinstance(node, ast.Name) and node not in at_start and node.id not in own
+    ]

@@ -98,7 +98,14 @@ pub type Operator =
   | both
   | either
 
-pub data Comprehension { key: Code?, item: Code, loops: List<Loop>, is_generator: Bool }
+pub data Comprehension {
+  key: Code?,
+  item: Code,
+  loops: List<Loop>,
+  is_generator: Bool,
+  reads: List<Text>,  // The names from outside that it reads again for each item.
+}
+
 pub data Loop { target: Code, source: Code, tests: List<Code> }
 
 // Some statements, and all those that are nested in them.
@@ -118,4 +125,15 @@ pub fn flattened(statements: [Statement]) -> List<read Statement> {
 
 pub fn mentions(statements: [Statement]) -> List<Text> {
   flattened(statements).flat_map(statement => statement.mentions)
+}
+
+// The generators that may give an expression its items. Each item is only made when it's asked for.
+pub fn Code.generators(self) -> List<Comprehension> {
+  match self {
+    :comprehension(each) if each.is_generator => [each] + each.loops[0].source.generators()
+    :call(:variable("zip" | "enumerate"), lists, _) => lists.flat_map(list => list.generators())
+    :choice(_, first, second) | :binary(:both | :either, first, second) =>
+      first.generators() + second.generators()
+    else => []
+  }
 }

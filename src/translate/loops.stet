@@ -8,6 +8,11 @@ fn Translator.for_loop(
   source: Code,
   body: [Statement],
 ) -> Bool {
+  reads = source.generators().flat_map(generator => generator.reads)
+  if assigned_names([statement]).any(name => reads.has(name)) {
+    fail @unsupported("a loop that changes what its generator reads")
+  }
+
   list = @value(source)
   if list is :items(items) { return @unrolled(target, items, body) }
   @general_loop(statement, target, @as_series(list), body)

@@ -331,6 +331,30 @@ test "a generator can't be kept, as it would be empty the second time" {
   }
 }
 
+test "a loop can't change what its generator reads, as each item is only made when it's needed" {
+  loop_over = each(
+    "for x in (t * y for y in xs): t += x",
+    "for k, x in enumerate(y + t for y in xs): t += x",
+    "for x in (y for y in (t * z for z in xs)): t += x",
+    "for t in (t * y for y in xs): u += t",
+  )
+  expect outcome("def f(xs):\n t, u = 1, 0\n {loop_over}\n return u", `{"xs": [1, 2]}`) == "line 3"
+  expect of_body("t = 1\nfor x in [t * y for y in xs]: t += x\nreturn t") == "7"
+  expect of_body("t = 2\nfor x in (x * 2 for x in range(t)): t += x\nreturn t") == "4"
+}
+
+test "the code isn't said to stop at an item that it may never get to" {
+  (use, is_certain) = each(
+    ("any(g(x) for x in xs)", false),
+    ("1 in (g(x) for x in xs)", false),
+    ("list(zip([1], (g(x) for x in xs)))", false),
+    ("any([g(x) for x in xs])", true),
+    ("sum(g(x) for x in xs)", true),
+  )
+  method = translated("def g(x):\n assert x > 0\n return x\ndef f(xs): return {use}", `{"xs": [1]}`)
+  expect method.stops.map(stop => stop.is_raised) == [is_certain]
+}
+
 test "a sum has its limits, its filter, and brackets around a difference" {
   code = "def f(members):\n return sum(m.paid - 10 for m in members if m.paid > 0)"
   expect drawn(translated(code, members)) == """

@@ -2,7 +2,8 @@
 part of translate
 
 fn Translator.value(edit self, code: Code) -> Binding {
-  match code {
+  earlier_stops = @stops.size
+  value: Binding = match code {
     :number(text) => :scalar(@literal(text))
     :words(words) => :scalar(:words(words))
     :truth(is_true) => :scalar(:truth(is_true))
@@ -18,6 +19,26 @@ fn Translator.value(edit self, code: Code) -> Binding {
     :attribute(record, name) => @attribute(@value(record), name)
     :subscript(container, key) => @subscript(@value(container), @value(key))
     :dictionary(entries) => @dictionary(entries)
+  }
+
+  if may_skip_items(code) {
+    for edit stop in @stops[earlier_stops..] {
+      if stop.is_raised {
+        (stop.is_raised, stop.reason) = (false, "the code may give no result")
+      }
+    }
+  }
+
+  value
+}
+
+// Whether Python may leave a generator unfinished, and so never get to an item that would stop it.
+fn may_skip_items(code: Code) -> Bool {
+  match code {
+    :call(:variable("any" | "all" | "zip"), lists, _) =>
+      lists.any(list => not list.generators().is_empty())
+    :binary(:within, _, list) => not list.generators().is_empty()
+    else => false
   }
 }
 
