@@ -89,12 +89,10 @@ const on_figures = """
 
 pub fn notation(method: Method, layout: Layout) -> List<Text> {
   var used = Set<Function>()
-  for _, step in method.steps {
-    for expr in step.formula.expressions() {
-      expr.each_part(part => {
-        if part is :call(function, _) { used.add(function) }
-      })
-    }
+  for expr in method.expressions() {
+    expr.each_part(part => {
+      if part is :call(function, _) { used.add(function) }
+    })
   }
 
   var paragraphs: List<Text> = [layout.prose(on_symbols), layout.prose(on_figures)]

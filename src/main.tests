@@ -85,6 +85,14 @@ test "a sheet says that it leaves out a negative position" with scenarios {
   })
 }
 
+test "a function is explained even if it's only in a condition or a counter's limit"
+    with scenarios {
+  body = each("assert round(a) > 0\n return a", "return sum(range(round(a)))")
+  with_files("def f(a):\n {body}", `{"a": 2.5}`, () => {
+    expect run_command("fee.py in.json").stdout.contains("A tie goes to the even digit.")
+  })
+}
+
 test "the function is the one that the others are there for" with scenarios {
   code = "def half(a): return a / 2\ndef fee(a): return half(a)\ndef main(): fee(1)"
   with_files(code, `{"a": 1}`, () => {

@@ -156,12 +156,14 @@ pub fn Method.pruned(self) -> Method {
   }
 }
 
+pub fn Method.expressions(self) -> List<Expr> {
+  @roots() + @counts.values() + @steps.values().flat_map(step => step.formula.expressions())
+}
+
 // How many times each step's symbol is written.
 pub fn Method.uses(self) -> Map<StepId, Int> {
   var uses = Map<StepId, Int>()
-  for expr in @roots()
-      + @counts.values()
-      + @steps.values().flat_map(step => step.formula.expressions()) {
+  for expr in @expressions() {
     expr.each_part(part => {
       if part is :value(id, _) { uses.increment(id) }
     })
