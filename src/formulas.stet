@@ -127,8 +127,10 @@ pub fn Layout.letter(self, index: IndexId) -> Text { @style.symbols.of(:index(in
 
 pub fn Layout.output(self, output: Output) -> Block {
   var symbol = @style.row(output.value)
-  if output.key is some(key) and key != symbol.lines[0].cut('[').0 {
-    symbol = beside([symbol, text(", under {typeset.quoted(key)}")])
+  is_named = output.keys is [key] and key == symbol.lines[0].cut('[').0
+  if not output.keys.is_empty() and not is_named {
+    keys = output.keys.map(each => typeset.quoted(each)).join(", then ")
+    symbol = beside([symbol, text(", under {keys}")])
   }
 
   if output.scope.is_empty() {

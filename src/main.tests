@@ -93,6 +93,16 @@ test "a function is explained even if it's only in a condition or a counter's li
   })
 }
 
+test "a result in a record inside a record has both of its keys" with scenarios {
+  code = "def f(a):\n return \{'members': \{'due': a * 9}, 'operator': \{'due': a / 9}}"
+  with_files(code, `{"a": 1}`, () => {
+    expect run_command("fee.py in.json").stdout.contains("""
+      due₁, under "members", then "due"
+           due₂, under "operator", then "due"
+      """)
+  })
+}
+
 test "the function is the one that the others are there for" with scenarios {
   code = "def half(a): return a / 2\ndef fee(a): return half(a)\ndef main(): fee(1)"
   with_files(code, `{"a": 1}`, () => {

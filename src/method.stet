@@ -102,9 +102,9 @@ pub fn Formula.mapped(self, change: fn(Expr) -> Expr) -> Formula {
   }
 }
 
-// Something that the function returns. Its value is always a symbol, and it has a key if it's
-// in a record.
-pub data Output { key: Text? = none, scope: List<Clause>, value: Expr }
+// Something that the function returns. Its value is always a symbol, and it has a key for each
+// record that it's in, from the outermost.
+pub data Output { keys: List<Text> = [], scope: List<Clause>, value: Expr }
 
 // A scope is a list of these, which says when the code gets to some place.
 pub type Clause = each(IndexId) | when(Expr)

@@ -279,7 +279,7 @@ fn Translator.outputs(edit self, name: Str, result: Binding) -> List<Output> {
       if pairs.all(entry => halves(entry).0 is :scalar(:words(_))) => for entry in pairs {
         (:scalar(:words(key)), value) = halves(entry) else panic("each key is a text")
         for output in @outputs(key, value) {
-          outputs.push(Output { ..output, key: output.key else key })
+          outputs.push(Output { ..output, keys: [copy key] + output.keys })
         }
       }
     :dictionary(pairs) => {
