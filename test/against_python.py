@@ -162,7 +162,14 @@ def check(seed):
     for name, text in [("code.py", source), ("example.json", given)]:
         with open(name, "w") as file:
             file.write(text)
-    command = [os.environ["PROGRAM"], "code.py", "example.json", "--function", "f", "--width", "10000", "--places", str(PLACES)]
+    command = [os.environ["PROGRAM"], "code.py", "example.json", "--function", "f", "--places", str(PLACES)]
+    for width in (10_000, writer.pick(40, 60, 80, 80, 120)):
+        if not check_sheet(command + ["--width", str(width)], inputs, expected):
+            return False
+    return True
+
+
+def check_sheet(command, inputs, expected):
     done = subprocess.run(command, capture_output=True, encoding="utf-8")
     if expected is None:
         assert done.returncode == 1 and "divides by zero" in done.stderr, f"Python divides by zero. {done.stderr}"
@@ -171,12 +178,13 @@ def check(seed):
     assert done.returncode == 0, done.stderr
     sheet = Sheet(done.stdout, inputs)
     assert list(sheet.results()) == expected, "the formulas don't give Python's results"
-    for value, sums, reason in sheet.worked_lines():
+    for value, sums, reasons in sheet.worked_lines():
         assert abs(sheet.evaluate(sums[-1], {}) - value) <= Fraction(1, 2 * 10**PLACES), f"wrong figure: {sums}"
         if len(sums) > 1 and "≈" not in sums[0]:
             assert sheet.evaluate(sums[0], {}) == value, f"wrong working: {sums}"
-        if reason and "≈" not in reason and not any(f" {letter} = " in reason for letter in "ijkmpqrsvw"):
-            assert sheet.evaluate(reason, {}), f"wrong reason: {reason}"
+        for reason in reasons:
+            if "≈" not in reason and not any(f" {letter} = " in f" {reason}" for letter in "ijkmpqrsvw"):
+                assert sheet.evaluate(reason, {}), f"wrong reason: {reason}"
     return True
 
 

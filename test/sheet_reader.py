@@ -1,13 +1,12 @@
-"""Reads a printed sheet as a person would, from its two-dimensional text alone.
-
-It shares nothing with the program. The sheet has to be wide enough that no line is broken.
-"""
+"""Reads a printed sheet as a person would, from its text alone. It shares nothing with the program."""
 import functools
 import math
 import re
 from fractions import Fraction
+from typing import NamedTuple
 
-BRACKETS = {**dict.fromkeys("⎛⎜⎝", "("), **dict.fromkeys("⎞⎟⎠", ")"), **dict.fromkeys("⎡⎢⎣", "["), **dict.fromkeys("⎤⎥⎦", "]")}
+from layout_reader import columns, items, padded, split_at_brace, split_off, unbroken
+
 SIGNS = {"×": "*", "−": "-", ";": ",", "=": "==", "≠": "!=", "≤": "<=", "≥": ">=", "≈": ""}
 WORDS = {"and": "and", "or": "or", "not": "not", "yes": "True", "no": "False"}
 FUNCTIONS = {
@@ -19,35 +18,7 @@ FUNCTIONS = {
 }
 GATHERS = {"∑": sum, "∏": math.prod, "min": min, "max": max}
 SYMBOL = r"[^\W\d][\w₀-₉]*"
-
-
-def columns(rows, start, end=None):
-    return [row[start:end] for row in rows]
-
-
-def padded(text):
-    lines = text.split("\n")
-    return [line.ljust(max(map(len, lines))) for line in lines]
-
-
-def is_blank(rows):
-    return not "".join(rows).strip()
-
-
-def flat(rows, base=None):
-    """Writes stacked text on one line, with fractions and exponents in brackets of their own."""
-    if base is None:
-        base = next(at for column in zip(*rows) for at, char in enumerate(column) if char != " " and char not in BRACKETS)
-    line = ""
-    for run in re.finditer(r"─+| +|.", rows[base]):
-        above, below = columns(rows[:base], *run.span()), columns(rows[base + 1:], *run.span())
-        if run[0][0] == "─":
-            line += f"(({flat(above)})/({flat(below)}))"
-        elif run[0][0] == " " and not is_blank(above):
-            line += f"**({flat(above)}){run[0]}"
-        else:
-            line += BRACKETS.get(run[0], run[0])
-    return line
+HEAD = rf"({SYMBOL})(?:\[([^]]*)\])?"
 
 
 @functools.cache
@@ -66,33 +37,52 @@ def compiled(line):
     return compile(source.replace("]", ")").strip(), line, "eval")
 
 
-def equations(section):
-    """Yields each equation's symbol and subscripts, its right side, the baseline of that, and whether it has a number."""
-    margin = len(re.findall(r"(?m)^\(\d+\)", section)[-1]) + 2
-    for paragraph in section.strip("\n").split("\n\n"):
-        rows = columns(padded(paragraph), margin)
-        heads = [(at, head) for at, row in enumerate(rows) if (head := re.match(rf"({SYMBOL})(?:\[([^]]*)\])? +[=≈] ", row))]
-        for at, head in heads:
-            own, base = (rows, at) if len(heads) == 1 else ([rows[at]], 0)
-            subscripts = head[2].split("; ") if head[2] else []
-            yield head[1], subscripts, columns(own, head.end()), base, bool(re.search(r"(?m)^\(\d+\) ", paragraph))
+class Equation(NamedTuple):
+    symbol: str
+    subscripts: tuple
+    right: str  # From its = or ≈ on.
+    cases: list  # Each value with its test.
+    counting: str  # The test that a sum's terms have to pass.
+    scope: str
+
+
+def equations(rows):
+    for item in items(rows):
+        item, scope = split_off(item, "for each ")
+        item, counting = split_off(item, "counting only where ")
+        line, cases = split_at_brace(item)
+        if head := re.fullmatch(rf"{HEAD} ([=≈].*)", line):  # Anything else is a caption.
+            cases = [(unbroken(value), test) for value, test in (split_off(case, "if |otherwise") for case in cases or [])]
+            assert all(test != "otherwise" for _, test in cases[:-1]), "a case comes after the one for otherwise"
+            subscripts = tuple(head[2].split("; ")) if head[2] else ()
+            yield Equation(head[1], subscripts, head[3], cases, counting.removeprefix("counting only "), scope)
 
 
 class Sheet:
     def __init__(self, text, inputs):
         """`inputs` has each parameter of the example, which are numbers and lists of numbers."""
         self.inputs, self.formulas, self.starts, self.known = inputs, {}, {}, {}
-        self.method, glossary, self.example = re.search(
-            r"(?s)The method\n-+\n(.*)\nGlossary\n-+\n(.*)\nWorked example\n-+\n(.*)\nHow to read", text
+        method, self.outputs, glossary, self.example = re.search(
+            r"(?s)The method\n-+\n(.*)The result is:\n(.*)\nGlossary\n-+\n\n(.*)\nWorked example\n-+\n(.*)\nHow to read", text
         ).groups()
-        self.sources = dict(re.findall(rf"(?m)^({SYMBOL})\S*(?: \S+\])* .*Input: (.*)\.$", glossary))
-        symbols = re.findall(rf"(?m)^({SYMBOL})\S* ", glossary.split("\n\n")[0])
+        self.margin = len(re.findall(r"(?m)^\(\d+\)", "(0)\n" + method)[-1]) + 2
+
+        entries = [" ".join(entry.split()) for entry in re.split(r"\n(?=\S)", glossary.split("\n\n")[0])]
+        symbols = [re.match(SYMBOL, entry)[0] for entry in entries]
         assert len(symbols) == len(set(symbols)), "a symbol is in the glossary twice"
-        for symbol, subscripts, rows, base, _ in equations(self.method.split("The result is:")[0]):
-            table = self.starts if subscripts[-1:] == ["0"] else self.formulas
+        self.sources = {symbol: entry.split("Input: ")[1][:-1] for symbol, entry in zip(symbols, entries) if "Input: " in entry}
+
+        for equation in equations(self.body(method)):
+            symbol, table = equation.symbol, self.table_for(equation)
             assert symbol not in table and symbol not in self.sources, f"{symbol} is defined twice"
-            note = re.search(r"    for each ", rows[base])
-            table[symbol] = (subscripts, columns(rows, 0, note and note.start()), base)
+            assert symbol in symbols, f"{symbol} isn't in the glossary"
+            table[symbol] = equation
+
+    def body(self, section):
+        return columns(padded(section), self.margin)
+
+    def table_for(self, equation):
+        return self.starts if equation.subscripts[-1:] == ("0",) else self.formulas
 
     def evaluate(self, line, at):
         def value(symbol, *positions):
@@ -105,53 +95,57 @@ class Sheet:
             given = self.inputs[self.sources[symbol].split()[-1]]
             return Fraction(len(given)) if "size" in self.sources[symbol] else given[positions[0] - 1] if positions else given
         if (symbol, positions) not in self.known:
-            letters, rows, base = (self.starts if positions[-1:] == (0,) else self.formulas)[symbol]
-            self.known[symbol, positions] = self.formula(rows, base, dict(zip(letters, positions, strict=True)))
+            equation = (self.starts if positions[-1:] == (0,) else self.formulas)[symbol]
+            at = dict(zip(equation.subscripts, positions, strict=True))
+            for letter, last in re.findall(r"for each (\S+) from 1 to (.*?)(?:, |$)", equation.scope):
+                assert 1 <= at[letter] <= self.evaluate(last, at), f"{symbol} has no formula at {positions}"
+            self.known[symbol, positions] = self.formula(equation, at)
         return self.known[symbol, positions]
 
-    def formula(self, rows, base, at):
-        if rows[0][0] in "⎧{":
-            return self.cases(columns(rows, 1), at)
-        if sign := re.match(r" +(∑|∏|min|max) +", rows[base]):
-            letter = rows[base + 1][:sign.end()].split()[0]
-            last = flat(columns(rows[:base], 0, sign.end()))
-            term, _, test = flat(columns(rows, sign.end()), base).partition("counting only where")
-            return Fraction(GATHERS[sign[1]](self.terms(term, letter, last, test, at)))
-        line = flat(rows, base)
-        if search := re.fullmatch(r"(.*) for (some|every) (\S+) from 1 to (.*?)(?:, where (.*))?", line):
-            term, which, letter, last, test = search.groups()
-            return (any if which == "some" else all)(self.terms(term, letter, last, test, at))
+    def formula(self, equation, at):
+        for value, test in equation.cases:
+            if test == "otherwise" or self.evaluate(test.removeprefix("if "), at):
+                return self.evaluate(value, at)
+        assert not equation.cases, f"no case of {equation.symbol} applies"
+
+        line = equation.right.removeprefix("= ")
+        if gathered := re.fullmatch(r"(∑|∏|min|max)\{(.*)\}\{(.*)\}(.*)", line):
+            sign, letter, last, term = gathered.groups()
+            scope = f"{letter} from 1 to {last}, {equation.counting or 'yes'}"
+            return Fraction(GATHERS[sign](self.terms(term, scope, at)))
+        if search := re.fullmatch(r"(.*) for (some|every) (.*)", line):
+            return (any if search[2] == "some" else all)(self.terms(search[1], search[3], at))
         return self.evaluate(line, at)
 
-    def terms(self, term, letter, last, test, at):
-        assert letter not in at, f"{letter} counts two things at once"
-        for position in range(1, int(self.evaluate(last, at)) + 1):
-            here = {**at, letter: position}
-            if self.evaluate(test or "yes", here):
-                yield self.evaluate(term, here)
+    def places(self, scope, at):
+        """Yields the positions that are meant by words such as "i from 1 to n, where x[i] > 0"."""
+        phrase, _, rest = scope.partition(", ")
+        if not phrase:
+            yield at
+        elif counter := re.search(r"(\S+) from 1 to (.*)", phrase):
+            assert counter[1] not in at, f"{counter[1]} counts two things at once"
+            for position in range(1, int(self.evaluate(counter[2], at)) + 1):
+                yield from self.places(rest, {**at, counter[1]: position})
+        elif self.evaluate(phrase.removeprefix("where "), at):
+            yield from self.places(rest, at)
 
-    def cases(self, rows, at):
-        groups = [[]]
-        for row in rows:
-            groups[-1].append(row) if row.strip() else groups.append([])
-        for group in groups if len(groups) > 1 else [[row] for row in rows]:
-            value, test = re.split(r" if | otherwise", flat(group))
-            if self.evaluate(test.strip() or "yes", at):
-                return self.evaluate(value, at)
+    def terms(self, term, scope, at):
+        return (self.evaluate(term, here) for here in self.places(scope, at))
 
     def results(self):
         """What the method's formulas give for the symbols that it names as the result."""
-        paragraphs = self.method.split("The result is:")[1].strip("\n").split("\n\n")
-        blocks = [padded(text) for text in paragraphs] if len(paragraphs) > 1 else [[row] for row in padded(paragraphs[0])]
-        for line in map(flat, blocks):
-            if each := re.fullmatch(r"(.*) for each (\S+) from 1 to (.*?)(?:, where (.*))?", line):
-                yield from self.terms(*each.groups(), {})
-            else:
-                yield self.evaluate(line, {})
+        for item in items(self.body(self.outputs)):
+            symbol, scope = split_off(item, "for each ")
+            yield from self.terms(unbroken(symbol), scope, {})
 
     def worked_lines(self):
         """Yields the exact value of each symbol in the worked example, the sums printed for it, and their reasons."""
-        for symbol, subscripts, rows, base, is_numbered in equations(self.example.split("So the result is:")[0]):
-            if not is_numbered and all(subscript.isdigit() for subscript in subscripts):
-                line, _, reason = flat(rows, base).partition("because")
-                yield self.value(symbol, *map(int, subscripts)), re.split(r" [=≈] (?=[^=]*$)", line), reason
+        unseen = [*self.starts.values(), *self.formulas.values()]
+        for equation in equations(self.body(self.example.split("So the result is:")[0])):
+            if equation in unseen:
+                unseen.remove(equation)
+            else:
+                line, *reasons = re.split(r" (?:position \d+ is left out )?because ", equation.right)
+                value = self.value(equation.symbol, *map(int, equation.subscripts))
+                yield value, re.split(r" ?[=≈] ", line)[1:], reasons
+        assert not unseen, f"the worked example doesn't repeat {unseen[0].symbol}"
