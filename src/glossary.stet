@@ -101,6 +101,10 @@ pub fn notation(method: Method, layout: Layout) -> List<Text> {
     method.steps.any((_, step) => step.formula is :over(aggregate) and aggregate.gather == gather)
   })
 
+  // The worked example writes these two out.
+  if gathers.has(:smallest) { used.add(:min) }
+  if gathers.has(:largest) { used.add(:max) }
+
   meanings = gathers.map(gather => gather.meaning)
     + Function.all.filter(function => used.has(function)).map(function => function.meaning)
   paragraphs + meanings.filter(words => not words.is_empty()).map(words => layout.prose(words))

@@ -93,6 +93,13 @@ test "a function is explained even if it's only in a condition or a counter's li
   })
 }
 
+test "max is explained when the worked example writes a list's largest out" with scenarios {
+  with_files("def f(xs):\n return max(xs)", `{"xs": [1, 2]}`, () => {
+    sheet = run_command("fee.py in.json").stdout
+    expect sheet.contains("= max(1; 2) = 2") and sheet.contains("max(a; b) is the largest")
+  })
+}
+
 test "a result in a record inside a record has both of its keys" with scenarios {
   code = "def f(a):\n return \{'members': \{'due': a * 9}, 'operator': \{'due': a / 9}}"
   with_files(code, `{"a": 1}`, () => {
