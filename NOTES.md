@@ -26,7 +26,8 @@
   comment on its own line of the signature or of a class, or by `name: …` in a docstring or a comment.
 - Symbols are the code's names. Names that differ only in capitals are numbered too.
 - The example decides whether an input is a number, a text, a list or a record, so each list that the
-  result depends on needs at least one item. A name that the function doesn't take is refused.
+  result depends on needs at least one item. An entry that is read by `get` may be left out.
+  A name that the function doesn't take is refused.
 - `m.net` is worked out if a class in the file has `net` as a `@property`, whatever the example gives
   for it. It's refused if the file defines `net` in any other way too, or if a class works it out in
   another way, as `__post_init__` may. A class from another file isn't seen, so its fields are inputs.

@@ -179,7 +179,12 @@ fn Translator.dictionary_call(edit self, dictionary: Binding, call: Call) -> Bin
       is_there = @has_key(dictionary, key)
       if is_there == :truth(false) { return fallback }
       @place.flow.branches.push(is_there)
-      found = @lookup(dictionary, key)
+      found = if dictionary is :given(path, subscripts) and key is :scalar(:words(name)) {
+        @input(path + [Move.field(name)], subscripts, usual: @shape_of(fallback))
+      } else {
+        @lookup(dictionary, key)
+      }
+
       _ = @place.flow.branches.pop()
       if is_there == :truth(true) { found } else { @either(is_there, found, fallback) }
     }

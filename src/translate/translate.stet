@@ -130,8 +130,9 @@ fn Translator.preset(edit self, function: Function, parameter: Parameter) -> Bin
 }
 
 // An input becomes a step when the code gets as far as a single value of it.
-fn Translator.input(edit self, path: [Move], subscripts: [Expr]) -> Binding {
-  shape = @example.shape(path) else {
+// `usual` is the shape to take if the example doesn't show one.
+fn Translator.input(edit self, path: [Move], subscripts: [Expr], usual: Shape? = none) -> Binding {
+  shape = (@example.shape(path) else usual) else {
     place = example.describe(path, subscripts.map(_ => "1"))
     return :unavailable("the example has no value for {place}")
   }

@@ -484,6 +484,11 @@ test "a dictionary among the inputs can be looped over and looked up" {
   expect of_tables("return [paid[m.name] for m in members]") fails Problem { line: some(3), .. }
 }
 
+test "an entry that has a fallback needn't be in the example" {
+  expect of_tables("return paid.get('Raj', 7), [m.get('branch', 'KL') for m in members]")
+    == `7 "KL" "KL"`
+}
+
 test "a table that is written out becomes a list of cases" {
   expect drawn(translated("R = \{'a': 1, 'b': 2}\ndef f(k):\n return R[k]", `{"k": "a"}`))
     .ends_with("from_R = ⎧ R₁   if k = \"a\"\n              ⎩ R₂   if k = \"b\"")
