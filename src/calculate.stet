@@ -12,6 +12,7 @@ pub table Fault     | message: Str {
   not_a_position    | "has a position or a count that isn't a whole number"
   empty_list        | "takes the smallest or the largest of an empty list"
   missing_key       | "looks up a key that isn't there"
+  not_in_table      | "looks up a key or a position that isn't there"
   too_large         | "has a power with too many digits to work out"
 }
 

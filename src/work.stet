@@ -195,8 +195,10 @@ fn Worker.answer(edit self, id: StepId, positions: List<Int>) -> Expr {
   if @workings[id].get(positions) is some(working) { return working.line.answer() }
   method = @method
   step = method.steps[id]
-  if step.formula is :carried(_, _) { @catch_up(id, positions) }
-  working = @working(step, positions) catch calculate.Fault(fault) {
+  working = {
+    if step.formula is :carried(_, _) { @catch_up(id, step, positions) }
+    @working(step, positions)
+  } catch calculate.Fault(fault) {
     fail fault_at(step.line, fault)
   }
 
@@ -207,9 +209,13 @@ fn Worker.answer(edit self, id: StepId, positions: List<Int>) -> Expr {
 
 // Works out a carried value's earlier positions in order, so that a long list needs no deep
 // recursion.
-fn Worker.catch_up(edit self, id: StepId, take positions: List<Int>) {
+fn Worker.catch_up(edit self, id: StepId, step: Step, take positions: List<Int>) {
   last = positions.size - 1
   wanted = positions[last]
+  if wanted != 0 and not 1 <= wanted <= @count(step.indexes[last], place_of(step, positions)) {
+    fail calculate.Fault.not_in_table
+  }
+
   while positions[last] > 0 and not @workings[id].has(positions) { positions[last] -= 1 }
   while positions[last] < wanted {
     _ = @answer(id, positions)
@@ -217,9 +223,12 @@ fn Worker.catch_up(edit self, id: StepId, take positions: List<Int>) {
   }
 }
 
+fn place_of(step: Step, positions: [Int]) -> Positions {
+  Map.of_pairs(List.filled_by(positions.size, place => (step.indexes[place], positions[place])))
+}
+
 fn Worker.working(edit self, step: Step, positions: [Int]) -> Working {
-  at: Positions =
-    Map.of_pairs(List.filled_by(positions.size, place => (step.indexes[place], positions[place])))
+  at = place_of(step, positions)
   match step.formula {
     :input(path) => Working { line: Line(as_written(@example.figure(path, positions, step.shape))) }
     :plain(expr) => @worked_out(expr, at, [])
@@ -235,7 +244,9 @@ fn Worker.working(edit self, step: Step, positions: [Int]) -> Working {
         if @decide(case.test, at, edit reasons) { return @worked_out(case.value, at, reasons) }
       }
 
-      panic("some case applies wherever a value is needed")
+      // A stop rules this out, but another stop in the same loop may need the value before it's
+      // checked.
+      fail calculate.Fault.not_in_table
     }
   }
 }

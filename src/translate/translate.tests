@@ -497,6 +497,28 @@ test "a table that is written out becomes a list of cases" {
   expect of_tables("return [RATES[m.name] for m in members]") fails Problem { line: some(3), .. }
 }
 
+test "a lookup that fails is refused, even if an assert in the next pass depends on it" {
+  (lookup, key) =
+    each(("\{0: 1, 1: 2}[k]", 2), ("(1, 2)[k]", 2), ("ys[k]", -5), ("ys[k]", 1_000_000_000_000))
+  code = """
+    def f(ks):
+        ys, t, u = [], 0, 0
+        for _ in range(2):
+            t = 2 * t + 1
+            ys.append(t)
+        for k in ks:
+            assert u >= 0
+            u = 2 * u + {lookup}
+        return u
+    """
+  expect results(code, "\{\"ks\": [{key}, 0]}") fails Problem {
+    message: "with the example's figures, this looks up a key or a position that isn't there",
+    ..,
+  }
+
+  expect results(code, `{"ks": [0, 0]}`) == "3"
+}
+
 test "a dictionary can be filled by a loop, and returned in a record" {
   expect of_tables("""
     shares = \{}
