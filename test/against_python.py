@@ -6,64 +6,72 @@ from its formula. Python runs on exact fractions here. To try more: against_pyth
 """
 import json
 import os
+import re
 import subprocess
 import sys
 from fractions import Fraction
 
 sys.dont_write_bytecode = True
-from exact_python import TooLarge, run_in_python
-from programs import Writer
+from exact_python import TooLarge, exact_inputs, run_in_python
+from programs import MemberWriter, Writer
 from sheet_reader import Sheet
 
 PLACES = 40
+REFUSALS = {
+    ZeroDivisionError: "divides by zero",
+    KeyError: "the key isn't in the table|looks up a key or a position that isn't there",
+    IndexError: r"the example needs .* item \d",
+}
 
 
-def check(seed):
+def check(writer):
     """Returns whether there was a sheet to check."""
-    writer = Writer(seed)
     source, given = writer.program(), json.dumps(writer.inputs())
-    inputs = json.loads(given, parse_float=Fraction, parse_int=Fraction)
+    for name, text in [("code.py", source), ("example.json", given)]:
+        with open(name, "w", encoding="utf-8") as file:
+            file.write(text)
     try:
-        expected = run_in_python(source, inputs)
-    except ZeroDivisionError:
-        expected = None
+        outcome = run_in_python(source, given)
     except TooLarge:
         return False
 
-    for name, text in [("code.py", source), ("example.json", given)]:
-        with open(name, "w") as file:
-            file.write(text)
     command = [os.environ["PROGRAM"], "code.py", "example.json", "--function", "f", "--places", str(PLACES)]
     for width in (10_000, writer.pick(40, 60, 80, 80, 120)):
-        if not check_sheet(command + ["--width", str(width)], inputs, expected):
+        done = subprocess.run(command + ["--width", str(width)], capture_output=True, encoding="utf-8")
+        if outcome.error or done.returncode != 0:
+            check_refusal(done, outcome)
             return False
+        sheet = Sheet(done.stdout, exact_inputs(given))
+        assert list(sheet.results()) == outcome.results, "the formulas don't give Python's results"
+        check_worked_example(sheet)
     return True
 
 
-def check_sheet(command, inputs, expected):
-    done = subprocess.run(command, capture_output=True, encoding="utf-8")
-    if expected is None:
-        assert done.returncode == 1 and "divides by zero" in done.stderr, f"Python divides by zero. {done.stderr}"
-        return False
+def check_refusal(done, outcome):
+    assert done.returncode == 1, f"Python has {outcome.error!r}. {done.stderr}"
+    if "no formula covers this" in done.stderr:
+        assert outcome.is_unusual or outcome.error, done.stderr
+    else:
+        assert outcome.error and re.search(REFUSALS[type(outcome.error)], done.stderr), f"Python has {outcome}. {done.stderr}"
 
-    assert done.returncode == 0, done.stderr
-    sheet = Sheet(done.stdout, inputs)
-    assert list(sheet.results()) == expected, "the formulas don't give Python's results"
+
+def check_worked_example(sheet):
     for value, sums, reasons in sheet.worked_lines():
-        assert abs(sheet.evaluate(sums[-1], {}) - value) <= Fraction(1, 2 * 10**PLACES), f"wrong figure: {sums}"
+        figure = sheet.evaluate(sums[-1], {})
+        assert figure == value or abs(figure - value) <= Fraction(1, 2 * 10**PLACES), f"wrong figure: {sums}"
         if len(sums) > 1 and "≈" not in sums[0]:
             assert sheet.evaluate(sums[0], {}) == value, f"wrong working: {sums}"
         for reason in reasons:
             if "≈" not in reason and not any(f" {letter} = " in f" {reason}" for letter in "ijkmpqrsvw"):
                 assert sheet.evaluate(reason, {}), f"wrong reason: {reason}"
-    return True
 
 
 first, count = map(int, sys.argv[1:] or [0, 200])
-sheets = 0
-for seed in range(first, first + count):
-    try:
-        sheets += check(seed)
-    except Exception as error:
-        raise SystemExit(f"seed {seed}: {error!r}\n{open('example.json').read()}\n{open('code.py').read()}")
-assert sheets > count / 2, f"only {sheets} of {count} calculations had a sheet"
+for kind in (Writer, MemberWriter):
+    sheets = 0
+    for seed in range(first, first + count):
+        try:
+            sheets += check(kind(seed))
+        except Exception as error:
+            raise SystemExit(f"{kind.__name__} {seed}: {error!r}\n{open('example.json').read()}\n{open('code.py').read()}")
+    assert sheets > count / 2, f"only {sheets} of {count} calculations by {kind.__name__} had a sheet"

@@ -2,6 +2,7 @@
 import functools
 import math
 import re
+import unicodedata
 from fractions import Fraction
 from typing import NamedTuple
 
@@ -9,32 +10,99 @@ from layout_reader import columns, items, padded, split_at_brace, split_off, unb
 
 SIGNS = {"×": "*", "−": "-", ";": ",", "=": "==", "≠": "!=", "≤": "<=", "≥": ">=", "≈": ""}
 WORDS = {"and": "and", "or": "or", "not": "not", "yes": "True", "no": "False"}
-FUNCTIONS = {
-    "min": min, "max": max, "abs": abs, "mod": lambda a, b: a % b,
-    "floor": lambda x: Fraction(math.floor(x)),
-    "ceiling": lambda x: Fraction(math.ceil(x)),
-    "whole_part": lambda x: Fraction(int(x)),
-    "round_half_even": lambda x, places: round(x, int(places)),
-}
 GATHERS = {"∑": sum, "∏": math.prod, "min": min, "max": max}
 SYMBOL = r"[^\W\d][\w₀-₉]*"
 HEAD = rf"({SYMBOL})(?:\[([^]]*)\])?"
+SECOND_COLUMN = "ˑ"  # Of a wide letter.
+TEXT = "[\ue000-\uf8ff]+"
+
+
+def to_places(choose):
+    """Rounding, by a choice between the two neighbours. `choose` gets the one that is nearer to zero first."""
+
+    def rounded(x, places):
+        scaled = x * Fraction(10) ** places
+        return choose(scaled, *sorted([math.floor(scaled), math.ceil(scaled)], key=abs)) / Fraction(10) ** places
+
+    return rounded
+
+
+def nearest(on_tie):
+    return to_places(lambda x, a, b: on_tie(a, b) if abs(x - a) == abs(x - b) else min(a, b, key=lambda n: abs(x - n)))
+
+
+# A function is known by what the sheet says about it, and not by its name.
+MEANINGS = {
+    "the smallest of its values.": min,
+    "the largest of its values.": max,
+    "x without its sign.": abs,
+    "what is left when a is divided by b. It has the sign of b.": lambda a, b: a % b,
+    "the largest whole number that is not above x.": lambda x: Fraction(math.floor(x)),
+    "the smallest whole number that is not below x.": lambda x: Fraction(math.ceil(x)),
+    "x without its decimals.": lambda x: Fraction(int(x)),
+    "x to p decimal places. A tie goes to the even digit.": nearest(lambda inner, outer: outer if inner % 2 else inner),
+    "x to p decimal places. A tie goes away from zero.": nearest(lambda inner, outer: outer),
+    "x to p decimal places. A tie goes toward zero.": nearest(lambda inner, outer: inner),
+    "x to p decimal places, always going away from zero.": to_places(lambda x, inner, outer: outer),
+    "x to p decimal places, always going toward zero.": to_places(lambda x, inner, outer: inner),
+    "x to p decimal places, never going below x.": to_places(lambda x, a, b: max(a, b)),
+    "x to p decimal places, never going above x.": to_places(lambda x, a, b: min(a, b)),
+}
+
+
+def widened(text):
+    return "".join(char + SECOND_COLUMN * (unicodedata.east_asian_width(char) == "W") for char in text)
+
+
+def masked(sheet):
+    """The sheet with one character for each column, and its quoted texts, which become private characters."""
+    texts = []
+
+    def mask(quoted):
+        text = re.sub(r"\\(.)", r"\1", quoted[1])
+        if text not in texts:
+            texts.append(text)
+        return chr(0xE000 + texts.index(text)) * len(widened(quoted[0]))
+
+    return widened(re.sub(r'"((?:[^"\\\n]|\\.)*)"', mask, sheet)), texts
+
+
+def given(inputs, source, at):
+    """Follows words such as "paid of item i of members" into the inputs."""
+    here = inputs
+    for phrase in reversed(re.findall(r"((?:the name of |the presence of )?.+?)(?: of |$)", source.replace(SECOND_COLUMN, ""))):
+        match phrase.split():
+            case ["the", "size"]:
+                here = Fraction(len(here))
+            case ["the", "presence", "of", name]:
+                here = name in here
+            case ["part", place, *_]:
+                here = here[int(place) - 1]
+            case [*kind, letter] if kind:
+                if at[letter] < 1:
+                    raise IndexError(source)
+                here = list(here.values() if kind == ["entry"] else here)[at[letter] - 1]
+            case [name]:
+                here = here[name]
+    return here
 
 
 @functools.cache
 def compiled(line):
     def token(match):
-        number, word, bracket = match[1], match[2], match[3]
+        number, word, bracket, text = match.groups()
+        if text:
+            return f"texts[{ord(text[0]) - 0xE000}]"
         if number:
             return f"Fraction('{number.replace(',', '')}')"
         if not word:
-            return SIGNS[match[0]]
-        if word in WORDS or word in FUNCTIONS:
-            return WORDS.get(word, word)
+            return SIGNS.get(match[0], ")")
+        if word in WORDS or bracket == "(":
+            return WORDS.get(word, word) + (bracket or "")
         return f"value('{word}'," if bracket else f"value('{word}')"
 
-    source = re.sub(rf"(\d[\d,.]*)|({SYMBOL})(\[)?|[{''.join(SIGNS)}]", token, line)
-    return compile(source.replace("]", ")").strip(), line, "eval")
+    source = re.sub(rf"(\d[\d,.]*)|({SYMBOL})([(\[])?|({TEXT})|[]{''.join(SIGNS)}]", token, line)
+    return compile(source.strip(), line, "eval")
 
 
 class Equation(NamedTuple):
@@ -60,17 +128,22 @@ def equations(rows):
 
 class Sheet:
     def __init__(self, text, inputs):
-        """`inputs` has each parameter of the example, which are numbers and lists of numbers."""
+        text, self.texts = masked(text)
         self.inputs, self.formulas, self.starts, self.known = inputs, {}, {}, {}
-        method, self.outputs, glossary, self.example = re.search(
-            r"(?s)The method\n-+\n(.*)The result is:\n(.*)\nGlossary\n-+\n\n(.*)\nWorked example\n-+\n(.*)\nHow to read", text
+        method, results, glossary, self.example, notation = re.search(
+            r"(?s)The method\n-+\n(.*)The result is:\n(.*)\nGlossary\n-+\n\n(.*)\nWorked example\n-+\n(.*)\nHow to read(.*)", text
         ).groups()
+        self.outputs, *self.stops = re.split(r"(?m)^(?=The code gives no result|This sheet doesn't apply)", results)
         self.margin = len(re.findall(r"(?m)^\(\d+\)", "(0)\n" + method)[-1]) + 2
 
         entries = [" ".join(entry.split()) for entry in re.split(r"\n(?=\S)", glossary.split("\n\n")[0])]
         symbols = [re.match(SYMBOL, entry)[0] for entry in entries]
         assert len(symbols) == len(set(symbols)), "a symbol is in the glossary twice"
-        self.sources = {symbol: entry.split("Input: ")[1][:-1] for symbol, entry in zip(symbols, entries) if "Input: " in entry}
+        sources = [re.fullmatch(rf"{HEAD} .*Input: (.*)\.", entry) for entry in entries]
+        self.sources = {source[1]: (source[2].split("; ") if source[2] else [], source[3]) for source in sources if source}
+
+        explained = [re.fullmatch(r"(\w+)\(.*?\) is (.*)", " ".join(words.split())) for words in notation.split("\n\n")]
+        self.functions = {function[1]: MEANINGS[function[2]] for function in explained if function}
 
         for equation in equations(self.body(method)):
             symbol, table = equation.symbol, self.table_for(equation)
@@ -88,12 +161,12 @@ class Sheet:
         def value(symbol, *positions):
             return Fraction(at[symbol]) if symbol in at else self.value(symbol, *map(int, positions))
 
-        return eval(compiled(line), {"Fraction": Fraction, "value": value, **FUNCTIONS})
+        return eval(compiled(line), {"__builtins__": {}, "Fraction": Fraction, "value": value, "texts": self.texts, **self.functions})
 
     def value(self, symbol, *positions):
         if symbol in self.sources:
-            given = self.inputs[self.sources[symbol].split()[-1]]
-            return Fraction(len(given)) if "size" in self.sources[symbol] else given[positions[0] - 1] if positions else given
+            letters, source = self.sources[symbol]
+            return given(self.inputs, source, dict(zip(letters, positions, strict=True)))
         if (symbol, positions) not in self.known:
             equation = (self.starts if positions[-1:] == (0,) else self.formulas)[symbol]
             at = dict(zip(equation.subscripts, positions, strict=True))
@@ -115,6 +188,11 @@ class Sheet:
             return Fraction(GATHERS[sign](self.terms(term, scope, at)))
         if search := re.fullmatch(r"(.*) for (some|every) (.*)", line):
             return (any if search[2] == "some" else all)(self.terms(search[1], search[3], at))
+        if search := re.fullmatch(r"the position where (.*) among ((\S+) .*)", line):
+            return Fraction([here[search[3]] for here in self.places(search[2], at) if self.evaluate(search[1], here)][0])
+        if search := re.fullmatch(r"whether (.*) is the same for two values of (.*)", line):
+            terms = list(self.terms(*search.groups(), at))
+            return len(set(terms)) < len(terms)
         return self.evaluate(line, at)
 
     def places(self, scope, at):
