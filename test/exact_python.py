@@ -135,5 +135,5 @@ def run_in_python(source, given):
         inputs["members"] = [names["Member"](**fields) for fields in inputs["members"]]
     try:
         return Outcome(single_values(names["f"](**inputs)), None, any(unusual))
-    except (ZeroDivisionError, LookupError) as error:
+    except (ZeroDivisionError, LookupError, AssertionError, ValueError) as error:
         return Outcome(None, error, any(unusual))

@@ -95,9 +95,10 @@ class Writer:
             f"    return {self.number(VARIABLES, 3)}, t - u * a + b, out", "",
         ])
 
-    def inputs(self):
+    def inputs(self, least=1):
+        """`least` is the fewest items that a list may have."""
         figure = lambda: self.pick(-3, -1, 0, 1, 2, 2.5, 7, 1200)
-        figures = lambda: [figure() for _ in range(self.random.randint(1, 3))]
+        figures = lambda: [figure() for _ in range(self.random.randint(least, 3))]
         return {"a": figure(), "b": figure(), "xs": figures(), "ys": figures()}
 
 
@@ -198,6 +199,9 @@ class MemberWriter(Writer):
         )
 
     def statement(self, names, depth, exits):
+        if self.random.random() < 0.06:
+            rare = f"{self.number(names, 0)} < 0 and {self.test(names, 1)}"
+            return self.pick([f"assert not ({rare})"], [f"if {rare}:", "    raise AssertionError('refused')"])
         lines = super().statement(names, depth, exits)
         return [lines[0] + self.pick("", "", "", "  # A remark that keeps this on a line of its own"), *lines[1:]]
 
@@ -223,9 +227,9 @@ class MemberWriter(Writer):
             f"    return {self.number(VARIABLES, 3)}, t - u * a + b, {word}, shares", "",
         ])
 
-    def inputs(self):
+    def inputs(self, least=1):
         money = lambda: self.pick(0, 0.125, 0.135, 1.25, 2.5, 7, 15, 25, 650.505, 1200, -0.125, -1.21, -2.5)
-        some = lambda make, least=1: [make() for _ in range(self.random.randint(least, 3))]
+        some = lambda make, least=least: [make() for _ in range(self.random.randint(least, 3))]
         names = self.random.sample(NAMES, 3) if self.random.random() < 0.9 else ["Ali"] * 3
         member = lambda: {
             "name": names.pop(), "tier": self.pick(*TIERS * 9, "other"), "paid": money(),
@@ -235,10 +239,11 @@ class MemberWriter(Writer):
         members, rows = some(member), some(row)
 
         # The example has to show what kind of value each input is.
-        self.pick(*members)["claims"].append(money())
-        self.pick(*rows)["bonus"] = money()
+        if least > 0:
+            self.pick(*members)["claims"].append(money())
+            self.pick(*rows)["bonus"] = money()
         return {
-            **super().inputs(), "k": self.pick(0, 0, 0, 0, 1, -1), "members": members, "rows": rows,
+            **super().inputs(least), "k": self.pick(0, 0, 0, 1, -1), "members": members, "rows": rows,
             "owed": dict(some(lambda: (self.pick(*NAMES), money()))), "pairs": some(lambda: [self.pick(*NAMES), money()]),
             "policy": {"tier": self.pick(*TIERS), "fee": money(), "is_open": self.pick(True, False), **self.pick({}, {"cap": 1})},
         }

@@ -1,4 +1,5 @@
 """Reads a printed sheet as a person would, from its text alone. It shares nothing with the program."""
+import copy
 import functools
 import math
 import re
@@ -13,6 +14,7 @@ WORDS = {"and": "and", "or": "or", "not": "not", "yes": "True", "no": "False"}
 GATHERS = {"∑": sum, "∏": math.prod, "min": min, "max": max}
 SYMBOL = r"[^\W\d][\w₀-₉]*"
 HEAD = rf"({SYMBOL})(?:\[([^]]*)\])?"
+UNDEFINED = (ZeroDivisionError, LookupError, ValueError)  # What reading a formula raises if it has no value.
 SECOND_COLUMN = "ˑ"  # Of a wide letter.
 TEXT = "[\ue000-\uf8ff]+"
 
@@ -171,7 +173,8 @@ class Sheet:
             equation = (self.starts if positions[-1:] == (0,) else self.formulas)[symbol]
             at = dict(zip(equation.subscripts, positions, strict=True))
             for letter, last in re.findall(r"for each (\S+) from 1 to (.*?)(?:, |$)", equation.scope):
-                assert 1 <= at[letter] <= self.evaluate(last, at), f"{symbol} has no formula at {positions}"
+                if not 1 <= at[letter] <= self.evaluate(last, at):
+                    raise LookupError(f"{symbol} has no formula at {positions}")
             self.known[symbol, positions] = self.formula(equation, at)
         return self.known[symbol, positions]
 
@@ -179,7 +182,8 @@ class Sheet:
         for value, test in equation.cases:
             if test == "otherwise" or self.evaluate(test.removeprefix("if "), at):
                 return self.evaluate(value, at)
-        assert not equation.cases, f"no case of {equation.symbol} applies"
+        if equation.cases:
+            raise LookupError(f"no case of {equation.symbol} applies")
 
         line = equation.right.removeprefix("= ")
         if gathered := re.fullmatch(r"(∑|∏|min|max)\{(.*)\}\{(.*)\}(.*)", line):
@@ -209,6 +213,24 @@ class Sheet:
 
     def terms(self, term, scope, at):
         return (self.evaluate(term, here) for here in self.places(scope, at))
+
+    def for_inputs(self, inputs):
+        sheet = copy.copy(self)
+        sheet.inputs, sheet.known = inputs, {}
+        return sheet
+
+    def stops_that_hold(self):
+        """Yields the words of each condition that holds, of those that are listed after the result.
+
+        For one that can't be worked out, it yields "undefined".
+        """
+        for stop in self.stops:
+            words, _, condition = stop.partition("):\n")
+            try:
+                if next(self.places(unbroken(self.body(condition)), {}), None) is not None:
+                    yield " ".join(words.split())
+            except UNDEFINED:
+                yield "undefined"
 
     def results(self):
         """What the method's formulas give for the symbols that it names as the result."""
