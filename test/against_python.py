@@ -5,6 +5,7 @@ The printed formulas have to give Python's results, for other inputs as well as 
 line of the worked example has to follow from its formula.
 Python runs on exact fractions here. To try more: against_python.py FIRST_SEED COUNT
 """
+import itertools
 import json
 import os
 import re
@@ -19,7 +20,6 @@ from exact_python import TooLarge, exact_inputs, run_in_python
 from programs import MemberWriter, Writer
 from sheet_reader import Sheet
 
-PLACES = 40
 OTHER_INPUTS = 6
 REFUSALS = {
     AssertionError: "the code stops here",
@@ -51,16 +51,16 @@ def check(writer, source, given, files):
     except TooLarge:
         return False
 
-    command = [os.environ["PROGRAM"], *files, "--function", "f", "--places", str(PLACES)]
-    for width in (10_000, writer.pick(40, 60, 80, 80, 120)):
-        done = subprocess.run(command + ["--width", str(width)], capture_output=True, encoding="utf-8")
+    command = [os.environ["PROGRAM"], *files, "--function", "f"]
+    for width, places in [(10_000, 40), (writer.pick(40, 60, 80, 80, 120), writer.pick(0, 2, 4, 4))]:
+        done = subprocess.run(command + ["--width", str(width), "--places", str(places)], capture_output=True, encoding="utf-8")
         if outcome.error or done.returncode != 0:
             check_refusal(done, outcome)
             return False
         sheet = Sheet(done.stdout, exact_inputs(given))
         assert list(sheet.results()) == outcome.results, "the formulas don't give Python's results"
         assert not list(sheet.stops_that_hold()), "the sheet rules out its own example"
-        check_worked_example(sheet)
+        check_worked_example(sheet, outcome.results, places)
 
     for _ in range(OTHER_INPUTS):
         check_other_inputs(sheet, source, json.dumps(writer.inputs(least=writer.pick(0, 1))))
@@ -93,15 +93,41 @@ def check_refusal(done, outcome):
         assert outcome.error and re.search(REFUSALS[type(outcome.error)], done.stderr), f"Python has {outcome}. {done.stderr}"
 
 
-def check_worked_example(sheet):
-    for value, sums, reasons in sheet.worked_lines():
-        figure = sheet.evaluate(sums[-1], {})
-        assert figure == value or abs(figure - value) <= Fraction(1, 2 * 10**PLACES), f"wrong figure: {sums}"
-        if len(sums) > 1 and "≈" not in sums[0]:
-            assert sheet.evaluate(sums[0], {}) == value, f"wrong working: {sums}"
-        for reason in reasons:
-            if "≈" not in reason and not any(f" {letter} = " in f" {reason}" for letter in "ijkmpqrsvw"):
-                assert sheet.evaluate(reason, {}), f"wrong reason: {reason}"
+def is_display_of(digits, number, places):
+    """Whether a figure that is marked ≈ is the number, rounded to at least this many places."""
+    shown, decimals = Fraction(digits.replace(",", "")), len(digits.partition(".")[2])
+    return shown != number and abs(shown - number) <= Fraction(1, 2 * 10**decimals) and decimals >= places
+
+
+def is_figure_for(sheet, figure, value, places):
+    if "≈" not in figure:
+        return sheet.evaluate(figure, {}) == value
+    return ("−" in figure) == (value < 0) and is_display_of(figure.strip("≈−"), abs(value), places)
+
+
+def exact_readings(text, sources, places):
+    """Yields the text with each rounded figure put back to one of the formula's values that it can stand for."""
+    parts = re.split(r"≈([\d,.]*\d)", text)
+    sizes = {abs(source) for source in sources if not isinstance(source, str)}
+    choices = [[f"({size})" for size in sizes if is_display_of(digits, size, places)] for digits in parts[1::2]]
+    for parts[1::2] in itertools.product(*choices):
+        yield "".join(parts)
+
+
+def check_worked_example(sheet, results, places):
+    for value, figure in [*sheet.input_cells(), *zip(results, sheet.printed_results(), strict=True)]:
+        assert is_figure_for(sheet, figure, value, places), f"a table has {figure} for {value}"
+
+    for line in sheet.worked_lines():
+        def comes_to(text, value):
+            return any(sheet.evaluate(each, {}) == value for each in exact_readings(text, line.sources, places))
+
+        assert is_figure_for(sheet, line.figure, line.value, places), f"wrong figure: {line}"
+        assert not line.working or comes_to(line.working, line.value), f"wrong working: {line}"
+        for reason in line.reasons:
+            # A search starts by naming the position that settled it, as in "because i = 2 and 7 > 5".
+            facts = re.sub(r"^([i-sv-w]|index\S*) = \d+", "yes", reason)
+            assert comes_to(facts, True), f"wrong reason: {line}"
 
 
 if __name__ == "__main__":

@@ -1,6 +1,7 @@
 """Reads a printed sheet as a person would, from its text alone. It shares nothing with the program."""
 import copy
 import functools
+import itertools
 import math
 import re
 import unicodedata
@@ -128,10 +129,35 @@ def equations(rows):
             yield Equation(head[1], subscripts, head[3], cases, counting.removeprefix("counting only "), scope)
 
 
+class WorkedLine(NamedTuple):
+    value: object  # What the method's formula gives, exactly.
+    sources: set  # The values of the symbols in that formula.
+    working: str | None  # The formula with figures in it.
+    figure: str
+    reasons: list
+
+
+def cells(rows):
+    """Yields each figure of a table with its heading and its position, one column after another."""
+    rows = [row for row in rows if row.strip()]
+    if all(re.search(" [=≈] |the list is empty", row) for row in rows):
+        for single in filter(None, (re.fullmatch(r"(.*?) +([=≈]) (.*?) *", row) for row in rows)):
+            yield single[1], {}, single[2].strip("=") + single[3]
+        return
+
+    ends = [heading.end() for heading in re.finditer(r"\S+( \S+)*", rows[0])]
+    table = [[cell.strip() for cell in columns(rows, start, end)] for start, end in zip([0, *ends], ends)]
+    counters = list(itertools.takewhile(lambda column: re.fullmatch("[a-z]|index.*", column[0]), table[:-1]))
+    for heading, *figures in table[len(counters):]:
+        for row, figure in enumerate(figures, 1):
+            yield heading, {column[0]: int(column[row]) for column in counters}, figure
+
+
 class Sheet:
     def __init__(self, text, inputs):
         text, self.texts = masked(text)
         self.inputs, self.formulas, self.starts, self.known = inputs, {}, {}, {}
+        self.reading, self.read_by = set(), {}  # The values that a formula was worked out from.
         method, results, glossary, self.example, notation = re.search(
             r"(?s)The method\n-+\n(.*)The result is:\n(.*)\nGlossary\n-+\n\n(.*)\nWorked example\n-+\n(.*)\nHow to read(.*)", text
         ).groups()
@@ -161,7 +187,9 @@ class Sheet:
 
     def evaluate(self, line, at):
         def value(symbol, *positions):
-            return Fraction(at[symbol]) if symbol in at else self.value(symbol, *map(int, positions))
+            found = Fraction(at[symbol]) if symbol in at else self.value(symbol, *map(int, positions))
+            self.reading.add(found)
+            return found
 
         return eval(compiled(line), {"__builtins__": {}, "Fraction": Fraction, "value": value, "texts": self.texts, **self.functions})
 
@@ -175,7 +203,11 @@ class Sheet:
             for letter, last in re.findall(r"for each (\S+) from 1 to (.*?)(?:, |$)", equation.scope):
                 if not 1 <= at[letter] <= self.evaluate(last, at):
                     raise LookupError(f"{symbol} has no formula at {positions}")
-            self.known[symbol, positions] = self.formula(equation, at)
+            outer, self.reading = self.reading, set()
+            try:
+                self.known[symbol, positions] = self.formula(equation, at)
+            finally:
+                self.read_by[symbol, positions], self.reading = self.reading, outer
         return self.known[symbol, positions]
 
     def formula(self, equation, at):
@@ -216,7 +248,7 @@ class Sheet:
 
     def for_inputs(self, inputs):
         sheet = copy.copy(self)
-        sheet.inputs, sheet.known = inputs, {}
+        sheet.inputs, sheet.known, sheet.read_by = inputs, {}, {}
         return sheet
 
     def stops_that_hold(self):
@@ -239,13 +271,27 @@ class Sheet:
             yield from self.terms(unbroken(symbol), scope, {})
 
     def worked_lines(self):
-        """Yields the exact value of each symbol in the worked example, the sums printed for it, and their reasons."""
         unseen = [*self.starts.values(), *self.formulas.values()]
         for equation in equations(self.body(self.example.split("So the result is:")[0])):
             if equation in unseen:
                 unseen.remove(equation)
-            else:
-                line, *reasons = re.split(r" (?:position \d+ is left out )?because ", equation.right)
-                value = self.value(equation.symbol, *map(int, equation.subscripts))
-                yield value, re.split(r" ?[=≈] ", line)[1:], reasons
+                continue
+            line, *reasons = re.split(r" (?:position \d+ is left out )?because ", equation.right)
+            working, sign, figure = re.fullmatch(r"(?:= (.*) )?([=≈]) (.*)", line).groups()
+            key = equation.symbol, tuple(map(int, equation.subscripts))
+            value = self.value(key[0], *key[1])
+            yield WorkedLine(value, self.read_by.get(key, set()), working, sign.strip("=") + figure, reasons)
         assert not unseen, f"the worked example doesn't repeat {unseen[0].symbol}"
+
+    def input_cells(self):
+        """Yields the exact value and the printed figure for each cell of the example's tables of inputs."""
+        for table in self.example.split("\n\n"):
+            if re.search(r"(?m)^\(1\)|^So the result", table):
+                return
+            for heading, at, figure in cells(self.body(table)) if "Suppose that" not in table else []:
+                if figure:
+                    yield self.evaluate(heading, at), figure
+
+    def printed_results(self):
+        tables = self.example.split("So the result is:")[1].split("\n\n")
+        return [figure for table in tables for _, _, figure in cells(self.body(table))]
