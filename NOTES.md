@@ -33,7 +33,8 @@
   another way, as `__post_init__` may. A class from another file isn't seen, so its fields are inputs.
 - A file is refused if one of its classes has a special method, such as `__getattr__` or `__eq__`,
   other than those that build, print or hash a record.
-- An example on which the code would raise an error, or divide by zero, is refused.
+- An example on which the code would raise an error, or divide by zero, is refused. A record's field
+  that nothing is worked out from may be missing.
 - The worked example shows every position that the result needs, however long the lists are.
 - A figure is displayed rounded half away from zero, and to at least three digits. Numbers from the
   code or the example are displayed in full.

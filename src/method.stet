@@ -11,6 +11,8 @@ pub data Method {
   counts: Map<IndexId, Expr>,  // Each counter runs from 1 to this.
   outputs: List<Output>,
   stops: List<Stop>,
+  // The example has to avoid these too, but the sheet doesn't list them.
+  obvious_stops: List<Stop>,
   visits: List<Visit>,
 }
 
@@ -133,7 +135,7 @@ fn Method.roots(self) -> List<Expr> {
     + @stops.flat_map(stop => scope_expressions(stop.scope))
 }
 
-// Keeps only the steps and the counters that a result or a stop depends on, and no visits.
+// Keeps only the steps and the counters that a result or a listed stop depends on.
 pub fn Method.pruned(self) -> Method {
   var steps = Set<StepId>(), indexes = Set<IndexId>(), pending = @roots()
   while pending.pop() is some(expr) {
@@ -152,6 +154,7 @@ pub fn Method.pruned(self) -> Method {
     ..self,
     steps: @steps.filter((id, _) => steps.has(id)),
     counts: @counts.filter((index, _) => indexes.has(index)),
+    obvious_stops: [],
     visits: [],
   }
 }

@@ -33,7 +33,7 @@ type Worker {
 
 pub fn work(method: Method, example: Example) -> Worked {
   var worker = Worker { method, example, workings: Map.of(method.steps.keys(), id => (id, Map())) }
-  for stop in method.stops {
+  for stop in method.stops + method.obvious_stops {
     places = worker.places(stop.scope) catch calculate.Fault(fault) {
       fail fault_at(stop.line, fault)
     }

@@ -25,7 +25,7 @@ REFUSALS = {
     AssertionError: "the code stops here",
     ZeroDivisionError: "divides by zero",
     KeyError: "the key isn't in the table|looks up a key or a position that isn't there",
-    IndexError: r"the example needs .* item \d",
+    IndexError: r"a position is outside its list|the example needs .* item \d",
 }
 
 

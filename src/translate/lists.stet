@@ -159,19 +159,28 @@ fn Translator.subscript(edit self, container: Binding, key: Binding) -> Binding 
   series = @as_whole_series(container)
   position = if literal is some(at) and at < 0 { series.count.plus(at + 1) } else { offset.plus(1) }
 
+  if @runs_through(position, series.count) { return series.at(position).item }
+
+  is_outside = expression.any([
+    :compare(:less, position, whole(1)),
+    :compare(:greater, position, series.count),
+  ])
   if container is :given(_, _) {
-    // Past the end, Python stops and the input is plainly undefined, so that needs no remark.
     is_from_start = position is :index(_) | :add(:index(_), :number(_)) or position == series.count
     if literal is none and not is_from_start {
       @exclude(:compare(:less, offset, whole(0)), "the code would count from the end of a list")
     }
-  } else if not @runs_through(position, series.count) {
+
+    // Anywhere else outside the list, Python stops and the input is plainly undefined.
+    @obvious_stops.push(Stop {
+      scope: @scope() + [Clause.when(is_outside)],
+      line: @place.line,
+      reason: "a position is outside its list",
+      is_raised: true,
+    })
+  } else {
     // Python would count from the end, or stop, but a formula would go on giving figures.
-    tests = [
-      Expr.compare(:less, position, whole(1)),
-      Expr.compare(:greater, position, series.count),
-    ]
-    @exclude(expression.any(tests), "a position would be outside its list")
+    @exclude(is_outside, "a position would be outside its list")
   }
 
   series.at(position).item

@@ -35,6 +35,7 @@ type Translator {
   holes: Int = 0,
   seen: Set<Int> = Set(),  // The growing lists that have been read.
   stops: List<Stop> = [],
+  obvious_stops: List<Stop> = [],
   visits: List<Visit> = [],
   calling: List<Int> = [],  // The first lines of the functions that the translation is inside.
   place: Place = Place {},
@@ -72,6 +73,7 @@ pub fn translate(module: Module, function: Function, example: Example) -> Method
     counts: translator.counts,
     outputs,
     stops: translator.stops,
+    obvious_stops: translator.obvious_stops,
     visits: translator.visits,
   }
 }

@@ -313,6 +313,16 @@ test "a position in an input list isn't covered where Python would count from th
   }
 }
 
+test "a position past the end of an input list is refused, even if its item isn't used" {
+  (body, item) = each(("m = xs[k]\n return k", `{"paid": 1}`), ("return k if xs[k] else k", "1"))
+  code = "def f(xs, k):\n {body}"
+  expect results(code, "\{\"xs\": [{item}], \"k\": 0}") == "0"
+  expect results(code, "\{\"xs\": [{item}], \"k\": 1}") fails Problem {
+    line: some(2),
+    message: "with the example's figures, the code stops here: a position is outside its list",
+  }
+}
+
 test "a position that can't be before the start needs no remark" {
   code =
     each("xs[0]", "xs[-1]", "xs[len(xs) - 1]", "[xs[k] - xs[k - 1] for k in range(1, len(xs))]")
