@@ -1,7 +1,7 @@
 // Lays an expression out as mathematics, with stacked fractions and raised powers.
 import printf
 import ./block { Block, beside, text }
-import ./brackets
+import ./brackets { Mark }
 import ./expression { Expr, StepId }
 import ./figures
 import ./symbols { Symbols }
@@ -13,42 +13,47 @@ pub fn Style.row(self, expr: Expr) -> Block { beside(@pieces(expr)) }
 
 // The expression in pieces, between which a long row may be broken.
 pub fn Style.pieces(self, expr: Expr) -> List<Block> {
-  var pieces = List<Block>(), opened = List<Int>()
+  var at = 0
+  @run(brackets.marks(expr), edit at)
+}
 
-  // An operator or an opening bracket stays with the operand after it.
-  var starts: List<Int> = [0]
-  for mark in brackets.marks(expr) {
-    if mark is :plus | :minus | :times { starts.push(pieces.size) }
+// Draws the marks from `at` on, and goes past the bracket, the bar or the end that closes them.
+fn Style.run(self, marks: [Mark], edit at: Int) -> List<Block> {
+  var pieces = List<Block>()
+  var lead = ""  // An operator stays with the operand after it.
+  while marks.get(at) is some(mark) {
+    at += 1
+    var operand = List<Block>()
     match mark {
-      :plus => pieces.push(text(" + "))
-      :minus => pieces.push(text(" − "))
-      :times => pieces.push(text(" × "))
-      :sign => pieces.push(text("−"))
-      :open => {
-        opened.push(pieces.size)
-        pieces.push(text("("))
+      :plus => lead += " + "
+      :minus => lead += " − "
+      :times => lead += " × "
+      :sign => lead += "−"
+      :relation(relation) => lead += " {relation.sign} "
+      :connective(connective) => lead += " {connective.word} "
+      :denial => lead += "not "
+      :operand(expr) => operand = @operand_pieces(expr)
+      :open => operand = bracketed(@run(marks, edit at))
+      :fraction => {
+        // A sign that touched the bar would look like a part of it.
+        if lead.ends_with("−") { lead += " " }
+        top = beside(@run(marks, edit at))
+        operand = [block.fraction(top, beside(@run(marks, edit at)))]
       }
-      :close => {
-        at = opened.pop() else panic("brackets are proved to match")
-        inside = beside(pieces[at + 1..])
-        pieces[at] = block.fence(:open_round, inside)
-        pieces.push(block.fence(:close_round, inside))
-      }
-      :operand(operand) => {
-        // A sign that touched a fraction's bar would look like a part of it.
-        if operand is :divide(_, _) and pieces.last() == text("−") { pieces.push(text(" ")) }
-        for at, piece in @operand_pieces(operand) {
-          if at > 0 { starts.push(pieces.size) }
-          pieces.push(piece)
-        }
-      }
+      :close | :bar | :end => break
+      :exponent => panic("an exponent is proved to follow its base")
     }
+
+    if operand.is_empty() { continue }
+    if marks.get(at) is some(:exponent) {
+      at += 1
+      operand = [block.raised(beside(operand), beside(@run(marks, edit at)))]
+    }
+
+    pieces.append(after(replace(edit lead, ""), operand))
   }
 
-  List.filled_by(
-    starts.size,
-    at => beside(pieces[starts[at]..(starts.get(at + 1) else pieces.size)]),
-  )
+  pieces
 }
 
 fn Style.operand_pieces(self, expr: Expr) -> List<Block> {
@@ -59,8 +64,6 @@ fn Style.operand_pieces(self, expr: Expr) -> List<Block> {
     :truth(is_true) => [text(if is_true { "yes" } else { "no" })]
     :index(id) => [text(@symbols.of(:index(id)))]
     :value(id, subscripts) => [@symbol(id, subscripts)]
-    :divide(top, bottom) => [block.fraction(@row(top), @row(bottom))]
-    :power(base, exponent) => [block.raised(beside(@base(base)), @row(exponent))]
     :call(function, arguments) => {
       // Numbers have commas in them, so a comma can't separate them.
       var inside = joined(arguments.map(argument => @pieces(argument)), "; ")
@@ -69,11 +72,7 @@ fn Style.operand_pieces(self, expr: Expr) -> List<Block> {
       if arguments is [_, :number(_)] { inside.push(beside(inside.split_off(inside.size - 2))) }
       after(function.name, bracketed(inside))
     }
-    :compare(relation, left, right) => joined([@side(left), @side(right)], " {relation.sign} ")
-    :all_of(tests) => joined(tests.map(test => @test(test, test is :any_of(_))), " and ")
-    :any_of(tests) => joined(tests.map(test => @test(test, test is :all_of(_))), " or ")
-    :opposite(test) => after("not ", @test(test, test.is_test()))
-    :negate(_) | :add(_, _) | :subtract(_, _) | :multiply(_, _) => panic("these aren't operands")
+    else => panic("the others are made of several marks")
   }
 }
 
@@ -88,18 +87,9 @@ pub fn Style.symbol(self, id: StepId, subscripts: [Expr]) -> Block {
   ])
 }
 
-// An exponent belongs to just the symbol or the number before it.
-fn Style.base(self, expr: Expr) -> List<Block> {
-  is_single = expr is :number(_) | :worked(_) | :value(_, _) | :index(_)
-  if is_single { @pieces(expr) } else { bracketed(@pieces(expr)) }
-}
-
 // An expression that is on one side of an equals sign.
-pub fn Style.side(self, expr: Expr) -> List<Block> { @test(expr, expr.is_test()) }
-
-// A reader needn't know whether "and" comes before "or", so a mixture always has brackets.
-fn Style.test(self, expr: Expr, needs_brackets: Bool) -> List<Block> {
-  if needs_brackets { bracketed(@pieces(expr)) } else { @pieces(expr) }
+pub fn Style.side(self, expr: Expr) -> List<Block> {
+  if expr.is_test() { bracketed(@pieces(expr)) } else { @pieces(expr) }
 }
 
 pub fn quoted(words: Str) -> Text {
