@@ -58,8 +58,6 @@ fn joined(connective: Connective, tests: [Expr]) -> List<Mark> {
 
   var line = List<Mark>()
   for at, test in tests {
-    invariant line == written_tests(connective, tests, at)
-
     if at > 0 { line.push(:connective(connective)) }
     line.append(enclosed(marks(test), is_mixed_with(connective, test)))
   }

@@ -139,11 +139,6 @@ proof fn loosens(
   }
 }
 
-proof fn reads_in_parts(reader: Reader, first: [Mark], second: [Mark], world: World) {
-  claim read_all(reader, first + second, world)
-    == read_all(read_all(reader, first, world), second, world)
-}
-
 proof fn reads_then(reader: Reader, first: [Mark], mark: Mark, world: World) {
   claim read_all(reader, first + [mark], world)
     == read_mark(read_all(reader, first, world), mark, world)
@@ -152,15 +147,11 @@ proof fn reads_then(reader: Reader, first: [Mark], mark: Mark, world: World) {
 proof fn reads_joined(reader: Reader, first: [Mark], mark: Mark, second: [Mark], world: World) {
   claim read_all(reader, first + [mark] + second, world)
     == read_all(read_mark(read_all(reader, first, world), mark, world), second, world)
-
-  reads_in_parts(reader, first + [mark], second, world)
 }
 
 proof fn reads_after(reader: Reader, mark: Mark, rest: [Mark], world: World) {
   claim read_all(reader, [mark] + rest, world)
     == read_all(read_mark(reader, mark, world), rest, world)
-
-  reads_in_parts(reader, [mark], rest, world)
 }
 
 // An expression that has a row to itself.
@@ -293,7 +284,6 @@ proof fn reads_on(
 
   decreases (parts(expr), 4)
 
-  reads_joined(reader, first, mark, around(written(expr), is_needed), world)
   reads_around(middle, expr, is_needed, wanted, world)
 }
 
@@ -313,7 +303,6 @@ proof fn reads_to_end(reader: Reader, first: [Mark], mark: Mark, expr: Expr, wor
 
   reads_joined(reader, first, mark, written(expr), world)
   reads_whole(middle, expr, world)
-  reads_then(reader, first + [mark] + written(expr), :end, world)
 }
 
 proof fn reads_tests(

@@ -168,7 +168,6 @@ fn extreme(numbers: [Ratio], direction: Int) -> Ratio {
 
   var best = 0
   for at, each in numbers {
-    invariant 0 <= best < numbers.size
     invariant every other in numbers[..at] {
       (if direction == 1 { is_at_most(other, numbers[best]) })
         and (if direction == -1 { is_at_most(numbers[best], other) })

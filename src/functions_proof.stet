@@ -76,8 +76,6 @@ proof fn leaves_remainder(
 
   spec left = a * d - n * c * b
   same_fraction(rest, a * u - t * b, b * u, left, b * d)
-  prove rest.is_exactly(left, b * d)
-  prove left * q == (p - n * q) * (c * b)
   is_a_part(left, c * b, p - n * q, q)
 }
 
