@@ -21,6 +21,19 @@ test "a function arrives with its comments, and nothing is run" {
     == [(5, true), (6, false)]
 }
 
+test "nothing is run from a default, an annotation, a decorator, an import or a class" {
+  code = each(
+    "import no_such_module",
+    "RATE = 1 / 0",
+    "def f(a=1 / 0) -> 1 / 0: return 1 / 0",
+    "@(1 / 0)\ndef f(): pass",
+    "class Member(1 / 0):\n paid: 1 / 0 = 1 / 0\n @property\n def net(self=1 / 0): pass",
+    "if __name__ == '__main__': 1 / 0",
+    "print(f'\{1 / 0}')",
+  )
+  expect Python.parse(code) succeeds
+}
+
 test "what has no case arrives as it was written" {
   expect body(" while x:\n  x -= 1")[0].action == :other("while x:")
   expect body(" return x << 1")[0].action == :give_back(:other("x << 1"))
