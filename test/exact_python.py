@@ -128,6 +128,7 @@ def run_in_python(source, given):
 
     names = {each.__name__: each for each in (exact, Written, quantize, divide_decimals, item, Entries, filled)}
     names.update(any=lambda generator: search(any, generator), all=lambda generator: search(all, generator))
+    names.update(range=lambda *ends: range(*map(int, ends)), enumerate=lambda xs, start=0: enumerate(xs, int(start)))
     tree = Exactly("decimal" in source).visit(ast.parse(source))
     exec(compile(ast.fix_missing_locations(tree), "code", "exec"), names)
     inputs = exact_inputs(given)

@@ -158,6 +158,8 @@ class MemberWriter(Writer):
             (f"{x} in owed.values()", [x]), (f"{x}, {y} in RATES.items()", [Text(x), y]),
             (f"{x} in rows", [f"{x}['fee']", f"{x}.get('bonus', 1)", Text(f"{x}['name']")]),
             (f"{x}, {y} in pairs", [Text(x), y]),
+            (f"{x} in range({self.pick('k', 0, 1, -1)}, len(xs){self.pick('', ' - 1')})", [x, f"xs[{x}]"]),
+            (f"{x}, {y} in enumerate(ys, {self.pick('k', 1)})", [x, y]),
             *[(f"{x} in {name}", [x]) for name in names if isinstance(name, Claims)],
         )
         return f"for {text}", names + new * 2

@@ -377,7 +377,10 @@ test "a sum has its limits, its filter, and brackets around a difference" {
 
 // What a function of these two lists returns.
 fn of_lists(code: Str) -> Text {
-  results("import math\ndef f(xs, ys):\n return {code}", `{"xs": [3, 1, 2], "ys": [10, 20]}`)
+  results(
+    "import math; from fractions import Fraction\ndef f(xs, ys):\n return {code}",
+    `{"xs": [3, 1, 2], "ys": [10, 20]}`,
+  )
 }
 
 test "lists are made and gathered as Python does it" {
@@ -390,6 +393,33 @@ test "lists are made and gathered as Python does it" {
   expect of_lists("[xs[k] - xs[k - 1] for k in range(1, len(xs))]") == "−2 1"
   expect of_lists("len(range(xs[0], 1)), [7] * len(ys)") == "0 7 7"
   expect of_lists("sum(x * y for x in xs if x > 1 for y in ys), sum(x > 1 for x in xs)") == "150 2"
+}
+
+test "a counter starts and ends where Python's does" {
+  expect of_lists("[k for k, _ in enumerate(xs, 5)], [k for k, _ in enumerate(ys, start=xs[0])]")
+    == "5 6 7 3 4"
+  expect of_lists("list(range(xs[1], xs[0])), list(range(-1, 2)), list(range(2, len(xs) + 1))")
+    == "1 2 −1 0 1 2 3"
+  expect of_lists("list(range(1, -2)), list(range(-3, -1)), list(range(1, len(xs) - 1))")
+    == "−3 −2 1"
+  expect of_lists("[xs[k + 1] for k in range(2)], ys[xs[1] - 1]") == "1 2 10"
+  expect of_lists("[k + 2 - 5 for k in range(2)]") == "−3 −2"
+}
+
+test "Python's less common functions keep their meaning" {
+  expect of_lists(
+    "math.fabs(-2.5), math.trunc(-2.5), pow(xs[0], 2), math.pow(2, xs[0]), math.fsum(xs)"
+  ) == "2.5 −2 9 8 6"
+  expect of_lists("Fraction(xs[0], 4), float(xs[0]), +xs[0], sum(xs, start=4), tuple(ys)")
+    == "0.75 3 3 10 10 20"
+  expect of_lists("[x * y for x, y in zip(xs, [2] * 3, strict=True)]") == "6 2 4"
+}
+
+test "lists of different lengths stop a strict zip" {
+  expect of_lists("list(zip({each("xs, ys", "ys, xs")}, strict=True))") fails Problem {
+    message: "with the example's figures, the code stops here: the lists have different lengths",
+    ..,
+  }
 }
 
 test "what Python would stop at is refused" {
@@ -538,6 +568,16 @@ test "a dictionary can be filled by a loop, and returned in a record" {
     return \{"sum": sum(shares.values()) + shares['Raj'], "shares": shares}
     """)
     == `1 "Mei" 0.5 "Raj" 0.25`
+}
+
+test "an entry that a filter left out of a dictionary is never found" {
+  expect of_tables("d = \{1: x for x in paid.values() if x > 10}\nreturn d[1]") == "30"
+  expect of_tables(
+    "d = \{name: x for name, x in paid.items() if x > 10}\nreturn [d[name] for name in paid]"
+  ) fails Problem {
+    message: "with the example's figures, this looks up a key that isn't there",
+    ..,
+  }
 }
 
 test "an entry that would replace another is never counted twice" {
