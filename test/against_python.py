@@ -55,7 +55,7 @@ def check(writer, source, given, files):
     for width, places in [(10_000, 40), (writer.pick(40, 60, 80, 80, 120), writer.pick(0, 2, 4, 4))]:
         done = subprocess.run(command + ["--width", str(width), "--places", str(places)], capture_output=True, encoding="utf-8")
         if outcome.error or done.returncode != 0:
-            check_refusal(done, outcome)
+            check_refusal(done, outcome, writer.errors)
             return False
         sheet = Sheet(done.stdout, exact_inputs(given))
         assert list(sheet.results()) == outcome.results, "the formulas don't give Python's results"
@@ -85,12 +85,14 @@ def check_other_inputs(sheet, source, given):
         assert set(stops) - {"undefined"}, f"the sheet doesn't say that there is no result for {given}"
 
 
-def check_refusal(done, outcome):
+def check_refusal(done, outcome, errors):
+    """An example may have several faults, and the command needn't name the one that Python gets to first."""
     assert done.returncode == 1, f"Python has {outcome.error!r}. {done.stderr}"
     if "no formula covers this" in done.stderr:
         assert outcome.is_unusual or outcome.error, done.stderr
     else:
-        assert outcome.error and re.search(REFUSALS[type(outcome.error)], done.stderr), f"Python has {outcome}. {done.stderr}"
+        is_known = any(re.search(REFUSALS[error], done.stderr) for error in errors)
+        assert type(outcome.error) in errors and is_known, f"Python has {outcome}. {done.stderr}"
 
 
 def is_display_of(digits, number, places):

@@ -5,6 +5,8 @@ VARIABLES = ["a", "b", "t", "u"]  # So few that they are reused all the time.
 
 
 class Writer:
+    errors = [ZeroDivisionError]  # What its calculations may raise on an example.
+
     def __init__(self, seed):
         self.random = random.Random(seed)
         self.counter = 0
@@ -141,6 +143,8 @@ class MemberWriter(Writer):
 
     The helper doesn't see the members, so it's written without them.
     """
+
+    errors = [ZeroDivisionError, AssertionError, KeyError, IndexError]
 
     def header(self, names):
         if not self.has_helper or self.random.random() < 0.2:
