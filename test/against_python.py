@@ -24,7 +24,7 @@ OTHER_INPUTS = 6
 REFUSALS = {
     AssertionError: "the code stops here",
     ZeroDivisionError: "divides by zero",
-    KeyError: "the key isn't in the table|looks up a key or a position that isn't there",
+    KeyError: "the key isn't in the table",
     IndexError: r"a position is outside its list|the example needs .* item \d",
 }
 
@@ -88,7 +88,7 @@ def check_other_inputs(sheet, source, given):
 def check_refusal(done, outcome, errors):
     """An example may have several faults, and the command needn't name the one that Python gets to first."""
     assert done.returncode == 1, f"Python has {outcome.error!r}. {done.stderr}"
-    if "no formula covers this" in done.stderr:
+    if re.search("no formula covers this|a position that isn't there", done.stderr):
         assert outcome.is_unusual or outcome.error, done.stderr
     else:
         is_known = any(re.search(REFUSALS[error], done.stderr) for error in errors)

@@ -538,8 +538,13 @@ test "a table that is written out becomes a list of cases" {
 }
 
 test "a lookup that fails is refused, even if an assert in the next pass depends on it" {
-  (lookup, key) =
-    each(("\{0: 1, 1: 2}[k]", 2), ("(1, 2)[k]", 2), ("ys[k]", -5), ("ys[k]", 1_000_000_000_000))
+  (lookup, key) = each(
+    ("\{0: 1, 1: 2}[k]", 2),
+    ("(1, 2)[k]", 2),
+    ("ys[k]", -5),
+    ("ks[k] + 1", -1),
+    ("ys[k]", 1_000_000_000_000),
+  )
   code = """
     def f(ks):
         ys, t, u = [], 0, 0
