@@ -6,6 +6,8 @@
 - **Is "exactly" the mathematics, or the computer's floating point?** It is taken as the mathematics:
   0.1 is one tenth. Python's floats can differ in the last digits, and so at a rounding tie or a
   threshold. Each sheet says so.
+- **Which class does a record belong to?** Python code doesn't say, and the example is only JSON. If
+  the file's one definition of `net` is a `@property`, every `m.net` is taken to be that property.
 
 ## Rules that must always hold
 1. A bracket is dropped only where the formula means the same without it.
@@ -22,6 +24,7 @@
   or a list of cases, is the same for every member, or would make a formula exceed six symbols and
   numbers or stack a fraction in a fraction. The sheet lists the names that were absorbed or unused.
 - The branches of an `if` that assign one variable become one list of cases, with their comments.
+- A case whose test is plainly false, as in `if False`, is left out, and so is any after a plainly true one.
 - A comment belongs to the statement that it's beside or directly above. An input is described by a
   comment on its own line of the signature or of a class, or by `name: …` in a docstring or a comment.
 - Symbols are the code's names. Names that differ only in capitals are numbered too.

@@ -47,16 +47,30 @@ leaving a loop over the inputs early, and roots, whose figures couldn't be exact
 
 ## What's proved, and what isn't
 **Proved**
-- A line of additions, subtractions, multiplications and minus signs means the same with the brackets
-  that are kept as the code did with its own. Brackets around powers and tests, and drawing the line,
-  are only tested.
+- A formula means the same with the brackets that are kept as it does with all of them. That covers
+  +, −, ×, minus signs, fractions, powers, comparisons, `and`, `or` and `not`, in any mixture. An
+  exponent is only ever on a symbol, a number or a bracket, and `and` never meets `or` without one.
+  A function's arguments and a symbol's subscripts each count as a formula of their own. Drawing a
+  formula, breaking it over lines, and the brackets just after a ∑ or a step's = are only tested.
 - No two steps or counters are given the same symbol. That a reused variable becomes several steps is
   only tested.
 - The figure that ends a line of the worked example is what that line's figures come to, and on a line
-  with only +, −, × and ÷ that is exact. Putting the right figures into the line, powers, functions
-  such as rounding, and display are only tested.
+  with only +, −, × and ÷ that is exact. Putting the right figures into the line, deciding its tests,
+  and display are only tested.
+- When they give an answer, the seven ways of rounding, `floor`, `ceiling`, `whole_part`, `mod`, `abs`,
+  `min` and `max` give the one that their names promise, and a whole power is exact. Passing them a
+  line's figures, and which of them a `quantize` or a `round` in the code stands for, are only tested.
 
-**Checked on every run:** the example has the same results before and after temporary values are absorbed.
+**Checked on every run:** the example has the same results before and after temporary values are
+absorbed, and cancelling a fraction leaves no remainder.
 
-**Only tested:** that the formulas say what the code does, and the glossary. test/against_python.py
-makes random calculations, reads each printed sheet back, and compares it with what Python gets.
+**Only tested:** that the formulas say what the code does, that other code is refused, that the code is
+never run, and the glossary.
+
+test/against_python.py makes random calculations, half of them on records, dictionaries, texts and
+`Decimal`. It reads each printed sheet back, with its lines both whole and broken, and takes each
+function to mean what the sheet says of it. The formulas and the listed exceptions have to agree with
+Python on the example and on six other inputs, and each worked line has to follow from its formula.
+
+**Not seen at all:** anything outside the one file. A field that an imported class works out is shown
+as an input, and so is one that a library's decorator or base class changes.
