@@ -89,3 +89,18 @@ test "a carried value is one formula" {
     (2)  f = t[n]
     """
 }
+
+test "a value isn't said to have no effect just because no formula has its symbol" {
+  body = each(
+    "v = Decimal('0.01')\n return a.quantize(v)",
+    "v = len(xs)\n return sum(xs[k] for k in range(v))",
+    "v = len(xs)\n return [a] * v",
+    "v = [x * 2 for x in xs if x > 0]\n return a / len(v)",
+    "v = \{x: x * 2 for x in xs}\n return a in v",
+    "v = [3, 4]\n return a / len(v)",
+    "v = 0\n t = v\n for x in xs: t += x\n return t",
+  )
+  code = "from decimal import Decimal\ndef f(a, xs):\n {body}"
+  Trimmed { absorbed, unused, .. } = trimmed(translated(code, `{"a": 1, "xs": [3]}`))
+  expect absorbed.any(step => step.name == "v") and not unused.any(step => step.name == "v")
+}
