@@ -62,9 +62,19 @@ def check(writer, source, given, files):
         assert not list(sheet.stops_that_hold()), "the sheet rules out its own example"
         check_worked_example(sheet, outcome.results, places)
 
+    check_values_without_effect(sheet, source, given, outcome)
     for _ in range(OTHER_INPUTS):
         check_other_inputs(sheet, source, json.dumps(writer.inputs(least=writer.pick(0, 1))))
     return True
+
+
+def check_values_without_effect(sheet, source, given, outcome):
+    """An adviser won't ask about a value if the sheet says that it doesn't affect the result."""
+    try:
+        other = run_in_python(source, given, sheet.without_effect)
+    except TooLarge:
+        return
+    assert other.error or other.results == outcome.results, f"one of {sheet.without_effect} affects the result"
 
 
 def check_other_inputs(sheet, source, given):

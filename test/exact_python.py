@@ -77,6 +77,26 @@ class Exactly(ast.NodeTransformer):
         return call("filled", ast.ListComp(ast.Tuple([node.key, node.value], ast.Load()), node.generators))
 
 
+def disturbed(value):
+    """Another value of the same kind."""
+    if isinstance(value, Written):
+        return Written("1E3")
+    if isinstance(value, (list, dict)):
+        return type(value)()
+    return value + 1
+
+
+class Disturbing(ast.NodeTransformer):
+    """Gives some variables another value each time that they are assigned."""
+
+    def __init__(self, names):
+        self.names = names
+
+    def visit_Assign(self, node):
+        targets = [each for each in ast.walk(node.targets[0]) if isinstance(each, ast.Name) and isinstance(each.ctx, ast.Store)]
+        return [node, *(ast.parse(f"{each.id} = disturbed({each.id})").body[0] for each in targets if each.id in self.names)]
+
+
 class Outcome(NamedTuple):
     results: list | None  # The single values that it returned. A dictionary gives its keys, and then its values.
     error: Exception | None
@@ -93,7 +113,7 @@ def single_values(result):
     return [value for part in result for value in single_values(part)] if isinstance(result, (list, tuple)) else [result]
 
 
-def run_in_python(source, given):
+def run_in_python(source, given, names_to_disturb=()):
     unusual = []
 
     def divide_decimals(top, bottom, is_remainder):
@@ -126,10 +146,10 @@ def run_in_python(source, given):
             unusual.append(True)  # Python didn't get as far as an item that would have stopped it.
         return answer
 
-    names = {each.__name__: each for each in (exact, Written, quantize, divide_decimals, item, Entries, filled)}
+    names = {each.__name__: each for each in (exact, Written, quantize, divide_decimals, item, Entries, filled, disturbed)}
     names.update(any=lambda generator: search(any, generator), all=lambda generator: search(all, generator))
     names.update(range=lambda *ends: range(*map(int, ends)), enumerate=lambda xs, start=0: enumerate(xs, int(start)))
-    tree = Exactly("decimal" in source).visit(ast.parse(source))
+    tree = Disturbing(names_to_disturb).visit(Exactly("decimal" in source).visit(ast.parse(source)))
     exec(compile(ast.fix_missing_locations(tree), "code", "exec"), names)
     inputs = exact_inputs(given)
     if "members" in inputs:

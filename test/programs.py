@@ -163,6 +163,7 @@ class MemberWriter(Writer):
             (f"{x} in rows", [f"{x}['fee']", f"{x}.get('bonus', 1)", Text(f"{x}['name']")]),
             (f"{x}, {y} in pairs", [Text(x), y]),
             (f"{x} in range({self.pick('k', 0, 1, -1)}, len(xs){self.pick('', ' - 1')})", [x, f"xs[{x}]"]),
+            (f"{x} in range(size)", [x, f"xs[{x}]"]), (f"{x} in fees", self.pick([x], [])),
             (f"{x}, {y} in enumerate(ys, {self.pick('k', 1)})", [x, y]),
             *[(f"{x} in {name}", [x]) for name in names if isinstance(name, Claims)],
         )
@@ -176,7 +177,7 @@ class MemberWriter(Writer):
         return self.text(names, ["Ali", "陈伟"])
 
     def quantized(self, number):
-        unit = self.pick("SEN", "Decimal('0.1')", "Decimal('1')", "Decimal('0.50')", "Decimal('1E1')")
+        unit = self.pick("SEN", "unit", "Decimal('0.1')", "Decimal('1')", "Decimal('0.50')", "Decimal('1E1')")
         way = self.pick(*ROUNDINGS)
         return f"Decimal(str({number})).quantize({unit}{self.pick('', *[f', {way}', f', rounding=decimal.{way}'] * 3)})"
 
@@ -190,7 +191,7 @@ class MemberWriter(Writer):
             *[lambda: self.quantized(part())] * 4, lambda: f"round({part()}, {self.pick(-1, 1, 2)})",
             lambda: f"owed.get({self.key(names)}, {part()})", lambda: f"RATES.get({self.text(names)}, {part()})",
             lambda: f"({part()} + ({self.test(names, 0)}))", lambda: f"({part()} * {self.pick('True', 'False')})",
-            lambda: self.pick("policy['fee']", "Decimal('1.005')", "len(owed)", "xs[-1]", "xs[k]", "members[k].net"),
+            lambda: self.pick("policy['fee']", "Decimal('1.005')", "len(owed)", "len(fees)", "xs[-1]", "xs[k]", "members[k].net"),
         )
 
     def test(self, names, depth):
@@ -228,7 +229,8 @@ class MemberWriter(Writer):
         word = f"{self.text([])} if {self.test(VARIABLES, 1)} else {self.text([])}"
         return MEMBER_PRELUDE + "\n".join([
             "def helper(a, b, xs=[1, -2], ys=[3]):", "    t, u = 0, 1", *helper, "    return a + t - u * b",
-            "def f(a, b, k, xs, ys, members, owed, rows, pairs, policy):", "    t, u = 0, 1", *body,
+            "def f(a, b, k, xs, ys, members, owed, rows, pairs, policy):", "    t, u = 0, 1",
+            "    size, unit, fees = len(xs), Decimal('0.1'), [z.paid / 2 for z in members if z.is_active]", *body,
             *["    " + line for line in self.shares()],
             f"    return {self.number(VARIABLES, 3)}, t - u * a + b, {word}, shares", "",
         ])
