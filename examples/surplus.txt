@@ -138,7 +138,7 @@ weight[i]        The member's weight in the sharing. Otherwise: The member's
 years[i]         How many full years the member has belonged. Input: years of
                  item i of members.
 
-These values in the code are written into the formulas that use them:
+These values in the code are written into any formulas that use them:
 
       tmp (line 38)
       weights (line 52)

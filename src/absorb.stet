@@ -20,11 +20,12 @@ pub data Trimmed {
 pub fn trimmed(original: Method) -> Trimmed {
   needed = original.pruned()
   method = with_formulas_joined(without_aliases(needed).pruned()).pruned()
-  absorbed = missing_names(needed, method)
+  unwritten = missing_names(original, needed)
   Trimmed {
     method: with_constants_first(method),
-    absorbed,
-    unused: missing_names(original, needed),
+    absorbed: missing_names(needed, method)
+      + unwritten.filter(step => original.drawn_on.has(step.name)),
+    unused: unwritten.filter(step => not original.drawn_on.has(step.name)),
   }
 }
 

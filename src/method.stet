@@ -14,6 +14,8 @@ pub data Method {
   // The example has to avoid these too, but the sheet doesn't list them.
   obvious_stops: List<Stop>,
   visits: List<Visit>,
+  // The values that the formulas may draw on without their symbols, as they do on a list's length.
+  drawn_on: Set<Text>,
 }
 
 pub data Step {

@@ -37,7 +37,7 @@ pub fn sheet(original: Method, example: Example, settings: Settings) -> Text {
 
   paragraphs += [heading("Glossary", "-"), glossary.symbols(method, layout)]
   paragraphs += missing(
-    "These values in the code are written into the formulas that use them:",
+    "These values in the code are written into any formulas that use them:",
     absorbed,
     layout,
   )

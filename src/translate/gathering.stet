@@ -90,11 +90,12 @@ fn Translator.aggregate(edit self, aggregate: Aggregate) -> Expr {
 }
 
 // Looks through steps that only give another name to a symbol, as `n = len(members)` does.
-fn Translator.original(self, expr: Expr) -> Expr {
+fn Translator.original(edit self, expr: Expr) -> Expr {
   if expr is :value(id, subscripts)
       and @steps.get(id) is some(step)
       and step.formula is :plain(other)
       and other is :value(_, _) {
+    @drawn_on.add(step.name)
     return @original(other.substituted(step.indexes, subscripts))
   }
 

@@ -160,6 +160,7 @@ fn Translator.end_gathered(edit self, name: Str, meaning: Str, aggregate: Aggreg
       and step.formula == :plain(nothing)
       and step.origin != :constant {
     @place.comment = commentary.sentences([step.meaning, meaning])
+    @drawn_on.add(step.name)
     start = nothing
   }
 

@@ -37,6 +37,7 @@ type Translator {
   stops: List<Stop> = [],
   obvious_stops: List<Stop> = [],
   visits: List<Visit> = [],
+  drawn_on: Set<Text> = Set(),
   calling: List<Int> = [],  // The first lines of the functions that the translation is inside.
   place: Place = Place {},
 }
@@ -75,6 +76,7 @@ pub fn translate(module: Module, function: Function, example: Example) -> Method
     stops: translator.stops,
     obvious_stops: translator.obvious_stops,
     visits: translator.visits,
+    drawn_on: translator.drawn_on,
   }
 }
 

@@ -54,6 +54,9 @@ fn Translator.literal(self, text: Str) -> Expr {
 fn Translator.variable(edit self, name: Str) -> Binding {
   binding = if @place.names.has(name) { @place.names[name] } else { @constant(name) }
   if binding is :unavailable(reason) { fail @problem(reason) }
+
+  // A list also has a length and a filter, and a Decimal has its places.
+  if binding is not :scalar(_) { @drawn_on.add(name) }
   :growing(serial, contents) = binding else return binding
   @seen.add(serial)
   contents
