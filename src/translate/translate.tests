@@ -69,6 +69,19 @@ test "a name that other code in the file may change is refused" {
   expect outcome(code, "\{}") == "line 5"
 }
 
+test "a name is refused if it's replaced by an import, a definition or a change through another" {
+  others = each(
+    "if __name__ == '__main__':\n from local_settings import T",
+    "if __name__ == '__main__':\n def g(x): return x * 2",
+    "if __name__ == '__main__':\n math.floor = math.ceil",
+    "\nOLD = (T := \{'k': [2]})",
+    "def load(table): table['k'] = [2]\nif __name__ == '__main__': load(T)",
+    "U = T\ndef load(): U.update(k=[2])",
+  )
+  code = "import math\nT = \{'k': [1]}\ndef g(x): return x\n{others}\ndef f():\n return math.floor(g(T['k'][-1]))"
+  expect outcome(code, "\{}") == "line 7"
+}
+
 test "another function's variable with a constant's name doesn't change it" {
   other = each("def g(T): T.append(2)", "def g(): T = [0]; T[0] = 2")
   expect outcome("T = [1]\n{other}\ndef f():\n return T[0]", "\{}") == "1"
