@@ -43,8 +43,9 @@
   code or the example are displayed in full.
 - `print`, logging, and an `if __name__ == "__main__"` block are ignored. Any other statement outside a
   function, apart from imports, definitions and constants, is refused.
-- A constant or a function is refused if other code in the file, even in that block, assigns to its
-  name or changes it in place. A change through another name, or from another file, isn't seen.
+- A constant or a function is refused if other code in the file, even in that block, gives its name
+  another value or changes it in place. A table is followed through the file's variables, arguments,
+  results and attributes to see that.
 - If the file sets how Decimals round, `round(x, places)` and a `quantize` with no `rounding` are refused.
 - The sheet lists the inputs that it doesn't cover: a repeated key in a dictionary that the code
   builds, a position outside a list that it builds, a negative position in an input list (unless it's

@@ -8,6 +8,7 @@ import re
 import tokenize
 import warnings
 
+from python_changes import changed_names
 from stet import (
     Action, Code, Comment, Comprehension, Field, Function, Loop, Module, Operator, Parameter, Problem, Source,
     Statement,
@@ -29,9 +30,6 @@ MAX_DEPTH = 240
 
 PROPERTIES = {"property", "cached_property", "functools.cached_property"}
 CONVERSIONS = {"Decimal", "decimal.Decimal", "Fraction", "fractions.Fraction", "float", "list", "str", "tuple"}
-CHANGING_METHODS = {
-    "append", "clear", "extend", "insert", "pop", "popitem", "remove", "reverse", "setdefault", "sort", "update",
-}
 
 LOGGERS = {"log", "logger", "logging"}
 HARMLESS_CALLS = {"abs", "float", "format", "int", "len", "max", "min", "repr", "round", "str", "sum"}
@@ -92,13 +90,13 @@ def module(tree, found_comments):
                 functions.append(function(node))
             case ast.ClassDef():
                 imports[node.name] = f"the class {node.name}"
-            case ast.If(test, _, []) if ast.unparse(test) == "__name__ == '__main__'":
+            case ast.If(test, _, []) if ast.unparse(test) == "__name__ == '__main__'" and not imports_everything(node):
                 pass
             case ast.Expr(ast.Call(ast.Name("print"))):
                 pass
             case _:
                 statements += block([node])
-    changed = {name for node in tree.body for name in changed_names(node)}
+    changed = changed_names(tree)
     rounding_line = next((node.lineno for node in ast.walk(tree) if sets_rounding(node)), None)
     classes = [node for node in ast.walk(tree) if isinstance(node, ast.ClassDef)]
     found_fields = [field for each in classes for node in each.body for field in fields(node)]
@@ -107,37 +105,16 @@ def module(tree, found_comments):
     )
 
 
+def imports_everything(node):
+    return any(isinstance(each, ast.alias) and each.name == "*" for each in ast.walk(node))
+
+
 def variables(nodes):
     return {node.id for node in nodes if isinstance(node, ast.Name) and not isinstance(node.ctx, ast.Load)}
 
 
 def parameters_in(nodes):
     return {node.arg for node in nodes if isinstance(node, ast.arg)}
-
-
-def changed_names(statement):
-    """The file's names that a statement outside any function gives a new value, or changes in place."""
-    nodes = list(ast.walk(statement))
-    own = set()
-    if isinstance(statement, ast.If):
-        yield from variables(nodes)
-    elif isinstance(statement, (ast.FunctionDef, ast.AsyncFunctionDef)):
-        own = variables(nodes) | parameters_in(nodes)
-
-    for node in nodes:
-        if isinstance(node, ast.Global):
-            yield from node.names
-        elif changes_in_place(node):
-            while isinstance(node, (ast.Attribute, ast.Subscript)):
-                node = node.value
-            if isinstance(node, ast.Name) and node.id not in own:
-                yield node.id
-
-
-def changes_in_place(node):
-    if isinstance(node, ast.Attribute):
-        return node.attr in CHANGING_METHODS
-    return isinstance(node, ast.Subscript) and not isinstance(node.ctx, ast.Load)
 
 
 def sets_rounding(node):

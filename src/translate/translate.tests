@@ -82,6 +82,11 @@ test "a name is refused if it's replaced by an import, a definition or a change 
   expect outcome(code, "\{}") == "line 7"
 }
 
+test "an import that could replace any name is refused, even in the __main__ block" {
+  code = "K = 1\ndef f(): return K\nif __name__ == '__main__':\n from local_settings import *"
+  expect outcome(code, "\{}") == "line 3"
+}
+
 test "another function's variable with a constant's name doesn't change it" {
   other = each("def g(T): T.append(2)", "def g(): T = [0]; T[0] = 2")
   expect outcome("T = [1]\n{other}\ndef f():\n return T[0]", "\{}") == "1"
