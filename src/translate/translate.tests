@@ -678,6 +678,16 @@ test "a field that a class works out in any other way is never taken for an inpu
   }
 }
 
+test "a field isn't taken for an input if a rule that changes it is kept out of sight" {
+  lines = each(
+    " def __init__(self, net, cap):\n  self.net = net\n  if net > cap: self.net = cap",
+    " def __post_init__(self):\n  if self.claims: self.net = []\n",
+    " def __post_init__(self):\n  self.net.append(10)\n",
+    " net: int\ndef main():\n Member.net = property(lambda self: 70)",
+  )
+  expect outcome(with_class(lines, "members[0].net"), with_stale_net) == "line 8"
+}
+
 test "a field that a class only keeps is an input" {
   lines = each(
     " net: int = 0",
@@ -694,6 +704,7 @@ test "a class that changes what Python's own operations do is refused" {
     (" def __getattr__(self, name): return 70", "members[0].net", 4),
     (" def __getitem__(self, name): return 70", "members[0]['net']", 4),
     (" def __bool__(self): return False", "[m.net for m in members if m]", 4),
+    (" __bool__ = lambda self: False", "[m.net for m in members if m]", 4),
     (" def __init__(self, name): setattr(self, name, 70)", "members[0].net", 4),
     (" def get(self, name, other): return 70", "members[0].get('net', 0)", 6),
   )
