@@ -33,7 +33,8 @@
   A name that the function doesn't take is refused.
 - `m.net` is worked out if a class in the file has `net` as a `@property`, whatever the example gives
   for it. It's refused if the file defines `net` in any other way too, or if a class works it out in
-  another way, as `__post_init__` may. A class from another file isn't seen, so its fields are inputs.
+  another way, as a constructor does if it caps a field or adds to it.
+  A class from another file isn't seen, so its fields are inputs.
 - A file is refused if one of its classes has a special method, such as `__getattr__` or `__eq__`,
   other than those that build, print or hash a record.
 - An example on which the code would raise an error, or divide by zero, is refused. A record's field

@@ -8,7 +8,7 @@ import re
 import tokenize
 import warnings
 
-from python_changes import changed_names
+from python_changes import changed_by, changed_names
 from stet import (
     Action, Code, Comment, Comprehension, Field, Function, Loop, Module, Operator, Parameter, Problem, Source,
     Statement,
@@ -100,6 +100,7 @@ def module(tree, found_comments):
     rounding_line = next((node.lineno for node in ast.walk(tree) if sets_rounding(node)), None)
     classes = [node for node in ast.walk(tree) if isinstance(node, ast.ClassDef)]
     found_fields = [field for each in classes for node in each.body for field in fields(node)]
+    found_fields += fields_set_from_outside(tree, classes)
     return Module(
         description(tree), imports, changed, rounding_line, statements, functions, found_fields, found_comments
     )
@@ -141,6 +142,8 @@ def fields(node):
         case ast.FunctionDef(name) | ast.AsyncFunctionDef(name):
             yield Field(name, node.lineno, Source.method)
             yield from fields_set_by(node)
+        case ast.Assign([ast.Name(name)], ast.Lambda() | ast.Name() | ast.Attribute()):
+            yield Field(name, node.lineno, Source.method)  # It may be one, as in `__bool__ = is_active`.
         case ast.Name(name, ast.Store()):
             yield Field(name, node.lineno, Source.worked_out)
         case ast.ClassDef():
@@ -151,21 +154,42 @@ def fields(node):
 
 
 def fields_set_by(method):
+    """A method only stores a field if it keeps what it's given, and doesn't choose what to keep."""
     nodes = list(ast.walk(method))
     given = parameters_in(nodes) - variables(nodes)
+    stores = list(stores_in(nodes))
+    certain = {node for statement in sure_to_run(method.body) for node in ast.walk(statement)}
 
-    def source(name, value):
+    def source(name, value, is_the_one_way):
         match value:
             case ast.Call(callee, [inner], []) if ast.unparse(callee) in CONVERSIONS:
-                return source(name, inner)
-            case ast.Name(other) if other in given:
+                return source(name, inner, is_the_one_way)
+            case ast.Name(other) if other in given and (other == name or is_the_one_way):
                 return Source.stored
             case ast.Attribute(ast.Name("self"), other) if other == name:
                 return Source.stored
-            case ast.List([]) | ast.Dict([]):
+            case ast.List([]) | ast.Dict([]) if is_the_one_way:
                 return Source.stored
         return Source.worked_out
 
+    defaults = {node for statement in nodes for part in only_if_none(statement) for node in ast.walk(part)}
+    for name, node, value in stores:
+        rivals = [other for other_name, other, _ in stores if other_name == name and other not in defaults]
+        if name is None:
+            yield Field("__setattr__", node.lineno, Source.method)  # It could be any field.
+        else:
+            yield Field(name, node.lineno, source(name, value, node in defaults or (node in certain and rivals == [node])))
+
+    # A method such as `add_claim(self, amount)` is how the caller gives a record its claims.
+    if method.name in ("__init__", "__post_init__") or len(parameters_in(nodes)) == 1:
+        for changed in filter(None, map(changed_by, nodes)):
+            for node in ast.walk(changed):
+                if isinstance(node, ast.Attribute) and ast.unparse(node.value) == "self":
+                    yield Field(node.attr, node.lineno, Source.worked_out)
+
+
+def stores_in(nodes):
+    """Yields the name, the node and the value of each field that is assigned, as far as they are known."""
     values = {}  # An assignment comes before its targets in `nodes`.
     for node in nodes:
         match node:
@@ -174,12 +198,32 @@ def fields_set_by(method):
             case ast.Assign([target], value) | ast.AnnAssign(target, _, value):
                 values[target] = value
             case ast.Attribute(_, name, ast.Store()):
-                yield Field(name, node.lineno, source(name, values.get(node)))
+                yield name, node, values.get(node)
             case ast.Call(ast.Name("setattr") | ast.Attribute(_, "__setattr__"), [*_, key, value]):
-                if isinstance(key, ast.Constant):
-                    yield Field(valid_text(str(key.value)), node.lineno, source(key.value, value))
-                else:
-                    yield Field("__setattr__", node.lineno, Source.method)  # It could be any field.
+                yield valid_text(str(key.value)) if isinstance(key, ast.Constant) else None, node, value
+
+
+def sure_to_run(statements):
+    for statement in statements:
+        if any(isinstance(node, ast.Return) for node in ast.walk(statement)):
+            return
+        if isinstance(statement, (ast.Assign, ast.AnnAssign, ast.Expr)):
+            yield statement
+
+
+def only_if_none(statement):
+    """The statements that stand in for a value which was left out."""
+    match statement:
+        case ast.If(ast.Compare(_, [ast.Is()], [ast.Constant(None)]), body):
+            return sure_to_run(body)
+    return []
+
+
+def fields_set_from_outside(tree, classes):
+    for node in ast.walk(tree):
+        match node:
+            case ast.Attribute(ast.Name(owner), name, ast.Store()) if any(each.name == owner for each in classes):
+                yield Field(name, node.lineno, Source.worked_out)
 
 
 def description(node):
