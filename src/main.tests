@@ -158,3 +158,30 @@ test "a counter is explained by what it runs through" with scenarios {
     },
   )
 }
+
+test "the glossary doesn't describe an input by a comment that is about something else"
+    with scenarios {
+  code = """
+    class Member:
+        amount: float  # What the member paid in
+    # rate: the rate of tax
+    def taxed(amount, rate): return amount * (1 + rate)
+    def f(members, expenses, rate):
+        return rate * sum(m.amount for m in members) - taxed(sum(e["amount"] for e in expenses), 0.06)
+    """
+  with_files(code, `{"members": [{"amount": 5}], "expenses": [{"amount": 1}], "rate": 0.5}`, () => {
+    sheet = run_command("fee.py in.json --width 200").stdout
+    expect sheet.contains("What the member paid in. Input: amount of item i of members.")
+    expect sheet.contains(
+      "No comment in the code explains this. Input: amount of item j of expenses."
+    )
+    expect sheet.contains("No comment in the code explains this. Input: rate.")
+  })
+}
+
+test "the length of an inner list isn't described as that of the outer one" with scenarios {
+  with_files("def f(rows):\n return [sum(row) for row in rows]", `{"rows": [[1, 2]]}`, () => {
+    expect run_command("fee.py in.json").stdout
+      .contains("n₂[i]          How many there are in one item of rows.")
+  })
+}
