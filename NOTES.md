@@ -27,6 +27,8 @@
 - A case whose test is plainly false, as in `if False`, is left out, and so is any after a plainly true one.
 - A comment belongs to the statement that it's beside or directly above. An input is described by a
   comment on its own line of the signature or of a class, or by `name: …` in a docstring or a comment.
+  What is in or directly above another function is about that function. A class only describes its
+  own fields, and only a `TypedDict` describes those that are read as `m["paid"]`.
 - Symbols are the code's names. Names that differ only in capitals are numbered too.
 - The example decides whether an input is a number, a text, a list or a record, so each list that the
   result depends on needs at least one item. An entry that is read by `get` may be left out.

@@ -63,20 +63,40 @@ pub fn on_parameter(module: Module, function: Function, parameter: Parameter) ->
   has_own_line = parameter.line != function.line
     and function.parameters.count(other => other.line == parameter.line) == 1
   comment = if has_own_line { around(module, parameter.line, parameter.line) } else { "" }
-  if comment.is_empty() { defining(module, function, parameter.name) } else { comment }
+  if comment.is_empty() { defining(parameter.name, general(module, function)) } else { comment }
 }
 
-// The comment on a class's field, unless two classes have a field with that name.
-pub fn on_field(module: Module, function: Function, name: Str) -> Text {
-  fields = module.fields.filter(field => field.name == name and field.source is :declared)
-  comment = if fields is [field] { around(module, field.line, field.line) } else { "" }
-  if comment.is_empty() { defining(module, function, name) } else { comment }
+// What its class says about a field, unless two classes have a field with that name.
+pub fn on_field(module: Module, function: Function, name: Str, is_key: Bool = false) -> Text {
+  fields = module.fields.filter(
+    field => field.name == name and field.source is :declared and field.owner.has_keys == is_key
+  )
+  if fields is [field] {
+    own = around(module, field.line, field.line)
+    comment = if own.is_empty() { defining(name, owned_by(module, field.owner.line)) } else { own }
+    if not comment.is_empty() { return comment }
+  }
+
+  defining(name, general(module, function))
+}
+
+fn owned_by(module: Module, owner: Int?) -> List<Text> {
+  module.comments.filter_map((_, comment) => if comment.owner == owner {
+    comment.text
+  } else {
+    none
+  })
+}
+
+// What may describe any of a function's inputs. Other functions and classes have their own names.
+fn general(module: Module, function: Function) -> List<Text> {
+  [function.description, module.description]
+    + owned_by(module, function.line)
+    + owned_by(module, none)
 }
 
 // Finds "name: what it means" in a docstring or in a comment.
-fn defining(module: Module, function: Function, name: Str) -> Text {
-  texts =
-    [function.description, module.description] + module.comments.map((_, comment) => comment.text)
+fn defining(name: Str, texts: [Text]) -> Text {
   for text in texts {
     lines = text.lines()
     for at, line in lines {

@@ -10,8 +10,8 @@ import warnings
 
 from python_changes import changed_by, changed_names
 from stet import (
-    Action, Code, Comment, Comprehension, Field, Function, Loop, Module, Operator, Parameter, Problem, Source,
-    Statement,
+    Action, Class, Code, Comment, Comprehension, Field, Function, Loop, Module, Operator, Parameter, Problem,
+    Source, Statement,
 )
 
 OPERATORS = {
@@ -41,7 +41,7 @@ def parse(source):
             warnings.simplefilter("ignore")
             tree = ast.parse(source)
         # ast also ends a line at a lone CR, and the comments' line numbers have to agree with it.
-        result = module(tree, comments(source.replace(b"\r\n", b"\n").replace(b"\r", b"\n")))
+        result = module(tree, comments(tree, source.replace(b"\r\n", b"\n").replace(b"\r", b"\n")))
         for part in result.functions + result.statements + result.fields:
             if depth(part) > MAX_DEPTH:
                 raise Problem(part.line, "this is nested too deeply, or has too long a chain of operators or elifs")
@@ -65,13 +65,22 @@ def depth(value):
     return 0
 
 
-def comments(source):
-    found = {}
-    for token in tokenize.tokenize(io.BytesIO(source).readline):
-        if token.type == tokenize.COMMENT:
-            line, column = token.start
-            found[line] = Comment(token.string.lstrip("#:").strip(), not token.line[:column].strip())
-    return found
+def comments(tree, source):
+    tokens = [token for token in tokenize.tokenize(io.BytesIO(source).readline) if token.type == tokenize.COMMENT]
+    alone = {token.start[0] for token in tokens if not token.line[:token.start[1]].strip()}
+    owners = {}
+    for node in tree.body:
+        if isinstance(node, (ast.FunctionDef, ast.AsyncFunctionDef, ast.ClassDef)):
+            first = first_line(node)
+            while first - 1 in alone:
+                first -= 1
+            owners.update((line, node.lineno) for line in range(first, node.end_lineno + 1))
+    texts = {token.start[0]: token.string.lstrip("#:").strip() for token in tokens}
+    return {line: Comment(text, line in alone, owners.get(line)) for line, text in texts.items()}
+
+
+def first_line(definition):
+    return min(node.lineno for node in [definition, *definition.decorator_list])
 
 
 def module(tree, found_comments):
@@ -98,11 +107,8 @@ def module(tree, found_comments):
                 statements += block([node])
     changed = changed_names(tree)
     rounding_line = next((node.lineno for node in ast.walk(tree) if sets_rounding(node)), None)
-    classes = [node for node in ast.walk(tree) if isinstance(node, ast.ClassDef)]
-    found_fields = [field for each in classes for node in each.body for field in fields(node)]
-    found_fields += fields_set_from_outside(tree, classes)
     return Module(
-        description(tree), imports, changed, rounding_line, statements, functions, found_fields, found_comments
+        description(tree), imports, changed, rounding_line, statements, functions, all_fields(tree), found_comments
     )
 
 
@@ -130,22 +136,37 @@ def sets_rounding(node):
     return False
 
 
+def all_fields(tree):
+    found, classes = [], {}
+    for node in ast.walk(tree):
+        if isinstance(node, ast.ClassDef):
+            bases = [ast.unparse(base).rpartition(".")[2] for base in node.bases]
+            has_keys = any(base == "TypedDict" or (base in classes and classes[base].has_keys) for base in bases)
+            classes[node.name] = Class(node.lineno, has_keys)
+            found += [Field(*field, classes[node.name]) for each in node.body for field in fields(each)]
+    for node in ast.walk(tree):
+        match node:
+            case ast.Attribute(ast.Name(owner), name, ast.Store()) if owner in classes:
+                found.append(Field(name, node.lineno, Source.worked_out, classes[owner]))
+    return found
+
+
 def fields(node):
-    """What one statement of a class defines."""
+    """Yields the name, the line and the source of each field that one statement of a class defines."""
     match node:
         case ast.AnnAssign(ast.Name(name)):
             is_own = re.search(r"\b(ClassVar|init=False|(cached_)?property)\b(?!:)", ast.unparse(node))
-            yield Field(name, node.lineno, Source.worked_out if is_own else Source.declared)
+            yield name, node.lineno, Source.worked_out if is_own else Source.declared
         case ast.FunctionDef(name, decorator_list=[decorator]) if ast.unparse(decorator) in PROPERTIES:
             node.decorator_list = []
-            yield Field(name, node.lineno, Source.getter(function(node)))
+            yield name, node.lineno, Source.getter(function(node))
         case ast.FunctionDef(name) | ast.AsyncFunctionDef(name):
-            yield Field(name, node.lineno, Source.method)
+            yield name, node.lineno, Source.method
             yield from fields_set_by(node)
         case ast.Assign([ast.Name(name)], ast.Lambda() | ast.Name() | ast.Attribute()):
-            yield Field(name, node.lineno, Source.method)  # It may be one, as in `__bool__ = is_active`.
+            yield name, node.lineno, Source.method  # It may be one, as in `__bool__ = is_active`.
         case ast.Name(name, ast.Store()):
-            yield Field(name, node.lineno, Source.worked_out)
+            yield name, node.lineno, Source.worked_out
         case ast.ClassDef():
             pass  # Its fields are its own.
         case _:
@@ -176,16 +197,16 @@ def fields_set_by(method):
     for name, node, value in stores:
         rivals = [other for other_name, other, _ in stores if other_name == name and other not in defaults]
         if name is None:
-            yield Field("__setattr__", node.lineno, Source.method)  # It could be any field.
+            yield "__setattr__", node.lineno, Source.method  # It could be any field.
         else:
-            yield Field(name, node.lineno, source(name, value, node in defaults or (node in certain and rivals == [node])))
+            yield name, node.lineno, source(name, value, node in defaults or (node in certain and rivals == [node]))
 
     # A method such as `add_claim(self, amount)` is how the caller gives a record its claims.
     if method.name in ("__init__", "__post_init__") or len(parameters_in(nodes)) == 1:
         for changed in filter(None, map(changed_by, nodes)):
             for node in ast.walk(changed):
                 if isinstance(node, ast.Attribute) and ast.unparse(node.value) == "self":
-                    yield Field(node.attr, node.lineno, Source.worked_out)
+                    yield node.attr, node.lineno, Source.worked_out
 
 
 def stores_in(nodes):
@@ -217,13 +238,6 @@ def only_if_none(statement):
         case ast.If(ast.Compare(_, [ast.Is()], [ast.Constant(None)]), body):
             return sure_to_run(body)
     return []
-
-
-def fields_set_from_outside(tree, classes):
-    for node in ast.walk(tree):
-        match node:
-            case ast.Attribute(ast.Name(owner), name, ast.Store()) if any(each.name == owner for each in classes):
-                yield Field(name, node.lineno, Source.worked_out)
 
 
 def description(node):

@@ -17,10 +17,16 @@ pub data Module {
   comments: Map<Int, Comment>,  // By line.
 }
 
-pub data Comment { text: Text, is_alone: Bool }
+// The owner is the line of the file's function or class that it's in, or directly above.
+pub data Comment { text: Text, is_alone: Bool, owner: Int? }
 
 // A name that one of the file's classes gives its records.
-pub data Field { name: Text, line: Int, source: Source }
+pub data Field { name: Text, line: Int, source: Source, owner: Class }
+
+pub data Class {
+  line: Int,
+  has_keys: Bool,  // It's a TypedDict, whose fields are read as m["paid"] and not as m.paid.
+}
 
 pub fn Field.is_input(self) -> Bool { @source is :declared | :stored }
 

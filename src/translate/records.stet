@@ -26,6 +26,7 @@ fn Translator.is_own_method(self, name: Str) -> Bool {
 // file's classes agree about what `net` is.
 fn Translator.attribute(edit self, record: Binding, name: Str) -> Binding {
   fields = @module.fields.filter(field => field.name == name)
+  if record is :given(path, _) { @attributes.add(path + [Move.field(name)]) }
   if record is not :given(_, _) or fields.all(field => field.is_input()) {
     return @field(record, name)
   }

@@ -30,6 +30,7 @@ type Translator {
   shapes: List<Shape> = [],  // By StepId.
   known: Map<(Text, Text, Formula), Expr> = Map(),
   inputs: Map<List<Move>, StepId> = Map(),
+  attributes: Set<List<Move>> = Set(),  // The inputs that are read as m.paid, and not as m["paid"].
   constants: Map<Text, Binding> = Map(),
   counts: Map<IndexId, Expr> = Map(),
   holes: Int = 0,
@@ -167,13 +168,14 @@ fn Translator.input_label(self, path: [Move]) -> Label {
       else panic("a path starts at a parameter")
     commentary.on_parameter(@module, @function, parameter)
   } else {
-    commentary.on_field(@module, @function, field)
+    commentary.on_field(@module, @function, field, is_key: not @attributes.has(path[..at + 1]))
   }
 
   (name, meaning): (Text, Text) = match path[path.size - 1] {
     :field(_) | :item | :entry => (field, comment)
     :member(place, _) => ("{field}_{place + 1}", comment)
     :key => ("name", "The name of an entry in {field}.")
+    :count if at < path.size - 2 => ("n", "How many there are in one item of {field}.")
     :count => ("n", commentary.sentences(["How many there are in {field}: {comment}".trim_end()]))
     :has(other) => ("has_{other}", "Whether {other} is given.")
   }
