@@ -185,3 +185,26 @@ test "the length of an inner list isn't described as that of the outer one" with
       .contains("n₂[i]          How many there are in one item of rows.")
   })
 }
+
+test "the glossary doesn't say that no comment explains a value, where one does" with scenarios {
+  code = """
+    # The extra weight for making no claim
+    def bonus(claims):
+        if claims == 0:
+            return 2
+        else:  # The member has claimed
+            return 1
+    def f(members):
+        weights = []  # Each member's weight
+        for m in members:
+            weights.append(m.paid * bonus(m.claims))
+        return weights
+    """
+  with_files(code, `{"members": [{"paid": 5, "claims": 0}]}`, () => {
+    sheet = run_command("fee.py in.json --width 200").stdout
+    expect sheet.contains(
+      "The extra weight for making no claim. Otherwise: The member has claimed."
+    )
+    expect sheet.contains("weights[i]  Each member's weight.")
+  })
+}
