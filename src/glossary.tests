@@ -58,3 +58,60 @@ test "a description that is in no function or class goes to whichever input has 
   start = each("'x: It.'\ndef g(): pass", "# x: It.\n\ndef g(): pass", "def g(): pass\n# x: It.")
   expect meanings("{start}\n{body}", inputs, "x") == ["It."]
 }
+
+const every_kind_of_line = """
+  from decimal import Decimal
+  RATE = Decimal("0.1")
+  SEN = Decimal("0.01")
+  BANDS = [(9, 1), (99, 2)]
+  class Member:
+      paid: Decimal
+      def __init__(self, years):
+          self.years = years
+      @property
+      def net(self):
+          return self.paid - 1
+  def loyalty(years):
+      if years > 9:
+          return 3
+      elif years > 5:
+          return 2
+      else:
+          return 1
+  def f(members):
+      weights = []
+      by_years = \{}
+      parts = []
+      total = 0
+      for m in members:
+          if m.net > 0:
+              weight = m.net * loyalty(m.years)
+          else:
+              weight = 0
+          weights.append(weight * RATE)
+          by_years[m.years] = weight.quantize(SEN)
+          total += weight
+      for top, rate in BANDS:
+          parts.append(min(total, top) * rate)
+      return sum(weights) + sum(by_years.values()) + sum(parts)
+  """
+
+test "a comment beside or above any line that defines a value is on the sheet" {
+  set_time_limit(120s)
+  var lines = every_kind_of_line.lines().map(line => "{line}")
+  at = each(1..lines.size)
+  line = lines[at].trim()
+
+  // These define no value. A loop over a table leaves its comments to the lines in it.
+  if line.starts_with("class") or line.contains("__init__") or line.contains("in BANDS") { return }
+  lines[at] = each("{lines[at]}  # Noted", "# Noted\n{lines[at]}")
+  inputs = `{"members": [{"paid": 5, "years": 1}]}`
+  absorb.Trimmed { method, absorbed, .. } = absorb.trimmed(translated(lines.join("\n"), inputs))
+  words = method.introduction + (method.steps.values() + absorbed).map(step => meaning(step))
+  expect words.any(remark => remark.contains("Noted"))
+}
+
+test "a class's docstring describes its fields" {
+  code = "class A:\n '''Attributes:\n  x: It.\n '''\n x: int\ndef f(m): return m.x"
+  expect meanings(code, `{"m": {"x": 1}}`, "x") == ["It."]
+}
