@@ -29,6 +29,8 @@
   comment on its own line of the signature or of a class, or by `name: …` in a docstring or a comment.
   What is in or directly above another function is about that function. A class only describes its
   own fields, and only a `TypedDict` describes those that are read as `m["paid"]`.
+- A function is described by its docstring, or else by the comments on its first line. A comment on
+  `x = []` or `x = {}` describes the items that are added to it.
 - Symbols are the code's names. Names that differ only in capitals are numbered too.
 - The example decides whether an input is a number, a text, a list or a record, so each list that the
   result depends on needs at least one item. An entry that is read by `get` may be left out.

@@ -142,6 +142,7 @@ These values in the code are written into any formulas that use them:
 
       tmp (line 38)
       weights (line 52)
+      SEN (line 6)
 
 Worked example
 --------------

@@ -33,7 +33,7 @@ pub fn trimmed(original: Method) -> Trimmed {
 fn missing_names(before: Method, after: Method) -> List<Step> {
   var names = Set.of(after.steps.map((_, step) => step.name))
   before.steps.values().filter(step => {
-    is_named = step.origin is :assigned | :listed or step.formula is :input([_])
+    is_named = step.origin is :assigned | :constant | :listed or step.formula is :input([_])
     is_named and names.add(step.name)
   })
 }

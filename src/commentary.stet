@@ -1,6 +1,6 @@
 // Finds what the code's comments and docstrings say about a value. Nothing found is an empty text.
 import unicode
-import ./python { Function, Module, Parameter }
+import ./python { Field, Function, Module, Parameter }
 
 // Comments that are meant for a tool.
 const directives: List<Text> = ["!", "-*-", "coding:", "fmt:", "noqa", "pragma", "pylint:", "type:"]
@@ -66,18 +66,32 @@ pub fn on_parameter(module: Module, function: Function, parameter: Parameter) ->
   if comment.is_empty() { defining(parameter.name, general(module, function)) } else { comment }
 }
 
+// A function's docstring up to its list of parameters, or else the comments on its first line.
+pub fn on_function(module: Module, function: Function) -> List<Text> {
+  if not function.description.is_empty() { return introduction(function.description) }
+  remarks = [function.first_line, function.line].map(line => around(module, line, line))
+  [sentences(remarks)].filter(words => not words.is_empty())
+}
+
 // What its class says about a field, unless two classes have a field with that name.
 pub fn on_field(module: Module, function: Function, name: Str, is_key: Bool = false) -> Text {
   fields = module.fields.filter(
-    field => field.name == name and field.source is :declared and field.owner.has_keys == is_key
+    field => field.name == name and field.is_input() and field.owner.has_keys == is_key
   )
-  if fields is [field] {
-    own = around(module, field.line, field.line)
-    comment = if own.is_empty() { defining(name, owned_by(module, field.owner.line)) } else { own }
-    if not comment.is_empty() { return comment }
+  comment = if fields is [first, ..] and fields.all(field => field.owner == first.owner) {
+    in_class(module, fields.first_where(field => field.source is :declared) else first)
+  } else {
+    ""
   }
 
-  defining(name, general(module, function))
+  if comment.is_empty() { defining(name, general(module, function)) } else { comment }
+}
+
+fn in_class(module: Module, field: Field) -> Text {
+  has_own_line = module.fields.count(other => other.line == field.line) == 1
+  comment = if has_own_line { around(module, field.line, field.line) } else { "" }
+  if not comment.is_empty() { return comment }
+  defining(field.name, [field.owner.description] + owned_by(module, field.owner.line))
 }
 
 fn owned_by(module: Module, owner: Int?) -> List<Text> {

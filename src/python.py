@@ -41,7 +41,9 @@ def parse(source):
             warnings.simplefilter("ignore")
             tree = ast.parse(source)
         # ast also ends a line at a lone CR, and the comments' line numbers have to agree with it.
-        result = module(tree, comments(tree, source.replace(b"\r\n", b"\n").replace(b"\r", b"\n")))
+        source = source.replace(b"\r\n", b"\n").replace(b"\r", b"\n")
+        add_else_lines(tree, source.split(b"\n"))
+        result = module(tree, comments(tree, source))
         for part in result.functions + result.statements + result.fields:
             if depth(part) > MAX_DEPTH:
                 raise Problem(part.line, "this is nested too deeply, or has too long a chain of operators or elifs")
@@ -77,6 +79,14 @@ def comments(tree, source):
             owners.update((line, node.lineno) for line in range(first, node.end_lineno + 1))
     texts = {token.start[0]: token.string.lstrip("#:").strip() for token in tokens}
     return {line: Comment(text, line in alone, owners.get(line)) for line, text in texts.items()}
+
+
+def add_else_lines(tree, lines):
+    """ast doesn't keep the line of an `else`, which may have a comment."""
+    for node in ast.walk(tree):
+        if isinstance(node, ast.If) and node.orelse:
+            between = range(node.body[-1].end_lineno + 1, node.orelse[0].lineno + 1)
+            node.else_line = next((line for line in between if re.match(rb"\s*else\b", lines[line - 1])), None)
 
 
 def first_line(definition):
@@ -142,7 +152,7 @@ def all_fields(tree):
         if isinstance(node, ast.ClassDef):
             bases = [ast.unparse(base).rpartition(".")[2] for base in node.bases]
             has_keys = any(base == "TypedDict" or (base in classes and classes[base].has_keys) for base in bases)
-            classes[node.name] = Class(node.lineno, has_keys)
+            classes[node.name] = Class(node.lineno, description(node), has_keys)
             found += [Field(*field, classes[node.name]) for each in node.body for field in fields(each)]
     for node in ast.walk(tree):
         match node:
@@ -158,8 +168,7 @@ def fields(node):
             is_own = re.search(r"\b(ClassVar|init=False|(cached_)?property)\b(?!:)", ast.unparse(node))
             yield name, node.lineno, Source.worked_out if is_own else Source.declared
         case ast.FunctionDef(name, decorator_list=[decorator]) if ast.unparse(decorator) in PROPERTIES:
-            node.decorator_list = []
-            yield name, node.lineno, Source.getter(function(node))
+            yield name, node.lineno, Source.getter(function(node, is_getter=True))
         case ast.FunctionDef(name) | ast.AsyncFunctionDef(name):
             yield name, node.lineno, Source.method
             yield from fields_set_by(node)
@@ -249,7 +258,7 @@ def valid_text(text):
     return text.encode("utf-8", "backslashreplace").decode()
 
 
-def function(node):
+def function(node, is_getter=False):
     arguments = node.args
     positional = arguments.posonlyargs + arguments.args
     presets = [None] * (len(positional) - len(arguments.defaults)) + arguments.defaults + arguments.kw_defaults
@@ -257,8 +266,9 @@ def function(node):
         Parameter(argument.arg, argument.lineno, preset and code(preset))
         for argument, preset in zip(positional + arguments.kwonlyargs, presets)
     ]
-    is_plain = isinstance(node, ast.FunctionDef) and not (node.decorator_list or arguments.vararg or arguments.kwarg)
-    return Function(node.name, node.lineno, description(node), parameters, block(node.body), is_plain)
+    is_decorated = node.decorator_list and not is_getter
+    is_plain = isinstance(node, ast.FunctionDef) and not (is_decorated or arguments.vararg or arguments.kwarg)
+    return Function(node.name, node.lineno, first_line(node), description(node), parameters, block(node.body), is_plain)
 
 
 def block(nodes):
@@ -304,7 +314,7 @@ def statement(node):
         case ast.Raise(error):
             action = Action.refuse(reason(error.args[0] if isinstance(error, ast.Call) and error.args else None))
         case ast.Assert(test, message):
-            refusal = Statement(node.lineno, node.end_lineno, Action.refuse(reason(message)), [])
+            refusal = Statement(node.lineno, node.end_lineno, None, Action.refuse(reason(message)), [])
             action = Action.branch(Code.opposite(code(test)), [refusal], [])
         case ast.Continue():
             action = Action.next_item
@@ -315,7 +325,7 @@ def statement(node):
         case _:
             action = Action.other(quoted(node))
     mentions = [name.id for part in parts for name in ast.walk(part) if isinstance(name, ast.Name)]
-    return Statement(node.lineno, parts[-1].end_lineno, action, mentions)
+    return Statement(node.lineno, parts[-1].end_lineno, getattr(node, "else_line", None), action, mentions)
 
 
 def reason(message):

@@ -25,6 +25,7 @@ pub data Field { name: Text, line: Int, source: Source, owner: Class }
 
 pub data Class {
   line: Int,
+  description: Text,
   has_keys: Bool,  // It's a TypedDict, whose fields are read as m["paid"] and not as m.paid.
 }
 
@@ -40,6 +41,7 @@ pub type Source =
 pub data Function {
   name: Text,
   line: Int,
+  first_line: Int,  // That of its first decorator, if it has any.
   description: Text,
   parameters: List<Parameter>,
   body: List<Statement>,
@@ -52,6 +54,7 @@ pub data Parameter { name: Text, line: Int, preset: Code? }
 pub data Statement {
   line: Int,
   last_line: Int,
+  else_line: Int?,
   action: Action,
   mentions: List<Text>,  // A variable is here as many times as it's written.
 }

@@ -59,14 +59,23 @@ fn Translator.branch(
   test = @test(code)
   @visit(test)
   taken = @run_if(test, @place.comment, body)
-  skipped = @run_if(test.negated(), "", otherwise)
+  on_else = if statement.else_line is some(line) {
+    commentary.around(@module, line, line)
+  } else {
+    ""
+  }
+
+  skipped = @run_if(test.negated(), on_else, otherwise)
 
   @place.line = statement.line
   @place.comment = commentary.above(@module, statement.line)
   remark = commentary.beside(@module, statement.line, statement.last_line)
   var ways = List<Way>()
   if taken is some(names) { ways.push(Way { test, names, remark }) }
-  if skipped is some(names) { ways.push(Way { test: :truth(true), names }) }
+  if skipped is some(names) {
+    ways.push(Way { test: :truth(true), names, remark: on_else })
+  }
+
   @join(ways)
 }
 

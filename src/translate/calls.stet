@@ -96,7 +96,7 @@ fn Translator.check_not_inside(self, function: Function) {
 fn Translator.followed(edit self, function: Function, take names: Names) -> Binding {
   caller = replace(edit @place, Place { names, flow: Flow { outer: @scope() } })
   result = @run_function(function)
-  summary = commentary.introduction(function.description).first_items(1)
+  summary = commentary.on_function(@module, function).first_items(1)
   meaning = commentary.sentences(summary + [@place.comment])
   named = @named(Label { name: function.name, meaning, origin: :returned }, result)
   @place = caller

@@ -194,7 +194,7 @@ fn Translator.dictionary_call(edit self, dictionary: Binding, call: Call) -> Bin
 
 fn Translator.set_entry(edit self, name: Str, key_code: Code, value: Binding) {
   key = @value(key_code)
-  named = @named(entry_label(@label(name), key), value)
+  named = @named(entry_label(@item_label(name), key), value)
   if @place.names.get(name) is some(:growing(serial, :dictionary(:items(pairs))))
       and not @seen.has(serial) {
     @place.names[name] = :growing(serial, :dictionary(:items(@with_entry(copy pairs, key, named))))

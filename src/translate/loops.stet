@@ -226,8 +226,11 @@ fn Translator.end_growing(
 // it. So no other name can be left holding an out-of-date list.
 fn Translator.start_growing(edit self, target: Code, code: Code) {
   match (target, code) {
-    (:variable(name), :sequence([]) | :dictionary([])) =>
-      @place.names[name] = :growing(Int(@new_hole()), copy @place.names[name])
+    (:variable(name), :sequence([]) | :dictionary([])) => {
+      serial = Int(@new_hole())
+      @list_comments[serial] = @place.comment
+      @place.names[name] = :growing(serial, copy @place.names[name])
+    }
     (:sequence(targets), :sequence(codes)) => for at, part in targets {
       @start_growing(part, codes[at])
     }
@@ -235,8 +238,15 @@ fn Translator.start_growing(edit self, target: Code, code: Code) {
   }
 }
 
+// In `shares = []  # what each member gets`, the comment is about the items that are added later.
+fn Translator.item_label(self, name: Str) -> Label {
+  label = @label(name)
+  some(:growing(serial, _)) = @place.names.get(name) else return label
+  Label { ..label, meaning: commentary.sentences([@list_comments[serial], label.meaning]) }
+}
+
 fn Translator.append(edit self, name: Str, code: Code) {
-  item = @named(@label(name), @value(code))
+  item = @named(@item_label(name), @value(code))
   if @place.names.get(name) is some(:growing(serial, :items(items))) and not @seen.has(serial) {
     @place.names[name] = :growing(serial, :items(copy items + [item]))
     return

@@ -34,7 +34,8 @@ type Translator {
   constants: Map<Text, Binding> = Map(),
   counts: Map<IndexId, Expr> = Map(),
   holes: Int = 0,
-  seen: Set<Int> = Set(),  // The growing lists that have been read.
+  list_comments: Map<Int, Text> = Map(),  // What was said of each growing list when it was empty.
+  seen: Set<Int> = Set(),                 // The growing lists that have been read.
   stops: List<Stop> = [],
   obvious_stops: List<Stop> = [],
   visits: List<Visit> = [],
@@ -70,7 +71,7 @@ pub fn translate(module: Module, function: Function, example: Example) -> Method
     name: function.name,
     line: function.line,
     introduction: commentary.introduction(module.description)
-      + commentary.introduction(function.description),
+      + commentary.on_function(module, function),
     steps: translator.steps,
     counts: translator.counts,
     outputs,
