@@ -208,3 +208,10 @@ test "the glossary doesn't say that no comment explains a value, where one does"
     expect sheet.contains("weights[i]  Each member's weight.")
   })
 }
+
+test "a text with a character that can't be seen doesn't look like the text without it"
+    with scenarios {
+  with_files("def f(tier):\n return 2 if tier == 'gold' else 1", `{"tier": "gold\u200b"}`, () => {
+    expect run_command("fee.py in.json").stdout.contains(`because "gold\u{200b}" ≠ "gold"`)
+  })
+}
