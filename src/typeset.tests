@@ -1,3 +1,4 @@
+import unicode
 import ./expression { IndexId, whole }
 
 const a = Expr.value(StepId(0), [])
@@ -50,4 +51,27 @@ test "a mixture of and, or and not keeps its brackets" {
 test "a long row is broken before an operator" {
   pieces = style().pieces(:subtract(:add(whole(1000), whole(2000)), :add(a, b)))
   expect block.wrapped(pieces, 12).printed() == "1,000\n + 2,000\n − (a + b)\n"
+}
+
+// What a reader can make out. Every blank looks like a space, and some characters aren't drawn at
+// all.
+fn as_seen(words: Str) -> Text {
+  var seen = ""
+  for char in words.chars {
+    if unicode.category(char).label == "Zs" {
+      seen.push(' ')
+    } else if not unicode.is_default_ignorable(char) {
+      seen.push_char(char)
+    }
+  }
+
+  seen
+}
+
+test "each character of a text can be seen, is safe to print, and is written like no other" {
+  var seen = Set.of([quoted("")])
+  for code in 0..0x1_0000 {
+    shown = quoted("{Char.of(u32(code)) else continue}")
+    expect seen.add(as_seen(shown)) and not shown.chars.any(char => char.is_unsafe_to_print())
+  }
 }
