@@ -32,6 +32,7 @@
 - A function is described by its docstring, or else by the comments on its first line. A comment on
   `x = []` or `x = {}` describes the items that are added to it.
 - Symbols are the code's names. Names that differ only in capitals are numbered too.
+- In a text, a character that can't be seen is written by its number, as in `"gold\u{200b}"`.
 - The example decides whether an input is a number, a text, a list or a record, so each list that the
   result depends on needs at least one item. An entry that is read by `get` may be left out.
   A name that the function doesn't take is refused.

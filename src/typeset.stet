@@ -1,5 +1,5 @@
 // Lays an expression out as mathematics, with stacked fractions and raised powers.
-import printf
+import unicode
 import ./block { Block, beside, text }
 import ./brackets { Mark }
 import ./expression { Expr, StepId }
@@ -92,9 +92,18 @@ pub fn Style.side(self, expr: Expr) -> List<Block> {
   if expr.is_test() { bracketed(@pieces(expr)) } else { @pieces(expr) }
 }
 
+// A character that can't be seen, or that could pass for a space, is written by its number.
 pub fn quoted(words: Str) -> Text {
-  escaped = words.replace("\\", "\\\\").replace("\"", "\\\"")
-  "\"{printf.replace_control_chars(escaped)}\""
+  var escaped = ""
+  for char in words.chars {
+    is_hidden = char.is_unsafe_to_print()
+      or unicode.is_default_ignorable(char)
+      or (unicode.category(char).label == "Zs" and char != ' ')
+    if char is '\\' | '"' { escaped.push('\\') }
+    if is_hidden { escaped.add("\\u\{{Int(char).hex(1)}}") } else { escaped.push_char(char) }
+  }
+
+  "\"{escaped}\""
 }
 
 pub fn bracketed(take pieces: List<Block>) -> List<Block> {

@@ -13,7 +13,7 @@ fn drawn(expr: Expr) -> Text { style().row(expr).printed().trim_suffix("\n") }
 
 expect drawn(:value(StepId(0), [:add(i, whole(1)), i])) == "a[i + 1; i]"
 expect drawn(:call(:min, [whole(1000), whole(-2)])) == "min(1,000; −2)"
-expect drawn(:words("a \"b\"\n")) == "\"a \\\"b\\\"\u{fffd}\""
+expect drawn(:words("a \"b\"\n")) == "\"a \\\"b\\\"\\u\{a}\""
 
 test "a fraction's bar stands in for brackets, and the main bar is the longest" {
   expect drawn(:divide(:add(a, b), :divide(a, b))) == """
