@@ -215,3 +215,14 @@ test "a text with a character that can't be seen doesn't look like the text with
     expect run_command("fee.py in.json").stdout.contains(`because "gold\u{200b}" ≠ "gold"`)
   })
 }
+
+test "a figure whose digits double with each pass is refused, and isn't worked on for ever"
+    with scenarios {
+  code = "def root(a):\n x = a\n for _ in range(30):\n  x = (x + a / x) / 2\n return x"
+  with_files(code, `{"a": 2}`, () => {
+    expect run_command("fee.py in.json") == CommandResult {
+      exit_code: 1,
+      stderr: "review-sheet: fee.py:4: with the example's figures, this has too many digits to work out exactly\n",
+    }
+  })
+}
