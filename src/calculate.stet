@@ -87,6 +87,9 @@ table is_related(relation: Relation, order: Int) -> Bool {
 pub fn number(expr: Expr) -> Ratio {
   claim if succeeds and is_arithmetic(expr) { result.is_exactly(top(expr), bottom(expr)) }
 
+  // No operation starts from a figure of unlimited size, so none takes unlimited time.
+  claim if succeeds { not result.is_too_long() }
+
   match expr {
     :number(figure) | :worked(figure) => figure
     :negate(inner) => number(inner).negated()

@@ -45,6 +45,11 @@ pub fn Ratio.is_negative(self) -> Bool { @top.negative }
 pub fn Ratio.is_zero(self) -> Bool { @top.is_zero() }
 pub fn Ratio.is_whole(self) -> Bool { @bottom.to_int() == 1 }
 
+// A digit takes less than four bits, so this leaves room for `max_power_digits`.
+pub fn Ratio.is_too_long(self) -> Bool {
+  max(@top.magnitude.bit_length(), @bottom.magnitude.bit_length()) > 4 * max_power_digits
+}
+
 // Returns none for a fraction, or a number that is too large.
 pub fn Ratio.to_int(self) -> Int? {
   if @is_whole() { @top.to_int() } else { none }
