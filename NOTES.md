@@ -57,5 +57,6 @@
   builds, a position outside a list that it builds, a negative position in an input list (unless it's
   written out, as in `xs[-1]`), and `//` or `%` of a negative number in a file that imports decimal.
   It also lists those that raise an error in a generator which `any`, `all`, `in` or `zip` may not finish.
-- A power or an exponent that gives more than about 100,000 digits is refused. So is code that is
-  nested too deeply to pass from Python, such as a chain of more than about 115 `elif`s.
+- An example is refused if an exact figure needs more than about 100,000 digits, as a large power or
+  twenty passes of Newton's method may. So is code that is nested too deeply to pass from Python,
+  such as a chain of more than about 115 `elif`s.

@@ -13,7 +13,7 @@ pub table Fault     | message: Str {
   empty_list        | "takes the smallest or the largest of an empty list"
   missing_key       | "looks up a key that isn't there"
   not_in_table      | "looks up a key or a position that isn't there"
-  too_large         | "has a power with too many digits to work out"
+  too_large         | "has too many digits to work out exactly"
 }
 
 // A line of the worked example: what is printed, and the figure that is printed after it.
@@ -90,7 +90,7 @@ pub fn number(expr: Expr) -> Ratio {
   // No operation starts from a figure of unlimited size, so none takes unlimited time.
   claim if succeeds { not result.is_too_long() }
 
-  match expr {
+  outcome = match expr {
     :number(figure) | :worked(figure) => figure
     :negate(inner) => number(inner).negated()
     :add(left, right) | :subtract(left, right) | :multiply(left, right) | :divide(left, right) => {
@@ -109,6 +109,9 @@ pub fn number(expr: Expr) -> Ratio {
     :call(function, arguments) => apply(function, arguments.map(argument => number(argument)))
     else => panic("the translation only puts a number here")
   }
+
+  if outcome.is_too_long() { fail Fault.too_large }
+  outcome
 }
 
 fn power(base: Ratio, exponent: Ratio) -> Ratio {
