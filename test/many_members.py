@@ -1,0 +1,43 @@
+#!/usr/bin/env python3
+"""Usual ways of writing a calculation, each on many members. Each takes a few seconds at most.
+
+One whose time grows much faster than the number of members takes minutes, and is stopped.
+"""
+import json
+import random
+import subprocess
+from pathlib import Path
+
+CPU_SECONDS = 30
+
+LOOKUPS = [
+    "return [paid[m.name] for m in members]",
+    "return [claims.get(m.name, 0) for m in members]",
+    "return [m.paid for m in members if m.name not in lapsed]",
+    "weights = {m.name: m.paid for m in members if m.claims > 9}\n return [weights.get(m.name, 0) for m in members]",
+    "names = [m.name for m in members]\n return [name in names for name in lapsed]",
+]
+FRACTIONS = [
+    "total = sum(m.claims / m.paid for m in members)\n return [round(m.paid / total, 2) for m in members]",
+    "total = sum(1 / m.paid for m in members)\n return [m.paid * total - m.claims for m in members]",
+    "left = 0\n for m in members: left = max(left + m.claims / m.paid - 0.05, 0)\n return left",
+]
+
+
+def inputs(count):
+    draw = random.Random(0).randint
+    members = [{"name": f"M{n}", "paid": draw(50_000, 500_000) / 100, "claims": draw(0, 500)} for n in range(count)]
+    return {
+        "members": members,
+        "paid": {member["name"]: member["paid"] for member in members},
+        "claims": {member["name"]: member["claims"] for member in members[::2]},
+        "lapsed": [member["name"] for member in members[::-1]],
+    }
+
+
+for bodies, count in [(LOOKUPS, 30_000), (FRACTIONS, 10_000)]:
+    Path("members.json").write_text(json.dumps(inputs(count)))
+    for body in bodies:
+        Path("code.py").write_text(f"def f(members, paid, claims, lapsed):\n {body}\n")
+        done = subprocess.run(f'ulimit -t {CPU_SECONDS}; "$PROGRAM" code.py members.json', shell=True, stdout=subprocess.DEVNULL)
+        assert done.returncode == 0, f"no sheet for {count} members in {CPU_SECONDS} s: {body}"
