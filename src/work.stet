@@ -29,7 +29,11 @@ type Worker {
   method: read Method,
   example: read Example,
   workings: Map<StepId, Map<List<Int>, Working>>,
+  directories: Map<Aggregate, Directory> = Map(),
 }
+
+// Where each item first appears among the first `size` positions of a list that is often searched.
+type Directory { size: Int = 0, positions: Map<Figure, Int> = Map() }
 
 pub fn work(method: Method, example: Example) -> Worked {
   var worker = Worker { method, example, workings: Map.of(method.steps.keys(), id => (id, Map())) }
@@ -277,7 +281,8 @@ fn Worker.gathered(edit self, aggregate: Aggregate, take at: Positions) -> Worki
 // Stops at the first position that settles the answer, which is the only reason that it gives.
 fn Worker.searched(edit self, aggregate: Aggregate, take at: Positions) -> Working {
   settling = aggregate.gather != :all_of
-  for position in 1..=@count(aggregate.index, at) {
+  count = @count(aggregate.index, at)
+  for position in @first_candidate(aggregate, count, at)..=count {
     at[aggregate.index] = position
     var reasons = List<Expr>()
     if @decide(aggregate.filter, at, edit reasons)
@@ -290,6 +295,46 @@ fn Worker.searched(edit self, aggregate: Aggregate, take at: Positions) -> Worki
 
   if aggregate.gather == :position { fail calculate.Fault.missing_key }
   Working { line: Line(:truth(not settling)) }
+}
+
+// Where a search can start. If each member is looked up in the same list, it's only read once.
+fn Worker.first_candidate(edit self, aggregate: Aggregate, count: Int, at: Positions) -> Int {
+  method = @method
+  :compare(:equal, item, wanted) = aggregate.term else return 1
+  is_same_list = [item, aggregate.filter, method.counts[aggregate.index]].all(
+    expr => counters(expr).all(index => index == aggregate.index)
+  )
+  if aggregate.gather == :all_of or not is_same_list or counters(wanted).has(aggregate.index) {
+    return 1
+  }
+
+  if not @directories.has(aggregate) { @directories[aggregate] = Directory {} }
+  loop {
+    // As in a plain search, nothing is worked out that the answer doesn't depend on.
+    if not @directories[aggregate].positions.is_empty() {
+      figure = calculate.calculate(@filled(wanted, at))
+      if @directories[aggregate].positions.get(figure) is some(position) { return position }
+    }
+
+    next = @directories[aggregate].size + 1
+    if next > count { return next }
+    here = moved(Map(), aggregate.index, next)
+    if calculate.holds(@filled(aggregate.filter, here)) {
+      figure = calculate.calculate(@filled(item, here))
+      _ = @directories[aggregate].positions.get_or_insert(figure, next)
+    }
+
+    @directories[aggregate].size = next
+  }
+}
+
+fn counters(expr: Expr) -> List<IndexId> {
+  var found = List<IndexId>()
+  expr.each_part(part => {
+    if part is :index(index) { found.push(index) }
+  })
+
+  found
 }
 
 fn Worker.repeated(edit self, aggregate: Aggregate, take at: Positions) -> Working {

@@ -542,6 +542,16 @@ test "a dictionary among the inputs can be looped over and looked up" {
   expect of_tables("return [paid[m.name] for m in members]") fails Problem { line: some(3), .. }
 }
 
+test "a list that is searched again and again gives the answers of a plain search" (
+  xs: List<u8>,
+  ys: List<u8>,
+) {
+  (items, wanted) = (xs.map(x => Int(x) % 5) + [1], ys.map(y => Int(y) % 6) + [1])
+  code = "def f(xs, ys):\n return [y in [x for x in xs if x != 2] for y in ys]"
+  expect results(code, "\{\"xs\": {items}, \"ys\": {wanted}}")
+    == wanted.map(y => if y != 2 and items.has(y) { "yes" } else { "no" }).join(" ")
+}
+
 test "an entry that has a fallback needn't be in the example" {
   expect of_tables("return paid.get('Raj', 7), [m.get('branch', 'KL') for m in members]")
     == `7 "KL" "KL"`
