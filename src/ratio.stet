@@ -63,13 +63,19 @@ pub fn Ratio.negated(self) -> Ratio {
 
 pub fn Ratio.abs(self) -> Ratio { Ratio { top: @top.abs(), bottom: @bottom } }
 
+// The four operations cancel before they multiply. A common factor of two long numbers takes long
+// to find, and a total over many members is long, but what it's combined with seldom is.
 pub fn Ratio.plus(self, other: Ratio) -> Ratio {
   claim result.is_exactly(
     @top.value() * other.bottom.value() + other.top.value() * @bottom.value(),
     @bottom.value() * other.bottom.value(),
   )
 
-  reduced(@top.mul(other.bottom).add(other.top.mul(@bottom)), @bottom.mul(other.bottom))
+  // Only a factor that the two bottoms share can cancel.
+  shared = @bottom.magnitude.gcd(other.bottom.magnitude).to_integer()
+  (mine, theirs) = (exact_quotient(@bottom, shared), exact_quotient(other.bottom, shared))
+  part = reduced(@top.mul(theirs).add(other.top.mul(mine)), shared)
+  Ratio { top: part.top, bottom: part.bottom.mul(mine.mul(theirs)) }
 }
 
 pub fn Ratio.minus(self, other: Ratio) -> Ratio {
@@ -78,13 +84,14 @@ pub fn Ratio.minus(self, other: Ratio) -> Ratio {
     @bottom.value() * other.bottom.value(),
   )
 
-  reduced(@top.mul(other.bottom).sub(other.top.mul(@bottom)), @bottom.mul(other.bottom))
+  @plus(other.negated())
 }
 
 pub fn Ratio.times(self, other: Ratio) -> Ratio {
   claim result.is_exactly(@top.value() * other.top.value(), @bottom.value() * other.bottom.value())
 
-  reduced(@top.mul(other.top), @bottom.mul(other.bottom))
+  (first, second) = (reduced(@top, other.bottom), reduced(other.top, @bottom))
+  Ratio { top: first.top.mul(second.top), bottom: first.bottom.mul(second.bottom) }
 }
 
 pub fn Ratio.over(self, other: Ratio) -> Ratio? {
@@ -94,7 +101,8 @@ pub fn Ratio.over(self, other: Ratio) -> Ratio? {
   }
 
   if other.is_zero() { return none }
-  reduced(@top.mul(other.bottom), @bottom.mul(other.top))
+  top = if other.is_negative() { other.bottom.neg() } else { other.bottom }
+  @times(Ratio { top, bottom: other.top.abs() })
 }
 
 // Returns -1, 0 or 1 as this number is less than, equal to or greater than the other.

@@ -23,3 +23,11 @@ test "equal values are ==, however they were reached" (a: i32, b: i32, c: i32) {
   expect quotient.times(whole(b)) == whole(a)
   expect quotient.plus(whole(c)).minus(quotient) == whole(c)
 }
+
+test "each operation leaves its answer in lowest terms" (p: i8, q: i8, r: i8, s: i8) {
+  a = whole(p).over(whole(q)) else return
+  b = whole(r).over(whole(s)) else return
+  for answer in [a, a.plus(b), a.minus(b), a.minus(a), a.times(b), a.over(b) else a] {
+    expect answer == reduced(answer.top, answer.bottom)
+  }
+}
