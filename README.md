@@ -52,8 +52,8 @@ leaving a loop over the inputs early, and roots, whose figures couldn't be exact
   exponent is only ever on a symbol, a number or a bracket, and `and` never meets `or` without one.
   A function's arguments and a symbol's subscripts each count as a formula of their own. Drawing a
   formula, breaking it over lines, and the brackets just after a ∑ or a step's = are only tested.
-- No two steps or counters are given the same symbol. That a reused variable becomes several steps is
-  only tested.
+- No two steps or counters are given the same symbol, though letters from different alphabets may look
+  alike. That a reused variable becomes several steps is only tested.
 - The figure that ends a line of the worked example is what that line's figures come to, and on a line
   with only +, −, × and ÷ that is exact. Putting the right figures into the line, deciding its tests,
   and display are only tested.
@@ -61,8 +61,10 @@ leaving a loop over the inputs early, and roots, whose figures couldn't be exact
   `min` and `max` give the one that their names promise, and a whole power is exact. Passing them a
   line's figures, and which of them a `quantize` or a `round` in the code stands for, are only tested.
 
+None of these says that a sheet is made. That valid code and examples aren't refused is only tested.
+
 **Checked on every run:** the example has the same results before and after temporary values are
-absorbed, and cancelling a fraction leaves no remainder.
+absorbed, cancelling a fraction leaves no remainder, and no figure is too long to work with.
 
 **Only tested:** that the formulas say what the code does, that other code is refused, that the code is
 never run, and the glossary.
@@ -70,7 +72,12 @@ never run, and the glossary.
 test/against_python.py makes random calculations, half of them on records, dictionaries, texts and
 `Decimal`. It reads each printed sheet back, with its lines both whole and broken, and takes each
 function to mean what the sheet says of it. The formulas and the listed exceptions have to agree with
-Python on the example and on six other inputs, and each worked line has to follow from its formula.
+Python on the example and on six other inputs, and each worked line has to follow from its formula. A
+value that the sheet says has no effect is changed, and Python has to get the same results.
+
+test/changed_names.py and test/hidden_rules.py run files in which other code may change a constant or
+a field. There has to be a sheet just when it doesn't.
 
 **Not seen at all:** anything outside the one file. A field that an imported class works out is shown
-as an input, and so is one that a library's decorator or base class changes.
+as an input, and so is one that a library's decorator or base class changes. A table that a library's
+function changes is shown as it's written.
