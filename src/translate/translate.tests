@@ -547,7 +547,7 @@ test "a list that is searched again and again gives the answers of a plain searc
   ys: List<u8>,
 ) {
   (items, wanted) = (xs.map(x => Int(x) % 5) + [1], ys.map(y => Int(y) % 6) + [1])
-  code = "def f(xs, ys):\n return [y in [x for x in xs if x != 2] for y in ys]"
+  code = "def f(xs, ys):\n kept = [x for x in xs if x != 2]\n return [y in kept for y in ys]"
   expect results(code, "\{\"xs\": {items}, \"ys\": {wanted}}")
     == wanted.map(y => if y != 2 and items.has(y) { "yes" } else { "no" }).join(" ")
 }
