@@ -1,25 +1,7 @@
 # Notes
 
 ## Open questions about the spec
-- **Where do the worked example's figures come from?** The spec doesn't say. They come from a JSON
-  file that is given beside the code, with one entry for each of the function's parameters.
-- **Is "exactly" the mathematics, or the computer's floating point?** It is taken as the mathematics:
-  0.1 is one tenth. Python's floats can differ in the last digits, and so at a rounding tie or a
-  threshold: `int(0.29 * 100)` is 28, and the sheet has 29. Each sheet says so. A Decimal precision
-  that `main` sets is ignored too, however low. Should the sheet name it, or the file be refused?
-- **Which class does a record belong to?** Python code doesn't say, and the example is only JSON. If
-  the file's one definition of `net` is a `@property`, every `m.net` is taken to be that property,
-  even if `m` is of an imported class. The same goes for a field's comment, and if two classes have
-  the field, neither comment is used. The alternative is to require type annotations.
-- **Is a parameter's default a part of the method?** If the example leaves `rate=0.1` out, the sheet
-  shows it as a fixed figure, though a caller may pass another. The alternative is to show it as an input.
-- **May the sheet trust code that it can't see?** It does. A table that is changed by a library's
-  function, as in `bisect.insort(BANDS, …)`, by another file, by `globals()` or from inside another
-  list or dictionary, is shown as it's written. The alternative is to refuse any file that hands a
-  table on, even to print it.
-- **Should every comment be on the sheet?** One that belongs to no value isn't, as on a `raise`, a list
-  that only filters the members, or a loop over a table. Each entry of a dictionary that is written
-  over several lines gets all of its comments, with their line numbers.
+None.
 
 ## Rules that must always hold
 1. A bracket is dropped only where the formula means the same without it.
@@ -32,6 +14,14 @@
 6. The code under review is read, and never run.
 
 ## Other rules that a user would notice
+- The worked example's figures come from a JSON file that is given beside the code.
+- "Exactly" means the mathematics: 0.1 is one tenth. Python's floats can differ in the last digits, and
+  so at a rounding tie or a threshold: `int(0.29 * 100)` is 28, and the sheet has 29. Each sheet says so.
+- If the file's only definition of `net` is a `@property`, every `m.net` is that property, even if `m`
+  is of an imported class. The same goes for a field's comment, and if two classes have the field,
+  neither comment is used.
+- Code that can't be seen is trusted. A table that is changed by a library's function, by another file,
+  by `globals()` or from inside another list or dictionary, is shown as it's written.
 - A value keeps its own line if it has a comment, is used twice, is a named figure or test, is a sum
   or a list of cases, is the same for every member, or would make a formula exceed six symbols and
   numbers or stack a fraction in a fraction. The sheet lists the names that were absorbed or unused.

@@ -78,6 +78,7 @@ value that the sheet says has no effect is changed, and Python has to get the sa
 test/changed_names.py and test/hidden_rules.py run files in which other code may change a constant or
 a field. There has to be a sheet just when it doesn't.
 
-**Not seen at all:** anything outside the one file. A field that an imported class works out is shown
-as an input, and so is one that a library's decorator or base class changes. A table that a library's
-function changes is shown as it's written.
+**Trusted, and not seen at all:** anything outside the one file. A field that an imported class works
+out is shown as an input, and so is one that a library's decorator or base class changes. A table is
+shown as it's written even if a library's function (`bisect.insort`), another file or `globals()`
+changes it, or if it's changed from inside another list or dictionary.
