@@ -226,3 +226,18 @@ test "a figure whose digits double with each pass is refused, and isn't worked o
     }
   })
 }
+
+test "a low Decimal precision is refused, and the usual one is ignored" with scenarios {
+  start = "from decimal import Decimal, getcontext\n"
+  share = "def share(surplus, n):\n    return Decimal(surplus) / Decimal(n)\n"
+  low = "def main():\n    getcontext().prec = 4\n    print(share(123456, 7))\n"
+  with_files(start + share + low, `{"surplus": 123456, "n": 7}`, () => {
+    refusal = run_command("fee.py in.json")
+    expect refusal.exit_code == 1 and refusal.stdout == ""
+    expect refusal.stderr.contains("fee.py:5: ") and refusal.stderr.contains("precision")
+
+    scenarios.write_file("fee.py", start + "getcontext().prec = 28\n" + share)
+    sheet = run_command("fee.py in.json").stdout
+    expect sheet.contains("Formula (1), from line 4.") and sheet.contains("share  ≈ 17,636.5714\n")
+  })
+}
