@@ -76,7 +76,8 @@ Python on the example and on six other inputs, and each worked line has to follo
 value that the sheet says has no effect is changed, and Python has to get the same results.
 
 test/changed_names.py and test/hidden_rules.py run files in which other code may change a constant or
-a field. There has to be a sheet just when it doesn't.
+a field. There has to be a sheet just when it doesn't. test/precision.py does the same for files that
+may set the precision of Decimals.
 
 **Trusted, and not seen at all:** anything outside the one file. A field that an imported class works
 out is shown as an input, and so is one that a library's decorator or base class changes. A table is

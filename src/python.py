@@ -9,6 +9,7 @@ import tokenize
 import warnings
 
 from python_changes import changed_by, changed_names
+from python_precision import USUAL_DIGITS, Precision
 from stet import (
     Action, Class, Code, Comment, Comprehension, Field, Function, Loop, Module, Operator, Parameter, Problem,
     Source, Statement,
@@ -39,7 +40,7 @@ def parse(source):
     try:
         with warnings.catch_warnings():
             warnings.simplefilter("ignore")
-            tree = ast.parse(source)
+            tree = without_precision(ast.parse(source))
         # ast also ends a line at a lone CR, and the comments' line numbers have to agree with it.
         source = source.replace(b"\r\n", b"\n").replace(b"\r", b"\n")
         add_else_lines(tree, source.split(b"\n"))
@@ -54,6 +55,13 @@ def parse(source):
         raise Problem(None, f"this isn't valid Python: {error}") from None
     except (RecursionError, MemoryError):
         raise Problem(None, "the code is nested too deeply for Python to read") from None
+
+
+def without_precision(tree):
+    precision = Precision(tree)
+    if line := precision.doubtful_line():
+        raise Problem(line, f"the precision of Decimals can only be set to a written whole number, {USUAL_DIGITS} or more")
+    return precision.visit(tree)
 
 
 def depth(value):

@@ -244,7 +244,7 @@ test "a way of rounding is half to even if it's left out, and is refused if it i
 test "a rounding has to say which way it goes, if the file may change the default" {
   main = each(
     "def main(): getcontext().rounding = ROUND_UP",
-    "if __name__ == '__main__': setcontext(BasicContext)",
+    "if __name__ == '__main__': setcontext(Context(rounding=ROUND_UP))",
     "def main():\n with localcontext(rounding=ROUND_UP): pass",
   )
   start = "from decimal import *\ndef g(a):\n return"
