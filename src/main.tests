@@ -241,3 +241,21 @@ test "a low Decimal precision is refused, and the usual one is ignored" with sce
     expect sheet.contains("Formula (1), from line 4.") and sheet.contains("share  ≈ 17,636.5714\n")
   })
 }
+
+test "any isn't worked out for a member after the one who decides it" with scenarios {
+  code = "def flagged(members):\n    return any(m['claims'] / m['paid'] > 1 for m in members)\n"
+  (decider, zero) = (`{"claims": 300, "paid": 100}`, `{"claims": 0, "paid": 0}`)
+  with_files(code, "\{\"members\": [{decider}, {zero}]}", () => {
+    expect run_command("fee.py in.json").stdout.contains("""
+                                          300
+           any = yes   because i = 1 and ───── > 1
+                                          100
+      """)
+
+    scenarios.write_file("in.json", "\{\"members\": [{zero}, {decider}]}")
+    expect run_command("fee.py in.json") == CommandResult {
+      exit_code: 1,
+      stderr: "review-sheet: fee.py:2: with the example's figures, this divides by zero\n",
+    }
+  })
+}
