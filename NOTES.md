@@ -46,6 +46,9 @@ None.
   other than those that build, print or hash a record.
 - An example on which the code would raise an error, or divide by zero, is refused. A record's field
   that nothing is worked out from may be missing. An error from mixing Decimals with floats isn't seen.
+- `any`, `all` and `in` work a generator only as far as the item that decides them, so an error after it
+  doesn't count. If the sheet lists that error as a case it doesn't cover, the worked example says why
+  it applies all the same. If no item decides, all are worked out, even those that a `zip` would drop.
 - The worked example shows every position that the result needs, however long the lists are.
 - A figure is displayed rounded half away from zero, and to at least three digits. Numbers from the
   code or the example are displayed in full.

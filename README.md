@@ -77,7 +77,7 @@ value that the sheet says has no effect is changed, and Python has to get the sa
 
 test/changed_names.py and test/hidden_rules.py run files in which other code may change a constant or
 a field. There has to be a sheet just when it doesn't. test/precision.py does the same for files that
-may set the precision of Decimals.
+may set the precision of Decimals, and test/searches.py for examples that may stop an `any` or an `all`.
 
 **Trusted, and not seen at all:** anything outside the one file. A field that an imported class works
 out is shown as an input, and so is one that a library's decorator or base class changes. A table is

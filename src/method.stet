@@ -11,9 +11,11 @@ pub data Method {
   counts: Map<IndexId, Expr>,  // Each counter runs from 1 to this.
   outputs: List<Output>,
   stops: List<Stop>,
-  // The example has to avoid these too, but the sheet doesn't list them.
-  obvious_stops: List<Stop>,
+  // What the example has to avoid: those stops, and some that are too obvious for the sheet to
+  // list.
+  checks: List<Stop>,
   visits: List<Visit>,
+  searches: Map<GeneratorId, Aggregate>,  // These only ask a generator for items until one decides.
   // The values that the formulas may draw on without their symbols, as they do on a list's length.
   drawn_on: Set<Text>,
 }
@@ -111,7 +113,12 @@ pub fn Formula.mapped(self, change: fn(Expr) -> Expr) -> Formula {
 pub data Output { keys: List<Text> = [], scope: List<Clause>, value: Expr }
 
 // A scope is a list of these, which says when the code gets to some place.
-pub type Clause = each(IndexId) | when(Expr)
+pub type Clause =
+  | each(IndexId)
+  | when(Expr)
+  | on_demand(GeneratorId)  // The counter just before is a generator's. A sheet never shows this.
+
+pub type GeneratorId = distinct Int
 
 pub fn indexes_of(scope: [Clause]) -> List<IndexId> {
   scope.filter_map(clause => if clause is :each(index) { index } else { none })
@@ -125,9 +132,10 @@ pub data Stop { scope: List<Clause>, line: Int, reason: Text, is_raised: Bool }
 pub data Visit { scope: List<Clause>, value: Expr, line: Int }
 
 fn scope_expressions(scope: [Clause]) -> List<Expr> {
-  scope.map(clause => match clause {
-    :each(index) => Expr.index(index)
-    :when(test) => test
+  scope.filter_map(clause => match clause {
+    :each(index) => some(Expr.index(index))
+    :when(test) => some(test)
+    :on_demand(_) => none
   })
 }
 
@@ -156,8 +164,9 @@ pub fn Method.pruned(self) -> Method {
     ..self,
     steps: @steps.filter((id, _) => steps.has(id)),
     counts: @counts.filter((index, _) => indexes.has(index)),
-    obvious_stops: [],
+    checks: [],
     visits: [],
+    searches: Map(),
   }
 }
 

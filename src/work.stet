@@ -3,7 +3,7 @@
 import ./calculate { Line }
 import ./example { Example, Figure }
 import ./expression { Expr, IndexId, StepId, whole }
-import ./method { Aggregate, Clause, Method, Step, indexes_of }
+import ./method { Aggregate, Clause, GeneratorId, Method, Step, indexes_of }
 import ./problem { Problem }
 
 // The reasons are facts that show why a case was chosen, or why a test came out as it did.
@@ -21,6 +21,8 @@ pub data Worked {
   workings: Map<StepId, Map<List<Int>, Working>>,
   inputs: List<Table>,
   results: List<Table>,
+  // The lines of the listed stops that the example only avoids because a search ends early.
+  unreached: List<Int>,
 }
 
 type Positions = Map<IndexId, Int>
@@ -37,7 +39,7 @@ type Directory { size: Int = 0, positions: Map<Figure, Int> = Map() }
 
 pub fn work(method: Method, example: Example) -> Worked {
   var worker = Worker { method, example, workings: Map.of(method.steps.keys(), id => (id, Map())) }
-  for stop in method.stops + method.obvious_stops {
+  for stop in method.checks {
     places = worker.places(stop.scope) catch calculate.Fault(fault) {
       fail fault_at(stop.line, fault)
     }
@@ -56,9 +58,15 @@ pub fn work(method: Method, example: Example) -> Worked {
     }
   }
 
+  var unreached = List<Int>()
+  for stop in method.stops {
+    is_avoided = worker.places(stop.scope).is_empty() catch _ { false }
+    if not is_avoided { unreached.push_unique(stop.line) }
+  }
+
   {
     (results, inputs) = (worker.results(), worker.inputs())
-    Worked { workings: worker.workings, inputs, results }
+    Worked { workings: worker.workings, inputs, results, unreached }
   } catch calculate.Fault(fault) {
     fail fault_at(method.line, fault)
   }
@@ -106,14 +114,20 @@ fn Worker.inputs(edit self) -> List<Table> {
 // Every combination of positions with which the code gets to the end of a scope.
 fn Worker.places(edit self, scope: [Clause], skips_missing: Bool = false) -> List<Positions> {
   var places: List<Positions> = [Map()]
-  for clause in scope {
+  for number, clause in scope {
     var next = List<Positions>()
     for at in take places {
       match clause {
         :when(test) => if calculate.holds(@filled(test, at)) { next.push(at) }
+        :on_demand(_) => next.push(at)
         :each(index) => {
-          count = @count(index, at) catch Problem(problem) {
+          var count = @count(index, at) catch Problem(problem) {
             if skips_missing { 0 } else { fail problem }
+          }
+
+          if scope.get(number + 1) is some(:on_demand(id))
+              and @last_asked_for(id, at) is some(last) {
+            count = min(count, last)
           }
 
           for position in 1..=count { next.push(moved(at, index, position)) }
@@ -125,6 +139,22 @@ fn Worker.places(edit self, scope: [Clause], skips_missing: Bool = false) -> Lis
   }
 
   places
+}
+
+// The position at which a search leaves a generator, if it does. That may be because the item can't
+// be worked out, and then a check or a visit of that position says why.
+fn Worker.last_asked_for(edit self, id: GeneratorId, outer: Positions) -> Int? {
+  method = @method
+  search = try method.searches.get(id)
+  var at = copy outer
+  for position in 1..=@count(search.index, outer) {
+    at[search.index] = position
+    var reasons = List<Expr>()
+    is_last = @settles(search, at, edit reasons) catch _ { true }
+    if is_last { return position }
+  }
+
+  none
 }
 
 fn moved(take at: Positions, index: IndexId, position: Int) -> Positions {
@@ -285,8 +315,7 @@ fn Worker.searched(edit self, aggregate: Aggregate, take at: Positions) -> Worki
   for position in @first_candidate(aggregate, count, at)..=count {
     at[aggregate.index] = position
     var reasons = List<Expr>()
-    if @decide(aggregate.filter, at, edit reasons)
-        and @decide(aggregate.term, at, edit reasons) == settling {
+    if @settles(aggregate, at, edit reasons) {
       if aggregate.gather == :position { return Working { line: Line(whole(position)), reasons } }
       here = Expr.compare(:equal, :index(aggregate.index), whole(position))
       return Working { line: Line(:truth(settling)), reasons: [here] + reasons }
@@ -295,6 +324,11 @@ fn Worker.searched(edit self, aggregate: Aggregate, take at: Positions) -> Worki
 
   if aggregate.gather == :position { fail calculate.Fault.missing_key }
   Working { line: Line(:truth(not settling)) }
+}
+
+fn Worker.settles(edit self, search: Aggregate, at: Positions, edit reasons: List<Expr>) -> Bool {
+  @decide(search.filter, at, edit reasons)
+    and @decide(search.term, at, edit reasons) == (search.gather != :all_of)
 }
 
 // Where a search can start. If each member is looked up in the same list, it's only read once.

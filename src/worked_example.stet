@@ -11,6 +11,12 @@ pub fn paragraphs(method: Method, worked: Worked, layout: Layout) -> List<Text> 
   var parts = List<Text>()
   if not worked.inputs.is_empty() { parts.push("Suppose that:\n") }
   for table in worked.inputs { parts.push(drawn(table, layout)) }
+  for line in worked.unreached {
+    parts.push(layout.prose("""
+      The code has its answer before it gets to any position at which the condition for line {line}
+      may hold. So the sheet does apply to this example.
+      """))
+  }
 
   for id, _ in layout.numbers {
     parts.push(layout.formula(id, method.steps[id]).printed())

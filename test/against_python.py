@@ -59,7 +59,8 @@ def check(writer, source, given, files):
             return False
         sheet = Sheet(done.stdout, exact_inputs(given))
         assert list(sheet.results()) == outcome.results, "the formulas don't give Python's results"
-        assert not list(sheet.stops_that_hold()), "the sheet rules out its own example"
+        assert any(sheet.stops_that_hold()) == sheet.ends_early, "the sheet rules out its own example"
+        assert outcome.is_unusual or not sheet.ends_early, "Python leaves no item that would have stopped it"
         check_worked_example(sheet, outcome.results, places)
 
     check_values_without_effect(sheet, source, given, outcome)

@@ -60,8 +60,7 @@ def check(number, search, test, xs):
     assert done.returncode == 0, f"Python has an answer for {case}\n{done.stderr}"
     sheet = Sheet(done.stdout, inputs)
     assert list(sheet.results()) == list(answer if isinstance(answer, (list, tuple)) else [answer]), case
-    is_explained = "the sheet does apply" in " ".join(done.stdout.split())
-    assert is_explained == any(sheet.stops_that_hold()), f"the sheet seems to rule out its own example: {case}"
+    assert sheet.ends_early == any(sheet.stops_that_hold()), f"the sheet seems to rule out its own example: {case}"
 
 
 with ThreadPoolExecutor(4) as pool:

@@ -162,6 +162,8 @@ class Sheet:
             r"(?s)The method\n-+\n(.*)The result is:\n(.*)\nGlossary\n-+\n\n(.*)\nWorked example\n-+\n(.*)\nHow to read(.*)", text
         ).groups()
         self.outputs, *self.stops = re.split(r"(?m)^(?=The code gives no result|This sheet doesn't apply)", results)
+        self.example, notes = re.subn(r"(?s)\nThe code has its answer.*?this\sexample\.\n", "", self.example)
+        self.ends_early = notes > 0  # It says that a search ends before it gets to one of the stops.
         self.margin = len(re.findall(r"(?m)^\(\d+\)", "(0)\n" + method)[-1]) + 2
 
         entries = [" ".join(entry.split()) for entry in re.split(r"\n(?=\S)", glossary.split("\n\n")[0])]

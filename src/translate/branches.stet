@@ -203,7 +203,11 @@ fn Translator.merged_series(edit self, label: Label, choices: [Choice]) -> Serie
   }
 
   series = @leave(visitor, filter, item)
-  Series { ..series, is_one_shot: lists.any(list => list.is_one_shot) }
+  Series {
+    ..series,
+    is_one_shot: lists.any(list => list.is_one_shot),
+    generators: lists.flat_map(list => list.generators),
+  }
 }
 
 // What a function returns is best called by the name that its last `return` gives it.
@@ -262,7 +266,10 @@ fn Translator.stop(edit self, reason: Str) {
 }
 
 fn Translator.add_stop(edit self, take stop: Stop) {
-  if not stop.scope.has(:when(:truth(false))) { @stops.push_unique(stop) }
+  if stop.scope.has(:when(:truth(false))) { return }
+  @checks.push_unique(stop)
+  stop.scope.retain(clause => clause is not :on_demand(_))
+  @stops.push_unique(stop)
 }
 
 fn Translator.stop_if(edit self, test: Expr, reason: Str) {

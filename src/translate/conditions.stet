@@ -84,7 +84,5 @@ fn Translator.contains(edit self, container: Binding, wanted: Binding) -> Expr {
   }
 
   (visitor, here) = @enter_series(@as_series(container))
-  term = @compared(:equal, here.item, wanted)
-  @place.flow = visitor.outside
-  @aggregate(Aggregate { gather: :any, index: visitor.index, filter: here.filter, term })
+  @leave_gathered(visitor, here, :any, @compared(:equal, here.item, wanted))
 }

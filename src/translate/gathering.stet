@@ -25,7 +25,7 @@ fn Translator.list_call(edit self, call: Call) -> Binding? {
     ("len", [list], []) => :scalar(@size(@value(list)))
     ("list" | "tuple", [list], []) => match @value(list) {
       :items(items) => :items(items)
-      other => :series(Series { ..@as_series(other), is_one_shot: false })
+      other => :series(Series { ..@as_series(other), is_one_shot: false, generators: [] })
     }
     ("range", [end], []) => @range(whole(0), @number(end))
     ("range", [start, end], []) => @range(@number(start), @number(end))
@@ -44,21 +44,16 @@ fn Translator.gathered_code(edit self, gather: Gather, code: Code) -> Expr {
       and nested.loops.size > 1
       and nested.key is none
       and gather is not :smallest | :largest {
-    return @gathered(gather, @gathered_loops(gather, nested.loops, nested.item))
+    return @gathered(gather, @gathered_loops(gather, nested, 0))
   }
 
   @gathered(gather, @value(code))
 }
 
-fn Translator.gathered_loops(
-  edit self,
-  gather: Gather,
-  loops: [python.Loop],
-  item: Code,
-) -> Binding {
-  :series(@for_each_item(loops[0], (edit translator) => {
-    if loops.size == 1 { return translator.value(item) }
-    :scalar(translator.gathered(gather, translator.gathered_loops(gather, loops[1..], item)))
+fn Translator.gathered_loops(edit self, gather: Gather, nested: Comprehension, at: Int) -> Binding {
+  :series(@for_each_item(nested.loops[at], nested.is_generator, (edit translator) => {
+    if at == nested.loops.size - 1 { return translator.value(nested.item) }
+    :scalar(translator.gathered(gather, translator.gathered_loops(gather, nested, at + 1)))
   }))
 }
 
@@ -72,9 +67,24 @@ fn Translator.gathered(edit self, gather: Gather, list: Binding) -> Expr {
   }
 
   (visitor, here) = @enter_series(@as_series(list))
-  term = @term(gather, here.item)
+  @leave_gathered(visitor, here, gather, @term(gather, here.item))
+}
+
+// Like `leave`, but gathers a term from each position.
+fn Translator.leave_gathered(
+  edit self,
+  visitor: Visitor,
+  here: Series,
+  gather: Gather,
+  term: Expr,
+) -> Expr {
   @place.flow = visitor.outside
-  @aggregate(Aggregate { gather, index: visitor.index, filter: here.filter, term })
+  aggregate = Aggregate { gather, index: visitor.index, filter: here.filter, term }
+  if gather is :any | :all_of {
+    for id in here.generators { @searches[id] = aggregate }
+  }
+
+  @aggregate(aggregate)
 }
 
 fn Translator.aggregate(edit self, aggregate: Aggregate) -> Expr {
@@ -187,5 +197,6 @@ fn Translator.zipped(edit self, codes: [Code], is_strict: Bool) -> Binding {
     filter,
     item: :items(lists.map(list => list.item)),
     is_one_shot: true,
+    generators: lists.flat_map(list => list.generators),
   })
 }

@@ -9,6 +9,8 @@ type Series {
   filter: Expr = :truth(true),
   item: Binding,
   is_one_shot: Bool = false,  // A generator is empty the second time that it's used.
+  // Those that only make an item when this one is asked for it.
+  generators: List<GeneratorId> = [],
 }
 
 fn Series.at(self, position: Expr) -> Series {
@@ -29,6 +31,7 @@ fn Binding.at(self, index: IndexId, position: Expr) -> Binding {
       filter: series.filter.at(index, position),
       item: series.item.at(index, position),
       is_one_shot: series.is_one_shot,
+      generators: series.generators,
     })
   }
 }
@@ -112,26 +115,35 @@ fn Translator.comprehension(edit self, comprehension: Comprehension) -> Binding 
   [only] =
     comprehension.loops else fail @unsupported("a list that is made with more than one `for`")
   if comprehension.key is some(key) {
-    return @from_pairs(@for_each_item(only, (edit translator) => {
+    return @from_pairs(@for_each_item(only, false, (edit translator) => {
       entry = (translator.value(key), translator.value(comprehension.item))
       if entry.1 is :scalar(expr) { translator.visit(expr) }
       pair(entry.0, entry.1)
     }))
   }
 
-  series = @for_each_item(only, (edit translator) => translator.value(comprehension.item))
-  :series(Series { ..series, is_one_shot: comprehension.is_generator })
+  :series(@for_each_item(only, comprehension.is_generator, (edit translator) => {
+    translator.value(comprehension.item)
+  }))
 }
 
 // The series that one `for` of a comprehension makes. Its variables don't outlive it.
 fn Translator.for_each_item(
   edit self,
   header: python.Loop,
+  is_generator: Bool,
   make_item: fn(edit Translator) -> Binding fails Problem,
 ) -> Series {
   source = @value(header.source)
   names = @place.names
   (visitor, here) = @enter_series(@as_series(source))
+  var generators = List<GeneratorId>()
+  if is_generator {
+    id = GeneratorId(Int(@new_hole()))
+    @place.flow.outer.push(:on_demand(id))
+    generators = here.generators + [id]
+  }
+
   @bind(header.target, here.item)
   var tests: List<Expr> = [here.filter]
   for code in header.tests {
@@ -144,7 +156,7 @@ fn Translator.for_each_item(
   item = make_item(edit self)
   if item is :scalar(expr) { @visit(expr) }
   @place.names = names
-  @leave(visitor, expression.all(tests), item)
+  Series { ..@leave(visitor, expression.all(tests), item), is_one_shot: is_generator, generators }
 }
 
 fn Translator.subscript(edit self, container: Binding, key: Binding) -> Binding {

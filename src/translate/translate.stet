@@ -16,7 +16,7 @@ import /src/commentary
 import /src/example { Example, Move, Shape }
 import /src/expression { Expr, IndexId, Relation, StepId, whole }
 import /src/method {
-  Aggregate, Case, Clause, Formula, Gather, Method, Origin, Output, Step, Stop, Visit,
+  Aggregate, Case, Clause, Formula, Gather, GeneratorId, Method, Origin, Output, Step, Stop, Visit,
 }
 import /src/problem { Problem }
 import /src/python { Code, Comprehension, Function, Module, Operator, Parameter, Statement }
@@ -37,8 +37,10 @@ type Translator {
   list_comments: Map<Int, Text> = Map(),  // What was said of each growing list when it was empty.
   seen: Set<Int> = Set(),                 // The growing lists that have been read.
   stops: List<Stop> = [],
+  checks: List<Stop> = [],  // The same stops, with the generators that they are in.
   obvious_stops: List<Stop> = [],
   visits: List<Visit> = [],
+  searches: Map<GeneratorId, Aggregate> = Map(),
   drawn_on: Set<Text> = Set(),
   calling: List<Int> = [],  // The first lines of the functions that the translation is inside.
   place: Place = Place {},
@@ -76,8 +78,9 @@ pub fn translate(module: Module, function: Function, example: Example) -> Method
     counts: translator.counts,
     outputs,
     stops: translator.stops,
-    obvious_stops: translator.obvious_stops,
+    checks: translator.checks + translator.obvious_stops,
     visits: translator.visits,
+    searches: translator.searches,
     drawn_on: translator.drawn_on,
   }
 }

@@ -2,7 +2,7 @@
 part of translate
 
 fn Translator.value(edit self, code: Code) -> Binding {
-  earlier_stops = @stops.size
+  (earlier_stops, earlier_checks) = (@stops.size, @checks.size)
   value: Binding = match code {
     :number(text) => :scalar(@literal(text))
     :words(words) => :scalar(:words(words))
@@ -22,14 +22,19 @@ fn Translator.value(edit self, code: Code) -> Binding {
   }
 
   if may_skip_items(code) {
-    for edit stop in @stops[earlier_stops..] {
-      if stop.is_raised {
-        (stop.is_raised, stop.reason) = (false, "the code may give no result")
-      }
-    }
+    make_uncertain(edit @stops[earlier_stops..])
+    make_uncertain(edit @checks[earlier_checks..])
   }
 
   value
+}
+
+fn make_uncertain(edit stops: [Stop]) {
+  for edit stop in stops {
+    if stop.is_raised {
+      (stop.is_raised, stop.reason) = (false, "the code may give no result")
+    }
+  }
 }
 
 // Whether Python may leave a generator unfinished, and so never get to an item that would stop it.
