@@ -259,3 +259,28 @@ test "any isn't worked out for a member after the one who decides it" with scena
     }
   })
 }
+
+test "a default is an input, and the glossary says what it is" with scenarios {
+  code = """
+    def share(surplus, fee_rate=0.1, hold_back=False):
+        pool = surplus * (1 - fee_rate)
+        if hold_back:
+            pool = pool / 2
+        return pool
+    """
+  (inputs, figures) = each(
+    (`{"surplus": 1000}`, "fee_rate   = 0.1\n     hold_back  = no\n"),
+    (`{"surplus": 1000, "fee_rate": 0.3, "hold_back": true}`, "= 0.3\n     hold_back  = yes\n"),
+  )
+  with_files(code, inputs, () => {
+    sheet = run_command("fee.py in.json").stdout
+    expect sheet.contains("----------\n\n(1)  pool₁ = surplus × (1 − fee_rate)\n")
+    expect sheet.contains(figures)
+    expect sheet.contains("""
+      fee_rate   No comment in the code explains this. Input: fee_rate. If it isn't
+                 given, the code uses 0.1.
+      hold_back  No comment in the code explains this. Input: hold_back. If it isn't
+                 given, the code uses no.
+      """)
+  })
+}
