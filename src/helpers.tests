@@ -2,6 +2,7 @@ import ./example
 import ./formulas { Layout }
 import ./method { Method }
 import ./python { Python }
+import ./sheet
 import ./work
 import ./translate/translate
 
@@ -25,4 +26,15 @@ pub fn results(code: Str, inputs: Str) -> Text {
     .flat_map(table => table.rows.flat_map(((_, cells)) => cells))
     .map(cell => style.row(cell else panic("a result has a figure")).lines[0])
     .join(" ")
+}
+
+// The whole sheet, with no line broken.
+pub fn sheet_for(code: Str, inputs: Str) -> Text {
+  settings = sheet.Settings { file_name: "code.py", width: 10_000, places: 4 }
+  sheet.sheet(translated(code, inputs), example.parse(inputs), settings)
+}
+
+// What a sheet has after one heading and before another.
+pub fn between(sheet_text: Str, first: Str, second: Str) -> Text {
+  (sheet_text.cut_text(first).1 else "").cut_text(second).0
 }
