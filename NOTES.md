@@ -12,6 +12,7 @@ None.
    and is never guessed at or skipped.
 5. Absorbing a temporary value never changes a result.
 6. The code under review is read, and never run.
+7. The method is the same whether a single figure comes from the example or from its default.
 
 ## Other rules that a user would notice
 - The worked example's figures come from a JSON file that is given beside the code.
@@ -38,6 +39,12 @@ None.
 - The example decides whether an input is a number, a text, a list or a record, so each list that the
   result depends on needs at least one item. An entry that is read by `get` may be left out.
   A name that the function doesn't take is refused.
+- A parameter of the reviewed function whose default comes to one number, text, yes or no is always an
+  input, and its glossary entry ends with that default. So it can't be the unit of a `quantize`, which
+  has to be written out. A default that can't be followed, such as `None`, isn't mentioned, and the
+  example has to give the parameter.
+- A list or table default that the example leaves out is written into the formulas, and the method
+  says that a caller may replace it. A helper's default is a fixed figure.
 - `m.net` is worked out if a class in the file has `net` as a `@property`, whatever the example gives
   for it. It's refused if the file defines `net` in any other way too, or if a class works it out in
   another way, as a constructor does if it caps a field or adds to it.

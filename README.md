@@ -22,7 +22,8 @@ Building needs Python 3.11 or later and a C compiler. Keep tmp/main.foreign besi
     stet build
     tmp/main examples/surplus.py examples/surplus.json
 
-The JSON file has the worked example's figures, one entry for each parameter that has no default.
+The JSON file has the worked example's figures, one entry for each parameter. One that has a default may
+be left out.
 
 | Option | |
 |-|-|

@@ -30,6 +30,8 @@ pub type Example { root: Datum }
 
 fn problem(message: Text) -> Problem { Problem { line: none, message } }
 
+pub fn empty() -> Example { Example { root: :object(Map()) } }
+
 pub fn parse(source: [u8]) -> Example {
   tree = {
     _ = json.parse(source)  // This refuses a repeated name, where `decode` would keep the last.

@@ -40,12 +40,15 @@ fn without_padding(number: Str) -> Text {
   number[..end].trim_suffix(".")
 }
 
+// A decimal's bottom has only the factors 2 and 5, and fewer of each than it has bits.
+fn most_places(number: Ratio) -> Size { number.bottom.magnitude.bit_length() }
+
+pub fn is_decimal(number: Ratio) -> Bool { fits_in(number, most_places(number)) }
+
 // Writes every digit of a number that was read as a decimal.
 pub fn in_full(number: Ratio) -> Text {
-  // A decimal's bottom has only the factors 2 and 5, and fewer of each than it has bits.
-  places = number.bottom.magnitude.bit_length()
-  if not fits_in(number, places) { panic("only a decimal is written in full") }
-  without_padding(decimal(number, places))
+  if not is_decimal(number) { panic("only a decimal is written in full") }
+  without_padding(decimal(number, most_places(number)))
 }
 
 // Writes a number exactly if it fits in the places, and otherwise rounds it and marks it with ≈.

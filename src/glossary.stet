@@ -6,6 +6,9 @@ import ./expression { Expr, Function, StepId }
 import ./formulas { Layout }
 import ./method { Gather, Method, Step }
 
+// Stands in for two spaces in a quoted text, which wrapping would make into one.
+const kept_spaces = "\u{e000}\u{e000}"
+
 // The symbols in alphabetical order, each with its meaning and where it comes from.
 pub fn symbols(method: Method, layout: Layout) -> Text {
   var entries = method.steps.map((id, step) => {
@@ -21,7 +24,7 @@ pub fn symbols(method: Method, layout: Layout) -> Text {
   indent = min(widest + 2, layout.width / 3)
   entries
     .map(((symbol, words)) => {
-      body = layout.prose(words, indent)
+      body = layout.prose(words, indent).replace(kept_spaces, "  ")
       is_beside = unicode.display_width(symbol) + 2 <= indent
       if is_beside { unicode.pad_end(symbol, indent) + body[indent..] } else { "{symbol}\n{body}" }
     })
@@ -42,7 +45,10 @@ fn explanation(id: StepId, step: Step, layout: Layout) -> Text {
     "No comment in the code explains this"
   }
 
-  commentary.sentences([if words.is_empty() { silence } else { words }, source])
+  entry = commentary.sentences([if words.is_empty() { silence } else { words }, source])
+  preset = step.preset else return entry
+  figure = layout.style.row(preset).lines[0].replace("  ", kept_spaces)
+  "{entry} If it isn't given, the code uses {figure}."
 }
 
 fn counter(count: Expr, method: Method, layout: Layout) -> Text {

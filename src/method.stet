@@ -6,7 +6,10 @@ import ./expression { Expr, IndexId, StepId }
 pub data Method {
   name: Text,
   line: Int,
-  introduction: List<Text>,    // The paragraphs of the docstrings.
+  introduction: List<Text>,  // The paragraphs of the docstrings.
+  // The name and the line of each parameter whose default list or table the formulas are written
+  // for.
+  replaceable: List<(Text, Int)>,
   steps: Map<StepId, Step>,    // In the order that they are read in.
   counts: Map<IndexId, Expr>,  // Each counter runs from 1 to this.
   outputs: List<Output>,
@@ -28,6 +31,7 @@ pub data Step {
   shape: Shape,
   indexes: List<IndexId>,  // It has a value for each position of these.
   formula: Formula,
+  preset: Expr? = none,  // The figure that the code uses for an input that isn't given.
 }
 
 pub type Origin =

@@ -26,6 +26,13 @@ pub fn sheet(original: Method, example: Example, settings: Settings) -> Text {
   for words in method.introduction { paragraphs.push(layout.prose(words)) }
 
   paragraphs.push(heading("The method", "-"))
+  for (name, line) in method.replaceable {
+    paragraphs.push(layout.prose("""
+      A caller may replace {name} (line {line}). The formulas here are for the list or table that the
+      code uses if it isn't given.
+      """))
+  }
+
   for id, _ in layout.numbers {
     step = method.steps[id]
     paragraphs.push(layout.captioned(id, step, glossary.meaning(step)))

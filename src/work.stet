@@ -265,6 +265,10 @@ fn Worker.working(edit self, step: Step, positions: [Int]) -> Working {
   at = place_of(step, positions)
   match step.formula {
     :input(_) if positions.any(position => position < 1) => fail calculate.Fault.not_in_table
+    :input([:field(name)])
+      if step.preset is some(figure) and not @example.names().has(name) => Working {
+        line: Line(figure),
+      }
     :input(path) => Working { line: Line(as_written(@example.figure(path, positions, step.shape))) }
     :plain(expr) => @worked_out(expr, at, [])
     :over(aggregate) => match aggregate.gather {

@@ -4,6 +4,7 @@ part bindings
 part branches
 part calls
 part conditions
+part defaults
 part dictionaries
 part gathering
 part lists
@@ -15,12 +16,14 @@ part values
 import /src/commentary
 import /src/example { Example, Move, Shape }
 import /src/expression { Expr, IndexId, Relation, StepId, whole }
+import /src/figures
 import /src/method {
   Aggregate, Case, Clause, Formula, Gather, GeneratorId, Method, Origin, Output, Step, Stop, Visit,
 }
 import /src/problem { Problem }
 import /src/python { Code, Comprehension, Function, Module, Operator, Parameter, Statement }
 import /src/ratio
+import /src/work
 
 type Translator {
   module: Module,
@@ -31,6 +34,7 @@ type Translator {
   known: Map<(Text, Text, Formula), Expr> = Map(),
   inputs: Map<List<Move>, StepId> = Map(),
   attributes: Set<List<Move>> = Set(),  // The inputs that are read as m.paid, and not as m["paid"].
+  replaceable: List<(Text, Int)> = [],
   constants: Map<Text, Binding> = Map(),
   counts: Map<IndexId, Expr> = Map(),
   holes: Int = 0,
@@ -69,19 +73,24 @@ pub fn translate(module: Module, function: Function, example: Example) -> Method
   translator.place.flow = Flow {}
   outputs = translator.outputs(function.name, result)
   if outputs.is_empty() { fail translator.problem("{function.name} returns no values") }
+  translator.finished(outputs)
+}
+
+fn Translator.finished(self, outputs: [Output]) -> Method {
   Method {
-    name: function.name,
-    line: function.line,
-    introduction: commentary.introduction(module.description)
-      + commentary.on_function(module, function),
-    steps: translator.steps,
-    counts: translator.counts,
+    name: @function.name,
+    line: @function.line,
+    introduction: commentary.introduction(@module.description)
+      + commentary.on_function(@module, @function),
+    replaceable: @replaceable,
+    steps: @steps,
+    counts: @counts,
     outputs,
-    stops: translator.stops,
-    checks: translator.checks + translator.obvious_stops,
-    visits: translator.visits,
-    searches: translator.searches,
-    drawn_on: translator.drawn_on,
+    stops: @stops,
+    checks: @checks + @obvious_stops,
+    visits: @visits,
+    searches: @searches,
+    drawn_on: @drawn_on,
   }
 }
 
@@ -118,24 +127,10 @@ fn Translator.bind_inputs(edit self, function: Function) {
   var names: Names = Map()
   for parameter in function.parameters {
     @place.line = parameter.line
-    preset = if @example.names().has(parameter.name) { none } else { @preset(function, parameter) }
-    names[parameter.name] = preset else @input([:field(parameter.name)], [])
+    names[parameter.name] = @parameter(parameter)
   }
 
   @place.names = names
-}
-
-// A parameter's default, which can only use the file's constants.
-fn Translator.preset(edit self, function: Function, parameter: Parameter) -> Binding? {
-  code = try parameter.preset
-  caller = replace(edit @place, Place { line: parameter.line })
-  meaning = commentary.on_parameter(@module, function, parameter)
-  @calling.push(function.line)
-  value = @value(code)
-  _ = @calling.pop()
-  named = @named(Label { name: parameter.name, meaning, origin: :constant }, value)
-  @place = caller
-  named
 }
 
 // An input becomes a step when the code gets as far as a single value of it.

@@ -17,12 +17,11 @@ test "a variable that is reused gets a new symbol each time" {
         return a - b
     """)
     == """
-      (1)  fee = 5
-      (2)  a₂ = a₁ − fee
-      (3)  RATE = 0.1
-      (4)  a₃ = b₁ × RATE
-      (5)  b₂ = a₂
-      (6)  f = a₃ − b₂
+      (1)  a₂ = a₁ − fee
+      (2)  RATE = 0.1
+      (3)  a₃ = b₁ × RATE
+      (4)  b₂ = a₂
+      (5)  f = a₃ − b₂
       """
 }
 
