@@ -66,3 +66,18 @@ test "a default that can't be followed only matters if the example leaves it out
   expect sheet_for(code, `{"a": 1, "x": 2}`).contains("Input: x.\n")
   expect sheet_for(code, `{"a": 1}`) fails Problem { line: some(8), .. }
 }
+
+test "each optional filter is stated once" {
+  code = """
+    def f(members, no_claims, active, years):
+        eligible = members
+        if no_claims: eligible = [m for m in eligible if m["claims"] == 0]
+        if active: eligible = [m for m in eligible if m["is_active"]]
+        if years > 0: eligible = [m for m in eligible if m["joined"] >= years]
+        return len(eligible)
+    """
+  member = `{"claims": 0, "is_active": true, "joined": 3}`
+  inputs = "\{\"members\": [{member}], \"no_claims\": true, \"active\": false, \"years\": 2}"
+  expect between(sheet_for(code, inputs), "counting only where ", "\n")
+    == "(not no_claims or claims[i] = 0) and (not active or is_active[i]) and (years ≤ 0 or joined[i] ≥ years)"
+}
