@@ -27,6 +27,8 @@ None.
   or a list of cases, is the same for every member, or would make a formula exceed six symbols and
   numbers or stack a fraction in a fraction. The sheet lists the names that were absorbed or unused.
 - The branches of an `if` that assign one variable become one list of cases, with their comments.
+- A filter that a switch turns on is stated once, as in `not no_claims or claims[i] = 0`. Where a switch
+  chooses between two filters, they are a list of cases with a symbol of its own, such as `in_eligible[i]`.
 - A case whose test is plainly false, as in `if False`, is left out, and so is any after a plainly true one.
 - A comment belongs to the statement that it's beside or directly above. An input is described by a
   comment on its own line of the signature or of a class, or by `name: …` in a docstring or a comment.

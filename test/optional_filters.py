@@ -69,14 +69,13 @@ def check(draw, ways, count):
     done = subprocess.run(command, shell=True, capture_output=True, encoding="utf-8")
     assert done.returncode == 0, f"no sheet in {CPU_SECONDS} s: {done.stderr}\n{code}"
 
-    method = done.stdout.partition("\nGlossary\n")[0]
-    for formula in re.split(r"\n\n(?=\S)", method):
+    sheet = Sheet(done.stdout, example)
+    for formula in [*map(str, sheet.formulas.values()), sheet.outputs]:
         repeated = [name for name, times in Counter(re.findall(r"\b[stupq]\d+\b", formula)).items() if times > 1]
         assert not repeated, f"a formula states {repeated[0]} more than once:\n{code}"
 
     names = {}
     exec(code, names)
-    sheet = Sheet(done.stdout, example)
     for given in [example, *(inputs(draw, count) for _ in range(10))]:
         assert list(sheet.for_inputs(given).results()) == list(names["f"](**given)), f"{given}\n{code}"
 

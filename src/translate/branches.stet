@@ -175,27 +175,18 @@ fn Translator.merged_series(edit self, label: Label, choices: [Choice]) -> Serie
 
   visitor = @enter(count)
   var items = List<Choice>()
-  var filters = List<Expr>()
-  var ways_in = List<Expr>()
-  var ruled_out = List<Expr>()
+  var options = List<Option>()
   for at, choice in choices {
     here = lists[at].at(:index(visitor.index))
     test = if at == choices.size - 1 { Expr.truth(true) } else { choice.test }
-    if lists[at].count != whole(0) {
+    is_empty = lists[at].count == whole(0)
+    options.push(Option { test, filter: if is_empty { none } else { here.filter } })
+    if not is_empty {
       items.push(Choice { test, value: here.item, remark: choice.remark })
-      filters.push_unique(here.filter)
-      ways_in.push(expression.all(copy ruled_out + [test, here.filter]))
     }
-
-    ruled_out.push(test.negated())
   }
 
-  filter = if filters is [only] and items.size == choices.size {
-    only
-  } else {
-    expression.any(ways_in)
-  }
-
+  filter = @merged_filter(label, count, options)
   item = if items.is_empty() {
     Binding.scalar(whole(0))
   } else {

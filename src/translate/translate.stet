@@ -6,6 +6,7 @@ part calls
 part conditions
 part defaults
 part dictionaries
+part filters
 part gathering
 part lists
 part loops
