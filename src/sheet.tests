@@ -81,3 +81,15 @@ test "each optional filter is stated once" {
   expect between(sheet_for(code, inputs), "counting only where ", "\n")
     == "(not no_claims or claims[i] = 0) and (not active or is_active[i]) and (years ≤ 0 or joined[i] ≥ years)"
 }
+
+test "an optional filter on a list of figures adds no line of its own" {
+  code = """
+    def f(xs, a, b):
+        if a: xs = [x for x in xs if x > 0]  # Only gains
+        if b: xs = [x for x in xs if x < 9]
+        return sum(xs)
+    """
+  method = between(sheet_for(code, `{"xs": [1], "a": true, "b": true}`), "(1)", "The result is")
+  expect method.lines()[0]
+    == "  total_xs =   ∑   xs[i]    counting only where (not a or xs[i] > 0) and (not b or xs[i] < 9)"
+}

@@ -189,6 +189,8 @@ fn Translator.merged_series(edit self, label: Label, choices: [Choice]) -> Serie
   filter = @merged_filter(label, count, options)
   item = if items.is_empty() {
     Binding.scalar(whole(0))
+  } else if count != whole(1) and @only_filtered(options, items) is some(figure) {
+    Binding.scalar(figure)
   } else {
     @merged(label, with_otherwise(items))
   }

@@ -31,6 +31,20 @@ fn Translator.merged_filter(edit self, label: Label, count: Expr, options: [Opti
 
 fn Option.tests(self) -> List<Expr> { tests_in(@filter else :truth(false)) }
 
+// The figure that all of the lists have at a position, if they only differ by their filters.
+fn Translator.only_filtered(edit self, options: [Option], items: [Choice]) -> Expr? {
+  filters = options.filter_map(option => option.filter)
+  if filters.all(filter => filter == filters[0]) { return none }
+
+  var figures = List<Expr>()
+  for item in items {
+    :scalar(figure) = item.value else return none
+    figures.push_unique(@original(figure))
+  }
+
+  if figures is [only] { only } else { none }
+}
+
 fn ways_in(options: [Option]) -> Expr {
   var ways = List<Expr>(), ruled_out = List<Expr>()
   for option in options {
