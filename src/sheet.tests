@@ -93,3 +93,25 @@ test "an optional filter on a list of figures adds no line of its own" {
   expect method.lines()[0]
     == "  total_xs =   ∑   xs[i]    counting only where (not a or xs[i] > 0) and (not b or xs[i] < 9)"
 }
+
+test "a comment that belongs to no value ends the glossary" {
+  code = """
+    def share(surplus, members):
+        if surplus < 0:
+            # A deficit is met by an interest-free loan
+            raise ValueError("deficit")
+        # Members who claimed get nothing (by-law 12)
+        eligible = [m for m in members if m["claims"] == 0]
+        return surplus / len(eligible)  # noqa: E501
+    """
+  expect sheet_for(code, `{"surplus": 900, "members": [{"claims": 0}, {"claims": 5}]}`).contains("""
+    Input: surplus.
+
+    Other comments in the code:
+
+         Line 3: A deficit is met by an interest-free loan.
+         Line 5: Members who claimed get nothing (by-law 12).
+
+    Worked example
+    """)
+}
