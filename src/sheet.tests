@@ -115,3 +115,76 @@ test "a comment that belongs to no value ends the glossary" {
     Worked example
     """)
 }
+
+// The entries under "Other comments in the code:".
+fn other_comments(code: Str) -> List<Text> {
+  text = between(sheet_for(code, `{"a": 1}`), "Other comments in the code:\n\n", "\nWorked example")
+  text.lines().map(line => "{line.trim()}")
+}
+
+test "each comment is listed once, whole, and without its notes to tools" {
+  (lines, entries): (Text, List<Text>) = each(
+    ("# One rule\n #\n # in two lines\n pass", ["Line 2: One rule in two lines."]),
+    ("pass  # One rule\n       # in two lines\n pass", ["Line 2: One rule in two lines."]),
+    ("pass  # One\n # Two\n pass", ["Line 2: One.", "Line 3: Two."]),
+    ("# One\n\n # Two\n pass", ["Line 2: One.", "Line 4: Two."]),
+    ("# fmt: off\n # One\n print(a)  # NOQA", ["Line 3: One."]),
+    ("pass  # noqa: E501  # By-law #12 # type: ignore", ["Line 2: By-law #12."]),
+    ("a = a + 1  # Shown  # Not shown", ["Line 2: Not shown."]),
+    (
+      "pass  # pragmatic, and so\n pass  # !! Check",
+      ["Line 2: pragmatic, and so.", "Line 3: !! Check."],
+    ),
+    ("# a: Shown\n # Not shown\n pass", ["Line 2: a: Shown Not shown."]),
+    ("# a: Shown\n pass  # pragma: no cover\n pass  # -----", []),
+  )
+  expect other_comments("def f(a):\n {lines}\n return a") == entries
+}
+
+test "a comment isn't taken to be shown just because its words are" {
+  words = each("The fee", "fee", "Glossary", "a")
+  expect other_comments("def f(a):\n pass  # {words}\n return a + 1  # The fee")
+    == ["Line 2: {words}."]
+  expect sheet_for("def f(a):\n # Not due\n return a + 1  # due", `{"a": 1}`)
+    .contains("Not due. due.")
+}
+
+test "a comment that is repeated on the same value is shown with that value" {
+  code = "def f(a):\n if a > 9: x = 5  # Flat\n elif a > 2: x = a\n else: x = 5  # Flat\n return x"
+  expect other_comments(code).is_empty()
+}
+
+test "the other comments are those of the functions that the calculation uses" {
+  code = """
+    # Not in a function
+
+    def unused():
+        pass  # Not used
+    def usual():
+        pass  # In a default
+        return 2
+    class Member:
+        @property
+        def net(self):
+            pass  # In a property
+            return self.paid
+        def pay(self): pass  # Not used
+    # Above a docstring
+    def f(a, rate=usual()):
+        "Shares."
+        return a.net * rate
+        # At the end
+
+    # Not in a function
+    """
+  text = sheet_for(code, each(`{"a": {"paid": 1}}`, `{"a": {"paid": 1}, "rate": 3}`))
+  expect between(text, "Other comments in the code:\n\n", "\n\n")
+      .lines()
+      .map(line => "{line.trim()}")
+    == [
+      "Line 6: In a default.",
+      "Line 11: In a property.",
+      "Line 14: Above a docstring.",
+      "Line 18: At the end.",
+    ]
+}
