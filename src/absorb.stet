@@ -1,8 +1,8 @@
 // Decides which values deserve a line of their own, and absorbs the others into the formulas that
 // use them. A value keeps its line if a comment explains it, if it's used more than once, or if
 // absorbing it would make a formula hard to read.
-import ./commentary
 import ./expression { Expr, StepId, whole }
+import ./meaning { Meaning }
 import ./method { Aggregate, Case, Formula, Method, Step }
 
 // A formula that would have more symbols and numbers than this doesn't absorb anything.
@@ -84,7 +84,7 @@ fn without_aliases(take method: Method) -> Method {
     is_same_value = subscripts == step.indexes.map(index => Expr.index(index))
     if is_same_value and should_rename(method.steps[target], uses[target], step) {
       edit renamed = method.steps[target]
-      renamed.meaning = commentary.sentences([step.meaning, renamed.meaning])
+      renamed.meaning = meaning.joined([step.meaning, renamed.meaning])
       (renamed.name, renamed.origin, renamed.line) = (step.name, step.origin, step.line)
     } else if not step.meaning.is_empty() {
       continue
@@ -131,7 +131,7 @@ fn Joiner.joined(self, take step: Step) -> Step {
     :carried(start, next) => {
       (first, later) = (@own_version(step, start), @own_version(step, next))
       if first is some(version) {
-        step.meaning = commentary.sentences([version.meaning, step.meaning])
+        step.meaning = meaning.joined([version.meaning, step.meaning])
       }
 
       step.formula = :carried(plain_formula(first) else start, plain_formula(later) else next)
@@ -173,7 +173,7 @@ fn Joiner.flattened(self, owner: Step, cases: [Case]) -> List<Case> {
   var flat = List<Case>()
   for at, case in cases {
     version = @own_version(owner, case.value)
-    remark = commentary.sentences([case.remark, version?.meaning else ""])
+    remark = meaning.joined([case.remark, version?.meaning else Meaning {}])
     match version?.formula {
       some(:plain(value)) => flat.push(Case { test: case.test, value, remark })
       some(:cases(inner))
@@ -183,7 +183,10 @@ fn Joiner.flattened(self, owner: Step, cases: [Case]) -> List<Case> {
             flat.push(Case {
               test,
               value: each.value,
-              remark: commentary.sentences([if place == 0 { remark } else { "" }, each.remark]),
+              remark: meaning.joined([
+                if place == 0 { copy remark } else { Meaning {} },
+                each.remark,
+              ]),
             })
           }
       else => flat.push(case)
@@ -216,7 +219,7 @@ fn Joiner.with_filter(self, take step: Step, aggregate: Aggregate) -> Step {
   tests = [aggregate.filter] + cases[..at].map(case => case.test.negated()) + [cases[at].test]
   step.formula =
     :over(Aggregate { ..aggregate, filter: expression.all(tests), term: cases[at].value })
-  step.meaning = commentary.sentences([step.meaning] + cases.map(case => case.remark))
+  step.meaning = meaning.joined([step.meaning] + cases.map(case => case.remark))
   step
 }
 

@@ -48,7 +48,7 @@ test "the assignments in an if become its cases, and their comments go with them
                 ⎩ 0       otherwise
     """
   expect trim(body).method.steps
-    .any((_, step) => glossary.meaning(step) == "Case 1: Both are large.")
+    .any((_, step) => glossary.remarks(step).text == "Case 1: Both are large.")
 }
 
 test "only the last case reads \"otherwise\"" {
@@ -79,7 +79,7 @@ test "a table's figures appear in its cases, and its comment is kept" {
     (1)  f = ⎪ 0.25   if a ≤ 20
              ⎩ 0      otherwise
     """
-  expect trim(body).absorbed.map(step => step.meaning) == ["The bands."]
+  expect trim(body).absorbed.map(step => step.meaning.text) == ["The bands."]
 }
 
 test "a carried value is one formula" {

@@ -1,5 +1,7 @@
-// Finds what the code's comments and docstrings say about a value. Nothing found is an empty text.
+// Finds what the code's comments and docstrings say about a value. Nothing found is an empty
+// meaning.
 import unicode
+import ./meaning { Meaning, joined, said }
 import ./python { Field, Function, Module, Parameter }
 
 // Comments that are meant for a tool.
@@ -16,20 +18,21 @@ fn is_for_people(comment: Str) -> Bool {
 }
 
 // The comments directly above some lines, and then those beside them.
-pub fn around(module: Module, line: Int, last_line: Int) -> Text {
-  sentences([above(module, line), beside(module, line, last_line)])
+pub fn around(module: Module, line: Int, last_line: Int) -> Meaning {
+  joined([above(module, line), beside(module, line, last_line)])
 }
 
-pub fn above(module: Module, line: Int) -> Text {
+pub fn above(module: Module, line: Int) -> Meaning {
   var first = line
   while module.comments.get(first - 1) is some(comment) and comment.is_alone { first -= 1 }
-  sentences([on_lines(module, first, line - 1).map(((_, words)) => words).join(" ")])
+  remarks = on_lines(module, first, line - 1)
+  said(remarks.map(((_, words)) => words).join(" "), remarks.map(((at, _)) => at))
 }
 
 // A comment in the middle of a long statement is about a part of it, so it keeps its line.
-pub fn beside(module: Module, line: Int, last_line: Int) -> Text {
-  sentences(on_lines(module, line, last_line).map(((at, words)) => {
-    if line < at < last_line { "Line {at}: {words}" } else { words }
+pub fn beside(module: Module, line: Int, last_line: Int) -> Meaning {
+  joined(on_lines(module, line, last_line).map(((at, words)) => {
+    said(if line < at < last_line { "Line {at}: {words}" } else { words }, [at])
   }))
 }
 
@@ -44,75 +47,64 @@ fn on_lines(module: Module, line: Int, last_line: Int) -> List<(Int, Text)> {
   remarks
 }
 
-// Joins remarks, with a full stop after each, and leaves out any that has been said. Their capitals
-// are left alone, as they may begin with a name.
-pub fn sentences(remarks: [Text]) -> Text {
-  var joined = ""
-  for remark in remarks {
-    if remark.is_empty() { continue }
-    ending = if ".!?".has(remark[remark.size - 1]) { "" } else { "." }
-    sentence = " {remark.trim_suffix(":")}{ending}"
-    if not joined.contains(sentence) { joined += sentence }
-  }
-
-  joined.trim_start()
-}
-
 // A comment on a line with several parameters could be about any of them, so it isn't used.
-pub fn on_parameter(module: Module, function: Function, parameter: Parameter) -> Text {
+pub fn on_parameter(module: Module, function: Function, parameter: Parameter) -> Meaning {
   has_own_line = parameter.line != function.line
     and function.parameters.count(other => other.line == parameter.line) == 1
-  comment = if has_own_line { around(module, parameter.line, parameter.line) } else { "" }
+  comment = if has_own_line { around(module, parameter.line, parameter.line) } else { Meaning {} }
   if comment.is_empty() { defining(parameter.name, general(module, function)) } else { comment }
 }
 
 // A function's docstring up to its list of parameters, or else the comments on its first line.
-pub fn on_function(module: Module, function: Function) -> List<Text> {
+pub fn on_function(module: Module, function: Function) -> List<Meaning> {
   if not function.description.is_empty() { return introduction(function.description) }
   remarks = [function.first_line, function.line].map(line => around(module, line, line))
-  [sentences(remarks)].filter(words => not words.is_empty())
+  [joined(remarks)].filter(words => not words.is_empty())
 }
 
 // What its class says about a field, unless two classes have a field with that name.
-pub fn on_field(module: Module, function: Function, name: Str, is_key: Bool = false) -> Text {
+pub fn on_field(module: Module, function: Function, name: Str, is_key: Bool = false) -> Meaning {
   fields = module.fields.filter(
     field => field.name == name and field.is_input() and field.owner.has_keys == is_key
   )
   comment = if fields is [first, ..] and fields.all(field => field.owner == first.owner) {
     in_class(module, fields.first_where(field => field.source is :declared) else first)
   } else {
-    ""
+    Meaning {}
   }
 
   if comment.is_empty() { defining(name, general(module, function)) } else { comment }
 }
 
-fn in_class(module: Module, field: Field) -> Text {
+fn in_class(module: Module, field: Field) -> Meaning {
   has_own_line = module.fields.count(other => other.line == field.line) == 1
-  comment = if has_own_line { around(module, field.line, field.line) } else { "" }
+  comment = if has_own_line { around(module, field.line, field.line) } else { Meaning {} }
   if not comment.is_empty() { return comment }
-  defining(field.name, [field.owner.description] + owned_by(module, field.owner.line))
+  defining(
+    field.name,
+    [Meaning { text: field.owner.description }] + owned_by(module, field.owner.line),
+  )
 }
 
-fn owned_by(module: Module, owner: Int?) -> List<Text> {
-  module.comments.filter_map((_, comment) => if comment.owner == owner {
-    comment.text
+fn owned_by(module: Module, owner: Int?) -> List<Meaning> {
+  module.comments.filter_map((line, comment) => if comment.owner == owner {
+    Meaning { text: comment.text, lines: [line] }
   } else {
     none
   })
 }
 
 // What may describe any of a function's inputs. Other functions and classes have their own names.
-fn general(module: Module, function: Function) -> List<Text> {
-  [function.description, module.description]
+fn general(module: Module, function: Function) -> List<Meaning> {
+  [Meaning { text: function.description }, Meaning { text: module.description }]
     + owned_by(module, function.line)
     + owned_by(module, none)
 }
 
 // Finds "name: what it means" in a docstring or in a comment.
-fn defining(name: Str, texts: [Text]) -> Text {
-  for text in texts {
-    lines = text.lines()
+fn defining(name: Str, sources: [Meaning]) -> Meaning {
+  for source in sources {
+    lines = source.text.lines()
     for at, line in lines {
       var words: List<Str> = [definition(line, name) else continue]
       for next in lines[at + 1..] {
@@ -120,11 +112,11 @@ fn defining(name: Str, texts: [Text]) -> Text {
         words.push(next.trim())
       }
 
-      return sentences([words.join(" ").trim()])
+      return said(words.join(" ").trim(), source.lines)
     }
   }
 
-  ""
+  Meaning {}
 }
 
 fn indent(line: Str) -> Int { line.size - line.trim_start().size }
@@ -142,7 +134,7 @@ fn definition(line: Str, name: Str) -> Str? {
 }
 
 // The paragraphs of a docstring, up to its list of parameters.
-pub fn introduction(description: Str) -> List<Text> {
+pub fn introduction(description: Str) -> List<Meaning> {
   var paragraphs: List<Text> = [""]
   for line in description.lines() {
     if headings.has(line.trim()) or line.starts_with(":") { break }
@@ -153,5 +145,7 @@ pub fn introduction(description: Str) -> List<Text> {
     }
   }
 
-  paragraphs.filter(paragraph => not paragraph.is_empty()).map(paragraph => "{paragraph.trim()}")
+  paragraphs
+    .filter(paragraph => not paragraph.is_empty())
+    .map(paragraph => Meaning { text: paragraph.trim() })
 }

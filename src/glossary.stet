@@ -1,9 +1,9 @@
 // Explains each symbol of a sheet, and the notation that it uses.
 import unicode
-import ./commentary
 import ./example
 import ./expression { Expr, Function, StepId }
 import ./formulas { Layout }
+import ./meaning { Meaning }
 import ./method { Gather, Method, Step }
 
 // Stands in for two spaces in a quoted text, which wrapping would make into one.
@@ -38,14 +38,14 @@ fn explanation(id: StepId, step: Step, layout: Layout) -> Text {
     else => "Formula ({layout.numbers[id]}), from line {step.line}"
   }
 
-  words = meaning(step)
+  words = remarks(step).text
   silence = if step.origin == :unnamed {
     "The code works this out without naming it"
   } else {
     "No comment in the code explains this"
   }
 
-  entry = commentary.sentences([if words.is_empty() { silence } else { words }, source])
+  entry = meaning.sentences([if words.is_empty() { silence } else { words }, source])
   preset = step.preset else return entry
   figure = layout.style.row(preset).lines[0].replace("  ", kept_spaces)
   "{entry} If it isn't given, the code uses {figure}."
@@ -64,17 +64,17 @@ fn counter(count: Expr, method: Method, layout: Layout) -> Text {
 }
 
 // What the comments say about a step, and about each of its cases.
-pub fn meaning(step: Step) -> Text {
-  var remarks: List<Text> = [step.meaning]
+pub fn remarks(step: Step) -> Meaning {
+  var parts: List<Meaning> = [step.meaning]
   if step.formula is :cases(cases) {
     for at, case in cases {
       if case.remark.is_empty() { continue }
       which = if method.reads_otherwise(cases, at) { "Otherwise" } else { "Case {at + 1}" }
-      remarks.push("{which}: {case.remark}")
+      parts.push(case.remark.after(which))
     }
   }
 
-  commentary.sentences(remarks)
+  meaning.joined(parts)
 }
 
 const on_symbols = """

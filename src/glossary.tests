@@ -4,7 +4,7 @@ import ./helpers { translated }
 // What the glossary says about each of the symbols that have this name.
 fn meanings(code: Str, inputs: Str, name: Str) -> List<Text> {
   steps = absorb.trimmed(translated(code, inputs)).method.steps.values()
-  steps.filter(step => step.name == name).map(step => meaning(step))
+  steps.filter(step => step.name == name).map(step => remarks(step).text)
 }
 
 // Things that may be called x.
@@ -107,8 +107,8 @@ test "a comment beside or above any line that defines a value is on the sheet" {
   lines[at] = each("{lines[at]}  # Noted", "# Noted\n{lines[at]}")
   inputs = `{"members": [{"paid": 5, "years": 1}]}`
   absorb.Trimmed { method, absorbed, .. } = absorb.trimmed(translated(lines.join("\n"), inputs))
-  words = method.introduction + (method.steps.values() + absorbed).map(step => meaning(step))
-  expect words.any(remark => remark.contains("Noted"))
+  words = method.introduction + (method.steps.values() + absorbed).map(step => remarks(step))
+  expect words.any(remark => remark.text.contains("Noted"))
 }
 
 test "a class's docstring describes its fields" {

@@ -2,11 +2,12 @@
 // code assigns three times is three steps.
 import ./example { Move, Shape }
 import ./expression { Expr, IndexId, StepId }
+import ./meaning { Meaning }
 
 pub data Method {
   name: Text,
   line: Int,
-  introduction: List<Text>,  // The paragraphs of the docstrings.
+  introduction: List<Meaning>,  // The paragraphs of the docstrings.
   // The name and the line of each parameter whose default list or table the formulas are written
   // for.
   replaceable: List<(Text, Int)>,
@@ -25,7 +26,7 @@ pub data Method {
 
 pub data Step {
   name: Text,
-  meaning: Text,  // What the comments say, which may be nothing.
+  meaning: Meaning,  // What the comments say, which may be nothing.
   line: Int,
   origin: Origin,
   shape: Shape,
@@ -81,7 +82,7 @@ pub fn Gather.applied(self, terms: [Expr]) -> Expr {
 }
 
 // The first case whose test holds gives the value.
-pub data Case { test: Expr, value: Expr, remark: Text }
+pub data Case { test: Expr, value: Expr, remark: Meaning = Meaning {} }
 
 pub fn reads_otherwise(cases: [Case], at: Int) -> Bool {
   at == cases.size - 1 and cases[at].test == :truth(true)

@@ -23,7 +23,7 @@ pub fn sheet(original: Method, example: Example, settings: Settings) -> Text {
 
   var paragraphs: List<Text> = [heading("Calculation review sheet", "=")]
   paragraphs.push(layout.prose("For the function {method.name} in {settings.file_name}."))
-  for words in method.introduction { paragraphs.push(layout.prose(words)) }
+  for words in method.introduction { paragraphs.push(layout.prose(words.text)) }
 
   paragraphs.push(heading("The method", "-"))
   for (name, line) in method.replaceable {
@@ -35,7 +35,7 @@ pub fn sheet(original: Method, example: Example, settings: Settings) -> Text {
 
   for id, _ in layout.numbers {
     step = method.steps[id]
-    paragraphs.push(layout.captioned(id, step, glossary.meaning(step)))
+    paragraphs.push(layout.captioned(id, step, glossary.remarks(step).text))
   }
 
   paragraphs.push("The result is:\n")
@@ -74,7 +74,7 @@ fn result_figures(worked: Worked) -> List<(List<Int>, List<Figure>)> {
 fn missing(introduction: Str, steps: [Step], layout: Layout) -> List<Text> {
   if steps.is_empty() { return [] }
   entries = steps.map(
-    step => layout.prose("{step.name} (line {step.line}) {step.meaning}", layout.margin())
+    step => layout.prose("{step.name} (line {step.line}) {step.meaning.text}", layout.margin())
   )
   [layout.prose(introduction), entries.join("")]
 }

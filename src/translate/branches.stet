@@ -9,11 +9,11 @@ type Flow {
 }
 
 // A way out of a function or a loop. It's taken if its test holds and no earlier exit was taken.
-type Exit { kind: ExitKind, test: Expr, names: Names, value: Binding?, remark: Text }
+type Exit { kind: ExitKind, test: Expr, names: Names, value: Binding?, remark: Meaning }
 type ExitKind = give_back | next_item | leave_loop
 
 // One of the things that a value may be. The first choice whose test holds is the one.
-type Choice { test: Expr, value: Binding, remark: Text = "" }
+type Choice { test: Expr, value: Binding, remark: Meaning = Meaning {} }
 
 // All that has to hold for the code to get to where the translation is.
 fn Translator.scope(self) -> List<Clause> {
@@ -38,7 +38,7 @@ fn Translator.value_if(edit self, test: Expr, code: Code) -> Binding {
 }
 
 // Returns the variables at the end of the block, or none if it never gets there.
-fn Translator.run_if(edit self, test: Expr, comment: Str, body: [Statement]) -> Names? {
+fn Translator.run_if(edit self, test: Expr, comment: Meaning, body: [Statement]) -> Names? {
   before = @place.names
   outer_comment = replace(edit @place.branch_comment, comment)
   @place.flow.branches.push(test)
@@ -62,7 +62,7 @@ fn Translator.branch(
   on_else = if statement.else_line is some(line) {
     commentary.around(@module, line, line)
   } else {
-    ""
+    Meaning {}
   }
 
   skipped = @run_if(test.negated(), on_else, otherwise)
@@ -80,7 +80,7 @@ fn Translator.branch(
 }
 
 // One of the ways to get to a place where the code's paths meet.
-type Way { test: Expr, names: Names, remark: Text = "" }
+type Way { test: Expr, names: Names, remark: Meaning = Meaning {} }
 
 // Makes each variable a list of cases, if it depends on the way. Returns false if there is no way.
 fn Translator.join(edit self, ways: [Way]) -> Bool {
@@ -249,7 +249,7 @@ fn Translator.close_flow(edit self, take outside: Flow, kind: ExitKind, is_finis
   }
 
   if is_finished { ways.push(Way { test: :truth(true), names: @place.names }) }
-  @place.comment = ""
+  @place.comment = Meaning {}
   @join(ways)
 }
 

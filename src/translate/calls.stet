@@ -97,8 +97,8 @@ fn Translator.followed(edit self, function: Function, take names: Names) -> Bind
   caller = replace(edit @place, Place { names, flow: Flow { outer: @scope() } })
   result = @run_function(function)
   summary = commentary.on_function(@module, function).first_items(1)
-  meaning = commentary.sentences(summary + [@place.comment])
-  named = @named(Label { name: function.name, meaning, origin: :returned }, result)
+  remarks = meaning.joined(summary + [@place.comment])
+  named = @named(Label { name: function.name, meaning: remarks, origin: :returned }, result)
   @place = caller
   named
 }

@@ -40,11 +40,11 @@ fn Translator.single_figure(self, parameter: Parameter) -> Expr? {
 fn Translator.preset(edit self, function: Function, parameter: Parameter) -> Binding? {
   code = try parameter.preset
   caller = replace(edit @place, Place { line: parameter.line })
-  meaning = commentary.on_parameter(@module, function, parameter)
+  comment = commentary.on_parameter(@module, function, parameter)
   @calling.push(function.line)
   value = @value(code)
   _ = @calling.pop()
-  named = @named(Label { name: parameter.name, meaning, origin: :constant }, value)
+  named = @named(Label { name: parameter.name, meaning: comment, origin: :constant }, value)
   @place = caller
   named
 }

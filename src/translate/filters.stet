@@ -70,8 +70,8 @@ fn Translator.switched(edit self, label: Label, switch: Expr, on: [Expr], off: [
     else => {
       (if_on, if_off) = @with_shared_tests_named(label, on, off)
       @define(label, :truth, :cases([
-        Case { test: switch, value: expression.all(if_on), remark: "" },
-        Case { test: :truth(true), value: expression.all(if_off), remark: "" },
+        Case { test: switch, value: expression.all(if_on) },
+        Case { test: :truth(true), value: expression.all(if_off) },
       ]))
     }
   }

@@ -184,7 +184,7 @@ fn Translator.zipped(edit self, codes: [Code], is_strict: Bool) -> Binding {
   } else {
     label = Label {
       name: "n",
-      meaning: "How many there are in the shortest list.",
+      meaning: meaning.said("How many there are in the shortest list"),
       origin: :unnamed,
     }
 

@@ -74,18 +74,18 @@ fn Translator.general_loop(
   @place.gathering = was_gathering
   @place.flow = visitor.outside
   for name, role in roles {
-    meaning = commentary.sentences([comment] + @comments_on(name, body))
+    remarks = meaning.joined([copy comment] + @comments_on(name, body))
     @place.names[name] = match role {
       :gathered(gather) => {
         term = @as_number(at_end[name])
-        @end_gathered(name, meaning, Aggregate {
+        @end_gathered(name, remarks, Aggregate {
           gather,
           index: visitor.index,
           filter: copy here.filter,
           term,
         })
       }
-      :carried(id) => @end_carried(name, meaning, id, indexes, [
+      :carried(id) => @end_carried(name, remarks, id, indexes, [
         Choice { test: copy here.filter, value: at_end[name] },
         Choice { test: :truth(true), value: at_start[name] },
       ])
@@ -141,7 +141,7 @@ fn builds_on(name: Str, gather: Gather, code: Code) -> Bool {
   }
 }
 
-fn Translator.comments_on(self, name: Str, body: [Statement]) -> List<Text> {
+fn Translator.comments_on(self, name: Str, body: [Statement]) -> List<Meaning> {
   python.flattened(body)
     .filter(
       statement => statement.action is :assign(_, _) and assigned_names([statement]).has(name)
@@ -149,9 +149,14 @@ fn Translator.comments_on(self, name: Str, body: [Statement]) -> List<Text> {
     .map(statement => commentary.around(@module, statement.line, statement.last_line))
 }
 
-fn Translator.end_gathered(edit self, name: Str, meaning: Str, aggregate: Aggregate) -> Binding {
+fn Translator.end_gathered(
+  edit self,
+  name: Str,
+  remarks: Meaning,
+  aggregate: Aggregate,
+) -> Binding {
   var start = @as_number(@place.names[name])
-  @place.comment = meaning
+  @place.comment = remarks
 
   // In `total = 0  # what was paid`, the comment is about what the total ends up as.
   nothing = whole(if aggregate.gather == :total { 0 } else { 1 })
@@ -159,7 +164,7 @@ fn Translator.end_gathered(edit self, name: Str, meaning: Str, aggregate: Aggreg
       and @steps.get(id) is some(step)
       and step.formula == :plain(nothing)
       and step.origin != :constant {
-    @place.comment = commentary.sentences([step.meaning, meaning])
+    @place.comment = meaning.joined([step.meaning, remarks])
     @drawn_on.add(step.name)
     start = nothing
   }
@@ -183,7 +188,7 @@ fn carried_at(id: StepId, indexes: [IndexId], position: Expr) -> Expr {
 fn Translator.end_carried(
   edit self,
   name: Str,
-  meaning: Str,
+  remarks: Meaning,
   id: StepId,
   indexes: [IndexId],
   choices: [Choice],
@@ -195,7 +200,7 @@ fn Translator.end_carried(
   }
 
   formula = Formula.carried(@as_scalar(@place.names[name]), @as_scalar(next))
-  @add_step(id, Label { ..label, meaning }, indexes, formula)
+  @add_step(id, Label { ..label, meaning: remarks }, indexes, formula)
   :scalar(carried_at(id, indexes, @length(@counts[indexes[indexes.size - 1]])))
 }
 
@@ -242,7 +247,7 @@ fn Translator.start_growing(edit self, target: Code, code: Code) {
 fn Translator.item_label(self, name: Str) -> Label {
   label = @label(name)
   some(:growing(serial, _)) = @place.names.get(name) else return label
-  Label { ..label, meaning: commentary.sentences([@list_comments[serial], label.meaning]) }
+  Label { ..label, meaning: meaning.joined([@list_comments[serial], label.meaning]) }
 }
 
 fn Translator.append(edit self, name: Str, code: Code) {

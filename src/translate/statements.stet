@@ -25,7 +25,7 @@ fn Translator.run_function(edit self, function: Function) -> Binding {
     remark: exit.remark,
   })
 
-  @place.comment = if choices is [only] { only.remark } else { "" }
+  @place.comment = if choices is [only] { only.remark } else { Meaning {} }
   if choices.size > 1 { @place.line = function.line }
   @merged(Label { name: function.name, origin: :returned }, with_otherwise(choices))
 }

@@ -18,6 +18,7 @@ import /src/commentary
 import /src/example { Example, Move, Shape }
 import /src/expression { Expr, IndexId, Relation, StepId, whole }
 import /src/figures
+import /src/meaning { Meaning }
 import /src/method {
   Aggregate, Case, Clause, Formula, Gather, GeneratorId, Method, Origin, Output, Step, Stop, Visit,
 }
@@ -39,8 +40,9 @@ type Translator {
   constants: Map<Text, Binding> = Map(),
   counts: Map<IndexId, Expr> = Map(),
   holes: Int = 0,
-  list_comments: Map<Int, Text> = Map(),  // What was said of each growing list when it was empty.
-  seen: Set<Int> = Set(),                 // The growing lists that have been read.
+  // What was said of each growing list when it was empty.
+  list_comments: Map<Int, Meaning> = Map(),
+  seen: Set<Int> = Set(),  // The growing lists that have been read.
   stops: List<Stop> = [],
   checks: List<Stop> = [],  // The same stops, with the generators that they are in.
   obvious_stops: List<Stop> = [],
@@ -56,14 +58,14 @@ type Place {
   names: Names = Map(),
   flow: Flow = Flow {},
   line: Int = 0,
-  comment: Text = "",          // The one on the current statement.
-  branch_comment: Text = "",   // The one on the `if` that this is directly inside.
-  gathering: List<Text> = [],  // The variables that hold one term of their total.
+  comment: Meaning = Meaning {},         // The one on the current statement.
+  branch_comment: Meaning = Meaning {},  // The one on the `if` that this is directly inside.
+  gathering: List<Text> = [],            // The variables that hold one term of their total.
   origin: Origin = :assigned,
 }
 
 // What a new step is called, and what the code says about it.
-type Label { name: Text, meaning: Text = "", origin: Origin }
+type Label { name: Text, meaning: Meaning = Meaning {}, origin: Origin }
 
 pub fn translate(module: Module, function: Function, example: Example) -> Method {
   var translator = Translator { module, function, example }
@@ -171,16 +173,16 @@ fn Translator.input_label(self, path: [Move]) -> Label {
     commentary.on_field(@module, @function, field, is_key: not @attributes.has(path[..at + 1]))
   }
 
-  (name, meaning): (Text, Text) = match path[path.size - 1] {
+  (name, remarks): (Text, Meaning) = match path[path.size - 1] {
     :field(_) | :item | :entry => (field, comment)
     :member(place, _) => ("{field}_{place + 1}", comment)
-    :key => ("name", "The name of an entry in {field}.")
-    :count if at < path.size - 2 => ("n", "How many there are in one item of {field}.")
-    :count => ("n", commentary.sentences(["How many there are in {field}: {comment}".trim_end()]))
-    :has(other) => ("has_{other}", "Whether {other} is given.")
+    :key => ("name", meaning.said("The name of an entry in {field}"))
+    :count if at < path.size - 2 => ("n", meaning.said("How many there are in one item of {field}"))
+    :count => ("n", comment.after("How many there are in {field}"))
+    :has(other) => ("has_{other}", meaning.said("Whether {other} is given"))
   }
 
-  Label { name, meaning, origin: :input }
+  Label { name, meaning: remarks, origin: :input }
 }
 
 fn Translator.is_input_size(self, expr: Expr) -> Bool {
@@ -196,12 +198,11 @@ fn Translator.new_id(edit self, shape: Shape) -> StepId {
 }
 
 fn Translator.add_step(edit self, id: StepId, label: Label, indexes: [IndexId], formula: Formula) {
-  Label { name, meaning, origin } = label
   @steps[id] = Step {
-    name,
-    meaning,
+    name: label.name,
+    meaning: label.meaning,
     line: @place.line,
-    origin,
+    origin: label.origin,
     shape: @shapes[Int(id)],
     indexes,
     formula,
@@ -210,8 +211,13 @@ fn Translator.add_step(edit self, id: StepId, label: Label, indexes: [IndexId], 
 
 // Adds a step, unless there is one just like it, and returns its symbol.
 fn Translator.define(edit self, label: Label, shape: Shape, formula: Formula) -> Expr {
-  key: (Text, Text, Formula) = (label.name, label.meaning, copy formula)
-  if @known.get(key) is some(symbol) { return symbol }
+  key: (Text, Text, Formula) = (label.name, label.meaning.text, without_lines(formula))
+  if @known.get(key) is some(symbol) {
+    :value(same, _) = symbol else panic("it's a step's symbol")
+    edit step = @steps[same]
+    if step.meaning != label.meaning { step.meaning.lines += label.meaning.lines }
+    return symbol
+  }
 
   id = @new_id(shape)
   indexes = @free_indexes(formula)
@@ -219,6 +225,12 @@ fn Translator.define(edit self, label: Label, shape: Shape, formula: Formula) ->
   symbol = Expr.value(id, indexes.map(index => Expr.index(index)))
   @known[key] = symbol
   symbol
+}
+
+// Two lists of cases are alike wherever their comments stand.
+fn without_lines(formula: Formula) -> Formula {
+  :cases(cases) = formula else return formula
+  :cases(cases.map(case => Case { ..case, remark: Meaning { text: case.remark.text } }))
 }
 
 // The counters that a formula depends on, outermost first. A value that is worked out inside a loop
