@@ -13,6 +13,7 @@ None.
 5. Absorbing a temporary value never changes a result.
 6. The code under review is read, and never run.
 7. The method is the same whether a single figure comes from the example or from its default.
+8. Every comment in the calculation's functions is on the sheet, apart from notes to tools.
 
 ## Other rules that a user would notice
 - The worked example's figures come from a JSON file that is given beside the code.
@@ -36,6 +37,11 @@ None.
   own fields, and only a `TypedDict` describes those that are read as `m["paid"]`.
 - A function is described by its docstring, or else by the comments on its first line. A comment on
   `x = []` or `x = {}` describes the items that are added to it.
+- The glossary ends with each comment that isn't shown elsewhere, if it's in or directly above the
+  reviewed function, or a helper or a property that it calls on. A comment goes on for as long as the
+  lines below it have a comment of their own that is lined up with it.
+- A note to a tool is a comment that starts with `noqa`, `type:`, `pragma:`, `pylint:`, `fmt:` or the
+  like. It's left out, and so is a comment with no letter or digit.
 - Symbols are the code's names. Names that differ only in capitals are numbered too.
 - In a text, a character that can't be seen is written by its number, as in `"gold\u{200b}"`.
 - The example decides whether an input is a number, a text, a list or a record, so each list that the

@@ -5,16 +5,39 @@ import ./meaning { Meaning, joined, said }
 import ./python { Field, Function, Module, Parameter }
 
 // Comments that are meant for a tool.
-const directives: List<Text> = ["!", "-*-", "coding:", "fmt:", "noqa", "pragma", "pylint:", "type:"]
+const directives: List<Text> = [
+  "!/", "! /", "-*-", "NOQA", "NOSONAR", "coding:", "flake8:", "fmt:", "isort:", "mypy:",
+  "noinspection", "noqa", "nosec", "pragma ", "pragma:", "pylint:", "pyre-", "pyright:", "pytype:",
+  "ruff:", "type:", "yapf:",
+]
 
 // A docstring's general description ends at one of these.
 const headings: List<Text> = [
   "Args:", "Arguments:", "Parameters:", "Fields:", "Returns:", "Raises:",
 ]
 
+fn is_directive(comment: Str) -> Bool {
+  directives.any(directive => comment.starts_with(directive))
+}
+
 fn is_for_people(comment: Str) -> Bool {
   comment.chars.any(char => unicode.is_letter(char) or char.is_digit())
-    and not directives.any(directive => comment.starts_with(directive))
+    and not is_directive(comment)
+}
+
+// A line may have several comments. Another starts at a # after two spaces, or next to a directive.
+fn pieces(comment: Str) -> List<Text> {
+  var found = List<Text>()
+  for piece in comment.split_text(" #") {
+    if found.last() is some(last)
+        and not (last.ends_with(" ") or is_directive(last.trim()) or is_directive(piece.trim())) {
+      found[found.size - 1] += " #{piece}"
+    } else {
+      found.push(piece)
+    }
+  }
+
+  found.map(piece => "{piece.trim()}")
 }
 
 // The comments directly above some lines, and then those beside them.
@@ -23,9 +46,16 @@ pub fn around(module: Module, line: Int, last_line: Int) -> Meaning {
 }
 
 pub fn above(module: Module, line: Int) -> Meaning {
+  as_one(on_lines(module, first_above(module, line), line - 1))
+}
+
+fn first_above(module: Module, line: Int) -> Int {
   var first = line
   while module.comments.get(first - 1) is some(comment) and comment.is_alone { first -= 1 }
-  remarks = on_lines(module, first, line - 1)
+  first
+}
+
+fn as_one(remarks: [(Int, Text)]) -> Meaning {
   said(remarks.map(((_, words)) => words).join(" "), remarks.map(((at, _)) => at))
 }
 
@@ -40,11 +70,42 @@ fn on_lines(module: Module, line: Int, last_line: Int) -> List<(Int, Text)> {
   var remarks = List<(Int, Text)>()
   for at in line..last_line + 1 {
     comment = module.comments.get(at) else continue
-    words = comment.text.cut_text("  #").0
+    words = pieces(comment.text)[0]
     if is_for_people(words) { remarks.push((at, words)) }
   }
 
   remarks
+}
+
+// A comment of one or more lines. The asides are any further comments on those lines, which are
+// never taken to describe a value.
+pub data Passage { line: Int, words: Meaning, asides: List<Text> }
+
+// The comments in some functions and directly above them, in line order.
+pub fn in_functions(module: Module, functions: [Function]) -> List<Passage> {
+  spans = functions.map(each => (first_above(module, each.first_line), each.last_line))
+  var passages = List<Passage>()
+  for line, comment in module.comments {
+    is_first = not comment.carries_on or spans.any(((first, _)) => first == line)
+    if not is_first or not spans.any(((first, last)) => first <= line <= last) { continue }
+
+    last_line = end_of_comment(module, line)
+    words = as_one(on_lines(module, line, last_line))
+    var asides = List<Text>()
+    for at in line..=last_line {
+      asides += pieces(module.comments[at].text)[1..].filter(piece => is_for_people(piece))
+    }
+
+    passages.push(Passage { line: words.lines.first() else line, words, asides })
+  }
+
+  passages
+}
+
+fn end_of_comment(module: Module, line: Int) -> Int {
+  var last = line
+  while module.comments.get(last + 1) is some(comment) and comment.carries_on { last += 1 }
+  last
 }
 
 // A comment on a line with several parameters could be about any of them, so it isn't used.

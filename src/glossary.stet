@@ -77,6 +77,26 @@ pub fn remarks(step: Step) -> Meaning {
   meaning.joined(parts)
 }
 
+// Lists the comments that are neither in the introduction, nor with a symbol, nor with one of the
+// values that are listed as having no symbol.
+pub fn other_comments(method: Method, listed: [Step], layout: Layout) -> List<Text> {
+  printed = method.introduction
+    + method.steps.map((_, step) => remarks(step))
+    + listed.map(step => step.meaning)
+  shown = Set.of(printed.flat_map(each => each.lines))
+
+  var entries = ""
+  for comment in method.comments {
+    is_shown = comment.words.lines.all(line => shown.has(line))
+    words = meaning.sentences([if is_shown { "" } else { comment.words.text }] + comment.asides)
+    if not words.is_empty() {
+      entries += layout.prose("Line {comment.line}: {words}", layout.margin())
+    }
+  }
+
+  if entries.is_empty() { [] } else { [layout.prose("Other comments in the code:"), entries] }
+}
+
 const on_symbols = """
   Each symbol stands for one value. Where the code uses one name for several values, they are
   numbered, as in x₁ and x₂. In a list of cases, the first that applies is the one that counts.

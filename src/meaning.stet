@@ -30,8 +30,15 @@ pub fn sentences(remarks: [Text]) -> Text {
     if remark.is_empty() { continue }
     ending = if ".!?".has(remark[remark.size - 1]) { "" } else { "." }
     sentence = " {remark.trim_suffix(":")}{ending}"
-    if not joined.contains(sentence) { joined += sentence }
+    if not has_sentence(joined, sentence) { joined += sentence }
   }
 
   joined.trim_start()
+}
+
+// The end of a longer sentence doesn't count, as "due" doesn't in "Not due".
+fn has_sentence(words: Str, sentence: Str) -> Bool {
+  if not words.contains(sentence) { return false }
+  words.starts_with(sentence)
+    or [".", "!", "?", ":"].any(mark => words.contains("{mark}{sentence}"))
 }

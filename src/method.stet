@@ -1,5 +1,6 @@
 // A calculation as a list of formulas. Each step defines one value once, so a variable that the
 // code assigns three times is three steps.
+import ./commentary { Passage }
 import ./example { Move, Shape }
 import ./expression { Expr, IndexId, StepId }
 import ./meaning { Meaning }
@@ -8,6 +9,7 @@ pub data Method {
   name: Text,
   line: Int,
   introduction: List<Meaning>,  // The paragraphs of the docstrings.
+  comments: List<Passage>,      // All of those in the calculation's functions.
   // The name and the line of each parameter whose default list or table the formulas are written
   // for.
   replaceable: List<(Text, Int)>,

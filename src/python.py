@@ -44,6 +44,7 @@ def parse(source):
         # ast also ends a line at a lone CR, and the comments' line numbers have to agree with it.
         source = source.replace(b"\r\n", b"\n").replace(b"\r", b"\n")
         add_else_lines(tree, source.split(b"\n"))
+        add_last_lines(tree, source.split(b"\n"))
         result = module(tree, comments(tree, source))
         for part in result.functions + result.statements + result.fields:
             if depth(part) > MAX_DEPTH:
@@ -86,7 +87,9 @@ def comments(tree, source):
                 first -= 1
             owners.update((line, node.lineno) for line in range(first, node.end_lineno + 1))
     texts = {token.start[0]: token.string.lstrip("#:").strip() for token in tokens}
-    return {line: Comment(text, line in alone, owners.get(line)) for line, text in texts.items()}
+    columns = dict(token.start for token in tokens)
+    carrying_on = {line for line in alone if columns.get(line - 1) == columns[line]}
+    return {line: Comment(text, line in alone, line in carrying_on, owners.get(line)) for line, text in texts.items()}
 
 
 def add_else_lines(tree, lines):
@@ -95,6 +98,18 @@ def add_else_lines(tree, lines):
         if isinstance(node, ast.If) and node.orelse:
             between = range(node.body[-1].end_lineno + 1, node.orelse[0].lineno + 1)
             node.else_line = next((line for line in between if re.match(rb"\s*else\b", lines[line - 1])), None)
+
+
+def add_last_lines(tree, lines):
+    """ast ends a function at its last statement, which indented comments may follow."""
+    for node in ast.walk(tree):
+        if isinstance(node, (ast.FunctionDef, ast.AsyncFunctionDef)):
+            node.last_line = node.end_lineno
+            for at in range(node.end_lineno, len(lines)):
+                if lines[at].find(b"#") > node.col_offset and lines[at].lstrip().startswith(b"#"):
+                    node.last_line = at + 1
+                elif lines[at].strip():
+                    break
 
 
 def first_line(definition):
@@ -276,7 +291,8 @@ def function(node, is_getter=False):
     ]
     is_decorated = node.decorator_list and not is_getter
     is_plain = isinstance(node, ast.FunctionDef) and not (is_decorated or arguments.vararg or arguments.kwarg)
-    return Function(node.name, node.lineno, first_line(node), description(node), parameters, block(node.body), is_plain)
+    lines = node.lineno, first_line(node), node.last_line
+    return Function(node.name, *lines, description(node), parameters, block(node.body), is_plain)
 
 
 def block(nodes):

@@ -17,8 +17,12 @@ pub data Module {
   comments: Map<Int, Comment>,  // By line.
 }
 
-// The owner is the line of the file's function or class that it's in, or directly above.
-pub data Comment { text: Text, is_alone: Bool, owner: Int? }
+pub data Comment {
+  text: Text,
+  is_alone: Bool,
+  carries_on: Bool,  // It's a further line of the comment on the line before.
+  owner: Int?,       // The line of the file's function or class that it's in, or directly above.
+}
 
 // A name that one of the file's classes gives its records.
 pub data Field { name: Text, line: Int, source: Source, owner: Class }
@@ -42,6 +46,7 @@ pub data Function {
   name: Text,
   line: Int,
   first_line: Int,  // That of its first decorator, if it has any.
+  last_line: Int,   // That of its last statement, or of an indented comment after it.
   description: Text,
   parameters: List<Parameter>,
   body: List<Statement>,

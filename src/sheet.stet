@@ -49,6 +49,7 @@ pub fn sheet(original: Method, example: Example, settings: Settings) -> Text {
     layout,
   )
   paragraphs += missing("These values in the code don't affect the result:", unused, layout)
+  paragraphs += glossary.other_comments(method, absorbed + unused, layout)
 
   paragraphs.push(heading("Worked example", "-"))
   paragraphs += worked_example.paragraphs(method, worked, layout)

@@ -20,14 +20,20 @@ fn Translator.parameter(edit self, parameter: Parameter) -> Binding {
 }
 
 // Works a default out as a method of its own, so that it leaves no steps in this one.
-fn Translator.single_figure(self, parameter: Parameter) -> Expr? {
+fn Translator.single_figure(edit self, parameter: Parameter) -> Expr? {
   if parameter.preset is none { return none }
-  var apart = Translator { module: @module, function: @function, example: example.empty() }
+  var apart = Translator {
+    module: copy @module,
+    function: copy @function,
+    example: example.empty(),
+  }
+
   value = try apart.preset(@function, parameter)
   if apart.shape_of(value) is none { return none }
 
   outputs = apart.outputs(parameter.name, value)
   answer = try work.work(apart.finished(outputs), apart.example).results[0].rows[0].1[0]
+  for line, helper in apart.used { @used[line] = helper }
 
   // A decimal is displayed in full, as it would be if the example gave it.
   answer.rewritten(part => match part {

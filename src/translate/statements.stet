@@ -11,6 +11,7 @@ fn Translator.run_function(edit self, function: Function) -> Binding {
     _ = @place.names.get_or_insert(name, :unavailable("{name} may have no value here"))
   }
 
+  _ = @used.get_or_insert_by(function.line, () => function)
   @calling.push(function.line)
   can_fall_off = @run_block(function.body)
   _ = @calling.pop()

@@ -49,6 +49,7 @@ type Translator {
   visits: List<Visit> = [],
   searches: Map<GeneratorId, Aggregate> = Map(),
   drawn_on: Set<Text> = Set(),
+  used: Map<Int, Function> = Map(),  // The functions that have been followed, by line.
   calling: List<Int> = [],  // The first lines of the functions that the translation is inside.
   place: Place = Place {},
 }
@@ -85,6 +86,7 @@ fn Translator.finished(self, outputs: [Output]) -> Method {
     line: @function.line,
     introduction: commentary.introduction(@module.description)
       + commentary.on_function(@module, @function),
+    comments: commentary.in_functions(@module, @used.values()),
     replaceable: @replaceable,
     steps: @steps,
     counts: @counts,
