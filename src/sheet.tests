@@ -188,3 +188,25 @@ test "the other comments are those of the functions that the calculation uses" {
       "Line 18: At the end.",
     ]
 }
+
+const rates = """
+  # Share by tier
+  RATES = \{
+      "gold": 0.2,    # Ten years or more
+      "silver": 0.1,  # Under ten years
+  }
+  """
+
+test "an entry that is a result is named for its table and key, and has its own comment" {
+  text = sheet_for("{rates}\ndef f(): return RATES['gold'], RATES['silver']", "\{}")
+  expect between(text, "Glossary\n--------\n\n", "\n\nWorked example") == """
+    RATES_gold    Share by tier. Ten years or more. Formula (1), from line 2.
+    RATES_silver  Share by tier. Under ten years. Formula (2), from line 2.
+    """
+}
+
+test "a table that is described whole has each entry's comment under its key" {
+  formula = each("a * (RATES['gold'] - RATES['silver'])", "RATES['gold'], a * RATES['silver']")
+  expect sheet_for("{rates}\ndef f(a): return {formula}", `{"a": 1000}`)
+    .contains(`RATES (line 2) Share by tier. "gold": Ten years or more. "silver": Under ten years.`)
+}
