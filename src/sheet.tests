@@ -210,3 +210,51 @@ test "a table that is described whole has each entry's comment under its key" {
   expect sheet_for("{rates}\ndef f(a): return {formula}", `{"a": 1000}`)
     .contains(`RATES (line 2) Share by tier. "gold": Ten years or more. "silver": Under ten years.`)
 }
+
+// The ways to lay out a dictionary of two entries, which are described as "One thing" and
+// "Another".
+fn layouts(first: Str, second: Str) -> List<Text> {
+  [
+    "\{\n  {first},  # One thing\n  {second},  # Another\n }",
+    "\{\n  # One\n  # thing\n  {first},\n  # Another\n  {second},\n }",
+    "\{{first},  # One thing\n  {second}}  # Another",
+    "\{\n  {first},\n  {second},\n }".replace(
+      "{first},",
+      "{first},  # One\n{" ".repeat(first.size + 5)}# thing\n  # Another",
+    ),
+  ]
+}
+
+// What the glossary says of a symbol, without where it comes from.
+fn described(text: Str, symbol: Str) -> Text { between(text, "\n{symbol}  ", " Formula (").trim() }
+
+test "an entry with a symbol has its table's comment, then its own, and no other entry's" {
+  set_time_limit(120s)
+  (key, other, name) = each(("'x'", "'y'", "x"), ("5", "10", "5"))
+  (value, other_value) = each(("1", "2"), ("1", "1"), ("1 / 3", "-1 / 3"))
+  table = each(layouts("{key}: {value}", "{other}: {other_value}"))
+  (code, symbol) = each(
+    ("# All\nT = {table}\ndef f(): return T[{key}]", "T_{name}"),
+    ("def f():\n # All\n t = {table}\n return t.get({key}, 0)", "t_{name}"),
+    ("# All\nT = \{'a': \{{key}: 7},\n'b':\n{table}}\ndef f(): return T['b'][{key}]", "T_b_{name}"),
+    ("# All\nT = [\n\{{key}: 7},  # Not it\n{table}]\ndef f(): return T[1][{key}]", "T_{name}"),
+  )
+  expect described(sheet_for(code, "\{}"), symbol) == "All. One thing."
+}
+
+test "the same goes for a dictionary that is returned, even if it's one of several" {
+  table = each(layouts("'x': a + 1", "'y': a + 2"))
+  (start, first, second) = each(
+    ("", "One thing.", "Another."),
+    (" if a > 9: return \{'x': 0, 'y': 0}\n", "Otherwise: One thing.", "Otherwise: Another."),
+  )
+  text = sheet_for("def f(a):\n{start} return {table}", `{"a": 1}`)
+  expect described(text, "x") == first and described(text, "y") == second
+}
+
+test "however a table is laid out, its whole description has the keys" {
+  (key, other) = each((`"x"`, `"y"`), ("5", "0.5"))
+  table = each(layouts("{key}: 1", "{other}: 2"))
+  expect sheet_for("# All\nT = {table}\ndef f(a): return a * sum(T.values())", `{"a": 1}`)
+    .contains("T (line 2) All. {key}: One thing. {other}: Another.\n")
+}
