@@ -35,6 +35,10 @@ None.
   comment on its own line of the signature or of a class, or by `name: …` in a docstring or a comment.
   What is in or directly above another function is about that function. A class only describes its
   own fields, and only a `TypedDict` describes those that are read as `m["paid"]`.
+- A comment beside or directly above an entry of a dictionary that is written over several lines is
+  that entry's. An entry with a symbol has the table's comment and then its own. If it's a result, it's
+  named for the table and the key, as in `RATES_gold` or `BONUS_5`. Where the table is described whole,
+  each entry's comment is labelled by its key. A list's rows have no keys, so theirs are labelled by line.
 - A function is described by its docstring, or else by the comments on its first line. A comment on
   `x = []` or `x = {}` describes the items that are added to it.
 - The glossary ends with each comment that isn't shown elsewhere, if it's in or directly above the

@@ -19,14 +19,25 @@ pub data Trimmed {
 
 pub fn trimmed(original: Method) -> Trimmed {
   needed = original.pruned()
-  method = with_formulas_joined(without_aliases(needed).pruned()).pruned()
+  named = with_entries_named(needed)
+  method = with_formulas_joined(without_aliases(named).pruned()).pruned()
   unwritten = missing_names(original, needed)
   Trimmed {
     method: with_constants_first(method),
-    absorbed: missing_names(needed, method)
+    absorbed: missing_names(named, method)
       + unwritten.filter(step => original.drawn_on.has(step.name)),
     unused: unwritten.filter(step => not original.drawn_on.has(step.name)),
   }
+}
+
+// An entry that is a result has a symbol, so it's named for its table and its key.
+fn with_entries_named(take method: Method) -> Method {
+  for id in method.outputs.flat_map(output => references(output.value)) {
+    edit step = method.steps[id]
+    if step.entry.take() is some(entry) { (step.name, step.meaning) = (entry.name, entry.meaning) }
+  }
+
+  method
 }
 
 // One step for each of the code's names that is in `before` but not in `after`.

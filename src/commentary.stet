@@ -1,8 +1,9 @@
 // Finds what the code's comments and docstrings say about a value. Nothing found is an empty
 // meaning.
 import unicode
-import ./meaning { Meaning, joined, said }
-import ./python { Field, Function, Module, Parameter }
+import ./meaning { Key, Meaning, joined, said }
+import ./python { Field, Function, Module, Parameter, Part }
+import ./ratio
 
 // Comments that are meant for a tool.
 const directives: List<Text> = [
@@ -55,15 +56,46 @@ fn first_above(module: Module, line: Int) -> Int {
   first
 }
 
-fn as_one(remarks: [(Int, Text)]) -> Meaning {
-  said(remarks.map(((_, words)) => words).join(" "), remarks.map(((at, _)) => at))
+fn as_one(remarks: [(Int, Text)], keys: [Key] = []) -> Meaning {
+  said(remarks.map(((_, words)) => words).join(" "), remarks.map(((at, _)) => at), keys)
 }
 
-// A comment in the middle of a long statement is about a part of it, so it keeps its line.
+// A comment in the middle of a long statement is about a part of it, so it keeps its key or its
+// line.
 pub fn beside(module: Module, line: Int, last_line: Int) -> Meaning {
-  joined(on_lines(module, line, last_line).map(((at, words)) => {
-    said(if line < at < last_line { "Line {at}: {words}" } else { words }, [at])
-  }))
+  var parts = List<Meaning>(), at = line
+  while at <= last_line {
+    entries = if module.comments.get(at) is some(comment) {
+      comment.entries.filter_map(entry => keys_of(entry))
+    } else {
+      []
+    }
+
+    end = if entries.is_empty() { at } else { min(end_of_comment(module, at), last_line) }
+    remarks = on_lines(module, at, end)
+    if entries.is_empty() and remarks is [(_, words)] {
+      parts.push(said(if line < at < last_line { "Line {at}: {words}" } else { words }, [at]))
+    }
+
+    parts += entries.map(keys => as_one(remarks, keys))
+    at = end + 1
+  }
+
+  joined(parts)
+}
+
+fn keys_of(entry: [Part]) -> List<Key>? {
+  var keys = List<Key>()
+  for part in entry {
+    keys.push(match part {
+      :entry(:words(words)) => :words(words)
+      :entry(:number(digits)) => :number(try ratio.parse(digits))
+      :entry(_) => return none
+      :row(at) => :row(at)
+    })
+  }
+
+  keys
 }
 
 fn on_lines(module: Module, line: Int, last_line: Int) -> List<(Int, Text)> {
@@ -96,7 +128,7 @@ pub fn in_functions(module: Module, functions: [Function]) -> List<Passage> {
       asides += pieces(module.comments[at].text)[1..].filter(piece => is_for_people(piece))
     }
 
-    passages.push(Passage { line: words.lines.first() else line, words, asides })
+    passages.push(Passage { line: words.lines().first() else line, words, asides })
   }
 
   passages
@@ -141,29 +173,31 @@ fn in_class(module: Module, field: Field) -> Meaning {
   has_own_line = module.fields.count(other => other.line == field.line) == 1
   comment = if has_own_line { around(module, field.line, field.line) } else { Meaning {} }
   if not comment.is_empty() { return comment }
-  defining(
-    field.name,
-    [Meaning { text: field.owner.description }] + owned_by(module, field.owner.line),
-  )
+  defining(field.name, [docstring(field.owner.description)] + owned_by(module, field.owner.line))
 }
 
-fn owned_by(module: Module, owner: Int?) -> List<Meaning> {
+// A docstring, or a comment with its line.
+type Source { text: Text, lines: List<Int> }
+
+fn docstring(text: Str) -> Source { Source { text, lines: [] } }
+
+fn owned_by(module: Module, owner: Int?) -> List<Source> {
   module.comments.filter_map((line, comment) => if comment.owner == owner {
-    Meaning { text: comment.text, lines: [line] }
+    Source { text: comment.text, lines: [line] }
   } else {
     none
   })
 }
 
 // What may describe any of a function's inputs. Other functions and classes have their own names.
-fn general(module: Module, function: Function) -> List<Meaning> {
-  [Meaning { text: function.description }, Meaning { text: module.description }]
+fn general(module: Module, function: Function) -> List<Source> {
+  [docstring(function.description), docstring(module.description)]
     + owned_by(module, function.line)
     + owned_by(module, none)
 }
 
 // Finds "name: what it means" in a docstring or in a comment.
-fn defining(name: Str, sources: [Meaning]) -> Meaning {
+fn defining(name: Str, sources: [Source]) -> Meaning {
   for source in sources {
     lines = source.text.lines()
     for at, line in lines {
@@ -208,5 +242,5 @@ pub fn introduction(description: Str) -> List<Meaning> {
 
   paragraphs
     .filter(paragraph => not paragraph.is_empty())
-    .map(paragraph => Meaning { text: paragraph.trim() })
+    .map(paragraph => meaning.as_written(paragraph.trim()))
 }

@@ -83,11 +83,11 @@ pub fn other_comments(method: Method, listed: [Step], layout: Layout) -> List<Te
   printed = method.introduction
     + method.steps.map((_, step) => remarks(step))
     + listed.map(step => step.meaning)
-  shown = Set.of(printed.flat_map(each => each.lines))
+  shown = Set.of(printed.flat_map(each => each.lines()))
 
   var entries = ""
   for comment in method.comments {
-    is_shown = comment.words.lines.all(line => shown.has(line))
+    is_shown = comment.words.lines().all(line => shown.has(line))
     words = meaning.sentences([if is_shown { "" } else { comment.words.text }] + comment.asides)
     if not words.is_empty() {
       entries += layout.prose("Line {comment.line}: {words}", layout.margin())

@@ -35,7 +35,11 @@ pub data Step {
   indexes: List<IndexId>,  // It has a value for each position of these.
   formula: Formula,
   preset: Expr? = none,  // The figure that the code uses for an input that isn't given.
+  entry: Entry? = none,
 }
+
+// The name and the meaning of an entry that otherwise goes by its table's.
+pub data Entry { name: Text, meaning: Meaning }
 
 pub type Origin =
   | input

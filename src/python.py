@@ -11,8 +11,8 @@ import warnings
 from python_changes import changed_by, changed_names
 from python_precision import USUAL_DIGITS, Precision
 from stet import (
-    Action, Class, Code, Comment, Comprehension, Field, Function, Loop, Module, Operator, Parameter, Problem,
-    Source, Statement,
+    Action, Class, Code, Comment, Comprehension, Field, Function, Loop, Module, Operator, Parameter, Part,
+    Problem, Source, Statement,
 )
 
 OPERATORS = {
@@ -89,7 +89,34 @@ def comments(tree, source):
     texts = {token.start[0]: token.string.lstrip("#:").strip() for token in tokens}
     columns = dict(token.start for token in tokens)
     carrying_on = {line for line in alone if columns.get(line - 1) == columns[line]}
-    return {line: Comment(text, line in alone, line in carrying_on, owners.get(line)) for line, text in texts.items()}
+    entries = entries_by_line(tree)
+
+    def comment(line):
+        subject = line
+        while line in alone and subject in alone:
+            subject += 1
+        return Comment(texts[line], line in alone, line in carrying_on, owners.get(line), entries.get(subject, []))
+
+    return {line: comment(line) for line in texts}
+
+
+def entries_by_line(node):
+    """The way to each innermost entry that is on a line. A table that is all on one line has none of its own."""
+    if getattr(node, "lineno", 0) == getattr(node, "end_lineno", None):
+        return {}
+    match node:
+        case ast.Dict(keys, values) if all(isinstance(key, ast.Constant) for key in keys):
+            parts = [([Part.entry(code(key))], key, value) for key, value in zip(keys, values)]
+        case ast.List(rows) | ast.Tuple(rows) if any(isinstance(each, ast.Dict) for each in ast.walk(node)):
+            parts = [([Part.row(at)], row, row) for at, row in enumerate(rows)]
+        case _:
+            parts = [([], None, child) for child in ast.iter_child_nodes(node)]
+    found = {}
+    for way, start, value in parts:
+        inner = entries_by_line(value)
+        for line in range(start.lineno, value.end_lineno + 1) if way else inner:
+            found.setdefault(line, []).extend(way + rest for rest in inner.get(line, [[]]))
+    return found
 
 
 def add_else_lines(tree, lines):

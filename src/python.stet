@@ -22,7 +22,12 @@ pub data Comment {
   is_alone: Bool,
   carries_on: Bool,  // It's a further line of the comment on the line before.
   owner: Int?,       // The line of the file's function or class that it's in, or directly above.
+  // The entries of a dictionary that it's beside or directly above, each with those that it's
+  // inside.
+  entries: List<List<Part>>,
 }
+
+pub type Part = entry(Code) | row(Int)  // A row is one of a list that has a dictionary in it.
 
 // A name that one of the file's classes gives its records.
 pub data Field { name: Text, line: Int, source: Source, owner: Class }

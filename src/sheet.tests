@@ -236,8 +236,11 @@ test "an entry with a symbol has its table's comment, then its own, and no other
   (code, symbol) = each(
     ("# All\nT = {table}\ndef f(): return T[{key}]", "T_{name}"),
     ("def f():\n # All\n t = {table}\n return t.get({key}, 0)", "t_{name}"),
-    ("# All\nT = \{'a': \{{key}: 7},\n'b':\n{table}}\ndef f(): return T['b'][{key}]", "T_b_{name}"),
-    ("# All\nT = [\n\{{key}: 7},  # Not it\n{table}]\ndef f(): return T[1][{key}]", "T_{name}"),
+    (
+      "# All\nT = \{'a': \{{key}: 7},\n'b':\n{table}\n}\ndef f(): return T['b'][{key}]",
+      "T_b_{name}",
+    ),
+    ("# All\nT = [\n\{{key}: 7},  # Not it\n{table}\n]\ndef f(): return T[1][{key}]", "T_{name}"),
   )
   expect described(sheet_for(code, "\{}"), symbol) == "All. One thing."
 }

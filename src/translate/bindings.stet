@@ -61,7 +61,9 @@ fn Translator.named(edit self, label: Label, binding: Binding) -> Binding {
       @visit(symbol)
       if binding is :decimal(_, places) { :decimal(symbol, places) } else { :scalar(symbol) }
     }
-    :items(items) => :items(items.map(item => @named(part_label(label, label, item), item)))
+    :items(items) => :items(List.filled_by(items.size, at => {
+      @named(part_label(label, label.inside(:row(at)), items[at]), items[at])
+    }))
     :series(series) => {
       if series.is_one_shot {
         fail @problem("a generator can only be used once, so it can't be followed under a name")
@@ -83,11 +85,4 @@ fn Translator.named(edit self, label: Label, binding: Binding) -> Binding {
     }
     :given(_, _) | :growing(_, _) | :unavailable(_) => binding
   }
-}
-
-// A figure that is written in a table goes by the table's name.
-fn part_label(table: Label, own: Label, part: Binding) -> Label {
-  is_figure =
-    part is :scalar(:number(_) | :negate(:number(_)) | :words(_)) | :decimal(:number(_), _)
-  if is_figure and table.origin != :returned { Label { ..table, origin: :listed } } else { own }
 }

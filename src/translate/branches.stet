@@ -131,11 +131,14 @@ fn Translator.merged(edit self, label: Label, all_choices: [Choice]) -> Binding 
     :items(items)
       if choices.all(choice => choice.value is :items(others) and others.size == items.size) =>
         :items(List.filled_by(items.size, at => {
-          @merged(label, choices.map(choice => Choice {
-            test: copy choice.test,
-            remark: copy choice.remark,
-            value: @unpacked(choice.value, items.size)[at],
-          }))
+          @merged(
+            label.inside(:row(at)),
+            choices.map(choice => Choice {
+              test: copy choice.test,
+              remark: choice.remark.of_entry(:row(at)),
+              value: @unpacked(choice.value, items.size)[at],
+            }),
+          )
         }))
     _ if choices.all(choice => choice.value is :dictionary(_)) => @merged_dictionary(label, choices)
     _ if choices.all(choice => @is_list(choice.value)) => :series(@merged_series(label, choices))
@@ -209,7 +212,7 @@ fn Translator.inherited(self, label: Label, value: Expr) -> Label {
       and value is :value(id, _)
       and @steps.get(id) is some(step)
       and step.origin == :assigned {
-    return Label { ..label, name: step.name }
+    return Label { name: step.name, meaning: label.own().meaning, origin: label.origin }
   }
 
   label

@@ -31,7 +31,7 @@ fn Translator.single_figure(edit self, parameter: Parameter) -> Expr? {
   value = try apart.preset(@function, parameter)
   if apart.shape_of(value) is none { return none }
 
-  outputs = apart.outputs(parameter.name, value)
+  outputs = apart.outputs(parameter.name, Meaning {}, value)
   answer = try work.work(apart.finished(outputs), apart.example).results[0].rows[0].1[0]
   for line, helper in apart.used { @used[line] = helper }
 

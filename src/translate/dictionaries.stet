@@ -88,12 +88,6 @@ fn Translator.from_pairs(edit self, series: Series) -> Binding {
   :dictionary(:series(series))
 }
 
-// The keys that are written out give their values a name.
-fn entry_label(label: Label, key: Binding) -> Label {
-  :scalar(:words(name)) = key else return label
-  Label { ..label, name: if label.origin == :returned { name } else { "{label.name}_{name}" } }
-}
-
 // Dictionaries with the same keys in every case are merged key by key.
 fn Translator.merged_dictionary(edit self, label: Label, choices: [Choice]) -> Binding {
   tables = choices.map(choice => Choice {
@@ -107,6 +101,11 @@ fn Translator.merged_dictionary(edit self, label: Label, choices: [Choice]) -> B
       values = tables.map(table => Choice {
         ..table,
         value: @unpacked(column(table.value, entry => entry.1), names.size)[at],
+        remark: if key_of(names[at]) is some(key) {
+          table.remark.of_entry(key)
+        } else {
+          table.remark
+        },
       })
 
       pair(names[at], @merged(entry_label(label, names[at]), values))
@@ -194,7 +193,8 @@ fn Translator.dictionary_call(edit self, dictionary: Binding, call: Call) -> Bin
 
 fn Translator.set_entry(edit self, name: Str, key_code: Code, value: Binding) {
   key = @value(key_code)
-  named = @named(entry_label(@item_label(name), key), value)
+  label = @item_label(name)
+  named = @named(Label { ..label, name: entry_label(label, key).name }, value)
   if @place.names.get(name) is some(:growing(serial, :dictionary(:items(pairs))))
       and not @seen.has(serial) {
     @place.names[name] = :growing(serial, :dictionary(:items(@with_entry(copy pairs, key, named))))

@@ -8,6 +8,7 @@ part defaults
 part dictionaries
 part filters
 part gathering
+part labels
 part lists
 part loops
 part records
@@ -18,9 +19,10 @@ import /src/commentary
 import /src/example { Example, Move, Shape }
 import /src/expression { Expr, IndexId, Relation, StepId, whole }
 import /src/figures
-import /src/meaning { Meaning }
+import /src/meaning { Key, Meaning }
 import /src/method {
-  Aggregate, Case, Clause, Formula, Gather, GeneratorId, Method, Origin, Output, Step, Stop, Visit,
+  Aggregate, Case, Clause, Entry, Formula, Gather, GeneratorId, Method, Origin, Output, Step, Stop,
+  Visit,
 }
 import /src/problem { Problem }
 import /src/python { Code, Comprehension, Function, Module, Operator, Parameter, Statement }
@@ -33,7 +35,7 @@ type Translator {
   example: Example,
   steps: Map<StepId, Step> = Map(),
   shapes: List<Shape> = [],  // By StepId.
-  known: Map<(Text, Text, Formula), Expr> = Map(),
+  known: Map<(Text, Text, Text, Formula), Expr> = Map(),
   inputs: Map<List<Move>, StepId> = Map(),
   attributes: Set<List<Move>> = Set(),  // The inputs that are read as m.paid, and not as m["paid"].
   replaceable: List<(Text, Int)> = [],
@@ -65,9 +67,6 @@ type Place {
   origin: Origin = :assigned,
 }
 
-// What a new step is called, and what the code says about it.
-type Label { name: Text, meaning: Meaning = Meaning {}, origin: Origin }
-
 pub fn translate(module: Module, function: Function, example: Example) -> Method {
   var translator = Translator { module, function, example }
   translator.check_top_level()
@@ -75,7 +74,7 @@ pub fn translate(module: Module, function: Function, example: Example) -> Method
   translator.bind_inputs(function)
   result = translator.run_function(function)
   translator.place.flow = Flow {}
-  outputs = translator.outputs(function.name, result)
+  outputs = translator.outputs(function.name, translator.place.comment, result)
   if outputs.is_empty() { fail translator.problem("{function.name} returns no values") }
   translator.finished(outputs)
 }
@@ -202,22 +201,28 @@ fn Translator.new_id(edit self, shape: Shape) -> StepId {
 fn Translator.add_step(edit self, id: StepId, label: Label, indexes: [IndexId], formula: Formula) {
   @steps[id] = Step {
     name: label.name,
-    meaning: label.meaning,
+    meaning: label.step_meaning(),
     line: @place.line,
     origin: label.origin,
     shape: @shapes[Int(id)],
     indexes,
     formula,
+    entry: label.entry,
   }
 }
 
 // Adds a step, unless there is one just like it, and returns its symbol.
 fn Translator.define(edit self, label: Label, shape: Shape, formula: Formula) -> Expr {
-  key: (Text, Text, Formula) = (label.name, label.meaning.text, without_lines(formula))
+  own = label.own()
+  key: (Text, Text, Text, Formula) =
+    (label.name, own.name, own.meaning.text, without_lines(formula))
   if @known.get(key) is some(symbol) {
     :value(same, _) = symbol else panic("it's a step's symbol")
     edit step = @steps[same]
-    if step.meaning != label.meaning { step.meaning.lines += label.meaning.lines }
+    if step.meaning != label.step_meaning() {
+      step.meaning = meaning.joined([step.meaning, label.step_meaning()])
+    }
+
     return symbol
   }
 
@@ -278,13 +283,13 @@ fn Translator.constant(edit self, name: Str) -> Binding {
 }
 
 // Lists the single values in what the function returns.
-fn Translator.outputs(edit self, name: Str, result: Binding) -> List<Output> {
+fn Translator.outputs(edit self, name: Str, remarks: Meaning, result: Binding) -> List<Output> {
   var outputs = List<Output>()
   match result {
     :scalar(value) | :decimal(value, _) => {
       is_symbol =
         value is :value(_, subscripts) and subscripts.all(subscript => subscript is :index(_))
-      label = Label { name, meaning: @place.comment, origin: :returned }
+      label = Label { name, meaning: remarks, origin: :returned }
       symbol = if is_symbol {
         copy value
       } else {
@@ -293,25 +298,27 @@ fn Translator.outputs(edit self, name: Str, result: Binding) -> List<Output> {
 
       outputs.push(Output { scope: @scope(), value: symbol })
     }
-    :items(items) => for at, item in items { outputs.append(@outputs("{name}_{at + 1}", item)) }
+    :items(items) => for at, item in items {
+      outputs.append(@outputs("{name}_{at + 1}", remarks.of_entry(:row(at)), item))
+    }
     :given(path, _) if @example.shape(path) == :object =>
       fail @unsupported("returning a whole record of the inputs")
     :dictionary(:items(pairs))
       if pairs.all(entry => halves(entry).0 is :scalar(:words(_))) => for entry in pairs {
         (:scalar(:words(key)), value) = halves(entry) else panic("each key is a text")
-        for output in @outputs(key, value) {
+        for output in @outputs(key, remarks.of_entry(:words(key)), value) {
           outputs.push(Output { ..output, keys: [copy key] + output.keys })
         }
       }
     :dictionary(pairs) => {
       (visitor, here) = @enter_series(@as_series(pairs))
       (key, value) = halves(here.item)
-      outputs = @outputs("name", key) + @outputs(name, value)
+      outputs = @outputs("name", remarks, key) + @outputs(name, remarks, value)
       @place.flow = visitor.outside
     }
     :series(_) | :given(_, _) => {
       (visitor, here) = @enter_series(@as_series(result))
-      outputs = @outputs(name, here.item)
+      outputs = @outputs(name, remarks, here.item)
       @place.flow = visitor.outside
     }
     :unavailable(reason) => fail @problem(reason)
