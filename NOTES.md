@@ -72,15 +72,15 @@ None.
 - A figure is displayed rounded half away from zero, and to at least three digits. Numbers from the
   code or the example are displayed in full.
 - `print`, logging, and an `if __name__ == "__main__"` block are ignored. Any other statement outside a
-  function, apart from imports, definitions and constants, is refused.
+  function, apart from imports, definitions, constants and the precision below, is refused.
 - A constant or a function is refused if other code in the file, even in that block, gives its name
   another value or changes it in place. A table is followed through the file's variables, arguments,
   results and attributes to see that.
 - If the file sets how Decimals round, `round(x, places)` and a `quantize` with no `rounding` are refused.
 - A file is refused if it anywhere sets the precision of Decimals below 28, or to anything but a written
   whole number. That includes `Context(prec=…)`, `localcontext(prec=…)`, switching to `BasicContext` or
-  `ExtendedContext`, and the `prec` of any object but `self`. The statement `getcontext().prec = N`, with
-  N written as 28 or more, is ignored wherever it stands.
+  `ExtendedContext`, and, if the file mentions Decimals, the `prec` of any object but `self`.
+  The statement `getcontext().prec = N`, with N written as 28 or more, is ignored wherever it stands.
 - The sheet lists the inputs that it doesn't cover: a repeated key in a dictionary that the code
   builds, a position outside a list that it builds, a negative position in an input list (unless it's
   written out, as in `xs[-1]`), and `//` or `%` of a negative number in a file that imports decimal.

@@ -68,7 +68,8 @@ None of these says that a sheet is made. That valid code and examples aren't ref
 absorbed, cancelling a fraction leaves no remainder, and no figure is too long to work with.
 
 **Only tested:** that the formulas say what the code does, that other code is refused, that the code is
-never run, and the glossary.
+never run, that a default gives the same method as the example does, and the glossary, with every
+comment being on the sheet.
 
 test/against_python.py makes random calculations, half of them on records, dictionaries, texts and
 `Decimal`. It reads each printed sheet back, with its lines both whole and broken, and takes each

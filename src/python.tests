@@ -61,3 +61,9 @@ test "deep code is either read or refused" {
 
   if count <= most { expect body(code).size == 1 } else { expect body(code) fails Problem { .. } }
 }
+
+test "a prec is only taken for the precision of Decimals in a file that mentions them" {
+  expect Python.parse("def main(options): options.prec = 2") succeeds
+  start = each("import decimal", "from decimal import *", "from money import Decimal, context")
+  expect Python.parse("{start}\ndef main(): context.prec = 2") fails Problem { line: some(2), .. }
+}

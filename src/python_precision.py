@@ -4,6 +4,7 @@ import decimal
 
 USUAL_DIGITS = 28
 SHORT_CONTEXTS = {"BasicContext", "ExtendedContext"}  # These keep nine.
+SIGNS_OF_DECIMALS = {"Context", "Decimal", "decimal", "getcontext", "localcontext"}
 
 
 def is_enough(node):
@@ -68,4 +69,7 @@ class Precision(ast.NodeTransformer):
 
     def doubtful_line(self):
         """The first line that may leave a Decimal with too few digits."""
+        words = {getattr(node, field, None) for node in self.nodes for field in ("id", "attr", "name", "module")}
+        if not words & SIGNS_OF_DECIMALS:
+            return None  # Its `prec` is something else.
         return min((node.lineno for node, value in self.settings() if not is_enough(value)), default=None)
