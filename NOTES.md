@@ -1,7 +1,10 @@
 # Notes
 
 ## Open questions about the spec
-None.
+- Should a position in a filtered list always be followed? It's needed to order or change one, so it's
+  followed from the code's first ordering, slice or change on. Before that, it's still refused.
+- Is `rows[i]["sen"] += 1` a change that should be followed? The inner dictionary is taken to have a
+  second name, its place in `rows`, so it's refused.
 
 ## Rules that must always hold
 1. A bracket is dropped only where the formula means the same without it.
@@ -14,6 +17,8 @@ None.
 6. The code under review is read, and never run.
 7. The method is the same whether a single figure comes from the example or from its default.
 8. Every comment in the calculation's functions is on the sheet, apart from notes to tools.
+9. The sheet gives each sen to the member whom the code would, on exact figures, ties included.
+10. An ordering's places run from 1 with none missed or repeated, and agree with its keys.
 
 ## Other rules that a user would notice
 - The worked example's figures come from a JSON file that is given beside the code.
@@ -85,6 +90,29 @@ None.
   builds, a position outside a list that it builds, a negative position in an input list (unless it's
   written out, as in `xs[-1]`), and `//` or `%` of a negative number in a file that imports decimal.
   It also lists those that raise an error in a generator which `any`, `all`, `in` or `zip` may not finish.
+- Each `sorted`, `.sort()`, and `max` or `min` with a `key`, is a formula `rank[i]` with its statement's
+  comment. Members keep their positions, and only those that a filter keeps have a place. Ties keep the
+  order that they had, even with `reverse`, which has to be written as `True` or `False`.
+- A key is a number, a text or a tuple of them, and yes and no count as 1 and 0. Its minus sign turns its
+  direction round, even in a helper, whose description then joins the rank's. A key that is the code's
+  own counter is shown as `i`. Any other that is worked out has its own formula. An example is refused if
+  a key is a text for one member and a number for another, even if Python would never compare the two.
+- A variable that only holds an ordering, a slice, or what `max` or `min` picked by a key, has no symbol.
+- The worked example lists every place of an ordering that it needs, and marks each that ties on all keys
+  with the one before. A list or a dictionary that is returned has its rows in order of rank.
+- A value that is carried through an ordered list is numbered by turn. `position[j]` says whose turn it
+  is, and all else in the loop stays with its member. If a filter has left gaps, `place[i]` closes them.
+- `max` or `min` with a `key` lists an empty list as giving no result, unless that's a whole input.
+- The slices `[:k]`, `[k:]` and `[:]` are followed, and `k` may be past the end. A negative `k` is listed
+  as not covered unless it's written out, and an example whose `k` isn't whole is refused.
+- A list or a dictionary can be changed or sorted in place only if the calculation built it, and nothing
+  else holds it: no other variable, caller, list or dictionary, and no `.values()` or `.items()` that has a
+  name. `list(x)`, `dict(x)`, `x.copy()`, `sorted(x)` and a slice of a list are new. A tuple is never changed.
+- A changed list gets a new symbol with a list of cases. A position or a key that may be missing is listed
+  as not covered, so a change never adds an entry.
+- A loop over the inputs may change one item of a list in each pass, and may read only that item and the
+  list's size or keys. If it isn't plain that the passes reach different items, the sheet lists reaching
+  one twice as not covered.
 - An example is refused if an exact figure needs more than about 100,000 digits, as a large power or
   twenty passes of Newton's method may. So is code that is nested too deeply to pass from Python,
   such as a chain of more than about 115 `elif`s.
