@@ -3,7 +3,7 @@
 // absorbing it would make a formula hard to read.
 import ./expression { Expr, StepId, whole }
 import ./meaning { Meaning }
-import ./method { Aggregate, Case, Formula, Method, Step }
+import ./method { Aggregate, Case, Formula, Method, Ranking, Step }
 
 // A formula that would have more symbols and numbers than this doesn't absorb anything.
 const max_operands = 6
@@ -110,7 +110,7 @@ fn without_aliases(take method: Method) -> Method {
 
 // Whether a step is better off with the name and the comment of its alias.
 fn should_rename(step: Step, uses: Int, alias: Step) -> Bool {
-  if alias.origin == :unnamed { return false }
+  if alias.origin == :unnamed or step.formula is :ranked(_) { return false }
   match step.origin {
     :unnamed => true
     :returned => uses == 1
@@ -139,6 +139,11 @@ fn Joiner.joined(self, take step: Step) -> Step {
       }
     }
     :over(aggregate) => step = @with_filter(step, aggregate)
+    :ranked(ranking) => {
+      // A key that is worked out keeps its own formula.
+      filter = @absorbing(step, copy ranking.filter)
+      return Step { ..step, formula: :ranked(Ranking { ..ranking, filter }) }
+    }
     :carried(start, next) => {
       (first, later) = (@own_version(step, start), @own_version(step, next))
       if first is some(version) {

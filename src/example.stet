@@ -81,6 +81,13 @@ pub fn Example.names(self) -> List<Text> {
 // The shape of the first value that the example has at a path.
 pub fn Example.shape(self, path: [Move]) -> Shape? { first_shape(@root, path) }
 
+// The size of the first list that the example has at a path.
+pub fn Example.size(self, path: [Move]) -> Int {
+  var size = 0
+  while @shape(path + [Move.member(size, 0)]) is not none { size += 1 }
+  size
+}
+
 fn first_shape(here: Datum, path: [Move]) -> Shape? {
   [move, ..] = path else return match here {
     :figure(figure) => figure.shape()

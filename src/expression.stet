@@ -119,7 +119,7 @@ pub fn product(left: Expr, right: Expr) -> Expr {
   if left == whole(1) { right } else { :multiply(left, right) }
 }
 
-fn is_counter(expr: Expr) -> Bool {
+pub fn is_counter(expr: Expr) -> Bool {
   expr is :index(_) | :add(:index(_), :number(_)) | :subtract(:index(_), :number(_))
 }
 

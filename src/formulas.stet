@@ -6,7 +6,7 @@ import ./block { Block, beside, text }
 import ./brackets
 import ./expression { Expr, IndexId, StepId }
 import ./figures
-import ./method { Aggregate, Case, Clause, Method, Output, Step, Stop }
+import ./method { Aggregate, Case, Clause, Method, Output, Ranking, Step, Stop }
 import ./symbols
 import ./typeset { Style }
 
@@ -66,6 +66,7 @@ fn Layout.equation(self, id: StepId, step: Step) -> Block {
     :plain(expr) => @hanging(lead, @style.side(expr))
     :cases(cases) => beside([lead, @cases(cases, lead.width)])
     :over(aggregate) => @aggregate(lead, aggregate)
+    :ranked(ranking) => return @ranking(lead, ranking, step.indexes[..step.indexes.size - 1])
     :carried(_, next) => @hanging(lead, @style.side(next))
     :input(_) => panic("an input has no formula to show")
   }
@@ -103,6 +104,10 @@ pub fn Layout.scope(self, scope: [Clause], quantifier: Str) -> List<Block> {
   var phrases = List<List<Block>>()
   for run in scope.chunks_by(clause => clause is :when(_)) {
     for clause in run {
+      if clause is :in_order(rank) {
+        phrases.push(typeset.after("in order of ", @style.pieces(rank)))
+      }
+
       :each(index) = clause else continue
       lead =
         "{if phrases.is_empty() { "" } else { "and " }}{quantifier} {@letter(index)} from 1 to "
@@ -153,6 +158,28 @@ fn Layout.aggregate(self, lead: Block, aggregate: Aggregate) -> Block {
 
   term = typeset.after(before, @style.side(aggregate.term))
   @hanging(lead, typeset.joined([term, @scope(scope, after)], " "))
+}
+
+// A line for each key, and below them the positions that have a place.
+fn Layout.ranking(self, lead: Block, ranking: Ranking, outer: [IndexId]) -> Block {
+  var rows = List<Block>()
+  for at, criterion in ranking.criteria() {
+    words = text(if at == 0 { "place by " } else { " then by " })
+    pieces = @style.pieces(criterion.key) + [text(", {criterion.direction.words}")]
+    rows.push(@hanging(words, pieces, lead.width))
+  }
+
+  var scope: List<Clause> = [:each(ranking.index)]
+  if ranking.filter != :truth(true) { scope.push(:when(ranking.filter)) }
+  var note = @scope(scope, "for each")
+  if not outer.is_empty() {
+    note += typeset.after(
+      ", separately ",
+      @scope(outer.map(index => Clause.each(index)), "for each"),
+    )
+  }
+
+  block.below([beside([lead, block.below(rows)]), @hanging(text("    "), note)])
 }
 
 fn Layout.under_sign(self, lead: Block, aggregate: Aggregate) -> Block {

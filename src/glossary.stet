@@ -113,6 +113,12 @@ const on_figures = """
   can differ in the last digits, or where a value lands exactly on a rounding tie or a threshold.
   """
 
+const on_places = """
+  A place counts from 1, among the positions that its formula is for. Each "then by" only settles
+  the ties that are left above it. Texts go by their character codes, so "Z" is smaller than "a".
+  The program's limited digits may settle a tie another way.
+  """
+
 pub fn notation(method: Method, layout: Layout) -> List<Text> {
   var used = Set<Function>()
   for expr in method.expressions() {
@@ -131,7 +137,9 @@ pub fn notation(method: Method, layout: Layout) -> List<Text> {
   if gathers.has(:smallest) { used.add(:min) }
   if gathers.has(:largest) { used.add(:max) }
 
+  has_places = method.steps.any((_, step) => step.formula is :ranked(_))
   meanings = gathers.map(gather => gather.meaning)
+    + [if has_places { on_places } else { "" }]
     + Function.all.filter(function => used.has(function)).map(function => function.meaning)
   paragraphs + meanings.filter(words => not words.is_empty()).map(words => layout.prose(words))
 }

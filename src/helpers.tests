@@ -1,6 +1,7 @@
 import ./example
 import ./formulas { Layout }
 import ./method { Method }
+import ./problem { Problem }
 import ./python { Python }
 import ./sheet
 import ./work
@@ -26,6 +27,24 @@ pub fn results(code: Str, inputs: Str) -> Text {
     .flat_map(table => table.rows.flat_map(((_, cells)) => cells))
     .map(cell => style.row(cell else panic("a result has a figure")).lines[0])
     .join(" ")
+}
+
+// A function f with this body, whose parameters are the names in the example.
+pub fn with_body(body: Str, inputs: Str) -> Text {
+  parameters = example.parse(inputs).names().join(", ")
+  "def f({parameters}):\n{body.lines().map(line => " {line}\n").join("")}"
+}
+
+// The results of such a function, or the line and the words that it's refused with.
+pub fn outcome_of(body: Str, inputs: Str) -> Text {
+  results(with_body(body, inputs), inputs) catch Problem(problem) {
+    "line {problem.line else 0}: {problem.message}"
+  }
+}
+
+// The part of its sheet that has the method.
+pub fn method_of(body: Str, inputs: Str) -> Text {
+  between(sheet_for(with_body(body, inputs), inputs), "The method\n", "Glossary\n")
 }
 
 // The whole sheet, with no line broken.

@@ -4,6 +4,7 @@ import ./commentary { Passage }
 import ./example { Move, Shape }
 import ./expression { Expr, IndexId, StepId }
 import ./meaning { Meaning }
+import ./ranking { Direction }
 
 pub data Method {
   name: Text,
@@ -54,10 +55,21 @@ pub type Formula =
   | plain(Expr)
   | cases(List<Case>)
   | over(Aggregate)
+  | ranked(Ranking)
   | carried(Expr, Expr)  // Its value where the step's last counter is 0, and then at each position.
 
 // Gathers a term over the positions of a counter that pass a filter.
 pub data Aggregate { gather: Gather, index: IndexId, filter: Expr, term: Expr }
+
+// Gives a place, from 1, to each position that passes a filter. Its counter is the step's last.
+// No two positions have the same `ties`, and the smallest goes first if the keys don't decide.
+pub data Ranking { index: IndexId, filter: Expr, keys: List<Criterion>, ties: Expr }
+
+pub data Criterion { key: Expr, direction: Direction }
+
+pub fn Ranking.criteria(self) -> List<Criterion> {
+  @keys + [Criterion { key: @ties, direction: :ascending }]
+}
 
 pub table Gather | sign: Str | meaning: Str {
   total          | "∑"       | "∑ adds up what is after it, for each position from the one below it to the one above it."
@@ -100,6 +112,7 @@ pub fn Formula.expressions(self) -> List<Expr> {
     :plain(expr) => [expr]
     :cases(cases) => cases.flat_map(case => [case.test, case.value])
     :over(aggregate) => [aggregate.filter, aggregate.term]
+    :ranked(ranking) => [ranking.filter] + ranking.criteria().map(criterion => criterion.key)
     :carried(start, next) => [start, next]
   }
 }
@@ -115,6 +128,12 @@ pub fn Formula.mapped(self, change: fn(Expr) -> Expr) -> Formula {
       filter: change(aggregate.filter),
       term: change(aggregate.term),
     })
+    :ranked(ranking) => :ranked(Ranking {
+      index: ranking.index,
+      filter: change(ranking.filter),
+      keys: ranking.keys.map(criterion => Criterion { ..criterion, key: change(criterion.key) }),
+      ties: change(ranking.ties),
+    })
     :carried(start, next) => :carried(change(start), change(next))
   }
 }
@@ -128,6 +147,7 @@ pub type Clause =
   | each(IndexId)
   | when(Expr)
   | on_demand(GeneratorId)  // The counter just before is a generator's. A sheet never shows this.
+  | in_order(Expr)  // A result's last counter goes through its positions in order of this rank.
 
 pub type GeneratorId = distinct Int
 
@@ -145,7 +165,7 @@ pub data Visit { scope: List<Clause>, value: Expr, line: Int }
 fn scope_expressions(scope: [Clause]) -> List<Expr> {
   scope.filter_map(clause => match clause {
     :each(index) => some(Expr.index(index))
-    :when(test) => some(test)
+    :when(expr) | :in_order(expr) => some(expr)
     :on_demand(_) => none
   })
 }

@@ -412,7 +412,7 @@ def code(node):
         case ast.IfExp(test, value, otherwise):
             return Code.choice(code(test), code(value), code(otherwise))
         case ast.Call(callee, arguments, keywords) if all(keyword.arg for keyword in keywords):
-            named = [(keyword.arg, code(keyword.value)) for keyword in keywords]
+            named = [(keyword.arg, keyword_value(keyword)) for keyword in keywords]
             return Code.call(code(callee), [code(argument) for argument in arguments], named)
         case ast.Attribute(value, name):
             return Code.attribute(code(value), name)
@@ -428,6 +428,13 @@ def code(node):
         case ast.DictComp(key, item, generators):
             return Code.comprehension(Comprehension(code(key), code(item), loops(generators), False, reads(node)))
     return Code.other(quoted(node))
+
+
+def keyword_value(keyword):
+    match keyword:
+        case ast.keyword("key", ast.Lambda(ast.arguments([], [parameter], None, [], [], None, []), body)):
+            return Code.key_function(parameter.arg, code(body))
+    return code(keyword.value)
 
 
 def chain(operator, operands):

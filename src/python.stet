@@ -97,6 +97,7 @@ pub type Code =
   | sequence(List<Code>)
   | dictionary(List<(Code, Code)>)
   | comprehension(Comprehension)
+  | key_function(Text, Code)  // The `lambda x: …` that a call is given as its `key`.
   | other(Text)
 
 pub type Operator =

@@ -3,14 +3,17 @@
 import ./calculate { Line }
 import ./example { Example, Figure }
 import ./expression { Expr, IndexId, StepId, whole }
-import ./method { Aggregate, Clause, GeneratorId, Method, Step, indexes_of }
+import ./method { Aggregate, Clause, GeneratorId, Method, Ranking, Step, indexes_of }
 import ./problem { Problem }
+import ./ranking { Key, Member }
 
 // The reasons are facts that show why a case was chosen, or why a test came out as it did.
 pub data Working {
   line: Line,
   reasons: List<Expr> = [],
   left_out: List<(Int, List<Expr>)> = [],  // The positions that a sum skips, each with its reasons.
+  keys: List<Expr> = [],  // The figures that gave it its place in an ordering.
+  tied_with: Int? = none,  // The position in the place before, if that has the same keys.
 }
 
 // The figures of a table: where each row is, and then its cell in each column.
@@ -32,6 +35,8 @@ type Worker {
   example: read Example,
   workings: Map<StepId, Map<List<Int>, Working>>,
   directories: Map<Aggregate, Directory> = Map(),
+  // Each ordering's positions, from place 1 on, by those of the counters outside it.
+  orders: Map<(StepId, List<Int>), List<Int>> = Map(),
 }
 
 // Where each item first appears among the first `size` positions of a list that is often searched.
@@ -115,11 +120,16 @@ fn Worker.inputs(edit self) -> List<Table> {
 fn Worker.places(edit self, scope: [Clause], skips_missing: Bool = false) -> List<Positions> {
   var places: List<Positions> = [Map()]
   for number, clause in scope {
+    if clause is :in_order(rank) {
+      lists = places.chunks_by(at => copy at.values()[..at.size - 1])
+      places = lists.flat_map(list => list.sorted_by(at => @position(rank, at)))
+    }
+
     var next = List<Positions>()
     for at in take places {
       match clause {
         :when(test) => if calculate.holds(@filled(test, at)) { next.push(at) }
-        :on_demand(_) => next.push(at)
+        :on_demand(_) | :in_order(_) => next.push(at)
         :each(index) => {
           var count = @count(index, at) catch Problem(problem) {
             if skips_missing { 0 } else { fail problem }
@@ -168,10 +178,12 @@ fn Worker.count(edit self, index: IndexId, at: Positions) -> Int {
 }
 
 fn Worker.positions(edit self, subscripts: [Expr], at: Positions) -> List<Int> {
-  subscripts.map(subscript => {
-    if subscript is :index(index) { return at[index] }
-    calculate.number(@filled(subscript, at)).to_int() else fail calculate.Fault.not_a_position
-  })
+  subscripts.map(subscript => @position(subscript, at))
+}
+
+fn Worker.position(edit self, subscript: Expr, at: Positions) -> Int {
+  if subscript is :index(index) { return at[index] }
+  calculate.number(@filled(subscript, at)).to_int() else fail calculate.Fault.not_a_position
 }
 
 // Says whether a test holds, and adds the facts that settle it to `reasons`.
@@ -230,6 +242,11 @@ fn Worker.answer(edit self, id: StepId, positions: List<Int>) -> Expr {
   method = @method
   step = method.steps[id]
   working = {
+    if step.formula is :ranked(ordering) {
+      @give_places(id, ordering, positions[..positions.size - 1])
+      return (@workings[id].get(positions) else fail calculate.Fault.not_in_table).line.answer()
+    }
+
     if step.formula is :carried(_, _) { @catch_up(id, step, positions) }
     @working(step, positions)
   } catch calculate.Fault(fault) {
@@ -276,6 +293,7 @@ fn Worker.working(edit self, step: Step, positions: [Int]) -> Working {
       :any | :all_of | :position => @searched(aggregate, at)
       :repeated => @repeated(aggregate, at)
     }
+    :ranked(_) => panic("an ordering's places are all given at once")
     :carried(start, next) => @worked_out(if positions.last() == 0 { start } else { next }, at, [])
     :cases(cases) => {
       var reasons = List<Expr>()
@@ -287,6 +305,52 @@ fn Worker.working(edit self, step: Step, positions: [Int]) -> Working {
       // checked.
       fail calculate.Fault.not_in_table
     }
+  }
+}
+
+// Adds the workings of an ordering, in order of place, unless they are there already.
+fn Worker.give_places(edit self, id: StepId, ordering: Ranking, outer: List<Int>) {
+  if @orders.has((id, outer)) { return }
+  method = @method
+  criteria = ordering.criteria()
+  var at = place_of(method.steps[id], outer)
+  var members = List<Member>()
+  var left_out = List<(Int, List<Expr>)>()
+  for position in 1..=@count(ordering.index, at) {
+    at[ordering.index] = position
+    var reasons = List<Expr>()
+    if @decide(ordering.filter, at, edit reasons) {
+      keys = criteria.map(criterion => as_key(calculate.calculate(@filled(criterion.key, at))))
+      members.push(Member { position, keys: Frozen.of(keys) })
+    } else {
+      left_out.push((position, reasons))
+    }
+  }
+
+  placed = ranking.in_order(members, criteria.map(criterion => criterion.direction))
+  size = ordering.keys.size
+  for ahead, member in placed {
+    at[ordering.index] = member.position
+    is_tied =
+      ahead > 0 and size > 0 and placed[ahead - 1].keys.value[..size] == member.keys.value[..size]
+    working = Working {
+      line: Line(whole(ahead + 1)),
+      left_out: if ahead == placed.size - 1 { replace(edit left_out, []) } else { [] },
+      keys: ordering.keys.map(criterion => @filled(criterion.key, at)),
+      tied_with: if is_tied { placed[ahead - 1].position } else { none },
+    }
+
+    @workings[id][copy outer + [member.position]] = working
+  }
+
+  @orders[(id, outer)] = placed.map(member => member.position)
+}
+
+fn as_key(figure: Figure) -> Key {
+  match figure {
+    :number(number) => :number(number)
+    :words(words) => :words(words)
+    :truth(_) => panic("the translation makes a number of it")
   }
 }
 

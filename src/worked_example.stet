@@ -21,9 +21,18 @@ pub fn paragraphs(method: Method, worked: Worked, layout: Layout) -> List<Text> 
   for id, _ in layout.numbers {
     parts.push(layout.formula(id, method.steps[id]).printed())
     workings = worked.workings[id]
-    lines = workings.keys()
-      .sorted()
-      .map(positions => worked_line(layout, id, positions, workings[positions]))
+
+    // An ordering's lines stay in order of place, with no gaps between them.
+    lines = if method.steps[id].formula is :ranked(_) {
+      workings.keys()
+        .sorted_by(positions => copy positions[..positions.size - 1])
+        .flat_map(positions => worked_lines(layout, id, positions, workings[positions]))
+    } else {
+      workings.keys()
+        .sorted()
+        .map(positions => block.below(worked_lines(layout, id, positions, workings[positions])))
+    }
+
     parts.push(
       layout.indented(
         if lines.is_empty() { text("This example doesn't need it.") } else { block.below(lines) }
@@ -75,7 +84,8 @@ fn equals(layout: Layout, figure: Expr) -> Text {
   }
 }
 
-fn worked_line(layout: Layout, id: StepId, positions: [Int], working: Working) -> Block {
+// A figure's line, and one for each position that it leaves out.
+fn worked_lines(layout: Layout, id: StepId, positions: [Int], working: Working) -> List<Block> {
   line = working.line
   var pieces = List<Block>()
   if line.shown != line.answer() {
@@ -84,13 +94,21 @@ fn worked_line(layout: Layout, id: StepId, positions: [Int], working: Working) -
 
   pieces.push(text(" {equals(layout, line.answer())}"))
   if not working.reasons.is_empty() { pieces += because(layout, "   ", working.reasons) }
+  if not working.keys.is_empty() {
+    pieces += typeset.after(
+      "   by ",
+      typeset.joined(working.keys.map(key => layout.style.pieces(key)), "; "),
+    )
+  }
+
+  if working.tied_with is some(other) { pieces.push(text(", tied with position {other}")) }
 
   symbol = layout.style.symbol(id, positions.map(position => expression.whole(position)))
   left_out = working.left_out.map(((position, reasons)) => {
     layout.hanging(text("  "), because(layout, "position {position} is left out ", reasons))
   })
 
-  block.below([layout.hanging(symbol, pieces)] + left_out)
+  [layout.hanging(symbol, pieces)] + left_out
 }
 
 fn because(layout: Layout, lead: Str, reasons: [Expr]) -> List<Block> {

@@ -70,7 +70,16 @@ fn Translator.named(edit self, label: Label, binding: Binding) -> Binding {
       }
 
       (visitor, here) = @enter_series(series)
-      item = @named(label, here.item)
+
+      // In an ordered list, a symbol for a member's own position would only hide it.
+      item = if series.rank is not none
+          and here.item is :scalar(expr)
+          and expression.is_counter(expr) {
+        copy here.item
+      } else {
+        @named(label, here.item)
+      }
+
       :series(@leave(visitor, here.filter, item))
     }
     :dictionary(:items(pairs)) => :dictionary(:items(pairs.map(entry => {

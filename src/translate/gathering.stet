@@ -22,6 +22,7 @@ fn Translator.list_call(edit self, call: Call) -> Binding? {
   match (call.name[..], call.arguments[..], call.keywords[..]) {
     ("sum", [list, start], []) | ("sum", [list], [("start", start)]) =>
       :scalar(expression.sum(@number(start), @gathered_code(:total, list)))
+    ("sorted", [list], keywords) => :series(@sorted(@value(list), keywords))
     ("len", [list], []) => :scalar(@size(@value(list)))
     ("list" | "tuple", [list], []) => match @value(list) {
       :items(items) => :items(items)
@@ -81,6 +82,10 @@ fn Translator.leave_gathered(
   @place.flow = visitor.outside
   aggregate = Aggregate { gather, index: visitor.index, filter: here.filter, term }
   if gather is :any | :all_of {
+    if here.rank is not none and not here.generators.is_empty() {
+      fail @unsupported("searching an ordered list")
+    }
+
     for id in here.generators { @searches[id] = aggregate }
   }
 
@@ -170,6 +175,7 @@ fn Translator.zipped(edit self, codes: [Code], is_strict: Bool) -> Binding {
   for list in lists { counts.push_unique(list.count) }
 
   filter = lists[0].filter
+  if lists.any(list => list.rank is not none) { fail @unsupported("pairing an ordered list") }
   if lists.any(list => list.filter != filter) or (filter != :truth(true) and counts.size > 1) {
     fail @unsupported("pairing lists that were filtered differently")
   }

@@ -8,13 +8,25 @@ type Series {
   count: Expr,  // The list is empty if this is negative.
   filter: Expr = :truth(true),
   item: Binding,
+  // The symbol of the ordering that the items come in, if they don't come in order of position.
+  rank: Expr? = none,
   is_one_shot: Bool = false,  // A generator is empty the second time that it's used.
   // Those that only make an item when this one is asked for it.
   generators: List<GeneratorId> = [],
 }
 
-fn Series.at(self, position: Expr) -> Series {
-  Series { ..self, filter: @filter.at(@hole, position), item: @item.at(@hole, position) }
+fn Series.at(self, position: Expr) -> Series { @substituted(@hole, position) }
+
+fn Series.substituted(self, index: IndexId, position: Expr) -> Series {
+  Series {
+    hole: @hole,
+    count: @count.at(index, position),
+    filter: @filter.at(index, position),
+    item: @item.at(index, position),
+    rank: @rank.map(rank => rank.at(index, position)),
+    is_one_shot: @is_one_shot,
+    generators: @generators,
+  }
 }
 
 fn Binding.at(self, index: IndexId, position: Expr) -> Binding {
@@ -25,14 +37,7 @@ fn Binding.at(self, index: IndexId, position: Expr) -> Binding {
     :growing(_, _) => panic("only a variable holds one")
     :items(items) => :items(items.map(item => item.at(index, position)))
     :given(path, subscripts) => :given(path, subscripts.map(expr => expr.at(index, position)))
-    :series(series) => :series(Series {
-      hole: series.hole,
-      count: series.count.at(index, position),
-      filter: series.filter.at(index, position),
-      item: series.item.at(index, position),
-      is_one_shot: series.is_one_shot,
-      generators: series.generators,
-    })
+    :series(series) => :series(series.substituted(index, position))
   }
 }
 
@@ -54,7 +59,7 @@ fn Translator.counter(edit self, count: Expr, scope: [Clause]) -> IndexId {
 }
 
 // Code that is translated between `enter` and `leave` runs once for each position.
-type Visitor { index: IndexId, count: Expr, outside: Flow }
+type Visitor { index: IndexId, count: Expr, outside: Flow, rank: Expr? = none }
 
 fn Translator.enter(edit self, count: Expr) -> Visitor {
   scope = @scope()
@@ -68,14 +73,14 @@ fn Translator.enter_series(edit self, series: Series) -> (Visitor, Series) {
   visitor = @enter(series.count)
   here = series.at(:index(visitor.index))
   if here.filter != :truth(true) { @place.flow.branches.push(here.filter) }
-  (visitor, here)
+  (Visitor { ..visitor, rank: here.rank }, here)
 }
 
-// Returns the series that has this item at each position.
+// Returns the series that has this item at each position, in the order of the one that was entered.
 fn Translator.leave(edit self, visitor: Visitor, filter: Expr, item: Binding) -> Series {
   @place.flow = visitor.outside
   hole = @new_hole()
-  series = Series { hole: visitor.index, count: visitor.count, filter, item }
+  series = Series { hole: visitor.index, count: visitor.count, filter, item, rank: visitor.rank }
   Series { ..series.at(:index(hole)), hole }
 }
 
@@ -108,6 +113,7 @@ fn Translator.as_series(edit self, binding: Binding) -> Series {
 fn Translator.as_whole_series(edit self, binding: Binding) -> Series {
   series = @as_series(binding)
   if series.filter != :truth(true) { fail @unsupported("a position in a list that was filtered") }
+  if series.rank is not none { fail @unsupported("a position in an ordered list") }
   series
 }
 

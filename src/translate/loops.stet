@@ -62,6 +62,10 @@ fn Translator.general_loop(
     if not roles.has(name) { roles[name] = @begin_role(name, body, indexes) }
   }
 
+  if here.rank is not none and roles.any((_, role) => role is :carried(_)) {
+    fail @unsupported("carrying a value through an ordered list")
+  }
+
   at_start = @place.names
   @bind(target, here.item)
   is_finished = @run_pass(body)

@@ -42,6 +42,11 @@ fn Translator.run(edit self, statement: Statement) -> Bool {
   match statement.action {
     :assign(targets, code) => {
       value = @value(code)
+      if targets is [:variable(name)] and @only_orders(code) {
+        @place.names[name] = value
+        return true
+      }
+
       for target in targets { @assign(target, value) }
       if targets is [target] { @start_growing(target, code) }
       return true

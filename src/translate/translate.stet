@@ -11,6 +11,7 @@ part gathering
 part labels
 part lists
 part loops
+part ordering
 part records
 part statements
 part values
@@ -21,11 +22,12 @@ import /src/expression { Expr, IndexId, Relation, StepId, whole }
 import /src/figures
 import /src/meaning { Key, Meaning }
 import /src/method {
-  Aggregate, Case, Clause, Entry, Formula, Gather, GeneratorId, Method, Origin, Output, Step, Stop,
-  Visit,
+  Aggregate, Case, Clause, Criterion, Entry, Formula, Gather, GeneratorId, Method, Origin, Output,
+  Ranking, Step, Stop, Visit,
 }
 import /src/problem { Problem }
 import /src/python { Code, Comprehension, Function, Module, Operator, Parameter, Statement }
+import /src/ranking { Direction }
 import /src/ratio
 import /src/work
 
@@ -244,7 +246,12 @@ fn without_lines(formula: Formula) -> Formula {
 // but is the same each time has none, and so appears once in the worked example.
 fn Translator.free_indexes(self, formula: Formula) -> List<IndexId> {
   var found = List<IndexId>(), pending = formula.expressions()
-  own = if formula is :over(aggregate) { some(aggregate.index) } else { none }
+  own: IndexId? = match formula {
+    :over(aggregate) => aggregate.index
+    :ranked(ordering) => ordering.index
+    else => none
+  }
+
   if own is some(index) { pending.push(:index(index)) }
   while pending.pop() is some(expr) {
     expr.each_part(part => {
@@ -255,7 +262,8 @@ fn Translator.free_indexes(self, formula: Formula) -> List<IndexId> {
     })
   }
 
-  found.filter(id => id != own).sorted_by(id => Int(id))
+  outer = found.filter(id => id != own).sorted_by(id => Int(id))
+  if formula is :ranked(ordering) { outer + [ordering.index] } else { outer }
 }
 
 fn Translator.visit(edit self, value: Expr) {
@@ -311,13 +319,13 @@ fn Translator.outputs(edit self, name: Str, remarks: Meaning, result: Binding) -
         }
       }
     :dictionary(pairs) => {
-      (visitor, here) = @enter_series(@as_series(pairs))
+      (visitor, here) = @enter_result(pairs)
       (key, value) = halves(here.item)
       outputs = @outputs("name", remarks, key) + @outputs(name, remarks, value)
       @place.flow = visitor.outside
     }
     :series(_) | :given(_, _) => {
-      (visitor, here) = @enter_series(@as_series(result))
+      (visitor, here) = @enter_result(result)
       outputs = @outputs(name, remarks, here.item)
       @place.flow = visitor.outside
     }
@@ -326,4 +334,13 @@ fn Translator.outputs(edit self, name: Str, remarks: Meaning, result: Binding) -
   }
 
   outputs
+}
+
+fn Translator.enter_result(edit self, list: Binding) -> (Visitor, Series) {
+  (visitor, here) = @enter_series(@as_series(list))
+  if here.rank is some(rank) {
+    @place.flow = Flow { outer: @scope() + [Clause.in_order(rank)] }
+  }
+
+  (visitor, here)
 }

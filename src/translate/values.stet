@@ -15,6 +15,7 @@ fn Translator.value(edit self, code: Code) -> Binding {
     :call(callee, arguments, keywords) => @call(callee, arguments, keywords)
     :sequence(items) => :items(items.map(item => @value(item)))
     :other(source) => fail @unsupported("`{source}`")
+    :key_function(_, _) => fail @unsupported("this lambda")
     :comprehension(comprehension) => @comprehension(comprehension)
     :attribute(record, name) => @attribute(@value(record), name)
     :subscript(container, key) => @subscript(@value(container), @value(key))

@@ -1,0 +1,114 @@
+// Translates `sorted`. The items keep their positions, and a step gives each of them a place.
+part of translate
+
+// Such a value has no figures of its own, and its statement's comment describes the ordering.
+fn Translator.only_orders(self, code: Code) -> Bool {
+  code is :call(callee, _, _) and @library_name(callee) == "sorted"
+}
+
+fn Translator.sorted(edit self, list: Binding, keywords: [(Text, Code)]) -> Series {
+  [key, backwards] = @arranged(Call { name: "sorted", arguments: [], keywords }, ["key", "reverse"])
+    else panic("there is an answer for each parameter")
+  :truth(is_reversed) = (backwards else Code.truth(false))
+    else fail @problem("reverse has to be written out, as True or False")
+  @ordered(@as_series(list), key, if is_reversed { :descending } else { :ascending })
+}
+
+// An ordering's keys so far, and what the code says about them.
+type Keys { index: IndexId, criteria: List<Criterion> = [], remarks: List<Meaning> }
+
+fn Translator.ordered(edit self, series: Series, key: Code?, direction: Direction) -> Series {
+  (visitor, here) = @enter_series(series)
+  var keys = Keys { index: visitor.index, remarks: [@place.comment] }
+  value = if key is some(function) { @key_for(function, here.item) } else { copy here.item }
+  @add_keys(edit keys, value, direction)
+
+  label = Label { name: "rank", meaning: meaning.joined(keys.remarks), origin: :unnamed }
+  rank = @define(label, :number, :ranked(Ranking {
+    index: visitor.index,
+    filter: here.filter,
+    keys: keys.criteria,
+    ties: here.rank else :index(visitor.index),
+  }))
+
+  @visit(rank)
+  @leave(Visitor { ..visitor, rank }, here.filter, here.item)
+}
+
+fn Translator.key_for(edit self, function: Code, item: Binding) -> Binding {
+  if function is :attribute(owner, "get") {
+    dictionary = @value(owner)
+    if not @is_dictionary(dictionary) or (dictionary is :given(_, _) and @is_own_method("get")) {
+      fail @unsupported("this key")
+    }
+
+    // A missing key gives None, which only stops the code if it's compared.
+    (earlier_stops, earlier_checks) = (@stops.size, @checks.size)
+    found = @lookup(dictionary, item)
+    make_uncertain(edit @stops[earlier_stops..])
+    make_uncertain(edit @checks[earlier_checks..])
+    return found
+  }
+
+  // No variable of the code's can have a space in its name.
+  (parameter, body): (Text, Code) = match function {
+    :key_function(name, code) => (name, copy code)
+    else => ("the item", :call(function, [:variable("the item")], []))
+  }
+
+  names = @place.names
+  @bind(:variable(parameter), item)
+  key = @value(body)
+  @place.names = names
+  key
+}
+
+// A tuple gives a key for each of its parts.
+fn Translator.add_keys(edit self, edit keys: Keys, value: Binding, direction: Direction) {
+  match value {
+    :items(parts) => for part in parts { @add_keys(edit keys, part, direction) }
+    // In (−lost, i, member), no tie is left for the record to settle.
+    :given(_, _) if keys.criteria.any(earlier => earlier.key == :index(keys.index)) => {}
+    :given(path, _) if @example.shape(path) == :list =>
+      @add_keys(edit keys, :items(@unpacked(value, @example.size(path))), direction)
+    :scalar(_) | :decimal(_, _) | :unavailable(_) => {
+      key = if @shape_of(value) == :words { @as_scalar(value) } else { @as_number(value) }
+      @add_key(edit keys, key, direction)
+    }
+    else => fail @problem("a key has to be a number, a text or a tuple of them")
+  }
+}
+
+fn Translator.add_key(edit self, edit keys: Keys, key: Expr, direction: Direction) {
+  if key is :negate(inner) { return @add_key(edit keys, inner, direction.turned()) }
+
+  // A helper or a variable may only be there to put a minus sign on a key, or to pass one on.
+  if key is :value(id, subscripts)
+      and @steps.get(id) is some(step)
+      and (step.origin == :returned or step.meaning.is_empty())
+      and step.formula is :plain(formula)
+      and (formula is :negate(_) | :value(_, _) or expression.is_counter(formula)) {
+    keys.remarks.push(step.meaning)
+    @drawn_on.add(step.name)
+    return @add_key(edit keys, formula.substituted(step.indexes, subscripts), direction)
+  }
+
+  symbol: Expr = match key {
+    :value(_, _) | :index(_) => key
+    :add(:index(index), :number(_)) | :subtract(:index(index), :number(_)) => :index(index)
+    else => @define(Label { name: "key", origin: :unnamed }, @shape(key), :plain(key))
+  }
+
+  keys.criteria.push(Criterion { key: symbol, direction })
+}
+
+// The order of a list that depends on which way the code went. Each way has a test and an order.
+fn Translator.merged_rank(edit self, index: IndexId, filter: Expr, ways: [(Expr, Expr?)]) -> Expr? {
+  first = (try ways.first()).1
+  if ways.all(((_, rank)) => rank == first) { return first }
+
+  choices = ways.map(((test, rank)) => Choice { test, value: :scalar(rank else :index(index)) })
+  ties = @merged(Label { name: "order", origin: :unnamed }, with_otherwise(choices))
+  ordering = Ranking { index, filter, keys: [], ties: @as_scalar(ties) }
+  @define(Label { name: "rank", origin: :unnamed }, :number, :ranked(ordering))
+}
