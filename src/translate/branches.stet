@@ -277,6 +277,12 @@ fn Translator.stop_if(edit self, test: Expr, reason: Str) {
   _ = @place.flow.branches.pop()
 }
 
+// A stop that the example has to avoid, but that is too obvious for the sheet to list.
+fn Translator.stop_unlisted(edit self, test: Expr, reason: Str) {
+  scope = @scope() + [Clause.when(test)]
+  @obvious_stops.push(Stop { scope, line: @place.line, reason, is_raised: true })
+}
+
 // Says on the sheet that the formulas don't cover the case where the test holds here.
 fn Translator.exclude(edit self, test: Expr, reason: Str) {
   scope = @scope() + [Clause.when(test)]

@@ -158,13 +158,15 @@ fn Translator.lookup(edit self, dictionary: Binding, key: Binding) -> Binding {
     }
   }
 
-  (visitor, here) = @enter_series(series)
-  term = @compared(:equal, halves(here.item).0, key)
-  @place.flow = visitor.outside
-  position =
-    @aggregate(Aggregate { gather: :position, index: visitor.index, filter: here.filter, term })
-  @visit(position)
+  keys = Series { ..series, item: halves(series.item).0 }
+  position = @known_entry(keys, key) else @position_where(keys, key)
   halves(series.at(position).item).1
+}
+
+// The position of a key that has come from the dictionary itself, by way of an ordering or a loop.
+fn Translator.known_entry(edit self, keys: Series, key: Binding) -> Expr? {
+  if not @has_rearranged { return none }
+  @known_position(keys, @as_scalar(keys.item), @as_scalar(key))
 }
 
 fn Translator.dictionary_call(edit self, dictionary: Binding, call: Call) -> Binding {

@@ -22,7 +22,8 @@ fn Translator.list_call(edit self, call: Call) -> Binding? {
   match (call.name[..], call.arguments[..], call.keywords[..]) {
     ("sum", [list, start], []) | ("sum", [list], [("start", start)]) =>
       :scalar(expression.sum(@number(start), @gathered_code(:total, list)))
-    ("sorted", [list], keywords) => :series(@sorted(@value(list), keywords))
+    ("sorted", [list], keywords) => :series(@sorted(list, keywords))
+    ("min" | "max", [_, ..], [("key", key)]) => @picked(call, key)
     ("len", [list], []) => :scalar(@size(@value(list)))
     ("list" | "tuple", [list], []) => match @value(list) {
       :items(items) => :items(items)
@@ -153,31 +154,35 @@ fn Translator.range(edit self, start: Expr, end: Expr) -> Binding {
   }
 
   hole = @new_hole()
-  :series(Series { hole, count, item: :scalar(counted_from(start, hole)) })
+  :series(Series { hole, count, item: :scalar(counted_from(start, :index(hole))) })
 }
 
-fn counted_from(start: Expr, index: IndexId) -> Expr {
-  if start.to_int() is some(number) { return Expr.index(index).plus(-1).plus(number) }
-  Expr.add(start, :index(index)).plus(-1)
+fn counted_from(start: Expr, place: Expr) -> Expr {
+  if start.to_int() is some(number) { return place.plus(-1).plus(number) }
+  Expr.add(start, place).plus(-1)
 }
 
 fn Translator.enumerated(edit self, list: Binding, start: Expr) -> Binding {
-  series = @as_whole_series(list)
-  item = Binding.items([:scalar(counted_from(start, series.hole)), series.item])
+  series = @as_series(list)
+  item = Binding.items([:scalar(counted_from(start, @place_in(series))), series.item])
   :series(Series { ..series, item, is_one_shot: true })
 }
 
 // Python stops at the end of the shortest list.
 fn Translator.zipped(edit self, codes: [Code], is_strict: Bool) -> Binding {
   hole = @new_hole()
-  lists = codes.map(code => @as_series(@value(code)).at(:index(hole)))
+  lists = codes.map(code => Series { ..@as_series(@value(code)).at(:index(hole)), hole })
   var counts = List<Expr>()
   for list in lists { counts.push_unique(list.count) }
 
   filter = lists[0].filter
-  if lists.any(list => list.rank is not none) { fail @unsupported("pairing an ordered list") }
-  if lists.any(list => list.filter != filter) or (filter != :truth(true) and counts.size > 1) {
-    fail @unsupported("pairing lists that were filtered differently")
+  are_whole = lists.all(list => list.filter == :truth(true) and list.rank is none)
+  if not are_whole and not lists.all(list => list.is_in_step_with(lists[0])) {
+    if not @has_rearranged {
+      fail @unsupported("pairing lists that were filtered differently")
+    }
+
+    return :series(@zipped_by_place(lists, is_strict))
   }
 
   count = if counts is [only] {
@@ -202,6 +207,8 @@ fn Translator.zipped(edit self, codes: [Code], is_strict: Bool) -> Binding {
     count,
     filter,
     item: :items(lists.map(list => list.item)),
+    rank: lists[0].rank,
+    place: lists[0].place,
     is_one_shot: true,
     generators: lists.flat_map(list => list.generators),
   })

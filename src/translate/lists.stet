@@ -10,6 +10,7 @@ type Series {
   item: Binding,
   // The symbol of the ordering that the items come in, if they don't come in order of position.
   rank: Expr? = none,
+  place: Expr? = none,  // An item's place, if no filter has left gaps since it was worked out.
   is_one_shot: Bool = false,  // A generator is empty the second time that it's used.
   // Those that only make an item when this one is asked for it.
   generators: List<GeneratorId> = [],
@@ -24,6 +25,7 @@ fn Series.substituted(self, index: IndexId, position: Expr) -> Series {
     filter: @filter.at(index, position),
     item: @item.at(index, position),
     rank: @rank.map(rank => rank.at(index, position)),
+    place: @place.map(place => place.at(index, position)),
     is_one_shot: @is_one_shot,
     generators: @generators,
   }
@@ -59,7 +61,15 @@ fn Translator.counter(edit self, count: Expr, scope: [Clause]) -> IndexId {
 }
 
 // Code that is translated between `enter` and `leave` runs once for each position.
-type Visitor { index: IndexId, count: Expr, outside: Flow, rank: Expr? = none }
+type Visitor {
+  index: IndexId,
+  count: Expr,
+  outside: Flow,
+  // These are from the series that was entered.
+  filter: Expr = :truth(true),
+  rank: Expr? = none,
+  place: Expr? = none,
+}
 
 fn Translator.enter(edit self, count: Expr) -> Visitor {
   scope = @scope()
@@ -73,14 +83,23 @@ fn Translator.enter_series(edit self, series: Series) -> (Visitor, Series) {
   visitor = @enter(series.count)
   here = series.at(:index(visitor.index))
   if here.filter != :truth(true) { @place.flow.branches.push(here.filter) }
-  (Visitor { ..visitor, rank: here.rank }, here)
+  (Visitor { ..visitor, filter: here.filter, rank: here.rank, place: here.place }, here)
 }
 
 // Returns the series that has this item at each position, in the order of the one that was entered.
 fn Translator.leave(edit self, visitor: Visitor, filter: Expr, item: Binding) -> Series {
   @place.flow = visitor.outside
   hole = @new_hole()
-  series = Series { hole: visitor.index, count: visitor.count, filter, item, rank: visitor.rank }
+  place = if filter == visitor.filter { visitor.place } else { none }
+  series = Series {
+    hole: visitor.index,
+    count: visitor.count,
+    filter,
+    item,
+    rank: visitor.rank,
+    place,
+  }
+
   Series { ..series.at(:index(hole)), hole }
 }
 
@@ -107,14 +126,6 @@ fn Translator.as_series(edit self, binding: Binding) -> Series {
     :unavailable(reason) => fail @problem(reason)
     else => fail @problem("a list is needed here")
   }
-}
-
-// For code that depends on an item's position, which isn't known after a filter.
-fn Translator.as_whole_series(edit self, binding: Binding) -> Series {
-  series = @as_series(binding)
-  if series.filter != :truth(true) { fail @unsupported("a position in a list that was filtered") }
-  if series.rank is not none { fail @unsupported("a position in an ordered list") }
-  series
 }
 
 fn Translator.comprehension(edit self, comprehension: Comprehension) -> Binding {
@@ -167,16 +178,21 @@ fn Translator.for_each_item(
 
 fn Translator.subscript(edit self, container: Binding, key: Binding) -> Binding {
   if @is_dictionary(container) { return @lookup(container, key) }
-  offset = @as_number(key)
+  var offset = @as_number(key)
+  if @has_rearranged { offset = @counted(offset) }
   literal = offset.to_int()
   if container is :items(items) and literal is some(at) {
     return items.get(if at < 0 { at + items.size } else { at })
       else fail @problem("the list has no item {at}")
   }
 
-  series = @as_whole_series(container)
-  position = if literal is some(at) and at < 0 { series.count.plus(at + 1) } else { offset.plus(1) }
+  series = @as_series(container)
+  if @has_rearranged and container is not :given(_, _) {
+    return series.at(@position_in(series, offset)).item
+  }
 
+  _ = @place_in(series)  // This refuses a list that was filtered.
+  position = if literal is some(at) and at < 0 { series.count.plus(at + 1) } else { offset.plus(1) }
   if @runs_through(position, series.count) { return series.at(position).item }
 
   is_outside = expression.any([
@@ -184,18 +200,15 @@ fn Translator.subscript(edit self, container: Binding, key: Binding) -> Binding 
     :compare(:greater, position, series.count),
   ])
   if container is :given(_, _) {
-    is_from_start = position is :index(_) | :add(:index(_), :number(_)) or position == series.count
+    is_from_start = position is :index(_) | :add(:index(_), :number(_))
+      or position == series.count
+      or (@has_rearranged and @limit(position) is not none)
     if literal is none and not is_from_start {
       @exclude(:compare(:less, offset, whole(0)), "the code would count from the end of a list")
     }
 
     // Anywhere else outside the list, Python stops and the input is plainly undefined.
-    @obvious_stops.push(Stop {
-      scope: @scope() + [Clause.when(is_outside)],
-      line: @place.line,
-      reason: "a position is outside its list",
-      is_raised: true,
-    })
+    @stop_unlisted(is_outside, "a position is outside its list")
   } else {
     // Python would count from the end, or stop, but a formula would go on giving figures.
     @exclude(is_outside, "a position would be outside its list")

@@ -1,24 +1,44 @@
-// Translates `sorted`. The items keep their positions, and a step gives each of them a place.
+// Translates `sorted`, and `max` and `min` with a key. The items keep their positions, and a step
+// gives each of them a place.
 part of translate
 
 // Such a value has no figures of its own, and its statement's comment describes the ordering.
 fn Translator.only_orders(self, code: Code) -> Bool {
-  code is :call(callee, _, _) and @library_name(callee) == "sorted"
+  :call(callee, _, keywords) = code else return false
+  name = @library_name(callee) else return false
+  name == "sorted" or (name is "min" | "max" and not keywords.is_empty())
 }
 
-fn Translator.sorted(edit self, list: Binding, keywords: [(Text, Code)]) -> Series {
+fn Translator.sorted(edit self, list: Code, keywords: [(Text, Code)]) -> Series {
   [key, backwards] = @arranged(Call { name: "sorted", arguments: [], keywords }, ["key", "reverse"])
     else panic("there is an answer for each parameter")
   :truth(is_reversed) = (backwards else Code.truth(false))
     else fail @problem("reverse has to be written out, as True or False")
-  @ordered(@as_series(list), key, if is_reversed { :descending } else { :ascending })
+  @ordered(list, key, if is_reversed { :descending } else { :ascending })
+}
+
+// Python's `max` and `min` both take the first of those that tie.
+fn Translator.picked(edit self, call: Call, key: Code) -> Binding {
+  list = if call.arguments is [only] { only } else { Code.sequence(call.arguments) }
+  series = @ordered(list, copy key, if call.name == "max" { :descending } else { :ascending })
+
+  size = @size(:series(series))
+  is_empty = Expr.compare(:at_most, size, whole(0))
+  if @is_input_size(size) {
+    @stop_unlisted(is_empty, "the list is empty")
+  } else if (size.to_int() else 0) == 0 and not tests_of(@scope()).has(is_empty.negated()) {
+    @stop_if(is_empty, "the list is empty")
+  }
+
+  series.at(@position_at(series, @place_in(series), whole(1))).item
 }
 
 // An ordering's keys so far, and what the code says about them.
 type Keys { index: IndexId, criteria: List<Criterion> = [], remarks: List<Meaning> }
 
-fn Translator.ordered(edit self, series: Series, key: Code?, direction: Direction) -> Series {
-  (visitor, here) = @enter_series(series)
+fn Translator.ordered(edit self, list: Code, key: Code?, direction: Direction) -> Series {
+  @has_rearranged = true
+  (visitor, here) = @enter_series(@as_series(@value(list)))
   var keys = Keys { index: visitor.index, remarks: [@place.comment] }
   value = if key is some(function) { @key_for(function, here.item) } else { copy here.item }
   @add_keys(edit keys, value, direction)
@@ -32,7 +52,7 @@ fn Translator.ordered(edit self, series: Series, key: Code?, direction: Directio
   }))
 
   @visit(rank)
-  @leave(Visitor { ..visitor, rank }, here.filter, here.item)
+  @leave(Visitor { ..visitor, rank, place: rank }, here.filter, here.item)
 }
 
 fn Translator.key_for(edit self, function: Code, item: Binding) -> Binding {

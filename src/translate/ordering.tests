@@ -113,3 +113,25 @@ test "an ordering that can't be followed, or that would stop the code, is refuse
   expect outcome_of("unused = {code}\nreturn k", lists).starts_with("line 2: ")
   expect outcome_of("return sorted(xs)", `{"xs": [1, "2"]}`).contains("needs a number for item 2")
 }
+
+test "max and min pick the first of those that tie" {
+  expect outcome_of(
+    "return max(members, key=lambda m: -m.years).name, min(members, key=lambda m: m.claims).name",
+    club,
+  ) == `"devi" "devi"`
+  expect outcome_of(
+    "top = max(range(len(xs)), key=lambda i: xs[i])\nreturn top, names[top], min(k, -2, key=abs)",
+    lists,
+  ) == `0 "devi" 2`
+  expect outcome_of(
+    "return max(sorted(members, key=lambda m: m.name), key=lambda m: -m.years).name",
+    club,
+  ) == `"Zul"`
+}
+
+test "an empty list has no largest, and a sheet says so if a filter may empty it" {
+  body = "top = max([x for x in xs if x > k], key=abs)\nreturn k"
+  expect method_of(body, lists)
+    .contains("saying \"the list is empty\", if this holds (line 2):\n\n     count ≤ 0")
+  expect outcome_of(body, `{"xs": [1], "k": 2}`).ends_with("the list is empty")
+}

@@ -115,6 +115,7 @@ fn Translator.unpacked(edit self, value: Binding, size: Int) -> List<Binding> {
     :items(items) if items.size == size => items
     :given(path, subscripts) if @example.shape(path) == :list =>
       List.filled_by(size, at => @input(copy path + [Move.member(at, size)], subscripts))
+    :series(series) if @has_rearranged => @by_place(series, size)
     :unavailable(reason) => fail @problem(reason)
     else => fail @problem("this can't be unpacked into {size} values")
   }

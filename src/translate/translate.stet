@@ -12,6 +12,7 @@ part labels
 part lists
 part loops
 part ordering
+part positions
 part records
 part statements
 part values
@@ -47,6 +48,8 @@ type Translator {
   // What was said of each growing list when it was empty.
   list_comments: Map<Int, Meaning> = Map(),
   seen: Set<Int> = Set(),  // The growing lists that have been read.
+  // The code has ordered, sliced or changed a list. Only then are items looked for by their places.
+  has_rearranged: Bool = false,
   stops: List<Stop> = [],
   checks: List<Stop> = [],  // The same stops, with the generators that they are in.
   obvious_stops: List<Stop> = [],
