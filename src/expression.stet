@@ -128,6 +128,10 @@ pub fn Expr.substituted(self, indexes: [IndexId], positions: [Expr]) -> Expr {
   @rewritten(part => if part is :index(id) { positions[try indexes.find(id)] } else { none })
 }
 
+pub fn Expr.replaced(self, unwanted: Expr, other: Expr) -> Expr {
+  @rewritten(part => if part == unwanted { other } else { none })
+}
+
 pub fn Expr.is_test(self) -> Bool {
   self is :compare(_, _, _) | :all_of(_) | :any_of(_) | :opposite(_)
 }

@@ -15,7 +15,17 @@ fn Translator.for_loop(
 
   list = @value(source)
   if list is :items(items) { return @unrolled(target, items, body) }
-  @general_loop(statement, target, @as_series(list), body)
+  series = @as_series(list)
+
+  // A table that has been sorted can still be left early.
+  if series.rank is not none
+      and series.filter == :truth(true)
+      and series.count.to_int() is some(size)
+      and python.flattened(body).any(inner => inner.action is :leave_loop | :give_back(_)) {
+    return @unrolled(target, @by_place(series, max(size, 0)), body)
+  }
+
+  @general_loop(statement, target, series, body)
   true
 }
 
@@ -53,17 +63,20 @@ fn Translator.general_loop(
 ) {
   before = @place.names
   (was_gathering, comment) = (@place.gathering, @place.comment)
+  turns = @turns_through(series)
   (visitor, here) = @enter_series(series)
-  indexes = method.indexes_of(@place.flow.outer)
+
+  // What is carried through an ordered list is numbered by turn, and not by position.
+  var indexes = method.indexes_of(@place.flow.outer), turn = Expr.index(visitor.index)
+  if turns is some(each) {
+    indexes[indexes.size - 1] = each.counter
+    turn = each.place.at(series.hole, :index(visitor.index))
+  }
 
   var roles = Map<Text, Role>()
   for name in target_names(target) { roles[name] = :local }
   for name in assigned_names(body) {
-    if not roles.has(name) { roles[name] = @begin_role(name, body, indexes) }
-  }
-
-  if here.rank is not none and roles.any((_, role) => role is :carried(_)) {
-    fail @unsupported("carrying a value through an ordered list")
+    if not roles.has(name) { roles[name] = @begin_role(name, body, indexes, turn) }
   }
 
   at_start = @place.names
@@ -89,10 +102,20 @@ fn Translator.general_loop(
           term,
         })
       }
-      :carried(id) => @end_carried(name, remarks, id, indexes, [
-        Choice { test: copy here.filter, value: at_end[name] },
-        Choice { test: :truth(true), value: at_start[name] },
-      ])
+      :carried(id) => {
+        next = if turns is some(each) {
+          @by_turn(each, visitor.index, name, at_end[name])
+        } else {
+          @merged(Label { name, origin: :assigned }, [
+            Choice { test: copy here.filter, value: at_end[name] },
+            Choice { test: :truth(true), value: at_start[name] },
+          ])
+        }
+
+        count = if turns is some(each) { @counts[each.counter] } else { @length(series.count) }
+        @end_carried(Label { name, meaning: remarks, origin: :assigned }, id, indexes, next)
+        :scalar(carried_at(id, indexes, count))
+      }
       :local => :unavailable("the value that a loop leaves in {name} can't be put as a formula")
     }
   }
@@ -105,7 +128,13 @@ fn Translator.general_loop(
 }
 
 // Decides a variable's role, and gives it the value that it has at the start of a pass.
-fn Translator.begin_role(edit self, name: Str, body: [Statement], indexes: [IndexId]) -> Role {
+fn Translator.begin_role(
+  edit self,
+  name: Str,
+  body: [Statement],
+  indexes: [IndexId],
+  turn: Expr,
+) -> Role {
   shape = @shape_of(@place.names[name]) else {
     @place.names[name] = :unavailable("{name} has no single value here to carry through the loop")
     return :local
@@ -122,8 +151,7 @@ fn Translator.begin_role(edit self, name: Str, body: [Statement], indexes: [Inde
   }
 
   id = @new_id(shape)
-  @place.names[name] =
-    :scalar(carried_at(id, indexes, Expr.index(indexes[indexes.size - 1]).plus(-1)))
+  @place.names[name] = :scalar(carried_at(id, indexes, turn.plus(-1)))
   :carried(id)
 }
 
@@ -188,24 +216,54 @@ fn carried_at(id: StepId, indexes: [IndexId], position: Expr) -> Expr {
   :value(id, indexes[..indexes.size - 1].map(index => Expr.index(index)) + [position])
 }
 
-// The choices are the value that a pass leaves, and the old one if the filter skips the pass.
-fn Translator.end_carried(
-  edit self,
-  name: Str,
-  remarks: Meaning,
-  id: StepId,
-  indexes: [IndexId],
-  choices: [Choice],
-) -> Binding {
-  label = Label { name, origin: :assigned }
-  next = if choices[0].test == :truth(true) { choices[0].value } else { @merged(label, choices) }
+// `next` is the value that a pass leaves, or the old one if the filter skips the pass.
+fn Translator.end_carried(edit self, label: Label, id: StepId, indexes: [IndexId], next: Binding) {
   if @shape_of(next) != @shapes[Int(id)] {
-    fail @problem("{name} doesn't stay the same kind of value through the loop")
+    fail @problem("{label.name} doesn't stay the same kind of value through the loop")
   }
 
-  formula = Formula.carried(@as_scalar(@place.names[name]), @as_scalar(next))
-  @add_step(id, Label { ..label, meaning: remarks }, indexes, formula)
-  :scalar(carried_at(id, indexes, @length(@counts[indexes[indexes.size - 1]])))
+  formula = Formula.carried(@as_scalar(@place.names[label.name]), @as_scalar(next))
+  @add_step(id, label, indexes, formula)
+}
+
+// The passes of a loop over an ordered list. An item's place is the number of its turn.
+type Turns { series: Series, place: Expr, counter: IndexId }
+
+fn Translator.turns_through(edit self, series: Series) -> Turns? {
+  if series.rank is none { return none }
+  place = @place_in(series)
+
+  // A count of its own keeps the turns from sharing a letter with the positions.
+  label = Label { name: "turns", meaning: meaning.said("How many take a turn"), origin: :unnamed }
+  count = @define(label, :number, :plain(@size(:series(series))))
+  Turns { series, place, counter: @counter(count, @scope()) }
+}
+
+// Puts what a pass leaves in a variable as a formula in the turn, and not in the loop's counter.
+fn Translator.by_turn(
+  edit self,
+  turns: Turns,
+  index: IndexId,
+  name: Str,
+  value: Binding,
+) -> Binding {
+  :scalar(symbol) = value else return value
+  var next = copy symbol
+  if symbol is :value(id, subscripts)
+      and @steps.get(id) is some(step)
+      and step.name == name
+      and step.formula is :plain(formula) {
+    next = formula.substituted(step.indexes, subscripts)
+  }
+
+  visitor = @enter(@counts[turns.counter])
+  turn = Expr.index(visitor.index)
+  position = @position_at(turns.series, turns.place, turn)
+  @place.flow = visitor.outside
+  if position is :value(id, _) { @steps[id].meaning = meaning.said("Whose turn it is") }
+
+  last_turn = turns.place.at(turns.series.hole, :index(index)).plus(-1)
+  :scalar(next.replaced(last_turn, turn.plus(-1)).at(index, position))
 }
 
 // A list that starts empty and gets at most one item in each pass is a series.

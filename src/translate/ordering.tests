@@ -135,3 +135,33 @@ test "an empty list has no largest, and a sheet says so if a filter may empty it
     .contains("saying \"the list is empty\", if this holds (line 2):\n\n     count ≤ 0")
   expect outcome_of(body, `{"xs": [1], "k": 2}`).ends_with("the list is empty")
 }
+
+const in_turn = """
+  paid = []
+  for m in sorted(members, key=lambda m: -m.years):
+      amount = min(m.paid, pool)  # What is paid back
+      pool -= amount
+      paid.append(amount)
+  return paid, pool
+  """
+
+test "members are paid in turn until the pool is empty, and keep their positions" {
+  inputs = club.replace("\{\"members", "\{\"pool\": 650, \"members")
+  expect outcome_of(in_turn, inputs) == "200 400 50 0 0"
+  sheet = method_of(in_turn, inputs)
+  expect sheet.contains("amount[i] = min(paid[i]; pool₂[rank[i] − 1])    for each i from 1 to n")
+  expect sheet.contains("position[j] = the position where (rank[i] = j) among i from 1 to n")
+  expect sheet.contains(
+    "pool₂[j] = pool₂[j − 1] − amount[position[j]]    for each j from 1 to turns"
+  )
+}
+
+test "a value is carried in order through a filter, a loop inside a loop, and a sorted table" {
+  (body, answer) = each(
+    ("for x in [x for x in sorted(xs, reverse=True) if x != k]: t = t * 10 + x", "331"),
+    ("for x in sorted(x for x in xs if x > 9): t = t * 10 + x", "0"),
+    ("ys = sorted([k, 1])\nfor x in ys:\n for y in ys: t = t * 10 + x * y", "1,224"),
+    ("for x in sorted([5, 1, k]):\n if x > k: break\n t = t * 10 + x", "12"),
+  )
+  expect outcome_of("t = 0\n{body}\nreturn t", lists) == answer
+}
