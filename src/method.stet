@@ -59,7 +59,13 @@ pub type Formula =
   | carried(Expr, Expr)  // Its value where the step's last counter is 0, and then at each position.
 
 // Gathers a term over the positions of a counter that pass a filter.
-pub data Aggregate { gather: Gather, index: IndexId, filter: Expr, term: Expr }
+pub data Aggregate {
+  gather: Gather,
+  index: IndexId,
+  filter: Expr,
+  term: Expr,
+  rank: Expr? = none,  // The order in which a search asks a generator for its items.
+}
 
 // Gives a place, from 1, to each position that passes a filter. Its counter is the step's last.
 // No two positions have the same `ties`, and the smallest goes first if the keys don't decide.
@@ -112,6 +118,7 @@ pub fn Formula.expressions(self) -> List<Expr> {
     :plain(expr) => [expr]
     :cases(cases) => cases.flat_map(case => [case.test, case.value])
     :over(aggregate) => [aggregate.filter, aggregate.term]
+      + if aggregate.rank is some(rank) { [rank] } else { [] }
     :ranked(ranking) => [ranking.filter] + ranking.criteria().map(criterion => criterion.key)
     :carried(start, next) => [start, next]
   }
@@ -127,6 +134,7 @@ pub fn Formula.mapped(self, change: fn(Expr) -> Expr) -> Formula {
       ..aggregate,
       filter: change(aggregate.filter),
       term: change(aggregate.term),
+      rank: aggregate.rank.map(rank => change(rank)),
     })
     :ranked(ranking) => :ranked(Ranking {
       index: ranking.index,

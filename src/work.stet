@@ -131,13 +131,15 @@ fn Worker.places(edit self, scope: [Clause], skips_missing: Bool = false) -> Lis
         :when(test) => if calculate.holds(@filled(test, at)) { next.push(at) }
         :on_demand(_) | :in_order(_) => next.push(at)
         :each(index) => {
-          var count = @count(index, at) catch Problem(problem) {
+          count = @count(index, at) catch Problem(problem) {
             if skips_missing { 0 } else { fail problem }
           }
 
-          if scope.get(number + 1) is some(:on_demand(id))
-              and @last_asked_for(id, at) is some(last) {
-            count = min(count, last)
+          if scope.get(number + 1) is some(:on_demand(id)) and @asked_for(id, at) is some(asked) {
+            next += asked
+              .filter(position => position <= count)
+              .map(position => moved(at, index, position))
+            continue
           }
 
           for position in 1..=count { next.push(moved(at, index, position)) }
@@ -151,20 +153,38 @@ fn Worker.places(edit self, scope: [Clause], skips_missing: Bool = false) -> Lis
   places
 }
 
-// The position at which a search leaves a generator, if it does. That may be because the item can't
-// be worked out, and then a check or a visit of that position says why.
-fn Worker.last_asked_for(edit self, id: GeneratorId, outer: Positions) -> Int? {
+// The positions that a search asks a generator for, if it leaves the rest. That may be because an
+// item can't be worked out, and then a check or a visit of that position says why.
+fn Worker.asked_for(edit self, id: GeneratorId, outer: Positions) -> List<Int>? {
   method = @method
   search = try method.searches.get(id)
-  var at = copy outer
-  for position in 1..=@count(search.index, outer) {
+  (count, order) = (@count(search.index, outer), @search_order(search, outer))
+  var at = copy outer, asked = List<Int>()
+  for turn in 1..=(order?.size else count) {
+    position = if order is some(positions) { positions[turn - 1] } else { turn }
     at[search.index] = position
+    asked.push(position)
     var reasons = List<Expr>()
     is_last = @settles(search, at, edit reasons) catch _ { true }
-    if is_last { return position }
+    if is_last { return asked }
   }
 
   none
+}
+
+// The positions in order of a search's rank, if it has one. If the code gets to an ordering that
+// can't be worked out, a visit says why. If it doesn't, the list is empty in any order.
+fn Worker.search_order(edit self, search: Aggregate, at: Positions) -> List<Int>? {
+  :value(id, subscripts) = try search.rank else panic("a rank is a symbol")
+  method = @method
+  :ranked(ordering) = method.steps[id].formula else panic("it's an ordering's")
+  {
+    outer = @positions(subscripts[..subscripts.size - 1], at)
+    @give_places(id, ordering, outer)
+    some(@orders[(id, outer)])
+  } catch _ {
+    none
+  }
 }
 
 fn moved(take at: Positions, index: IndexId, position: Int) -> Positions {
@@ -379,8 +399,10 @@ fn Worker.gathered(edit self, aggregate: Aggregate, take at: Positions) -> Worki
 // Stops at the first position that settles the answer, which is the only reason that it gives.
 fn Worker.searched(edit self, aggregate: Aggregate, take at: Positions) -> Working {
   settling = aggregate.gather != :all_of
-  count = @count(aggregate.index, at)
-  for position in @first_candidate(aggregate, count, at)..=count {
+  (count, order) = (@count(aggregate.index, at), @search_order(aggregate, at))
+  first = if order is none { @first_candidate(aggregate, count, at) } else { 1 }
+  for turn in first..=(order?.size else count) {
+    position = if order is some(positions) { positions[turn - 1] } else { turn }
     at[aggregate.index] = position
     var reasons = List<Expr>()
     if @settles(aggregate, at, edit reasons) {

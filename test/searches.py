@@ -25,6 +25,9 @@ SEARCHES = [
     "[all({} for x in row) for row in rows]", "True in ({} for x in xs)", "True in [{} for x in xs]",
     "any({0} for x in xs), sum({0} for x in xs)", "any({0} for x in xs), all({0} for x in xs)",
     "any(({} for x in xs) if ys else (x > 9 for x in xs))",
+    "any({} for x in sorted(xs))", "all({} for x in sorted(xs, reverse=True))",
+    "True in ({} for x in sorted(xs, key=lambda x: -(x % 2)))", "any(True for x in sorted(xs, reverse=True) if {})",
+    "any({} for row in sorted(rows, key=len) for x in sorted(row, reverse=True))",
 ]
 LISTS = [[1, 2, 2], [1, 0, 2], [2, 0, 1], [2, 1, 0], [0, 1, 2]]
 

@@ -164,6 +164,7 @@ class Sheet:
         self.outputs, *self.stops = re.split(r"(?m)^(?=The code gives no result|This sheet doesn't apply)", results)
         self.example, notes = re.subn(r"(?s)\nThe code has its answer.*?this\sexample\.\n", "", self.example)
         self.ends_early = notes > 0  # It says that a search ends before it gets to one of the stops.
+        self.has_orderings = "place by" in method
         self.margin = len(re.findall(r"(?m)^\(\d+\)", "(0)\n" + method)[-1]) + 2
 
         entries = [" ".join(entry.split()) for entry in re.split(r"\n(?=\S)", glossary.split("\n\n")[0])]
@@ -221,18 +222,57 @@ class Sheet:
             raise LookupError(f"no case of {equation.symbol} applies")
 
         line = equation.right.removeprefix("= ")
+        if line.startswith("place by "):
+            return self.place(equation, at)
         if gathered := re.fullmatch(r"(∑|∏|min|max)\{(.*)\}\{(.*)\}(.*)", line):
             sign, letter, last, term = gathered.groups()
             scope = f"{letter} from 1 to {last}, {equation.counting or 'yes'}"
             return Fraction(GATHERS[sign](self.terms(term, scope, at)))
         if search := re.fullmatch(r"(.*) for (some|every) (.*)", line):
-            return (any if search[2] == "some" else all)(self.terms(search[1], search[3], at))
+            return self.search(search[2] == "some", search[1], search[3], at)
         if search := re.fullmatch(r"the position where (.*) among ((\S+) .*)", line):
             return Fraction([here[search[3]] for here in self.places(search[2], at) if self.evaluate(search[1], here)][0])
         if search := re.fullmatch(r"whether (.*) is the same for two values of (.*)", line):
             terms = list(self.terms(*search.groups(), at))
             return len(set(terms)) < len(terms)
         return self.evaluate(line, at)
+
+    def search(self, deciding, term, scope, at):
+        """Any position that decides will do, whatever the order. The others needn't have a value."""
+        counter, _, rest = scope.partition(", ")
+        errors = []
+        for here in self.places(counter, at):
+            try:
+                if deciding in map(bool, self.terms(term, rest, here)):
+                    return deciding
+            except UNDEFINED as error:
+                if not self.has_orderings:
+                    raise
+                errors.append(error)
+        if errors:
+            raise errors[0]
+        return not deciding
+
+    def keys(self, equation, at):
+        """The figures that an ordering has for one position, each with whether the largest comes first."""
+        criteria = re.findall(r"(?:place|then) by (.*?), (largest|smallest) first", equation.right)
+        return [(self.evaluate(key, at), way == "largest") for key, way in criteria]
+
+    def ranked(self, equation, at):
+        """The positions that have a place in the same ordering as this one."""
+        outer = {letter: at[letter] for letter in equation.subscripts[:-1]}
+        return list(self.places(equation.scope.partition(", separately ")[0], outer))
+
+    def place(self, equation, at):
+        """One more than the number of others who are ahead."""
+        if at not in (rivals := self.ranked(equation, at)):
+            raise LookupError(f"{equation.symbol} gives no place at {at}")
+        others = [self.keys(equation, other) for other in rivals if other != at]
+        self.reading = set()
+        mine = self.keys(equation, at)
+        assert mine not in others, f"{equation.symbol} leaves a tie unsettled"
+        firsts = [next((a, b) for a, b in zip(theirs, mine) if a != b) for theirs in others]
+        return Fraction(1 + sum((a > b) == is_largest_first for (a, is_largest_first), (b, _) in firsts))
 
     def places(self, scope, at):
         """Yields the positions that are meant by words such as "i from 1 to n, where x[i] > 0"."""
@@ -241,8 +281,12 @@ class Sheet:
             yield at
         elif counter := re.search(r"(\S+) from 1 to (.*)", phrase):
             assert counter[1] not in at, f"{counter[1]} counts two things at once"
-            for position in range(1, int(self.evaluate(counter[2], at)) + 1):
-                yield from self.places(rest, {**at, counter[1]: position})
+            heres = ({**at, counter[1]: position} for position in range(1, int(self.evaluate(counter[2], at)) + 1))
+            if order := re.fullmatch(r"((?:where [^,]*(?:,\d[^,]*)*, )?)in order of (.*?)(?:, (.*))?", rest):
+                kept = [here for here in heres if next(self.places(order[1], here), None)]
+                heres, rest = sorted(kept, key=lambda here: self.evaluate(order[2], here)), order[3] or ""
+            for here in heres:
+                yield from self.places(rest, here)
         elif self.evaluate(phrase.removeprefix("where "), at):
             yield from self.places(rest, at)
 

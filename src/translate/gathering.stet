@@ -81,12 +81,9 @@ fn Translator.leave_gathered(
   term: Expr,
 ) -> Expr {
   @place.flow = visitor.outside
-  aggregate = Aggregate { gather, index: visitor.index, filter: here.filter, term }
-  if gather is :any | :all_of {
-    if here.rank is not none and not here.generators.is_empty() {
-      fail @unsupported("searching an ordered list")
-    }
-
+  var aggregate = Aggregate { gather, index: visitor.index, filter: here.filter, term }
+  if gather is :any | :all_of and not here.generators.is_empty() {
+    aggregate.rank = here.rank
     for id in here.generators { @searches[id] = aggregate }
   }
 

@@ -165,3 +165,10 @@ test "a value is carried in order through a filter, a loop inside a loop, and a 
   )
   expect outcome_of("t = 0\n{body}\nreturn t", lists) == answer
 }
+
+test "a search of an ordered list stops where Python's does, and not at the first position" {
+  inputs = `{"xs": [1, 0, 2]}`
+  expect outcome_of("return any(2 / x == 1 for x in sorted(xs, reverse=True))", inputs) == "yes"
+  expect outcome_of("return any(2 / x == 2 for x in sorted(xs))", inputs)
+    .ends_with("divides by zero")
+}
