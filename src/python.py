@@ -11,7 +11,7 @@ import warnings
 from python_changes import changed_by, changed_names
 from python_precision import USUAL_DIGITS, Precision
 from stet import (
-    Action, Class, Code, Comment, Comprehension, Field, Function, Loop, Module, Operator, Parameter, Part,
+    Action, Class, Code, Comment, Comprehension, Cut, Field, Function, Loop, Module, Operator, Parameter, Part,
     Problem, Source, Statement,
 )
 
@@ -71,7 +71,7 @@ def depth(value):
         return max(map(depth, value), default=0)
     if isinstance(value, tuple):
         return 1 + depth(list(value))
-    if isinstance(value, (Action, Code, Source)):
+    if isinstance(value, (Action, Code, Cut, Source)):
         return 1 + depth([getattr(value, name) for name in getattr(value, "__match_args__", ())])
     return 0
 
@@ -416,6 +416,9 @@ def code(node):
             return Code.call(code(callee), [code(argument) for argument in arguments], named)
         case ast.Attribute(value, name):
             return Code.attribute(code(value), name)
+        case ast.Subscript(value, ast.Slice(start, end, None)) if not (start and end):
+            cut = Cut.after(code(start)) if start else Cut.before(code(end)) if end else Cut.all_items
+            return Code.slice(code(value), cut)
         case ast.Subscript(value, key):
             return Code.subscript(code(value), code(key))
         case ast.List(items) | ast.Tuple(items):

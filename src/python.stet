@@ -94,11 +94,14 @@ pub type Code =
   | call(Code, List<Code>, List<(Text, Code)>)
   | attribute(Code, Text)
   | subscript(Code, Code)
+  | slice(Code, Cut)
   | sequence(List<Code>)
   | dictionary(List<(Code, Code)>)
   | comprehension(Comprehension)
   | key_function(Text, Code)  // The `lambda x: …` that a call is given as its `key`.
   | other(Text)
+
+pub type Cut = all_items | before(Code) | after(Code)  // As in [:], [:k] and [k:].
 
 pub type Operator =
   | add

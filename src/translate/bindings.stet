@@ -71,8 +71,8 @@ fn Translator.named(edit self, label: Label, binding: Binding) -> Binding {
 
       (visitor, here) = @enter_series(series)
 
-      // In an ordered list, a symbol for a member's own position would only hide it.
-      item = if series.rank is not none
+      // In an ordered list or a slice, a symbol for a member's own position would only hide it.
+      item = if (series.rank else series.place) is not none
           and here.item is :scalar(expr)
           and expression.is_counter(expr) {
         copy here.item

@@ -178,7 +178,7 @@ fn Translator.merged_series(edit self, label: Label, choices: [Choice]) -> Serie
 
   visitor = @enter(count)
   var items = List<Choice>()
-  var options = List<Option>(), ranks = List<(Expr, Expr?)>()
+  var options = List<Option>(), ways = List<(Expr, Series)>()
   for at, choice in choices {
     here = lists[at].at(:index(visitor.index))
     test = if at == choices.size - 1 { Expr.truth(true) } else { choice.test }
@@ -186,7 +186,7 @@ fn Translator.merged_series(edit self, label: Label, choices: [Choice]) -> Serie
     options.push(Option { test, filter: if is_empty { none } else { here.filter } })
     if not is_empty {
       items.push(Choice { test, value: here.item, remark: choice.remark })
-      ranks.push((test, here.rank))
+      ways.push((test, here))
     }
   }
 
@@ -199,8 +199,7 @@ fn Translator.merged_series(edit self, label: Label, choices: [Choice]) -> Serie
     @merged(label, with_otherwise(items))
   }
 
-  rank = @merged_rank(visitor.index, filter, ranks)
-  series = @leave(Visitor { ..visitor, rank }, filter, item)
+  series = @leave(@with_merged_order(visitor, filter, ways), filter, item)
   Series {
     ..series,
     is_one_shot: lists.any(list => list.is_one_shot),

@@ -25,10 +25,7 @@ fn Translator.list_call(edit self, call: Call) -> Binding? {
     ("sorted", [list], keywords) => :series(@sorted(list, keywords))
     ("min" | "max", [_, ..], [("key", key)]) => @picked(call, key)
     ("len", [list], []) => :scalar(@size(@value(list)))
-    ("list" | "tuple", [list], []) => match @value(list) {
-      :items(items) => :items(items)
-      other => :series(Series { ..@as_series(other), is_one_shot: false, generators: [] })
-    }
+    ("list" | "tuple", [list], []) => @copied(@value(list))
     ("range", [end], []) => @range(whole(0), @number(end))
     ("range", [start, end], []) => @range(@number(start), @number(end))
     ("enumerate", [list], []) => @enumerated(@value(list), whole(0))
@@ -38,6 +35,11 @@ fn Translator.list_call(edit self, call: Call) -> Binding? {
     ("zip", [_, ..], [("strict", :truth(is_strict))]) => @zipped(call.arguments, is_strict)
     else => none
   }
+}
+
+fn Translator.copied(edit self, list: Binding) -> Binding {
+  if list is :items(_) { return list }
+  :series(Series { ..@as_series(list), is_one_shot: false, generators: [] })
 }
 
 // sum(x for a in A for x in a) is a sum of sums.

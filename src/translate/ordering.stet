@@ -2,9 +2,9 @@
 // gives each of them a place.
 part of translate
 
-// Such a value has no figures of its own, and its statement's comment describes the ordering.
-fn Translator.only_orders(self, code: Code) -> Bool {
-  :call(callee, _, keywords) = code else return false
+// Such a value has no figures of its own, and its statement's comment describes any ordering in it.
+fn Translator.only_rearranges(self, code: Code) -> Bool {
+  :call(callee, _, keywords) = code else return code is :slice(_, _)
   name = @library_name(callee) else return false
   name == "sorted" or (name is "min" | "max" and not keywords.is_empty())
 }
@@ -122,13 +122,26 @@ fn Translator.add_key(edit self, edit keys: Keys, key: Expr, direction: Directio
   keys.criteria.push(Criterion { key: symbol, direction })
 }
 
-// The order of a list that depends on which way the code went. Each way has a test and an order.
-fn Translator.merged_rank(edit self, index: IndexId, filter: Expr, ways: [(Expr, Expr?)]) -> Expr? {
-  first = (try ways.first()).1
-  if ways.all(((_, rank)) => rank == first) { return first }
+// Gives a visitor the order of a list that depends on which way the code went. Each way has a test
+// and its own list.
+fn Translator.with_merged_order(
+  edit self,
+  visitor: Visitor,
+  filter: Expr,
+  ways: [(Expr, Series)],
+) -> Visitor {
+  (_, first) = ways.first() else return visitor
+  if ways.all(((_, list)) => list.rank == first.rank) {
+    has_same_places =
+      ways.all(((_, list)) => list.place == first.place and list.filter == first.filter)
+    place = if has_same_places { copy first.place } else { none }
+    return Visitor { ..visitor, filter: first.filter, rank: first.rank, place }
+  }
 
-  choices = ways.map(((test, rank)) => Choice { test, value: :scalar(rank else :index(index)) })
+  own = Expr.index(visitor.index)
+  choices = ways.map(((test, list)) => Choice { test, value: :scalar(list.rank else own) })
   ties = @merged(Label { name: "order", origin: :unnamed }, with_otherwise(choices))
-  ordering = Ranking { index, filter, keys: [], ties: @as_scalar(ties) }
-  @define(Label { name: "rank", origin: :unnamed }, :number, :ranked(ordering))
+  ordering = Ranking { index: visitor.index, filter, keys: [], ties: @as_scalar(ties) }
+  rank = @define(Label { name: "rank", origin: :unnamed }, :number, :ranked(ordering))
+  Visitor { ..visitor, filter, rank, place: rank }
 }

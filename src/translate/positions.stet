@@ -30,8 +30,19 @@ fn Translator.position_in(edit self, series: Series, offset: Expr) -> Expr {
 
 // The position that has a place, which has to be one of the list's.
 fn Translator.position_at(edit self, series: Series, own: Expr, place: Expr) -> Expr {
-  if own == :index(series.hole) { return place }
-  @position_where(Series { ..series, item: :scalar(own) }, :scalar(place))
+  var rank = copy own, wanted = copy place
+  while rank is :subtract(before_slice, skipped) {
+    wanted = if skipped is :number(number) {
+      wanted.shifted(number)
+    } else {
+      :add(wanted, copy skipped)
+    }
+
+    rank = before_slice
+  }
+
+  if rank == :index(series.hole) { return wanted }
+  @position_where(Series { ..series, item: :scalar(rank) }, :scalar(wanted))
 }
 
 // The position of the one item that is equal to a value.

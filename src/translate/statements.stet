@@ -42,7 +42,7 @@ fn Translator.run(edit self, statement: Statement) -> Bool {
   match statement.action {
     :assign(targets, code) => {
       value = @value(code)
-      if targets is [:variable(name)] and @only_orders(code) {
+      if targets is [:variable(name)] and @only_rearranges(code) {
         @place.names[name] = value
         return true
       }

@@ -14,6 +14,7 @@ part loops
 part ordering
 part positions
 part records
+part slices
 part statements
 part values
 
@@ -27,7 +28,7 @@ import /src/method {
   Ranking, Step, Stop, Visit,
 }
 import /src/problem { Problem }
-import /src/python { Code, Comprehension, Function, Module, Operator, Parameter, Statement }
+import /src/python { Code, Comprehension, Cut, Function, Module, Operator, Parameter, Statement }
 import /src/ranking { Direction }
 import /src/ratio
 import /src/work

@@ -19,6 +19,7 @@ fn Translator.value(edit self, code: Code) -> Binding {
     :comprehension(comprehension) => @comprehension(comprehension)
     :attribute(record, name) => @attribute(@value(record), name)
     :subscript(container, key) => @subscript(@value(container), @value(key))
+    :slice(list, cut) => @sliced(list, cut)
     :dictionary(entries) => @dictionary(entries)
   }
 
