@@ -422,7 +422,7 @@ def code(node):
         case ast.Subscript(value, key):
             return Code.subscript(code(value), code(key))
         case ast.List(items) | ast.Tuple(items):
-            return Code.sequence([code(item) for item in items])
+            return Code.sequence([code(item) for item in items], isinstance(node, ast.Tuple))
         case ast.Dict(keys, values) if all(keys):
             return Code.dictionary([(code(key), code(value)) for key, value in zip(keys, values)])
         case ast.ListComp(item, generators) | ast.GeneratorExp(item, generators):

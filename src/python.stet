@@ -95,7 +95,7 @@ pub type Code =
   | attribute(Code, Text)
   | subscript(Code, Code)
   | slice(Code, Cut)
-  | sequence(List<Code>)
+  | sequence(List<Code>, is_tuple: Bool)
   | dictionary(List<(Code, Code)>)
   | comprehension(Comprehension)
   | key_function(Text, Code)  // The `lambda x: …` that a call is given as its `key`.

@@ -7,9 +7,11 @@ type Binding =
   | items(List<Binding>)           // A list or a tuple that is written out.
   | given(List<Move>, List<Expr>)  // A list or a record among the inputs, and its subscripts.
   | series(Series)
-  | dictionary(Binding)    // A list of its pairs.
-  | growing(Int, Binding)  // A variable's list that can be added to, and its serial number.
-  | unavailable(Text)      // Reading it is refused, for this reason.
+  | dictionary(Binding)  // A list of its pairs.
+  // A list or a dictionary that the code built. Only a variable, or a tuple that is on its way to
+  // some, holds one of these.
+  | built(Serials, Binding)
+  | unavailable(Text)  // Reading it is refused, for this reason.
 
 type Names = Map<Text, Binding>
 
@@ -30,6 +32,10 @@ fn Translator.shape(self, expr: Expr) -> Shape {
 fn Translator.is_list(self, binding: Binding) -> Bool {
   binding is :items(_) | :series(_)
     or (binding is :given(path, _) and @example.shape(path) == :list)
+}
+
+fn Translator.is_sequence(self, binding: Binding) -> Bool {
+  @is_list(binding) and not (binding is :series(series) and series.is_one_shot)
 }
 
 fn Translator.as_scalar(self, binding: Binding) -> Expr {
@@ -92,6 +98,7 @@ fn Translator.named(edit self, label: Label, binding: Binding) -> Binding {
       item = pair(key, @named(label, value))
       :dictionary(:series(@leave(visitor, here.filter, item)))
     }
-    :given(_, _) | :growing(_, _) | :unavailable(_) => binding
+    :built(serials, list) => :built(serials, @named(label, list))
+    :given(_, _) | :unavailable(_) => binding
   }
 }

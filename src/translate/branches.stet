@@ -32,7 +32,7 @@ fn Translator.test_for_here(self) -> Expr {
 // Translates code that Python only runs if the test holds.
 fn Translator.value_if(edit self, test: Expr, code: Code) -> Binding {
   @place.flow.branches.push(test)
-  value = @value(code)
+  value = @held(code)
   _ = @place.flow.branches.pop()
   value
 }
@@ -113,9 +113,7 @@ fn Translator.merged(edit self, label: Label, all_choices: [Choice]) -> Binding 
     return choice.value
   }
 
-  if choices.any(choice => choice.value is :growing(_, _)) {
-    return @merged_growing(label, choices)
-  }
+  if choices.any(choice => choice.value is :built(_, _)) { return @merged_built(label, choices) }
 
   match last {
     :scalar(value) | :decimal(value, _)
@@ -146,19 +144,8 @@ fn Translator.merged(edit self, label: Label, all_choices: [Choice]) -> Binding 
   }
 }
 
-fn Translator.merged_growing(edit self, label: Label, choices: [Choice]) -> Binding {
-  contents = @merged(label, choices.map(choice => Choice {
-    ..choice,
-    value: if choice.value is :growing(_, list) { list } else { choice.value },
-  }))
-
-  :growing(serial, _) = choices[0].value else return contents
-  is_same_list = choices.all(choice => choice.value is :growing(other, _) and other == serial)
-  if is_same_list { :growing(serial, contents) } else { contents }
-}
-
 fn Translator.merged_series(edit self, label: Label, choices: [Choice]) -> Series {
-  lists = choices.map(choice => @as_series(choice.value))
+  lists = choices.map(choice => @as_series(@contents(choice.value)))
   filled = lists.filter(list => list.count != whole(0))
 
   // An empty list can share the others' length, if that exists even in the empty list's case.
@@ -220,10 +207,15 @@ fn Translator.inherited(self, label: Label, value: Expr) -> Label {
 }
 
 fn Translator.give_back(edit self, code: Code) {
-  // A list that is returned here can still be filled on the paths that go on.
-  seen = @seen
-  value = @value(code)
+  // A list that is returned here can still be filled or changed on the paths that go on.
+  (seen, shared) = (@seen, @shared)
+  value = @held(code)
   @seen = seen
+  outliving = @place.lent + serials_in(value)
+  for serial in serials_held_by(@place.names) {
+    if not shared.has(serial) and not outliving.has(serial) { _ = @shared.swap_remove(serial) }
+  }
+
   if value is :scalar(expr) { @visit(expr) }
   @exit(:give_back, value)
 }

@@ -16,7 +16,7 @@ fn Translator.call(
   match callee {
     :variable(name) => @own_call(Call { name, arguments, keywords })
     :attribute(receiver, name) => {
-      value = @value(receiver)
+      value = @held(receiver)
       @method_call(value, Call { name, arguments, keywords })
     }
     else => fail @unsupported("this call")
@@ -77,7 +77,7 @@ fn Translator.own_call(edit self, call: Call) -> Binding {
   for at, code in @arranged(call, function.parameters.map(parameter => parameter.name)) {
     parameter = function.parameters[at]
     names[parameter.name] = if code is some(argument) {
-      value = @value(argument)
+      value = @for_variable(@held(argument))
       @named(Label { name: parameter.name, origin: :assigned }, value)
     } else {
       @preset(function, parameter)
@@ -94,8 +94,10 @@ fn Translator.check_not_inside(self, function: Function) {
 
 // What a function returns when its parameters have these values.
 fn Translator.followed(edit self, function: Function, take names: Names) -> Binding {
-  caller = replace(edit @place, Place { names, flow: Flow { outer: @scope() } })
+  lent = @place.lent + serials_held_by(@place.names)
+  caller = replace(edit @place, Place { names, lent, flow: Flow { outer: @scope() } })
   result = @run_function(function)
+  @seen.extend(serials_in(result))
   summary = commentary.on_function(@module, function).first_items(1)
   remarks = meaning.joined(summary + [@place.comment])
   named = @named(Label { name: function.name, meaning: remarks, origin: :returned }, result)
@@ -173,12 +175,28 @@ table rounding_function(mode: Str) -> expression.Function? {
   else                      => none
 }
 
-fn Translator.method_call(edit self, receiver: Binding, call: Call) -> Binding {
+fn Translator.method_call(edit self, held: Binding, call: Call) -> Binding {
+  receiver = @contents(held)
   if receiver is not :dictionary(_) and @is_own_method(call.name) {
     fail @unsupported("a class's own method {call.name}")
   }
 
-  if @is_dictionary(receiver) { return @dictionary_call(receiver, call) }
+  if call.name == "copy" and call.arguments.is_empty() and call.keywords.is_empty() {
+    if @is_dictionary(receiver) { return @new_dictionary(receiver) }
+    if @is_sequence(receiver) { return @built(@copied(receiver)) }
+  }
+
+  if @is_dictionary(receiver) {
+    result = @dictionary_call(receiver, call)
+
+    // These two show any later change to the dictionary, and can't be changed themselves.
+    if call.name is "items" | "values" and held is :built(serials, _) {
+      return :built(serials + [@fixed_serial()], result)
+    }
+
+    return result
+  }
+
   if call.name != "quantize" { fail @unsupported("the method {call.name}") }
   [some(unit), mode] =
     @arranged(call, ["exp", "rounding"]) else fail @problem("quantize needs a unit")

@@ -42,8 +42,8 @@ fn Translator.as_test(edit self, binding: Binding) -> Expr {
 
 // `a or b` is a itself if that's true, which matters when they aren't tests.
 fn Translator.logic(edit self, operator: Operator, left: Code, right: Code) -> Binding {
-  first = @value(left)
-  test = @as_test(first)
+  first = @held(left)
+  test = @as_test(bare(first))
   goes_on = if operator == :both { test } else { test.negated() }
   second = @value_if(goes_on, right)
   if @shape_of(first) == :truth and @shape_of(second) == :truth {

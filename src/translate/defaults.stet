@@ -48,7 +48,8 @@ fn Translator.preset(edit self, function: Function, parameter: Parameter) -> Bin
   caller = replace(edit @place, Place { line: parameter.line })
   comment = commentary.on_parameter(@module, function, parameter)
   @calling.push(function.line)
-  value = @value(code)
+  value = @for_variable(@held(code))
+  @shared.extend(serials_in(value))
   _ = @calling.pop()
   named = @named(Label { name: parameter.name, meaning: comment, origin: :constant }, value)
   @place = caller

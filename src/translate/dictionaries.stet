@@ -37,7 +37,7 @@ fn column(pairs: Binding, pick: fn((Binding, Binding)) -> Binding) -> Binding {
 
 fn Translator.dictionary(edit self, entries: [(Code, Code)]) -> Binding {
   var pairs = List<Binding>()
-  for (key, value) in entries { pairs = @with_entry(pairs, @value(key), @value(value)) }
+  for (key, value) in entries { pairs = @with_entry(pairs, @value(key), @stored(value)) }
   :dictionary(:items(pairs))
 }
 
@@ -176,7 +176,7 @@ fn Translator.dictionary_call(edit self, dictionary: Binding, call: Call) -> Bin
     ("keys", [], []) => column(pairs, entry => entry.0)
     ("values", [], []) => column(pairs, entry => entry.1)
     ("get", [key_code, fallback_code], []) => {
-      (key, fallback) = (@value(key_code), @value(fallback_code))
+      (key, fallback) = (@value(key_code), @stored(fallback_code))
       is_there = @has_key(dictionary, key)
       if is_there == :truth(false) { return fallback }
       @place.flow.branches.push(is_there)
@@ -197,9 +197,9 @@ fn Translator.set_entry(edit self, name: Str, key_code: Code, value: Binding) {
   key = @value(key_code)
   label = @item_label(name)
   named = @named(Label { ..label, name: entry_label(label, key).name }, value)
-  if @place.names.get(name) is some(:growing(serial, :dictionary(:items(pairs))))
-      and not @seen.has(serial) {
-    @place.names[name] = :growing(serial, :dictionary(:items(@with_entry(copy pairs, key, named))))
+  if @place.names.get(name) is some(:built([serial], :dictionary(:items(pairs))))
+      and @can_grow(serial) {
+    @place.names[name] = :built([serial], :dictionary(:items(@with_entry(copy pairs, key, named))))
     return
   }
 

@@ -22,10 +22,12 @@ fn Translator.list_call(edit self, call: Call) -> Binding? {
   match (call.name[..], call.arguments[..], call.keywords[..]) {
     ("sum", [list, start], []) | ("sum", [list], [("start", start)]) =>
       :scalar(expression.sum(@number(start), @gathered_code(:total, list)))
-    ("sorted", [list], keywords) => :series(@sorted(list, keywords))
+    ("sorted", [list], keywords) => @built(:series(@sorted(bare(@rearranged(list)), keywords)))
     ("min" | "max", [_, ..], [("key", key)]) => @picked(call, key)
     ("len", [list], []) => :scalar(@size(@value(list)))
-    ("list" | "tuple", [list], []) => @copied(@value(list))
+    ("list", [list], []) => @built(@copied(@value(list)))
+    ("tuple", [list], []) => @copied(@value(list))
+    ("dict", [source], []) => @new_dictionary(@value(source))
     ("range", [end], []) => @range(whole(0), @number(end))
     ("range", [start, end], []) => @range(@number(start), @number(end))
     ("enumerate", [list], []) => @enumerated(@value(list), whole(0))

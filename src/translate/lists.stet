@@ -36,7 +36,7 @@ fn Binding.at(self, index: IndexId, position: Expr) -> Binding {
     :scalar(expr) => :scalar(expr.at(index, position))
     :decimal(_, _) | :unavailable(_) => self
     :dictionary(pairs) => :dictionary(pairs.at(index, position))
-    :growing(_, _) => panic("only a variable holds one")
+    :built(_, _) => panic("only a variable holds one")
     :items(items) => :items(items.map(item => item.at(index, position)))
     :given(path, subscripts) => :given(path, subscripts.map(expr => expr.at(index, position)))
     :series(series) => :series(series.substituted(index, position))
@@ -132,16 +132,18 @@ fn Translator.comprehension(edit self, comprehension: Comprehension) -> Binding 
   [only] =
     comprehension.loops else fail @unsupported("a list that is made with more than one `for`")
   if comprehension.key is some(key) {
-    return @from_pairs(@for_each_item(only, false, (edit translator) => {
-      entry = (translator.value(key), translator.value(comprehension.item))
+    return @built(@from_pairs(@for_each_item(only, false, (edit translator) => {
+      entry = (translator.value(key), translator.stored(comprehension.item))
       if entry.1 is :scalar(expr) { translator.visit(expr) }
       pair(entry.0, entry.1)
-    }))
+    })))
   }
 
-  :series(@for_each_item(only, comprehension.is_generator, (edit translator) => {
-    translator.value(comprehension.item)
-  }))
+  series = @for_each_item(only, comprehension.is_generator, (edit translator) => {
+    translator.stored(comprehension.item)
+  })
+
+  if comprehension.is_generator { :series(series) } else { @built(:series(series)) }
 }
 
 // The series that one `for` of a comprehension makes. Its variables don't outlive it.

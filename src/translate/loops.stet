@@ -13,6 +13,11 @@ fn Translator.for_loop(
     fail @unsupported("a loop that changes what its generator reads")
   }
 
+  if changed_names(body).any(name => not assigned_names(body).has(name))
+      or (source is :variable(own) and changed_names(body).has(own)) {
+    fail @unsupported("a loop that sorts a list from outside it")
+  }
+
   list = @value(source)
   if list is :items(items) { return @unrolled(target, items, body) }
   series = @as_series(list)
@@ -121,7 +126,7 @@ fn Translator.general_loop(
   }
 
   for name, binding in at_end {
-    if binding is :growing(_, _) and not roles.has(name) and binding != before[name] {
+    if binding is :built(_, _) and not roles.has(name) and binding != before[name] {
       @place.names[name] = @end_growing(before[name], binding, visitor, here.filter)
     }
   }
@@ -274,48 +279,55 @@ fn Translator.end_growing(
   visitor: Visitor,
   filter: Expr,
 ) -> Binding {
-  :growing(serial, contents) = after else panic("only a growing list is ended")
+  :built([serial], contents) = after else panic("only a growing list is ended")
   added = match if contents is :dictionary(pairs) { pairs } else { contents } {
     :items([item]) => Series { hole: @new_hole(), count: whole(1), item }
     :series(series) if series.count == whole(1) => series.at(whole(1))
     else => fail @unsupported("adding several items to a list in one pass of a loop")
   }
 
-  if before is not :growing(_, :items([]) | :dictionary(:items([]))) or @seen.has(serial) {
+  if before is not :built(_, :items([]) | :dictionary(:items([]))) or @seen.has(serial) {
     fail @unsupported("a loop that fills a list which isn't empty, or which it also reads,")
   }
 
   series = @leave(visitor, expression.all([filter, added.filter]), added.item)
-  :growing(serial, if contents is :dictionary(_) { @from_pairs(series) } else { :series(series) })
+  :built([serial], if contents is :dictionary(_) { @from_pairs(series) } else { :series(series) })
 }
 
 // Only `name = []` or `name = {}` makes a list that can be added to, and only until something reads
 // it. So no other name can be left holding an out-of-date list.
 fn Translator.start_growing(edit self, target: Code, code: Code) {
   match (target, code) {
-    (:variable(name), :sequence([]) | :dictionary([])) => {
+    (:variable(name), :sequence([], _) | :dictionary([])) => {
+      list = bare(@place.names[name])
+      if list is not :items([]) | :dictionary(:items([])) { return }  // As in `a, a = [], xs`.
       serial = Int(@new_hole())
       @list_comments[serial] = @place.comment
-      @place.names[name] = :growing(serial, copy @place.names[name])
+      @place.names[name] = :built([serial], list)
     }
-    (:sequence(targets), :sequence(codes)) => for at, part in targets {
+    (:sequence(targets, _), :sequence(codes, _)) => for at, part in targets {
       @start_growing(part, codes[at])
     }
     else => {}
   }
 }
 
+fn Translator.can_grow(self, serial: Int) -> Bool {
+  @list_comments.has(serial) and not @seen.has(serial)
+}
+
 // In `shares = []  # what each member gets`, the comment is about the items that are added later.
 fn Translator.item_label(self, name: Str) -> Label {
   label = @label(name)
-  some(:growing(serial, _)) = @place.names.get(name) else return label
-  Label { ..label, meaning: meaning.joined([@list_comments[serial], label.meaning]) }
+  some(:built([serial], _)) = @place.names.get(name) else return label
+  comment = @list_comments.get(serial) else return label
+  Label { ..label, meaning: meaning.joined([comment, label.meaning]) }
 }
 
 fn Translator.append(edit self, name: Str, code: Code) {
-  item = @named(@item_label(name), @value(code))
-  if @place.names.get(name) is some(:growing(serial, :items(items))) and not @seen.has(serial) {
-    @place.names[name] = :growing(serial, :items(copy items + [item]))
+  item = @named(@item_label(name), @stored(code))
+  if @place.names.get(name) is some(:built([serial], :items(items))) and @can_grow(serial) {
+    @place.names[name] = :built([serial], :items(copy items + [item]))
     return
   }
 

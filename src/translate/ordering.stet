@@ -1,5 +1,5 @@
-// Translates `sorted`, and `max` and `min` with a key. The items keep their positions, and a step
-// gives each of them a place.
+// Translates `sorted`, `sort`, and `max` and `min` with a key. The items keep their positions, and
+// a step gives each of them a place.
 part of translate
 
 // Such a value has no figures of its own, and its statement's comment describes any ordering in it.
@@ -9,7 +9,13 @@ fn Translator.only_rearranges(self, code: Code) -> Bool {
   name == "sorted" or (name is "min" | "max" and not keywords.is_empty())
 }
 
-fn Translator.sorted(edit self, list: Code, keywords: [(Text, Code)]) -> Series {
+// The list that an ordering or a slice starts from.
+fn Translator.rearranged(edit self, code: Code) -> Binding {
+  @has_rearranged = true
+  @for_variable(@held(code))
+}
+
+fn Translator.sorted(edit self, list: Binding, keywords: [(Text, Code)]) -> Series {
   [key, backwards] = @arranged(Call { name: "sorted", arguments: [], keywords }, ["key", "reverse"])
     else panic("there is an answer for each parameter")
   :truth(is_reversed) = (backwards else Code.truth(false))
@@ -17,10 +23,23 @@ fn Translator.sorted(edit self, list: Code, keywords: [(Text, Code)]) -> Series 
   @ordered(list, key, if is_reversed { :descending } else { :ascending })
 }
 
+fn Translator.sort(edit self, name: Str, keywords: [(Text, Code)]) {
+  (serials, list) = @changeable(name)
+  if not @is_list(list) { fail @problem("only a list can be sorted") }
+  @has_rearranged = true
+  @seen.extend(serials)
+  @place.names[name] = :unavailable("{name} seems empty to its own key while it's being sorted")
+  @place.names[name] = :built(serials, :series(@sorted(list, keywords)))
+}
+
 // Python's `max` and `min` both take the first of those that tie.
 fn Translator.picked(edit self, call: Call, key: Code) -> Binding {
-  list = if call.arguments is [only] { only } else { Code.sequence(call.arguments) }
-  series = @ordered(list, copy key, if call.name == "max" { :descending } else { :ascending })
+  list = if call.arguments is [only] { only } else { Code.sequence(call.arguments, true) }
+  series = @ordered(
+    bare(@rearranged(list)),
+    copy key,
+    if call.name == "max" { :descending } else { :ascending },
+  )
 
   size = @size(:series(series))
   is_empty = Expr.compare(:at_most, size, whole(0))
@@ -36,9 +55,8 @@ fn Translator.picked(edit self, call: Call, key: Code) -> Binding {
 // An ordering's keys so far, and what the code says about them.
 type Keys { index: IndexId, criteria: List<Criterion> = [], remarks: List<Meaning> }
 
-fn Translator.ordered(edit self, list: Code, key: Code?, direction: Direction) -> Series {
-  @has_rearranged = true
-  (visitor, here) = @enter_series(@as_series(@value(list)))
+fn Translator.ordered(edit self, list: Binding, key: Code?, direction: Direction) -> Series {
+  (visitor, here) = @enter_series(@as_series(list))
   var keys = Keys { index: visitor.index, remarks: [@place.comment] }
   value = if key is some(function) { @key_for(function, here.item) } else { copy here.item }
   @add_keys(edit keys, value, direction)

@@ -33,7 +33,9 @@ fn Translator.attribute(edit self, record: Binding, name: Str) -> Binding {
 
   if fields is [only] and only.source is :getter(getter) and getter.parameters is [receiver] {
     @check_not_inside(getter)
-    return @followed(getter, Map.of_pairs([(receiver.name, record)]))
+
+    // A cached property keeps the list that it gives.
+    return @put_away(@followed(getter, Map.of_pairs([(receiver.name, record)])))
   }
 
   lines = fields.map(field => "{field.line}").join(", ")

@@ -2,12 +2,15 @@
 part of translate
 
 fn Translator.sliced(edit self, code: Code, cut: Cut) -> Binding {
-  @has_rearranged = true
-  list = @value(code)
-  if not @is_list(list) or (list is :series(generator) and generator.is_one_shot) {
-    fail @unsupported("a slice of anything but a list")
-  }
+  held = @rearranged(code)
+  if not @is_sequence(bare(held)) { fail @unsupported("a slice of anything but a list") }
+  part = @part_of(bare(held), cut)
 
+  // A slice of a tuple or a range is another, which can't be changed.
+  if held is :built(_, _) | :given(_, _) { @built(part) } else { part }
+}
+
+fn Translator.part_of(edit self, list: Binding, cut: Cut) -> Binding {
   (:before(end) | :after(end)) = cut else return @copied(list)
   number = @counted(@number(end))
   if list is :items(items) and number.to_int() is some(written) {

@@ -41,7 +41,7 @@ fn Translator.run(edit self, statement: Statement) -> Bool {
   @place.comment = commentary.around(@module, statement.line, statement.last_line)
   match statement.action {
     :assign(targets, code) => {
-      value = @value(code)
+      value = @held(code)
       if targets is [:variable(name)] and @only_rearranges(code) {
         @place.names[name] = value
         return true
@@ -57,6 +57,10 @@ fn Translator.run(edit self, statement: Statement) -> Bool {
       @append(name, item)
       return true
     }
+    :evaluate(:call(:attribute(:variable(name), "sort"), [], keywords)) => {
+      @sort(name, keywords)
+      return true
+    }
     :next_item => @exit(:next_item, none)
     :leave_loop => @exit(:leave_loop, none)
     :give_back(code) => @give_back(code)
@@ -70,9 +74,9 @@ fn Translator.run(edit self, statement: Statement) -> Bool {
 
 fn Translator.assign(edit self, target: Code, value: Binding) {
   match target {
-    :variable(name) => @place.names[name] = @named(@label(name), value)
-    :subscript(:variable(name), key) => @set_entry(name, key, value)
-    :sequence(targets) => for at, part in @unpacked(value, targets.size) {
+    :variable(name) => @place.names[name] = @named(@label(name), @for_variable(value))
+    :subscript(:variable(name), key) => @set_entry(name, key, @put_away(value))
+    :sequence(targets, _) => for at, part in @unpacked(value, targets.size) {
       @assign(targets[at], part)
     }
     else => fail @unsupported("changing a part of a list or a record")
@@ -103,7 +107,7 @@ fn Translator.bind(edit self, target: Code, value: Binding) {
         step.name = name
       }
     }
-    :sequence(targets) => for at, part in @unpacked(value, targets.size) {
+    :sequence(targets, _) => for at, part in @unpacked(value, targets.size) {
       @bind(targets[at], part)
     }
     else => fail @unsupported("changing a part of a list or a record")
@@ -113,6 +117,7 @@ fn Translator.bind(edit self, target: Code, value: Binding) {
 fn Translator.unpacked(edit self, value: Binding, size: Int) -> List<Binding> {
   match value {
     :items(items) if items.size == size => items
+    :built(_, list) => @unpacked(list, size)
     :given(path, subscripts) if @example.shape(path) == :list =>
       List.filled_by(size, at => @input(copy path + [Move.member(at, size)], subscripts))
     :series(series) if @has_rearranged => @by_place(series, size)
@@ -122,7 +127,7 @@ fn Translator.unpacked(edit self, value: Binding, size: Int) -> List<Binding> {
 }
 
 fn only_names(target: Code) -> Bool {
-  if target is :sequence(parts) {
+  if target is :sequence(parts, _) {
     parts.all(part => only_names(part))
   } else {
     target is :variable(_)
@@ -132,7 +137,7 @@ fn only_names(target: Code) -> Bool {
 fn target_names(target: Code) -> List<Text> {
   match target {
     :variable(name) => [name]
-    :sequence(parts) => parts.flat_map(part => target_names(part))
+    :sequence(parts, _) => parts.flat_map(part => target_names(part))
     else => []
   }
 }
@@ -141,6 +146,14 @@ fn assigned_names(statements: [Statement]) -> List<Text> {
   python.flattened(statements).flat_map(statement => match statement.action {
     :assign(targets, _) => targets.flat_map(target => target_names(target))
     :for_each(target, _, _) => target_names(target)
+    else => List<Text>()
+  })
+}
+
+// The variables whose lists or dictionaries are changed in place, other than by `append`.
+fn changed_names(statements: [Statement]) -> List<Text> {
+  python.flattened(statements).flat_map(statement => match statement.action {
+    :evaluate(:call(:attribute(:variable(name), "sort"), _, _)) => [name]
     else => List<Text>()
   })
 }

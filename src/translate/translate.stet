@@ -8,6 +8,7 @@ part defaults
 part dictionaries
 part filters
 part gathering
+part holding
 part labels
 part lists
 part loops
@@ -48,7 +49,8 @@ type Translator {
   holes: Int = 0,
   // What was said of each growing list when it was empty.
   list_comments: Map<Int, Meaning> = Map(),
-  seen: Set<Int> = Set(),  // The growing lists that have been read.
+  seen: Set<Int> = Set(),    // The growing lists that have been read.
+  shared: Set<Int> = Set(),  // The lists that something other than a variable may hold.
   // The code has ordered, sliced or changed a list. Only then are items looked for by their places.
   has_rearranged: Bool = false,
   stops: List<Stop> = [],
@@ -65,6 +67,7 @@ type Translator {
 // Where the translation has got to.
 type Place {
   names: Names = Map(),
+  lent: Serials = [],  // The lists that the callers hold.
   flow: Flow = Flow {},
   line: Int = 0,
   comment: Meaning = Meaning {},         // The one on the current statement.
@@ -80,7 +83,7 @@ pub fn translate(module: Module, function: Function, example: Example) -> Method
   translator.bind_inputs(function)
   result = translator.run_function(function)
   translator.place.flow = Flow {}
-  outputs = translator.outputs(function.name, translator.place.comment, result)
+  outputs = translator.outputs(function.name, translator.place.comment, bare(result))
   if outputs.is_empty() { fail translator.problem("{function.name} returns no values") }
   translator.finished(outputs)
 }
@@ -290,6 +293,7 @@ fn Translator.constant(edit self, name: Str) -> Binding {
   caller = replace(edit @place, Place { origin: :constant })
   _ = @run(statement)
   @constants[name] = @place.names[name]
+  @shared.extend(serials_in(@constants[name]))
   @place = caller
   @constants[name]
 }
@@ -334,7 +338,7 @@ fn Translator.outputs(edit self, name: Str, remarks: Meaning, result: Binding) -
       @place.flow = visitor.outside
     }
     :unavailable(reason) => fail @problem(reason)
-    :growing(_, _) => panic("reading a variable gives its contents")
+    :built(_, _) => panic("the result is bare")
   }
 
   outputs

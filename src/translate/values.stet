@@ -1,7 +1,10 @@
 // Translates expressions.
 part of translate
 
-fn Translator.value(edit self, code: Code) -> Binding {
+fn Translator.value(edit self, code: Code) -> Binding { @contents(@held(code)) }
+
+// A value that still says which of the code's lists it is, for whatever may go on to hold it.
+fn Translator.held(edit self, code: Code) -> Binding {
   (earlier_stops, earlier_checks) = (@stops.size, @checks.size)
   value: Binding = match code {
     :number(text) => :scalar(@literal(text))
@@ -13,14 +16,15 @@ fn Translator.value(edit self, code: Code) -> Binding {
     :choice(test, chosen, otherwise) => @choice(test, chosen, otherwise)
     :binary(operator, left, right) => @binary(operator, left, right)
     :call(callee, arguments, keywords) => @call(callee, arguments, keywords)
-    :sequence(items) => :items(items.map(item => @value(item)))
+    :sequence(items, true) => :items(items.map(item => @held(item)))
+    :sequence(items, false) => @built(:items(items.map(item => @stored(item))))
     :other(source) => fail @unsupported("`{source}`")
     :key_function(_, _) => fail @unsupported("this lambda")
     :comprehension(comprehension) => @comprehension(comprehension)
     :attribute(record, name) => @attribute(@value(record), name)
     :subscript(container, key) => @subscript(@value(container), @value(key))
     :slice(list, cut) => @sliced(list, cut)
-    :dictionary(entries) => @dictionary(entries)
+    :dictionary(entries) => @built(@dictionary(entries))
   }
 
   if may_skip_items(code) {
@@ -64,16 +68,16 @@ fn Translator.variable(edit self, name: Str) -> Binding {
 
   // A list also has a length and a filter, and a Decimal has its places.
   if binding is not :scalar(_) { @drawn_on.add(name) }
-  :growing(serial, contents) = binding else return binding
-  @seen.add(serial)
-  contents
+  if binding is :built(serials, _) { @seen.extend(serials) }
+  binding
 }
 
 fn Translator.binary(edit self, operator: Operator, left: Code, right: Code) -> Binding {
   if operator is :both | :either { return @logic(operator, left, right) }
   (a, b) = (@value(left), @value(right))
-  if operator == :multiply and left is :sequence(_) and a is :items([item]) {
-    return :series(Series { hole: @new_hole(), count: @original(@as_number(b)), item })
+  if operator == :multiply and left is :sequence(_, is_tuple) and a is :items([item]) {
+    list = Binding.series(Series { hole: @new_hole(), count: @original(@as_number(b)), item })
+    return if is_tuple { list } else { @built(list) }
   }
 
   result: Expr = match operator {
