@@ -42,6 +42,10 @@ fn Translator.dictionary(edit self, entries: [(Code, Code)]) -> Binding {
 }
 
 // A key that is worked out may or may not be a new one, unless it's the first.
+fn can_take(pairs: [Binding], key: Binding) -> Bool {
+  pairs.is_empty() or (is_literal(key) and pairs.all(entry => is_literal(halves(entry).0)))
+}
+
 fn Translator.with_entry(
   self,
   take pairs: List<Binding>,
@@ -49,8 +53,7 @@ fn Translator.with_entry(
   value: Binding,
 ) -> List<Binding> {
   _ = @as_scalar(key)
-  if not pairs.is_empty()
-      and not (is_literal(key) and pairs.all(entry => is_literal(halves(entry).0))) {
+  if not can_take(pairs, key) {
     fail @unsupported("a dictionary with several keys that are worked out one by one")
   }
 
@@ -193,17 +196,14 @@ fn Translator.dictionary_call(edit self, dictionary: Binding, call: Call) -> Bin
   }
 }
 
+// This adds an entry to a dictionary that is being filled, and otherwise changes an item.
 fn Translator.set_entry(edit self, name: Str, key_code: Code, value: Binding) {
   key = @value(key_code)
+  some(:built([serial], :dictionary(:items(pairs)))) =
+    copy @place.names.get(name) else return @change(name, key, :put(value))
+  if not @can_grow(serial) or not can_take(pairs, key) { return @change(name, key, :put(value)) }
+
   label = @item_label(name)
   named = @named(Label { ..label, name: entry_label(label, key).name }, value)
-  if @place.names.get(name) is some(:built([serial], :dictionary(:items(pairs))))
-      and @can_grow(serial) {
-    @place.names[name] = :built([serial], :dictionary(:items(@with_entry(copy pairs, key, named))))
-    return
-  }
-
-  fail @problem(
-    "an entry of {name} can only be set if it began as \{}, and nothing has read it or may have added to it"
-  )
+  @place.names[name] = :built([serial], :dictionary(:items(@with_entry(copy pairs, key, named))))
 }

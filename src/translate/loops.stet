@@ -37,10 +37,13 @@ fn Translator.for_loop(
 // A loop over a list that is written out, such as a table of rates, is followed once for each item.
 fn Translator.unrolled(edit self, target: Code, items: [Binding], body: [Statement]) -> Bool {
   outside = @open_flow()
+  lent = replace(edit @place.lent, @place.lent + serials_held_by(@place.names))
   goes_on = items.all(item => {
     @bind(target, item)
     @run_pass(body)
   })
+
+  @place.lent = lent
 
   @close_flow(outside, :leave_loop, goes_on)
 }
@@ -68,6 +71,9 @@ fn Translator.general_loop(
 ) {
   before = @place.names
   (was_gathering, comment) = (@place.gathering, @place.comment)
+
+  // No pass may change these.
+  lent = replace(edit @place.lent, @place.lent + serials_held_by(before))
   turns = @turns_through(series)
   (visitor, here) = @enter_series(series)
 
@@ -94,6 +100,7 @@ fn Translator.general_loop(
 
   at_end = replace(edit @place.names, before)
   @place.gathering = was_gathering
+  @place.lent = lent
   @place.flow = visitor.outside
   for name, role in roles {
     remarks = meaning.joined([copy comment] + @comments_on(name, body))

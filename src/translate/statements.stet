@@ -40,6 +40,14 @@ fn Translator.run(edit self, statement: Statement) -> Bool {
   @place.line = statement.line
   @place.comment = commentary.around(@module, statement.line, statement.last_line)
   match statement.action {
+    :assign(
+      [:subscript(:variable(name), key)],
+      :binary(operator, :subscript(:variable(same), same_key), code),
+    ) if same == name and same_key == key and operator is not :both | :either => {
+      @has_rearranged = true
+      @change(name, @value(key), :combine(operator, code))
+      return true
+    }
     :assign(targets, code) => {
       value = @held(code)
       if targets is [:variable(name)] and @only_rearranges(code) {

@@ -3,6 +3,7 @@
 part bindings
 part branches
 part calls
+part changes
 part conditions
 part defaults
 part dictionaries

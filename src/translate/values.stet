@@ -80,6 +80,10 @@ fn Translator.binary(edit self, operator: Operator, left: Code, right: Code) -> 
     return if is_tuple { list } else { @built(list) }
   }
 
+  @operation(operator, a, b)
+}
+
+fn Translator.operation(edit self, operator: Operator, a: Binding, b: Binding) -> Binding {
   result: Expr = match operator {
     :add => expression.sum(@as_number(a), @as_number(b))
     :subtract => expression.difference(@as_number(a), @as_number(b))
@@ -101,7 +105,7 @@ fn Translator.binary(edit self, operator: Operator, left: Code, right: Code) -> 
     :greater => @compared(:greater, a, b)
     :at_least => @compared(:at_least, a, b)
     :within => if @is_dictionary(b) { @has_key(b, a) } else { @contains(b, a) }
-    :both | :either => panic("these were dealt with above")
+    :both | :either => panic("these only work out one side at first")
   }
 
   if operator is :divide | :floor_divide | :modulo | :power { @visit(result) }
