@@ -132,6 +132,12 @@ pub fn Expr.replaced(self, unwanted: Expr, other: Expr) -> Expr {
   @rewritten(part => if part == unwanted { other } else { none })
 }
 
+pub fn Expr.has_part(self, wanted: Expr) -> Bool {
+  var is_found = false
+  @each_part(part => { is_found = is_found or part == wanted })
+  is_found
+}
+
 pub fn Expr.is_test(self) -> Bool {
   self is :compare(_, _, _) | :all_of(_) | :any_of(_) | :opposite(_)
 }

@@ -186,7 +186,8 @@ fn Translator.merged_series(edit self, label: Label, choices: [Choice]) -> Serie
     @merged(label, with_otherwise(items))
   }
 
-  series = @leave(@with_merged_order(visitor, filter, ways), filter, item)
+  live = ways.flat_map(((_, list)) => list.live)
+  series = @leave(@with_merged_order(visitor, filter, ways), filter, item, live)
   Series {
     ..series,
     is_one_shot: lists.any(list => list.is_one_shot),

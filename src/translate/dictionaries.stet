@@ -68,8 +68,16 @@ fn Translator.with_entry(
 
 // A repeated key would replace an entry, and the formulas would count both.
 fn Translator.from_pairs(edit self, series: Series) -> Binding {
-  (visitor, here) = @enter_series(series)
-  key = @as_scalar(halves(here.item).0)
+  @exclude_repeats(
+    Series { ..series, item: halves(series.item).0 },
+    "one entry would replace another",
+  )
+  :dictionary(:series(series))
+}
+
+fn Translator.exclude_repeats(edit self, keys: Series, reason: Str) {
+  (visitor, here) = @enter_series(keys)
+  key = @as_scalar(here.item)
   @place.flow = visitor.outside
 
   is_input_key = key is :value(id, subscripts)
@@ -85,10 +93,8 @@ fn Translator.from_pairs(edit self, series: Series) -> Binding {
       term: key,
     })
 
-    @exclude(repeats, "one entry would replace another")
+    @exclude(repeats, reason)
   }
-
-  :dictionary(:series(series))
 }
 
 // Dictionaries with the same keys in every case are merged key by key.

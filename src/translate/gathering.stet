@@ -30,9 +30,9 @@ fn Translator.list_call(edit self, call: Call) -> Binding? {
     ("dict", [source], []) => @new_dictionary(@value(source))
     ("range", [end], []) => @range(whole(0), @number(end))
     ("range", [start, end], []) => @range(@number(start), @number(end))
-    ("enumerate", [list], []) => @enumerated(@value(list), whole(0))
+    ("enumerate", [list], []) => @enumerated(@held(list), whole(0))
     ("enumerate", [list, start], []) | ("enumerate", [list], [("start", start)]) =>
-      @enumerated(@value(list), @number(start))
+      @enumerated(@held(list), @number(start))
     ("zip", [_, ..], []) => @zipped(call.arguments, false)
     ("zip", [_, ..], [("strict", :truth(is_strict))]) => @zipped(call.arguments, is_strict)
     else => none
@@ -41,7 +41,7 @@ fn Translator.list_call(edit self, call: Call) -> Binding? {
 
 fn Translator.copied(edit self, list: Binding) -> Binding {
   if list is :items(_) { return list }
-  :series(Series { ..@as_series(list), is_one_shot: false, generators: [] })
+  :series(Series { ..@as_series(list), is_one_shot: false, generators: [], live: [] })
 }
 
 // sum(x for a in A for x in a) is a sum of sums.
@@ -164,7 +164,7 @@ fn counted_from(start: Expr, place: Expr) -> Expr {
 }
 
 fn Translator.enumerated(edit self, list: Binding, start: Expr) -> Binding {
-  series = @as_series(list)
+  series = @walked(list)
   item = Binding.items([:scalar(counted_from(start, @place_in(series))), series.item])
   :series(Series { ..series, item, is_one_shot: true })
 }
@@ -172,7 +172,7 @@ fn Translator.enumerated(edit self, list: Binding, start: Expr) -> Binding {
 // Python stops at the end of the shortest list.
 fn Translator.zipped(edit self, codes: [Code], is_strict: Bool) -> Binding {
   hole = @new_hole()
-  lists = codes.map(code => Series { ..@as_series(@value(code)).at(:index(hole)), hole })
+  lists = codes.map(code => Series { ..@walked(@held(code)).at(:index(hole)), hole })
   var counts = List<Expr>()
   for list in lists { counts.push_unique(list.count) }
 
@@ -212,5 +212,6 @@ fn Translator.zipped(edit self, codes: [Code], is_strict: Bool) -> Binding {
     place: lists[0].place,
     is_one_shot: true,
     generators: lists.flat_map(list => list.generators),
+    live: lists.flat_map(list => list.live),
   })
 }

@@ -14,6 +14,8 @@ type Series {
   is_one_shot: Bool = false,  // A generator is empty the second time that it's used.
   // Those that only make an item when this one is asked for it.
   generators: List<GeneratorId> = [],
+  // The built lists that it only reads as each item is asked for, and the position that it reads.
+  live: List<(Int, Expr)> = [],
 }
 
 fn Series.at(self, position: Expr) -> Series { @substituted(@hole, position) }
@@ -28,6 +30,7 @@ fn Series.substituted(self, index: IndexId, position: Expr) -> Series {
     place: @place.map(place => place.at(index, position)),
     is_one_shot: @is_one_shot,
     generators: @generators,
+    live: @live.map(((serial, at)) => (serial, at.at(index, position))),
   }
 }
 
@@ -87,9 +90,14 @@ fn Translator.enter_series(edit self, series: Series) -> (Visitor, Series) {
 }
 
 // Returns the series that has this item at each position, in the order of the one that was entered.
-fn Translator.leave(edit self, visitor: Visitor, filter: Expr, item: Binding) -> Series {
+fn Translator.leave(
+  edit self,
+  visitor: Visitor,
+  filter: Expr,
+  item: Binding,
+  live: [(Int, Expr)] = [],
+) -> Series {
   @place.flow = visitor.outside
-  hole = @new_hole()
   place = if filter == visitor.filter { visitor.place } else { none }
   series = Series {
     hole: visitor.index,
@@ -98,9 +106,29 @@ fn Translator.leave(edit self, visitor: Visitor, filter: Expr, item: Binding) ->
     item,
     rank: visitor.rank,
     place,
+    live,
   }
 
+  @with_new_hole(series)
+}
+
+fn Translator.with_new_hole(edit self, series: Series) -> Series {
+  hole = @new_hole()
   Series { ..series.at(:index(hole)), hole }
+}
+
+// A list that is gone through one item at a time, and so shows any change that is made meanwhile.
+fn Translator.walked(edit self, held: Binding) -> Series {
+  series = @as_series(@contents(held))
+  Series {
+    ..series,
+    live: series.live + walked_serials(held).map(serial => (serial, Expr.index(series.hole))),
+  }
+}
+
+// A change leaves a dictionary's keys alone.
+fn walked_serials(held: Binding) -> Serials {
+  if held is :built(serials, list) and list is not :dictionary(_) { serials } else { [] }
 }
 
 fn Translator.as_series(edit self, binding: Binding) -> Series {
@@ -153,9 +181,9 @@ fn Translator.for_each_item(
   is_generator: Bool,
   make_item: fn(edit Translator) -> Binding fails Problem,
 ) -> Series {
-  source = @value(header.source)
+  source = @held(header.source)
   names = @place.names
-  (visitor, here) = @enter_series(@as_series(source))
+  (visitor, here) = @enter_series(@walked(source))
   var generators = List<GeneratorId>()
   if is_generator {
     id = GeneratorId(Int(@new_hole()))
@@ -175,7 +203,12 @@ fn Translator.for_each_item(
   item = make_item(edit self)
   if item is :scalar(expr) { @visit(expr) }
   @place.names = names
-  Series { ..@leave(visitor, expression.all(tests), item), is_one_shot: is_generator, generators }
+  live = if is_generator { here.live } else { [] }
+  Series {
+    ..@leave(visitor, expression.all(tests), item, live),
+    is_one_shot: is_generator,
+    generators,
+  }
 }
 
 fn Translator.subscript(edit self, container: Binding, key: Binding) -> Binding {

@@ -9,42 +9,49 @@ fn Translator.for_loop(
   body: [Statement],
 ) -> Bool {
   reads = source.generators().flat_map(generator => generator.reads)
-  if assigned_names([statement]).any(name => reads.has(name)) {
+  assigned = assigned_names([statement])
+  if (assigned + changed_names(body)).any(name => reads.has(name)) {
     fail @unsupported("a loop that changes what its generator reads")
   }
 
-  if changed_names(body).any(name => not assigned_names(body).has(name))
-      or (source is :variable(own) and changed_names(body).has(own)) {
-    fail @unsupported("a loop that sorts a list from outside it")
-  }
-
-  list = @value(source)
-  if list is :items(items) { return @unrolled(target, items, body) }
-  series = @as_series(list)
+  changed = changed_names(body).filter(name => not assigned.has(name))
+  @expect_changes(changed)
+  held = @for_variable(@held(source))
+  live = walked_serials(held)
+  is_changed = serials_held_by(@place.names.filter((name, _) => changed.has(name)))
+    .any(serial => live.has(serial))
+  if bare(held) is :items(items) and not is_changed { return @unrolled(target, items, body, live) }
 
   // A table that has been sorted can still be left early.
+  series = @walked(held)
   if series.rank is not none
       and series.filter == :truth(true)
       and series.count.to_int() is some(size)
       and python.flattened(body).any(inner => inner.action is :leave_loop | :give_back(_)) {
-    return @unrolled(target, @by_place(series, max(size, 0)), body)
+    return @unrolled(target, @by_place(series, max(size, 0)), body, series.live.map(each => each.0))
   }
 
-  @general_loop(statement, target, series, body)
+  @general_loop(statement, target, series, body, changed)
   true
 }
 
 // A loop over a list that is written out, such as a table of rates, is followed once for each item.
-fn Translator.unrolled(edit self, target: Code, items: [Binding], body: [Statement]) -> Bool {
+// The items have all been read, so the lists that they are from mustn't change.
+fn Translator.unrolled(
+  edit self,
+  target: Code,
+  items: [Binding],
+  body: [Statement],
+  live: Serials,
+) -> Bool {
   outside = @open_flow()
-  lent = replace(edit @place.lent, @place.lent + serials_held_by(@place.names))
+  lent = replace(edit @place.lent, @place.lent + live)
   goes_on = items.all(item => {
     @bind(target, item)
     @run_pass(body)
   })
 
   @place.lent = lent
-
   @close_flow(outside, :leave_loop, goes_on)
 }
 
@@ -68,12 +75,13 @@ fn Translator.general_loop(
   target: Code,
   series: Series,
   body: [Statement],
+  changed: [Text],
 ) {
   before = @place.names
   (was_gathering, comment) = (@place.gathering, @place.comment)
 
   // No pass may change these.
-  lent = replace(edit @place.lent, @place.lent + serials_held_by(before))
+  changing = changed.filter(name => @begin_pass(name))
   turns = @turns_through(series)
   (visitor, here) = @enter_series(series)
 
@@ -100,7 +108,6 @@ fn Translator.general_loop(
 
   at_end = replace(edit @place.names, before)
   @place.gathering = was_gathering
-  @place.lent = lent
   @place.flow = visitor.outside
   for name, role in roles {
     remarks = meaning.joined([copy comment] + @comments_on(name, body))
@@ -132,8 +139,12 @@ fn Translator.general_loop(
     }
   }
 
+  rebuilt = changing.filter(name => @end_pass(name, visitor.index, here, comment))
   for name, binding in at_end {
-    if binding is :built(_, _) and not roles.has(name) and binding != before[name] {
+    if binding is :built(_, _)
+        and not roles.has(name)
+        and not rebuilt.has(name)
+        and binding != before[name] {
       @place.names[name] = @end_growing(before[name], binding, visitor, here.filter)
     }
   }

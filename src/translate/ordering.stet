@@ -26,6 +26,7 @@ fn Translator.sorted(edit self, list: Binding, keywords: [(Text, Code)]) -> Seri
 fn Translator.sort(edit self, name: Str, keywords: [(Text, Code)]) {
   (serials, list) = @changeable(name)
   if not @is_list(list) { fail @problem("only a list can be sorted") }
+  if @passes.has(serials) { fail @crossed_passes(name) }
   @has_rearranged = true
   @seen.extend(serials)
   @place.names[name] = :unavailable("{name} seems empty to its own key while it's being sorted")

@@ -187,16 +187,14 @@ fn Translator.zipped_by_place(edit self, lists: [Series], is_strict: Bool) -> Se
 
   (visitor, here) = @enter_series(Series { ..first, filter: expression.all(tests), place: own })
   place = own.at(first.hole, :index(visitor.index))
-  items = lists.map(list => {
-    if list.is_in_step_with(first) { return list.at(:index(visitor.index)).item }
-    list.at(@position_at(list, @place_in(list), place)).item
+  paired = lists.map(list => {
+    if list.is_in_step_with(first) { return list.at(:index(visitor.index)) }
+    list.at(@position_at(list, @place_in(list), place))
   })
 
-  Series {
-    ..@leave(visitor, here.filter, :items(items)),
-    is_one_shot: true,
-    generators: first.generators,
-  }
+  item = Binding.items(paired.map(list => list.item))
+  series = @leave(visitor, here.filter, item, paired.flat_map(list => list.live))
+  Series { ..series, is_one_shot: true, generators: first.generators }
 }
 
 // Whether two lists with the same hole have the same positions, in the same order.

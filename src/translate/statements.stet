@@ -44,11 +44,12 @@ fn Translator.run(edit self, statement: Statement) -> Bool {
       [:subscript(:variable(name), key)],
       :binary(operator, :subscript(:variable(same), same_key), code),
     ) if same == name and same_key == key and operator is not :both | :either => {
-      @has_rearranged = true
+      @expect_changes([name])
       @change(name, @value(key), :combine(operator, code))
       return true
     }
     :assign(targets, code) => {
+      @expect_changes(targets.flat_map(target => containers(target)))
       value = @held(code)
       if targets is [:variable(name)] and @only_rearranges(code) {
         @place.names[name] = value
@@ -150,6 +151,14 @@ fn target_names(target: Code) -> List<Text> {
   }
 }
 
+fn containers(target: Code) -> List<Text> {
+  match target {
+    :subscript(:variable(name), _) => [name]
+    :sequence(parts, _) => parts.flat_map(part => containers(part))
+    else => []
+  }
+}
+
 fn assigned_names(statements: [Statement]) -> List<Text> {
   python.flattened(statements).flat_map(statement => match statement.action {
     :assign(targets, _) => targets.flat_map(target => target_names(target))
@@ -162,6 +171,7 @@ fn assigned_names(statements: [Statement]) -> List<Text> {
 fn changed_names(statements: [Statement]) -> List<Text> {
   python.flattened(statements).flat_map(statement => match statement.action {
     :evaluate(:call(:attribute(:variable(name), "sort"), _, _)) => [name]
+    :assign(targets, _) => targets.flat_map(target => containers(target))
     else => List<Text>()
   })
 }

@@ -14,6 +14,7 @@ part labels
 part lists
 part loops
 part ordering
+part passes
 part positions
 part records
 part slices
@@ -50,8 +51,9 @@ type Translator {
   holes: Int = 0,
   // What was said of each growing list when it was empty.
   list_comments: Map<Int, Meaning> = Map(),
-  seen: Set<Int> = Set(),    // The growing lists that have been read.
-  shared: Set<Int> = Set(),  // The lists that something other than a variable may hold.
+  seen: Set<Int> = Set(),              // The growing lists that have been read.
+  shared: Set<Int> = Set(),            // The lists that something other than a variable may hold.
+  passes: Map<Serials, Pass> = Map(),  // For the lists that the loops around here change.
   // The code has ordered, sliced or changed a list. Only then are items looked for by their places.
   has_rearranged: Bool = false,
   stops: List<Stop> = [],
@@ -68,7 +70,7 @@ type Translator {
 // Where the translation has got to.
 type Place {
   names: Names = Map(),
-  lent: Serials = [],  // The lists that the callers hold.
+  lent: Serials = [],  // The lists that a caller holds, or that a loop is going through.
   flow: Flow = Flow {},
   line: Int = 0,
   comment: Meaning = Meaning {},         // The one on the current statement.

@@ -22,6 +22,7 @@ fn Translator.held(edit self, code: Code) -> Binding {
     :key_function(_, _) => fail @unsupported("this lambda")
     :comprehension(comprehension) => @comprehension(comprehension)
     :attribute(record, name) => @attribute(@value(record), name)
+    :subscript(:variable(name), key) if @item_in_pass(name, key) is some(item) => item
     :subscript(container, key) => @subscript(@value(container), @value(key))
     :slice(list, cut) => @sliced(list, cut)
     :dictionary(entries) => @built(@dictionary(entries))
