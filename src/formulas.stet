@@ -73,7 +73,10 @@ fn Layout.equation(self, id: StepId, step: Step) -> Block {
 
   var whole = body
   if not step.indexes.is_empty() {
-    whole = @with_note(body, @scope(step.indexes.map(index => Clause.each(index)), "for each"))
+    // The advisers' layout for a changed list sets the note closer after a short test, such as i =
+    // n.
+    gap = if step.is_change and body.lines[body.baseline].ends_with(" ") { "   " } else { "    " }
+    whole = @with_note(body, @scope(step.indexes.map(index => Clause.each(index)), "for each"), gap)
   }
 
   if step.formula is :carried(start, _) {
@@ -90,8 +93,8 @@ pub fn Layout.symbol(self, id: StepId, step: Step) -> Block {
 }
 
 // Puts words after a formula, or below it if there's no room.
-pub fn Layout.with_note(self, body: Block, note: [Block]) -> Block {
-  one_row = beside([body, text("    "), beside(note)])
+pub fn Layout.with_note(self, body: Block, note: [Block], gap: Str = "    ") -> Block {
+  one_row = beside([body, text(gap), beside(note)])
   if @margin() + one_row.width <= @width {
     one_row
   } else {

@@ -284,3 +284,79 @@ test "a default is an input, and the glossary says what it is" with scenarios {
       """)
   })
 }
+
+const last_sen = embed "../examples/last_sen/"
+
+test "the sheets for the usual ways of handing out the last sen" with scenarios {
+  name = each("largest_remainder", "last_member", "largest_share", "longest_standing")
+  scenarios.run(main, autostart: false, files: last_sen, () => {
+    (_, sheet) = last_sen.first_where(((file, _)) => file == "{name}.txt") else panic("it's there")
+    expect run_command("{name}.py {name}.json") == CommandResult { stdout: sheet.utf8_lossy() }
+  })
+}
+
+test "an example with fewer than no sen left over is refused" with scenarios {
+  code = """
+    def share(paid, pool):
+        sen = [round(pool * p / sum(paid)) for p in paid]
+        left = pool - sum(sen)
+        order = sorted(range(len(paid)), key=lambda i: -paid[i])
+        for i in order[:left]:
+            sen[i] += 1
+        return sen
+    """
+  with_files(code, `{"paid": [100, 100, 100], "pool": 200}`, () => {
+    expect run_command("fee.py in.json") == CommandResult {
+      exit_code: 1,
+      stderr: "review-sheet: fee.py:5: with the example's figures, no formula covers this: the code would count from the end of a list\n",
+    }
+  })
+}
+
+test "an example with more sen left over than members is refused" with scenarios {
+  code = """
+    def share(paid, pool):
+        sen = [pool * p // sum(paid) // 5 * 5 for p in paid]
+        left = pool - sum(sen)
+        order = sorted(range(len(paid)), key=lambda i: -paid[i])
+        for k in range(left):
+            sen[order[k]] += 1
+        return sen
+    """
+  with_files(code, `{"paid": [100, 100, 100], "pool": 100}`, () => {
+    expect run_command("fee.py in.json") == CommandResult {
+      exit_code: 1,
+      stderr: "review-sheet: fee.py:6: with the example's figures, no formula covers this: a position would be outside its list\n",
+    }
+  })
+}
+
+test "a change to a list with a second name is refused" with scenarios {
+  code = """
+    def share(paid, pool):
+        sen = [pool * p // sum(paid) for p in paid]
+        before = sen
+        sen[-1] += pool - sum(sen)
+        return sum(sen) - sum(before)
+    """
+  with_files(code, `{"paid": [100, 250, 300], "pool": 10000}`, () => {
+    expect run_command("fee.py in.json") == CommandResult {
+      exit_code: 1,
+      stderr: "review-sheet: fee.py:4: sen can't be changed, as it may have a second name\n",
+    }
+  })
+}
+
+test "sorting an input in place is refused" with scenarios {
+  code = """
+    def median(paid):
+        paid.sort()
+        return paid[len(paid) // 2]
+    """
+  with_files(code, `{"paid": [300, 100, 250]}`, () => {
+    expect run_command("fee.py in.json") == CommandResult {
+      exit_code: 1,
+      stderr: "review-sheet: fee.py:2: paid can't be changed, as it isn't a list or a dictionary that the function built\n",
+    }
+  })
+}

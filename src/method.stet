@@ -37,6 +37,7 @@ pub data Step {
   formula: Formula,
   preset: Expr? = none,  // The figure that the code uses for an input that isn't given.
   entry: Entry? = none,
+  is_change: Bool = false,  // It's a list with some of its items changed.
 }
 
 // The name and the meaning of an entry that otherwise goes by its table's.

@@ -1,0 +1,1 @@
+{"paid": [100, 250, 300], "pool": 10000}
