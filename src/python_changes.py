@@ -63,6 +63,13 @@ def changed_by(node):
             return target
 
 
+def is_copy(node):
+    match node:
+        case ast.Call(ast.Name("dict" | "list" | "sorted") | ast.Attribute(_, "copy")) | ast.Subscript(_, ast.Slice()):
+            return True
+    return isinstance(node, (ast.ListComp, ast.DictComp))
+
+
 class Sharing:
     """Follows a value, or a part of it, from one holder to another, in whatever order the code runs.
 
@@ -149,8 +156,23 @@ class Sharing:
                 [holder] = self.holders(target)
                 self.sources[holder] |= self.holders(value)
 
+    def is_own_copy(self, node):
+        """Whether a variable is sure to hold a copy here, as after `rates = dict(rates)`, whatever it held before."""
+        if node not in self.owners:
+            return False
+        function = self.owners[node]
+        for at, statement in enumerate(function.body):
+            match statement:
+                case ast.Assign([ast.Name(node.id)], value) if is_copy(value) and not self.holders(value):
+                    later = [each for after in function.body[at + 1:] for each in ast.walk(after)]
+                    is_rebound = any(node.id in bound_by(each) for each in later)
+                    if node in later and not is_rebound and not any(isinstance(each, ast.Nonlocal) for each in self.nodes):
+                        return True
+        return False
+
     def changed_in_place(self):
-        pending = [holder for node in self.nodes for holder in self.holders(changed_by(node))]
+        targets = [target for target in map(changed_by, self.nodes) if not self.is_own_copy(target)]
+        pending = [holder for target in targets for holder in self.holders(target)]
         changed = set()
         while pending:
             if (holder := pending.pop()) not in changed:

@@ -92,3 +92,20 @@ test "an empty list that a helper returns can't be added to, as it may have two 
     "def empty():\n out = []\n return out\ndef f():\n a = b = empty()\n a.append(1)\n return len(b)"
   expect results(code, "\{}") fails Problem { line: some(6), .. }
 }
+
+test "a constant stays one if a function only changes its own copy, under the same name" {
+  start = "T = [3, 1]\ndef bumped(ys):\n"
+  end = "\n return ys\ndef f():\n return bumped(T), T"
+  copying = each("list(ys)", "ys.copy()", "ys[:]", "[y for y in ys]")
+  expect results("{start} ys = {copying}\n ys[0] += 1{end}", "\{}") == "4 1 3 1"
+}
+
+test "a constant isn't one if other code may change it before or instead of a copy" {
+  body = each(
+    "ys[0] = 1; ys = list(ys)",
+    "ys = list(ys); ys = T; ys[0] = 1",
+    "ys = list(ys); ys[0][0] = 1",
+  )
+  code = "T = [[3], [1]]\ndef main(ys=T): {body}\ndef f():\n return len(T)"
+  expect results(code, "\{}") fails Problem { line: some(4), .. }
+}
