@@ -138,7 +138,10 @@ fn Translator.size(edit self, list: Binding) -> Expr {
   if list is :items(items) { return whole(items.size) }
   series = @as_series(list)
   if series.filter == :truth(true) { return @length(series.count) }
-  @gathered(:total, :series(Series { ..series, item: :scalar(whole(1)) }))
+  outside = if @has_rearranged { @narrow_scope(series) } else { copy @place.flow }
+  size = @gathered(:total, :series(Series { ..series, item: :scalar(whole(1)) }))
+  @place.flow = outside
+  size
 }
 
 fn Translator.range(edit self, start: Expr, end: Expr) -> Binding {

@@ -31,6 +31,7 @@ test "a loop changes each item that it reaches" {
       "ys = [y for y in ys if y > 10]\nfor i in sorted(range(len(ys)), key=lambda i: ys[i])[:k]: ys[i] += 1",
       "31 21 30",
     ),
+    ("ys = [y for y in ys if y > 10]\nfor i, y in enumerate(ys): ys[i] += i", "30 21 32"),
     ("ys = [k, 5, 1]\nfor i, y in enumerate(ys): ys[i] += y", "4 10 2"),
     ("ys = []\nfor x in xs:\n ys.append(x)\n if ys[-1] > 2: ys[-1] -= 3", "0 1 2 0"),
   )

@@ -8,12 +8,22 @@ fn Translator.place_in(edit self, series: Series) -> Expr {
   if series.rank is none and series.filter == :truth(true) { return :index(series.hole) }
   if not @has_rearranged { fail @unsupported("a position in a list that was filtered") }
 
+  outside = @narrow_scope(series)
   (visitor, here) = @enter_series(series)
-  @place.flow = visitor.outside
+  @place.flow = outside
   ties = here.rank else :index(visitor.index)
   ordering = Ranking { index: visitor.index, filter: here.filter, keys: [], ties }
   label = Label { name: "place", origin: :unnamed }
   @define(label, :number, :ranked(ordering)).at(visitor.index, :index(series.hole))
+}
+
+// Keeps only the counters that a list depends on, so that its places and its size have the same
+// symbols inside a loop over it as outside. Returns the flow as it was.
+fn Translator.narrow_scope(edit self, series: Series) -> Flow {
+  first = series.at(whole(1))
+  used =
+    @free_indexes(:plain(expression.all([first.count, first.filter, first.rank else :truth(true)])))
+  replace(edit @place.flow, Flow { outer: used.map(index => Clause.each(index)) })
 }
 
 // The position of `list[offset]`.
@@ -121,8 +131,8 @@ fn Translator.limit(self, number: Expr) -> Expr? {
 // Takes a sum such as i − 1 apart.
 fn base_and_shift(number: Expr) -> (Expr, Int) {
   match number {
-    :add(base, shift) if shift.to_int() is some(amount) => (copy base, amount)
-    :subtract(base, shift) if shift.to_int() is some(amount) => (copy base, -amount)
+    :add(base, :number(shift)) if shift.to_int() is some(amount) => (copy base, amount)
+    :subtract(base, :number(shift)) if shift.to_int() is some(amount) => (copy base, -amount)
     else => (copy number, 0)
   }
 }
