@@ -137,6 +137,13 @@ class WorkedLine(NamedTuple):
     reasons: list
 
 
+class WorkedPlace(NamedTuple):
+    position: int
+    place: int
+    keys: list
+    tied_with: int | None
+
+
 def cells(rows):
     """Yields each figure of a table with its heading and its position, one column after another."""
     rows = [row for row in rows if row.strip()]
@@ -324,11 +331,22 @@ class Sheet:
                 unseen.remove(equation)
                 continue
             line, *reasons = re.split(r" (?:position \d+ is left out )?because ", equation.right)
-            working, sign, figure = re.fullmatch(r"(?:= (.*) )?([=≈]) (.*)", line).groups()
+            working, sign, figure = re.fullmatch(r"(?:= (.*) )?([=≈]) (.*)", line.partition(" by ")[0]).groups()
             key = equation.symbol, tuple(map(int, equation.subscripts))
             value = self.value(key[0], *key[1])
             yield WorkedLine(value, self.read_by.get(key, set()), working, sign.strip("=") + figure, reasons)
         assert not unseen, f"the worked example doesn't repeat {unseen[0].symbol}"
+
+    def worked_places(self):
+        """The lines of each ordering as they are printed, by its symbol and the positions outside it."""
+        orderings = {}
+        for equation in equations(self.body(self.example.split("So the result is:")[0])):
+            if equation.subscripts[-1:] and equation.subscripts[-1].replace(",", "").isdigit() and "place by" in str(self.formulas.get(equation.symbol)):
+                line = re.fullmatch(r"= (\d+)(?: by (.*?))?(?:, tied with position (\d+))?(?: position .*)?", equation.right)
+                *outer, position = map(int, equation.subscripts)
+                place = WorkedPlace(position, int(line[1]), line[2].split("; ") if line[2] else [], line[3] and int(line[3]))
+                orderings.setdefault((equation.symbol, tuple(outer)), []).append(place)
+        return orderings
 
     def input_cells(self):
         """Yields the exact value and the printed figure for each cell of the example's tables of inputs."""
