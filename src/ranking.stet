@@ -1,7 +1,36 @@
 // Puts the members of a list in order of their keys, which are compared exactly.
+import big { Integer }
 import ./ratio { Ratio }
 
-pub type Key = number(Ratio) | words(Text)
+pub type Key = number(Number) | words(Text)
+
+const fineness = 1_000_000_000_000_000_000
+
+// A share of a total over many members can have many thousands of digits, and two such fractions
+// are slow to compare. So each comes with its first decimals, which nearly always decide.
+pub type Number { exact: Ratio, rough: Integer }
+  claim @rough.value() * @exact.bottom.value() <= @exact.top.value() * fineness
+  claim @exact.top.value() * fineness < (@rough.value() + 1) * @exact.bottom.value()
+
+pub Number is Equal
+
+pub fn Number.new(take exact: Ratio) -> Number {
+  claim result.exact == old exact
+
+  scaled = exact.top.mul(Integer.from_int(fineness))
+  division = scaled.div_rem_floor(exact.bottom) else panic("the bottom is positive")
+  Number { exact, rough: division.quotient }
+}
+
+fn Number.compare(self, other: Number) -> Int {
+  claim (result < 0) == is_below(@exact, other.exact)
+    and (result > 0) == is_below(other.exact, @exact)
+
+  order = @rough.compare(other.rough)
+  proof rough_order_is_right(self, other)
+  proof rough_order_is_right(other, self)
+  if order != 0 or @exact == other.exact { order } else { @exact.compare(other.exact) }
+}
 
 pub table Direction | words: Str {
   ascending         | "smallest first"
@@ -95,8 +124,30 @@ spec fn is_ahead(first: Member, second: Member, directions: [Direction], from: I
 
 spec fn is_smaller(first: Key, second: Key) -> Bool {
   match (first, second) {
-    (:number(a), :number(b)) => a.top.value() * b.bottom.value() < b.top.value() * a.bottom.value()
+    (:number(a), :number(b)) => is_below(a.exact, b.exact)
     (:words(a), :words(b)) => a < b
     else => false
   }
+}
+
+spec fn is_below(a: Ratio, b: Ratio) -> Bool {
+  a.top.value() * b.bottom.value() < b.top.value() * a.bottom.value()
+}
+
+proof fn rough_order_is_right(a: Number, b: Number) {
+  claim if a.rough.value() < b.rough.value() { is_below(a.exact, b.exact) }
+
+  (p, q, r, s) =
+    (a.exact.top.value(), a.exact.bottom.value(), b.exact.top.value(), b.exact.bottom.value())
+  has_between(p * fineness, q, r * fineness, s, a.rough.value() + 1, b.rough.value())
+}
+
+// If p/q < low ≤ high ≤ r/s, then p/q < r/s.
+proof fn has_between(p: Int, q: Int, r: Int, s: Int, low: Int, high: Int) {
+  require q > 0, s > 0, p < low * q, high * s <= r
+  claim if low <= high { p * s < r * q }
+
+  prove p * s < low * q * s
+  prove high * s * q <= r * q
+  prove if low <= high { low * (q * s) <= high * (q * s) }
 }

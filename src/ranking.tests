@@ -1,5 +1,5 @@
 fn member(position: Int, share: Str, name: Str) -> Member {
-  keys: List<Key> = [:number(ratio.parse(share) else panic("it's a number")), :words(name)]
+  keys: List<Key> = [:number(Number(ratio.parse(share) else panic("it's a number"))), :words(name)]
   Member { position, keys: Frozen.of(keys) }
 }
 

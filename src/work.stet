@@ -368,7 +368,7 @@ fn Worker.give_places(edit self, id: StepId, ordering: Ranking, outer: List<Int>
 
 fn as_key(figure: Figure) -> Key {
   match figure {
-    :number(number) => :number(number)
+    :number(number) => :number(ranking.Number(number))
     :words(words) => :words(words)
     :truth(_) => panic("the translation makes a number of it")
   }

@@ -21,6 +21,21 @@ FRACTIONS = [
     "total = sum(m.claims / m.paid for m in members)\n return [round(m.paid / total, 2) for m in members]",
     "total = sum(1 / m.paid for m in members)\n return [m.paid * total - m.claims for m in members]",
     "left = 0\n for m in members: left = max(left + m.claims / m.paid - 0.05, 0)\n return left",
+    "total = sum(m.claims / m.paid for m in members)\n return [m.name for m in sorted(members, key=lambda m: m.paid / total)]",
+]
+
+SEN = """total = sum(m.claims for m in members)
+ sen = [10**8 * m.claims // total for m in members]
+ left = 10**8 - sum(sen)
+ order = sorted(range(len(sen)), key=lambda i: 10**8 * members[i].claims % total, reverse=True)
+ """
+HANDOUTS = [
+    SEN + "for i in order[:left]: sen[i] += 1\n return sen",
+    SEN + "for k in range(left): sen[order[k]] += 1\n return sen",
+    SEN + "for i in order:\n  if left > 0: sen[i] += 1; left -= 1\n return sen",
+    "d = dict(paid)\n d[max(d, key=d.get)] += 1\n for name in lapsed[:99]: d[name] -= 1\n return d",
+    "kept = sorted((m for m in members if m.claims > 9), key=lambda m: (-m.claims, m.name))\n"
+    " return [k * m.paid for k, m in enumerate(m for m in kept if m.paid > 999)]",
 ]
 
 
@@ -35,7 +50,7 @@ def inputs(count):
     }
 
 
-for bodies, count in [(LOOKUPS, 30_000), (FRACTIONS, 10_000)]:
+for bodies, count in [(LOOKUPS, 30_000), (FRACTIONS, 10_000), (HANDOUTS, 20_000)]:
     Path("members.json").write_text(json.dumps(inputs(count)))
     for body in bodies:
         Path("code.py").write_text(f"def f(members, paid, claims, lapsed):\n {body}\n")
