@@ -172,9 +172,14 @@ fn Translator.end_pass(
     }
   })
 
-  remarks = [copy comment]
-    + if is_one_rule { changes.reversed().map(change => change.remark) } else { [] }
-  label = Label { name, meaning: meaning.joined(remarks), origin: :assigned }
+  // The loop's own comment is often about its order, so it's only used for want of a better one.
+  remarks = meaning.joined(changes.reversed().map(change => change.remark))
+  label = Label {
+    name,
+    meaning: if is_one_rule and not remarks.is_empty() { remarks } else { comment },
+    origin: :assigned,
+  }
+
   @place.names[name] = :built(serials, @rebuilt(label, target, choices))
   @place.line = line
   true

@@ -87,3 +87,16 @@ test "a loop whose passes may see each other's changes is refused" {
   expect outcome_of(with_lists("{body}\nreturn ys, d"), inputs)
     .starts_with("line {3 + body.lines().size}: a loop that ")
 }
+
+test "a changed list has its change's comment, or else its loop's, and each case has its own" {
+  (body, caption) = each(
+    (" ys[i] += 1  # One more", "One more."),
+    (" ys[i] += 1", "In turn."),
+    (
+      " if i > 0: ys[i] += 1  # More\n else: ys[i] -= 1  # Less",
+      "In turn. Case 1: More. Case 2: Less.",
+    ),
+  )
+  expect method_of(with_lists("for i in order[:k]:  # In turn\n{body}\nreturn ys"), inputs)
+    .contains("(3)  {caption}\n")
+}
