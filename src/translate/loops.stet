@@ -79,8 +79,6 @@ fn Translator.general_loop(
 ) {
   before = @place.names
   (was_gathering, comment) = (@place.gathering, @place.comment)
-
-  // No pass may change these.
   changing = changed.filter(name => @begin_pass(name))
   turns = @turns_through(series)
   (visitor, here) = @enter_series(series)

@@ -43,7 +43,7 @@ fn Translator.run(edit self, statement: Statement) -> Bool {
     :assign(
       [:subscript(:variable(name), key)],
       :binary(operator, :subscript(:variable(same), same_key), code),
-    ) if same == name and same_key == key and operator is not :both | :either => {
+    ) if same == name and same_key == key and operator is :add | :subtract | :multiply => {
       @expect_changes([name])
       @change(name, @value(key), :combine(operator, code))
       return true
