@@ -94,7 +94,7 @@ fn Translator.located(edit self, target: Target, key: Binding) -> Expr {
     return @position_in(target.series, @counted(@as_number(key)))
   }
 
-  keys = Series { ..target.series, item: halves(target.series.item).0 }
+  keys = target.series.keys()
   if @known_entry(keys, key) is some(position) { return position }
 
   is_there = @has_key(target.list, key)

@@ -8,6 +8,8 @@ fn halves(entry: Binding) -> (Binding, Binding) {
   (key, value)
 }
 
+fn Series.keys(self) -> Series { Series { ..self, item: halves(@item).0 } }
+
 fn is_literal(key: Binding) -> Bool { key is :scalar(:words(_) | :number(_)) }
 
 // The pairs of a dictionary, or none if the binding isn't one.
@@ -68,10 +70,7 @@ fn Translator.with_entry(
 
 // A repeated key would replace an entry, and the formulas would count both.
 fn Translator.from_pairs(edit self, series: Series) -> Binding {
-  @exclude_repeats(
-    Series { ..series, item: halves(series.item).0 },
-    "one entry would replace another",
-  )
+  @exclude_repeats(series.keys(), "one entry would replace another")
   :dictionary(:series(series))
 }
 
@@ -145,7 +144,10 @@ fn Translator.lookup(edit self, dictionary: Binding, key: Binding) -> Binding {
       return halves(entry).1
     }
 
-    @stop_if(@has_key(dictionary, key).negated(), "the key isn't in the table")
+    if not @is_own_key(entries, key) {
+      @stop_if(@has_key(dictionary, key).negated(), "the key isn't in the table")
+    }
+
     table = if halves(entries[0]).1 is :scalar(:value(id, _)) | :decimal(:value(id, _), _) {
       @steps.get(id)
     } else {
@@ -167,9 +169,19 @@ fn Translator.lookup(edit self, dictionary: Binding, key: Binding) -> Binding {
     }
   }
 
-  keys = Series { ..series, item: halves(series.item).0 }
-  position = @known_entry(keys, key) else @position_where(keys, key)
+  position = @known_entry(series.keys(), key) else @position_where(series.keys(), key)
   halves(series.at(position).item).1
+}
+
+// Whether each case of a key is one of a table's, as it is when the table is being ordered.
+fn Translator.is_own_key(self, entries: [Binding], key: Binding) -> Bool {
+  @has_rearranged
+    and key is :scalar(:value(id, _))
+    and @steps.get(id) is some(step)
+    and step.formula is :cases(cases)
+    and cases.all(
+      case => entries.any(entry => halves(entry).0 is :scalar(own) and own == case.value)
+    )
 }
 
 // The position of a key that has come from the dictionary itself, by way of an ordering or a loop.

@@ -172,3 +172,10 @@ test "a search of an ordered list stops where Python's does, and not at the firs
   expect outcome_of("return any(2 / x == 2 for x in sorted(xs))", inputs)
     .ends_with("divides by zero")
 }
+
+test "a table's own keys are never listed as missing from it" {
+  body =
+    "parts = \{'reserve': k, 'charity': 5}\ntop = max(parts, key=parts.get)\nreturn top, parts[top]"
+  expect outcome_of(body, lists) == `"charity" 5`
+    and not method_of(body, lists).contains("if this holds")
+}
