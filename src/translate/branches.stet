@@ -110,6 +110,7 @@ fn Translator.merged(edit self, label: Label, all_choices: [Choice]) -> Binding 
   last = choices[choices.size - 1].value
   if choices.all(choice => choice.value == last) { return last }
   if choices.first_where(choice => choice.value is :unavailable(_)) is some(choice) {
+    for other in choices { _ = @put_away(other.value) }  // The variable may still hold a list.
     return choice.value
   }
 

@@ -109,3 +109,8 @@ test "a constant isn't one if other code may change it before or instead of a co
   code = "T = [[3], [1]]\ndef main(ys=T): {body}\ndef f():\n return len(T)"
   expect results(code, "\{}") fails Problem { line: some(4), .. }
 }
+
+test "a second name counts even if the sheet couldn't give its value" {
+  naming = each("if k: b = a", "for x in xs: b = a")
+  expect outcome("a = list(xs)\n{naming}\na.sort()\nreturn a") == "line 14"
+}

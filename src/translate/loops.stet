@@ -133,7 +133,10 @@ fn Translator.general_loop(
         @end_carried(Label { name, meaning: remarks, origin: :assigned }, id, indexes, next)
         :scalar(carried_at(id, indexes, count))
       }
-      :local => :unavailable("the value that a loop leaves in {name} can't be put as a formula")
+      :local => {
+        @shared.extend(serials_in(at_end[name]))
+        :unavailable("the value that a loop leaves in {name} can't be put as a formula")
+      }
     }
   }
 
