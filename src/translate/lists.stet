@@ -216,7 +216,7 @@ fn Translator.subscript(edit self, container: Binding, key: Binding) -> Binding 
   var offset = @as_number(key)
   if @has_rearranged { offset = @counted(offset) }
   literal = offset.to_int()
-  if container is :items(items) and literal is some(at) {
+  if literal is some(at) and @parts_of(container) is some(items) {
     return items.get(if at < 0 { at + items.size } else { at })
       else fail @problem("the list has no item {at}")
   }
@@ -250,6 +250,17 @@ fn Translator.subscript(edit self, container: Binding, key: Binding) -> Binding 
   }
 
   series.at(position).item
+}
+
+// The items of a list that is written out, or of a row such as ["Ali", 300] in a key like `row[1]`.
+fn Translator.parts_of(edit self, list: Binding) -> List<Binding>? {
+  if list is :items(items) { return items }
+  :given(path, _) = list else return none
+  if not @has_rearranged { return none }
+
+  size = @example.size(path)
+  shapes = List.filled_by(size, at => @example.shape(path + [Move.member(at, size)]))
+  if shapes.all(shape => shape == shapes[0]) { none } else { @unpacked(list, size) }
 }
 
 fn Translator.runs_through(self, position: Expr, count: Expr) -> Bool {

@@ -31,6 +31,10 @@ test "a dictionary's get is a key, and rows among the inputs are tuples" {
   inputs = `{"paid": {"Ali": 5, "Bee": 2}, "rows": [[2, "b"], [2, "a"], [1, "c"]]}`
   expect outcome_of("return sorted(paid, key=paid.get)", inputs) == `"Bee" "Ali"`
   expect outcome_of("return [name for _, name in sorted(rows)]", inputs) == `"c" "a" "b"`
+  expect outcome_of(
+    "return [row[1] for row in sorted(rows, key=lambda row: (-row[0], row[-1]))]",
+    inputs,
+  ) == `"a" "b" "c"`
 }
 
 test "an ordering has a line for each key and one for ties, and a result says that it's in order" {
