@@ -103,12 +103,15 @@
 - A value that is carried through an ordered list is numbered by turn. `position[j]` says whose turn it
   is, and all else in the loop stays with its member. If a filter has left gaps, `place[i]` closes them.
 - `max` or `min` with a `key` lists an empty list as giving no result, unless that's a whole input.
+- A written list that has been sorted can still be left by `break` or `return`.
 - The slices `[:k]`, `[k:]` and `[:]` are followed, and `k` may be past the end. A negative `k` is listed
   as not covered unless it's written out, and an example whose `k` isn't whole is refused.
 - A list or a dictionary can be changed or sorted in place only if the calculation built it, and nothing
   else holds it: no other variable, caller, list or dictionary, and no `.values()` or `.items()` that has a
   name. `list(x)`, `dict(x)`, `x.copy()`, `sorted(x)` and a slice of a list are new. A tuple is never changed.
-- A changed list gets a new symbol with a list of cases. A position or a key that may be missing is listed
+  `dict(x)` also takes a list of pairs.
+- A changed list gets a new symbol with a list of cases, and its change's comment or else its loop's. In one
+  that is written out, a change at a written position or key only gives that item a new symbol. A position or a key that may be missing is listed
   as not covered, so a change never adds an entry.
 - A loop over the inputs may change one item of a list in each pass, and may read only that item and the
   list's size or keys. If it isn't plain that the passes reach different items, the sheet lists reaching

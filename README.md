@@ -42,8 +42,14 @@ for a wrong option or a file that can't be read.
   are written out.
 - `sum`, `min`, `max`, `len`, `any`, `all`, `range`, `zip`, `enumerate`, `abs`, `round`, `int`,
   `math.floor`, `math.ceil`, `math.prod`, `Fraction`, and `Decimal` with `quantize`.
+- `sorted`, `.sort()`, and `max` and `min` with a `key`. Each is a formula `rank[i]`, and members keep their
+  positions.
+- The slices `[:k]` and `[k:]`, and the copies `list(x)`, `dict(x)`, `x.copy()` and `x[:]`.
+- Changing an item of a list or a dictionary that the function built and that has no second name, alone or
+  in a loop that reaches each item once at most. [examples/last_sen](examples/last_sen) has sheets for the
+  usual ways of handing out the last sen.
 
-Anything else is refused. That includes `while`, sorting, slices, `None`, changing an item in place,
+Anything else is refused. That includes `while`, other slices, `None`, changing an input or a constant,
 leaving a loop over the inputs early, and roots, whose figures couldn't be exact.
 
 ## What's proved, and what isn't
@@ -61,21 +67,28 @@ leaving a loop over the inputs early, and roots, whose figures couldn't be exact
 - When they give an answer, the seven ways of rounding, `floor`, `ceiling`, `whole_part`, `mod`, `abs`,
   `min` and `max` give the one that their names promise, and a whole power is exact. Passing them a
   line's figures, and which of them a `quantize` or a `round` in the code stands for, are only tested.
+- When members are put in order, each appears just once, and none has exact keys that put them ahead of
+  the member just before. Which keys and which rule for ties the code stands for, who is filtered out, and
+  numbering that order from 1 are only tested.
 
 None of these says that a sheet is made. That valid code and examples aren't refused is only tested.
 
 **Checked on every run:** the example has the same results before and after temporary values are
 absorbed, cancelling a fraction leaves no remainder, and no figure is too long to work with.
 
-**Only tested:** that the formulas say what the code does, that other code is refused, that the code is
-never run, that a default gives the same method as the example does, and the glossary, with every
-comment being on the sheet.
+**Only tested:** that the formulas say what the code does, and so that each sen goes to the member whom
+the code would give it to; that other code is refused, that the code is never run, that a default
+gives the same method as the example does, and the glossary, with every comment being on the sheet.
 
 test/against_python.py makes random calculations, half of them on records, dictionaries, texts and
 `Decimal`. It reads each printed sheet back, with its lines both whole and broken, and takes each
 function to mean what the sheet says of it. The formulas and the listed exceptions have to agree with
 Python on the example and on six other inputs, and each worked line has to follow from its formula. A
 value that the sheet says has no effect is changed, and Python has to get the same results.
+
+test/last_sen.py makes random calculations that order, slice and change lists, on small whole figures so
+that ties are common. Their formulas have to agree with Python on the example and on eight other inputs,
+and each ordering's worked places have to run from 1, with the right keys and ties.
 
 test/changed_names.py and test/hidden_rules.py run files in which other code may change a constant or
 a field. There has to be a sheet just when it doesn't. test/precision.py does the same for files that

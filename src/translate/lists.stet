@@ -259,7 +259,7 @@ fn Translator.parts_of(edit self, list: Binding) -> List<Binding>? {
   if not @has_rearranged { return none }
 
   size = @example.size(path)
-  shapes = List.filled_by(size, at => @example.shape(path + [Move.member(at, size)]))
+  shapes = List.filled_by(size, at => @example.shape(copy path + [Move.member(at, size)]))
   if shapes.all(shape => shape == shapes[0]) { none } else { @unpacked(list, size) }
 }
 
