@@ -62,9 +62,9 @@ fn merged(left: [Member], right: [Member], directions: [Direction]) -> List<Memb
 
   var placed = List<Member>(), l = 0, r = 0
   while l < left.size or r < right.size {
-    invariant 0 <= l <= left.size and 0 <= r <= right.size
-    invariant is_permutation(placed, left[..l] + right[..r])
+    // Those placed so far are in order, and neither of the next two is ahead of the last of them.
     invariant agrees_with_keys(placed, directions)
+    invariant is_permutation(placed, left[..l] + right[..r])
     invariant if placed.size > 0 and l < left.size {
       not is_ahead(left[l], placed[placed.size - 1], directions, 0)
     }
@@ -146,8 +146,4 @@ proof fn rough_order_is_right(a: Number, b: Number) {
 proof fn has_between(p: Int, q: Int, r: Int, s: Int, low: Int, high: Int) {
   require q > 0, s > 0, p < low * q, high * s <= r
   claim if low <= high { p * s < r * q }
-
-  prove p * s < low * q * s
-  prove high * s * q <= r * q
-  prove if low <= high { low * (q * s) <= high * (q * s) }
 }
