@@ -104,3 +104,18 @@ test "a value isn't said to have no effect just because no formula has its symbo
   Trimmed { absorbed, unused, .. } = trimmed(translated(code, `{"a": 1, "xs": [3]}`))
   expect absorbed.any(step => step.name == "v") and not unused.any(step => step.name == "v")
 }
+
+// The glossary's two lists for a function of a, b and xs, whose body starts at line 4.
+fn lists(body: Str) -> (Text, Text) {
+  Trimmed { absorbed, unused, .. } = trim(body)
+  (with_lines(absorbed), with_lines(unused))
+}
+
+fn with_lines(steps: [Step]) -> Text { steps.map(step => "{step.name}:{step.line}").join(" ") }
+
+test "what max or min picked in each branch isn't said to have no effect, unless it has none" {
+  picks = "if a:\n top = max(xs, key=abs)\n t = top\nelse:\n top = min(xs, key=abs)\n t = -top"
+  expect lists("{picks}\nreturn t + b").1 == ""
+  expect lists("if a: top = max(xs, key=abs)\nelse: top = min(xs, key=abs)\nreturn a + b").1
+    == "top:4"
+}

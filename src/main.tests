@@ -360,3 +360,13 @@ test "sorting an input in place is refused" with scenarios {
     }
   })
 }
+
+const tables = embed "../examples/tables/"
+
+test "the sheets for loops over written tables" with scenarios {
+  name = each("bands", "band_used_afterwards", "tiers", "rates_by_plan", "fees_in_branches")
+  scenarios.run(main, autostart: false, files: tables, () => {
+    (_, sheet) = tables.first_where(((file, _)) => file == "{name}.txt") else panic("it's there")
+    expect run_command("{name}.py {name}.json") == CommandResult { stdout: sheet.utf8_lossy() }
+  })
+}

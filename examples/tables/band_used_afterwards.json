@@ -1,0 +1,1 @@
+{"years": 5, "paid": 40}

@@ -1,0 +1,1 @@
+{"years": 6}
