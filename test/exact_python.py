@@ -83,18 +83,45 @@ def disturbed(value):
         return Written("1E3")
     if isinstance(value, (list, dict)):
         return type(value)()
-    return value + 1
+    if isinstance(value, tuple):
+        return tuple(map(disturbed, value))
+    return value + ("?" if isinstance(value, str) else 1)
+
+
+def with_disturbed(value, name, names):
+    """Disturbs a value if it has one of the names, or else its entries that do. RATES["gold"] is called RATES_gold."""
+    if name in names:
+        return disturbed(value)
+    if isinstance(value, dict):
+        return type(value)({key: with_disturbed(entry, f"{name}_{key}", names) for key, entry in value.items()})
+    if isinstance(value, (list, tuple)):
+        return type(value)(with_disturbed(item, name, names) for item in value)
+    return value
 
 
 class Disturbing(ast.NodeTransformer):
-    """Gives some variables another value each time that they are assigned."""
+    """Gives some variables another value each time that an assignment, a loop or a call gives them one."""
 
     def __init__(self, names):
-        self.names = names
+        self.names = list(names)
+
+    def changes(self, variables):
+        chosen = [each for each in variables if any(f"{name}_".startswith(f"{each}_") for name in self.names)]
+        return [ast.parse(f"{each} = with_disturbed({each}, {each!r}, {self.names})").body[0] for each in chosen]
+
+    def changes_to(self, target):
+        return self.changes(each.id for each in ast.walk(target) if isinstance(each, ast.Name) and isinstance(each.ctx, ast.Store))
 
     def visit_Assign(self, node):
-        targets = [each for each in ast.walk(node.targets[0]) if isinstance(each, ast.Name) and isinstance(each.ctx, ast.Store)]
-        return [node, *(ast.parse(f"{each.id} = disturbed({each.id})").body[0] for each in targets if each.id in self.names)]
+        return [node, *self.changes_to(node.targets[0])]
+
+    def visit_For(self, node):
+        self.generic_visit(node).body[:0] = self.changes_to(node.target)
+        return node
+
+    def visit_FunctionDef(self, node):
+        self.generic_visit(node).body[:0] = self.changes(parameter.arg for parameter in node.args.args)
+        return node
 
 
 class Outcome(NamedTuple):
@@ -146,7 +173,7 @@ def run_in_python(source, given, names_to_disturb=()):
             unusual.append(True)  # Python didn't get as far as an item that would have stopped it.
         return answer
 
-    names = {each.__name__: each for each in (exact, Written, quantize, divide_decimals, item, Entries, filled, disturbed)}
+    names = {each.__name__: each for each in (exact, Written, quantize, divide_decimals, item, Entries, filled, with_disturbed)}
     names.update(any=lambda generator: search(any, generator), all=lambda generator: search(all, generator))
     names.update(range=lambda *ends: range(*map(int, ends)), enumerate=lambda xs, start=0: enumerate(xs, int(start)))
     tree = Disturbing(names_to_disturb).visit(Exactly("decimal" in source).visit(ast.parse(source)))

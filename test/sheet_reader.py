@@ -177,7 +177,8 @@ class Sheet:
         entries = [" ".join(entry.split()) for entry in re.split(r"\n(?=\S)", glossary.split("\n\n")[0])]
         symbols = [re.match(SYMBOL, entry)[0] for entry in entries]
         assert len(symbols) == len(set(symbols)), "a symbol is in the glossary twice"
-        self.without_effect = re.findall(r"(?m)^ +(\w+) \(line \d+\)", glossary.partition("affect the")[2])
+        listed = lambda part: re.findall(r"(?m)^ +(\w+) \(line \d+\)", part)
+        self.written_in, self.without_effect = map(listed, glossary.partition("affect the")[::2])
         sources = [re.fullmatch(rf"{HEAD} .*Input: (.*)\.", entry) for entry in entries]
         self.sources = {source[1]: (source[2].split("; ") if source[2] else [], source[3]) for source in sources if source}
 
