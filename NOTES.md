@@ -1,6 +1,8 @@
 # Notes
 
 ## Open questions about the spec
+- Should an unused value be listed if a loop's item has the same name? After an unused `bonus = 0` and then
+  `for least, bonus in BANDS`, the first `bonus` is listed with its own line, as it really has no effect.
 - Should a position in a filtered list always be followed? It's needed to order or change one, so it's
   followed from the code's first ordering, slice or change on. Before that, it's still refused.
 - Is `rows[i]["sen"] += 1` a change that should be followed? The inner dictionary is taken to have a
@@ -19,6 +21,7 @@
 8. Every comment in the calculation's functions is on the sheet, apart from notes to tools.
 9. The sheet gives each sen to the member whom the code would, on exact figures, ties included.
 10. An ordering's places run from 1 with none missed or repeated, and agree with its keys.
+11. The sheet never says that a value doesn't affect the result if changing it could change the result.
 
 ## Other rules that a user would notice
 - The worked example's figures come from a JSON file that is given beside the code.
@@ -32,6 +35,10 @@
 - A value keeps its own line if it has a comment, is used twice, is a named figure or test, is a sum
   or a list of cases, is the same for every member, or would make a formula exceed six symbols and
   numbers or stack a fraction in a fraction. The sheet lists the names that were absorbed or unused.
+- A name that a loop gives to the items of a written list or table is in neither of those lists, unless it's
+  used after the loop. Then it keeps its formula. If only unused values need that, it's listed as unused,
+  provided that the loop itself doesn't read it.
+- A value that can only stop the code with an error, as the `b` of an unused `a / b` can, is listed as unused.
 - The branches of an `if` that assign one variable become one list of cases, with their comments.
 - A filter that a switch turns on is stated once, as in `not no_claims or claims[i] = 0`. Where a switch
   chooses between two filters, they are a list of cases with a symbol of its own, such as `in_eligible[i]`.

@@ -21,10 +21,10 @@ pub fn trimmed(original: Method) -> Trimmed {
   needed = original.pruned()
   named = with_entries_named(needed)
   method = with_formulas_joined(without_aliases(named).pruned()).pruned()
-  unwritten = missing_names(original, needed)
+  unwritten = missing_names(original.steps.filter((id, _) => not original.unlisted.has(id)), needed)
   Trimmed {
     method: with_constants_first(method),
-    absorbed: missing_names(named, method)
+    absorbed: missing_names(named.steps, method)
       + unwritten.filter(step => original.drawn_on.has(step.name)),
     unused: unwritten.filter(step => not original.drawn_on.has(step.name)),
   }
@@ -41,9 +41,9 @@ fn with_entries_named(take method: Method) -> Method {
 }
 
 // One step for each of the code's names that is in `before` but not in `after`.
-fn missing_names(before: Method, after: Method) -> List<Step> {
+fn missing_names(before: Map<StepId, Step>, after: Method) -> List<Step> {
   var names = Set.of(after.steps.map((_, step) => step.name))
-  before.steps.values().filter(step => {
+  before.values().filter(step => {
     is_named = step.origin is :assigned | :constant | :listed or step.formula is :input([_])
     is_named and names.add(step.name)
   })

@@ -119,3 +119,19 @@ test "what max or min picked in each branch isn't said to have no effect, unless
   expect lists("if a: top = max(xs, key=abs)\nelse: top = min(xs, key=abs)\nreturn a + b").1
     == "top:4"
 }
+
+const search = "t = 1\nfor low, rate in BANDS:\n if a >= low:\n  t = rate\n  break"
+
+test "a loop's item is in neither list, but another value with its name still is" {
+  expect lists("{search}\nreturn t + b") == ("BANDS:2", "")
+  expect lists("rate = 5\n{search}\nreturn t + b") == ("BANDS:2", "rate:4")
+  expect lists("{search}\nrate = 5\nreturn t + b") == ("BANDS:2", "rate:9")
+}
+
+test "an item that is used after its loop is only said to have no effect if the loop doesn't read it" {
+  loop_over = "for low, rate in BANDS:\n if a >= low: break"
+  expect lists("{loop_over}\nspare = rate\nreturn b") == ("BANDS:2", "a:3 rate:5 spare:6")
+  expect lists("{loop_over}\nspare = low\nreturn rate * b") == ("BANDS:2", "spare:6")
+  expect lists("for row in [[1, 2], [3]]:\n if a > row[0]: break\nreturn len(row) * b")
+    == ("row:5", "")
+}

@@ -25,6 +25,8 @@ pub data Method {
   searches: Map<GeneratorId, Aggregate>,  // These only ask a generator for items until one decides.
   // The values that the formulas may draw on without their symbols, as they do on a list's length.
   drawn_on: Set<Text>,
+  // Steps that only merge a variable's values. That one is unused says nothing about those.
+  unlisted: Set<StepId>,
 }
 
 pub data Step {

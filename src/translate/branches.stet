@@ -87,7 +87,7 @@ fn Translator.join(edit self, ways: [Way]) -> Bool {
   first = ways.first() else return false
   for name, _ in first.names {
     choices = ways.map(way => Choice { test: way.test, value: way.names[name], remark: way.remark })
-    @place.names[name] = @merged(@label(name), with_otherwise(choices))
+    @place.names[name] = @merged(@label(name).merging(), with_otherwise(choices))
   }
 
   true

@@ -3,7 +3,13 @@ part of translate
 
 // What a new step is called, and what the code says about it. For a part of a table, those may be
 // the whole table's, and then the entry has the part's own.
-type Label { name: Text, meaning: Meaning = Meaning {}, origin: Origin, entry: Entry? = none }
+type Label {
+  name: Text,
+  meaning: Meaning = Meaning {},
+  origin: Origin,
+  entry: Entry? = none,
+  merged_variable: Text? = none,
+}
 
 fn Label.own(self) -> Entry { @entry else Entry { name: @name, meaning: @meaning } }
 

@@ -44,6 +44,7 @@ fn Translator.unrolled(
   body: [Statement],
   live: Serials,
 ) -> Bool {
+  @merges.items.extend(target_names(target))
   outside = @open_flow()
   lent = replace(edit @place.lent, @place.lent + live)
   goes_on = items.all(item => {
@@ -123,14 +124,15 @@ fn Translator.general_loop(
         next = if turns is some(each) {
           @by_turn(each, visitor.index, name, at_end[name])
         } else {
-          @merged(Label { name, origin: :assigned }, [
+          @merged(Label { name, origin: :assigned }.merging(), [
             Choice { test: copy here.filter, value: at_end[name] },
             Choice { test: :truth(true), value: at_start[name] },
           ])
         }
 
         count = if turns is some(each) { @counts[each.counter] } else { @length(series.count) }
-        @end_carried(Label { name, meaning: remarks, origin: :assigned }, id, indexes, next)
+        label = Label { name, meaning: remarks, origin: :assigned }
+        @end_carried(label.merging(), id, indexes, next)
         :scalar(carried_at(id, indexes, count))
       }
       :local => {

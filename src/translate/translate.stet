@@ -13,6 +13,7 @@ part holding
 part labels
 part lists
 part loops
+part merges
 part ordering
 part passes
 part positions
@@ -62,6 +63,7 @@ type Translator {
   visits: List<Visit> = [],
   searches: Map<GeneratorId, Aggregate> = Map(),
   drawn_on: Set<Text> = Set(),
+  merges: Merges = Merges {},
   used: Map<Int, Function> = Map(),  // The functions that have been followed, by line.
   calling: List<Int> = [],  // The first lines of the functions that the translation is inside.
   place: Place = Place {},
@@ -107,6 +109,7 @@ fn Translator.finished(self, outputs: [Output]) -> Method {
     visits: @visits,
     searches: @searches,
     drawn_on: @drawn_on,
+    unlisted: @unlisted(),
   }
 }
 
@@ -211,6 +214,7 @@ fn Translator.new_id(edit self, shape: Shape) -> StepId {
 }
 
 fn Translator.add_step(edit self, id: StepId, label: Label, indexes: [IndexId], formula: Formula) {
+  if label.merged_variable is some(name) { @merges.variables[id] = name }
   @steps[id] = Step {
     name: label.name,
     meaning: label.step_meaning(),

@@ -66,6 +66,7 @@ fn Translator.literal(self, text: Str) -> Expr {
 fn Translator.variable(edit self, name: Str) -> Binding {
   binding = if @place.names.has(name) { @place.names[name] } else { @constant(name) }
   if binding is :unavailable(reason) { fail @problem(reason) }
+  @merges.note_reading(name, binding)
 
   // A list also has a length and a filter, and a Decimal has its places.
   if binding is not :scalar(_) { @drawn_on.add(name) }
