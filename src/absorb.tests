@@ -135,3 +135,13 @@ test "an item that is used after its loop is only said to have no effect if the 
   expect lists("for row in [[1, 2], [3]]:\n if a > row[0]: break\nreturn len(row) * b")
     == ("row:5", "")
 }
+
+test "an entry isn't said to have no effect if its length counts, but the one beside it is" {
+  table = "d = \{'paying': [x for x in xs if x > 0], 'others': [1, 2]}"
+  expect lists("{table}\nreturn (a + b) / len(d['paying'])") == ("d_paying:4", "d_others:4")
+}
+
+test "a constant isn't said to have no effect if it's a default" {
+  code = "RATE = 0.1\ndef f(a, rate=RATE, idle=2):\n spare = RATE * 2\n return a * rate"
+  expect with_lines(trimmed(translated(code, `{"a": 1}`)).unused) == "idle:2 spare:3"
+}
