@@ -18,7 +18,7 @@ from textwrap import indent
 
 sys.dont_write_bytecode = True
 from against_python import check_worked_example
-from exact_python import exact_inputs, single_values
+from exact_python import Disturbing, exact_inputs, single_values, with_disturbed
 from sheet_reader import Sheet
 
 OTHER_INPUTS = 8
@@ -156,7 +156,7 @@ class Writer:
         }
 
 
-def run_in_python(source, inputs):
+def run_in_python(source, inputs, names_to_disturb=()):
     """Returns the results, or None for an error, and whether the code did something that a sheet may leave out."""
     unusual = ["picks:" in source and len(set(inputs["picks"])) < len(inputs["picks"])]
 
@@ -184,8 +184,9 @@ def run_in_python(source, inputs):
                 node.slice = ast.Call(ast.Name("stored", ast.Load()), [node.value, node.slice], [])
             return node
 
-    names = {"checked": checked, "stored": stored}
-    exec(compile(ast.fix_missing_locations(Watching().visit(ast.parse(source))), "code", "exec"), names)
+    names = {"checked": checked, "stored": stored, "with_disturbed": with_disturbed}
+    tree = Disturbing(names_to_disturb).visit(Watching().visit(ast.parse(source)))
+    exec(compile(ast.fix_missing_locations(tree), "code", "exec"), names)
     try:
         return single_values(names["f"](**copy.deepcopy(inputs))), any(unusual)
     except (LookupError, ValueError):
@@ -229,6 +230,8 @@ def check(writer, source, inputs, files):
     assert not any(sheet.stops_that_hold()), "the sheet rules out its own example"
     check_worked_example(sheet, results, 4)
     check_orderings(sheet)
+    disturbed, _ = run_in_python(source, inputs, sheet.without_effect)
+    assert disturbed in (None, results), f"one of {sheet.without_effect} affects the result"
     for _ in range(OTHER_INPUTS):
         check_other_inputs(sheet, source, writer.inputs())
     return True

@@ -23,13 +23,17 @@ BANDS = [(6, 3), (2, 5)]
 ROWS = [{{"least": 6, "rate": 3}}, {{"least": 2, "rate": 5}}]
 RATES = {{6: 3, 2: 5}}
 PLANS = {{"gold": (6, 3), "basic": (2, 5)}}
+SEN = Decimal("0.01")
+FEE = 4
+def same(table):
+    return table
 def g(a, b, xs):
     t = 1
-    spare = b * 2
+    spare = b * FEE
 {body}
     return t + a + b + sum(xs)
-def f(a, b, xs):
-    return g(a, b, xs) + g(b, a, xs)
+def f(a, b, xs, fee=FEE + 1):
+    return g(a, b, xs) + g(b, a, xs) + fee
 """
 INPUTS = [json.dumps({"a": a, "b": b, "xs": [3, -8, 4]}) for a, b in [(6, 2), (2, 0), (0, 6), (7, 3)]]
 
@@ -60,12 +64,24 @@ OTHERS = [
     "for low in [1, 6]: t += 1\nt *= low", "ys = xs\nt += len(ys)",
 ]
 
+# Values that can count without their figures, the ways to put one in a dictionary, and to get it out again.
+ENTRIES = [
+    ("[y * 2 for y in xs if y > 0]", "len({})"), ("[1, 2]", "sum(1 for _ in {})"), ("{5: a + 1}", "(5 in {})"),
+    ("SEN", "Decimal(a / 7).quantize({})"),
+]
+HOLDERS = [
+    "d = {{'own': {0}}}", "d = {{}}\nd['own'] = {0}", "first = {{'own': {0}}}\nd = same(first)",
+    "outer = {{'inner': {{'own': {0}}}}}\nd = dict(outer['inner'])", "d = {{'own': {0}}}\nif b > 9: d = {{'other': {0}}}",
+]
+READERS = ["d['own']", "d.get('own', d['own'])", "d['own' if b < 9 else 'other']", "list(d.values())[0]", "list(d.items())[0][1]"]
+
 
 def lists_for(number, body):
     """Checks that what the sheet says is true, and returns all of the names that it lists."""
     source = CODE.format(body=indent(body, "    "))
     Path(f"{number}.py").write_text(source)
-    done = subprocess.run([os.environ["PROGRAM"], f"{number}.py", "in.json"], capture_output=True, encoding="utf-8")
+    command = [os.environ["PROGRAM"], f"{number}.py", "in.json", "--function", "f"]
+    done = subprocess.run(command, capture_output=True, encoding="utf-8")
     assert done.returncode == 0, f"{done.stderr}{body}"
     sheet = Sheet(done.stdout, exact_inputs(INPUTS[0]))
     assert "spare" in sheet.without_effect, f"spare isn't listed:\n{body}"
@@ -87,6 +103,11 @@ if __name__ == "__main__":
     for (target, source, low, rate), body in itertools.product(TABLES, BODIES):
         loops.append(f"for {target} in {source}:\n{indent(body.format(low, rate), '    ')}")
         others += [f"{loops[-1]}\nt += {rate}", f"{loops[-1]}\nidle = {low}"]
+    loops, others = ([place(code) for code in pieces for place in PLACES] for pieces in (loops, others))
+    for (value, use), holder, reader in itertools.product(ENTRIES, HOLDERS, READERS):
+        if value == "SEN" and "if " in holder:
+            continue  # A unit that depends on a test is refused.
+        others.append(f"{holder.format(value)}\nt += {use.format(reader)}")
     with ProcessPoolExecutor() as pool:
-        for check, pieces in [(check_unlisted, loops), (lists_for, others)]:
-            list(pool.map(check, itertools.count(), [place(code) for code in pieces for place in PLACES]))
+        list(pool.map(check_unlisted, itertools.count(), loops))
+        list(pool.map(lists_for, itertools.count(), others))
