@@ -90,7 +90,7 @@ fn Translator.named(edit self, label: Label, binding: Binding) -> Binding {
     }
     :dictionary(:items(pairs)) => :dictionary(:items(pairs.map(entry => {
       (key, value) = halves(entry)
-      pair(key, @named(part_label(label, entry_label(label, key), value), value))
+      pair(key, @named(part_label(label, @entry_label(label, key, value), value), value))
     })))
     :dictionary(pairs) => {
       (visitor, here) = @enter_series(@as_series(pairs))

@@ -70,7 +70,8 @@ fn Translator.with_written_item(
   if edit list is :items(items) { items[at] = @named(label, value) }
   if edit list is :dictionary(:items(pairs)) {
     key = halves(pairs[at]).0
-    pairs[at] = pair(key, @named(Label { ..label, name: entry_label(label, key).name }, value))
+    pairs[at] =
+      pair(key, @named(Label { ..label, name: @entry_label(label, key, value).name }, value))
   }
 
   list
@@ -80,6 +81,7 @@ fn Translator.with_written_item(
 type Target { list: Binding, series: Series }
 
 fn Translator.target(edit self, list: Binding) -> Target {
+  if list is :dictionary(pairs) { @draw_on_entries(pairs) }
   Target { list, series: @as_series(if list is :dictionary(pairs) { pairs } else { list }) }
 }
 

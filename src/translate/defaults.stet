@@ -32,8 +32,13 @@ fn Translator.single_figure(edit self, parameter: Parameter) -> Expr? {
   if apart.shape_of(value) is none { return none }
 
   outputs = apart.outputs(parameter.name, Meaning {}, value)
-  answer = try work.work(apart.finished(outputs), apart.example).results[0].rows[0].1[0]
+  working = apart.finished(outputs)
+  answer = try work.work(working, apart.example).results[0].rows[0].1[0]
   for line, helper in apart.used { @used[line] = helper }
+
+  // What the default is worked out from affects the result, though only its figure is shown.
+  sources = working.pruned().steps.map((_, step) => step.name) + working.drawn_on.keys()
+  @drawn_on.extend(sources.filter(name => name != parameter.name))
 
   // A decimal is displayed in full, as it would be if the example gave it.
   answer.rewritten(part => match part {

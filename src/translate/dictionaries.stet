@@ -116,10 +116,11 @@ fn Translator.merged_dictionary(edit self, label: Label, choices: [Choice]) -> B
         },
       })
 
-      pair(names[at], @merged(entry_label(label, names[at]), values))
+      pair(names[at], @merged(@entry_label(label, names[at], values[0].value), values))
     })))
   }
 
+  for table in tables { @draw_on_entries(table.value) }
   :dictionary(@merged(label, tables))
 }
 
@@ -136,14 +137,27 @@ fn Translator.has_key(edit self, dictionary: Binding, key: Binding) -> Expr {
   @contains(keys, key)
 }
 
+// An entry that is handed out may count without its symbols, as a variable's list does. It has a
+// name for each variable that the dictionary has been in.
+fn Translator.draw_on_entries(edit self, pairs: Binding) {
+  :items(entries) = pairs else return
+  for entry in entries {
+    if halves(entry).0 is :scalar(:words(key)) and @entry_names.get(key) is some(names) {
+      @drawn_on.add_all(names)
+    }
+  }
+}
+
 fn Translator.lookup(edit self, dictionary: Binding, key: Binding) -> Binding {
   if dictionary is :given(_, _) and key is :scalar(:words(name)) { return @field(dictionary, name) }
   pairs = @pairs(dictionary) else panic("it's a dictionary")
   if pairs is :items(entries) and not entries.is_empty() {
     if entries.first_where(entry => halves(entry).0 == key) is some(entry) {
+      @draw_on_entries(:items([entry]))
       return halves(entry).1
     }
 
+    @draw_on_entries(pairs)
     if not @is_own_key(entries, key) {
       @stop_if(@has_key(dictionary, key).negated(), "the key isn't in the table")
     }
@@ -192,6 +206,7 @@ fn Translator.known_entry(edit self, keys: Series, key: Binding) -> Expr? {
 
 fn Translator.dictionary_call(edit self, dictionary: Binding, call: Call) -> Binding {
   pairs = @pairs(dictionary) else panic("it's a dictionary")
+  if call.name is "items" | "values" { @draw_on_entries(pairs) }
   match (call.name[..], call.arguments[..], call.keywords[..]) {
     ("items", [], []) => pairs
     ("keys", [], []) => column(pairs, entry => entry.0)
@@ -222,6 +237,6 @@ fn Translator.set_entry(edit self, name: Str, key_code: Code, value: Binding) {
   if not @can_grow(serial) or not can_take(pairs, key) { return @change(name, key, :put(value)) }
 
   label = @item_label(name)
-  named = @named(Label { ..label, name: entry_label(label, key).name }, value)
+  named = @named(Label { ..label, name: @entry_label(label, key, value).name }, value)
   @place.names[name] = :built([serial], :dictionary(:items(@with_entry(copy pairs, key, named))))
 }

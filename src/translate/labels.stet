@@ -42,11 +42,13 @@ fn key_of(key: Binding) -> Key? {
 }
 
 // A text that is written out as a key gives its value a name, even if that isn't a result.
-fn entry_label(label: Label, key: Binding) -> Label {
+fn Translator.entry_label(edit self, label: Label, key: Binding, value: Binding) -> Label {
   inner = label.inside(key_of(key) else return label)
   :scalar(:words(words)) = key else return inner
   remarks = if label.own().meaning == label.meaning { inner.own().meaning } else { label.meaning }
-  Label { ..inner, name: label.keyed(label.name, words), meaning: remarks }
+  name = label.keyed(label.name, words)
+  if value is not :scalar(_) { @entry_names.get_or_insert(words, Set()).add(name) }
+  Label { ..inner, name, meaning: remarks }
 }
 
 // A figure that is written in a table goes by the table's name.
