@@ -3,10 +3,9 @@
 ## Open questions about the spec
 - Should an unused value be listed if a loop's item has the same name? After an unused `bonus = 0` and then
   `for least, bonus in BANDS`, the first `bonus` is listed with its own line, as it really has no effect.
-- Should a position in a filtered list always be followed? It's needed to order or change one, so it's
-  followed from the code's first ordering, slice or change on. Before that, it's still refused.
-- Is `rows[i]["sen"] += 1` a change that should be followed? The inner dictionary is taken to have a
-  second name, its place in `rows`, so it's refused.
+- Should unpacking a list that isn't filtered, as in `a, b = [x * 2 for x in xs]`, always be followed? And
+  `row[1]` in a row that has both texts and numbers? Both are only followed from the code's first ordering,
+  slice or change on, or if it takes a position in a filtered list anywhere. Otherwise they're refused.
 
 ## Rules that must always hold
 1. A bracket is dropped only where the formula means the same without it.
@@ -112,6 +111,8 @@
 - A value that is carried through an ordered list is numbered by turn. `position[j]` says whose turn it
   is, and all else in the loop stays with its member. If a filter has left gaps, `place[i]` closes them.
 - `max` or `min` with a `key` lists an empty list as giving no result, unless that's a whole input.
+- A position in a filtered list is always followed, whether the code indexes the list, numbers it by
+  `enumerate`, pairs it by `zip` or unpacks it. `place[i]` counts the items that the filter keeps.
 - A written list that has been sorted can still be left by `break` or `return`.
 - The slices `[:k]`, `[k:]` and `[:]` are followed, and `k` may be past the end. A negative `k` is listed
   as not covered unless it's written out, and an example whose `k` isn't whole is refused.

@@ -50,7 +50,8 @@ for a wrong option or a file that can't be read.
   usual ways of handing out the last sen.
 
 Anything else is refused. That includes `while`, other slices, `None`, changing an input or a constant,
-leaving a loop over the inputs early, and roots, whose figures couldn't be exact.
+changing an item of an inner list or dictionary, as in `rows[i]["sen"] += 1`, leaving a loop over the inputs
+early, and roots, whose figures couldn't be exact.
 
 ## What's proved, and what isn't
 **Proved**

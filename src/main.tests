@@ -370,3 +370,18 @@ test "the sheets for loops over written tables" with scenarios {
     expect run_command("{name}.py {name}.json") == CommandResult { stdout: sheet.utf8_lossy() }
   })
 }
+
+test "a change inside a list's item is refused" with scenarios {
+  code = """
+    def f(paid):
+        rows = [\{"sen": p} for p in paid]
+        rows[0]["sen"] += 1
+        return sum(r["sen"] for r in rows)
+    """
+  with_files(code, `{"paid": [4, 5]}`, () => {
+    expect run_command("fee.py in.json") == CommandResult {
+      exit_code: 1,
+      stderr: "review-sheet: fee.py:3: changing a part of a list or a record can't be put as a formula\n",
+    }
+  })
+}
