@@ -385,3 +385,15 @@ test "a change inside a list's item is refused" with scenarios {
     }
   })
 }
+
+const first_paying: [u8] = embed "../examples/first_paying.py"
+const first_paying_inputs: [u8] = embed "../examples/first_paying.json"
+const first_paying_sheet: [u8] = embed "../examples/first_paying.txt"
+
+test "the sheet for a position in a filtered list" with scenarios {
+  files = [("first_paying.py", first_paying), ("in.json", first_paying_inputs)]
+  scenarios.run(main, autostart: false, files: files, () => {
+    expect run_command("first_paying.py in.json --width 100")
+      == CommandResult { stdout: first_paying_sheet.utf8_lossy() }
+  })
+}

@@ -36,7 +36,7 @@ def bumped(xs, by):
     return xs
 def f(members, paid, owed, picks, k, pool):
     a = [m["paid"] * 2 for m in members]
-    b = paid[:]
+    b = COPY
     d = {m["name"]: m["paid"] for m in members}
     t = pool
 """
@@ -144,7 +144,8 @@ class Writer:
 
     def program(self):
         statements = [self.statement() for _ in range(self.random.randint(1, 3))]
-        return PRELUDE + indent("\n".join([*statements, "return t, a, b, {x: d[x] for x in d}"]), "    ") + "\n"
+        prelude = PRELUDE.replace("COPY", self.pick("paid[:]", "list(paid)"))  # Nothing may rely on an earlier slice.
+        return prelude + indent("\n".join([*statements, "return t, a, b, {x: d[x] for x in d}"]), "    ") + "\n"
 
     def inputs(self):
         figures = lambda most: [self.random.randrange(most) for _ in range(self.random.randint(1, 5))]

@@ -36,6 +36,7 @@ HANDOUTS = [
     "d = dict(paid)\n d[max(d, key=d.get)] += 1\n for name in lapsed[:99]: d[name] -= 1\n return d",
     "kept = sorted((m for m in members if m.claims > 9), key=lambda m: (-m.claims, m.name))\n"
     " return [k * m.paid for k, m in enumerate(m for m in kept if m.paid > 999)]",
+    "kept = [m.paid for m in members if m.claims > 9]\n return [k * (x - kept[k - 1 if k else 0]) for k, x in enumerate(kept)]",
 ]
 
 

@@ -28,7 +28,7 @@ fn Translator.single_figure(edit self, parameter: Parameter) -> Expr? {
     example: example.empty(),
   }
 
-  value = try apart.preset(@function, parameter)
+  value = try apart.with_places_if_needed((edit fresh) => fresh.preset(@function, parameter))
   if apart.shape_of(value) is none { return none }
 
   outputs = apart.outputs(parameter.name, Meaning {}, value)

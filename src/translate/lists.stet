@@ -226,7 +226,7 @@ fn Translator.subscript(edit self, container: Binding, key: Binding) -> Binding 
     return series.at(@position_in(series, offset)).item
   }
 
-  _ = @place_in(series)  // This refuses a list that was filtered.
+  _ = @place_in(series)  // A list that was filtered has to wait for the second try.
   position = if literal is some(at) and at < 0 { series.count.plus(at + 1) } else { offset.plus(1) }
   if @runs_through(position, series.count) { return series.at(position).item }
 

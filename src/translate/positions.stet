@@ -2,10 +2,36 @@
 // filtered or ordered, an item's place isn't its position, which never changes.
 part of translate
 
+// Runs a translator that has done nothing yet. Code that takes a position in a filtered list needs
+// places from its first line, so that its formulas don't depend on where it first takes one.
+// Without them it may be refused even before that line, so any refusal gets a second try.
+fn Translator.with_places_if_needed<T>(
+  edit self,
+  run: fn(edit Translator) -> T fails Problem,
+) -> T {
+  run(edit self) catch Problem(refusal) {
+    self = Translator {
+      module: @module,
+      function: @function,
+      example: @example,
+      has_rearranged: true,
+      has_filtered_position: @has_filtered_position,
+    }
+
+    result = run(edit self) catch Problem(other) {
+      fail if @has_filtered_position { other } else { refusal }
+    }
+
+    if not @has_filtered_position { fail refusal }
+    result
+  }
+}
+
 // An item's place in the list that Python has, from 1, as a formula in the series' hole.
 fn Translator.place_in(edit self, series: Series) -> Expr {
   if series.place is some(place) { return place }
   if series.rank is none and series.filter == :truth(true) { return :index(series.hole) }
+  if series.filter != :truth(true) { @has_filtered_position = true }
   if not @has_rearranged { fail @unsupported("a position in a list that was filtered") }
 
   outside = @narrow_scope(series)

@@ -1,4 +1,4 @@
-import /src/helpers { method_of, outcome_of }
+import /src/helpers { method_of, outcome_of, results, sheet_for, with_body }
 
 const lists = `{"xs": [3, 1, 2, 3], "names": ["devi", "Zul", "Ali", "Bee"], "k": 2}`
 
@@ -50,4 +50,44 @@ test "an item is found by its rank, and only a place that may be missing is list
     """)
   body = "order = sorted(range(len(xs)), key=lambda i: xs[i])\nreturn [xs[order[n]] for n in range(len(xs))]"
   expect not method_of(body, lists).contains("doesn't apply")
+}
+
+const with_rows = `{"xs": [3, 1, 2, 4], "rows": [["Ali", 0], ["Bee", 7]], "k": 2}`
+
+test "a filtered list's positions get the same sheet with an unrelated slice as without one" {
+  (code, answer) = each(
+    ("return ys[0], ys[k], ys[-1]", "3 4 4"),
+    ("return [n * y for n, y in enumerate(ys, 1)]", "3 4 12"),
+    ("t = 0\nfor n, y in enumerate(ys): t = t * n + y\nreturn t", "14"),
+    ("return [ys[n] - ys[n - 1] for n in range(1, len(ys))]", "−1 2"),
+    ("return [x * y for x, y in zip(xs, ys)]", "9 2 8"),
+    ("a, b, c = ys\nreturn b", "2"),
+    ("zs = []\nfor x in xs:\n if x < 3: zs.append(x)\nreturn zs[1]", "2"),
+    // These two have a line that is followed in another way once there are places.
+    ("zs = [x + 1 for x in xs]\nt = zs[1]\nreturn t + ys[0]", "5"),
+    ("paying = [row for row in rows if row[1] > 0]\nreturn paying[0][0]", `"Bee"`),
+  )
+  body = "ys = [x for x in xs if x > 1]\n{code}"
+  expect outcome_of(body, with_rows) == answer
+  expect sheet_for(with_body("\n{body}", with_rows), with_rows)
+    == sheet_for(with_body("_ = [][:]\n{body}", with_rows), with_rows)
+}
+
+test "a default can take a position in a filtered list" {
+  code = "RATES = [0, 3]\ndef f(a, rate=[r for r in RATES if r][0]): return a * rate"
+  expect results(code, `{"a": 2}`) == "6"
+  expect sheet_for(code, `{"a": 2, "rate": 1}`).contains("If it isn't given, the code uses 3.")
+}
+
+test "a refusal names its own line, and not that of a position in a filtered list" {
+  first = "y = [x for x in xs if x > 1][0]"
+  expect outcome_of("{first}\nwhile y: y -= 1\nreturn y", lists).starts_with("line 3: ")
+  expect outcome_of("while k: k -= 1\n{first}\nreturn y", lists).starts_with("line 2: ")
+}
+
+test "code that takes no position in a filtered list isn't helped by the second try" {
+  expect outcome_of(
+    "a, b, c, d = [x * 2 for x in xs]\n{each("return a", "while a: a -= 1")}",
+    lists,
+  ) == "line 2: this can't be unpacked into 4 values"
 }

@@ -55,8 +55,10 @@ type Translator {
   seen: Set<Int> = Set(),              // The growing lists that have been read.
   shared: Set<Int> = Set(),            // The lists that something other than a variable may hold.
   passes: Map<Serials, Pass> = Map(),  // For the lists that the loops around here change.
-  // The code has ordered, sliced or changed a list. Only then are items looked for by their places.
+  // Items are only looked for by their places once the code has ordered, sliced or changed a list,
+  // or throughout if it takes a position in a filtered one.
   has_rearranged: Bool = false,
+  has_filtered_position: Bool = false,
   stops: List<Stop> = [],
   checks: List<Stop> = [],  // The same stops, with the generators that they are in.
   obvious_stops: List<Stop> = [],
@@ -85,14 +87,18 @@ type Place {
 
 pub fn translate(module: Module, function: Function, example: Example) -> Method {
   var translator = Translator { module, function, example }
-  translator.check_top_level()
-  translator.check_classes()
-  translator.bind_inputs(function)
-  result = translator.run_function(function)
-  translator.place.flow = Flow {}
-  outputs = translator.outputs(function.name, translator.place.comment, bare(result))
-  if outputs.is_empty() { fail translator.problem("{function.name} returns no values") }
-  translator.finished(outputs)
+  translator.with_places_if_needed((edit fresh) => fresh.translated(function))
+}
+
+fn Translator.translated(edit self, function: Function) -> Method {
+  @check_top_level()
+  @check_classes()
+  @bind_inputs(function)
+  result = @run_function(function)
+  @place.flow = Flow {}
+  outputs = @outputs(function.name, @place.comment, bare(result))
+  if outputs.is_empty() { fail @problem("{function.name} returns no values") }
+  @finished(outputs)
 }
 
 fn Translator.finished(self, outputs: [Output]) -> Method {

@@ -310,7 +310,8 @@ test "a position is followed from either end, but never outside its list" {
   code = "def f(xs, k):\n ys = [x + 1 for x in xs]\n return ys[-1], ys[k], (7, 8)[k]"
   expect results(code, `{"xs": [1, 2, 3], "k": 1}`) == "4 3 8"
   expect results(code, "\{\"xs\": [1, 2, 3], \"k\": {each("-1", "2", "0.5")}}") fails Problem { .. }
-  expect results("def f(xs):\n return [x for x in xs if x][0]", `{"xs": [0, 1]}`) fails Problem {
+  expect results("def f(xs):\n return [x for x in xs if x][0]", `{"xs": [0, 1]}`) == "1"
+  expect results("def f(xs):\n return [x for x in xs if x][1]", `{"xs": [0, 1]}`) fails Problem {
     line: some(2),
     ..,
   }

@@ -1,0 +1,1 @@
+{"paid": [0, 4, 5]}
