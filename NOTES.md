@@ -37,8 +37,8 @@
 - A name that a loop gives to the items of a written list or table is in neither of those lists, unless it's
   used after the loop. Then it keeps its formula. If only unused values need that, it's listed as unused,
   provided that the loop itself doesn't read it.
-- A list or a Decimal that the code reads, even as a dictionary's entry, is never listed as unused, as its
-  length or its places may count. Nor is a value that a parameter's default is worked out from.
+- A list that the code reads, even as a dictionary's entry, is never listed as unused, as its length may count.
+  Nor is the unit of a `quantize`, or a value that a parameter's default is worked out from.
 - A value that can only stop the code with an error, as the `b` of an unused `a / b` can, is listed as unused.
 - The branches of an `if` that assign one variable become one list of cases, with their comments.
 - A filter that a switch turns on is stated once, as in `not no_claims or claims[i] = 0`. Where a switch

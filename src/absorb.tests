@@ -141,6 +141,11 @@ test "an entry isn't said to have no effect if its length counts, but the one be
   expect lists("{table}\nreturn (a + b) / len(d['paying'])") == ("d_paying:4", "d_others:4")
 }
 
+test "a Decimal entry that only an unused value reads has no effect" {
+  code = "from decimal import Decimal\nd = \{'cut': Decimal('-0.5')}\ndef f(a):\n spare = d['cut']\n return a"
+  expect with_lines(trimmed(translated(code, `{"a": 1}`)).unused) == "d_cut:2 spare:4"
+}
+
 test "a constant isn't said to have no effect if it's a default" {
   code = "RATE = 0.1\ndef f(a, rate=RATE, idle=2):\n spare = RATE * 2\n return a * rate"
   expect with_lines(trimmed(translated(code, `{"a": 1}`)).unused) == "idle:2 spare:3"

@@ -67,7 +67,7 @@ OTHERS = [
 # Values that can count without their figures, the ways to put one in a dictionary, and to get it out again.
 ENTRIES = [
     ("[y * 2 for y in xs if y > 0]", "len({})"), ("[1, 2]", "sum(1 for _ in {})"), ("{5: a + 1}", "(5 in {})"),
-    ("SEN", "Decimal(a / 7).quantize({})"),
+    ("SEN", "Decimal(a / 7).quantize({})"), ("Decimal('0.1')", "Decimal(a / 7).quantize({})"),
 ]
 HOLDERS = [
     "d = {{'own': {0}}}", "d = {{}}\nd['own'] = {0}", "first = {{'own': {0}}}\nd = same(first)",
@@ -105,7 +105,7 @@ if __name__ == "__main__":
         others += [f"{loops[-1]}\nt += {rate}", f"{loops[-1]}\nidle = {low}"]
     loops, others = ([place(code) for code in pieces for place in PLACES] for pieces in (loops, others))
     for (value, use), holder, reader in itertools.product(ENTRIES, HOLDERS, READERS):
-        if value == "SEN" and "if " in holder:
+        if "quantize" in use and "if " in holder:
             continue  # A unit that depends on a test is refused.
         others.append(f"{holder.format(value)}\nt += {use.format(reader)}")
     with ProcessPoolExecutor() as pool:

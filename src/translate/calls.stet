@@ -200,8 +200,11 @@ fn Translator.method_call(edit self, held: Binding, call: Call) -> Binding {
   if call.name != "quantize" { fail @unsupported("the method {call.name}") }
   [some(unit), mode] =
     @arranged(call, ["exp", "rounding"]) else fail @problem("quantize needs a unit")
-  :decimal(_, places) = @value(unit)
+  :decimal(symbol, places) = @value(unit)
     else fail @problem("quantize needs a unit that is written out, such as Decimal(\"0.01\")")
+
+  // Only the unit's places are in the formula, but each name that it has had affects the result.
+  if @original(symbol) is :value(id, _) { @drawn_on.add(@steps[id].name) }
 
   if mode is none { @check_default_rounding() }
   name = if mode is some(code) { @library_name(code) else "" } else { "decimal.ROUND_HALF_EVEN" }

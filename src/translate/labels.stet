@@ -47,7 +47,7 @@ fn Translator.entry_label(edit self, label: Label, key: Binding, value: Binding)
   :scalar(:words(words)) = key else return inner
   remarks = if label.own().meaning == label.meaning { inner.own().meaning } else { label.meaning }
   name = label.keyed(label.name, words)
-  if value is not :scalar(_) { @entry_names.get_or_insert(words, Set()).add(name) }
+  if @shape_of(value) is none { @entry_names.get_or_insert(words, Set()).add(name) }
   Label { ..inner, name, meaning: remarks }
 }
 

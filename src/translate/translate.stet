@@ -65,7 +65,7 @@ type Translator {
   visits: List<Visit> = [],
   searches: Map<GeneratorId, Aggregate> = Map(),
   drawn_on: Set<Text> = Set(),
-  // The names of the entries that are more than a figure, such as lists, by their keys.
+  // The names of the entries that are lists or dictionaries, by their keys.
   entry_names: Map<Text, Set<Text>> = Map(),
   merges: Merges = Merges {},
   used: Map<Int, Function> = Map(),  // The functions that have been followed, by line.
