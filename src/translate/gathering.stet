@@ -138,7 +138,7 @@ fn Translator.size(edit self, list: Binding) -> Expr {
   if list is :items(items) { return whole(items.size) }
   series = @as_series(list)
   if series.filter == :truth(true) { return @length(series.count) }
-  outside = if @has_rearranged { @narrow_scope(series) } else { copy @place.flow }
+  outside = if @follows_places { @narrow_scope(series) } else { copy @place.flow }
   size = @gathered(:total, :series(Series { ..series, item: :scalar(whole(1)) }))
   @place.flow = outside
   size
@@ -182,7 +182,7 @@ fn Translator.zipped(edit self, codes: [Code], is_strict: Bool) -> Binding {
   filter = lists[0].filter
   are_whole = lists.all(list => list.filter == :truth(true) and list.rank is none)
   if not are_whole and not lists.all(list => list.is_in_step_with(lists[0])) {
-    if not @has_rearranged {
+    if not @follows_places {
       fail @unsupported("pairing lists that were filtered differently")
     }
 

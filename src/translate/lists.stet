@@ -214,7 +214,7 @@ fn Translator.for_each_item(
 fn Translator.subscript(edit self, container: Binding, key: Binding) -> Binding {
   if @is_dictionary(container) { return @lookup(container, key) }
   var offset = @as_number(key)
-  if @has_rearranged { offset = @counted(offset) }
+  if @follows_places { offset = @counted(offset) }
   literal = offset.to_int()
   if literal is some(at) and @parts_of(container) is some(items) {
     return items.get(if at < 0 { at + items.size } else { at })
@@ -222,7 +222,7 @@ fn Translator.subscript(edit self, container: Binding, key: Binding) -> Binding 
   }
 
   series = @as_series(container)
-  if @has_rearranged and container is not :given(_, _) {
+  if @follows_places and container is not :given(_, _) {
     return series.at(@position_in(series, offset)).item
   }
 
@@ -237,7 +237,7 @@ fn Translator.subscript(edit self, container: Binding, key: Binding) -> Binding 
   if container is :given(_, _) {
     is_from_start = position is :index(_) | :add(:index(_), :number(_))
       or position == series.count
-      or (@has_rearranged and @limit(position) is not none)
+      or (@follows_places and @limit(position) is not none)
     if literal is none and not is_from_start {
       @exclude(:compare(:less, offset, whole(0)), "the code would count from the end of a list")
     }
@@ -256,7 +256,7 @@ fn Translator.subscript(edit self, container: Binding, key: Binding) -> Binding 
 fn Translator.parts_of(edit self, list: Binding) -> List<Binding>? {
   if list is :items(items) { return items }
   :given(path, _) = list else return none
-  if not @has_rearranged { return none }
+  if not @follows_places { return none }
 
   size = @example.size(path)
   shapes = List.filled_by(size, at => @example.shape(copy path + [Move.member(at, size)]))

@@ -14,7 +14,7 @@ fn Translator.with_places_if_needed<T>(
       module: @module,
       function: @function,
       example: @example,
-      has_rearranged: true,
+      follows_places: true,
       has_filtered_position: @has_filtered_position,
     }
 
@@ -32,7 +32,7 @@ fn Translator.place_in(edit self, series: Series) -> Expr {
   if series.place is some(place) { return place }
   if series.rank is none and series.filter == :truth(true) { return :index(series.hole) }
   if series.filter != :truth(true) { @has_filtered_position = true }
-  if not @has_rearranged { fail @unsupported("a position in a list that was filtered") }
+  if not @follows_places { fail @unsupported("a position in a list that was filtered") }
 
   outside = @narrow_scope(series)
   (visitor, here) = @enter_series(series)

@@ -129,7 +129,7 @@ fn Translator.unpacked(edit self, value: Binding, size: Int) -> List<Binding> {
     :built(_, list) => @unpacked(list, size)
     :given(path, subscripts) if @example.shape(path) == :list =>
       List.filled_by(size, at => @input(copy path + [Move.member(at, size)], subscripts))
-    :series(series) if @has_rearranged => @by_place(series, size)
+    :series(series) if @follows_places => @by_place(series, size)
     :unavailable(reason) => fail @problem(reason)
     else => fail @problem("this can't be unpacked into {size} values")
   }

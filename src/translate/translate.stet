@@ -57,7 +57,7 @@ type Translator {
   passes: Map<Serials, Pass> = Map(),  // For the lists that the loops around here change.
   // Items are only looked for by their places once the code has ordered, sliced or changed a list,
   // or throughout if it takes a position in a filtered one.
-  has_rearranged: Bool = false,
+  follows_places: Bool = false,
   has_filtered_position: Bool = false,
   stops: List<Stop> = [],
   checks: List<Stop> = [],  // The same stops, with the generators that they are in.
