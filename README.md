@@ -44,6 +44,7 @@ for a wrong option or a file that can't be read.
   `math.floor`, `math.ceil`, `math.prod`, `Fraction`, and `Decimal` with `quantize`.
 - `sorted`, `.sort()`, and `max` and `min` with a `key`. Each is a formula `rank[i]`, and members keep their
   positions.
+- A position in a filtered list, as in `paying[0]` or `enumerate(paying)`.
 - The slices `[:k]` and `[k:]`, and the copies `list(x)`, `dict(x)`, `x.copy()` and `x[:]`.
 - Changing an item of a list or a dictionary that the function built and that has no second name, alone or
   in a loop that reaches each item once at most. [examples/last_sen](examples/last_sen) has sheets for the
@@ -79,7 +80,8 @@ absorbed, cancelling a fraction leaves no remainder, and no figure is too long t
 
 **Only tested:** that the formulas say what the code does, and so that each sen goes to the member whom
 the code would give it to; that other code is refused, that the code is never run, that a default
-gives the same method as the example does, and the glossary, with every comment being on the sheet.
+gives the same method as the example does, and the glossary, with every comment being on the sheet and
+no value being wrongly said not to affect the result.
 
 test/against_python.py makes random calculations, half of them on records, dictionaries, texts and
 `Decimal`. It reads each printed sheet back, with its lines both whole and broken, and takes each
@@ -89,7 +91,12 @@ value that the sheet says has no effect is changed, and Python has to get the sa
 
 test/last_sen.py makes random calculations that order, slice and change lists, on small whole figures so
 that ties are common. Their formulas have to agree with Python on the example and on eight other inputs,
-and each ordering's worked places have to run from 1, with the right keys and ties.
+and each ordering's worked places have to run from 1, with the right keys and ties. A value that
+is said to have no effect is changed here as well.
+
+test/without_effect.py changes such values too, in each kind of loop over a written table and each way of
+counting a dictionary's entry. A value that has no effect has to be listed, and a loop's item has to be in
+neither of the glossary's lists.
 
 test/changed_names.py and test/hidden_rules.py run files in which other code may change a constant or
 a field. There has to be a sheet just when it doesn't. test/precision.py does the same for files that
