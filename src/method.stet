@@ -25,7 +25,7 @@ pub data Method {
   searches: Map<GeneratorId, Aggregate>,  // These only ask a generator for items until one decides.
   // The values that the formulas may draw on without their symbols, as they do on a list's length.
   drawn_on: Set<Text>,
-  // Steps that only merge a variable's values. That one is unused says nothing about those.
+  // The steps that the glossary doesn't list if they're unused, as they only merge other values.
   unlisted: Set<StepId>,
 }
 

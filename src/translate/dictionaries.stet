@@ -137,8 +137,8 @@ fn Translator.has_key(edit self, dictionary: Binding, key: Binding) -> Expr {
   @contains(keys, key)
 }
 
-// A list that is handed out may count without its symbols, as a variable's does. It has a
-// name for each variable that the dictionary has been in.
+// A list that is handed out may count without its symbols, as a variable's does. It has a name for
+// each variable that the dictionary has been in.
 fn Translator.draw_on_entries(edit self, pairs: Binding) {
   :items(entries) = pairs else return
   for entry in entries {

@@ -32,6 +32,8 @@ fn Translator.place_in(edit self, series: Series) -> Expr {
   if series.place is some(place) { return place }
   if series.rank is none and series.filter == :truth(true) { return :index(series.hole) }
   if series.filter != :truth(true) { @has_filtered_position = true }
+
+  // This ends the first try.
   if not @follows_places { fail @unsupported("a position in a list that was filtered") }
 
   outside = @narrow_scope(series)
