@@ -1,15 +1,16 @@
 # Notes
 
 ## Open questions about the spec
-- Should an unused value be listed if a loop's item has the same name? After an unused `bonus = 0` and then
-  `for least, bonus in BANDS`, the first `bonus` is listed with its own line, as it really has no effect.
-- Should unpacking a list that isn't filtered, as in `a, b = [x * 2 for x in xs]`, always be followed? And
-  `row[1]` in a row that has both texts and numbers? Both are only followed from the code's first ordering,
-  slice or change on, or if it takes a position in a filtered list anywhere. Otherwise they're refused.
+- Should `--rename` be able to give two values one symbol? The ticket doesn't list that as a mistake, but
+  rule 2 forbids it, so it's refused. So is a NEW that would be read as one of the sheet's own words.
+- Should a NEW be refused if only its capitals set it apart from another symbol, as `N` beside `n`? It stands
+  as it's typed, though the code's own names would be numbered.
+- Should the glossary mention a default that is worked out by unpacking a list, if the example gives that
+  parameter? It doesn't, as sheets that were already made have to stay as they are.
 
 ## Rules that must always hold
 1. A bracket is dropped only where the formula means the same without it.
-2. Two different values never share a symbol, even when the code reuses a variable.
+2. Two different values never share a symbol, even when the code reuses a variable or a symbol is renamed.
 3. Every figure in the worked example follows exactly from the formula above it. Rounding for display
    is marked, and never feeds another figure.
 4. The sheet says what the code does. Code that can't be put as formulas is refused, with its line,
@@ -21,6 +22,7 @@
 9. The sheet gives each sen to the member whom the code would, on exact figures, ties included.
 10. An ordering's places run from 1 with none missed or repeated, and agree with its keys.
 11. The sheet never says that a value doesn't affect the result if changing it could change the result.
+12. Renaming changes no figure and no result.
 
 ## Other rules that a user would notice
 - The worked example's figures come from a JSON file that is given beside the code.
@@ -36,7 +38,8 @@
   numbers or stack a fraction in a fraction. The sheet lists the names that were absorbed or unused.
 - A name that a loop gives to the items of a written list or table is in neither of those lists, unless it's
   used after the loop. Then it keeps its formula. If only unused values need that, it's listed as unused,
-  provided that the loop itself doesn't read it.
+  provided that the loop itself doesn't read it. An unused `bonus = 0` is listed even if a later loop's
+  item has that name.
 - A list that the code reads, even as a dictionary's entry, is never listed as unused, as its length may count.
   Nor is the unit of a `quantize`, or a value that a parameter's default is worked out from.
 - A value that can only stop the code with an error, as the `b` of an unused `a / b` can, is listed as unused.
@@ -59,7 +62,19 @@
   lines below it have a comment of their own that is lined up with it.
 - A note to a tool is a comment that starts with `noqa`, `type:`, `pragma:`, `pylint:`, `fmt:` or the
   like. It's left out, and so is a comment with no letter or digit.
-- Symbols are the code's names. Names that differ only in capitals are numbered too.
+- Symbols are the code's names, unless they're renamed. The code's names that differ only in capitals are
+  numbered too.
+- `--rename OLD=NEW` puts NEW, just as it's typed, wherever the glossary's symbol OLD stood. No other symbol
+  changes, and all renames are made at once, so two symbols can be swapped. The glossary is in order of the
+  new names, and a renamed entry ends with "Renamed from OLD."
+- What quotes the code is never renamed: comments, messages, the names after "Input:", the glossary's two
+  lists of values, and a result's key, which is shown just where it would be without the option. Nor is
+  "How to read this sheet".
+- NEW starts with a letter, and has only letters, digits and underscores. They may be of any script, with
+  their accents and vowel signs, but each has to be visible.
+- A rename is refused, with exit code 2, if it has no `=`, if OLD isn't a symbol or is given twice, or if NEW
+  isn't such a name. So is one whose NEW would be another value's symbol too, however its accents are typed,
+  or is `and`, `or`, `not`, `if`, `otherwise`, `yes`, `no` or a function that the sheet explains.
 - In a text, a character that can't be seen is written by its number, as in `"gold\u{200b}"`.
 - The example decides whether an input is a number, a text, a list or a record, so each list that the
   result depends on needs at least one item. An entry that is read by `get` may be left out.
@@ -113,6 +128,10 @@
 - `max` or `min` with a `key` lists an empty list as giving no result, unless that's a whole input.
 - A position in a filtered list is always followed, whether the code indexes the list, numbers it by
   `enumerate`, pairs it by `zip` or unpacks it. `place[i]` counts the items that the filter keeps.
+- Unpacking a list that the code built, and `row[1]` in an input's row of texts and numbers, are always
+  followed. Each part of such a row has its own symbol, such as `rows_2[i]`. The row stays one list, as in
+  `rows[i; 1]`, if the example only needs parts of the first one's kind, no other kind is tested by its
+  truth alone, and nothing has yet been ordered, sliced or changed.
 - A written list that has been sorted can still be left by `break` or `return`.
 - The slices `[:k]`, `[k:]` and `[:]` are followed, and `k` may be past the end. A negative `k` is listed
   as not covered unless it's written out, and an example whose `k` isn't whole is refused.
