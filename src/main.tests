@@ -397,3 +397,13 @@ test "the sheet for a position in a filtered list" with scenarios {
       == CommandResult { stdout: first_paying_sheet.utf8_lossy() }
   })
 }
+
+const parts = embed "../examples/parts/"
+
+test "the sheets for lists that are taken apart" with scenarios {
+  name = "unpacked"
+  scenarios.run(main, autostart: false, files: parts, () => {
+    (_, sheet) = parts.first_where(((file, _)) => file == "{name}.txt") else panic("it's there")
+    expect run_command("{name}.py {name}.json") == CommandResult { stdout: sheet.utf8_lossy() }
+  })
+}

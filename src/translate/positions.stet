@@ -2,11 +2,13 @@
 // filtered or ordered, an item's place isn't its position, which never changes.
 part of translate
 
-// Runs a translator that has done nothing yet. Code that takes a position in a filtered list needs
-// places from its first line, so that its formulas don't depend on where it first takes one.
-// Without them it may be refused even before that line, so any refusal gets a second try.
+// Runs a translator that has done nothing yet. Code that takes a position in a filtered list, or
+// takes a list apart, needs places from its first line, so that its formulas don't depend on where
+// it first does so. Without them it may be refused even before that line, so any refusal gets a
+// second try.
 fn Translator.with_places_if_needed<T>(
   edit self,
+  follows_parts: Bool,
   run: fn(edit Translator) -> T fails Problem,
 ) -> T {
   run(edit self) catch Problem(refusal) {
@@ -16,15 +18,20 @@ fn Translator.with_places_if_needed<T>(
       example: @example,
       follows_places: true,
       has_filtered_position: @has_filtered_position,
+      takes_list_apart: @takes_list_apart,
     }
 
     result = run(edit self) catch Problem(other) {
-      fail if @has_filtered_position { other } else { refusal }
+      fail if @needs_places(follows_parts) { other } else { refusal }
     }
 
-    if not @has_filtered_position { fail refusal }
+    if not @needs_places(follows_parts) { fail refusal }
     result
   }
+}
+
+fn Translator.needs_places(self, follows_parts: Bool) -> Bool {
+  @has_filtered_position or (follows_parts and @takes_list_apart)
 }
 
 // An item's place in the list that Python has, from 1, as a formula in the series' hole.

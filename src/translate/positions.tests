@@ -52,6 +52,11 @@ test "an item is found by its rank, and only a place that may be missing is list
   expect not method_of(body, lists).contains("doesn't apply")
 }
 
+fn is_same_with_a_slice(body: Str, inputs: Str) -> Bool {
+  sheet_for(with_body("\n{body}", inputs), inputs)
+    == sheet_for(with_body("_ = [][:]\n{body}", inputs), inputs)
+}
+
 const with_rows = `{"xs": [3, 1, 2, 4], "rows": [["Ali", 0], ["Bee", 7]], "k": 2}`
 
 test "a filtered list's positions get the same sheet with an unrelated slice as without one" {
@@ -69,8 +74,7 @@ test "a filtered list's positions get the same sheet with an unrelated slice as 
   )
   body = "ys = [x for x in xs if x > 1]\n{code}"
   expect outcome_of(body, with_rows) == answer
-  expect sheet_for(with_body("\n{body}", with_rows), with_rows)
-    == sheet_for(with_body("_ = [][:]\n{body}", with_rows), with_rows)
+  expect is_same_with_a_slice(body, with_rows)
 }
 
 test "a default can take a position in a filtered list" {
@@ -85,9 +89,30 @@ test "a refusal names its own line, and not that of a position in a filtered lis
   expect outcome_of("while k: k -= 1\n{first}\nreturn y", lists).starts_with("line 2: ")
 }
 
-test "code that takes no position in a filtered list isn't helped by the second try" {
-  expect outcome_of(
-    "a, b, c, d = [x * 2 for x in xs]\n{each("return a", "while a: a -= 1")}",
-    lists,
-  ) == "line 2: this can't be unpacked into 4 values"
+test "a list that the code built is unpacked, with the sheet that an unrelated slice gives it" {
+  (body, answer) = each(
+    ("a, b, c, d = [x * 2 for x in xs]\nreturn a - b", "4"),
+    ("a, b, c, d = (x + k for x in xs)\nreturn d", "5"),
+    ("ys = []\nfor x in xs: ys.append(-x)\na, b, c, d = ys\nreturn c", "−2"),
+    ("a, b = range(k)\nreturn b - a", "1"),
+    ("return [a * b for a, b in [[x + j for j in range(k)] for x in xs]]", "12 2 6 12"),
+    ("ys = [x + 1 for x in xs]\nt = ys[k]\na, b, c, d = ys\nreturn t + a", "7"),
+  )
+  expect outcome_of(body, lists) == answer
+  expect is_same_with_a_slice(body, lists)
+}
+
+test "code that unpacks a list is refused for its own fault" {
+  expect outcome_of("a, b, c, d = [x * 2 for x in xs]\nwhile a: a -= 1", lists)
+    .starts_with("line 3: ")
+  expect outcome_of("a, b = [x * 2 for x in xs]\nreturn a", lists)
+    == "line 2: with the example's figures, the code stops here: the list has too many items or too few"
+}
+
+test "a default that unpacks a list is an input, and is only mentioned if it's left out" {
+  code = "LOW, HIGH = [r * 3 for r in range(2)]\ndef f(a, rate=HIGH): return a * rate"
+  (left_out, given) = (sheet_for(code, `{"a": 2}`), sheet_for(code, `{"a": 2, "rate": 3}`))
+  expect left_out.contains("f = 2 × 3 = 6\n")
+  expect left_out
+    == given.replace("Input: rate.", "Input: rate. If it isn't given, the code uses 3.")
 }

@@ -124,6 +124,7 @@ fn Translator.bind(edit self, target: Code, value: Binding) {
 }
 
 fn Translator.unpacked(edit self, value: Binding, size: Int) -> List<Binding> {
+  if value is :series(_) { @takes_list_apart = true }
   match value {
     :items(items) if items.size == size => items
     :built(_, list) => @unpacked(list, size)

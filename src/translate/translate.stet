@@ -56,9 +56,10 @@ type Translator {
   shared: Set<Int> = Set(),            // The lists that something other than a variable may hold.
   passes: Map<Serials, Pass> = Map(),  // For the lists that the loops around here change.
   // Items are only looked for by their places once the code has ordered, sliced or changed a list,
-  // or throughout if it takes a position in a filtered one.
+  // or throughout if it takes a position in a filtered one or takes one apart.
   follows_places: Bool = false,
   has_filtered_position: Bool = false,
+  takes_list_apart: Bool = false,
   stops: List<Stop> = [],
   checks: List<Stop> = [],  // The same stops, with the generators that they are in.
   obvious_stops: List<Stop> = [],
@@ -87,7 +88,7 @@ type Place {
 
 pub fn translate(module: Module, function: Function, example: Example) -> Method {
   var translator = Translator { module, function, example }
-  translator.with_places_if_needed((edit fresh) => fresh.translated(function))
+  translator.with_places_if_needed(follows_parts: true, (edit fresh) => fresh.translated(function))
 }
 
 fn Translator.translated(edit self, function: Function) -> Method {

@@ -1,0 +1,1 @@
+{"paid": [7, 3]}

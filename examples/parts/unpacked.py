@@ -1,0 +1,4 @@
+def gap(paid):
+
+    first, second = [p * 2 for p in paid]
+    return first - second
