@@ -401,7 +401,7 @@ test "the sheet for a position in a filtered list" with scenarios {
 const parts = embed "../examples/parts/"
 
 test "the sheets for lists that are taken apart" with scenarios {
-  name = "unpacked"
+  name = each("unpacked", "mixed_row")
   scenarios.run(main, autostart: false, files: parts, () => {
     (_, sheet) = parts.first_where(((file, _)) => file == "{name}.txt") else panic("it's there")
     expect run_command("{name}.py {name}.json") == CommandResult { stdout: sheet.utf8_lossy() }

@@ -221,6 +221,7 @@ fn Translator.subscript(edit self, container: Binding, key: Binding) -> Binding 
       else fail @problem("the list has no item {at}")
   }
 
+  if literal is some(at) and not @follows_places { @note_if_misread(container, at) }
   series = @as_series(container)
   if @follows_places and container is not :given(_, _) {
     return series.at(@position_in(series, offset)).item
@@ -260,7 +261,28 @@ fn Translator.parts_of(edit self, list: Binding) -> List<Binding>? {
 
   size = @example.size(path)
   shapes = List.filled_by(size, at => @example.shape(copy path + [Move.member(at, size)]))
-  if shapes.all(shape => shape == shapes[0]) { none } else { @unpacked(list, size) }
+  if shapes.all(shape => shape == shapes[0]) { return none }
+  @takes_list_apart = true
+  @unpacked(list, size)
+}
+
+fn Translator.note_if_misread(edit self, list: Binding, offset: Int) {
+  :given(path, _) = list else return
+  at = if offset < 0 { offset + @example.size(path) } else { offset }
+  shape = @example.shape(path + [Move.member(at, 0)]) else return
+  if shape == @example.shape(path + [Move.item]) { return }
+  @misread_rows.add(path)
+  @takes_list_apart = true
+}
+
+// Whether a value is a later part of a row that was misread, or another name for one.
+fn Translator.may_be_misread(self, value: Expr) -> Bool {
+  :value(id, subscripts) = value else return false
+  match (@steps.get(id) else return false).formula {
+    :plain(other) => @may_be_misread(other)
+    :input(path) => @misread_rows.has(path[..path.size - 1]) and subscripts.last() != whole(1)
+    else => false
+  }
 }
 
 fn Translator.runs_through(self, position: Expr, count: Expr) -> Bool {

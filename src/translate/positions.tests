@@ -116,3 +116,39 @@ test "a default that unpacks a list is an input, and is only mentioned if it's l
   expect left_out
     == given.replace("Input: rate.", "Input: rate. If it isn't given, the code uses 3.")
 }
+
+const mixed = `{"rows": [["Ali", 300], ["Bee", 0]], "turned": [[5, "Ali"], [7, ""]], "k": 0}`
+
+test "a row of texts and numbers is read by part, with the sheet that an unrelated slice gives it" {
+  (body, answer) = each(
+    ("return sum(row[1] for row in rows)", "300"),
+    ("return sum(row[0] for row in turned if row[1] == 'Ali')", "5"),
+    ("a, b = [row[1] for row in rows]\nreturn a - b", "300"),
+    ("t = sum(row[1] for row in rows)\nreturn t, sorted(row[0] for row in turned)", "300 5 7"),
+    // In these, only working the example shows that a part isn't of the first one's kind.
+    ("return [row[1] for row in rows]", "300 0"),
+    ("return rows[0][-1]", "300"),
+    ("return \{row[1]: row[0] for row in turned}", `"Ali" 5 "" 7`),
+    // This example never gets to these tests, but the formulas have to be right for one that does.
+    ("return [row[0] for row in rows if not k or row[1]]", `"Ali" "Bee"`),
+    ("return 1 if k and turned[0][-1] else 2", "2"),
+    ("t = 0\nfor row in rows:\n if k:\n  paid = row[1]\n  if paid: t += 1\nreturn t", "0"),
+  )
+  expect outcome_of(body, mixed) == answer
+  expect is_same_with_a_slice(body, mixed)
+}
+
+test "a row stays one list if the example only needs parts of the first one's kind" {
+  (body, formula) = each(
+    ("return [row[0] for row in rows if row[0]]", `rows[i; 1] ≠ ""`),
+    ("return sum(row[0] for row in turned)", "turned[i; 1]"),
+    ("return turned[0][1] if k else turned[0][0]", "turned[1; 2]"),
+  )
+  expect method_of(body, mixed).contains(formula)
+}
+
+test "code that reads a row by part is refused for its own fault" {
+  expect outcome_of("return [1 / row[1] for row in rows]", mixed)
+    == "line 2: with the example's figures, this divides by zero"
+  expect outcome_of("t = rows[0][1] + 1\nwhile t: t -= 1", mixed).starts_with("line 3: ")
+}

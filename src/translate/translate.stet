@@ -60,6 +60,9 @@ type Translator {
   follows_places: Bool = false,
   has_filtered_position: Bool = false,
   takes_list_apart: Bool = false,
+  // Without places, each part of a row is taken to be of the first one's kind. These are the rows
+  // in which the code reads one that isn't.
+  misread_rows: Set<List<Move>> = Set(),
   stops: List<Stop> = [],
   checks: List<Stop> = [],  // The same stops, with the generators that they are in.
   obvious_stops: List<Stop> = [],
@@ -99,7 +102,11 @@ fn Translator.translated(edit self, function: Function) -> Method {
   @place.flow = Flow {}
   outputs = @outputs(function.name, @place.comment, bare(result))
   if outputs.is_empty() { fail @problem("{function.name} returns no values") }
-  @finished(outputs)
+  finished = @finished(outputs)
+
+  // This ends the first try, if the example needs a part that was misread.
+  if not @misread_rows.is_empty() { _ = work.work(finished, @example) }
+  finished
 }
 
 fn Translator.finished(self, outputs: [Output]) -> Method {

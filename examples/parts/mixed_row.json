@@ -1,0 +1,1 @@
+{"rows": [["Ali", 300], ["Devi", 150.5]]}
