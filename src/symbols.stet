@@ -2,6 +2,7 @@
 // be.
 import unicode
 import ./expression { Function, IndexId, StepId }
+import ./renames { BadRename, Renames }
 
 pub type Owner = step(StepId) | index(IndexId)
 
@@ -50,6 +51,44 @@ fn Symbols.add(edit self, owner: Owner, word: Str, number: Int) {
 }
 
 pub fn Symbols.of(self, owner: Owner) -> Text { @by_owner[owner] }
+
+// Makes all of the renames at once. `functions` are those that the sheet explains.
+pub fn Symbols.renamed(self, renames: Renames, functions: [Function]) -> Symbols {
+  // Each value has the name that was asked for, or else keeps its symbol.
+  claim if succeeds {
+    every owner, symbol in @by_owner {
+      result.by_owner.get(owner) == (renames.get(symbol) else symbol)
+    }
+  }
+
+  @check(renames, functions)
+  var symbols = Symbols { by_owner: Map(), taken: Set() }, spellings = Set<Text>()
+  for owner, symbol in @by_owner {
+    name = renames.get(symbol) else symbol
+
+    // An accented letter looks the same whether it's typed as one character or two.
+    if symbols.taken.has(name) or not spellings.add(unicode.nfc(name)) {
+      fail BadRename { message: "\"{name}\" would stand for two different values" }
+    }
+
+    symbols.taken.add(name)
+    symbols.by_owner[owner] = name
+  }
+
+  symbols
+}
+
+fn Symbols.check(self, renames: Renames, functions: [Function]) {
+  for symbol, name in renames {
+    if not @taken.has(symbol) {
+      fail BadRename { message: "\"{symbol}\" isn't a symbol in the glossary" }
+    }
+
+    if keywords.has(name) or functions.any(function => function.name == name) {
+      fail BadRename { message: "\"{name}\" is one of the sheet's own words" }
+    }
+  }
+}
 
 pub proof fn are_never_shared(symbols: Symbols, first: Owner, second: Owner) {
   require symbols.by_owner.has(first) and symbols.by_owner.has(second) and first != second
