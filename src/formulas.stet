@@ -4,10 +4,11 @@ import unicode
 import unicode/wrapping
 import ./block { Block, beside, text }
 import ./brackets
-import ./expression { Expr, IndexId, StepId }
+import ./expression { Expr, Function, IndexId, StepId }
 import ./figures
 import ./method { Aggregate, Case, Clause, Method, Output, Ranking, Step, Stop }
-import ./symbols
+import ./renames { Renames }
+import ./symbols { Owner }
 import ./typeset { Style }
 
 pub data Layout {
@@ -15,6 +16,7 @@ pub data Layout {
   width: Int,
   counts: Map<IndexId, Expr>,
   numbers: Map<StepId, Int>,  // Every step but an input has one.
+  renamed_from: Map<Owner, Text> = Map(),
 }
 
 pub fn Layout.new(method: Method, width: Int, places: figures.Places) -> Layout {
@@ -29,6 +31,14 @@ pub fn Layout.new(method: Method, width: Int, places: figures.Places) -> Layout 
     width,
     counts: method.counts,
     numbers,
+  }
+}
+
+pub fn Layout.renamed(self, renames: Renames, functions: [Function]) -> Layout {
+  Layout {
+    ..self,
+    style: Style { ..@style, symbols: @style.symbols.renamed(renames, functions) },
+    renamed_from: @style.symbols.by_owner.filter((_, symbol) => renames.has(symbol)),
   }
 }
 
@@ -135,7 +145,10 @@ pub fn Layout.letter(self, index: IndexId) -> Text { @style.symbols.of(:index(in
 
 pub fn Layout.output(self, output: Output) -> Block {
   var symbol = @style.row(output.value)
-  is_named = output.keys is [key] and key == symbol.lines[0].cut('[').0
+
+  // A key is one of the code's words, so it's compared with the symbol that the code gave.
+  former = if output.value is :value(id, _) { @renamed_from.get(:step(id)) } else { none }
+  is_named = output.keys is [key] and key == (former else symbol.lines[0].cut('[').0)
   if not output.keys.is_empty() and not is_named {
     keys = output.keys.map(each => typeset.quoted(each)).join(", then ")
     symbol = beside([symbol, text(", under {keys}")])

@@ -5,6 +5,7 @@ import ./expression { Expr, Function, StepId }
 import ./formulas { Layout }
 import ./meaning { Meaning }
 import ./method { Gather, Method, Step }
+import ./symbols { Owner }
 
 // Stands in for two spaces in a quoted text, which wrapping would make into one.
 const kept_spaces = "\u{e000}\u{e000}"
@@ -12,11 +13,13 @@ const kept_spaces = "\u{e000}\u{e000}"
 // The symbols in alphabetical order, each with its meaning and where it comes from.
 pub fn symbols(method: Method, layout: Layout) -> Text {
   var entries = method.steps.map((id, step) => {
-    (layout.symbol(id, step).lines[0], explanation(id, step, layout))
+    words = explanation(id, step, layout) + former_name(:step(id), layout)
+    (layout.symbol(id, step).lines[0], words)
   })
 
   for index, count in method.counts {
-    entries.push((layout.letter(index), counter(count, method, layout)))
+    words = counter(count, method, layout) + former_name(:index(index), layout)
+    entries.push((layout.letter(index), words))
   }
 
   entries.sort_by(((symbol, _)) => unicode.name_key(symbol))
@@ -61,6 +64,10 @@ fn counter(count: Expr, method: Method, layout: Layout) -> Text {
   }
 
   "A counter{range}."
+}
+
+fn former_name(owner: Owner, layout: Layout) -> Text {
+  if layout.renamed_from.get(owner) is some(symbol) { " Renamed from {symbol}." } else { "" }
 }
 
 // What the comments say about a step, and about each of its cases.
@@ -119,7 +126,14 @@ const on_places = """
   The program's limited digits may settle a tie another way.
   """
 
-pub fn notation(method: Method, layout: Layout) -> List<Text> {
+fn gathers(method: Method) -> List<Gather> {
+  Gather.all.filter(gather => {
+    method.steps.any((_, step) => step.formula is :over(aggregate) and aggregate.gather == gather)
+  })
+}
+
+// The functions that a sheet uses, and so explains.
+pub fn functions(method: Method) -> List<Function> {
   var used = Set<Function>()
   for expr in method.expressions() {
     expr.each_part(part => {
@@ -127,19 +141,19 @@ pub fn notation(method: Method, layout: Layout) -> List<Text> {
     })
   }
 
+  // The worked example writes these two out.
+  if gathers(method).has(:smallest) { used.add(:min) }
+  if gathers(method).has(:largest) { used.add(:max) }
+  Function.all.filter(function => used.has(function))
+}
+
+pub fn notation(method: Method, layout: Layout) -> List<Text> {
   var paragraphs: List<Text> = [layout.prose(on_symbols), layout.prose(on_figures)]
   if not method.counts.is_empty() { paragraphs.push(layout.prose(on_lists)) }
-  gathers = Gather.all.filter(gather => {
-    method.steps.any((_, step) => step.formula is :over(aggregate) and aggregate.gather == gather)
-  })
-
-  // The worked example writes these two out.
-  if gathers.has(:smallest) { used.add(:min) }
-  if gathers.has(:largest) { used.add(:max) }
 
   has_places = method.steps.any((_, step) => step.formula is :ranked(_))
-  meanings = gathers.map(gather => gather.meaning)
+  meanings = gathers(method).map(gather => gather.meaning)
     + [if has_places { on_places } else { "" }]
-    + Function.all.filter(function => used.has(function)).map(function => function.meaning)
+    + functions(method).map(function => function.meaning)
   paragraphs + meanings.filter(words => not words.is_empty()).map(words => layout.prose(words))
 }

@@ -8,6 +8,7 @@ import ./example
 import ./figures
 import ./problem { Problem }
 import ./python { Function, Module, Python }
+import ./renames { BadRename }
 import ./sheet
 import ./translate/translate
 
@@ -19,12 +20,13 @@ data Options {
   function: Text?,             // the function to review, if the file has several
   width: Width = 80,           // where long lines are broken
   places: figures.Places = 4,  // how many decimal places of a figure to display
+  renames: List<Text>,         // print the glossary's symbol OLD as NEW
 }
 
 type Width = Int where 40 <= it <= 10_000
 
 Options is cli.Cli {
-  code as "CODE", example as "EXAMPLE", function as "--function NAME"
+  code as "CODE", example as "EXAMPLE", function as "--function NAME", renames as "--rename OLD=NEW"
 }
 
 // With no name, that's the one function that the others are there for.
@@ -58,12 +60,19 @@ fn chosen_function(module: Module, name: Text?) -> Function {
 }
 
 fn run(options: Options) {
+  new_names = renames.parse(options.renames)
   module = Python.parse(io.read(options.code.path()))
   inputs = example.parse(io.read(options.example.path()))
   method = translate.translate(module, chosen_function(module, options.function), inputs)
 
   file_name = options.code.text()
-  settings = sheet.Settings { file_name, width: options.width, places: options.places }
+  settings = sheet.Settings {
+    file_name,
+    width: options.width,
+    places: options.places,
+    renames: new_names,
+  }
+
   io.write_stdout(sheet.sheet(method, inputs, settings))
 }
 
@@ -76,6 +85,7 @@ fn main() -> u8 {
         message = "{options.code.text()}{line}: {problem.message}"
         io.report(1, "review-sheet: {system.unquoted_line(message)}")
       }
+      BadRename(bad) => io.report(2, "review-sheet: --rename: {system.unquoted_line(bad.message)}")
       io.Error(error) => io.report(2, "review-sheet: {error}")
     }
   }

@@ -407,3 +407,76 @@ test "the sheets for lists that are taken apart" with scenarios {
     expect run_command("{name}.py {name}.json") == CommandResult { stdout: sheet.utf8_lossy() }
   })
 }
+
+const renamed = embed "../examples/renamed/"
+
+test "the sheets with the by-laws' names" with scenarios {
+  (name, options) = each(
+    ("share", "--rename w=wajaran --rename paid=caruman --rename pool=dana"),
+    ("left_over", "--rename surplus₂=lebihan_bersih --rename loan=qard"),
+    ("average", "--rename total_paid=jumlah_rm1 --rename i=a --rename n=B"),
+  )
+  scenarios.run(main, autostart: false, files: renamed, () => {
+    (_, sheet) = renamed.first_where(((file, _)) => file == "{name}.txt") else panic("it's there")
+    expect run_command("{name}.py {name}.json {options}")
+      == CommandResult { stdout: sheet.utf8_lossy() }
+  })
+}
+
+test "a wrong rename is named, and there is no sheet" with scenarios {
+  (options, message) = each(
+    ("weight=wajaran", `"weight" isn't a symbol in the glossary`),
+    (
+      "pool=dana-ahli",
+      `"dana-ahli" has to start with a letter, and have only letters, digits and underscores`,
+    ),
+    ("pool=dana --rename pool=tabung", `"pool" is given twice`),
+    ("pool", `"pool" has no =`),
+    ("members=ahli", `"members" isn't a symbol in the glossary`),
+    ("w=total", `"total" would stand for two different values`),
+    ("pool=i", `"i" would stand for two different values`),
+    ("w=dana --rename pool=dana", `"dana" would stand for two different values`),
+    ("i=no", `"no" is one of the sheet's own words`),
+  )
+  scenarios.run(main, autostart: false, files: renamed, () => {
+    expect run_command("share.py share.json --rename {options}")
+      == CommandResult { exit_code: 2, stderr: "review-sheet: --rename: {message}\n" }
+  })
+}
+
+test "a function's name is only refused if the sheet uses that function" with scenarios {
+  with_files("def f(xs):\n return max(xs)", `{"xs": [1, 2]}`, () => {
+    expect run_command("fee.py in.json --rename n=max").exit_code == 2
+    expect run_command("fee.py in.json --rename n=floor").stdout.contains("from 1 to floor.")
+  })
+}
+
+test "what quotes the code isn't renamed" with scenarios {
+  code = """
+    def f(fee, tier):
+        if fee < 0: raise ValueError("fee is negative")
+        idle = fee * 3  # Three times the fee
+        more = fee + 1
+        due = more * 2 if tier == "fee" else fee  # The fee that is due
+        return \{"due": due, "fee": fee, "given": tier}
+    """
+  with_files(code, `{"fee": 5, "tier": "fee"}`, () => {
+    sheet =
+      run_command("fee.py in.json --rename fee=yuran --rename due=idle --rename tier=given").stdout
+    expect sheet.contains("""
+      The result is:
+
+           idle
+           yuran
+           given, under "given"
+
+      The code gives no result, saying "fee is negative", if this holds (line 2):
+
+           yuran < 0
+      """)
+    expect sheet.contains(`if given = "fee"`) and sheet.contains("The fee that is due.")
+    expect sheet.contains("Input: fee. Renamed from fee.\n")
+    expect sheet.contains("     more (line 4)\n")
+    expect sheet.contains("     idle (line 3) Three times the fee.\n")
+  })
+}

@@ -7,10 +7,11 @@ import ./figures
 import ./formulas { Layout }
 import ./glossary
 import ./method { Method, Step }
+import ./renames { Renames }
 import ./work { Worked }
 import ./worked_example
 
-pub data Settings { file_name: Text, width: Int, places: figures.Places }
+pub data Settings { file_name: Text, width: Int, places: figures.Places, renames: Renames = Map() }
 
 pub fn sheet(original: Method, example: Example, settings: Settings) -> Text {
   // The steps as the code has them are worked first, so that a problem is reported at its own line.
@@ -20,6 +21,7 @@ pub fn sheet(original: Method, example: Example, settings: Settings) -> Text {
   if result_figures(worked) != expected { panic("absorbing a value changed a result") }
 
   layout = Layout(method, settings.width, settings.places)
+    .renamed(settings.renames, glossary.functions(method))
 
   var paragraphs: List<Text> = [heading("Calculation review sheet", "=")]
   paragraphs.push(layout.prose("For the function {method.name} in {settings.file_name}."))

@@ -6,7 +6,7 @@ import ./renames { BadRename, Renames }
 
 pub type Owner = step(StepId) | index(IndexId)
 
-pub type Symbols { by_owner: Map<Owner, Text>, taken: Set<Text> }
+pub type Symbols { pub readonly by_owner: Map<Owner, Text>, taken: Set<Text> }
   claim every _, symbol in @by_owner { @taken.has(symbol) }
   // Two different values never share a symbol.
   claim every first, first_symbol in @by_owner {

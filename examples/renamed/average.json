@@ -1,0 +1,1 @@
+{"members": [{"paid": 400}, {"paid": 100}, {"paid": 0}]}

@@ -1,0 +1,1 @@
+{"income": 1000, "costs": 350.5}
