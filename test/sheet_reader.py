@@ -179,7 +179,7 @@ class Sheet:
         assert len(symbols) == len(set(symbols)), "a symbol is in the glossary twice"
         listed = lambda part: re.findall(r"(?m)^ +(\w+) \(line \d+\)", part)
         self.written_in, self.without_effect = map(listed, glossary.partition("affect the")[::2])
-        sources = [re.fullmatch(rf"{HEAD} .*Input: (.*)\.", entry) for entry in entries]
+        sources = [re.fullmatch(rf"{HEAD} .*Input: (.*?)\.(?: Renamed from \S+)?", entry) for entry in entries]
         self.sources = {source[1]: (source[2].split("; ") if source[2] else [], source[3]) for source in sources if source}
 
         explained = [re.fullmatch(r"(\w+)\(.*?\) is (.*)", " ".join(words.split())) for words in notation.split("\n\n")]
