@@ -5,6 +5,8 @@
   rule 2 forbids it, so it's refused. So is a NEW that would be read as one of the sheet's own words.
 - Should a NEW be refused if only its capitals set it apart from another symbol, as `N` beside `n`? It stands
   as it's typed, though the code's own names would be numbered.
+- Should a NEW be refused if one of the glossary's two lists has a value of that name? It's allowed, as
+  those values have no symbol, and are listed by the code's words and line.
 - Should the glossary mention a default that is worked out by unpacking a list, if the example gives that
   parameter? It doesn't, as sheets that were already made have to stay as they are.
 

@@ -30,6 +30,11 @@ be left out.
 | `--function NAME` | The function to review. By default it's the one that no other calls, apart from `main` and tests. |
 | `--width N` | Where long lines are broken (80). A fraction is never broken. |
 | `--places N` | The decimal places that a worked figure is displayed to (4). |
+| `--rename OLD=NEW` | Prints the glossary's symbol OLD, such as `w`, `surplus₂` or `i`, as NEW. It may be given many times. |
+
+NEW starts with a letter, and has only letters, digits and underscores. It can't be the symbol of another
+value, or one of the sheet's own words, such as `yes`. [examples/renamed](examples/renamed) has sheets with
+the by-laws' names, such as the one from `--rename w=wajaran --rename paid=caruman --rename pool=dana`.
 
 It exits with 1 and names the line if the code or the example can't be made into a sheet, and with 2
 for a wrong option or a file that can't be read.
@@ -45,6 +50,7 @@ for a wrong option or a file that can't be read.
 - `sorted`, `.sort()`, and `max` and `min` with a `key`. Each is a formula `rank[i]`, and members keep their
   positions.
 - A position in a filtered list, as in `paying[0]` or `enumerate(paying)`.
+- Unpacking a list, as in `a, b = [x * 2 for x in xs]`, and `row[1]` in a row such as `["Ali", 300]`.
 - The slices `[:k]` and `[k:]`, and the copies `list(x)`, `dict(x)`, `x.copy()` and `x[:]`.
 - Changing an item of a list or a dictionary that the function built and that has no second name, alone or
   in a loop that reaches each item once at most. [examples/last_sen](examples/last_sen) has sheets for the
@@ -61,8 +67,10 @@ early, and roots, whose figures couldn't be exact.
   exponent is only ever on a symbol, a number or a bracket, and `and` never meets `or` without one.
   A function's arguments and a symbol's subscripts each count as a formula of their own. Drawing a
   formula, breaking it over lines, and the brackets just after a ∑ or a step's = are only tested.
-- No two steps or counters are given the same symbol, though letters from different alphabets may look
-  alike. That a reused variable becomes several steps is only tested.
+- No two steps or counters are given the same symbol, with or without `--rename`, though letters from
+  different alphabets may look alike. That a reused variable becomes several steps is only tested.
+- When renames are accepted, each step or counter gets the name that was asked for, or else keeps its
+  symbol. Reading the options, refusing the wrong ones, and printing the names are only tested.
 - The figure that ends a line of the worked example is what that line's figures come to, and on a line
   with only +, −, × and ÷ that is exact. Putting the right figures into the line, deciding its tests,
   and display are only tested.
@@ -80,8 +88,8 @@ absorbed, cancelling a fraction leaves no remainder, and no figure is too long t
 
 **Only tested:** that the formulas say what the code does, and so that each sen goes to the member whom
 the code would give it to; that other code is refused, that the code is never run, that a default
-gives the same method as the example does, and the glossary, with every comment being on the sheet and
-no value being wrongly said not to affect the result.
+gives the same method as the example does, that renaming changes no figure, and the glossary, with every
+comment being on the sheet and no value being wrongly said not to affect the result.
 
 test/against_python.py makes random calculations, half of them on records, dictionaries, texts and
 `Decimal`. It reads each printed sheet back, with its lines both whole and broken, and takes each
@@ -97,6 +105,9 @@ is said to have no effect is changed here as well.
 test/without_effect.py changes such values too, in each kind of loop over a written table and each way of
 counting a dictionary's entry. A value that has no effect has to be listed, and a loop's item has to be in
 neither of the glossary's lists.
+
+test/renaming.py renames the symbols of random calculations. With the old names put back, each sheet has
+to have the same words and figures, and read as it's printed it has to give the same results.
 
 test/changed_names.py and test/hidden_rules.py run files in which other code may change a constant or
 a field. There has to be a sheet just when it doesn't. test/precision.py does the same for files that
