@@ -62,26 +62,26 @@ early, and roots, whose figures couldn't be exact.
 
 ## What's proved, and what isn't
 **Proved**
-- A formula means the same with the brackets that are kept as it does with all of them. That covers
-  +, −, ×, minus signs, fractions, powers, comparisons, `and`, `or` and `not`, in any mixture. An
-  exponent is only ever on a symbol, a number or a bracket, and `and` never meets `or` without one.
-  A function's arguments and a symbol's subscripts each count as a formula of their own. Drawing a
-  formula, breaking it over lines, and the brackets just after a ∑ or a step's = are only tested.
-- No two steps or counters are given the same symbol, with or without `--rename`, though letters from
-  different alphabets may look alike. That a reused variable becomes several steps is only tested.
-- When renames are accepted, each step or counter gets the name that was asked for, or else keeps its
-  symbol. Reading the options, refusing the wrong ones, and printing the names are only tested.
-- The figure that ends a line of the worked example is what that line's figures come to, and on a line
-  with only +, −, × and ÷ that is exact. Putting the right figures into the line, deciding its tests,
-  and display are only tested.
-- When they give an answer, the seven ways of rounding, `floor`, `ceiling`, `whole_part`, `mod`, `abs`,
-  `min` and `max` give the one that their names promise, and a whole power is exact. Passing them a
-  line's figures, and which of them a `quantize` or a `round` in the code stands for, are only tested.
-- When members are put in order, each appears just once, and none has exact keys that put them ahead of
-  the member just before. Which keys and which rule for ties the code stands for, who is filtered out, and
-  numbering that order from 1 are only tested.
+- Dropping brackets never changes what a formula means. That covers +, −, ×, minus signs, fractions,
+  powers, comparisons, `and`, `or` and `not`, in any mixture, and inside a function's arguments or a
+  subscript. An exponent is only ever on a symbol, a number or a bracket, and `and` never meets `or`
+  without a bracket. The brackets just after a ∑ or a formula's own = are only tested.
+- No two entries of the glossary are given the same symbol, with or without `--rename`, though letters
+  from different alphabets may look alike. That different values get different entries, as when the code
+  reuses a variable, is only tested.
+- When renames are accepted, each symbol gets the name that was asked for, and the others stay as they
+  are. Refusing the wrong renames is only tested.
+- A line of the worked example that has only +, −, × and ÷ is worked out exactly.
+- The seven ways of rounding, `floor`, `ceiling`, `whole_part`, `mod`, `abs`, `min` and `max` do what their
+  names say, and a whole power is exact. Working out a whole line that has one of these, or a comparison,
+  is only tested. So is which rounding a `quantize` or a `round` in the code stands for.
+- When members are put in order, each appears just once, and the order agrees with their exact keys.
+  Choosing the keys, the rule for ties and who is left out, and numbering the places, are only tested.
 
-None of these says that a sheet is made. That valid code and examples aren't refused is only tested.
+The proofs cover none of the reading or the printing. Reading the code, the example and the options,
+putting the right figures into a line, rounding for display, and drawing the sheet are only tested. So is
+that valid code gets a sheet at all. [REVIEWS.md](REVIEWS.md) has known cases where a formula doesn't say
+what the code does.
 
 **Checked on every run:** the example has the same results before and after temporary values are
 absorbed, cancelling a fraction leaves no remainder, and no figure is too long to work with.
