@@ -1,5 +1,154 @@
 # Reviews
 
+## 2027-01-09, second review, of commit 9a08670
+
+The code is as the review below found it, so its five bugs are still open, and aren't repeated here.
+
+**Tried,** where that review didn't look: which value a comment ends up describing, how the function is
+chosen, constants and fields that the file itself changes, `Decimal`'s digits, helpers that are given a
+list, long loops, odd numbers, encodings and scripts, the options' limits, and a folder with its own
+`decimal.py` or `ast.py`, which isn't run. Also 126 hand-written calculations, on ten random examples each,
+at several widths and places. The sheets of 116 were read back, and agreed with Python on those and on other
+inputs. Five were refused, and my script couldn't compare the other five's results. Nothing panicked.
+
+### Bugs, worst first
+
+**1. A table that the file changes is shown as it's written, so the formula and the result are wrong.**
+NOTES.md says that such a constant is refused, even if the change is in the `__main__` block.
+
+    RATES = [0.1, 0.2]
+    EXTRA = [0.3]
+    ALL_RATES = RATES
+    ALL_RATES += EXTRA
+    def share(pool):
+        return pool * sum(RATES)
+
+With `{"pool": 1000}` it exits with 0, and says `share = pool × (0.1 + 0.2)`, which is 300. Python gives 600,
+as `+=` changes the list under both names. With `+= [0.3]` it's refused, as it should be.
+
+    BANDS = [[0, 10], [5, 20]]
+    def share(years):
+        return sum(bonus for start, bonus in BANDS if years >= start)
+    if __name__ == "__main__":
+        for i, band in enumerate(BANDS):
+            band[1] *= 2
+        print(share(7))
+
+With `{"years": 7}` the sheet has 30, and the file prints 60. With `for band in BANDS` it's refused.
+
+**2. A field's rule is left out, or taken from another class, though all of it is in the file.** NOTES.md
+says that a field is refused if a constructor caps it, or if it's a property and is defined another way too.
+
+    class Person:
+        def __init__(self, paid):
+            self.paid = paid
+    class Member(Person):
+        def __init__(self, paid):
+            super().__init__(min(paid, 1000))
+    def share(members):
+        return sum(m.paid for m in members)
+
+With `{"members": [{"paid": 5000}]}` the sheet has 5,000 and no cap. Python gives 1,000 for `Member(5000)`.
+The same happens if a dataclass's `__post_init__` calls the file's `cap(self)`, which sets `m.paid`.
+
+    from collections import namedtuple
+    from dataclasses import dataclass
+    Claim = namedtuple("Claim", "amount net")
+    @dataclass
+    class Member:
+        amount: int
+        @property
+        def net(self):
+            return self.amount - 10
+    def share(members, claims):
+        return sum(m.net for m in members) - sum(c.net for c in claims)
+
+With `{"members": [{"amount": 500}], "claims": [{"amount": 200, "net": 50}]}`, the sheet takes 10 off each
+claim's amount, and has 300. Python gives 440.
+
+**3. A sum is described by the comment on the members that it leaves out.**
+
+    def share(members):
+        total = 0
+        for m in members:
+            if m.lapsed:
+                continue  # This money is forfeited to the operator
+            total += m.paid
+        return total
+
+With `{"members": [{"paid": 300, "lapsed": false}, {"paid": 200, "lapsed": true}]}`, the method and the
+glossary describe `total` as "This money is forfeited to the operator." It's the money that isn't. The comment
+should be marked as being about the other case, as it is in a list of cases, or go under "Other comments".
+A comment beside the `if` does the same. With `if m.lapsed:  # Goes to charity` and
+`else:  # Goes back to the members`, each adding to its own total, both totals are described as
+"Goes to charity. Goes back to the members."
+
+**4. The wrong function is reviewed if a variable has the right one's name.**
+
+    def share_2025(pool):
+        share = pool * 0.5
+        return share
+    def share(pool):
+        return pool * 0.9
+
+Neither calls the other, so it should ask for `--function`. With `{"pool": 1000}` it prints last year's rule,
+`share = pool × 0.5`, and only its opening line says that this is `share_2025`. It also goes wrong the other
+way: if `share(members)` calls a helper that has a variable `share`, it exits with 1 and asks for
+`--function`, though README.md says that the default is the function that no other calls.
+
+**5. An input gets the description of another value that has its name.**
+
+    def share(members, claims):
+        """claims: All that the fund paid out this year"""
+        return [m.paid - m.claims - claims / len(members) for m in members]
+
+With `{"members": [{"paid": 300, "claims": 20}], "claims": 50}`, the glossary says that `claims₂[i]`, one
+member's claims, is "All that the fund paid out this year." It does so even if the line is under `Args:`.
+Likewise the input `surplus`, which is before tax, is described as "what is left after tax" if
+`surplus: what is left after tax` is under `Returns:`, or in a comment above `surplus = surplus - tax`.
+Those inputs have no description of their own, and the glossary should say so.
+
+**6. Passing a dictionary or a list that the code built to a helper takes 10 GB for 14,000 members.**
+
+    def net(m, claimed):
+        return m.paid - claimed.get(m.name, 0)
+    def share(members, claims):
+        claimed = {c.who: c.amount for c in claims}
+        return [net(m, claimed) for m in members]
+
+The example has members `{"name": "M0", "paid": 100}`, `M1` and so on, and a claim `{"who": "M0", "amount": 5}`
+for every second one. 5,000 members took 1.3 GB, 10,000 took 5.1 GB, and 14,000 took 10 GB and 15 s. So
+20,000 would need about 20 GB, which I didn't try. With the helper's line written in place, the 14,000 take
+0.5 s and 80 MB. `part(i, weights, total)`, returning `weights[i] / total`, took 1.7 GB for 4,000. Unlike in
+bug 3 below, Python's own work here only grows in step with the members.
+
+**7. Part of a comment is lost.**
+
+    # loan: What is owed to the operator, not
+    #       counting this year's advance
+
+    def share(surplus, loan):
+        return surplus - loan
+
+With `{"surplus": 100, "loan": 50}`, the glossary says "What is owed to the operator, not." The rest is nowhere
+on the sheet. NOTES.md says that a comment goes on while the lines below are lined up with it. Also, with
+`# By-law 12.3` above a statement and `# By-law 12` beside it, the second is on no part of the sheet (rule 8).
+
+### For the owner to decide
+Each was tried.
+- **`Decimal` can pay another sen than the sheet, as floats can.** Three members who paid 100 each share 300 by
+  `(pool * (p / total)).quantize(Decimal("0.01"), ROUND_DOWN)`. The sheet gives each 100, and Python pays 99.99.
+  The only warning is the general one.
+- **`//` on Decimals is only guarded if the file imports decimal.** If they come from the caller, `deficit // n`
+  for −7 and 2 is −4 on the sheet and −3 in Python, and the sheet lists no exception.
+- **A sum takes the name of the first variable that it's given to, even in a branch.** After
+  `if surplus < 0: loan = sum(paid)`, the line `rate = surplus / sum(paid)` is printed as surplus over `loan₁`,
+  with the loan's comment. The figure is right, but it reads as if the rate depended on a loan.
+- **A daily balance is slow to work out exactly.** `profit = balance * 0.0437 / 365`, added on each day with a
+  payment taken off, took 18 s for ten years, and 222 s and 2.5 GB for thirty.
+- **`all(m.paid and m.claims / m.paid < 1 for m in members)` is refused,** with "choice isn't the same kind of
+  value in every case", though README.md lists `all` and `and`, and the code has no `choice`.
+
 ## 2027-01-09, of commit 8203691
 
 **Tried.** 22,000 random calculations, from a generator that isn't the project's, mixing nested lists,
