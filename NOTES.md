@@ -1,14 +1,7 @@
 # Notes
 
 ## Open questions about the spec
-- Should `--rename` be able to give two values one symbol? The ticket doesn't list that as a mistake, but
-  rule 2 forbids it, so it's refused. So is a NEW that would be read as one of the sheet's own words.
-- Should a NEW be refused if only its capitals set it apart from another symbol, as `N` beside `n`? It stands
-  as it's typed, though the code's own names would be numbered.
-- Should a NEW be refused if one of the glossary's two lists has a value of that name? It's allowed, as
-  those values have no symbol, and are listed by the code's words and line.
-- Should the glossary mention a default that is worked out by unpacking a list, if the example gives that
-  parameter? It doesn't, as sheets that were already made have to stay as they are.
+None.
 
 ## Rules that must always hold
 1. A bracket is dropped only where the formula means the same without it.
@@ -77,6 +70,7 @@
 - A rename is refused, with exit code 2, if it has no `=`, if OLD isn't a symbol or is given twice, or if NEW
   isn't such a name. So is one whose NEW would be another value's symbol too, however its accents are typed,
   or is `and`, `or`, `not`, `if`, `otherwise`, `yes`, `no` or a function that the sheet explains.
+  A NEW may differ from another symbol only in its capitals, or be a name in one of the glossary's two lists.
 - In a text, a character that can't be seen is written by its number, as in `"gold\u{200b}"`.
 - The example decides whether an input is a number, a text, a list or a record, so each list that the
   result depends on needs at least one item. An entry that is read by `get` may be left out.

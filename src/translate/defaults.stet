@@ -8,7 +8,7 @@ fn Translator.parameter(edit self, parameter: Parameter) -> Binding {
   is_given = @example.names().has(parameter.name)
 
   // A default that can't be followed is refused below, if it's needed.
-  figure = @single_figure(parameter, is_given) catch Problem(_) { none }
+  figure = @single_figure(parameter) catch Problem(_) { none }
   if not is_given and figure is none and @preset(copy @function, parameter) is some(list) {
     @replaceable.push((parameter.name, parameter.line))
     return list
@@ -20,7 +20,7 @@ fn Translator.parameter(edit self, parameter: Parameter) -> Binding {
 }
 
 // Works a default out as a method of its own, so that it leaves no steps in this one.
-fn Translator.single_figure(edit self, parameter: Parameter, is_given: Bool) -> Expr? {
+fn Translator.single_figure(edit self, parameter: Parameter) -> Expr? {
   if parameter.preset is none { return none }
   var apart = Translator {
     module: copy @module,
@@ -28,12 +28,7 @@ fn Translator.single_figure(edit self, parameter: Parameter, is_given: Bool) -> 
     example: example.empty(),
   }
 
-  // Where the example gives the figure, sheets have never mentioned a default that takes a list
-  // apart, and they have to stay as they were approved.
-  value = try apart.with_places_if_needed(follows_parts: not is_given, (edit fresh) => {
-    fresh.preset(@function, parameter)
-  })
-
+  value = try apart.with_places_if_needed((edit fresh) => fresh.preset(@function, parameter))
   if apart.shape_of(value) is none { return none }
 
   outputs = apart.outputs(parameter.name, Meaning {}, value)

@@ -8,7 +8,6 @@ part of translate
 // second try.
 fn Translator.with_places_if_needed<T>(
   edit self,
-  follows_parts: Bool,
   run: fn(edit Translator) -> T fails Problem,
 ) -> T {
   run(edit self) catch Problem(refusal) {
@@ -22,17 +21,15 @@ fn Translator.with_places_if_needed<T>(
     }
 
     result = run(edit self) catch Problem(other) {
-      fail if @needs_places(follows_parts) { other } else { refusal }
+      fail if @needs_places() { other } else { refusal }
     }
 
-    if not @needs_places(follows_parts) { fail refusal }
+    if not @needs_places() { fail refusal }
     result
   }
 }
 
-fn Translator.needs_places(self, follows_parts: Bool) -> Bool {
-  @has_filtered_position or (follows_parts and @takes_list_apart)
-}
+fn Translator.needs_places(self) -> Bool { @has_filtered_position or @takes_list_apart }
 
 // An item's place in the list that Python has, from 1, as a formula in the series' hole.
 fn Translator.place_in(edit self, series: Series) -> Expr {

@@ -109,12 +109,11 @@ test "code that unpacks a list is refused for its own fault" {
     == "line 2: with the example's figures, the code stops here: the list has too many items or too few"
 }
 
-test "a default that unpacks a list is an input, and is only mentioned if it's left out" {
+test "a default that unpacks a list is mentioned, whether or not the example gives it" {
   code = "LOW, HIGH = [r * 3 for r in range(2)]\ndef f(a, rate=HIGH): return a * rate"
   (left_out, given) = (sheet_for(code, `{"a": 2}`), sheet_for(code, `{"a": 2, "rate": 3}`))
-  expect left_out.contains("f = 2 × 3 = 6\n")
-  expect left_out
-    == given.replace("Input: rate.", "Input: rate. If it isn't given, the code uses 3.")
+  expect left_out.contains("f = 2 × 3 = 6\n") and left_out == given
+  expect given.contains("Input: rate. If it isn't given, the code uses 3.")
 }
 
 const mixed = `{"rows": [["Ali", 300], ["Bee", 0]], "turned": [[5, "Ali"], [7, ""]], "k": 0}`

@@ -91,7 +91,7 @@ type Place {
 
 pub fn translate(module: Module, function: Function, example: Example) -> Method {
   var translator = Translator { module, function, example }
-  translator.with_places_if_needed(follows_parts: true, (edit fresh) => fresh.translated(function))
+  translator.with_places_if_needed((edit fresh) => fresh.translated(function))
 }
 
 fn Translator.translated(edit self, function: Function) -> Method {
