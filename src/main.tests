@@ -401,10 +401,18 @@ test "the sheet for a position in a filtered list" with scenarios {
 const parts = embed "../examples/parts/"
 
 test "the sheets for lists that are taken apart" with scenarios {
-  name = each("unpacked", "mixed_row")
+  name = each("unpacked", "mixed_row", "refunds", "this_year")
   scenarios.run(main, autostart: false, files: parts, () => {
     (_, sheet) = parts.first_where(((file, _)) => file == "{name}.txt") else panic("it's there")
     expect run_command("{name}.py {name}.json") == CommandResult { stdout: sheet.utf8_lossy() }
+  })
+}
+
+test "a slice of a mixed row is refused, though the example doesn't reach it" with scenarios {
+  code = "def share(rows, strict):\n return sum(1 for row in rows if not strict or any(row[1:]))"
+  with_files(code, `{"rows": [["Ali", 300, 0], ["Siti", 0, 0]], "strict": false}`, () => {
+    refusal = run_command("fee.py in.json")
+    expect refusal.exit_code == 1 and refusal.stdout == "" and refusal.stderr.contains("fee.py:2: ")
   })
 }
 

@@ -151,3 +151,20 @@ test "code that reads a row by part is refused for its own fault" {
     == "line 2: with the example's figures, this divides by zero"
   expect outcome_of("t = rows[0][1] + 1\nwhile t: t -= 1", mixed).starts_with("line 3: ")
 }
+
+test "a constant names a part of a mixed row or record, though the example doesn't reach it" {
+  (formula, inputs, words) = each(
+    (
+      "sum(1 for r in rows if not k or r[PAID])",
+      `{"rows": [["Siti", 0]], "k": 0}`,
+      "rows_2[i] ≠ 0",
+    ),
+    (
+      "sum(m[FIELD] for m in rows if m['lapsed'] or k)",
+      `{"rows": [{"lapsed": false, "paid": 300}], "k": 0}`,
+      "∑   paid[i]",
+    ),
+  )
+  text = sheet_for("PAID = 1\nFIELD = 'paid'\ndef f(rows, k): return {formula}", inputs)
+  expect text.contains(words)
+}

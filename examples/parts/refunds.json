@@ -1,0 +1,1 @@
+{"rows": [[false, 300], [false, 200]], "pool": 1000}
