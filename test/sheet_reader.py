@@ -79,6 +79,8 @@ def given(inputs, source, at):
                 here = Fraction(len(here))
             case ["the", "presence", "of", name]:
                 here = name in here
+            case ["part", place, "from", "the", "end"]:
+                here = here[-int(place)]
             case ["part", place, *_]:
                 here = here[int(place) - 1]
             case [*kind, letter] if kind:
