@@ -124,10 +124,15 @@ None.
 - `max` or `min` with a `key` lists an empty list as giving no result, unless that's a whole input.
 - A position in a filtered list is always followed, whether the code indexes the list, numbers it by
   `enumerate`, pairs it by `zip` or unpacks it. `place[i]` counts the items that the filter keeps.
-- Unpacking a list that the code built, and `row[1]` in an input's row of texts and numbers, are always
-  followed. Each part of such a row has its own symbol, such as `rows_2[i]`. The row stays one list, as in
-  `rows[i; 1]`, if the example only needs parts of the first one's kind, no other kind is tested by its
-  truth alone, and nothing has yet been ordered, sliced or changed.
+- Unpacking a list that the code built is always followed.
+- In an input's row or record whose parts differ in kind, each part that is named has its own symbol, such as
+  `rows_2[i]`, and the kind that it has in the example. A constant names a part under any name, such as a
+  helper's parameter, and so does a variable that only holds a written position or key. Such a constant is
+  listed as written into the formulas. A part that is only ever `null` has no kind, and can't be used.
+- Such a row's size, and such a record's keys, can be read. So can a copy's parts, but it can't be changed.
+  If the example's rows differ in size, the glossary gives no size, as in "part 1 from the end".
+- An input has the kind of its first value in the example. If a later member's is of another kind, code
+  that tests it for its truth, or counts it as 1 or 0, is refused.
 - A written list that has been sorted can still be left by `break` or `return`.
 - The slices `[:k]`, `[k:]` and `[:]` are followed, and `k` may be past the end. A negative `k` is listed
   as not covered unless it's written out, and an example whose `k` isn't whole is refused.

@@ -50,7 +50,11 @@ for a wrong option or a file that can't be read.
 - `sorted`, `.sort()`, and `max` and `min` with a `key`. Each is a formula `rank[i]`, and members keep their
   positions.
 - A position in a filtered list, as in `paying[0]` or `enumerate(paying)`.
-- Unpacking a list, as in `a, b = [x * 2 for x in xs]`, and `row[1]` in a row such as `["Ali", 300]`.
+- Unpacking a list, as in `a, b = [x * 2 for x in xs]`.
+- A part of an input's row or record whose parts differ in kind, such as `["Ali", 300]`, if it's unpacked, or
+  if its position or key is written out or is a constant: `row[1]`, `row[PAID]` or `m[FIELD]`. Picking parts
+  in any other way is refused, even if the example doesn't get there. That includes an input (`row[k]`), a
+  worked-out position (`row[1 if gross else 2]`), a slice (`row[1:]`), a loop over the parts and `.values()`.
 - The slices `[:k]` and `[k:]`, and the copies `list(x)`, `dict(x)`, `x.copy()` and `x[:]`.
 - Changing an item of a list or a dictionary that the function built and that has no second name, alone or
   in a loop that reaches each item once at most. [examples/last_sen](examples/last_sen) has sheets for the
@@ -105,6 +109,9 @@ is said to have no effect is changed here as well.
 test/without_effect.py changes such values too, in each kind of loop over a written table and each way of
 counting a dictionary's entry. A value that has no effect has to be listed, and a loop's item has to be in
 neither of the glossary's lists.
+
+test/mixed_rows.py picks a part of each kind of mixed row and record in each way. It has to be refused, or get
+the same formulas whether or not the example reaches it, which have to agree with Python on other inputs.
 
 test/renaming.py renames the symbols of random calculations. With the old names put back, each sheet has
 to have the same words and figures, and read as it's printed it has to give the same results.

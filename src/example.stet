@@ -20,7 +20,8 @@ pub type Move =
   | item
   | key
   | entry
-  | member(Int, Int)  // A place in a list that has to be of this size, as when it's unpacked.
+  // A place in a list, from the end if it's negative, and any size that the list has to be.
+  | member(Int, Int?)
   | count
   | has(Text)
 
@@ -81,11 +82,88 @@ pub fn Example.names(self) -> List<Text> {
 // The shape of the first value that the example has at a path.
 pub fn Example.shape(self, path: [Move]) -> Shape? { first_shape(@root, path) }
 
-// The size of the first list that the example has at a path.
-pub fn Example.size(self, path: [Move]) -> Int {
-  var size = 0
-  while @shape(path + [Move.member(size, 0)]) is not none { size += 1 }
-  size
+// The shapes of all the values that the example has at a path.
+pub fn Example.shapes(self, path: [Move]) -> List<Shape> {
+  var found = List<Shape>()
+  @each_value(path, (value, _) => {
+    if first_shape(value, []) is some(shape) { found.push_unique(shape) }
+  })
+
+  found
+}
+
+// The same for their parts, if they are lists or records.
+pub fn Example.part_shapes(self, path: [Move]) -> List<Shape> { @shapes(@to_any_part(path)) }
+
+fn Example.to_any_part(self, path: [Move]) -> List<Move> {
+  path + [if @shape(path) == :object { Move.entry } else { Move.item }]
+}
+
+// What a row or a record lacks for its parts to be of one kind, as in "a text for item 2 of row".
+pub fn Example.lack(self, path: [Move]) -> Text? {
+  parts = @to_any_part(path)
+  usual = try @shape(parts)
+  var found: Text? = none
+  @each_value(parts, (value, positions) => {
+    if found is none and (first_shape(value, []) else usual) != usual {
+      found = "{usual.description} for {describe(parts, positions.map(at => "{at}"))}"
+    }
+  })
+
+  found
+}
+
+// Whether a part of a row or a record can't be taken to be of the same kind as the rest. That
+// includes a list of numbers beside a list of texts, and a part that is only ever null.
+pub fn Example.is_odd_part(self, path: [Move], part: Move) -> Bool {
+  own = path + [part]
+  var is_there = false
+  @each_value(own, (_, _) => { is_there = true })
+  @part_shapes(path).size > 1
+    or (@part_shapes(own).size == 1 and @part_shapes(@to_any_part(path)).size > 1)
+    or (is_there and @shape(own) is none)
+}
+
+// The sizes that the lists at a path have.
+pub fn Example.sizes(self, path: [Move]) -> List<Int> {
+  var found = Set<Int>()
+  @each_value(path, (value, _) => {
+    if value is :list(items) { found.add(items.size) }
+  })
+
+  found.keys()
+}
+
+// Visits each value that the example has at a path, with its positions.
+fn Example.each_value(self, path: [Move], visit: fn(Datum, [Int])) {
+  var positions = List<Int>()
+  walk(@root, path, edit positions, visit)
+}
+
+fn walk(here: Datum, path: [Move], edit positions: List<Int>, visit: fn(Datum, [Int])) {
+  [move, ..] = path else return visit(here, positions)
+  rest = path[1..]
+  match (move, here) {
+    (:field(name), :object(fields)) =>
+      walk(fields.get(name) else return, rest, edit positions, visit)
+    (:member(at, _), :list(items)) =>
+      walk(member(items, at) else return, rest, edit positions, visit)
+    (:item, :list(items)) => for at, item in items {
+      positions.push(at + 1)
+      walk(item, rest, edit positions, visit)
+      _ = positions.pop()
+    }
+    (:entry, :object(fields)) => for at in 0..fields.size {
+      positions.push(at + 1)
+      walk(fields.value_at(at), rest, edit positions, visit)
+      _ = positions.pop()
+    }
+    else => {}
+  }
+}
+
+fn member(items: [Datum], at: Int) -> read Datum? {
+  items.get(if at < 0 { at + items.size } else { at })
 }
 
 fn first_shape(here: Datum, path: [Move]) -> Shape? {
@@ -101,7 +179,7 @@ fn first_shape(here: Datum, path: [Move]) -> Shape? {
     (:has(_), _) => return :truth
     (:key, _) => return :words
     (:field(name), :object(fields)) => return first_shape(try fields.get(name), path[1..])
-    (:member(at, _), :list(items)) => return first_shape(try items.get(at), path[1..])
+    (:member(at, _), :list(items)) => return first_shape(try member(items, at), path[1..])
     (:item, :list(items)) => for item in items {
       if first_shape(item, path[1..]) is some(shape) { return shape }
     }
@@ -131,7 +209,8 @@ fn follow(here: Datum, path: [Move], positions: [Int]) -> Figure? {
     (:has(name), :object(fields)) => :truth(fields.has(name))
     (:count, :list(items)) => :number(ratio.whole(items.size))
     (:count, :object(fields)) => :number(ratio.whole(fields.size))
-    (:member(at, size), :list(items)) if items.size == size => follow(items[at], rest, positions)
+    (:member(at, size), :list(items)) if items.size == (size else items.size) =>
+      follow(try member(items, at), rest, positions)
     (:item, :list(items)) => follow(try items.get(positions[0] - 1), rest, positions[1..])
     (:key, :object(fields)) if positions[0] <= fields.size =>
       :words(fields.key_at(positions[0] - 1))
@@ -150,7 +229,8 @@ pub fn describe(path: [Move], positions: [Text]) -> Text {
       :item => "item {positions[used]}"
       :key => "the name of entry {positions[used]}"
       :entry => "entry {positions[used]}"
-      :member(at, size) => "part {at + 1} (of {size})"
+      :member(at, some(size)) => "part {at + 1} (of {size})"
+      :member(at, none) => if at < 0 { "part {-at} from the end" } else { "part {at + 1}" }
       :count => "the size"
       :has(name) => "the presence of {name}"
     })

@@ -53,7 +53,7 @@ def layouts(other, wanted):
     yield "b", [{"a": a, "b": b} for a, b in pairs], NAMED + IN_A_RECORD, OTHERS + OTHERS_IN_A_RECORD
     yield 1, [[a] * size + [b] for size, (a, b) in zip([1, 2, 1, 3], pairs)], ["row[-1]"], ["row[k]"]
     yield 1, [[a, b, *[None] * size] for size, (a, b) in enumerate(pairs)], ["row[1]"], ["row[k]"]
-    yield 1, [[[a], [b]] for a, b in pairs], ["row[1][0]", "any(row[PART])"], ["row[k][0]", "any(row[k])"]
+    yield 1, [[[a], [b]] for a, b in pairs], ["row[1][0]", "any(row[PART])"], ["bool(row[k][0])", "any(row[k])"]
     yield 1, [[{"v": a}, {"v": b}] for a, b in pairs], ["row[PART]['v']"], []
     # The example doesn't say what kind these are.
     yield 1, [[a, None] for a, _ in pairs], [], ["row[1]"]
@@ -64,7 +64,7 @@ def cases():
     for number, (other, wanted) in enumerate(itertools.permutations(KINDS, 2)):
         for key, rows, named, others in layouts(other, wanted):
             for at, pick in enumerate(named + others):
-                use = USES[wanted][(number + at) % 3] if "any(" not in pick else TESTS[0]
+                use = USES[wanted][(number + at) % 3] if not pick.startswith(("any", "bool")) else TESTS[0]
                 yield CODE.format(key=key, pick=pick.format(key=key), use=use), key, rows, pick in named, "None" in str(rows)
 
 
@@ -72,6 +72,10 @@ def sheet_for(number, inputs):
     Path(f"{number}.json").write_text(json.dumps(inputs))
     command = [os.environ["PROGRAM"], f"{number}.py", f"{number}.json", "--function", "f"]
     return subprocess.run(command, capture_output=True, encoding="utf-8")
+
+
+def needed(code):
+    return {"FIRST"} if "row[NEXT]" in code else {"SECOND"} if "row[SECOND]" in code else set()
 
 
 def check(number, case):
@@ -93,7 +97,7 @@ def check(number, case):
         inputs = {"rows": some, "on": True, "k": key}
         sheet = Sheet(unreached.stdout, exact_inputs(json.dumps(inputs)))
         assert list(sheet.results()) == [names["f"](**inputs)], f"the formulas are wrong for {some}\n{code}"
-        assert not {"PART", "SAME", "FIRST", "NEXT", "SECOND", "at"} & set(sheet.without_effect), code
+        assert set(sheet.without_effect) <= {"k", "FIRST", "SECOND", "THIRD"} - needed(code), f"{sheet.without_effect}\n{code}"
 
 
 if __name__ == "__main__":

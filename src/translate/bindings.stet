@@ -52,6 +52,7 @@ fn Translator.as_number(edit self, binding: Binding) -> Expr {
   match @shape(expr) {
     :number => expr
     :truth => {
+      @check_one_kind(expr)
       count = @either(expr, :scalar(whole(1)), :scalar(whole(0)))
       @as_scalar(count)
     }

@@ -140,6 +140,10 @@ fn Translator.merged(edit self, label: Label, all_choices: [Choice]) -> Binding 
           )
         }))
     _ if choices.all(choice => choice.value is :dictionary(_)) => @merged_dictionary(label, choices)
+    _ if choices.any(choice => @is_list(choice.value) and @is_mixed_input(choice.value)) => @merged(
+      label,
+      choices.map(choice => Choice { ..copy choice, value: @spelled_out(choice.value) }),
+    )
     _ if choices.all(choice => @is_list(choice.value)) => :series(@merged_series(label, choices))
     else => :unavailable("{label.name} isn't the same kind of value in every case")
   }

@@ -81,6 +81,7 @@ fn Translator.with_written_item(
 type Target { list: Binding, series: Series }
 
 fn Translator.target(edit self, list: Binding) -> Target {
+  @check_not_mixed(list)
   if list is :dictionary(pairs) { @draw_on_entries(pairs) }
   Target { list, series: @as_series(if list is :dictionary(pairs) { pairs } else { list }) }
 }

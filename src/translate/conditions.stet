@@ -33,9 +33,7 @@ fn Translator.as_test(edit self, binding: Binding) -> Expr {
   }
 
   expr = @as_scalar(binding)
-
-  // This ends the first try, whose formula would compare a number with "" or a text with 0.
-  if @may_be_misread(expr) { fail @unsupported("testing a part of this row") }
+  @check_one_kind(expr)
   match @shape(expr) {
     :truth => expr
     :words => :compare(:unequal, expr, :words(""))

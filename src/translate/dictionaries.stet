@@ -21,8 +21,14 @@ fn Translator.pairs(edit self, binding: Binding) -> Binding? {
   hole = @new_hole()
   position = subscripts + [Expr.index(hole)]
   count = @as_scalar(@input(path + [Move.count], subscripts))
-  item = pair(@input(path + [Move.key], position), @input(path + [Move.entry], position))
-  :series(Series { hole, count, item })
+  key = @input(path + [Move.key], position)
+  value = if @is_mixed_input(binding) {
+    Binding.unavailable(only_by_name)
+  } else {
+    @input(path + [Move.entry], position)
+  }
+
+  :series(Series { hole, count, item: pair(key, value) })
 }
 
 fn Translator.is_dictionary(self, binding: Binding) -> Bool {
@@ -148,8 +154,15 @@ fn Translator.draw_on_entries(edit self, pairs: Binding) {
   }
 }
 
-fn Translator.lookup(edit self, dictionary: Binding, key: Binding) -> Binding {
+// A constant stands for its figure, if it names an entry that isn't like the rest.
+fn Translator.key_in(edit self, dictionary: Binding, key: Binding) -> Binding {
+  if is_literal(key) { key } else { :scalar(@part_named(dictionary, key) else return key) }
+}
+
+fn Translator.lookup(edit self, dictionary: Binding, wanted: Binding) -> Binding {
+  key = @key_in(dictionary, wanted)
   if dictionary is :given(_, _) and key is :scalar(:words(name)) { return @field(dictionary, name) }
+  @check_not_mixed(dictionary)
   pairs = @pairs(dictionary) else panic("it's a dictionary")
   if pairs is :items(entries) and not entries.is_empty() {
     if entries.first_where(entry => halves(entry).0 == key) is some(entry) {
@@ -206,13 +219,17 @@ fn Translator.known_entry(edit self, keys: Series, key: Binding) -> Expr? {
 
 fn Translator.dictionary_call(edit self, dictionary: Binding, call: Call) -> Binding {
   pairs = @pairs(dictionary) else panic("it's a dictionary")
-  if call.name is "items" | "values" { @draw_on_entries(pairs) }
+  if call.name is "items" | "values" {
+    @check_not_mixed(dictionary)
+    @draw_on_entries(pairs)
+  }
+
   match (call.name[..], call.arguments[..], call.keywords[..]) {
     ("items", [], []) => pairs
     ("keys", [], []) => column(pairs, entry => entry.0)
     ("values", [], []) => column(pairs, entry => entry.1)
     ("get", [key_code, fallback_code], []) => {
-      (key, fallback) = (@value(key_code), @stored(fallback_code))
+      (key, fallback) = (@key_in(dictionary, @value(key_code)), @stored(fallback_code))
       is_there = @has_key(dictionary, key)
       if is_there == :truth(false) { return fallback }
       @place.flow.branches.push(is_there)

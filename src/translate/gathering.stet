@@ -40,7 +40,7 @@ fn Translator.list_call(edit self, call: Call) -> Binding? {
 }
 
 fn Translator.copied(edit self, list: Binding) -> Binding {
-  if list is :items(_) { return list }
+  if list is :items(_) or (@is_list(list) and @is_mixed_input(list)) { return list }
   :series(Series { ..@as_series(list), is_one_shot: false, generators: [], live: [] })
 }
 
@@ -136,6 +136,10 @@ fn Translator.is_length(self, count: Expr) -> Bool {
 
 fn Translator.size(edit self, list: Binding) -> Expr {
   if list is :items(items) { return whole(items.size) }
+  if list is :given(path, subscripts) and @is_mixed_input(list) {
+    return @as_scalar(@input(path + [Move.count], subscripts))
+  }
+
   series = @as_series(list)
   if series.filter == :truth(true) { return @length(series.count) }
   outside = if @follows_places { @narrow_scope(series) } else { copy @place.flow }

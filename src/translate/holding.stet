@@ -80,6 +80,7 @@ fn Translator.changeable(edit self, name: Str) -> (Serials, Binding) {
 
 // `dict(x)` copies a dictionary, or makes one of a list of pairs.
 fn Translator.new_dictionary(edit self, source: Binding) -> Binding {
+  if @is_dictionary(source) and @is_mixed_input(source) { return @built(source) }
   if @pairs(source) is some(pairs) { return @built(:dictionary(pairs)) }
   (visitor, here) = @enter_series(@as_series(source))
   series = @leave(visitor, here.filter, :items(@unpacked(here.item, 2)))

@@ -136,6 +136,7 @@ fn Translator.as_series(edit self, binding: Binding) -> Series {
   match binding {
     :series(series) => series
     :given(path, subscripts) => {
+      @check_not_mixed(binding)
       hole = @new_hole()
       count = @input(path + [Move.count], subscripts)
       item = @input(path + [Move.item], subscripts + [Expr.index(hole)])
@@ -216,12 +217,11 @@ fn Translator.subscript(edit self, container: Binding, key: Binding) -> Binding 
   var offset = @as_number(key)
   if @follows_places { offset = @counted(offset) }
   literal = offset.to_int()
-  if literal is some(at) and @parts_of(container) is some(items) {
-    return items.get(if at < 0 { at + items.size } else { at })
-      else fail @problem("the list has no item {at}")
+  if literal is some(at) and container is :items(_) { return @part_at(container, at) }
+  if @part_named(container, :scalar(offset))?.to_int() is some(at) {
+    return @part_at(container, at)
   }
 
-  if literal is some(at) and not @follows_places { @note_if_misread(container, at) }
   series = @as_series(container)
   if @follows_places and container is not :given(_, _) {
     return series.at(@position_in(series, offset)).item
@@ -251,38 +251,6 @@ fn Translator.subscript(edit self, container: Binding, key: Binding) -> Binding 
   }
 
   series.at(position).item
-}
-
-// The items of a list that is written out, or of a row such as ["Ali", 300] in a key like `row[1]`.
-fn Translator.parts_of(edit self, list: Binding) -> List<Binding>? {
-  if list is :items(items) { return items }
-  :given(path, _) = list else return none
-  if not @follows_places { return none }
-
-  size = @example.size(path)
-  shapes = List.filled_by(size, at => @example.shape(copy path + [Move.member(at, size)]))
-  if shapes.all(shape => shape == shapes[0]) { return none }
-  @takes_list_apart = true
-  @unpacked(list, size)
-}
-
-fn Translator.note_if_misread(edit self, list: Binding, offset: Int) {
-  :given(path, _) = list else return
-  at = if offset < 0 { offset + @example.size(path) } else { offset }
-  shape = @example.shape(path + [Move.member(at, 0)]) else return
-  if shape == @example.shape(path + [Move.item]) { return }
-  @misread_rows.add(path)
-  @takes_list_apart = true
-}
-
-// Whether a value is a later part of a row that was misread, or another name for one.
-fn Translator.may_be_misread(self, value: Expr) -> Bool {
-  :value(id, subscripts) = value else return false
-  match (@steps.get(id) else return false).formula {
-    :plain(other) => @may_be_misread(other)
-    :input(path) => @misread_rows.has(path[..path.size - 1]) and subscripts.last() != whole(1)
-    else => false
-  }
 }
 
 fn Translator.runs_through(self, position: Expr, count: Expr) -> Bool {

@@ -109,7 +109,7 @@ fn Translator.add_keys(edit self, edit keys: Keys, value: Binding, direction: Di
     // In (−lost, i, member), no tie is left for the record to settle.
     :given(_, _) if keys.criteria.any(earlier => earlier.key == :index(keys.index)) => {}
     :given(path, _) if @example.shape(path) == :list =>
-      @add_keys(edit keys, :items(@unpacked(value, @example.size(path))), direction)
+      @add_keys(edit keys, :items(@unpacked(value, @row_size(value))), direction)
     :scalar(_) | :decimal(_, _) | :unavailable(_) => {
       key = if @shape_of(value) == :words { @as_scalar(value) } else { @as_number(value) }
       @add_key(edit keys, key, direction)

@@ -137,16 +137,18 @@ test "a row of texts and numbers is read by part, with the sheet that an unrelat
   expect is_same_with_a_slice(body, mixed)
 }
 
-test "a row stays one list if the example only needs parts of the first one's kind" {
+test "a part of a mixed row has its own symbol, even if it's of the first one's kind" {
   (body, formula) = each(
-    ("return [row[0] for row in rows if row[0]]", `rows[i; 1] ≠ ""`),
-    ("return sum(row[0] for row in turned)", "turned[i; 1]"),
-    ("return turned[0][1] if k else turned[0][0]", "turned[1; 2]"),
+    ("return [row[0] for row in rows if row[0]]", `rows_1[i] ≠ ""`),
+    ("return sum(row[0] for row in turned)", "turned_1[i]"),
+    ("return turned[0][1] if k else turned[1][1]", "turned_2[2]"),
   )
   expect method_of(body, mixed).contains(formula)
 }
 
 test "code that reads a row by part is refused for its own fault" {
+  expect outcome_of("return turned[0][1] if k else turned[0][0]", mixed)
+    == "line 2: choice isn't the same kind of value in every case"
   expect outcome_of("return [1 / row[1] for row in rows]", mixed)
     == "line 2: with the example's figures, this divides by zero"
   expect outcome_of("t = rows[0][1] + 1\nwhile t: t -= 1", mixed).starts_with("line 3: ")

@@ -18,6 +18,7 @@ part ordering
 part passes
 part positions
 part records
+part rows
 part slices
 part statements
 part values
@@ -60,9 +61,8 @@ type Translator {
   follows_places: Bool = false,
   has_filtered_position: Bool = false,
   takes_list_apart: Bool = false,
-  // Without places, each part of a row is taken to be of the first one's kind. These are the rows
-  // in which the code reads one that isn't.
-  misread_rows: Set<List<Move>> = Set(),
+  // The inputs that the example gives several kinds, and the values that may be one of them.
+  of_several_kinds: Set<StepId> = Set(),
   stops: List<Stop> = [],
   checks: List<Stop> = [],  // The same stops, with the generators that they are in.
   obvious_stops: List<Stop> = [],
@@ -102,11 +102,7 @@ fn Translator.translated(edit self, function: Function) -> Method {
   @place.flow = Flow {}
   outputs = @outputs(function.name, @place.comment, bare(result))
   if outputs.is_empty() { fail @problem("{function.name} returns no values") }
-  finished = @finished(outputs)
-
-  // This ends the first try, if the example needs a part that was misread.
-  if not @misread_rows.is_empty() { _ = work.work(finished, @example) }
-  finished
+  @finished(outputs)
 }
 
 fn Translator.finished(self, outputs: [Output]) -> Method {
@@ -207,6 +203,7 @@ fn Translator.input_label(self, path: [Move]) -> Label {
 
   (name, remarks): (Text, Meaning) = match path[path.size - 1] {
     :field(_) | :item | :entry => (field, comment)
+    :member(place, _) if place < 0 => ("{field}_end_{-place}", comment)
     :member(place, _) => ("{field}_{place + 1}", comment)
     :key => ("name", meaning.said("The name of an entry in {field}"))
     :count if at < path.size - 2 => ("n", meaning.said("How many there are in one item of {field}"))
@@ -231,6 +228,7 @@ fn Translator.new_id(edit self, shape: Shape) -> StepId {
 
 fn Translator.add_step(edit self, id: StepId, label: Label, indexes: [IndexId], formula: Formula) {
   if label.merged_variable is some(name) { @merges.variables[id] = name }
+  if @has_several_kinds(formula) { @of_several_kinds.add(id) }
   @steps[id] = Step {
     name: label.name,
     meaning: label.step_meaning(),
