@@ -81,6 +81,19 @@ test "a name is refused if it's replaced by an import, a definition or a change 
   expect outcome(code, "\{}") == "line 7"
 }
 
+test "a table is refused if it's added to under another name, or changed through enumerate" {
+  (name, others) = each(
+    ("RATES", "ALL_RATES = RATES\nALL_RATES += EXTRA"),
+    ("BANDS", "if __name__ == '__main__':\n for i, band in enumerate(BANDS): band[1] *= 2"),
+  )
+  tables = "RATES = [0.1, 0.2]\nEXTRA = [0.3]\nBANDS = [[0, 10], [5, 20]]"
+  code = "{tables}\n{others}\ndef f(): return sum(RATES) + sum(bonus for _, bonus in BANDS)"
+  expect results(code, "\{}") fails Problem {
+    line: some(6),
+    message: "{name} isn't a constant, since an import or other code in the file may change it",
+  }
+}
+
 test "an import that could replace any name is refused, even in the __main__ block" {
   code = "K = 1\ndef f(): return K\nif __name__ == '__main__':\n from local_settings import *"
   expect outcome(code, "\{}") == "line 3"
