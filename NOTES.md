@@ -26,8 +26,7 @@ None.
 - If the file's only definition of `net` is a `@property`, every `m.net` is that property, even if `m`
   is of an imported class. The same goes for a field's comment, and if two classes have the field,
   neither comment is used.
-- Code that can't be seen is trusted. A table that is changed by a library's function, by another file,
-  by `globals()` or from inside another list or dictionary, is shown as it's written.
+- Code that can't be seen is trusted, and the sheet doesn't say so. README.md lists what that is.
 - A value keeps its own line if it has a comment, is used twice, is a named figure or test, is a sum
   or a list of cases, is the same for every member, or would make a formula exceed six symbols and
   numbers or stack a fraction in a fraction. The sheet lists the names that were absorbed or unused.
@@ -98,8 +97,9 @@ None.
 - `print`, logging, and an `if __name__ == "__main__"` block are ignored. Any other statement outside a
   function, apart from imports, definitions, constants and the precision below, is refused.
 - A constant or a function is refused if other code in the file, even in that block, gives its name
-  another value or changes it in place. A table is followed through the file's variables, arguments,
-  results and attributes to see that.
+  another value or changes it in place. A table and its rows are followed through the file's variables,
+  arguments, results, attributes, lists, copies and loops to see that. It's refused too if it can't be told
+  whether a change reaches it. `+=` on a number or a tuple, and a change to a copy, change no table.
 - If the file sets how Decimals round, `round(x, places)` and a `quantize` with no `rounding` are refused.
 - A file is refused if it anywhere sets the precision of Decimals below 28, or to anything but a written
   whole number. That includes `Context(prec=…)`, `localcontext(prec=…)`, switching to `BasicContext` or
