@@ -711,6 +711,38 @@ test "a field isn't taken for an input if a rule that changes it is kept out of 
   expect outcome(with_class(lines, "members[0].net"), with_stale_net) == "line 8"
 }
 
+test "a field is refused if it's capped on its way to a base class, or by a helper" {
+  classes = each(
+    """
+      class Person:
+          "Anyone who pays in."
+          def __init__(self, paid): self.paid = paid
+      class Member(Person):
+          def __init__(self, paid): super().__init__(min(paid, 1000))
+      """,
+    """
+      @dataclass
+      class Member:
+          paid: int
+          def __post_init__(self): cap(self)
+      def cap(m): m.paid = min(m.paid, 1000)
+      """,
+  )
+  code = "{classes}\ndef share(members): return sum(m.paid for m in members)"
+  expect results(code, `{"members": [{"paid": 5000}]}`) fails Problem {
+    message: "paid is neither an input nor a single @property (see line 3, 5)",
+    ..,
+  }
+}
+
+test "a namedtuple's field doesn't get another class's property" {
+  lines = "{net_property}\nClaim = namedtuple('Claim', 'amount net')"
+  expect results(with_class(lines, "members[0].net"), with_stale_net) fails Problem {
+    line: some(8),
+    message: "net is neither an input nor a single @property (see line 5, 6)",
+  }
+}
+
 test "a field that a class only keeps is an input" {
   lines = each(
     " net: int = 0",
