@@ -25,7 +25,7 @@ None.
   so at a rounding tie or a threshold: `int(0.29 * 100)` is 28, and the sheet has 29. Each sheet says so.
 - If the file's only definition of `net` is a `@property`, every `m.net` is that property, even if `m`
   is of an imported class. The same goes for a field's comment, and if two classes have the field,
-  neither comment is used.
+  neither comment is used. A namedtuple counts as a class.
 - Code that can't be seen is trusted, and the sheet doesn't say so. README.md lists what that is.
 - A value keeps its own line if it has a comment, is used twice, is a named figure or test, is a sum
   or a list of cases, is the same for every member, or would make a formula exceed six symbols and
@@ -81,9 +81,14 @@ None.
 - A list or table default that the example leaves out is written into the formulas, and the method
   says that a caller may replace it. A helper's default is a fixed figure.
 - `m.net` is worked out if a class in the file has `net` as a `@property`, whatever the example gives
-  for it. It's refused if the file defines `net` in any other way too, or if a class works it out in
-  another way, as a constructor does if it caps a field or adds to it.
-  A class from another file isn't seen, so its fields are inputs.
+  for it. It's refused if the file defines `net` in any other way too, as a namedtuple or a `SimpleNamespace` does.
+- A field is refused if any code in the file works out, caps or changes an attribute of that name, whether in
+  a constructor, on its way to a base class, in a helper or in the `__main__` block. Keeping or passing on what
+  is given is no change, nor is converting it or standing in for `None`. Nor is a caller's filling in a record
+  that it has just made, or adding to a record's list, unless a constructor does that, or a function that takes
+  only the record.
+- If a constructor passes a worked-out value by position to a base class that isn't in the file, it could be any
+  field. So each is refused, unless that constructor passes it on or sets it afterwards.
 - A file is refused if one of its classes has a special method, such as `__getattr__` or `__eq__`,
   other than those that build, print or hash a record.
 - An example on which the code would raise an error, or divide by zero, is refused. A record's field

@@ -116,16 +116,18 @@ the same formulas whether or not the example reaches it, which have to agree wit
 test/renaming.py renames the symbols of random calculations. With the old names put back, each sheet has
 to have the same words and figures, and read as it's printed it has to give the same results.
 
-test/changed_names.py, test/changed_tables.py and test/hidden_rules.py run files in which other code may change
-a constant or a field. There has to be a sheet just when it doesn't. test/precision.py does the same for files that
-may set the precision of Decimals, and test/searches.py for examples that may stop an `any` or an `all`.
+test/changed_names.py, test/changed_tables.py, test/changed_fields.py and test/hidden_rules.py run files in which
+other code may change a constant or a field. There has to be a sheet just when it doesn't.
+test/precision.py does the same for files that may set the precision of Decimals, and test/searches.py for examples that may stop an `any` or an `all`.
 test/optional_filters.py filters a list up to thirty times, and checks the sheet against Python, its
 time, and that no formula states a switch or a test twice. test/every_comment.py looks for each comment
 of a random calculation on its sheet.
 
 **Trusted, and not seen at all:** anything outside the one file.
-- A field that an imported class works out is shown as an input, and so is one that a library's decorator or
-  base class changes.
+- A field that an imported class works out is shown as an input, and so is one that a library's function,
+  decorator or base class changes. So is whatever a caller chooses to give the calculation, as in
+  `Member(min(paid, 1000))`, by adding to `m.claims`, or by setting a dictionary's `m["paid"]`.
+- A property's formula is given to every `m.net`, even if `m` is of an imported class, or of one that `type()` makes.
 - A table is shown as it's written if it's changed by another file, by a library's function, or by way of a name
   in a text, as with `globals()`, `exec` or a `getattr` whose name is worked out. The same goes for a change to
   what a library's function returns, if that's the very table that it was given. Python's own `bisect.insort`,

@@ -8,8 +8,10 @@ import re
 import tokenize
 import warnings
 
-from python_changes import changed_by, changed_names
+from python_changes import changed_names
+from python_fields import Stores
 from python_precision import USUAL_DIGITS, Precision
+from python_sharing import Sharing
 from stet import (
     Action, Class, Code, Comment, Comprehension, Cut, Field, Function, Loop, Module, Operator, Parameter, Part,
     Problem, Source, Statement,
@@ -30,7 +32,6 @@ KNOWN_MODULES = {"decimal": decimal, "fractions": fractions, "math": math}
 MAX_DEPTH = 240
 
 PROPERTIES = {"property", "cached_property", "functools.cached_property"}
-CONVERSIONS = {"Decimal", "decimal.Decimal", "Fraction", "fractions.Fraction", "float", "list", "str", "tuple"}
 
 LOGGERS = {"log", "logger", "logging"}
 HARMLESS_CALLS = {"abs", "float", "format", "int", "len", "max", "min", "repr", "round", "str", "sum"}
@@ -165,10 +166,11 @@ def module(tree, found_comments):
                 pass
             case _:
                 statements += block([node])
-    changed = changed_names(tree)
+    sharing = Sharing(tree)
+    changed, found_fields = changed_names(tree, sharing), all_fields(tree, Stores(sharing))
     rounding_line = next((node.lineno for node in ast.walk(tree) if sets_rounding(node)), None)
     return Module(
-        description(tree), imports, changed, rounding_line, statements, functions, all_fields(tree), found_comments
+        description(tree), imports, changed, rounding_line, statements, functions, found_fields, found_comments
     )
 
 
@@ -178,10 +180,6 @@ def imports_everything(node):
 
 def variables(nodes):
     return {node.id for node in nodes if isinstance(node, ast.Name) and not isinstance(node.ctx, ast.Load)}
-
-
-def parameters_in(nodes):
-    return {node.arg for node in nodes if isinstance(node, ast.arg)}
 
 
 def sets_rounding(node):
@@ -196,22 +194,34 @@ def sets_rounding(node):
     return False
 
 
-def all_fields(tree):
+def all_fields(tree, stores):
     found, classes = [], {}
     for node in ast.walk(tree):
         if isinstance(node, ast.ClassDef):
             bases = [ast.unparse(base).rpartition(".")[2] for base in node.bases]
             has_keys = any(base == "TypedDict" or (base in classes and classes[base].has_keys) for base in bases)
             classes[node.name] = Class(node.lineno, description(node), has_keys)
-            found += [Field(*field, classes[node.name]) for each in node.body for field in fields(each)]
+            found += [Field(*field, classes[node.name]) for each in node.body for field in fields(each, stores)]
     for node in ast.walk(tree):
         match node:
             case ast.Attribute(ast.Name(owner), name, ast.Store()) if owner in classes:
                 found.append(Field(name, node.lineno, Source.worked_out, classes[owner]))
-    return found
+    return found + list(outside_classes(found, stores))
 
 
-def fields(node):
+def outside_classes(in_classes, stores):
+    """Yields the fields that are worked out anywhere, and those of other records that have a class's name for one."""
+    getters = sorted({field.name for field in in_classes if isinstance(field.source, Source.getter)})
+    attributes = {field.name for field in in_classes if not field.owner.has_keys}
+    others = [(name, line, Source.worked_out) for name, line in stores.worked_out()]
+    others += [(name, line, Source.stored) for name, line in stores.kept() if name in getters]
+    for names, line, is_class in stores.listed():
+        rivals = getters if None in names else [name for name in names if name in (attributes if is_class else getters)]
+        others += [(name, line, Source.declared) for name in rivals]
+    return (Field(valid_text(name), line, source, Class(line, "", False)) for name, line, source in others)
+
+
+def fields(node, stores):
     """Yields the name, the line and the source of each field that one statement of a class defines."""
     match node:
         case ast.AnnAssign(ast.Name(name)):
@@ -221,7 +231,11 @@ def fields(node):
             yield name, node.lineno, Source.getter(function(node, is_getter=True))
         case ast.FunctionDef(name) | ast.AsyncFunctionDef(name):
             yield name, node.lineno, Source.method
-            yield from fields_set_by(node)
+            for store, is_kept in stores.judged(node):
+                if store.is_direct and store.name is None:
+                    yield "__setattr__", store.node.lineno, Source.method
+                elif store.is_direct and is_kept:
+                    yield valid_text(store.name), store.node.lineno, Source.stored
         case ast.Assign([ast.Name(name)], ast.Lambda() | ast.Name() | ast.Attribute()):
             yield name, node.lineno, Source.method  # It may be one, as in `__bool__ = is_active`.
         case ast.Name(name, ast.Store()):
@@ -230,73 +244,7 @@ def fields(node):
             pass  # Its fields are its own.
         case _:
             for child in ast.iter_child_nodes(node):
-                yield from fields(child)
-
-
-def fields_set_by(method):
-    """A method only stores a field if it keeps what it's given, and doesn't choose what to keep."""
-    nodes = list(ast.walk(method))
-    given = parameters_in(nodes) - variables(nodes)
-    stores = list(stores_in(nodes))
-    certain = {node for statement in sure_to_run(method.body) for node in ast.walk(statement)}
-
-    def source(name, value, is_the_one_way):
-        match value:
-            case ast.Call(callee, [inner], []) if ast.unparse(callee) in CONVERSIONS:
-                return source(name, inner, is_the_one_way)
-            case ast.Name(other) if other in given and (other == name or is_the_one_way):
-                return Source.stored
-            case ast.Attribute(ast.Name("self"), other) if other == name:
-                return Source.stored
-            case ast.List([]) | ast.Dict([]) if is_the_one_way:
-                return Source.stored
-        return Source.worked_out
-
-    defaults = {node for statement in nodes for part in only_if_none(statement) for node in ast.walk(part)}
-    for name, node, value in stores:
-        rivals = [other for other_name, other, _ in stores if other_name == name and other not in defaults]
-        if name is None:
-            yield "__setattr__", node.lineno, Source.method  # It could be any field.
-        else:
-            yield name, node.lineno, source(name, value, node in defaults or (node in certain and rivals == [node]))
-
-    # A method such as `add_claim(self, amount)` is how the caller gives a record its claims.
-    if method.name in ("__init__", "__post_init__") or len(parameters_in(nodes)) == 1:
-        for changed in filter(None, map(changed_by, nodes)):
-            for node in ast.walk(changed):
-                if isinstance(node, ast.Attribute) and ast.unparse(node.value) == "self":
-                    yield node.attr, node.lineno, Source.worked_out
-
-
-def stores_in(nodes):
-    """Yields the name, the node and the value of each field that is assigned, as far as they are known."""
-    values = {}  # An assignment comes before its targets in `nodes`.
-    for node in nodes:
-        match node:
-            case ast.Assign([ast.Tuple(targets)], ast.Tuple(parts)):
-                values.update(zip(targets, parts))
-            case ast.Assign([target], value) | ast.AnnAssign(target, _, value):
-                values[target] = value
-            case ast.Attribute(_, name, ast.Store()):
-                yield name, node, values.get(node)
-            case ast.Call(ast.Name("setattr") | ast.Attribute(_, "__setattr__"), [*_, key, value]):
-                yield valid_text(str(key.value)) if isinstance(key, ast.Constant) else None, node, value
-
-
-def sure_to_run(statements):
-    for statement in statements:
-        if any(isinstance(node, ast.Return) for node in ast.walk(statement)):
-            return
-        if isinstance(statement, (ast.Assign, ast.AnnAssign, ast.Expr)):
-            yield statement
-
-
-def only_if_none(statement):
-    """The statements that stand in for a value which was left out."""
-    match statement:
-        case ast.If(ast.Compare(_, [ast.Is()], [ast.Constant(None)]), body):
-            return sure_to_run(body)
-    return []
+                yield from fields(child, stores)
 
 
 def description(node):

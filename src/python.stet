@@ -29,7 +29,7 @@ pub data Comment {
 
 pub type Part = entry(Code) | row(Int)  // A row is one of a list that has a dictionary in it.
 
-// A name that one of the file's classes gives its records.
+// A name that the file gives its records. Outside a class, the owner is just the line.
 pub data Field { name: Text, line: Int, source: Source, owner: Class }
 
 pub data Class {
@@ -45,7 +45,7 @@ pub type Source =
   | stored            // A method keeps what it's given, as in `self.paid = paid`.
   | getter(Function)  // A `@property`.
   | method
-  | worked_out  // The class gives it a value in any other way.
+  | worked_out  // The file gives it a value in any other way, or changes it.
 
 pub data Function {
   name: Text,

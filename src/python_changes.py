@@ -1,12 +1,11 @@
 """Finds the names in a Python file that don't keep the value that the top of the file gives them."""
 import ast
 
-from python_sharing import CHANGING_METHODS, Sharing
 from python_variables import FUNCTIONS, aliases, bound_by
 
 
-def changed_names(tree):
-    return {*rebound(tree), *Sharing(tree).changed_in_place()}
+def changed_names(tree, sharing):
+    return {*rebound(tree), *sharing.changed_in_place()}
 
 
 def rebound(tree):
@@ -33,14 +32,3 @@ def in_scope(node):
             for child in value if isinstance(value, list) else [value]:
                 if isinstance(child, ast.AST):
                     yield from in_scope(child)
-
-
-def changed_by(node):
-    """The expression whose value a node changes in place, if there is one."""
-    match node:
-        case ast.Attribute(value, name) if name in CHANGING_METHODS:
-            return value
-        case ast.Attribute(value, _, ast.Store() | ast.Del()) | ast.Subscript(value, _, ast.Store() | ast.Del()):
-            return value
-        case ast.AugAssign(target, ast.BitOr()) | ast.AugAssign(target, _, ast.List() | ast.Tuple() | ast.ListComp()):
-            return target

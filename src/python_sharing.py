@@ -7,7 +7,7 @@ import re
 from collections import defaultdict, deque
 from typing import NamedTuple
 
-from python_variables import FUNCTIONS, Variables, aliases, bound_by
+from python_variables import FUNCTIONS, Variables, aliases, bound_by, parameters_of
 
 CHANGING_METHODS = {
     "append", "clear", "extend", "insert", "pop", "popitem", "remove", "reverse", "setdefault", "sort", "update",
@@ -20,7 +20,7 @@ CHANGING_FUNCTIONS = {
 }
 # These give nothing that their arguments hold.
 FRESH = {
-    "abs", "all", "any", "bool", "deepcopy", "dumps", "float", "format", "int", "join", "keys", "len", "pformat",
+    "abs", "all", "any", "array", "bool", "deepcopy", "dumps", "float", "format", "int", "join", "keys", "len", "pformat",
     "range", "repr", "round", "str",
 }
 # These give their arguments' items in a new list, or one at a time.
@@ -39,7 +39,7 @@ class Thing(NamedTuple):
     """All the values of one kind that one place in the code makes."""
 
     origin: object
-    kind: str  # One of the CONTAINERS, or a function, a class, an import or an unknown.
+    kind: str  # One of the CONTAINERS, or a function, a class, an import, an unknown, or what a caller gave as a field.
     # The statement that first gave it, or what it's in, one of the file's names. Until then it may still be being built.
     named_by: object = None
 
@@ -57,7 +57,7 @@ def key_of(node):
 
 
 def last_name(node):
-    return getattr(node, "id", None) or getattr(node, "attr", "")
+    return getattr(node, "id", None) or getattr(node, "attr", None) or getattr(node, "name", "")
 
 
 def is_decorated(function, *names):
@@ -68,10 +68,12 @@ class Constructors:
     """The `__init__`s that each class may use. A dataclass is given the one that Python would write for it."""
 
     def __init__(self, tree):
-        self.own, self.inherited, self.written_for = {}, {}, {}
+        self.own, self.inherited, self.written_for, self.unseen_bases = {}, {}, {}, {}
         by_name, fields = {}, {}
         for node in sorted((each for each in ast.walk(tree) if isinstance(each, ast.ClassDef)), key=lambda each: each.lineno):
             bases = [by_name[name] for name in map(last_name, node.bases) if name in by_name]
+            unseen = {last_name(base) for base in node.bases} - by_name.keys()
+            self.unseen_bases[node] = unseen.union(*(self.unseen_bases[base] for base in bases))
             by_name[node.name] = node
             declared = [each for each in node.body if isinstance(each, ast.AnnAssign) and isinstance(each.target, ast.Name)]
             fields[node] = {name: text for base in bases[::-1] for name, text in fields[base].items()}
@@ -133,7 +135,7 @@ class Sharing:
 
     def changed_in_place(self):
         """The file's names that hold something which may be changed."""
-        changed = {thing for things in self.changes.values() for thing in of_kind(things, "dict", "list", "function", "class", "import")}
+        changed = of_kind(set().union(*self.changes.values()), "dict", "list", "function", "class", "import")
         for (scope, name), binders in list(self.variables.binders.items()):
             if scope is self.variables.tree and changed & self.within(self.read_all((node, name) for node in binders)):
                 yield name
@@ -160,7 +162,7 @@ class Sharing:
             self.waiting |= woken
 
     def parts(self, things, key=EVERY):
-        found = set()
+        found = of_kind(things, "field")  # A part of a field counts as the field.
         for thing in things:
             found |= named(self.read_all((thing.origin, thing.kind, each) for each in {key, SOMEWHERE}), thing.named_by)
         return found
@@ -210,8 +212,9 @@ class Sharing:
                 keyed = [(at if is_known else EVERY, self.read(item)) for at, item in enumerate(items)]
                 return self.made("tuple" if isinstance(node, ast.Tuple) else "list", keyed=keyed)
             case ast.Dict(keys, values):
-                keyed = [(key_of(key), self.read(value) if key else self.parts(self.read(value))) for key, value in zip(keys, values)]
-                return self.made("dict", keyed=keyed)
+                spread = self.read_all(value for key, value in zip(keys, values) if not key)
+                keyed = [(key_of(key), self.read(value)) for key, value in zip(keys, values) if key]
+                return self.made("dict", self.parts(spread), keyed)
             case ast.ListComp(item) | ast.SetComp(item) | ast.GeneratorExp(item):
                 return self.made("list", self.read(item))
             case ast.DictComp(_, item):
@@ -248,9 +251,9 @@ class Sharing:
             return {Thing(function, "function") for functions in classes for function in functions}
 
         found = self.read(("attribute", name))
-        getters = [thing.origin for thing in of_kind(found, "function") if is_decorated(thing.origin, "property", "cached_property")]
-        found |= self.read_all((getter, "return") for getter in getters)
-        return found | of_kind(things, "import") | self.parts(of_kind(things, "unknown"), name)
+        methods = [thing.origin for thing in of_kind(found, "function")]
+        found |= self.read_all((each, "return") for each in methods if is_decorated(each, "property", "cached_property"))
+        return found | (of_kind(things, "import") or {Thing(name, "field")}) | self.parts(of_kind(things, "unknown"), name)
 
     def class_of(self, node):
         while node and not isinstance(node, ast.ClassDef):
@@ -270,6 +273,8 @@ class Sharing:
                 if isinstance(operator, ast.Mult) or (isinstance(operator, (ast.Add, ast.BitOr)) and not is_number):
                     self.change(of_kind(held, "dict", "list"), self.parts(more))
                     self.put(of_kind(held, "unknown"), self.parts(more))
+                if of_kind(more, *CONTAINERS):
+                    self.change(of_kind(held, "field"), self.parts(more))
                 self.assign(target, held | self.copied(of_kind(held, "tuple"), more))
             case ast.Subscript(container, _, ast.Del()):
                 self.change(self.read(container))
@@ -306,9 +311,13 @@ class Sharing:
 
     def bind_parameters(self, parameters):
         positional = parameters.posonlyargs + parameters.args
-        defaults = dict([*zip(positional[::-1], parameters.defaults[::-1]), *zip(parameters.kwonlyargs, parameters.kw_defaults)])
+        defaults = dict(zip(positional[::-1], parameters.defaults[::-1]))
+        defaults.update(zip(parameters.kwonlyargs, parameters.kw_defaults))
         for parameter in positional + parameters.kwonlyargs:
             self.add((parameter, parameter.arg), self.read((parameter, "given as")) | self.read(defaults.get(parameter)))
+        if last_name(self.variables.scopes[parameters]) == "__init__":
+            for parameter in filter(None, [*positional[1:], *parameters.kwonlyargs, parameters.kwarg]):
+                self.add((parameter, parameter.arg), {Thing(parameter, "field")})
         for parameter, kind in (parameters.vararg, "tuple"), (parameters.kwarg, "dict"):
             if parameter:
                 self.add((parameter, parameter.arg), self.made(kind, self.read((parameter, "given as"))))
@@ -353,8 +362,9 @@ class Sharing:
         arguments = [self.read(argument) for argument in call.args]
         receivers = set()
         if isinstance(call.func, ast.Attribute):
+            kinds = CONTAINERS if callees else {*CONTAINERS, "field", "unknown"}
             is_unbound = last_name(call.func.value) in CONTAINERS and arguments
-            receivers = of_kind(arguments.pop(0) if is_unbound else self.read(call.func.value), *CONTAINERS, "unknown")
+            receivers = of_kind(arguments.pop(0) if is_unbound else self.read(call.func.value), *kinds)
         if receivers:
             results |= self.method_call(call, receivers, arguments)
         return results if callees or receivers else self.library_call(call, arguments)
@@ -377,13 +387,13 @@ class Sharing:
                 return self.made("tuple", keyed=[(1, self.parts(receivers))])
             case "copy":
                 return self.copied(receivers) or self.made("unknown", self.parts(receivers))
-        unknown = of_kind(receivers, "unknown")
+        unknown = of_kind(receivers, "field", "unknown")
         self.put(unknown, given)
         return self.library_call(call, [unknown]) if unknown else set()
 
     def library_call(self, call, arguments):
         name, given, labelled = self.library_name(call.func), set().union(*arguments), self.read_all(call.keywords)
-        items = self.items(given)
+        items, keywords = self.items(given), [(each.arg or EVERY, self.read(each)) for each in call.keywords]
         results = self.called_back(call, items if name in LISTING | {"map", "max", "min"} else self.within(given | labelled))
         if name in CHANGING_FUNCTIONS and arguments:
             self.change(arguments[0], set().union(*arguments[1:]))
@@ -393,11 +403,12 @@ class Sharing:
             case _ if name in LISTING:
                 return self.made("tuple" if name == "tuple" else "list", items)
             case _ if name in DICTIONARIES:
-                entries = self.parts(of_kind(given, "dict", "unknown")) | self.items(items, 1)
-                return self.made("dict", entries, [(each.arg or EVERY, self.read(each)) for each in call.keywords])
+                entries = self.parts(of_kind(given, "dict", "field", "unknown")) | self.items(items, 1)
+                return self.made("dict", entries, keywords)
             case _ if name in PAIRING | {"enumerate"}:
                 is_known = name in ("zip", "enumerate") and not any(isinstance(each, ast.Starred) for each in call.args)
-                keyed = [(at if is_known else EVERY, self.items(each)) for at, each in enumerate(arguments, name == "enumerate")]
+                columns = enumerate(map(self.items, arguments), 1 if name == "enumerate" else 0)
+                keyed = [(at if is_known else EVERY, column) for at, column in columns]
                 return self.made("tuple", self.made("tuple", keyed=keyed, depth=1))
             case "map", [function, *_]:
                 inner = self.items(items) if not self.read(function) - of_kind(self.read(function), "import") else set()
@@ -417,7 +428,7 @@ class Sharing:
 
         # Any other function may hand out its arguments' parts, and a class may keep the arguments themselves.
         if name[:1].isupper() or isinstance(call.func, ast.Call):
-            things = self.made("unknown", given | self.parts(given), [(each.arg or EVERY, self.read(each)) for each in call.keywords])
+            things = self.made("unknown", given | self.parts(given), keywords)
         else:
             things = self.made("unknown", self.within(self.parts(given | labelled)) | results)
         self.put(things, self.made("unknown", self.parts(things), depth=1))
@@ -432,6 +443,6 @@ class Sharing:
         """Gives things to each function that is an argument of a call, and returns what those return."""
         functions = [thing.origin for thing in of_kind(self.read_all(call.args + call.keywords), "function")]
         for function in functions:
-            for parameter in (node for node in ast.walk(function.args) if isinstance(node, ast.arg)):
+            for parameter in parameters_of(function):
                 self.add((parameter, "given as"), things)
         return self.read_all((function, "return") for function in functions)

@@ -20,6 +20,12 @@ def bound_by(node):
     return [alias.asname or alias.name.partition(".")[0] for alias in aliases(node)]
 
 
+def parameters_of(scope):
+    if not isinstance(scope, (*FUNCTIONS, ast.Lambda)):
+        return []
+    return [node for node in ast.iter_child_nodes(scope.args) if isinstance(node, ast.arg)]
+
+
 def worked_out_outside(node):
     """The parts of a node that belong to the scope around it."""
     match node:
@@ -56,13 +62,13 @@ class Variables:
 
         # Code in another scope could assign these at any time.
         self.unsteady = {
-            variable for variable, binders in self.binders.items() if any(self.scopes[node] is not variable[0] for node in binders)
+            (scope, name) for (scope, name), binders in self.binders.items()
+            if any(self.scopes[node] is not scope for node in binders)
         }
         self.reaching = {}
         for scope in self.scopes:
             if isinstance(scope, (ast.Module, *FUNCTIONS)):
-                parameters = [] if scope is tree else [node for node in ast.walk(scope.args) if isinstance(node, ast.arg)]
-                self.follow(scope.body, scope, {node.arg: {node} for node in parameters if self.scopes[node] is scope})
+                self.follow(scope.body, scope, {node.arg: {node} for node in parameters_of(scope)})
 
     def place(self, node, scope, outside):
         scope = outside.get(node, scope)

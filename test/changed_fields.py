@@ -59,7 +59,7 @@ CONSTRUCTORS = [
     "self.paid = paid; trim({})\ndef trim(xs): del xs[1:]",
 ]
 # What the rest of the file does to a record `m` that it has been given.
-AFTERWARDS = ["m.paid = m.paid[:1]", "m.paid.sort()", "m.keep(m.paid[:1])", "m.other = m.paid[:1]", "print(m.paid)"]
+AFTERWARDS = ["m.paid = m.paid[:1]", "m.paid.sort()", "m.keep(m.paid[:1])", "m.other = m.paid[:1]", "len(m.paid)"]
 # These are how a caller gives a new record its inputs.
 FILLING = ["m.paid = [int(x) for x in text]", "m.keep([5])", "m.paid.append(5)"]
 PLAIN = "class Member:\n    def __init__(self, name, paid): self.paid = paid\n    def keep(self, paid): self.paid = paid\n"

@@ -25,7 +25,10 @@ fn Translator.is_own_method(self, name: Str) -> Bool {
 // Python code doesn't say which class a record has. So `m.net` is followed only if all of the
 // file's classes agree about what `net` is.
 fn Translator.attribute(edit self, record: Binding, name: Str) -> Binding {
-  fields = @module.fields.filter(field => field.name == name)
+  // A change in the function under review is refused at its own line.
+  fields = @module.fields.filter(
+    field => field.name == name and not @function.line <= field.line <= @function.last_line
+  )
   if record is :given(path, _) { @attributes.add(path + [Move.field(name)]) }
   if record is not :given(_, _) or fields.all(field => field.is_input()) {
     return @field(record, name)
@@ -38,7 +41,7 @@ fn Translator.attribute(edit self, record: Binding, name: Str) -> Binding {
     return @put_away(@followed(getter, Map.of_pairs([(receiver.name, record)])))
   }
 
-  lines = fields.map(field => "{field.line}").join(", ")
+  lines = Set.of(fields.map(field => field.line)).keys().sorted().map(line => "{line}").join(", ")
   fail @problem("{name} is neither an input nor a single @property (see line {lines})")
 }
 
