@@ -416,6 +416,16 @@ test "a slice of a mixed row is refused, though the example doesn't reach it" wi
   })
 }
 
+const comments = embed "../examples/comments/"
+
+test "the sheets whose comments could be taken for another value's" with scenarios {
+  name = each("forfeited", "charity")
+  scenarios.run(main, autostart: false, files: comments, () => {
+    (_, sheet) = comments.first_where(((file, _)) => file == "{name}.txt") else panic("it's there")
+    expect run_command("{name}.py {name}.json") == CommandResult { stdout: sheet.utf8_lossy() }
+  })
+}
+
 const renamed = embed "../examples/renamed/"
 
 test "the sheets with the by-laws' names" with scenarios {

@@ -1,0 +1,1 @@
+{"members": [{"paid": 300, "lapsed": false}, {"paid": 200, "lapsed": true}]}
