@@ -38,6 +38,10 @@ None.
   Nor is the unit of a `quantize`, or a value that a parameter's default is worked out from.
 - A value that can only stop the code with an error, as the `b` of an unused `a / b` can, is listed as unused.
 - The branches of an `if` that assign one variable become one list of cases, with their comments.
+- A comment in a branch, or beside or directly above its `if`, `elif` or `else`, only describes the totals that
+  the branch adds to, and `total += 0` adds nothing. A sum that only counts one branch has the comments on that
+  branch and on those around it. A list of cases has its labelled comments instead.
+- A comment that is indented at the end of a branch describes nothing, even if it's directly above more code.
 - A filter that a switch turns on is stated once, as in `not no_claims or claims[i] = 0`. Where a switch
   chooses between two filters, they are a list of cases with a symbol of its own, such as `in_eligible[i]`.
 - A case whose test is plainly false, as in `if False`, is left out, and so is any after a plainly true one.

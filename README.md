@@ -121,7 +121,7 @@ other code may change a constant or a field. There has to be a sheet just when i
 test/precision.py does the same for files that may set the precision of Decimals, and test/searches.py for examples that may stop an `any` or an `all`.
 test/optional_filters.py filters a list up to thirty times, and checks the sheet against Python, its
 time, and that no formula states a switch or a test twice. test/every_comment.py looks for each comment
-of a random calculation on its sheet.
+of a random calculation on its sheet, and test/branch_comments.py checks which totals those in branches describe.
 
 **Trusted, and not seen at all:** anything outside the one file.
 - A field that an imported class works out is shown as an input, and so is one that a library's function,

@@ -235,7 +235,7 @@ fn Joiner.with_filter(self, take step: Step, aggregate: Aggregate) -> Step {
   tests = [aggregate.filter] + cases[..at].map(case => case.test.negated()) + [cases[at].test]
   step.formula =
     :over(Aggregate { ..aggregate, filter: expression.all(tests), term: cases[at].value })
-  step.meaning = meaning.joined([step.meaning] + cases.map(case => case.remark))
+  step.meaning = meaning.joined([step.meaning, step.on_branches, cases[at].remark])
   step
 }
 

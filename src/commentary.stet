@@ -52,7 +52,7 @@ pub fn above(module: Module, line: Int) -> Meaning {
 
 fn first_above(module: Module, line: Int) -> Int {
   var first = line
-  while module.comments.get(first - 1) is some(comment) and comment.is_alone { first -= 1 }
+  while module.comments.get(first - 1) is some(comment) and comment.is_above { first -= 1 }
   first
 }
 

@@ -39,6 +39,8 @@ pub data Step {
   formula: Formula,
   preset: Expr? = none,  // The figure that the code uses for an input that isn't given.
   entry: Entry? = none,
+  // The comments on the branches that a sum's terms come from, for when those become its filter.
+  on_branches: Meaning = Meaning {},
   is_change: Bool = false,  // It's a list with some of its items changed.
 }
 

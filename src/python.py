@@ -80,25 +80,37 @@ def depth(value):
 def comments(tree, source):
     tokens = [token for token in tokenize.tokenize(io.BytesIO(source).readline) if token.type == tokenize.COMMENT]
     alone = {token.start[0] for token in tokens if not token.line[:token.start[1]].strip()}
+    columns = dict(token.start for token in tokens)
+    above = alone - set(at_ends_of_branches(tree, source.split(b"\n"), {line: columns[line] for line in alone}))
     owners = {}
     for node in tree.body:
         if isinstance(node, (ast.FunctionDef, ast.AsyncFunctionDef, ast.ClassDef)):
             first = first_line(node)
-            while first - 1 in alone:
+            while first - 1 in above:
                 first -= 1
             owners.update((line, node.lineno) for line in range(first, node.end_lineno + 1))
     texts = {token.start[0]: token.string.lstrip("#:").strip() for token in tokens}
-    columns = dict(token.start for token in tokens)
     carrying_on = {line for line in alone if columns.get(line - 1) == columns[line]}
     entries = entries_by_line(tree)
 
     def comment(line):
         subject = line
-        while line in alone and subject in alone:
+        while line in above and subject in above:
             subject += 1
-        return Comment(texts[line], line in alone, line in carrying_on, owners.get(line), entries.get(subject, []))
+        return Comment(texts[line], line in above, line in carrying_on, owners.get(line), entries.get(subject, []))
 
     return {line: comment(line) for line in texts}
+
+
+def at_ends_of_branches(tree, lines, columns):
+    """Yields the lines of the comments that come after a branch's last statement, but are still indented under its `if`."""
+    for node in ast.walk(tree):
+        for branch in filter(None, [node.body, node.orelse]) if isinstance(node, ast.If) else []:
+            for line in range(branch[-1].end_lineno + 1, len(lines) + 1):
+                if columns.get(line, 0) > node.col_offset:
+                    yield line
+                elif lines[line - 1].strip():
+                    break
 
 
 def entries_by_line(node):

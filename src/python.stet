@@ -19,7 +19,7 @@ pub data Module {
 
 pub data Comment {
   text: Text,
-  is_alone: Bool,
+  is_above: Bool,    // It has a line of its own, and is about the code below it.
   carries_on: Bool,  // It's a further line of the comment on the line before.
   owner: Int?,       // The line of the file's function or class that it's in, or directly above.
   // The entries of a dictionary that it's beside or directly above, each with those that it's

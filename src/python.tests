@@ -17,7 +17,7 @@ test "a function arrives with its comments, and nothing is run" {
   expect function.body[0].action
     == :assign([:variable("x")], :binary(:divide, :variable("x"), :number("2")))
   expect function.body[0].mentions == ["x", "x"]
-  expect module.comments.entry_list().map(entry => (entry.key, entry.value.is_alone))
+  expect module.comments.entry_list().map(entry => (entry.key, entry.value.is_above))
     == [(5, true), (6, false)]
 }
 

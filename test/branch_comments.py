@@ -76,7 +76,7 @@ def check(seed):
 
     for note in writer.describes:
         assert re.search(rf"{note}\b", sheet), f"{note} is lost\n{code}"
-    for total in TOTALS:
+    for total in filter(writer.headings.get, TOTALS):
         entries = re.findall(rf"(?m)^(?:total_)?{total}\S* +(.*) Formula", sheet)
         unlabelled = {note for entry in entries for note in re.findall(r"Note\d+", re.split("Case|Otherwise", entry)[0])}
         for note in unlabelled:

@@ -59,12 +59,7 @@ fn Translator.branch(
   test = @test(code)
   @visit(test)
   taken = @run_if(test, @place.comment, body)
-  on_else = if statement.else_line is some(line) {
-    commentary.around(@module, line, line)
-  } else {
-    Meaning {}
-  }
-
+  on_else = @on_else(statement)
   skipped = @run_if(test.negated(), on_else, otherwise)
 
   @place.line = statement.line
@@ -76,18 +71,32 @@ fn Translator.branch(
     ways.push(Way { test: :truth(true), names, remark: on_else })
   }
 
-  @join(ways)
+  // The comment above the `if` isn't about a total that only the other branches add to.
+  unrelated = assigned_names(otherwise).filter(name => {
+    changes_to(name, body).is_empty()
+      and updates(name, :total, otherwise) + updates(name, :product, otherwise) > 0
+  })
+
+  @join(ways, unrelated)
+}
+
+fn Translator.on_else(self, statement: Statement) -> Meaning {
+  line = statement.else_line else return Meaning {}
+  commentary.around(@module, line, line)
 }
 
 // One of the ways to get to a place where the code's paths meet.
 type Way { test: Expr, names: Names, remark: Meaning = Meaning {} }
 
 // Makes each variable a list of cases, if it depends on the way. Returns false if there is no way.
-fn Translator.join(edit self, ways: [Way]) -> Bool {
+// The current comment describes all but the unrelated ones.
+fn Translator.join(edit self, ways: [Way], unrelated: [Text] = []) -> Bool {
   first = ways.first() else return false
   for name, _ in first.names {
     choices = ways.map(way => Choice { test: way.test, value: way.names[name], remark: way.remark })
-    @place.names[name] = @merged(@label(name).merging(), with_otherwise(choices))
+    var label = @label(name).merging()
+    if unrelated.has(name) { label.meaning = Meaning {} }
+    @place.names[name] = @merged(label, with_otherwise(choices))
   }
 
   true

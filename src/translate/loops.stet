@@ -113,7 +113,7 @@ fn Translator.general_loop(
     @place.names[name] = match role {
       :gathered(gather) => {
         term = @as_number(at_end[name])
-        @end_gathered(name, remarks, Aggregate {
+        @end_gathered(name, remarks, @on_branches(name, body), Aggregate {
           gather,
           index: visitor.index,
           filter: copy here.filter,
@@ -199,18 +199,39 @@ fn builds_on(name: Str, gather: Gather, code: Code) -> Bool {
   }
 }
 
+// The statements that assign a variable, apart from those like `total += 0`, which leave it alone.
+fn changes_to(name: Str, body: [Statement]) -> List<read Statement> {
+  python.flattened(body).filter(statement => match statement.action {
+    :assign(_, :binary(:add | :subtract, :variable(same), :number("0")))
+        | :assign(_, :binary(:multiply, :variable(same), :number("1"))) if same == name => false
+    :assign(_, _) => assigned_names([statement]).has(name)
+    else => false
+  })
+}
+
 fn Translator.comments_on(self, name: Str, body: [Statement]) -> List<Meaning> {
-  python.flattened(body)
-    .filter(
-      statement => statement.action is :assign(_, _) and assigned_names([statement]).has(name)
-    )
-    .map(statement => commentary.around(@module, statement.line, statement.last_line))
+  changes_to(name, body).map(each => commentary.around(@module, each.line, each.last_line))
+}
+
+// The comments on the `if`, `elif` or `else` of each branch that has all of a total's changes.
+fn Translator.on_branches(self, name: Str, body: [Statement]) -> Meaning {
+  [only] = body.filter(each => not changes_to(name, [each]).is_empty()) else return Meaning {}
+  :branch(_, taken, otherwise) = only.action else return Meaning {}
+  match (changes_to(name, taken).is_empty(), changes_to(name, otherwise).is_empty()) {
+    (false, true) => meaning.joined([
+      commentary.around(@module, only.line, only.last_line),
+      @on_branches(name, taken),
+    ])
+    (true, false) => meaning.joined([@on_else(only), @on_branches(name, otherwise)])
+    else => Meaning {}
+  }
 }
 
 fn Translator.end_gathered(
   edit self,
   name: Str,
   remarks: Meaning,
+  on_branches: Meaning,
   aggregate: Aggregate,
 ) -> Binding {
   var start = @as_number(@place.names[name])
@@ -228,6 +249,7 @@ fn Translator.end_gathered(
   }
 
   gathered = @aggregate(aggregate)
+  if gathered is :value(id, _) { @steps[id].on_branches = on_branches }
   value = if aggregate.gather == :total {
     expression.sum(start, gathered)
   } else {
