@@ -419,7 +419,7 @@ test "a slice of a mixed row is refused, though the example doesn't reach it" wi
 const comments = embed "../examples/comments/"
 
 test "the sheets whose comments could be taken for another value's" with scenarios {
-  name = each("forfeited", "charity")
+  name = each("forfeited", "charity", "reserve")
   scenarios.run(main, autostart: false, files: comments, () => {
     (_, sheet) = comments.first_where(((file, _)) => file == "{name}.txt") else panic("it's there")
     expect run_command("{name}.py {name}.json") == CommandResult { stdout: sheet.utf8_lossy() }

@@ -1,0 +1,1 @@
+{"surplus": 1000}
