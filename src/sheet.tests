@@ -261,3 +261,81 @@ test "however a table is laid out, its whole description has the keys" {
   expect sheet_for("# All\nT = {table}\ndef f(a): return a * sum(T.values())", `{"a": 1}`)
     .contains("T (line 2) All. {key}: One thing. {other}: Another.\n")
 }
+
+const every_place_for_a_comment = """
+  RESERVE = 0.1
+  RATES = \{
+      "gold": 2,
+      "basic": 1,
+  }
+  BANDS = [
+      5,
+      9]
+  class Member:
+      paid: int
+      years: int
+      def __init__(self, tier):
+          self.tier = tier
+      @property
+      def net(self):
+          return self.paid - 1
+  def loyalty(years):
+      if years > BANDS[1]:
+          return 3
+      elif years > BANDS[0]:
+          return 2
+      else:
+          return 1
+  def f(
+      members,
+      pool,
+      fee=2,
+  ):
+      total = 0
+      # Each in turn
+      for m in members:
+          if m.net < 0:
+              continue
+          total += (m.net
+                    * loyalty(m.years)
+                    * RATES[m.tier])
+      assert total > 0
+      rate = pool * (1 - RESERVE) / total
+      return rate - fee
+  """
+
+test "a comment beside any line gives the same sheet, whether or not it runs on" {
+  set_time_limit(120s)
+  lines = every_place_for_a_comment.lines().map(line => "{line}")
+  at = each(0..lines.size)
+  start = each("One", "pool: One")
+  if lines[at].contains("#") { return }
+
+  // A blank line keeps the lines' numbers the same.
+  margin = " ".repeat(lines[at].size)
+  sheets = ["# {start} two three\n\n", "# {start}\n{margin}  # two\n{margin}  # three"].map(
+    comment => {
+      code = lines[..at] + ["{lines[at]}  {comment}"] + lines[at + 1..]
+      sheet_for(
+        code.join("\n"),
+        `{"members": [{"paid": 5, "years": 1, "tier": "gold"}], "pool": 9}`,
+      )
+    }
+  )
+
+  expect sheets[0] == sheets[1]
+}
+
+test "a comment runs on if it looks lined up, and only then" {
+  (first, second, is_one) = each(
+    ("A = 1  # One", "       # two", true),
+    ("A = 1\t# One", "\t# two", true),
+    ("A = '金'  # One", "          # two", true),
+    ("A = 1  # One", "# two", false),
+    ("A = 1  # One", "        # two", false),
+    ("A = 1  # One", "\n       # two", false),
+  )
+  text = sheet_for("{first}\n{second}\nB = 2\ndef f(): return A, B", "\{}")
+  expect (described(text, "A") == "One two.") == is_one
+    and (described(text, "B") == "two.") != is_one
+}
