@@ -45,6 +45,8 @@ None.
 - A filter that a switch turns on is stated once, as in `not no_claims or claims[i] = 0`. Where a switch
   chooses between two filters, they are a list of cases with a symbol of its own, such as `in_eligible[i]`.
 - A case whose test is plainly false, as in `if False`, is left out, and so is any after a plainly true one.
+- A comment beside code goes on through the lines below that hold only a comment in the same column, whether
+  that's counted in characters or as tabs and wide letters look.
 - A comment belongs to the statement that it's beside or directly above. An input is described by a
   comment on its own line of the signature or of a class, or by `name: …` in a docstring or a comment.
   What is in or directly above another function is about that function. A class only describes its

@@ -65,16 +65,17 @@ fn as_one(remarks: [(Int, Text)], keys: [Key] = []) -> Meaning {
 pub fn beside(module: Module, line: Int, last_line: Int) -> Meaning {
   var parts = List<Meaning>(), at = line
   while at <= last_line {
-    entries = if module.comments.get(at) is some(comment) {
-      comment.entries.filter_map(entry => keys_of(entry))
-    } else {
-      []
+    comment = module.comments.get(at) else {
+      at += 1
+      continue
     }
 
-    end = if entries.is_empty() { at } else { min(end_of_comment(module, at), last_line) }
+    entries = comment.entries.filter_map(entry => keys_of(entry))
+    end = if entries.is_empty() and comment.is_above { at } else { end_of_comment(module, at) }
     remarks = on_lines(module, at, end)
-    if entries.is_empty() and remarks is [(_, words)] {
-      parts.push(said(if line < at < last_line { "Line {at}: {words}" } else { words }, [at]))
+    if entries.is_empty() and remarks is [(first, words), ..] {
+      label = if line < at < last_line { "Line {at}: " } else { "" }
+      parts.push(as_one([(first, "{label}{words}")] + remarks[1..]))
     }
 
     parts += entries.map(keys => as_one(remarks, keys))
@@ -118,8 +119,7 @@ pub fn in_functions(module: Module, functions: [Function]) -> List<Passage> {
   spans = functions.map(each => (first_above(module, each.first_line), each.last_line))
   var passages = List<Passage>()
   for line, comment in module.comments {
-    is_first = not comment.carries_on or spans.any(((first, _)) => first == line)
-    if not is_first or not spans.any(((first, last)) => first <= line <= last) { continue }
+    if comment.carries_on or not spans.any(((first, last)) => first <= line <= last) { continue }
 
     last_line = end_of_comment(module, line)
     words = as_one(on_lines(module, line, last_line))
@@ -182,10 +182,19 @@ type Source { text: Text, lines: List<Int> }
 fn docstring(text: Str) -> Source { Source { text, lines: [] } }
 
 fn owned_by(module: Module, owner: Int?) -> List<Source> {
-  module.comments.filter_map((line, comment) => if comment.owner == owner {
-    Source { text: comment.text, lines: [line] }
-  } else {
-    none
+  module.comments.filter_map((line, comment) => {
+    if comment.owner != owner { return none }
+
+    // One that is beside code runs on, as far as the next name that it defines.
+    var source = Source { text: comment.text, lines: [line] }
+    last_line = if comment.is_above { line } else { end_of_comment(module, line) }
+    for (at, words) in on_lines(module, line + 1, last_line) {
+      if begins_definition(words) { break }
+      source.text += " {words}"
+      source.lines.push(at)
+    }
+
+    source
   })
 }
 

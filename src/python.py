@@ -6,6 +6,7 @@ import io
 import math
 import re
 import tokenize
+import unicodedata
 import warnings
 
 from python_changes import changed_names
@@ -79,9 +80,16 @@ def depth(value):
 
 def comments(tree, source):
     tokens = [token for token in tokenize.tokenize(io.BytesIO(source).readline) if token.type == tokenize.COMMENT]
-    alone = {token.start[0] for token in tokens if not token.line[:token.start[1]].strip()}
-    columns = dict(token.start for token in tokens)
-    above = alone - set(at_ends_of_branches(tree, source.split(b"\n"), {line: columns[line] for line in alone}))
+    texts = {token.start[0]: token.string.lstrip("#:").strip() for token in tokens}
+    before = {token.start[0]: token.line[:token.start[1]] for token in tokens}
+    alone = {line: len(margin) for line, margin in before.items() if not margin.strip()}
+    carrying_on = {line for line in alone if line - 1 in before and are_lined_up(before[line - 1], before[line])}
+    beside = {}  # The line of code that each is beside, or that it runs on from.
+    for line in texts:
+        if line not in alone or (line in carrying_on and line - 1 in beside):
+            beside[line] = beside[line - 1] if line in alone else line
+    above = alone.keys() - beside.keys() - set(at_ends_of_branches(tree, source.split(b"\n"), alone))
+
     owners = {}
     for node in tree.body:
         if isinstance(node, (ast.FunctionDef, ast.AsyncFunctionDef, ast.ClassDef)):
@@ -89,17 +97,25 @@ def comments(tree, source):
             while first - 1 in above:
                 first -= 1
             owners.update((line, node.lineno) for line in range(first, node.end_lineno + 1))
-    texts = {token.start[0]: token.string.lstrip("#:").strip() for token in tokens}
-    carrying_on = {line for line in alone if columns.get(line - 1) == columns[line]}
     entries = entries_by_line(tree)
 
     def comment(line):
         subject = line
         while line in above and subject in above:
             subject += 1
-        return Comment(texts[line], line in above, line in carrying_on, owners.get(line), entries.get(subject, []))
+        owner = owners.get(beside.get(line, line))
+        return Comment(texts[line], line in above, line in carrying_on, owner, entries.get(subject, []))
 
     return {line: comment(line) for line in texts}
+
+
+def are_lined_up(first, second):
+    """Whether two texts end in one column, by their characters or as an editor would show their tabs and wide letters."""
+
+    def width(text, tab):
+        return len("".join("  " if unicodedata.east_asian_width(char) == "W" else char for char in text).expandtabs(tab))
+
+    return len(first) == len(second) or any(width(first, tab) == width(second, tab) for tab in (4, 8))
 
 
 def at_ends_of_branches(tree, lines, columns):
