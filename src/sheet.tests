@@ -149,6 +149,12 @@ test "a comment isn't taken to be shown just because its words are" {
     .contains("Not due. due.")
 }
 
+test "a comment isn't dropped because another starts like it" {
+  (first, second) = each(("By-law 12.3", "By-law 12"), ("Due. See rules.pdf", "See rules"))
+  expect sheet_for("def f(a):\n # {first}\n return a + 1  # {second}", `{"a": 1}`)
+    .contains("{first}. {second}.")
+}
+
 test "a comment that is repeated on the same value is shown with that value" {
   code = "def f(a):\n if a > 9: x = 5  # Flat\n elif a > 2: x = a\n else: x = 5  # Flat\n return x"
   expect other_comments(code).is_empty()
