@@ -79,9 +79,8 @@ pub fn sentences(remarks: [Text]) -> Text {
   joined.trim_start()
 }
 
-// The end of a longer sentence doesn't count, as "due" doesn't in "Not due".
+// A part of a longer sentence doesn't count, as "due" doesn't in "Not due", nor "12" in "12.3".
 fn has_sentence(words: Str, sentence: Str) -> Bool {
   if not words.contains(sentence) { return false }
-  words.starts_with(sentence)
-    or [".", "!", "?", ":"].any(mark => words.contains("{mark}{sentence}"))
+  [".", "!", "?", ":"].any(mark => ".{words} ".contains("{mark}{sentence} "))
 }
