@@ -8,8 +8,8 @@ None.
 2. Two different values never share a symbol, even when the code reuses a variable or a symbol is renamed.
 3. Every figure in the worked example follows exactly from the formula above it. Rounding for display
    is marked, and never feeds another figure.
-4. The sheet says what the code does. Code that can't be put as formulas is refused, with its line,
-   and is never guessed at or skipped.
+4. The sheet says what the code does, even where the example doesn't reach it. Code that can't be put as
+   formulas is refused, with its line, and is never guessed at or skipped.
 5. Absorbing a temporary value never changes a result.
 6. The code under review is read, and never run.
 7. The method is the same whether a single figure comes from the example or from its default.
@@ -18,6 +18,7 @@ None.
 10. An ordering's places run from 1 with none missed or repeated, and agree with its keys.
 11. The sheet never says that a value doesn't affect the result if changing it could change the result.
 12. Renaming changes no figure and no result.
+13. A table or a field that the file changes is never shown as unchanged.
 
 ## Other rules that a user would notice
 - The worked example's figures come from a JSON file that is given beside the code.
@@ -142,6 +143,7 @@ None.
   listed as written into the formulas. A part that is only ever `null` has no kind, and can't be used.
 - Such a row's size, and such a record's keys, can be read. So can a copy's parts, but it can't be changed.
   If the example's rows differ in size, the glossary gives no size, as in "part 1 from the end".
+- A mixed row that the code writes out, or chooses between, has a formula for each part, and so can be sliced.
 - An input has the kind of its first value in the example. If a later member's is of another kind, code
   that tests it for its truth, or counts it as 1 or 0, is refused.
 - A written list that has been sorted can still be left by `break` or `return`.

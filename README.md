@@ -64,6 +64,9 @@ Anything else is refused. That includes `while`, other slices, `None`, changing 
 changing an item of an inner list or dictionary, as in `rows[i]["sen"] += 1`, leaving a loop over the inputs
 early, and roots, whose figures couldn't be exact.
 
+A table or a field is refused if other code in the file changes it, or if that can't be told. The end of this
+page lists what isn't seen.
+
 ## What's proved, and what isn't
 **Proved**
 - Dropping brackets never changes what a formula means. That covers +, −, ×, minus signs, fractions,
@@ -84,14 +87,14 @@ early, and roots, whose figures couldn't be exact.
 
 The proofs cover none of the reading or the printing. Reading the code, the example and the options,
 putting the right figures into a line, rounding for display, and drawing the sheet are only tested. So is
-that valid code gets a sheet at all. [REVIEWS.md](REVIEWS.md) has known cases where a formula doesn't say
-what the code does.
+that valid code gets a sheet at all. [REVIEWS.md](REVIEWS.md) has the known bugs.
 
 **Checked on every run:** the example has the same results before and after temporary values are
 absorbed, cancelling a fraction leaves no remainder, and no figure is too long to work with.
 
 **Only tested:** that the formulas say what the code does, and so that each sen goes to the member whom
-the code would give it to; that other code is refused, that the code is never run, that a default
+the code would give it to; that other code is refused, as is a table or a field that the file changes,
+that the code is never run, that a default
 gives the same method as the example does, that renaming changes no figure, and the glossary, with every
 comment being on the sheet and no value being wrongly said not to affect the result.
 
@@ -116,12 +119,15 @@ the same formulas whether or not the example reaches it, which have to agree wit
 test/renaming.py renames the symbols of random calculations. With the old names put back, each sheet has
 to have the same words and figures, and read as it's printed it has to give the same results.
 
-test/changed_names.py, test/changed_tables.py, test/changed_fields.py and test/hidden_rules.py run files in which
-other code may change a constant or a field. There has to be a sheet just when it doesn't.
-test/precision.py does the same for files that may set the precision of Decimals, and test/searches.py for examples that may stop an `any` or an `all`.
+test/changed_names.py, test/changed_tables.py, test/changed_fields.py and test/hidden_rules.py run files in
+which other code may change a constant or a field. There has to be a sheet just when it doesn't.
+test/precision.py does the same for files that may set the precision of Decimals, and test/searches.py for
+examples that may stop an `any` or an `all`.
+
 test/optional_filters.py filters a list up to thirty times, and checks the sheet against Python, its
 time, and that no formula states a switch or a test twice. test/every_comment.py looks for each comment
-of a random calculation on its sheet, and test/branch_comments.py checks which totals those in branches describe.
+of a random calculation on its sheet, and test/branch_comments.py checks which totals those in branches
+describe.
 
 **Trusted, and not seen at all:** anything outside the one file.
 - A field that an imported class works out is shown as an input, and so is one that a library's function,

@@ -1,5 +1,8 @@
 # Reviews
 
+**Still open:** of the second review, bugs 4, 5 and 6, and the `# loan:` half of 7. Of the first, bugs 3 and 4.
+The other bugs have been fixed.
+
 ## 2027-01-09, second review, of commit 9a08670
 
 The code is as the review below found it, so its five bugs are still open, and aren't repeated here.
