@@ -387,9 +387,10 @@ class Sharing:
                 return self.made("tuple", keyed=[(1, self.parts(receivers))])
             case "copy":
                 return self.copied(receivers) or self.made("unknown", self.parts(receivers))
+            case "add" | "appendleft" | "put" | "put_nowait":
+                self.put(receivers, given)
         unknown = of_kind(receivers, "field", "unknown")
-        self.put(unknown, given)
-        return self.library_call(call, [unknown]) if unknown else set()
+        return self.library_call(call, [*arguments, unknown]) if unknown else set()
 
     def library_call(self, call, arguments):
         name, given, labelled = self.library_name(call.func), set().union(*arguments), self.read_all(call.keywords)

@@ -11,7 +11,7 @@ from concurrent.futures import ThreadPoolExecutor
 from pathlib import Path
 
 CALCULATION = """\
-import bisect, collections, copy, dataclasses, functools, heapq, itertools, json, operator, random, types
+import bisect, collections, copy, dataclasses, functools, heapq, itertools, json, logging, operator, queue, random, types
 def made():
     rows = []
     rows.append([7, 8])
@@ -82,6 +82,9 @@ ACTIONS = ["t += t", "t *= 2", "t[1] *= 2"]
 OTHER_ACTIONS = [
     "t += EXTRA", "t += tuple(EXTRA)", "t += range(2)", "t[:] = EXTRA", "del t[1]", "add = t.append; add(1)", "list.append(t, 1)",
     "t.__iadd__(EXTRA)", "getattr(t, 'append')(1)", "bisect.insort(t, 5)", "heapq.heappush(t, 5)", "operator.setitem(t, 1, 5)",
+    "random.Random(1).shuffle(t)", "q = collections.deque(); q.appendleft(t); q[0].pop()",
+    "log = logging.getLogger('x'); log.debug('%s', t); log.filters.clear()",
+    "q = queue.Queue(); q.put(t); q.get().pop()",
     "u = [t]; u[0] += EXTRA", "[u.pop() for u in [t]]", "sorted([t], key=lambda u: u.pop())",
     "t = t + EXTRA", "u = []; u += t; u.sort()", "u = str(t); u += u", "u = json.dumps(t); u += u", "bisect.bisect(t, 5)",
 ]
