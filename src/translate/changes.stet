@@ -16,13 +16,12 @@ fn Translator.expect_changes(edit self, names: [Text]) {
   for name in names {
     some(:built(serials, list)) = @place.names.get(name) else continue
     is_filled = list is :dictionary(:items(_)) and serials is [serial] and @can_grow(serial)
-    if not is_filled { @follows_places = true }
+    if not is_filled { @note_rearranging() }
   }
 }
 
 fn Translator.change(edit self, name: Str, key: Binding, update: Update) {
   (serials, list) = @changeable(name)
-  @follows_places = true
   if @passes.has(serials) and @change_in_pass(name, serials, key, update) { return }
   if written_position(list, key) is some(at) {
     @place.names[name] = :built(serials, @with_written_item(name, list, at, update))

@@ -28,11 +28,10 @@ fn Translator.single_figure(edit self, parameter: Parameter) -> Expr? {
     example: example.empty(),
   }
 
-  value = try apart.with_places_if_needed((edit fresh) => fresh.preset(@function, parameter))
-  if apart.shape_of(value) is none { return none }
-
-  outputs = apart.outputs(parameter.name, Meaning {}, value)
-  working = apart.finished(outputs)
+  preset = try apart.with_places_if_needed((edit fresh) => fresh.preset(@function, parameter))
+  (:scalar(value) | :decimal(value, _)) = preset else return none
+  output = apart.output(parameter.name, Meaning {}, value)
+  working = apart.finished([output])
   answer = try work.work(working, apart.example).results[0].rows[0].1[0]
   for line, helper in apart.used { @used[line] = helper }
 

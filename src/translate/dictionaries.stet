@@ -202,7 +202,7 @@ fn Translator.lookup(edit self, dictionary: Binding, wanted: Binding) -> Binding
 
 // Whether each case of a key is one of a table's, as it is when the table is being ordered.
 fn Translator.is_own_key(self, entries: [Binding], key: Binding) -> Bool {
-  @follows_places
+  @follows_places()
     and key is :scalar(:value(id, _))
     and @steps.get(id) is some(step)
     and step.formula is :cases(cases)
@@ -213,7 +213,7 @@ fn Translator.is_own_key(self, entries: [Binding], key: Binding) -> Bool {
 
 // The position of a key that has come from the dictionary itself, by way of an ordering or a loop.
 fn Translator.known_entry(edit self, keys: Series, key: Binding) -> Expr? {
-  if not @follows_places { return none }
+  if not @follows_places() { return none }
   @known_position(keys, @as_scalar(keys.item), @as_scalar(key))
 }
 

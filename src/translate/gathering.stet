@@ -142,7 +142,7 @@ fn Translator.size(edit self, list: Binding) -> Expr {
 
   series = @as_series(list)
   if series.filter == :truth(true) { return @length(series.count) }
-  outside = if @follows_places { @narrow_scope(series) } else { copy @place.flow }
+  outside = if @follows_places() { @narrow_scope(series) } else { copy @place.flow }
   size = @gathered(:total, :series(Series { ..series, item: :scalar(whole(1)) }))
   @place.flow = outside
   size
@@ -186,7 +186,8 @@ fn Translator.zipped(edit self, codes: [Code], is_strict: Bool) -> Binding {
   filter = lists[0].filter
   are_whole = lists.all(list => list.filter == :truth(true) and list.rank is none)
   if not are_whole and not lists.all(list => list.is_in_step_with(lists[0])) {
-    if not @follows_places {
+    // A user only gets this refusal if the second try finds the lists to be in step after all.
+    if not @follows_places() {
       fail @unsupported("pairing lists that were filtered differently")
     }
 

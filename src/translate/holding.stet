@@ -75,6 +75,7 @@ fn Translator.changeable(edit self, name: Str) -> (Serials, Binding) {
   }
 
   @drawn_on.add(name)
+  @note_rearranging()
   (serials, list)
 }
 

@@ -180,7 +180,7 @@ fn Translator.for_each_item(
   edit self,
   header: python.Loop,
   is_generator: Bool,
-  make_item: fn(edit Translator) -> Binding fails Problem,
+  make_item: fn(edit Translator) -> Binding fails Problem | StartAgain,
 ) -> Series {
   source = @held(header.source)
   names = @place.names
@@ -215,7 +215,7 @@ fn Translator.for_each_item(
 fn Translator.subscript(edit self, container: Binding, key: Binding) -> Binding {
   if @is_dictionary(container) { return @lookup(container, key) }
   var offset = @as_number(key)
-  if @follows_places { offset = @counted(offset) }
+  if @follows_places() { offset = @counted(offset) }
   literal = offset.to_int()
   if literal is some(at) and container is :items(_) { return @part_at(container, at) }
   if @part_named(container, :scalar(offset))?.to_int() is some(at) {
@@ -223,11 +223,10 @@ fn Translator.subscript(edit self, container: Binding, key: Binding) -> Binding 
   }
 
   series = @as_series(container)
-  if @follows_places and container is not :given(_, _) {
+  if series.filter != :truth(true) or (@follows_places() and container is not :given(_, _)) {
     return series.at(@position_in(series, offset)).item
   }
 
-  _ = @place_in(series)  // A list that was filtered has to wait for the second try.
   position = if literal is some(at) and at < 0 { series.count.plus(at + 1) } else { offset.plus(1) }
   if @runs_through(position, series.count) { return series.at(position).item }
 
@@ -238,7 +237,7 @@ fn Translator.subscript(edit self, container: Binding, key: Binding) -> Binding 
   if container is :given(_, _) {
     is_from_start = position is :index(_) | :add(:index(_), :number(_))
       or position == series.count
-      or (@follows_places and @limit(position) is not none)
+      or (@follows_places() and @limit(position) is not none)
     if literal is none and not is_from_start {
       @exclude(:compare(:less, offset, whole(0)), "the code would count from the end of a list")
     }

@@ -11,7 +11,7 @@ fn Translator.only_rearranges(self, code: Code) -> Bool {
 
 // The list that an ordering or a slice starts from.
 fn Translator.rearranged(edit self, code: Code) -> Binding {
-  @follows_places = true
+  @note_rearranging()
   @for_variable(@held(code))
 }
 
@@ -27,7 +27,6 @@ fn Translator.sort(edit self, name: Str, keywords: [(Text, Code)]) {
   (serials, list) = @changeable(name)
   if not @is_list(list) { fail @problem("only a list can be sorted") }
   if @passes.has(serials) { fail @crossed_passes(name) }
-  @follows_places = true
   @seen.extend(serials)
   @place.names[name] = :unavailable("{name} seems empty to its own key while it's being sorted")
   @place.names[name] = :built(serials, :series(@sorted(list, keywords)))

@@ -2,43 +2,11 @@
 // filtered or ordered, an item's place isn't its position, which never changes.
 part of translate
 
-// Runs a translator that has done nothing yet. Code that takes a position in a filtered list, or
-// takes a list apart, needs places from its first line, so that its formulas don't depend on where
-// it first does so. Without them it may be refused even before that line, so any refusal gets a
-// second try.
-fn Translator.with_places_if_needed<T>(
-  edit self,
-  run: fn(edit Translator) -> T fails Problem,
-) -> T {
-  run(edit self) catch Problem(refusal) {
-    self = Translator {
-      module: @module,
-      function: @function,
-      example: @example,
-      follows_places: true,
-      has_filtered_position: @has_filtered_position,
-      takes_list_apart: @takes_list_apart,
-    }
-
-    result = run(edit self) catch Problem(other) {
-      fail if @needs_places() { other } else { refusal }
-    }
-
-    if not @needs_places() { fail refusal }
-    result
-  }
-}
-
-fn Translator.needs_places(self) -> Bool { @has_filtered_position or @takes_list_apart }
-
 // An item's place in the list that Python has, from 1, as a formula in the series' hole.
 fn Translator.place_in(edit self, series: Series) -> Expr {
   if series.place is some(place) { return place }
   if series.rank is none and series.filter == :truth(true) { return :index(series.hole) }
-  if series.filter != :truth(true) { @has_filtered_position = true }
-
-  // This ends the first try.
-  if not @follows_places { fail @unsupported("a position in a list that was filtered") }
+  if series.filter != :truth(true) { @need_places() }
 
   outside = @narrow_scope(series)
   (visitor, here) = @enter_series(series)

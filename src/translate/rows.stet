@@ -66,9 +66,7 @@ fn Translator.fixed_figure(self, key: Expr, edit names: List<Text>) -> Expr? {
 // The part of a row that the code names. A negative offset counts from the end.
 fn Translator.part_at(edit self, row: Binding, offset: Int) -> Binding {
   if row is :given(path, subscripts) {
-    // This ends the first try.
-    @takes_list_apart = true
-    if not @follows_places { fail @unsupported("a part of this row") }
+    @need_places()
     if @example.sizes(path).size > 1 {
       return @input(path + [Move.member(offset, none)], subscripts)
     }

@@ -1,4 +1,4 @@
-import /src/helpers { outcome_of, results, sheet_for }
+import /src/helpers { method_of, outcome_of, results, sheet_for }
 
 const inputs = `{"row": ["Ali", 300], "m": {"name": "Ali", "paid": 300}, "key": "paid"}`
 
@@ -41,4 +41,40 @@ test "a field that differs in kind between members is only refused where its kin
   body = each("m.paid * 2", "bool(m.paid)", "bool(m.paid if k > 1 else True)")
   expect outcome_of("return sum({body} for m in members if k)", flags)
     .starts_with("line 2: this depends on what kind of value")
+}
+
+const mixed = `{"rows": [["Ali", 300], ["Bee", 0]], "turned": [[5, "Ali"], [7, ""]], "k": 0}`
+
+test "a part of a mixed row has its own symbol, even if it's of the first one's kind" {
+  (body, formula) = each(
+    ("return [row[0] for row in rows if row[0]]", `rows_1[i] ≠ ""`),
+    ("return sum(row[0] for row in turned)", "turned_1[i]"),
+    ("return turned[0][1] if k else turned[1][1]", "turned_2[2]"),
+  )
+  expect method_of(body, mixed).contains(formula)
+}
+
+test "code that reads a row by part is refused for its own fault" {
+  expect outcome_of("return turned[0][1] if k else turned[0][0]", mixed)
+    == "line 2: choice isn't the same kind of value in every case"
+  expect outcome_of("return [1 / row[1] for row in rows]", mixed)
+    == "line 2: with the example's figures, this divides by zero"
+  expect outcome_of("t = rows[0][1] + 1\nwhile t: t -= 1", mixed).starts_with("line 3: ")
+}
+
+test "a constant names a part of a mixed row or record, though the example doesn't reach it" {
+  (formula, given, words) = each(
+    (
+      "sum(1 for r in rows if not k or r[PAID])",
+      `{"rows": [["Siti", 0]], "k": 0}`,
+      "rows_2[i] ≠ 0",
+    ),
+    (
+      "sum(m[FIELD] for m in rows if m['lapsed'] or k)",
+      `{"rows": [{"lapsed": false, "paid": 300}], "k": 0}`,
+      "∑   paid[i]",
+    ),
+  )
+  text = sheet_for("PAID = 1\nFIELD = 'paid'\ndef f(rows, k): return {formula}", given)
+  expect text.contains(words)
 }

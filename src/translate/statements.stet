@@ -124,13 +124,15 @@ fn Translator.bind(edit self, target: Code, value: Binding) {
 }
 
 fn Translator.unpacked(edit self, value: Binding, size: Int) -> List<Binding> {
-  if value is :series(_) { @takes_list_apart = true }
   match value {
     :items(items) if items.size == size => items
     :built(_, list) => @unpacked(list, size)
     :given(path, subscripts) if @example.shape(path) == :list =>
       List.filled_by(size, at => @input(copy path + [Move.member(at, size)], subscripts))
-    :series(series) if @follows_places => @by_place(series, size)
+    :series(series) => {
+      @need_places()
+      @by_place(series, size)
+    }
     :unavailable(reason) => fail @problem(reason)
     else => fail @problem("this can't be unpacked into {size} values")
   }

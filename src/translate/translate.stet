@@ -1,5 +1,6 @@
 // Turns a Python function into a Method, by running it on formulas in place of numbers. Whatever
 // can't be put as a formula is refused.
+part attempts
 part bindings
 part branches
 part calls
@@ -56,11 +57,7 @@ type Translator {
   seen: Set<Int> = Set(),              // The growing lists that have been read.
   shared: Set<Int> = Set(),            // The lists that something other than a variable may hold.
   passes: Map<Serials, Pass> = Map(),  // For the lists that the loops around here change.
-  // Items are only looked for by their places once the code has ordered, sliced or changed a list,
-  // or throughout if it takes a position in a filtered one or takes one apart.
-  follows_places: Bool = false,
-  has_filtered_position: Bool = false,
-  takes_list_apart: Bool = false,
+  attempt: Attempt = Attempt {},
   // The inputs that the example gives several kinds, and the values that may be one of them.
   of_several_kinds: Set<StepId> = Set(),
   stops: List<Stop> = [],
@@ -323,18 +320,7 @@ fn Translator.constant(edit self, name: Str) -> Binding {
 fn Translator.outputs(edit self, name: Str, remarks: Meaning, result: Binding) -> List<Output> {
   var outputs = List<Output>()
   match result {
-    :scalar(value) | :decimal(value, _) => {
-      is_symbol =
-        value is :value(_, subscripts) and subscripts.all(subscript => subscript is :index(_))
-      label = Label { name, meaning: remarks, origin: :returned }
-      symbol = if is_symbol {
-        copy value
-      } else {
-        @define(label, @shape(value), :plain(copy value))
-      }
-
-      outputs.push(Output { scope: @scope(), value: symbol })
-    }
+    :scalar(value) | :decimal(value, _) => outputs.push(@output(name, remarks, value))
     :items(items) => for at, item in items {
       outputs.append(@outputs("{name}_{at + 1}", remarks.of_entry(:row(at)), item))
     }
@@ -363,6 +349,13 @@ fn Translator.outputs(edit self, name: Str, remarks: Meaning, result: Binding) -
   }
 
   outputs
+}
+
+fn Translator.output(edit self, name: Str, remarks: Meaning, value: Expr) -> Output {
+  is_symbol = value is :value(_, subscripts) and subscripts.all(subscript => subscript is :index(_))
+  label = Label { name, meaning: remarks, origin: :returned }
+  symbol = if is_symbol { copy value } else { @define(label, @shape(value), :plain(copy value)) }
+  Output { scope: @scope(), value: symbol }
 }
 
 fn Translator.enter_result(edit self, list: Binding) -> (Visitor, Series) {
