@@ -30,20 +30,22 @@ fn Translator.test_for_here(self) -> Expr {
 }
 
 // Translates code that Python only runs if the test holds.
-fn Translator.value_if(edit self, test: Expr, code: Code) -> Binding {
+fn Translator.assuming<T, E>(edit self, test: Expr, run: fn(edit Translator) -> T fails E) -> T {
   @place.flow.branches.push(test)
-  value = @held(code)
+  result = run(edit self)
   _ = @place.flow.branches.pop()
-  value
+  result
+}
+
+fn Translator.value_if(edit self, test: Expr, code: Code) -> Binding {
+  @assuming(test, (edit translator) => translator.held(code))
 }
 
 // Returns the variables at the end of the block, or none if it never gets there.
 fn Translator.run_if(edit self, test: Expr, comment: Meaning, body: [Statement]) -> Names? {
   before = @place.names
   outer_comment = replace(edit @place.branch_comment, comment)
-  @place.flow.branches.push(test)
-  is_finished = @run_block(body)
-  _ = @place.flow.branches.pop()
+  is_finished = @assuming(test, (edit translator) => translator.run_block(body))
   @place.branch_comment = outer_comment
   after = replace(edit @place.names, before)
   if is_finished { after } else { none }
@@ -278,9 +280,25 @@ fn Translator.add_stop(edit self, take stop: Stop) {
 
 fn Translator.stop_if(edit self, test: Expr, reason: Str) {
   if @place.flow.branches.has(test.negated()) { return }
-  @place.flow.branches.push(test)
-  @stop(reason)
-  _ = @place.flow.branches.pop()
+  @assuming(test, (edit translator) => translator.stop(reason))
+}
+
+// Translates code whose errors Python may never raise. The sheet lists them as cases that it
+// doesn't cover, and doesn't say that the code stops there.
+fn Translator.with_uncertain_stops<T, E>(edit self, run: fn(edit Translator) -> T fails E) -> T {
+  (earlier_stops, earlier_checks) = (@stops.size, @checks.size)
+  result = run(edit self)
+  make_uncertain(edit @stops[earlier_stops..])
+  make_uncertain(edit @checks[earlier_checks..])
+  result
+}
+
+fn make_uncertain(edit stops: [Stop]) {
+  for edit stop in stops {
+    if stop.is_raised {
+      (stop.is_raised, stop.reason) = (false, "the code may give no result")
+    }
+  }
 }
 
 // A stop that the example has to avoid, but that is too obvious for the sheet to list.

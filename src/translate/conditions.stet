@@ -6,9 +6,8 @@ fn Translator.test(edit self, code: Code) -> Expr {
     :opposite(inner) => @test(inner).negated()
     :binary(operator, left, right) if operator is :both | :either => {
       first = @test(left)
-      @place.flow.branches.push(if operator == :both { first } else { first.negated() })
-      second = @test(right)
-      _ = @place.flow.branches.pop()
+      goes_on = if operator == :both { first } else { first.negated() }
+      second = @assuming(goes_on, (edit translator) => translator.test(right))
       if operator == :both {
         expression.all([first, second])
       } else {

@@ -232,14 +232,15 @@ fn Translator.dictionary_call(edit self, dictionary: Binding, call: Call) -> Bin
       (key, fallback) = (@key_in(dictionary, @value(key_code)), @stored(fallback_code))
       is_there = @has_key(dictionary, key)
       if is_there == :truth(false) { return fallback }
-      @place.flow.branches.push(is_there)
-      found = if dictionary is :given(path, subscripts) and key is :scalar(:words(name)) {
-        @input(path + [Move.field(name)], subscripts, usual: @shape_of(fallback))
-      } else {
-        @lookup(dictionary, key)
-      }
+      usual = @shape_of(fallback)
+      found = @assuming(is_there, (edit translator) => {
+        if dictionary is :given(path, subscripts) and key is :scalar(:words(name)) {
+          translator.input(path + [Move.field(name)], subscripts, usual)
+        } else {
+          translator.lookup(dictionary, key)
+        }
+      })
 
-      _ = @place.flow.branches.pop()
       if is_there == :truth(true) { found } else { @either(is_there, found, fallback) }
     }
     else => fail @unsupported("this call of a dictionary's {call.name}")

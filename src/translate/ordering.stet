@@ -81,11 +81,7 @@ fn Translator.key_for(edit self, function: Code, item: Binding) -> Binding {
     }
 
     // A missing key gives None, which only stops the code if it's compared.
-    (earlier_stops, earlier_checks) = (@stops.size, @checks.size)
-    found = @lookup(dictionary, item)
-    make_uncertain(edit @stops[earlier_stops..])
-    make_uncertain(edit @checks[earlier_checks..])
-    return found
+    return @with_uncertain_stops((edit translator) => translator.lookup(dictionary, item))
   }
 
   // No variable of the code's can have a space in its name.

@@ -5,8 +5,12 @@ fn Translator.value(edit self, code: Code) -> Binding { @contents(@held(code)) }
 
 // A value that still says which of the code's lists it is, for whatever may go on to hold it.
 fn Translator.held(edit self, code: Code) -> Binding {
-  (earlier_stops, earlier_checks) = (@stops.size, @checks.size)
-  value: Binding = match code {
+  if not may_skip_items(code) { return @evaluated(code) }
+  @with_uncertain_stops((edit translator) => translator.evaluated(code))
+}
+
+fn Translator.evaluated(edit self, code: Code) -> Binding {
+  match code {
     :number(text) => :scalar(@literal(text))
     :words(words) => :scalar(:words(words))
     :truth(is_true) => :scalar(:truth(is_true))
@@ -26,21 +30,6 @@ fn Translator.held(edit self, code: Code) -> Binding {
     :subscript(container, key) => @subscript(@value(container), @value(key))
     :slice(list, cut) => @sliced(list, cut)
     :dictionary(entries) => @built(@dictionary(entries))
-  }
-
-  if may_skip_items(code) {
-    make_uncertain(edit @stops[earlier_stops..])
-    make_uncertain(edit @checks[earlier_checks..])
-  }
-
-  value
-}
-
-fn make_uncertain(edit stops: [Stop]) {
-  for edit stop in stops {
-    if stop.is_raised {
-      (stop.is_raised, stop.reason) = (false, "the code may give no result")
-    }
   }
 }
 
