@@ -77,6 +77,13 @@ pub fn work(method: Method, example: Example) -> Worked {
   }
 }
 
+// The figure that a method comes to, if it has no inputs and its result is a single value.
+pub fn only_figure(method: Method) -> Expr {
+  [table] = work(method, example.empty()).results else panic("the method has one result")
+  [(_, [some(figure)])] = table.rows else panic("its result is a single value")
+  figure
+}
+
 fn fault_at(line: Int, fault: calculate.Fault) -> Problem {
   Problem { line, message: "with the example's figures, this {fault.message}" }
 }

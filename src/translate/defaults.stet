@@ -32,7 +32,7 @@ fn Translator.single_figure(edit self, parameter: Parameter) -> Expr? {
   (:scalar(value) | :decimal(value, _)) = preset else return none
   output = apart.output(parameter.name, Meaning {}, value)
   working = apart.finished([output])
-  answer = try work.work(working, apart.example).results[0].rows[0].1[0]
+  answer = work.only_figure(working)
   for line, helper in apart.used { @used[line] = helper }
 
   // What the default is worked out from affects the result, though only its figure is shown.

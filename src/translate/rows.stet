@@ -59,8 +59,8 @@ fn Translator.fixed_figure(self, key: Expr, edit names: List<Text>) -> Expr? {
   if step.origin != :constant { return none }
   working = Method { ..@finished([Output { scope: [], value: key }]), stops: [] }.pruned()
   names += working.steps.map((_, each) => each.name)
-  answer = try work.work(working, example.empty()).results[0].rows[0].1[0]
-  answer.rewritten(part => if part is :worked(number) { Expr.number(number) } else { none })
+  work.only_figure(working)
+    .rewritten(part => if part is :worked(number) { Expr.number(number) } else { none })
 }
 
 // The part of a row that the code names. A negative offset counts from the end.
