@@ -57,10 +57,8 @@ fn explanation(id: StepId, step: Step, layout: Layout) -> Text {
 fn counter(count: Expr, method: Method, layout: Layout) -> Text {
   last = layout.style.row(count)
   range = if last.height() == 1 { ", from 1 to {last.lines[0]}" } else { "" }
-  if count is :value(id, [])
-      and method.steps[id].formula is :input(path)
-      and path.last() == example.Move.count {
-    return "A position in {example.describe(path[..path.size - 1], [])}{range}."
+  if count is :value(id, []) and method.steps[id].sized_input() is some(path) {
+    return "A position in {example.describe(path, [])}{range}."
   }
 
   "A counter{range}."

@@ -44,6 +44,12 @@ pub data Step {
   is_change: Bool = false,  // It's a list with some of its items changed.
 }
 
+// The path to the input whose size this step is, if it is one.
+pub fn Step.sized_input(self) -> [Move]? {
+  :input(path) = @formula else return none
+  if path.last() == Move.count { path[..path.size - 1] } else { none }
+}
+
 // The name and the meaning of an entry that otherwise goes by its table's.
 pub data Entry { name: Text, meaning: Meaning }
 

@@ -127,11 +127,9 @@ fn Translator.length(self, count: Expr) -> Expr {
 
 fn Translator.is_length(self, count: Expr) -> Bool {
   :value(id, _) = count else return false
-  match (@steps.get(id) else return false).formula {
-    :input(path) => path.last() == Move.count
-    :plain(:call(:min, counts)) => counts.all(other => @is_length(other))
-    else => false
-  }
+  step = @steps.get(id) else return false
+  step.sized_input() is not none
+    or (step.formula is :plain(:call(:min, counts)) and counts.all(other => @is_length(other)))
 }
 
 fn Translator.size(edit self, list: Binding) -> Expr {

@@ -212,10 +212,7 @@ fn Translator.input_label(self, path: [Move]) -> Label {
 }
 
 fn Translator.is_input_size(self, expr: Expr) -> Bool {
-  expr is :value(id, [])
-    and @steps.get(id) is some(step)
-    and step.formula is :input(path)
-    and path.last() == Move.count
+  expr is :value(id, []) and @steps.get(id) is some(step) and step.sized_input() is not none
 }
 
 fn Translator.new_id(edit self, shape: Shape) -> StepId {
