@@ -83,9 +83,9 @@ fn Layout.equation(self, id: StepId, step: Step) -> Block {
 
   var whole = body
   if not step.indexes.is_empty() {
-    // The advisers' layout for a changed list sets the note closer after a short test, such as i =
-    // n.
-    gap = if step.is_change and body.lines[body.baseline].ends_with(" ") { "   " } else { "    " }
+    // The gap only narrows after a test that is shorter than the widest, as i = n is.
+    is_closer = step.has_closer_note and body.lines[body.baseline].ends_with(" ")
+    gap = if is_closer { "   " } else { "    " }
     whole = @with_note(body, @scope(step.indexes.map(index => Clause.each(index)), "for each"), gap)
   }
 

@@ -41,7 +41,9 @@ pub data Step {
   entry: Entry? = none,
   // The comments on the branches that a sum's terms come from, for when those become its filter.
   on_branches: Meaning = Meaning {},
-  is_change: Bool = false,  // It's a list with some of its items changed.
+  // This is only for layout, and is set for a changed list. It lets the "for each" after the
+  // formula stand one space closer, as it does on the sheets that the advisers have approved.
+  has_closer_note: Bool = false,
 }
 
 // The path to the input whose size this step is, if it is one.

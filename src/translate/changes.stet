@@ -170,7 +170,10 @@ fn Translator.rebuilt(edit self, label: Label, target: Target, choices: [Choice]
   }
 
   if value is :unavailable(reason) { fail @problem(reason) }
-  if value is :scalar(:value(id, _)) and edit @steps.get(id) is some(step) { step.is_change = true }
+  if value is :scalar(:value(id, _)) and edit @steps.get(id) is some(step) {
+    step.has_closer_note = true
+  }
+
   item = if target.list is :dictionary(_) { pair(halves(here.item).0, value) } else { value }
   changed = Target { list: target.list, series: @leave(visitor, here.filter, item) }
 
