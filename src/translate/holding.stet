@@ -3,13 +3,19 @@
 part of translate
 
 // Each list that is built gets a number. A value that depends on a test may be any of several.
-type Serials = List<Int>
+type Serial = distinct Int
+type Serials = List<Serial>
 
-fn Translator.built(edit self, list: Binding) -> Binding { :built([Int(@new_hole())], list) }
+fn Translator.new_serial(edit self) -> Serial {
+  @serial_count += 1
+  Serial(@serial_count)
+}
+
+fn Translator.built(edit self, list: Binding) -> Binding { :built([@new_serial()], list) }
 
 // The number of a list that can't be changed, such as an input.
-fn Translator.fixed_serial(edit self) -> Int {
-  serial = Int(@new_hole())
+fn Translator.fixed_serial(edit self) -> Serial {
+  serial = @new_serial()
   @shared.add(serial)
   serial
 }

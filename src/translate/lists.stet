@@ -15,7 +15,7 @@ type Series {
   // Those that only make an item when this one is asked for it.
   generators: List<GeneratorId> = [],
   // The built lists that it only reads as each item is asked for, and the position that it reads.
-  live: List<(Int, Expr)> = [],
+  live: List<(Serial, Expr)> = [],
 }
 
 fn Series.at(self, position: Expr) -> Series { @substituted(@hole, position) }
@@ -48,8 +48,13 @@ fn Binding.at(self, index: IndexId, position: Expr) -> Binding {
 
 // Holes are negative, to keep them apart from the counters that appear on the sheet.
 fn Translator.new_hole(edit self) -> IndexId {
-  @holes += 1
-  IndexId(-@holes)
+  @hole_count += 1
+  IndexId(-@hole_count)
+}
+
+fn Translator.new_generator(edit self) -> GeneratorId {
+  @generator_count += 1
+  GeneratorId(@generator_count)
 }
 
 // Loops of the same length share a counter, unless one is inside the other.
@@ -95,7 +100,7 @@ fn Translator.leave(
   visitor: Visitor,
   filter: Expr,
   item: Binding,
-  live: [(Int, Expr)] = [],
+  live: [(Serial, Expr)] = [],
 ) -> Series {
   @place.flow = visitor.outside
   place = if filter == visitor.filter { visitor.place } else { none }
@@ -187,7 +192,7 @@ fn Translator.for_each_item(
   (visitor, here) = @enter_series(@walked(source))
   var generators = List<GeneratorId>()
   if is_generator {
-    id = GeneratorId(Int(@new_hole()))
+    id = @new_generator()
     @place.flow.outer.push(:on_demand(id))
     generators = here.generators + [id]
   }

@@ -344,7 +344,7 @@ fn Translator.start_growing(edit self, target: Code, code: Code) {
     (:variable(name), :sequence([], _) | :dictionary([])) => {
       list = bare(@place.names[name])
       if list is not :items([]) | :dictionary(:items([])) { return }  // As in `a, a = [], xs`.
-      serial = Int(@new_hole())
+      serial = @new_serial()
       @list_comments[serial] = @place.comment
       @place.names[name] = :built([serial], list)
     }
@@ -355,7 +355,7 @@ fn Translator.start_growing(edit self, target: Code, code: Code) {
   }
 }
 
-fn Translator.can_grow(self, serial: Int) -> Bool {
+fn Translator.can_grow(self, serial: Serial) -> Bool {
   @list_comments.has(serial) and not @seen.has(serial)
 }
 

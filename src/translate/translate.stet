@@ -51,11 +51,13 @@ type Translator {
   replaceable: List<(Text, Int)> = [],
   constants: Map<Text, Binding> = Map(),
   counts: Map<IndexId, Expr> = Map(),
-  holes: Int = 0,
+  hole_count: Int = 0,
+  generator_count: Int = 0,
+  serial_count: Int = 0,
   // What was said of each growing list when it was empty.
-  list_comments: Map<Int, Meaning> = Map(),
-  seen: Set<Int> = Set(),              // The growing lists that have been read.
-  shared: Set<Int> = Set(),            // The lists that something other than a variable may hold.
+  list_comments: Map<Serial, Meaning> = Map(),
+  seen: Set<Serial> = Set(),           // The growing lists that have been read.
+  shared: Set<Serial> = Set(),         // The lists that something other than a variable may hold.
   passes: Map<Serials, Pass> = Map(),  // For the lists that the loops around here change.
   attempt: Attempt = Attempt {},
   // The inputs that the example gives several kinds, and the values that may be one of them.
