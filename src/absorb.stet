@@ -4,6 +4,7 @@
 import ./expression { Expr, StepId, whole }
 import ./meaning { Meaning }
 import ./method { Aggregate, Case, Formula, Method, Ranking, Step }
+import ./totals
 
 // A formula that would have more symbols and numbers than this doesn't absorb anything.
 const max_operands = 6
@@ -235,7 +236,7 @@ fn Joiner.with_filter(self, take step: Step, aggregate: Aggregate) -> Step {
   tests = [aggregate.filter] + cases[..at].map(case => case.test.negated()) + [cases[at].test]
   step.formula =
     :over(Aggregate { ..aggregate, filter: expression.all(tests), term: cases[at].value })
-  step.meaning = meaning.joined([step.meaning, step.on_branches, cases[at].remark])
+  step.meaning = totals.with_branch(step, cases[at])
   step
 }
 

@@ -2,7 +2,7 @@
 // meaning.
 import unicode
 import ./meaning { Key, Meaning, joined, said }
-import ./python { Field, Function, Module, Parameter, Part }
+import ./python { Field, Function, Module, Parameter, Part, Statement }
 import ./ratio
 
 // Comments that are meant for a tool.
@@ -48,6 +48,11 @@ pub fn around(module: Module, line: Int, last_line: Int) -> Meaning {
 
 pub fn above(module: Module, line: Int) -> Meaning {
   as_one(on_lines(module, first_above(module, line), line - 1))
+}
+
+pub fn on_else(module: Module, statement: Statement) -> Meaning {
+  line = statement.else_line else return Meaning {}
+  around(module, line, line)
 }
 
 fn first_above(module: Module, line: Int) -> Int {

@@ -150,6 +150,22 @@ pub fn mentions(statements: [Statement]) -> List<Text> {
   flattened(statements).flat_map(statement => statement.mentions)
 }
 
+pub fn target_names(target: Code) -> List<Text> {
+  match target {
+    :variable(name) => [name]
+    :sequence(parts, _) => parts.flat_map(part => target_names(part))
+    else => []
+  }
+}
+
+pub fn assigned_names(statements: [Statement]) -> List<Text> {
+  flattened(statements).flat_map(statement => match statement.action {
+    :assign(targets, _) => targets.flat_map(target => target_names(target))
+    :for_each(target, _, _) => target_names(target)
+    else => List<Text>()
+  })
+}
+
 // The generators that may give an expression its items. Each item is only made when it's asked for.
 pub fn Code.generators(self) -> List<Comprehension> {
   match self {

@@ -61,7 +61,7 @@ fn Translator.branch(
   test = @test(code)
   @visit(test)
   taken = @run_if(test, @place.comment, body)
-  on_else = @on_else(statement)
+  on_else = commentary.on_else(@module, statement)
   skipped = @run_if(test.negated(), on_else, otherwise)
 
   @place.line = statement.line
@@ -73,18 +73,7 @@ fn Translator.branch(
     ways.push(Way { test: :truth(true), names, remark: on_else })
   }
 
-  // The comment above the `if` isn't about a total that only the other branches add to.
-  unrelated = assigned_names(otherwise).filter(name => {
-    changes_to(name, body).is_empty()
-      and updates(name, :total, otherwise) + updates(name, :product, otherwise) > 0
-  })
-
-  @join(ways, unrelated)
-}
-
-fn Translator.on_else(self, statement: Statement) -> Meaning {
-  line = statement.else_line else return Meaning {}
-  commentary.around(@module, line, line)
+  @join(ways, totals.unrelated_to_if(body, otherwise))
 }
 
 // One of the ways to get to a place where the code's paths meet.

@@ -109,11 +109,11 @@ fn Translator.general_loop(
   @place.gathering = was_gathering
   @place.flow = visitor.outside
   for name, role in roles {
-    remarks = meaning.joined([copy comment] + @comments_on(name, body))
+    remarks = totals.in_loop(@module, comment, name, body)
     @place.names[name] = match role {
       :gathered(gather) => {
         term = @as_number(at_end[name])
-        @end_gathered(name, remarks, @on_branches(name, body), Aggregate {
+        @end_gathered(name, remarks, totals.on_branches(@module, name, body), Aggregate {
           gather,
           index: visitor.index,
           filter: copy here.filter,
@@ -166,14 +166,10 @@ fn Translator.begin_role(
     return :local
   }
 
-  mentions = python.mentions(body).count(other => other == name)
-  for (gather, start) in [(Gather.total, 0), (Gather.product, 1)] {
-    // Each update mentions the variable at least twice, so this leaves no other use of it.
-    if shape == :number and mentions == 2 * updates(name, gather, body) {
-      @place.names[name] = :scalar(whole(start))
-      @place.gathering.push(name)
-      return :gathered(gather)
-    }
+  if shape == :number and totals.gathered_by(name, body) is some(gather) {
+    @place.names[name] = :scalar(of_no_terms(gather))
+    @place.gathering.push(name)
+    return :gathered(gather)
   }
 
   id = @new_id(shape)
@@ -181,50 +177,8 @@ fn Translator.begin_role(
   :carried(id)
 }
 
-// Counts the statements such as `total += x` or `total = total + x - y`.
-fn updates(name: Str, gather: Gather, body: [Statement]) -> Int {
-  python.flattened(body).count(statement => {
-    statement.action is :assign([:variable(target)], code)
-      and target == name
-      and builds_on(name, gather, code)
-  })
-}
-
-fn builds_on(name: Str, gather: Gather, code: Code) -> Bool {
-  match code {
-    :variable(other) => other == name
-    :binary(:add | :subtract, left, _) if gather == :total => builds_on(name, gather, left)
-    :binary(:multiply, left, _) if gather == :product => builds_on(name, gather, left)
-    else => false
-  }
-}
-
-// The statements that assign a variable, apart from those like `total += 0`, which leave it alone.
-fn changes_to(name: Str, body: [Statement]) -> List<read Statement> {
-  python.flattened(body).filter(statement => match statement.action {
-    :assign(_, :binary(:add | :subtract, :variable(same), :number("0")))
-        | :assign(_, :binary(:multiply, :variable(same), :number("1"))) if same == name => false
-    :assign(_, _) => assigned_names([statement]).has(name)
-    else => false
-  })
-}
-
-fn Translator.comments_on(self, name: Str, body: [Statement]) -> List<Meaning> {
-  changes_to(name, body).map(each => commentary.around(@module, each.line, each.last_line))
-}
-
-// The comments on the `if`, `elif` or `else` of each branch that has all of a total's changes.
-fn Translator.on_branches(self, name: Str, body: [Statement]) -> Meaning {
-  [only] = body.filter(each => not changes_to(name, [each]).is_empty()) else return Meaning {}
-  :branch(_, taken, otherwise) = only.action else return Meaning {}
-  match (changes_to(name, taken).is_empty(), changes_to(name, otherwise).is_empty()) {
-    (false, true) => meaning.joined([
-      commentary.around(@module, only.line, only.last_line),
-      @on_branches(name, taken),
-    ])
-    (true, false) => meaning.joined([@on_else(only), @on_branches(name, otherwise)])
-    else => Meaning {}
-  }
+fn of_no_terms(gather: Gather) -> Expr {
+  whole(if gather == :total { 0 } else { 1 })
 }
 
 fn Translator.end_gathered(
@@ -236,14 +190,12 @@ fn Translator.end_gathered(
 ) -> Binding {
   var start = @as_number(@place.names[name])
   @place.comment = remarks
-
-  // In `total = 0  # what was paid`, the comment is about what the total ends up as.
-  nothing = whole(if aggregate.gather == :total { 0 } else { 1 })
+  nothing = of_no_terms(aggregate.gather)
   if start is :value(id, [])
       and @steps.get(id) is some(step)
       and step.formula == :plain(nothing)
       and step.origin != :constant {
-    @place.comment = meaning.joined([step.meaning, remarks])
+    @place.comment = totals.with_start(step, remarks)
     @drawn_on.add(step.name)
     start = nothing
   }

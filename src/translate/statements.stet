@@ -146,28 +146,12 @@ fn only_names(target: Code) -> Bool {
   }
 }
 
-fn target_names(target: Code) -> List<Text> {
-  match target {
-    :variable(name) => [name]
-    :sequence(parts, _) => parts.flat_map(part => target_names(part))
-    else => []
-  }
-}
-
 fn containers(target: Code) -> List<Text> {
   match target {
     :subscript(:variable(name), _) => [name]
     :sequence(parts, _) => parts.flat_map(part => containers(part))
     else => []
   }
-}
-
-fn assigned_names(statements: [Statement]) -> List<Text> {
-  python.flattened(statements).flat_map(statement => match statement.action {
-    :assign(targets, _) => targets.flat_map(target => target_names(target))
-    :for_each(target, _, _) => target_names(target)
-    else => List<Text>()
-  })
 }
 
 // The variables whose lists or dictionaries are changed in place, other than by `append`.

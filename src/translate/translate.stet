@@ -34,9 +34,13 @@ import /src/method {
   Ranking, Step, Stop, Visit,
 }
 import /src/problem { Problem }
-import /src/python { Code, Comprehension, Cut, Function, Module, Operator, Parameter, Statement }
+import /src/python {
+  Code, Comprehension, Cut, Function, Module, Operator, Parameter, Statement, assigned_names,
+  target_names,
+}
 import /src/ranking { Direction }
 import /src/ratio
+import /src/totals
 import /src/work
 
 type Translator {
