@@ -10,6 +10,7 @@ part defaults
 part dictionaries
 part filters
 part gathering
+part growing
 part holding
 part labels
 part lists
