@@ -44,13 +44,7 @@ fn Translator.append(edit self, name: Str, code: Code) {
 }
 
 // A list that starts empty and gets at most one item in each pass is a series.
-fn Translator.end_growing(
-  edit self,
-  before: Binding,
-  after: Binding,
-  visitor: Visitor,
-  filter: Expr,
-) -> Binding {
+fn Translator.end_growing(edit self, walk: Walk, before: Binding, after: Binding) -> Binding {
   :built([serial], contents) = after else panic("only a growing list is ended")
   added = match if contents is :dictionary(pairs) { pairs } else { contents } {
     :items([item]) => Series { hole: @new_hole(), count: whole(1), item }
@@ -62,6 +56,6 @@ fn Translator.end_growing(
     fail @unsupported("a loop that fills a list which isn't empty, or which it also reads,")
   }
 
-  series = @leave(visitor, expression.all([filter, added.filter]), added.item)
+  series = @leave(walk.visitor, expression.all([walk.here.filter, added.filter]), added.item)
   :built([serial], if contents is :dictionary(_) { @from_pairs(series) } else { :series(series) })
 }

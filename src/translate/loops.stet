@@ -1,4 +1,5 @@
-// Turns a `for` into sums, lists, and values that are carried from one position to the next.
+// Follows a `for`. What a loop over the inputs does to its variables is in roles.stet, to the lists
+// that it changes in passes.stet, and to those that it fills in growing.stet.
 part of translate
 
 fn Translator.for_loop(
@@ -63,13 +64,17 @@ fn Translator.run_pass(edit self, body: [Statement]) -> Bool {
   @close_flow(outside, :next_item, is_finished)
 }
 
-// What a loop does with a variable that it assigns.
-type Role =
-  | gathered(Gather)  // It's only added to, or only multiplied, so each pass gives one term.
-  | carried(StepId)   // Each pass may read what the last one left.
-  | local
+// A loop over the inputs, whose body is followed once, for a position that could be any of them.
+type Walk {
+  body: [Statement],
+  comment: Meaning,
+  outer: List<IndexId>,  // The counters of the loops around it.
+  turns: Turns?,
+  visitor: Visitor,
+  here: Series,  // Its list, at its counter.
+}
 
-// The body is followed once, for a position that could be any of them.
+// `changed` has the variables whose lists the body changes in place.
 fn Translator.general_loop(
   edit self,
   statement: Statement,
@@ -78,27 +83,12 @@ fn Translator.general_loop(
   body: [Statement],
   changed: [Text],
 ) {
-  before = @place.names
-  (was_gathering, comment) = (@place.gathering, @place.comment)
+  (before, was_gathering) = (@place.names, @place.gathering)
   changing = changed.filter(name => @begin_pass(name))
-  turns = @turns_through(series)
-  (visitor, here) = @enter_series(series)
+  walk = @enter_loop(series, body)
+  roles = @begin_roles(walk, target)
 
-  // What is carried through an ordered list is numbered by turn, and not by position.
-  var indexes = method.indexes_of(@place.flow.outer), turn = Expr.index(visitor.index)
-  if turns is some(each) {
-    indexes[indexes.size - 1] = each.counter
-    turn = each.place.at(series.hole, :index(visitor.index))
-  }
-
-  var roles = Map<Text, Role>()
-  for name in target_names(target) { roles[name] = :local }
-  for name in assigned_names(body) {
-    if not roles.has(name) { roles[name] = @begin_role(name, body, indexes, turn) }
-  }
-
-  at_start = @place.names
-  @bind(target, here.item)
+  @bind(target, walk.here.item)
   is_finished = @run_pass(body)
   @place.line = statement.line
   if not is_finished or not @place.flow.exits.is_empty() {
@@ -107,161 +97,23 @@ fn Translator.general_loop(
 
   at_end = replace(edit @place.names, before)
   @place.gathering = was_gathering
-  @place.flow = visitor.outside
+  @place.flow = walk.visitor.outside
   for name, role in roles {
-    remarks = totals.in_loop(@module, comment, name, body)
-    @place.names[name] = match role {
-      :gathered(gather) => {
-        term = @as_number(at_end[name])
-        @end_gathered(name, remarks, totals.on_branches(@module, name, body), Aggregate {
-          gather,
-          index: visitor.index,
-          filter: copy here.filter,
-          term,
-        })
-      }
-      :carried(id) => {
-        next = if turns is some(each) {
-          @by_turn(each, visitor.index, name, at_end[name])
-        } else {
-          @merged(Label { name, origin: :assigned }.merging(), [
-            Choice { test: copy here.filter, value: at_end[name] },
-            Choice { test: :truth(true), value: at_start[name] },
-          ])
-        }
-
-        count = if turns is some(each) { @counts[each.counter] } else { @length(series.count) }
-        label = Label { name, meaning: remarks, origin: :assigned }
-        @end_carried(label.merging(), id, indexes, next)
-        :scalar(carried_at(id, indexes, count))
-      }
-      :local => {
-        @shared.extend(serials_in(at_end[name]))
-        :unavailable("the value that a loop leaves in {name} can't be put as a formula")
-      }
-    }
+    @place.names[name] = @end_role(walk, name, role, at_end[name])
   }
 
-  rebuilt = changing.filter(name => @end_pass(name, visitor.index, here, comment))
+  rebuilt = changing.filter(name => @end_pass(walk, name))
   for name, binding in at_end {
-    if binding is :built(_, _)
-        and not roles.has(name)
-        and not rebuilt.has(name)
-        and binding != before[name] {
-      @place.names[name] = @end_growing(before[name], binding, visitor, here.filter)
+    if binding is not :built(_, _) or roles.has(name) or rebuilt.has(name) { continue }
+    if binding != before[name] {
+      @place.names[name] = @end_growing(walk, before[name], binding)
     }
   }
 }
 
-// Decides a variable's role, and gives it the value that it has at the start of a pass.
-fn Translator.begin_role(
-  edit self,
-  name: Str,
-  body: [Statement],
-  indexes: [IndexId],
-  turn: Expr,
-) -> Role {
-  shape = @shape_of(@place.names[name]) else {
-    @place.names[name] = :unavailable("{name} has no single value here to carry through the loop")
-    return :local
-  }
-
-  if shape == :number and totals.gathered_by(name, body) is some(gather) {
-    @place.names[name] = :scalar(of_no_terms(gather))
-    @place.gathering.push(name)
-    return :gathered(gather)
-  }
-
-  id = @new_id(shape)
-  @place.names[name] = :scalar(carried_at(id, indexes, turn.plus(-1)))
-  :carried(id)
-}
-
-fn of_no_terms(gather: Gather) -> Expr {
-  whole(if gather == :total { 0 } else { 1 })
-}
-
-fn Translator.end_gathered(
-  edit self,
-  name: Str,
-  remarks: Meaning,
-  on_branches: Meaning,
-  aggregate: Aggregate,
-) -> Binding {
-  var start = @as_number(@place.names[name])
-  @place.comment = remarks
-  nothing = of_no_terms(aggregate.gather)
-  if start is :value(id, [])
-      and @steps.get(id) is some(step)
-      and step.formula == :plain(nothing)
-      and step.origin != :constant {
-    @place.comment = totals.with_start(step, remarks)
-    @drawn_on.add(step.name)
-    start = nothing
-  }
-
-  gathered = @aggregate(aggregate)
-  if gathered is :value(id, _) { @steps[id].on_branches = on_branches }
-  value = if aggregate.gather == :total {
-    expression.sum(start, gathered)
-  } else {
-    expression.product(start, gathered)
-  }
-
-  @named(@label(name), :scalar(value))
-}
-
-// The last of the indexes is the loop's own.
-fn carried_at(id: StepId, indexes: [IndexId], position: Expr) -> Expr {
-  :value(id, indexes[..indexes.size - 1].map(index => Expr.index(index)) + [position])
-}
-
-// `next` is the value that a pass leaves, or the old one if the filter skips the pass.
-fn Translator.end_carried(edit self, label: Label, id: StepId, indexes: [IndexId], next: Binding) {
-  if @shape_of(next) != @shapes[Int(id)] {
-    fail @problem("{label.name} doesn't stay the same kind of value through the loop")
-  }
-
-  formula = Formula.carried(@as_scalar(@place.names[label.name]), @as_scalar(next))
-  @add_step(id, label, indexes, formula)
-}
-
-// The passes of a loop over an ordered list. An item's place is the number of its turn.
-type Turns { series: Series, place: Expr, counter: IndexId }
-
-fn Translator.turns_through(edit self, series: Series) -> Turns? {
-  if series.rank is none { return none }
-  place = @place_in(series)
-
-  // A count of its own keeps the turns from sharing a letter with the positions.
-  label = Label { name: "turns", meaning: meaning.said("How many take a turn"), origin: :unnamed }
-  count = @define(label, :number, :plain(@size(:series(series))))
-  Turns { series, place, counter: @counter(count, @scope()) }
-}
-
-// Puts what a pass leaves in a variable as a formula in the turn, and not in the loop's counter.
-fn Translator.by_turn(
-  edit self,
-  turns: Turns,
-  index: IndexId,
-  name: Str,
-  value: Binding,
-) -> Binding {
-  :scalar(symbol) = value else return value
-  var next = copy symbol
-  if symbol is :value(id, subscripts)
-      and @steps.get(id) is some(step)
-      and step.name == name
-      and step.formula is :plain(formula) {
-    next = formula.substituted(step.indexes, subscripts)
-  }
-
-  visitor = @enter(@counts[turns.counter])
-  turn = Expr.index(visitor.index)
-  position = @position_at(turns.series, turns.place, turn)
-  @place.flow = visitor.outside
-  if position is :value(id, _) { @steps[id].meaning = meaning.said("Whose turn it is") }
-
-  last_turn = turns.place.at(turns.series.hole, :index(index)).plus(-1)
-  :scalar(next.replaced(last_turn, turn.plus(-1)).at(index, position))
+fn Translator.enter_loop(edit self, series: Series, body: [Statement]) -> Walk {
+  (comment, outer) = (@place.comment, method.indexes_of(@place.flow.outer))
+  turns = @turns_through(series)
+  (visitor, here) = @enter_series(series)
+  Walk { body, comment, outer, turns, visitor, here }
 }

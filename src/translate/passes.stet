@@ -132,15 +132,9 @@ fn Translator.change_in_pass(
   true
 }
 
-// Gives the variable the list that the loop leaves. `source` is the loop's list, at its counter.
-// Returns false if the loop didn't change it, or fills it.
-fn Translator.end_pass(
-  edit self,
-  name: Str,
-  index: IndexId,
-  source: Series,
-  comment: Meaning,
-) -> Bool {
+// Gives the variable the list that the loop leaves. Returns false if the loop fills it.
+fn Translator.end_pass(edit self, walk: Walk, name: Str) -> Bool {
+  (index, source) = (walk.visitor.index, walk.here)
   :built(serials, _) = copy @place.names[name] else panic("it has a Pass")
   pass = @passes.swap_remove(serials) else panic("it was begun")
   target = pass.target else return false
@@ -176,7 +170,7 @@ fn Translator.end_pass(
   remarks = meaning.joined(changes.reversed().map(change => change.remark))
   label = Label {
     name,
-    meaning: if is_one_rule and not remarks.is_empty() { remarks } else { comment },
+    meaning: if is_one_rule and not remarks.is_empty() { remarks } else { walk.comment },
     origin: :assigned,
   }
 

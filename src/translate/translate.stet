@@ -20,9 +20,11 @@ part ordering
 part passes
 part positions
 part records
+part roles
 part rows
 part slices
 part statements
+part turns
 part values
 
 import /src/commentary
