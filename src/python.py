@@ -9,8 +9,8 @@ import warnings
 
 from python_changes import changed_names
 from python_comments import comments
+from python_decimals import rounding_line, without_precision
 from python_fields import Stores
-from python_precision import USUAL_DIGITS, Precision
 from python_sharing import Sharing
 from python_syntax import add_else_lines, add_last_lines, block, description, function, valid_text
 from stet import Action, Class, Code, Cut, Field, Module, Problem, Source
@@ -44,13 +44,6 @@ def parse(source):
         raise Problem(None, f"this isn't valid Python: {error}") from None
     except (RecursionError, MemoryError):
         raise Problem(None, "the code is nested too deeply for Python to read") from None
-
-
-def without_precision(tree):
-    precision = Precision(tree)
-    if line := precision.doubtful_line():
-        raise Problem(line, f"the precision of Decimals can only be set to a written whole number, {USUAL_DIGITS} or more")
-    return precision.visit(tree)
 
 
 def depth(value):
@@ -88,26 +81,13 @@ def module(tree, found_comments):
                 statements += block([node])
     sharing = Sharing(tree)
     changed, found_fields = changed_names(tree, sharing), all_fields(tree, Stores(sharing))
-    rounding_line = next((node.lineno for node in ast.walk(tree) if sets_rounding(node)), None)
     return Module(
-        description(tree), imports, changed, rounding_line, statements, functions, found_fields, found_comments
+        description(tree), imports, changed, rounding_line(tree), statements, functions, found_fields, found_comments
     )
 
 
 def imports_everything(node):
     return any(isinstance(each, ast.alias) and each.name == "*" for each in ast.walk(node))
-
-
-def sets_rounding(node):
-    match node:
-        case ast.Attribute(ast.Name("self")):
-            return False
-        case ast.Attribute(_, "rounding", ast.Store()):
-            return True
-        case ast.Call(ast.Name(name) | ast.Attribute(_, name), arguments, keywords):
-            chooses = arguments or any(keyword.arg == "rounding" for keyword in keywords)
-            return name in ("setcontext", "localcontext") and chooses
-    return False
 
 
 def all_fields(tree, stores):

@@ -1,10 +1,36 @@
-"""Finds where a Python file sets how many digits a Decimal keeps."""
+"""Finds where a Python file sets how Decimals round, or how many digits they keep."""
 import ast
 import decimal
+
+from stet import Problem
 
 USUAL_DIGITS = 28
 SHORT_CONTEXTS = {"BasicContext", "ExtendedContext"}  # These keep nine.
 SIGNS_OF_DECIMALS = {"Context", "Decimal", "decimal", "getcontext", "localcontext"}
+
+
+def rounding_line(tree):
+    """A line that may change how Decimals round by default."""
+    return next((node.lineno for node in ast.walk(tree) if sets_rounding(node)), None)
+
+
+def sets_rounding(node):
+    match node:
+        case ast.Attribute(ast.Name("self")):
+            return False
+        case ast.Attribute(_, "rounding", ast.Store()):
+            return True
+        case ast.Call(ast.Name(name) | ast.Attribute(_, name), arguments, keywords):
+            chooses = arguments or any(keyword.arg == "rounding" for keyword in keywords)
+            return name in ("setcontext", "localcontext") and chooses
+    return False
+
+
+def without_precision(tree):
+    precision = Precision(tree)
+    if line := precision.doubtful_line():
+        raise Problem(line, f"the precision of Decimals can only be set to a written whole number, {USUAL_DIGITS} or more")
+    return precision.visit(tree)
 
 
 def is_enough(node):
