@@ -163,9 +163,11 @@ pub fn on_function(module: Module, function: Function) -> List<Meaning> {
 // What its class says about a field, unless two classes have a field with that name.
 pub fn on_field(module: Module, function: Function, name: Str, is_key: Bool = false) -> Meaning {
   fields = module.fields.filter(
-    field => field.name == name and field.is_input() and field.owner.has_keys == is_key
+    field => field.name == name
+      and field.is_input()
+      and (field.owner?.has_keys else false) == is_key
   )
-  comment = if fields is [first, ..] and fields.all(field => field.owner == first.owner) {
+  comment = if fields is [first, ..] and fields.all(field => home_of(field) == home_of(first)) {
     in_class(module, fields.first_where(field => field.source is :declared) else first)
   } else {
     Meaning {}
@@ -174,11 +176,18 @@ pub fn on_field(module: Module, function: Function, name: Str, is_key: Bool = fa
   if comment.is_empty() { defining(name, general(module, function)) } else { comment }
 }
 
+// The line and the docstring of the class that a field is in. A namedtuple's has only its own line,
+// which it shares with a class that is built on it.
+fn home_of(field: Field) -> (Int, Text) {
+  if field.owner is some(class) { (class.line, class.description) } else { (field.line, "") }
+}
+
 fn in_class(module: Module, field: Field) -> Meaning {
   has_own_line = module.fields.count(other => other.line == field.line) == 1
   comment = if has_own_line { around(module, field.line, field.line) } else { Meaning {} }
   if not comment.is_empty() { return comment }
-  defining(field.name, [docstring(field.owner.description)] + owned_by(module, field.owner.line))
+  (line, description) = home_of(field)
+  defining(field.name, [docstring(description)] + owned_by(module, line))
 }
 
 // A docstring, or a comment with its line.

@@ -115,3 +115,9 @@ test "a class's docstring describes its fields" {
   code = "class A:\n '''Attributes:\n  x: It.\n '''\n x: int\ndef f(m): return m.x"
   expect meanings(code, `{"m": {"x": 1}}`, "x") == ["It."]
 }
+
+test "a class that is built on a namedtuple describes its field, unless another namedtuple has it" {
+  member = "class A(namedtuple('A', 'x')):\n x: int  # It.\n"
+  (other, words) = each(("", "It."), ("B = namedtuple('B', 'x')\n", ""))
+  expect meanings("{member}{other}def f(m): return m.x", `{"m": {"x": 1}}`, "x") == [words]
+}

@@ -1,5 +1,11 @@
-// The syntax of a Python file. python.py answers the port with ast and tokenize, and never runs the
-// file. It decides nothing about meaning: what it has no case for arrives as `other`.
+// What is known of a Python file. python.py answers the port with ast and tokenize, and never runs
+// the file. It makes no formulas, and each of its jobs has a file of its own:
+//
+// - python_syntax.py converts the code. It drops printing, and what it has no case for is `other`.
+// - python_comments.py finds where each comment stands.
+// - python_fields.py judges which fields are inputs, and python_changes.py which names may change.
+//   Both rest on python_variables.py for scopes, and on python_sharing.py for what holds each list.
+// - python_decimals.py finds where the file sets the rounding, and refuses a low precision.
 import ./problem { Problem }
 
 pub port Python {
@@ -29,8 +35,9 @@ pub data Comment {
 
 pub type Part = entry(Code) | row(Int)  // A row is one of a list that has a dictionary in it.
 
-// A name that the file gives its records. Outside a class, the owner is just the line.
-pub data Field { name: Text, line: Int, source: Source, owner: Class }
+// A name that the file gives its records. It has no owner if it was found outside a class's
+// definition, as in a namedtuple or a helper.
+pub data Field { name: Text, line: Int, source: Source, owner: Class? }
 
 pub data Class {
   line: Int,
@@ -45,7 +52,8 @@ pub type Source =
   | stored            // A method keeps what it's given, as in `self.paid = paid`.
   | getter(Function)  // A `@property`.
   | method
-  | worked_out  // The file gives it a value in any other way, or changes it.
+  | sets_any_field  // The method of this name does, as in `setattr(self, name, value)`.
+  | worked_out      // The file gives it a value in any other way, or changes it.
 
 pub data Function {
   name: Text,

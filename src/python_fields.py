@@ -1,4 +1,8 @@
-"""Finds what a Python file does to the fields of its records. A field is known by its name alone."""
+"""Finds the fields of a Python file's records, and what the file does to each. A field is known by its name alone.
+
+A field is an input if the file only declares it, or stores what it's given. It's worked out if any code, in a class or
+outside one, may give it another value or change it in place.
+"""
 import ast
 import builtins
 import re
@@ -6,10 +10,72 @@ from collections import defaultdict
 from typing import NamedTuple
 
 from python_sharing import last_name, of_kind
+from python_syntax import description, function as function_record, valid_text
 from python_variables import FUNCTIONS, bound_by, parameters_of
+from stet import Class, Field, Source
 
+PROPERTIES = {"property", "cached_property", "functools.cached_property"}
 CONVERSIONS = {"Decimal", "decimal.Decimal", "Fraction", "fractions.Fraction", "float", "list", "str", "tuple"}
 ADDING_METHODS = {"append", "extend", "insert", "setdefault", "update"}
+
+
+def all_fields(tree, sharing):
+    stores = Stores(sharing)
+    found = fields_in_classes(tree, stores)
+    return found + fields_elsewhere(found, stores)
+
+
+def fields_in_classes(tree, stores):
+    found, classes = [], {}
+    for node in ast.walk(tree):
+        if isinstance(node, ast.ClassDef):
+            bases = [ast.unparse(base).rpartition(".")[2] for base in node.bases]
+            has_keys = any(base == "TypedDict" or (base in classes and classes[base].has_keys) for base in bases)
+            classes[node.name] = Class(node.lineno, description(node), has_keys)
+            found += [Field(*field, classes[node.name]) for each in node.body for field in defined_by(each, stores)]
+    for node in ast.walk(tree):
+        match node:
+            case ast.Attribute(ast.Name(owner), name, ast.Store()) if owner in classes:
+                found.append(Field(name, node.lineno, Source.worked_out, classes[owner]))
+    return found
+
+
+def fields_elsewhere(in_classes, stores):
+    """The fields that are worked out anywhere, and those of other records that have a class's name for one."""
+    getters = sorted({field.name for field in in_classes if isinstance(field.source, Source.getter)})
+    attributes = {field.name for field in in_classes if not field.owner.has_keys}
+    others = [(name, line, Source.worked_out) for name, line in stores.worked_out()]
+    others += [(name, line, Source.stored) for name, line in stores.kept() if name in getters]
+    for names, line, is_class in stores.listed():
+        rivals = getters if None in names else [name for name in names if name in (attributes if is_class else getters)]
+        others += [(name, line, Source.declared) for name in rivals]
+    return [Field(valid_text(name), line, source, None) for name, line, source in others]
+
+
+def defined_by(node, stores):
+    """Yields the name, the line and the source of each field that one statement of a class defines."""
+    match node:
+        case ast.AnnAssign(ast.Name(name)):
+            is_own = re.search(r"\b(ClassVar|init=False|(cached_)?property)\b(?!:)", ast.unparse(node))
+            yield name, node.lineno, Source.worked_out if is_own else Source.declared
+        case ast.FunctionDef(name, decorator_list=[decorator]) if ast.unparse(decorator) in PROPERTIES:
+            yield name, node.lineno, Source.getter(function_record(node, is_getter=True))
+        case ast.FunctionDef(name) | ast.AsyncFunctionDef(name):
+            yield name, node.lineno, Source.method
+            for store, is_kept in stores.judged(node):
+                if store.is_direct and store.name is None:
+                    yield name, store.node.lineno, Source.sets_any_field
+                elif store.is_direct and is_kept:
+                    yield valid_text(store.name), store.node.lineno, Source.stored
+        case ast.Assign([ast.Name(name)], ast.Lambda() | ast.Name() | ast.Attribute()):
+            yield name, node.lineno, Source.method  # It may be one, as in `__bool__ = is_active`.
+        case ast.Name(name, ast.Store()):
+            yield name, node.lineno, Source.worked_out
+        case ast.ClassDef():
+            pass  # Its fields are its own.
+        case _:
+            for child in ast.iter_child_nodes(node):
+                yield from defined_by(child, stores)
 
 
 class Store(NamedTuple):
@@ -168,7 +234,7 @@ class Stores:
         for node, things in self.sharing.changes.items():
             names = sorted({thing.origin for thing in of_kind(things, "field") if isinstance(thing.origin, str)})
             if names and not self.is_an_input(node, names):
-                yield from ((name, first_line(node)) for name in names)
+                yield from ((name, line_of(node)) for name in names)
 
     def is_an_input(self, change, names):
         """A method such as `add_claim(self, amount)` is how the caller gives a record its claims, and so is a loader."""
@@ -290,7 +356,8 @@ def root_of(node):
     return root_of(node.value) if isinstance(node, (ast.Attribute, ast.Subscript)) else node
 
 
-def first_line(node):
+def line_of(node):
+    """Some nodes, such as a comprehension's `for`, have no line of their own."""
     return next(each.lineno for each in ast.walk(node) if hasattr(each, "lineno"))
 
 

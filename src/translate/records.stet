@@ -9,11 +9,19 @@ const harmless_methods: List<Text> = [
 
 fn Translator.check_classes(edit self) {
   for field in @module.fields {
-    is_special =
-      field.source is :method and field.name.starts_with("__") and field.name.ends_with("__")
-    if not is_special or harmless_methods.has(field.name) { continue }
+    name = special_method(field) else continue
+    if harmless_methods.has(name) { continue }
     @place.line = field.line
-    fail @unsupported("a class with its own {field.name}")
+    fail @unsupported("a class with its own {name}")
+  }
+}
+
+// The special method that a field is, or that it does the work of.
+fn special_method(field: python.Field) -> Str? {
+  match field.source {
+    :method if field.name.starts_with("__") and field.name.ends_with("__") => field.name
+    :sets_any_field => "__setattr__"
+    else => none
   }
 }
 

@@ -765,3 +765,11 @@ test "a class that changes what Python's own operations do is refused" {
   )
   expect outcome(with_class(lines, body), with_stale_net) == "line {line}"
 }
+
+test "a method that may set any field is refused as a __setattr__ is" {
+  lines = " def __init__(self, name):\n  setattr(self, name, 70)"
+  expect results(with_class(lines, "members[0].net"), with_stale_net) fails Problem {
+    line: some(5),
+    message: "a class with its own __setattr__ can't be put as a formula",
+  }
+}
