@@ -77,7 +77,7 @@ def module(tree, found_comments):
             case _:
                 statements += block([node])
     sharing = Sharing(tree)
-    changed, found_fields = changed_names(tree, sharing), all_fields(tree, sharing)
+    changed, found_fields = changed_names(sharing), all_fields(tree, sharing)
     return Module(
         description(tree), imports, changed, rounding_line(tree), statements, functions, found_fields, found_comments
     )

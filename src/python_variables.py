@@ -38,6 +38,13 @@ def worked_out_outside(node):
     return [node.generators[0].iter] if isinstance(node, COMPREHENSIONS) else []
 
 
+def heading_of(scope):
+    """The parts that have a function's annotations, or a class's keywords."""
+    if isinstance(scope, FUNCTIONS):
+        return filter(None, [scope.args, scope.returns])
+    return scope.keywords if isinstance(scope, ast.ClassDef) else []
+
+
 class Variables:
     """A variable is a scope and a name. Its binders are the nodes that give it a value."""
 
@@ -49,9 +56,9 @@ class Variables:
             (scope, name): node for node, scope in self.scopes.items()
             if isinstance(node, (ast.Global, ast.Nonlocal)) for name in node.names
         }
-        assigned_inside = {node.target for node in self.scopes if isinstance(node, ast.NamedExpr)}
+        self.assigned_inside = {node.target for node in self.scopes if isinstance(node, ast.NamedExpr)}
         bindings = [
-            (node, self.outside_comprehensions(scope) if node in assigned_inside else scope, name)
+            (node, self.outside_comprehensions(scope) if node in self.assigned_inside else scope, name)
             for node, scope in self.scopes.items()
             for name in ([node.arg] if isinstance(node, ast.arg) else bound_by(node))
         ]
@@ -79,6 +86,12 @@ class Variables:
 
     def outside_comprehensions(self, scope):
         return self.outside_comprehensions(self.scopes[scope]) if isinstance(scope, COMPREHENSIONS) else scope
+
+    def runner_of(self, node):
+        """The scope whose own statements run a node. A comprehension and a heading are run by the one around them."""
+        scope = self.scopes[node]
+        is_in_heading = any(node in ast.walk(part) for part in heading_of(scope))
+        return self.runner_of(scope) if is_in_heading or isinstance(scope, COMPREHENSIONS) else scope
 
     def owner(self, scope, name):
         while scope is not self.tree and (scope, name) not in self.own:

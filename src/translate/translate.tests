@@ -81,6 +81,17 @@ test "a name is refused if it's replaced by an import, a definition or a change 
   expect outcome(code, "\{}") == "line 7"
 }
 
+test "a := changes a constant just if the top of the file runs it" {
+  (other, answer) = each(
+    ("def g(x: (K := 2)): pass", "line 3"),
+    ("def g() -> [(K := 2) for _ in 'a']: pass", "line 3"),
+    ("class A(metaclass=(K := type)): pass", "line 3"),
+    ("def g(): return [(K := 2) for _ in 'a']", "1"),
+    ("def g(x: lambda: (K := 2)): pass", "1"),
+  )
+  expect outcome("K = 1\n{other}\ndef f(): return K", "\{}") == answer
+}
+
 test "a table is refused if it's added to under another name, or changed through enumerate" {
   (name, others) = each(
     ("RATES", "ALL_RATES = RATES\nALL_RATES += EXTRA"),
