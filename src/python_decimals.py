@@ -2,6 +2,7 @@
 import ast
 import decimal
 
+from python_variables import values_by_target
 from stet import Problem
 
 USUAL_DIGITS = 28
@@ -71,16 +72,10 @@ class Precision(ast.NodeTransformer):
 
     def settings(self):
         """Yields each node that sets the precision, with the code for its number if there is any."""
-        values = {}  # An assignment comes before its targets in `nodes`.
+        values = values_by_target(self.nodes)
         can_switch = any(self.name_of(node) in ("setcontext", "localcontext") for node in self.nodes)
         for node in self.nodes:
             match node:
-                case ast.Assign([ast.Tuple(targets)], ast.Tuple(parts)):
-                    values.update(zip(targets, parts))
-                case ast.Assign(targets, value):
-                    values.update((target, value) for target in targets)
-                case ast.AnnAssign(target, _, value):
-                    values[target] = value
                 case ast.Attribute(owner, "prec", ast.Store()) if ast.unparse(owner) != "self":
                     yield node, values.get(node)
                 case ast.Call(ast.Name("setattr") | ast.Attribute(_, "__setattr__"), [*owner, ast.Constant("prec"), value]):

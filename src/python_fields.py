@@ -11,7 +11,7 @@ from typing import NamedTuple
 
 from python_sharing import last_name, of_kind
 from python_syntax import description, function as function_record, valid_text
-from python_variables import FUNCTIONS, bound_by, parameters_of
+from python_variables import FUNCTIONS, bound_by, parameters_of, values_by_target
 from stet import Class, Field, Source
 
 PROPERTIES = {"property", "cached_property", "functools.cached_property"}
@@ -278,13 +278,10 @@ class Stores:
 
 
 def stores_in(nodes):
-    values = {}  # An assignment comes before its targets in `nodes`.
+    # In a chain such as `self.paid = self.due = paid`, neither counts as keeping what it's given.
+    values = values_by_target(node for node in nodes if not (isinstance(node, ast.Assign) and len(node.targets) > 1))
     for node in nodes:
         match node:
-            case ast.Assign([ast.Tuple(targets)], ast.Tuple(parts)):
-                values.update(zip(targets, parts))
-            case ast.Assign([target], value) | ast.AnnAssign(target, _, value):
-                values[target] = value
             case ast.Attribute(_, name, ast.Store()):
                 yield Store(name, node, values.get(node))
             case ast.Call(ast.Name("setattr") | ast.Attribute(_, "__setattr__"), [*_, key, value]):

@@ -20,6 +20,20 @@ def bound_by(node):
     return [alias.asname or alias.name.partition(".")[0] for alias in aliases(node)]
 
 
+def values_by_target(nodes):
+    """The code for the value of each target of the assignments among some nodes. A tuple is paired part by part."""
+    values = {}
+    for node in nodes:
+        match node:
+            case ast.Assign([ast.Tuple(targets)], ast.Tuple(parts)):
+                values.update(zip(targets, parts))
+            case ast.Assign(targets, value):
+                values.update(dict.fromkeys(targets, value))
+            case ast.AnnAssign(target, _, value):
+                values[target] = value
+    return values
+
+
 def parameters_of(scope):
     if not isinstance(scope, (*FUNCTIONS, ast.Lambda)):
         return []

@@ -699,6 +699,7 @@ test "a field that a class works out in any other way is never taken for an inpu
     " def __init__(self, net): self.paid, self.net = net, max(net, 0)",
     " def __init__(self, net): net *= 2; self.net = net",
     " def __init__(self, paid): self.net: int = Decimal(self.paid)",
+    " def __init__(self, net): self.net = self.due = net",
     " def pay(self, amount): self.net += amount",
     " net = property(lambda self: self.paid)",
     " net: ClassVar[int] = 70",
