@@ -29,18 +29,24 @@ pub fn results(code: Str, inputs: Str) -> Text {
     .join(" ")
 }
 
-// A function f with this body, whose parameters are the names in the example.
-pub fn with_body(body: Str, inputs: Str) -> Text {
-  parameters = example.parse(inputs).names().join(", ")
-  "def f({parameters}):\n{body.lines().map(line => " {line}\n").join("")}"
+// The same, or else the line and the words that the code is refused with.
+pub fn outcome(code: Str, inputs: Str) -> Text {
+  results(code, inputs) catch Problem(problem) { "line {problem.line else 0}: {problem.message}" }
 }
 
-// The results of such a function, or the line and the words that it's refused with.
-pub fn outcome_of(body: Str, inputs: Str) -> Text {
-  results(with_body(body, inputs), inputs) catch Problem(problem) {
-    "line {problem.line else 0}: {problem.message}"
-  }
+pub fn indented(body: Str) -> Text { body.lines().map(line => " {line}\n").join("") }
+
+// A function f with this body, whose parameters are the names in the example.
+pub fn with_body(body: Str, inputs: Str) -> Text {
+  "def f({example.parse(inputs).names().join(", ")}):\n{indented(body)}"
 }
+
+// The results of such a function, which may have other code above it.
+pub fn results_of(body: Str, inputs: Str, above: Str = "") -> Text {
+  results(above + with_body(body, inputs), inputs)
+}
+
+pub fn outcome_of(body: Str, inputs: Str) -> Text { outcome(with_body(body, inputs), inputs) }
 
 // The part of its sheet that has the method.
 pub fn method_of(body: Str, inputs: Str) -> Text {

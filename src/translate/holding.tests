@@ -1,8 +1,10 @@
-import /src/helpers { results }
+import /src/helpers { indented, outcome, results }
 
-// The results, or the line that the code is refused at. The body starts on line 12.
-fn outcome(body: Str) -> Text {
-  code = """
+const inputs = `{"xs": [3, 1, 2], "k": 1}`
+
+// The body starts on line 12.
+fn with_helpers(body: Str) -> Text {
+  """
     TABLE = [3, 1, 2]
     def same(ys): return ys
     def doubled(ys): return [y * 2 for y in ys]
@@ -14,9 +16,8 @@ fn outcome(body: Str) -> Text {
         ys.sort()
         return ys
     def f(xs, k, preset=[3, 1, 2]):
-    {body.lines().map(line => " {line}\n").join("")}
+    {indented(body)}
     """
-  results(code, `{"xs": [3, 1, 2], "k": 1}`) catch Problem(problem) { "line {problem.line else 0}" }
 }
 
 test "a list that nothing else holds can be sorted in place" {
@@ -38,11 +39,14 @@ test "a list that nothing else holds can be sorted in place" {
     "a = list(xs)\nif k > 1: return \{'a': a}['a']",
     "a = in_place(list(xs))",
   )
-  expect outcome("{start}\na.sort()\nreturn a") == "1 2 3"
+  expect outcome(with_helpers("{start}\na.sort()\nreturn a"), inputs) == "1 2 3"
 }
 
 test "a copy that was made earlier keeps its order" {
-  expect outcome("a = list(xs)\nb = a.copy()\na.sort(reverse=True)\nreturn b, a") == "3 1 2 3 2 1"
+  expect outcome(
+    with_helpers("a = list(xs)\nb = a.copy()\na.sort(reverse=True)\nreturn b, a"),
+    inputs,
+  ) == "3 1 2 3 2 1"
 }
 
 test "an input, a tuple or a list with a second name is never sorted in place" {
@@ -72,18 +76,22 @@ test "an input, a tuple or a list with a second name is never sorted in place" {
     "a, b = twice(list(xs))",
     "b = [list(xs)]; a = b[0]",
   )
-  expect outcome("{start}\na.sort()\nreturn k") == "line 13"
+  expect outcome(with_helpers("{start}\na.sort()\nreturn k"), inputs).starts_with("line 13: ")
 }
 
 test "a constant, a caller's list, and a list that its own key reads, aren't sorted in place" {
-  expect outcome("TABLE.sort()\nreturn k") == "line 12"
-  expect outcome("a = list(xs)\nreturn in_place(a)") == "line 9"
-  expect outcome("a = list(xs)\na.sort(key=lambda x: x % len(a))\nreturn a") == "line 13"
+  expect outcome(with_helpers("TABLE.sort()\nreturn k"), inputs).starts_with("line 12: ")
+  expect outcome(with_helpers("a = list(xs)\nreturn in_place(a)"), inputs).starts_with("line 9: ")
+  expect outcome(with_helpers("a = list(xs)\na.sort(key=lambda x: x % len(a))\nreturn a"), inputs)
+    .starts_with("line 13: ")
 }
 
 test "a dictionary is copied, or made of pairs" {
   expect outcome(
-    "d = \{'b': k, 'a': 5}\nreturn d.copy()['b'], dict(d)['a'], dict(sorted(d.items()))"
+    with_helpers(
+      "d = \{'b': k, 'a': 5}\nreturn d.copy()['b'], dict(d)['a'], dict(sorted(d.items()))"
+    ),
+    inputs,
   ) == `1 5 "a" 5 "b" 1`
 }
 
@@ -112,5 +120,6 @@ test "a constant isn't one if other code may change it before or instead of a co
 
 test "a second name counts even if the sheet couldn't give its value" {
   naming = each("if k: b = a", "for x in xs: b = a")
-  expect outcome("a = list(xs)\n{naming}\na.sort()\nreturn a") == "line 14"
+  expect outcome(with_helpers("a = list(xs)\n{naming}\na.sort()\nreturn a"), inputs)
+    .starts_with("line 14: ")
 }

@@ -1,11 +1,6 @@
-import /src/helpers { drawn, results, translated }
+import /src/helpers { drawn, outcome, results, results_of, translated }
 
 fn steps(code: Str) -> Text { drawn(translated(code, `{"a": 1, "b": 2}`)) }
-
-// The results, or the line that the code is refused at.
-fn outcome(code: Str, inputs: Str) -> Text {
-  results(code, inputs) catch Problem(problem) { "line {problem.line else 0}" }
-}
 
 test "a variable that is reused gets a new symbol each time" {
   expect steps("""
@@ -65,7 +60,7 @@ test "a name that other code in the file may change is refused" {
     "def load(): global g; g = abs",
   )
   code = "T = \{'k': [1]}\ndef g(x): return x\n{others}\ndef f():\n return abs(g(T['k'][-1]))"
-  expect outcome(code, "\{}") == "line 5"
+  expect outcome(code, "\{}").starts_with("line 5: ")
 }
 
 test "a name is refused if it's replaced by an import, a definition or a change through another" {
@@ -78,7 +73,7 @@ test "a name is refused if it's replaced by an import, a definition or a change 
     "U = T\ndef load(): U.update(k=[2])",
   )
   code = "import math\nT = \{'k': [1]}\ndef g(x): return x\n{others}\ndef f():\n return math.floor(g(T['k'][-1]))"
-  expect outcome(code, "\{}") == "line 7"
+  expect outcome(code, "\{}").starts_with("line 7: ")
 }
 
 test "a := changes a constant just if the top of the file runs it" {
@@ -89,7 +84,7 @@ test "a := changes a constant just if the top of the file runs it" {
     ("def g(): return [(K := 2) for _ in 'a']", "1"),
     ("def g(x: lambda: (K := 2)): pass", "1"),
   )
-  expect outcome("K = 1\n{other}\ndef f(): return K", "\{}") == answer
+  expect outcome("K = 1\n{other}\ndef f(): return K", "\{}").cut(':').0 == answer
 }
 
 test "a table is refused if it's added to under another name, or changed through enumerate" {
@@ -107,7 +102,7 @@ test "a table is refused if it's added to under another name, or changed through
 
 test "an import that could replace any name is refused, even in the __main__ block" {
   code = "K = 1\ndef f(): return K\nif __name__ == '__main__':\n from local_settings import *"
-  expect outcome(code, "\{}") == "line 3"
+  expect outcome(code, "\{}").starts_with("line 3: ")
 }
 
 test "another function's variable with a constant's name doesn't change it" {
@@ -117,7 +112,7 @@ test "another function's variable with a constant's name doesn't change it" {
 
 test "the function under review is refused if its name is given to something else" {
   expect outcome("def f():\n return 1\n{each("f = capped(f)", "from new import f")}", "\{}")
-    == "line 1"
+    .starts_with("line 1: ")
 }
 
 test "the example has to match the parameters" {
@@ -272,8 +267,8 @@ test "a rounding has to say which way it goes, if the file may change the defaul
   )
   start = "from decimal import *\ndef g(a):\n return"
   end = "\n{main}\ndef f(a): return g(a)"
-  expect outcome("{start} a.quantize(Decimal(1)){end}", `{"a": 2.5}`) == "line 3"
-  expect outcome("{start} round(a, 0){end}", `{"a": 2.5}`) == "line 3"
+  expect outcome("{start} a.quantize(Decimal(1)){end}", `{"a": 2.5}`).starts_with("line 3: ")
+  expect outcome("{start} round(a, 0){end}", `{"a": 2.5}`).starts_with("line 3: ")
   expect outcome("{start} a.quantize(Decimal(1), ROUND_UP), round(a){end}", `{"a": 2.5}`) == "3 2"
 }
 
@@ -390,9 +385,10 @@ test "a loop can't change what its generator reads, as each item is only made wh
     "for x in (y for y in (t * z for z in xs)): t += x",
     "for t in (t * y for y in xs): u += t",
   )
-  expect outcome("def f(xs):\n t, u = 1, 0\n {loop_over}\n return u", `{"xs": [1, 2]}`) == "line 3"
-  expect of_body("t = 1\nfor x in [t * y for y in xs]: t += x\nreturn t") == "7"
-  expect of_body("t = 2\nfor x in (x * 2 for x in range(t)): t += x\nreturn t") == "4"
+  expect outcome("def f(xs):\n t, u = 1, 0\n {loop_over}\n return u", `{"xs": [1, 2]}`)
+    .starts_with("line 3: ")
+  expect results_of("t = 1\nfor x in [t * y for y in xs]: t += x\nreturn t", numbers) == "7"
+  expect results_of("t = 2\nfor x in (x * 2 for x in range(t)): t += x\nreturn t", numbers) == "4"
 }
 
 test "the code isn't said to stop at an item that it may never get to" {
@@ -475,10 +471,7 @@ test "a total that is the same at every position is worked out once" {
   expect method.steps.any((_, step) => step.name == "total_xs" and step.indexes.is_empty())
 }
 
-// What a function with this body returns, for xs = [3, 1, 2].
-fn of_body(body: Str) -> Text {
-  results("def f(xs):\n{body.lines().map(line => " {line}\n").join("")}", `{"xs": [3, 1, 2]}`)
-}
+const numbers = `{"xs": [3, 1, 2]}`
 
 test "a variable that a loop only adds to becomes a sum" {
   body = """
@@ -491,7 +484,7 @@ test "a variable that a loop only adds to becomes a sum" {
             total = total + x - y
     return total, count, product
     """
-  expect of_body(body) == "13 2 6"
+  expect results_of(body, numbers) == "13 2 6"
 }
 
 test "a variable that a loop also reads is carried from one position to the next" {
@@ -500,14 +493,17 @@ test "a variable that a loop also reads is carried from one position to the next
     (3)  b₃[0] = b₁
          b₃[i] = b₂[i]    for each i from 1 to n
     """)
-  expect of_body("a, b = 0, 1\nfor x in xs:\n a, b = b, a + b * x\nreturn a, b") == "4 11"
-  expect of_body("t = 0\nys = []\nfor x in xs:\n t += x\n ys.append(t)\nreturn ys") == "3 4 6"
-  expect of_body("t = 1\nfor x in [x for x in xs if x > 1]:\n t += t * x\nreturn t") == "12"
-  expect of_body("t = 5\nfor k in range(-xs[0]):\n t += t\nreturn t") == "5"
+  expect results_of("a, b = 0, 1\nfor x in xs:\n a, b = b, a + b * x\nreturn a, b", numbers)
+    == "4 11"
+  expect results_of("t = 0\nys = []\nfor x in xs:\n t += x\n ys.append(t)\nreturn ys", numbers)
+    == "3 4 6"
+  expect results_of("t = 1\nfor x in [x for x in xs if x > 1]:\n t += t * x\nreturn t", numbers)
+    == "12"
+  expect results_of("t = 5\nfor k in range(-xs[0]):\n t += t\nreturn t", numbers) == "5"
 }
 
 test "a list that a loop fills keeps only the items that were added" {
-  expect of_body("""
+  body = """
     ys, zs = [], []
     if not xs: return ys, zs
     for x in xs:
@@ -515,12 +511,12 @@ test "a list that a loop fills keeps only the items that were added" {
         elif x > 1: ys.append(x)
         zs.append(-x)
     return ys, zs
-    """)
-    == "0 2 −3 −1 −2"
+    """
+  expect results_of(body, numbers) == "0 2 −3 −1 −2"
 }
 
 test "a loop over a table that is written out can be left early" {
-  expect of_body("""
+  body = """
     due = 0
     for limit, rate in [(0, 1), (1, 2), (2, 3), (9, 4)]:
         if limit == 0: continue
@@ -528,8 +524,8 @@ test "a loop over a table that is written out can be left early" {
         if xs[0] < limit: return -1
         due += rate
     return due * rate
-    """)
-    == "6"
+    """
+  expect results_of(body, numbers) == "6"
 }
 
 test "a loop that can't be put as a formula is refused" {
@@ -546,24 +542,25 @@ test "a loop that can't be put as a formula is refused" {
     "for x in xs:\n xs.append(x)\nreturn 0",
     "for x in xs:\n xs[0] = x\nreturn 0",
   )
-  expect of_body(body) fails Problem { .. }
+  expect results_of(body, numbers) fails Problem { .. }
 }
 
-fn of_tables(body: Str) -> Text {
-  results(
-    "RATES = \{'gold': 0.5, 'basic': 0.25}\ndef f(paid, members):\n{body.lines().map(line => " {line}\n").join("")}",
-    `{"paid": {"Ali": 10, "Mei": 30}, "members": [{"name": "Mei", "tier": "gold", "bonus": 1}, {"name": "Raj", "tier": "basic"}]}`,
-  )
-}
+const rates = "RATES = \{'gold': 0.5, 'basic': 0.25}\n"
+const club = `{"paid": {"Ali": 10, "Mei": 30}, "members": [{"name": "Mei", "tier": "gold", "bonus": 1}, {"name": "Raj", "tier": "basic"}]}`
 
 test "a dictionary among the inputs can be looped over and looked up" {
-  expect of_tables("return \{name: paid[name] / sum(paid.values()) for name in paid}")
+  expect results_of("return \{name: paid[name] / sum(paid.values()) for name in paid}", club)
     == `"Ali" 0.25 "Mei" 0.75`
-  expect of_tables("return [paid.get(m.name, 0) + m.get('bonus', 0) for m in members]") == "31 0"
-  expect of_tables(
-    "return len(paid), 'Ali' in paid, [x for name, x in paid.items() if name != 'Ali']"
+  expect results_of("return [paid.get(m.name, 0) + m.get('bonus', 0) for m in members]", club)
+    == "31 0"
+  expect results_of(
+    "return len(paid), 'Ali' in paid, [x for name, x in paid.items() if name != 'Ali']",
+    club,
   ) == "2 yes 30"
-  expect of_tables("return [paid[m.name] for m in members]") fails Problem { line: some(3), .. }
+  expect results_of("return [paid[m.name] for m in members]", club) fails Problem {
+    line: some(2),
+    ..,
+  }
 }
 
 test "a list that is searched again and again gives the answers of a plain search" (
@@ -577,16 +574,24 @@ test "a list that is searched again and again gives the answers of a plain searc
 }
 
 test "an entry that has a fallback needn't be in the example" {
-  expect of_tables("return paid.get('Raj', 7), [m.get('branch', 'KL') for m in members]")
+  expect results_of("return paid.get('Raj', 7), [m.get('branch', 'KL') for m in members]", club)
     == `7 "KL" "KL"`
 }
 
 test "a table that is written out becomes a list of cases" {
   expect drawn(translated("R = \{'a': 1, 'b': 2}\ndef f(k):\n return R[k]", `{"k": "a"}`))
     .ends_with("from_R = ⎧ R₁   if k = \"a\"\n              ⎩ R₂   if k = \"b\"")
-  expect of_tables("return [RATES[m.tier] for m in members], RATES['gold']") == "0.5 0.25 0.5"
-  expect of_tables("return [RATES.get(m.name, 7) for m in members], RATES.get('x', 1)") == "7 7 1"
-  expect of_tables("return [RATES[m.name] for m in members]") fails Problem { line: some(3), .. }
+  expect results_of("return [RATES[m.tier] for m in members], RATES['gold']", club, above: rates)
+    == "0.5 0.25 0.5"
+  expect results_of(
+    "return [RATES.get(m.name, 7) for m in members], RATES.get('x', 1)",
+    club,
+    above: rates,
+  ) == "7 7 1"
+  expect results_of("return [RATES[m.name] for m in members]", club, above: rates) fails Problem {
+    line: some(3),
+    ..,
+  }
 }
 
 test "a lookup that fails is refused, even if an assert in the next pass depends on it" {
@@ -617,20 +622,21 @@ test "a lookup that fails is refused, even if an assert in the next pass depends
 }
 
 test "a dictionary can be filled by a loop, and returned in a record" {
-  expect of_tables("""
+  body = """
     shares = \{}
     if not members: return \{"sum": 0, "shares": shares}
     for m in members:
         if m.tier != 'none': shares[m.name] = RATES[m.tier]
     return \{"sum": sum(shares.values()) + shares['Raj'], "shares": shares}
-    """)
-    == `1 "Mei" 0.5 "Raj" 0.25`
+    """
+  expect results_of(body, club, above: rates) == `1 "Mei" 0.5 "Raj" 0.25`
 }
 
 test "an entry that a filter left out of a dictionary is never found" {
-  expect of_tables("d = \{1: x for x in paid.values() if x > 10}\nreturn d[1]") == "30"
-  expect of_tables(
-    "d = \{name: x for name, x in paid.items() if x > 10}\nreturn [d[name] for name in paid]"
+  expect results_of("d = \{1: x for x in paid.values() if x > 10}\nreturn d[1]", club) == "30"
+  expect results_of(
+    "d = \{name: x for name, x in paid.items() if x > 10}\nreturn [d[name] for name in paid]",
+    club,
   ) fails Problem {
     message: "with the example's figures, this looks up a key that isn't there",
     ..,
@@ -638,14 +644,18 @@ test "an entry that a filter left out of a dictionary is never found" {
 }
 
 test "an entry that would replace another is never counted twice" {
-  expect of_tables("return sum(\{1: m.name == 'Mei' for m in members}.values())") fails Problem {
+  expect results_of(
+    "return sum(\{1: m.name == 'Mei' for m in members}.values())",
+    club,
+  ) fails Problem {
     message: "with the example's figures, no formula covers this: one entry would replace another",
     ..,
   }
 
-  expect of_tables("return \{'a': 1, 'a': 2}") == "2"
-  expect of_tables(
-    "d = \{}\nfor m in members:\n d[m.tier] = d.get(m.tier, 0) + 1\nreturn d"
+  expect results_of("return \{'a': 1, 'a': 2}", club) == "2"
+  expect results_of(
+    "d = \{}\nfor m in members:\n d[m.tier] = d.get(m.tier, 0) + 1\nreturn d",
+    club,
   ) fails Problem { .. }
 }
 
@@ -689,7 +699,7 @@ test "a property is refused if it's unclear which one is meant, or if it can't b
     (" @property\n def net(self): return self.net", 5),
     (" @property\n def net(self): return sorted(self.paid)", 5),
   )
-  expect outcome(with_class(lines, "members[0].net"), with_stale_net) == "line {line}"
+  expect outcome(with_class(lines, "members[0].net"), with_stale_net).starts_with("line {line}: ")
 }
 
 test "a field that a class works out in any other way is never taken for an input" {
@@ -720,7 +730,7 @@ test "a field isn't taken for an input if a rule that changes it is kept out of 
     " def __post_init__(self):\n  self.net.append(10)\n",
     " net: int\ndef main():\n Member.net = property(lambda self: 70)",
   )
-  expect outcome(with_class(lines, "members[0].net"), with_stale_net) == "line 8"
+  expect outcome(with_class(lines, "members[0].net"), with_stale_net).starts_with("line 8: ")
 }
 
 test "a field is refused if it's capped on its way to a base class, or by a helper" {
@@ -775,7 +785,7 @@ test "a class that changes what Python's own operations do is refused" {
     (" def __init__(self, name): setattr(self, name, 70)", "members[0].net", 4),
     (" def get(self, name, other): return 70", "members[0].get('net', 0)", 6),
   )
-  expect outcome(with_class(lines, body), with_stale_net) == "line {line}"
+  expect outcome(with_class(lines, body), with_stale_net).starts_with("line {line}: ")
 }
 
 test "a method that may set any field is refused as a __setattr__ is" {
