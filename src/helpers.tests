@@ -18,6 +18,9 @@ pub fn drawn(method: Method) -> Text {
   layout.numbers.map((id, _) => layout.formula(id, method.steps[id]).printed()).join("").trim_end()
 }
 
+// The formulas of a function of a and b.
+pub fn steps(code: Str) -> Text { drawn(translated(code, `{"a": 1, "b": 2}`)) }
+
 // The figures that the code returns for the inputs.
 pub fn results(code: Str, inputs: Str) -> Text {
   method = translated(code, inputs)
