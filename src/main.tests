@@ -4,6 +4,15 @@ fn with_files(code: Str, inputs: Str, scene: fn()) {
   scenarios.run(main, autostart: false, files: [("fee.py", code), ("in.json", inputs)], scene)
 }
 
+// The command has to print NAME.txt for NAME.py and NAME.json, which are all in the folder.
+fn expect_saved_sheet(folder: [(Str, [u8])], name: Str, options: Str = "") {
+  (_, sheet) = folder.first_where(((file, _)) => file == "{name}.txt") else panic("it's there")
+  scenarios.run(main, autostart: false, files: folder, () => {
+    expect run_command("{name}.py {name}.json {options}")
+      == CommandResult { stdout: sheet.utf8_lossy() }
+  })
+}
+
 const fee = """
   def fee(paid, months):
       monthly = paid / months  # What is due each month
@@ -289,10 +298,7 @@ const last_sen = embed "../examples/last_sen/"
 
 test "the sheets for the usual ways of handing out the last sen" with scenarios {
   name = each("largest_remainder", "last_member", "largest_share", "longest_standing")
-  scenarios.run(main, autostart: false, files: last_sen, () => {
-    (_, sheet) = last_sen.first_where(((file, _)) => file == "{name}.txt") else panic("it's there")
-    expect run_command("{name}.py {name}.json") == CommandResult { stdout: sheet.utf8_lossy() }
-  })
+  expect_saved_sheet(last_sen, name)
 }
 
 test "an example with fewer than no sen left over is refused" with scenarios {
@@ -365,10 +371,7 @@ const tables = embed "../examples/tables/"
 
 test "the sheets for loops over written tables" with scenarios {
   name = each("bands", "band_used_afterwards", "tiers", "rates_by_plan", "fees_in_branches")
-  scenarios.run(main, autostart: false, files: tables, () => {
-    (_, sheet) = tables.first_where(((file, _)) => file == "{name}.txt") else panic("it's there")
-    expect run_command("{name}.py {name}.json") == CommandResult { stdout: sheet.utf8_lossy() }
-  })
+  expect_saved_sheet(tables, name)
 }
 
 test "a change inside a list's item is refused" with scenarios {
@@ -402,10 +405,7 @@ const parts = embed "../examples/parts/"
 
 test "the sheets for lists that are taken apart" with scenarios {
   name = each("unpacked", "mixed_row", "refunds", "this_year")
-  scenarios.run(main, autostart: false, files: parts, () => {
-    (_, sheet) = parts.first_where(((file, _)) => file == "{name}.txt") else panic("it's there")
-    expect run_command("{name}.py {name}.json") == CommandResult { stdout: sheet.utf8_lossy() }
-  })
+  expect_saved_sheet(parts, name)
 }
 
 test "a slice of a mixed row is refused, though the example doesn't reach it" with scenarios {
@@ -420,10 +420,7 @@ const comments = embed "../examples/comments/"
 
 test "the sheets whose comments could be taken for another value's" with scenarios {
   name = each("forfeited", "charity", "reserve")
-  scenarios.run(main, autostart: false, files: comments, () => {
-    (_, sheet) = comments.first_where(((file, _)) => file == "{name}.txt") else panic("it's there")
-    expect run_command("{name}.py {name}.json") == CommandResult { stdout: sheet.utf8_lossy() }
-  })
+  expect_saved_sheet(comments, name)
 }
 
 const renamed = embed "../examples/renamed/"
@@ -434,11 +431,7 @@ test "the sheets with the by-laws' names" with scenarios {
     ("left_over", "--rename surplus₂=lebihan_bersih --rename loan=qard"),
     ("average", "--rename total_paid=jumlah_rm1 --rename i=a --rename n=B"),
   )
-  scenarios.run(main, autostart: false, files: renamed, () => {
-    (_, sheet) = renamed.first_where(((file, _)) => file == "{name}.txt") else panic("it's there")
-    expect run_command("{name}.py {name}.json {options}")
-      == CommandResult { stdout: sheet.utf8_lossy() }
-  })
+  expect_saved_sheet(renamed, name, options)
 }
 
 test "a wrong rename is named, and there is no sheet" with scenarios {
