@@ -7,17 +7,15 @@ Python runs on exact fractions here. To try more: against_python.py FIRST_SEED C
 """
 import itertools
 import json
-import os
 import re
-import subprocess
 import sys
-from concurrent.futures import ProcessPoolExecutor
 from fractions import Fraction
-from pathlib import Path
 
 sys.dont_write_bytecode = True
+from command import review
 from exact_python import TooLarge, exact_inputs, run_in_python
 from programs import MemberWriter, Writer
+from seeds import check_seeds
 from sheet_reader import Sheet
 
 OTHER_INPUTS = 6
@@ -29,31 +27,15 @@ REFUSALS = {
 }
 
 
-def check_seed(kind, seed):
+def check(writer, source, given):
     """Returns whether there was a sheet to check."""
-    writer = kind(seed)
-    source, given = writer.program(), json.dumps(writer.inputs())
-    files = [Path(f"{kind.__name__}{seed}.{ending}") for ending in ("py", "json")]
-    for file, text in zip(files, (source, given)):
-        file.write_text(text, encoding="utf-8")
-    try:
-        has_sheet = check(writer, source, given, files)
-    except Exception as error:
-        raise AssertionError(f"{kind.__name__} {seed}: {error!r}\n{given}\n{source}") from error
-    for file in files:
-        file.unlink()
-    return has_sheet
-
-
-def check(writer, source, given, files):
     try:
         outcome = run_in_python(source, given)
     except TooLarge:
         return False
 
-    command = [os.environ["PROGRAM"], *files, "--function", "f"]
     for width, places in [(10_000, 40), (writer.pick(40, 60, 80, 80, 120), writer.pick(0, 2, 4, 4))]:
-        done = subprocess.run(command + ["--width", str(width), "--places", str(places)], capture_output=True, encoding="utf-8")
+        done = review(source, given, "--function", "f", "--width", width, "--places", places)
         if outcome.error or done.returncode != 0:
             check_refusal(done, outcome, writer.errors)
             return False
@@ -144,8 +126,4 @@ def check_worked_example(sheet, results, places):
 
 
 if __name__ == "__main__":
-    first, count = map(int, sys.argv[1:] or [0, 200])
-    with ProcessPoolExecutor() as pool:
-        for kind in (Writer, MemberWriter):
-            sheets = sum(pool.map(check_seed, [kind] * count, range(first, first + count)))
-            assert sheets > count / 2, f"only {sheets} of {count} calculations by {kind.__name__} had a sheet"
+    check_seeds(check, [Writer, MemberWriter], 200)

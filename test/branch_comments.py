@@ -4,12 +4,13 @@
 A comment may only describe a total that its branch adds to, unless it's labelled as one case's. A sum that
 only counts where one branch is taken has to have that branch's comments. No comment may be lost.
 """
-import os
 import random
 import re
-import subprocess
+import sys
 from concurrent.futures import ThreadPoolExecutor
-from pathlib import Path
+
+sys.dont_write_bytecode = True
+from command import review
 
 TOTALS = ["back", "charity", "fund"]
 
@@ -71,8 +72,9 @@ def check(seed):
     loop = "for m in members:" if writer.is_sum else "for m in [members[0], members[1]]:"
     body = [loop, *("    " + line for line in writer.block(2, [], set()))]
     code = "\n    ".join(["def f(members):", *(f"{total} = 0" for total in TOTALS), *body, f"return {', '.join(TOTALS)}"])
-    Path(f"{seed}.py").write_text(code)
-    sheet = subprocess.check_output([os.environ["PROGRAM"], f"{seed}.py", "example.json", "--width", "10000"], encoding="utf-8")
+    done = review(code, {"members": [{"paid": 6}, {"paid": 35}]}, "--width", 10_000)
+    assert done.returncode == 0, f"{done.stderr}{code}"
+    sheet = done.stdout
 
     for note in writer.describes:
         assert re.search(rf"{note}\b", sheet), f"{note} is lost\n{code}"
@@ -86,6 +88,5 @@ def check(seed):
                 assert set(notes) <= unlabelled, f"{total} lacks one of {notes}\n{code}"
 
 
-Path("example.json").write_text('{"members": [{"paid": 6}, {"paid": 35}]}')
 with ThreadPoolExecutor(4) as pool:
     list(pool.map(check, range(300)))

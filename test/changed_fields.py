@@ -5,11 +5,12 @@ The field may be shown as an input just if it's always what the record was given
 formula just if no other kind of record in the file has that field.
 """
 import itertools
-import os
-import subprocess
+import sys
 import textwrap
 from concurrent.futures import ThreadPoolExecutor
-from pathlib import Path
+
+sys.dont_write_bytecode = True
+from command import review
 
 START = """\
 import collections, dataclasses, types, typing
@@ -119,16 +120,14 @@ def cases():
         yield code, not hasattr(run(code)["Claim"](1, [2]), "paid")
 
 
-def check(number, case):
+def check(case):
     code, has_sheet = case
-    Path(f"{number}.py").write_text(START + code)
-    done = subprocess.run([os.environ["PROGRAM"], f"{number}.py", "example.json", "--function", "f"], capture_output=True, text=True)
+    done = review(START + code, {"m": {"paid": [1], "amounts": [1]}}, "--function", "f")
     if has_sheet:
         assert done.returncode == 0, f"this only keeps the field:\n{code}\n{done.stderr}"
     else:
         assert done.returncode == 1 and "paid is neither an input" in done.stderr, f"this has another rule for the field:\n{code}"
 
 
-Path("example.json").write_text('{"m": {"paid": [1], "amounts": [1]}}')
 with ThreadPoolExecutor(4) as pool:
-    list(pool.map(check, itertools.count(), cases()))
+    list(pool.map(check, cases()))

@@ -3,14 +3,11 @@
 
 One has to be among the other comments, under its line, just if it's nowhere else.
 """
-import json
-import os
 import re
-import subprocess
 import sys
-from pathlib import Path
 
 sys.dont_write_bytecode = True
+from command import review
 from programs import MemberWriter, Writer
 
 
@@ -35,10 +32,7 @@ def with_comments(writer, source):
 def check(writer):
     """Returns whether there was a sheet to check."""
     code, commented = with_comments(writer, writer.program())
-    Path("code.py").write_text(code, encoding="utf-8")
-    Path("example.json").write_text(json.dumps(writer.inputs()))
-    command = [os.environ["PROGRAM"], "code.py", "example.json", "--function", "f"]
-    done = subprocess.run(command, capture_output=True, encoding="utf-8")
+    done = review(code, writer.inputs(), "--function", "f")
     if done.returncode == 1:
         return False
 

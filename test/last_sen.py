@@ -7,18 +7,16 @@ each member what Python does, on other inputs too. To try more: last_sen.py FIRS
 import ast
 import copy
 import json
-import os
 import random
 import re
-import subprocess
 import sys
-from concurrent.futures import ProcessPoolExecutor
-from pathlib import Path
 from textwrap import indent
 
 sys.dont_write_bytecode = True
 from against_python import check_worked_example
+from command import review
 from exact_python import Disturbing, exact_inputs, single_values, with_disturbed
+from seeds import check_seeds
 from sheet_reader import Sheet
 
 OTHER_INPUTS = 8
@@ -216,17 +214,18 @@ def check_other_inputs(sheet, source, inputs):
         assert list(sheet.results()) == results, f"the formulas don't give Python's results for {inputs}"
 
 
-def check(writer, source, inputs, files):
+def check(writer, source, given):
+    """Returns whether there was a sheet to check."""
+    inputs = json.loads(given)
     results, is_unusual = run_in_python(source, inputs)
-    command = [os.environ["PROGRAM"], *files, "--function", "f", "--width", str(writer.pick(60, 80, 10_000))]
-    done = subprocess.run(command, capture_output=True, encoding="utf-8")
+    done = review(source, given, "--function", "f", "--width", writer.pick(60, 80, 10_000))
     if results is None or done.returncode != 0:
         assert done.returncode == 1, f"Python has {results}. {done.stderr}"
         is_excused = writer.is_doubtful and re.search("can't be changed|a loop that", done.stderr)
         assert results is None or is_excused or (is_unusual and "no formula covers this" in done.stderr), done.stderr
         return False
 
-    sheet = Sheet(done.stdout, exact_inputs(json.dumps(inputs)))
+    sheet = Sheet(done.stdout, exact_inputs(given))
     assert list(sheet.results()) == results, "the formulas don't give Python's results"
     assert not any(sheet.stops_that_hold()), "the sheet rules out its own example"
     check_worked_example(sheet, results, 4)
@@ -238,24 +237,5 @@ def check(writer, source, inputs, files):
     return True
 
 
-def check_seed(seed):
-    """Returns whether there was a sheet to check."""
-    writer = Writer(seed)
-    source, inputs = writer.program(), writer.inputs()
-    files = [Path(f"sen{seed}.{ending}") for ending in ("py", "json")]
-    for file, text in zip(files, (source, json.dumps(inputs))):
-        file.write_text(text, encoding="utf-8")
-    try:
-        has_sheet = check(writer, source, inputs, files)
-    except Exception as error:
-        raise AssertionError(f"seed {seed}: {error!r}\n{json.dumps(inputs)}\n{source}") from error
-    for file in files:
-        file.unlink()
-    return has_sheet
-
-
 if __name__ == "__main__":
-    first, count = map(int, sys.argv[1:] or [0, 400])
-    with ProcessPoolExecutor() as pool:
-        sheets = sum(pool.map(check_seed, range(first, first + count)))
-    assert sheets > count / 2, f"only {sheets} of {count} calculations had a sheet"
+    check_seeds(check, [Writer], 400)

@@ -5,8 +5,10 @@ One whose time grows much faster than the number of members takes minutes, and i
 """
 import json
 import random
-import subprocess
-from pathlib import Path
+import sys
+
+sys.dont_write_bytecode = True
+from command import review
 
 CPU_SECONDS = 30
 
@@ -52,8 +54,7 @@ def inputs(count):
 
 
 for bodies, count in [(LOOKUPS, 30_000), (FRACTIONS, 10_000), (HANDOUTS, 20_000)]:
-    Path("members.json").write_text(json.dumps(inputs(count)))
+    example = json.dumps(inputs(count))
     for body in bodies:
-        Path("code.py").write_text(f"def f(members, paid, claims, lapsed):\n {body}\n")
-        done = subprocess.run(f'ulimit -t {CPU_SECONDS}; "$PROGRAM" code.py members.json', shell=True, stdout=subprocess.DEVNULL)
-        assert done.returncode == 0, f"no sheet for {count} members in {CPU_SECONDS} s: {body}"
+        done = review(f"def f(members, paid, claims, lapsed):\n {body}\n", example, cpu_seconds=CPU_SECONDS)
+        assert done.returncode == 0, f"no sheet for {count} members in {CPU_SECONDS} s: {body}\n{done.stderr}"

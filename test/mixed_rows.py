@@ -6,13 +6,11 @@ or not the example reaches it. Any other way of picking has to be refused with i
 """
 import itertools
 import json
-import os
-import subprocess
 import sys
 from concurrent.futures import ProcessPoolExecutor
-from pathlib import Path
 
 sys.dont_write_bytecode = True
+from command import review
 from exact_python import exact_inputs
 from sheet_reader import Sheet
 
@@ -68,20 +66,13 @@ def cases():
                 yield CODE.format(key=key, pick=pick.format(key=key), use=use), key, rows, pick in named, "None" in str(rows)
 
 
-def sheet_for(number, inputs):
-    Path(f"{number}.json").write_text(json.dumps(inputs))
-    command = [os.environ["PROGRAM"], f"{number}.py", f"{number}.json", "--function", "f"]
-    return subprocess.run(command, capture_output=True, encoding="utf-8")
-
-
 def needed(code):
     return {"FIRST"} if "row[NEXT]" in code else {"SECOND"} if "row[SECOND]" in code else set()
 
 
-def check(number, case):
+def check(case):
     code, key, rows, is_named, has_nulls = case
-    Path(f"{number}.py").write_text(code)
-    unreached, reached = (sheet_for(number, {"rows": rows, "on": on, "k": key}) for on in (False, True))
+    unreached, reached = (review(code, {"rows": rows, "on": on, "k": key}, "--function", "f") for on in (False, True))
     if not is_named:
         # A part that has no value is refused where it's used.
         lines = [HELPER_LINE] if "part_of(row, k)" in code else [PICK_LINE, PICK_LINE + has_nulls]
@@ -102,4 +93,4 @@ def check(number, case):
 
 if __name__ == "__main__":
     with ProcessPoolExecutor() as pool:
-        list(pool.map(check, itertools.count(), cases()))
+        list(pool.map(check, cases()))

@@ -3,16 +3,14 @@
 
 No formula may state a switch or a test twice, the sheet has to be quick, and it has to agree with Python.
 """
-import json
 import random
 import re
-import subprocess
 import sys
 from collections import Counter
-from pathlib import Path
 from textwrap import indent
 
 sys.dont_write_bytecode = True
+from command import review
 from sheet_reader import Sheet
 
 CPU_SECONDS = 5
@@ -63,10 +61,7 @@ def inputs(draw, count):
 
 def check(draw, ways, count):
     code, example = program(draw, ways, count), inputs(draw, count)
-    Path("code.py").write_text(code)
-    Path("example.json").write_text(json.dumps(example))
-    command = f'ulimit -t {CPU_SECONDS}; "$PROGRAM" code.py example.json --function f --width 10000'
-    done = subprocess.run(command, shell=True, capture_output=True, encoding="utf-8")
+    done = review(code, example, "--function", "f", "--width", 10_000, cpu_seconds=CPU_SECONDS)
     assert done.returncode == 0, f"no sheet in {CPU_SECONDS} s: {done.stderr}\n{code}"
 
     sheet = Sheet(done.stdout, example)

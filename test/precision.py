@@ -5,9 +5,10 @@ A file has to be refused at that line if Python keeps fewer than 28, or if the n
 """
 import decimal
 import itertools
-import os
-import subprocess
-from pathlib import Path
+import sys
+
+sys.dont_write_bytecode = True
+from command import review
 
 USUAL = ["getcontext().prec = {}", "decimal.getcontext().prec = {}", "current().prec = {}"]
 UNUSUAL = [
@@ -51,6 +52,7 @@ if __name__ == "__main__":
 """
 PLACES = [at for at, line in enumerate(CODE.splitlines()) if line.endswith("@")]
 IN_MAIN = PLACES[-2]
+EXAMPLE = {"x": 1}
 
 
 def source(statement, place):
@@ -67,13 +69,7 @@ def digits_kept(code):
     return len(names["f"](1).as_tuple().digits)
 
 
-def review(code):
-    Path("code.py").write_text(code)
-    return subprocess.run([os.environ["PROGRAM"], "code.py", "example.json"], capture_output=True, text=True)
-
-
-Path("example.json").write_text('{"x": 1}')
-plain_sheet = review(source("pass", IN_MAIN)).stdout
+plain_sheet = review(source("pass", IN_MAIN), EXAMPLE).stdout
 assert "Worked example" in plain_sheet
 
 statements = [(way.format(number), way in USUAL, number.isdigit()) for way in USUAL + UNUSUAL for number in NUMBERS]
@@ -82,7 +78,7 @@ for (statement, is_usual, is_written), place in itertools.product(statements, PL
     if not is_usual and place != IN_MAIN:
         continue  # The calculation and the top of the file can't have other statements, whatever they do.
     code = source(statement, place)
-    done = review(code)
+    done = review(code, EXAMPLE)
     if digits_kept(code) < 28 or not is_written:
         is_refused = done.returncode == 1 and f"code.py:{place + 1}: " in done.stderr and "precision" in done.stderr
         assert is_refused, f"line {place + 1} isn't refused for its precision: {statement}\n{done.stderr}"

@@ -4,28 +4,24 @@
 With its old names put back, the sheet has to have the same words and figures. Read as it's printed, with its
 lines both whole and broken, it has to give the same results. To try more: renaming.py FIRST_SEED COUNT
 """
-import json
-import os
 import re
-import subprocess
 import sys
-from concurrent.futures import ProcessPoolExecutor
-from pathlib import Path
 
 sys.dont_write_bytecode = True
 import last_sen
 from against_python import check_worked_example
+from command import review
 from exact_python import exact_inputs
 from programs import MemberWriter, Writer
+from seeds import check_seeds
 from sheet_reader import SYMBOL, Sheet
 
 NEW_NAME = r"(?:Z|wajaran_yang_bersih|权重|index)_\d+_"
 
 
-def run(files, width, renames):
+def run(source, given, width, renames):
     options = [word for old, new in renames.items() for word in ("--rename", f"{old}={new}")]
-    command = [os.environ["PROGRAM"], *files, "--function", "f", "--width", str(width), *options]
-    return subprocess.run(command, capture_output=True, encoding="utf-8")
+    return review(source, given, "--function", "f", "--width", width, *options)
 
 
 def parts(text):
@@ -53,8 +49,9 @@ def check_words(plain, renamed, renames):
         assert restored(new[1][renames.get(old, old)]) == without_spacing(entry + ending), f"wrong entry for {old}"
 
 
-def check(writer, given, files):
-    plain = run(files, 10_000, {})
+def check(writer, source, given):
+    """Returns whether there was a sheet to check."""
+    plain = run(source, given, 10_000, {})
     if plain.returncode == 1:
         return False
     results = list(Sheet(plain.stdout, exact_inputs(given)).results())
@@ -67,7 +64,7 @@ def check(writer, given, files):
             renames[old] = f"{word}_{number}_"
 
     for width in (10_000, writer.pick(40, 60, 80)):
-        done = run(files, width, renames)
+        done = run(source, given, width, renames)
         assert done.returncode == 0, done.stderr
         if width == 10_000:
             check_words(plain.stdout, done.stdout, renames)
@@ -77,22 +74,5 @@ def check(writer, given, files):
     return True
 
 
-def check_seed(kind, seed):
-    """Returns whether there was a sheet to check."""
-    writer = kind(seed)
-    source, given = writer.program(), json.dumps(writer.inputs())
-    files = [Path(f"renaming{seed}.{ending}") for ending in ("py", "json")]
-    for file, text in zip(files, (source, given)):
-        file.write_text(text, encoding="utf-8")
-    try:
-        return check(writer, given, files)
-    except Exception as error:
-        raise AssertionError(f"seed {seed}: {error!r}\n{given}\n{source}") from error
-
-
 if __name__ == "__main__":
-    first, count = map(int, sys.argv[1:] or [0, 50])
-    with ProcessPoolExecutor() as pool:
-        for kind in (Writer, MemberWriter, last_sen.Writer):
-            sheets = sum(pool.map(check_seed, [kind] * count, range(first, first + count)))
-            assert sheets > count / 2, f"only {sheets} of {count} calculations by {kind} had a sheet"
+    check_seeds(check, [Writer, MemberWriter, last_sen.Writer], 50)

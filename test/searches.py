@@ -4,14 +4,11 @@
 There has to be a sheet just when Python gets an answer, and it has to give that answer.
 """
 import itertools
-import json
-import os
-import subprocess
 import sys
 from concurrent.futures import ThreadPoolExecutor
-from pathlib import Path
 
 sys.dont_write_bytecode = True
+from command import review
 from sheet_reader import Sheet
 
 # Each of these is true for 1, false for 2, and raises an error for 0.
@@ -44,12 +41,9 @@ def f(xs, rows, ys):
 """
 
 
-def check(number, search, test, xs):
+def check(search, test, xs):
     code, inputs = CODE.format(search.format(test)), {"xs": xs, "rows": [xs[:2], xs[2:]], "ys": [3, 9]}
-    Path(f"{number}.py").write_text(code)
-    Path(f"{number}.json").write_text(json.dumps(inputs))
-    command = [os.environ["PROGRAM"], f"{number}.py", f"{number}.json", "--function", "f"]
-    done = subprocess.run(command, capture_output=True, encoding="utf-8")
+    done = review(code, inputs, "--function", "f")
     case = f"{search.format(test)} on {xs}"
 
     names = {}
@@ -67,4 +61,4 @@ def check(number, search, test, xs):
 
 
 with ThreadPoolExecutor(4) as pool:
-    list(pool.map(lambda case: check(case[0], *case[1]), enumerate(itertools.product(SEARCHES, TESTS, LISTS))))
+    list(pool.map(lambda case: check(*case), itertools.product(SEARCHES, TESTS, LISTS)))

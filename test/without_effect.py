@@ -6,14 +6,12 @@ really has none has to be listed, and an item of a written table is in neither l
 """
 import itertools
 import json
-import os
-import subprocess
 import sys
 from concurrent.futures import ProcessPoolExecutor
-from pathlib import Path
 from textwrap import indent
 
 sys.dont_write_bytecode = True
+from command import review
 from exact_python import exact_inputs, run_in_python
 from sheet_reader import Sheet
 
@@ -76,12 +74,10 @@ HOLDERS = [
 READERS = ["d['own']", "d.get('own', d['own'])", "d['own' if b < 9 else 'other']", "list(d.values())[0]", "list(d.items())[0][1]"]
 
 
-def lists_for(number, body):
+def lists_for(body):
     """Checks that what the sheet says is true, and returns all of the names that it lists."""
     source = CODE.format(body=indent(body, "    "))
-    Path(f"{number}.py").write_text(source)
-    command = [os.environ["PROGRAM"], f"{number}.py", "in.json", "--function", "f"]
-    done = subprocess.run(command, capture_output=True, encoding="utf-8")
+    done = review(source, INPUTS[0], "--function", "f")
     assert done.returncode == 0, f"{done.stderr}{body}"
     sheet = Sheet(done.stdout, exact_inputs(INPUTS[0]))
     assert "spare" in sheet.without_effect, f"spare isn't listed:\n{body}"
@@ -92,13 +88,12 @@ def lists_for(number, body):
     return sheet.written_in + sheet.without_effect
 
 
-def check_unlisted(number, body):
-    listed = lists_for(number, body)
+def check_unlisted(body):
+    listed = lists_for(body)
     assert not any(name.startswith(("low", "rate", "band", "turn", "_")) for name in listed), f"{listed}:\n{body}"
 
 
 if __name__ == "__main__":
-    Path("in.json").write_text(INPUTS[0])
     loops, others = [], list(OTHERS)
     for (target, source, low, rate), body in itertools.product(TABLES, BODIES):
         loops.append(f"for {target} in {source}:\n{indent(body.format(low, rate), '    ')}")
@@ -109,5 +104,5 @@ if __name__ == "__main__":
             continue  # A unit that depends on a test is refused.
         others.append(f"{holder.format(value)}\nt += {use.format(reader)}")
     with ProcessPoolExecutor() as pool:
-        list(pool.map(check_unlisted, itertools.count(), loops))
-        list(pool.map(lists_for, itertools.count(), others))
+        list(pool.map(check_unlisted, loops))
+        list(pool.map(lists_for, others))
