@@ -1,5 +1,5 @@
 #!/usr/bin/env python3
-"""Builds records whose field goes through base classes and helpers, and sees in Python what it ends up as.
+"""Builds records whose field goes through constructors, base classes and helpers, and sees in Python what it ends up as.
 
 The field may be shown as an input just if it's always what the record was given. It may get a property's
 formula just if no other kind of record in the file has that field.
@@ -17,6 +17,29 @@ import collections, dataclasses, types, typing
 from dataclasses import dataclass
 def f(m): return m.paid[0]
 """
+
+# Each of these is a place in a constructor, which has kept the field before it gets there.
+PLACES = [
+    "{action}",
+    "if len(paid) > 1:\n    {action}",
+    "if len(paid) < 2:\n    pass\nelse:\n    {action}",
+    "if len(paid) < 2:\n    return\n{action}",
+    "if other is not None and len(paid) > 1:\n    {action}",
+    "for _ in paid[1:]:\n    {action}",
+    "try:\n    paid[2]\nexcept IndexError:\n    {action}",
+    "match paid:\n    case [_, _]:\n        {action}",
+]
+OWN_ACTIONS = [
+    "self.paid = other", "self.paid = []", "self.paid = list(other)", "setattr(self, 'paid', other)",
+    "self.paid, self.other = other, paid", "self.paid.append(10)", "self.paid.sort()", "self.paid[0] = 10",
+    "del self.paid[0]", "self.paid += other", "self.add_fee()",
+    "self.paid = list(paid)", "self.other = other", "self.other = sorted(self.paid)", "assert paid",
+]
+# These only stand in for a value that is left out, or check one.
+ORDINARY = [
+    "if paid is None:\n    self.paid = []\nelse:\n    self.paid = paid",
+    "if not paid:\n    raise ValueError()\nself.paid = paid",
+]
 
 BASES = [
     "class Base:\n    def __init__(self, name, paid): self.name, self.paid = name, paid",
@@ -98,10 +121,22 @@ def can_be_told(base, call):
     return "*[" not in call and not ("*args" in base and "strip" in call)
 
 
+def with_constructor(body):
+    return "\n".join([
+        "class Member:",
+        "    def add_payment(self, amount): self.paid.append(amount)",
+        *["    def add_fee(self): self.paid.append(10)"] * ("add_fee" in body),
+        "    def __init__(self, other, paid):",
+        textwrap.indent(body, " " * 8),
+    ])
+
+
 def cases():
     """Yields each file, and whether it has to get a sheet."""
+    bodies = ["self.paid = paid\n" + place.format(action=action) for place, action in itertools.product(PLACES, OWN_ACTIONS)]
+    files = [with_constructor(body) for body in bodies + ORDINARY]
     member = "class Member{}:\n    def __init__(self, name, paid):\n        {}\n"
-    files = [
+    files += [
         f"{base}\n" + member.format("(Base)", call.format(value))
         for base, call, value in itertools.product(BASES, CALLS, VALUES) if can_be_told(base, call) or "[" in value
     ]
