@@ -1,16 +1,64 @@
 #!/usr/bin/env python3
-"""Runs files in which other code gets hold of a table, of a row of it or of a copy, and does something to that.
+"""Runs files in which other code may change a constant, a table or a function that the calculation uses.
 
-Python says whether the table has changed. If it has there must be no sheet, and otherwise there must be one.
+Python says whether it has changed. If it has there must be no sheet, and otherwise there must be one.
 """
 import itertools
-import os
-import subprocess
+import sys
 import textwrap
-from concurrent.futures import ThreadPoolExecutor
-from pathlib import Path
+from functools import partial
+from multiprocessing import Pool
 
-CALCULATION = """\
+sys.dont_write_bytecode = True
+from command import review
+
+WITH_NAMES = """\
+import contextlib
+import math
+from math import floor
+RATE = 1
+TABLE = {"gold": [2], "basic": [3]}
+def bonus(): return 4
+def f(): return RATE + TABLE["gold"][-1] * bonus() + math.floor(0.5) + floor(0.5)
+"""
+
+# Each of these is tried on a name that the calculation uses, and on one that it doesn't.
+REBINDINGS = [
+    ("RATE", "{} = 9"), ("RATE", "_, *_, {} = 9, 9"), ("RATE", "for {} in [9]: pass"), ("RATE", "_ = ({} := 9)"),
+    ("RATE", "_ = [({} := x) for x in [9]]"), ("RATE", "with contextlib.nullcontext(9) as {}: pass"),
+    ("RATE", "from math import pi as {}"), ("RATE", "match 9:\n    case {}: pass"),
+    ("bonus", "def {}(): return 9"), ("bonus", "class {}(int): pass"), ("floor", "from math import ceil as {}"),
+]
+TOP_LEVEL = [("RATE", "_ = ({} := 9)"), ("RATE", "print({} := 9)"), ("RATE", "def other(x=({} := 9)): pass")]
+
+# Ways to get at {value}, and then to do {action} to it under the name t.
+HANDOVERS = [
+    "t = {value}\n{action}",
+    "u = t = {value}\n{action}",
+    "t: dict = {value}\n{action}",
+    "u, t = 0, {value}\n{action}",
+    "u = {value}\nt = u\n{action}",
+    "t = {value} if RATE else None\n{action}",
+    "t = None or {value}\n{action}",
+    "if t := {value}: {action}",
+    "for t in [{value}]: {action}",
+    "def load(u, t): {action}\nload(0, {value})",
+    "def load(u, *, t): {action}\nload(t={value}, u=0)",
+    "def load(t={value}): {action}\nload()",
+    "def load(u, t): {action}\nload({value}, {{'gold': [0]}})",
+    "def table(): return {value}\nt = table()\n{action}",
+    "class Rules:\n    def __init__(self, t): self.t = t\nt = Rules({value}).t\n{action}",
+    "class Rules:\n    def load(self, t): {action}\nRules().load({value})",
+    "t = dict({value})\nt['gold'] = [0]\nt = [x for x in {value}]\nt.sort()",
+]
+DICTIONARY_ACTIONS = [
+    "t['gold'] = [9]", "t.update(gold=[9])", "t |= dict(gold=[9])", "t['gold'].append(9)", "t.get('gold')[0] += 9",
+    "[row.append(9) for row in t.values()]", "[row.append(9) for _, row in t.items()]",
+    "x = t['gold']; x += [9]", "x = t['gold'][0]; x += 9", "x = sorted(t); x.reverse()", "len(t)",
+]
+OTHERS = ["math.floor = math.ceil", "m = math\nm.floor = m.ceil", "import math\nfrom math import floor"]
+
+WITH_TABLES = """\
 import bisect, collections, copy, dataclasses, functools, heapq, itertools, json, logging, operator, queue, random, types
 def made():
     rows = []
@@ -23,7 +71,6 @@ MADE = made()
 EXTRA = [9]
 def f(): return BANDS[0][0] + PLANS["cap"] + FIXED[1][0] + MADE[0][0]
 """
-TABLES = ["BANDS", "PLANS", "FIXED", "MADE"]
 
 # Each of these gives t a list, a tuple or a number, and then does {action} to it.
 VALUES = [
@@ -90,35 +137,64 @@ OTHER_ACTIONS = [
 ]
 
 
-def other_code():
+def inside(header, code):
+    return f"{header}\n{textwrap.indent(code, '    ')}\n"
+
+
+def code_for_names():
+    """Code that may give a name another value, or that is handed a dictionary by its name."""
+    main = "if __name__ == '__main__':"
+    for name, code in REBINDINGS:
+        yield inside(main, code.format(name))
+        yield inside(main, code.format("unrelated"))
+        yield inside("def main():", code.format(name)) + inside(main, "main()")
+        yield inside("def main():", f"global {name}\n{code.format(name)}") + inside(main, "main()")
+    for name, code in TOP_LEVEL:
+        yield from (code.format(each) + "\n" for each in (name, "unrelated"))
+    ways = itertools.product(HANDOVERS, DICTIONARY_ACTIONS)
+    for code in OTHERS + [route.format(value="TABLE", action=action) for route, action in ways]:
+        yield inside(main, code)
+        yield inside("def main():", code) + inside(main, "main()")
+
+
+def code_for_tables():
+    """Code that gets hold of a table, of a row of it or of a copy, and does something to that."""
     ways = [*itertools.product(ROUTES, ACTIONS), *itertools.product(["t = BANDS[0]\n{action}"], OTHER_ACTIONS)]
     for number, (route, action) in enumerate(ways):
         code = textwrap.indent(route.replace("{action}", action), "    ")
         yield f"def main():\n{code}\nif __name__ == '__main__': main()\n" if number % 2 else f"if __name__ == '__main__':\n{code}\n"
 
 
-def tables_after(code):
-    names = {"__name__": "__main__"}
-    exec(CALCULATION + code, names)
-    return {name: names[name] for name in TABLES}
+def values_after(code, expressions):
+    names = {"__name__": "__main__", "print": lambda *_: None}
+    exec(code, names)
+    return {expression: eval(expression, names) for expression in expressions}
 
 
-def check(number, code):
+def check(calculation, refusals, unchanged, code):
+    """Returns whether Python could run the file."""
     try:
-        changed = [name for name, table in tables_after(code).items() if table != written[name]]
+        changed = [each for each, value in values_after(calculation + code, refusals).items() if value != unchanged[each]]
     except (TypeError, IndexError):
         return False
 
-    Path(f"{number}.py").write_text(CALCULATION + code)
-    done = subprocess.run([os.environ["PROGRAM"], f"{number}.py", "none.json", "--function", "f"], capture_output=True, text=True)
+    done = review(calculation + code, {}, "--function", "f")
     if changed:
-        assert done.returncode == 1 and f"{changed[0]} isn't a constant" in done.stderr, f"this changes {changed}:\n{code}"
+        assert done.returncode == 1 and refusals[changed[0]] in done.stderr, f"this changes {changed}:\n{code}{done.stderr}"
     else:
-        assert done.returncode == 0, f"this changes no table:\n{code}{done.stderr}"
+        assert done.returncode == 0, f"this changes nothing:\n{code}{done.stderr}"
     return True
 
 
-written = tables_after("")
-Path("none.json").write_text("{}")
-with ThreadPoolExecutor(4) as pool:
-    assert sum(pool.map(check, itertools.count(), other_code())) > 2 * len(ROUTES), "Python ran few of the files"
+def check_all(calculation, refusals, others):
+    """`refusals` has each expression to watch, with the words that a change in it has to be refused with."""
+    unchanged = values_after(calculation, refusals)
+    # A file may change a module, as `math.floor = math.ceil` does, so each gets a new process.
+    with Pool(4, maxtasksperchild=1) as pool:
+        return pool.map(partial(check, calculation, refusals, unchanged), others, chunksize=1)
+
+
+if __name__ == "__main__":
+    assert all(check_all(WITH_NAMES, {"f()": "code.py:7: "}, code_for_names())), "Python couldn't run one of the files"
+    by_table = {name: f"{name} isn't a constant" for name in ["BANDS", "PLANS", "FIXED", "MADE"]}
+    assert sum(check_all(WITH_TABLES, by_table, code_for_tables())) > 2 * len(ROUTES), "Python ran few of the files"
