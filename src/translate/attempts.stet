@@ -29,6 +29,15 @@ fn Translator.need_places(edit self) {
   if not @follows_places() { fail StartAgain {} }
 }
 
+// Lists whose filters look different may only look so without places. The second try tells: it
+// either comes to need places, or finds the lists in step, and only then does a user get this
+// refusal.
+fn Translator.expect_pairing_by_place(self) {
+  if not @follows_places() {
+    fail @unsupported("pairing lists that were filtered differently")
+  }
+}
+
 // Runs a translator that has done nothing yet.
 fn Translator.with_places_if_needed<T>(
   edit self,

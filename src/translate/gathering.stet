@@ -184,11 +184,7 @@ fn Translator.zipped(edit self, codes: [Code], is_strict: Bool) -> Binding {
   filter = lists[0].filter
   are_whole = lists.all(list => list.filter == :truth(true) and list.rank is none)
   if not are_whole and not lists.all(list => list.is_in_step_with(lists[0])) {
-    // A user only gets this refusal if the second try finds the lists to be in step after all.
-    if not @follows_places() {
-      fail @unsupported("pairing lists that were filtered differently")
-    }
-
+    @expect_pairing_by_place()
     return :series(@zipped_by_place(lists, is_strict))
   }
 
