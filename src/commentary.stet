@@ -177,7 +177,7 @@ pub fn on_field(module: Module, function: Function, name: Str, is_key: Bool = fa
 }
 
 // The line and the docstring of the class that a field is in. A namedtuple's has only its own line,
-// which it shares with a class that is built on it.
+// so it counts as part of a class that is built on it there, unless that has a docstring.
 fn home_of(field: Field) -> (Int, Text) {
   if field.owner is some(class) { (class.line, class.description) } else { (field.line, "") }
 }

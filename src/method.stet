@@ -39,8 +39,7 @@ pub data Step {
   formula: Formula,
   preset: Expr? = none,  // The figure that the code uses for an input that isn't given.
   entry: Entry? = none,
-  // The comments on the branches that a sum's terms come from. totals.stet says when they describe
-  // it.
+  // The comments on the branches that a sum's terms come from. totals.stet says when they're used.
   on_branches: Meaning = Meaning {},
   // This is only for layout, and is set for a changed list. It lets the "for each" after the
   // formula stand one space closer, as it does on the sheets that the advisers have approved.
