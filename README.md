@@ -50,7 +50,8 @@ For a whole sheet of a realistic size, see [examples/surplus.txt](examples/surpl
 
 NEW starts with a letter, and has only letters, digits and underscores. It can't be the symbol of another
 value, or one of the sheet's own words, such as `yes`. Adding `--rename w=wajaran --rename paid=caruman
---rename pool=dana` to the command above gives [examples/renamed/share.txt](examples/renamed/share.txt).
+--rename pool=dana` to the command above gives it the by-laws' names, as in
+[examples/renamed/share.txt](examples/renamed/share.txt).
 
 The command exits with 1 and names the line if the code or the example can't be made into a sheet. It exits with 2
 for a wrong option or a file that can't be read.
@@ -148,6 +149,6 @@ tested as well:
 - The code, the example and the options are read rightly, and the code is never run.
 - The right figures go into each line, they are rounded rightly for display, and the sheet is drawn rightly.
 - A default gives the same method as the example does, and renaming changes no figure.
-- Every comment is on the sheet, and no value is wrongly said not to affect the result.
+- Every comment in the calculation is on the sheet, and no value is wrongly said not to affect the result.
 
 `stet prove` checks the proofs, and `stet test --scripts` runs the tests in src/ and the scripts in test/.
